@@ -1,0 +1,1 @@
+# src/periods.py needs only Python's standard library.

@@ -1,0 +1,28 @@
+import ./helpers { between, even_seasons }
+
+const heating = Seasons { by_month: [3, 2, 1, 0.5, 0, 0, 0, 0, 0, 0.5, 1, 2] }
+
+test "equal weights share by days, leap day included" {
+  spans = [between("2024-01-01", "2024-02-01"), between("2024-02-01", "2024-03-01")]
+  expect even_seasons.spread(600, spans) == [310, 290]
+}
+
+test "each day has the weight of its own month" {
+  // 10 days at 3 and 5 at 2, and then 23 at 2 and 14 at 1.
+  spans = [between("2026-01-22", "2026-02-06"), between("2026-02-06", "2026-03-15")]
+  expect heating.spread(1000, spans) == [400, 600]
+}
+
+test "a month with no weight gets nothing if another has some" {
+  spans = [between("2026-04-01", "2026-05-01"), between("2026-05-01", "2026-06-01")]
+  expect heating.spread(61, spans) == [61, 0]
+}
+
+test "units used when none were expected are shared by days" {
+  spans = [between("2026-06-01", "2026-07-01"), between("2026-07-01", "2026-08-01")]
+  expect heating.spread(61, spans) == [30, 31]
+}
+
+test "units used within one day are kept" {
+  expect heating.spread(3, [between("2026-01-05", "2026-01-05")]) == [3]
+}

@@ -1,10 +1,26 @@
 // Short ways for tests to write their inputs.
 import time { Date }
+import ./history { Replacement }
+import ./meter { Dial, Reading }
 import ./periods { Day, Period }
 import ./seasons { Seasons }
+import ./shares { Units }
 
 pub const even_seasons = Seasons { by_month: [1; 12] }
 
 pub fn day(date: Str) -> Day { (Date.parse(date) else panic("not a date")).day_number() }
 
 pub fn between(start: Str, end: Str) -> Period { Period { start: day(start), end: day(end) } }
+
+pub fn actual(date: Str, value: Units) -> Reading {
+  Reading { day: day(date), kind: :actual, value }
+}
+
+pub fn estimate(date: Str, value: Units) -> Reading {
+  Reading { day: day(date), kind: :estimate, value }
+}
+
+// The new meter has five digits.
+pub fn replaced_on(date: Str, old_final: Units, new_initial: Units) -> Replacement {
+  Replacement { day: day(date), old_final, new_initial, new_dial: Dial(5) }
+}

@@ -1,0 +1,60 @@
+// A meter's dial and its readings.
+import ./periods { Day, Period }
+import ./rates { Money }
+import ./shares { Units }
+
+// With at most 12 digits, a full turn on every day of the calendar still adds up to an Int.
+pub type Digits = Int where 1 <= it <= 12
+
+// The dial is back at zero after `turn` units.
+pub data Dial { turn: Int } where turn > 0
+
+pub fn Dial.new(digits: Digits) -> Dial { Dial { turn: Int(10).pow(digits) } }
+
+pub fn Dial.can_show(self, value: Int) -> Bool { 0 <= value < @turn }
+
+// The fewest units that take the dial from one value to another, through zero if need be.
+pub fn Dial.advance(self, from: Units, to: Units) -> Units {
+  require @can_show(from), @can_show(to)
+  claim result < @turn and (from + result) % @turn == to
+
+  if to >= from { to - from } else { @turn - from + to }
+}
+
+pub table Kind | is_real: Bool | label: Str {
+  actual       | true          | "reading"
+  estimate     | false         | "estimate"
+  removed      | true          | "old meter's final reading"
+  installed    | true          | "new meter's initial reading"
+}
+
+// A reading is taken at the start of its day. `charged` is what the bill that it ended came to.
+pub data Reading { day: Day, kind: Kind, value: Units, charged: Money? = none }
+
+Reading is Shown {
+  fn text(self) -> Text { "the {@kind.label} of {@value} on {periods.date_of(@day)}" }
+}
+
+// On one meter: a real reading, the estimates after it, and the next real reading if there is one.
+pub data Stretch { dial: Dial, readings: List<Reading> }
+  where readings.size >= 2
+    and readings[0].kind.is_real
+    and every at in 1..readings.size - 1 { not readings[at].kind.is_real }
+    and every reading in readings { dial.can_show(reading.value) }
+
+pub fn Stretch.first(self) -> Reading { @readings[0] }
+pub fn Stretch.last(self) -> Reading { @readings[@readings.size - 1] }
+pub fn Stretch.is_measured(self) -> Bool { @last().kind.is_real }
+
+// The period from each reading to the next.
+pub fn Stretch.spans(self) -> List<Period> {
+  List.filled_by(@readings.size - 1, at => Period {
+    start: @readings[at].day,
+    end: @readings[at + 1].day,
+  })
+}
+
+// The bills from one actual reading to the next, or to the latest estimate. They're corrected
+// together or held together. There's a stretch for each meter that was in place meanwhile.
+pub data Run { stretches: List<Stretch> }
+  where stretches.size > 0 and stretches[stretches.size - 1].last().kind != :removed

@@ -46,6 +46,11 @@ pub fn Stretch.first(self) -> Reading { @readings[0] }
 pub fn Stretch.last(self) -> Reading { @readings[@readings.size - 1] }
 pub fn Stretch.is_measured(self) -> Bool { @last().kind.is_real }
 
+// The usage between the stretch's real readings, or zero if it has only one.
+pub spec fn Stretch.metered_units(self) -> Int {
+  if @is_measured() { (@last().value - @first().value).floor_mod(@dial.turn) } else { 0 }
+}
+
 // The period from each reading to the next.
 pub fn Stretch.spans(self) -> List<Period> {
   List.filled_by(@readings.size - 1, at => Period {
@@ -58,3 +63,9 @@ pub fn Stretch.spans(self) -> List<Period> {
 // together or held together. There's a stretch for each meter that was in place meanwhile.
 pub data Run { stretches: List<Stretch> }
   where stretches.size > 0 and stretches[stretches.size - 1].last().kind != :removed
+
+pub fn Run.has_every_charge(self) -> Bool {
+  @stretches.all(stretch => {
+    stretch.readings[1..].all(reading => reading.kind == :removed or reading.charged is not none)
+  })
+}

@@ -1,0 +1,124 @@
+// Decides which readings are implausible, and so are held for a clerk.
+import ./meter { Dial, Reading, Run, Stretch }
+import ./shares { Units }
+
+// The range of this customer's average use in a day.
+pub data Limits { min_daily: Units, max_daily: Units } where min_daily <= max_daily
+
+pub fn Limits.least(self, from: Reading, to: Reading) -> i128 {
+  i128(@min_daily) * (to.day - from.day)
+}
+
+// A meter that's read on the day it was installed is allowed one day's use.
+pub fn Limits.most(self, from: Reading, to: Reading) -> i128 {
+  i128(@max_daily) * max(to.day - from.day, 1)
+}
+
+pub type Doubt =
+  | backwards  // It's lower, and a rollover would take too many units.
+  | too_high
+  | too_low
+  | turns_unclear  // The dial could also have gone all the way round once more.
+  | wild_estimate  // The old charges that it implies are too doubtful to refund.
+  | follows_held   // It can only be measured from a reading that's held.
+
+pub data Hold { reading: Reading, since: Reading, doubt: Doubt }
+
+// Only real readings are compared, so an overestimate can't be mistaken for a rollover.
+fn Limits.doubt(self, dial: Dial, from: Reading, to: Reading) -> Doubt? {
+  used = dial.advance(from.value, to.value)
+  if used > @most(from, to) {
+    return if to.value < from.value { :backwards } else { :too_high }
+  }
+
+  if i128(used) + dial.turn <= @most(from, to) { return :turns_unclear }
+  if used < @least(from, to) { :too_low } else { none }
+}
+
+// Whatever the customer really used, up to their limit, it's either found exactly or held.
+pub proof fn usage_is_never_mistaken(
+  limits: Limits,
+  dial: Dial,
+  from: Reading,
+  to: Reading,
+  used: Int,
+) {
+  require dial.can_show(from.value), 0 <= used <= limits.max_daily * (to.day - from.day)
+  require to.value == (from.value + used) % dial.turn
+  claim limits.doubt(dial, from, to) is not none or dial.advance(from.value, to.value) == used
+}
+
+pub spec fn Limits.is_plausible(self, stretch: Stretch) -> Bool {
+  days = stretch.last().day - stretch.first().day
+  most = @max_daily * max(days, 1)
+  used = stretch.metered_units()
+  not stretch.is_measured() or @min_daily * days <= used <= most < used + stretch.dial.turn
+}
+
+// How far an old bill took the dial to be past a real reading, which is negative if it was behind.
+// A lower value counts as a rollover if that's plausible, or is the shorter way round.
+pub fn Limits.face_value(self, dial: Dial, from: Reading, to: Reading) -> Int {
+  forward = dial.advance(from.value, to.value)
+  if forward <= @most(from, to) or forward <= dial.turn / 2 {
+    forward
+  } else {
+    to.value - from.value
+  }
+}
+
+fn Limits.wild_estimates(self, stretch: Stretch) -> List<Hold> {
+  since = stretch.first()
+  stretch.readings
+    .filter(
+      reading => not reading.kind.is_real
+        and @face_value(stretch.dial, since, reading).abs() > @most(since, reading)
+    )
+    .map(reading => Hold { reading, since, doubt: :wild_estimate })
+}
+
+// Reviews an account's runs in order. While the latest real reading is held, `last_trusted` is the
+// last one on that meter that wasn't.
+pub type Reviewer { pub readonly limits: Limits, last_trusted: Reading? = none }
+
+pub fn Reviewer.new(limits: Limits) -> Reviewer { Reviewer { limits } }
+
+// After a hold, a reading is trusted again if it fits either the held one or the last trusted one.
+fn Reviewer.review_real_readings(edit self, stretch: Stretch) -> List<Hold> {
+  claim @limits == old @limits
+  claim result.is_empty() == (old @last_trusted is none and @limits.is_plausible(stretch))
+
+  first = stretch.first()
+  last = stretch.last()
+  var holds = List<Hold>(), trusted = first
+  if @last_trusted.take() is some(earlier) {
+    holds.push(Hold { reading: last, since: first, doubt: :follows_held })
+    trusted = earlier
+  }
+
+  if stretch.is_measured()
+      and @limits.doubt(stretch.dial, first, last) is not none
+      and @limits.doubt(stretch.dial, trusted, last) is some(doubt) {
+    if last.kind != :removed { @last_trusted = trusted }
+    return [Hold { reading: last, since: trusted, doubt }]
+  }
+
+  holds
+}
+
+// Returns the reasons to hold the run's bills. They may be corrected only if there are none.
+pub fn Reviewer.review(edit self, run: Run) -> List<Hold> {
+  claim @limits == old @limits
+  claim if result.is_empty() {
+    every stretch in run.stretches { @limits.is_plausible(stretch) }
+  }
+
+  // The estimates only matter for working out the old charges.
+  needs_estimates = not run.has_every_charge()
+  var holds = List<Hold>()
+  for stretch in run.stretches {
+    if needs_estimates and @last_trusted is none { holds.append(@limits.wild_estimates(stretch)) }
+    holds.append(@review_real_readings(stretch))
+  }
+
+  holds
+}

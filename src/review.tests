@@ -1,0 +1,69 @@
+import ./helpers { actual, estimate, replaced_on }
+import ./history { Replacement }
+
+// The doubts about each run, on a meter with four digits, at 1 to 50 units a day.
+fn doubts(readings: [Reading], replacements: [Replacement] = []) -> List<List<Doubt>> {
+  var reviewer = Reviewer(Limits { min_daily: 1, max_daily: 50 })
+  history.arrange(Dial(4), readings, replacements)
+    .map(run => reviewer.review(run).map(hold => hold.doubt))
+}
+
+// The same, for actual readings that are a day apart.
+fn daily_doubts(values: [Units]) -> List<List<Doubt>> {
+  doubts(List.filled_by(values.size, at => Reading { day: at, kind: :actual, value: values[at] }))
+}
+
+test "usage at either limit is accepted, and beyond it is held" {
+  expect daily_doubts([100, 101, 151]) == [[], []]
+  expect daily_doubts([100, 151]) == [[:too_high]]
+  expect daily_doubts([100, 100]) == [[:too_low]]
+}
+
+test "a lower reading is a rollover only if the customer could have used that much" {
+  expect daily_doubts([9990, 40]) == [[]]
+  expect daily_doubts([9990, 41]) == [[:backwards]]
+  expect daily_doubts([500, 499]) == [[:backwards]]
+}
+
+test "a reading below an estimate isn't doubted" {
+  expect doubts([actual("2026-01-01", 0), estimate("2026-02-01", 900), actual("2026-03-01", 600)])
+    == [[]]
+}
+
+test "a gap that could hide a whole turn of the dial is held" {
+  // 210 days allow 10,500 units.
+  expect doubts([actual("2026-01-01", 0), actual("2026-07-30", 500)]) == [[:turns_unclear]]
+  expect doubts([actual("2026-01-01", 0), actual("2026-07-30", 501)]) == [[]]
+}
+
+test "a misreading holds the bills on both sides of it, and no more" {
+  expect daily_doubts([100, 710, 120, 130]) == [[:too_high], [:follows_held], []]
+  expect daily_doubts([100, 90, 120, 130]) == [[:backwards], [:follows_held], []]
+}
+
+test "billing resumes after a jump that later readings bear out" {
+  expect daily_doubts([100, 710, 720, 730]) == [[:too_high], [:follows_held], []]
+}
+
+test "two misreadings in a row are both held" {
+  expect daily_doubts([100, 710, 90, 130, 140]) == [[:too_high], [:backwards], [:follows_held], []]
+}
+
+test "a doubt about the old meter doesn't pass to the new one" {
+  readings = [actual("2026-01-01", 500), actual("2026-02-01", 200), actual("2026-03-01", 400)]
+  expect doubts(readings, [replaced_on("2026-01-10", 499, 0)]) == [[:backwards], []]
+}
+
+test "an estimate that missed a replacement is held until the old charges are given" {
+  var readings: List<Reading> = [
+    actual("2026-01-01", 5000),
+    estimate("2026-02-01", 5300),
+    actual("2026-03-01", 400),
+  ]
+  replacements = [replaced_on("2026-01-10", 5100, 0)]
+  expect doubts(readings, replacements) == [[:wild_estimate]]
+  readings[1].charged = 30
+  expect doubts(readings, replacements) == [[:wild_estimate]]
+  readings[2].charged = 20
+  expect doubts(readings, replacements) == [[]]
+}

@@ -1,0 +1,67 @@
+import ./helpers { actual, between, estimate, even_seasons, replaced_on }
+import ./history { Replacement }
+import ./meter { Dial }
+
+// One run of two bills of ten days each, which starts on a meter with four digits.
+fn two_bills(
+  start: Units,
+  guess: Units,
+  end: Units,
+  replacements: [Replacement] = [],
+) -> List<Usage> {
+  only_run(
+    [actual("2026-01-01", start), estimate("2026-01-11", guess), actual("2026-01-21", end)],
+    replacements,
+  )
+}
+
+fn only_run(readings: [Reading], replacements: [Replacement]) -> List<Usage> {
+  [run] = history.arrange(Dial(4), readings, replacements) else panic("expected one run")
+  by_bill(run, even_seasons, Limits { min_daily: 0, max_daily: 100 })
+}
+
+// Each bill's old units, corrected units and corrected reading.
+fn figures(bills: [Usage]) -> List<(Int, Int, Int)> {
+  bills.map(bill => (bill.old_units, bill.corrected_units(), bill.corrected_value))
+}
+
+test "a catch-up is moved back into the estimated bill" {
+  bills = two_bills(1000, 1100, 1800)
+  expect figures(bills) == [(100, 400, 1400), (700, 400, 1800)]
+  expect bills.map(bill => bill.events) == [[], [:underestimated(300)]]
+}
+
+test "a reading below the estimate is an overestimate and not a rollover" {
+  bills = two_bills(1000, 1500, 1200)
+  expect figures(bills) == [(500, 100, 1100), (-300, 100, 1200)]
+  expect bills.map(bill => bill.events) == [[], [:overestimated(400)]]
+}
+
+test "a rollover is placed in the bill where the corrected dial passes zero" {
+  bills = two_bills(9900, 9950, 100)
+  expect figures(bills) == [(50, 100, 0), (150, 100, 100)]
+  expect bills.map(bill => bill.events) == [[:rolled_over], [:underestimated(50)]]
+}
+
+test "an estimate can roll over when the meter didn't" {
+  bills = two_bills(9900, 200, 9990)
+  expect figures(bills) == [(300, 45, 9945), (-210, 45, 9990)]
+  expect bills.map(bill => bill.events) == [[], [:overestimated(255)]]
+}
+
+test "each meter's usage stays on its own side of a replacement" {
+  bills = two_bills(1000, 1050, 17, [replaced_on("2026-01-16", 1300, 7)])
+  expect figures(bills) == [(50, 200, 1200), (260, 110, 17)]
+  expect bills[1].period == between("2026-01-11", "2026-01-21")
+}
+
+test "an old meter's final reading corrects its estimates, but not the new meter's" {
+  readings = [actual("2026-01-01", 1000), estimate("2026-01-11", 1050), estimate("2026-01-21", 30)]
+  bills = only_run(readings, [replaced_on("2026-01-16", 1300, 0)])
+  expect bills.map(bill => (bill.redistributed, bill.still_estimated)) == [(200, 0), (100, 30)]
+}
+
+test "units on a new meter's first day go to the bill that's read that day" {
+  bills = two_bills(1000, 1050, 3, [replaced_on("2026-01-21", 1200, 0)])
+  expect figures(bills) == [(50, 100, 1100), (153, 103, 3)]
+}

@@ -24,3 +24,11 @@ pub fn estimate(date: Str, value: Units) -> Reading {
 pub fn replaced_on(date: Str, old_final: Units, new_initial: Units) -> Replacement {
   Replacement { day: day(date), old_final, new_initial, new_dial: Dial(5) }
 }
+
+pub const winter: Str = embed "../examples/winter.json"
+
+pub fn winter_with(original: Str, changed: Str) -> Text {
+  require winter.contains(original)
+
+  winter.replace(original, changed)
+}

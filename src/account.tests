@@ -1,0 +1,38 @@
+import ./helpers { day, winter_with }
+
+test "every part of the file is read" {
+  parsed = Account.parse(helpers.winter)
+  expect parsed.name == "A-1042" and parsed.limits == Limits { min_daily: 0, max_daily: 60 }
+  expect parsed.weights.by_month[0] == 1.5
+  expect parsed.prices.dated[1].from == day("2026-01-15")
+  expect parsed.prices.dated[1].rate.tiers[0].unit_price == 0.36
+  expect parsed.runs[1].stretches.map(stretch => stretch.dial.turn) == [100_000, 1_000_000]
+  expect parsed.runs[1].stretches[0].readings[1].charged == 129.80
+}
+
+test "a field that's unknown or out of range is refused" {
+  (good, bad) = each(
+    (`"replacements"`, `"replacement"`),
+    (`"meter_digits": 5`, `"meter_digits": 13`),
+    (`"meter_digits": 5`, `"meter_digits": 5, "min_daily_units": 61`),
+    (`"estimate"`, `"removed"`),
+    ("98850", "-1"),
+    ("98850", "98850.5"),
+    ("[1.5, ", "["),
+    ("[1.5, ", "[-1, "),
+    ("0.12", "-0.12"),
+    ("0.12", "0.1234567"),
+    (`0.36 }`, `0.36 }, { "above": 600, "unit_price": 1 }`),
+  )
+  expect Account.parse(winter_with(good, bad)) fails json.Error { .. }
+}
+
+test "the dates of readings, replacements and rates are all validated" {
+  source = winter_with(each("2026-03-01", "2026-03-16", "2026-01-15"), "2026-02-29")
+  expect Account.parse(source) fails periods.NoSuchDate { date: "2026-02-29" }
+}
+
+test "rates that tie or are out of order are refused" {
+  source = winter_with("2025-01-01", each("2026-01-15", "2026-01-16"))
+  expect Account.parse(source) fails RateOutOfOrder { from: "2026-01-15" }
+}

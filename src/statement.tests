@@ -1,0 +1,55 @@
+import ./helpers { actual, day, estimate, even_seasons, replaced_on }
+import ./history { Replacement }
+import ./meter { Dial, Reading }
+import ./rates { Rate, Tier }
+import ./review { Limits }
+import ./tariff { DatedRate, Tariff }
+
+// Each bill's old charge and outcome, at 0.10 a unit up to 400 a month and 0.50 beyond that.
+fn charges(readings: [Reading], replacements: [Replacement] = []) -> List<(Money, Outcome)> {
+  rate = Rate { daily_charge: 0, unit_price: 0.10, tiers: [Tier { above: 400, unit_price: 0.50 }] }
+  customer = Account {
+    name: "A",
+    limits: Limits { min_daily: 0, max_daily: 50 },
+    weights: even_seasons,
+    prices: Tariff { dated: [DatedRate { from: day("2026-01-01"), rate }] },
+    runs: history.arrange(Dial(5), readings, replacements),
+  }
+
+  rebill(customer).flat_map(run => run.bills.map(bill => (bill.old_charge, bill.outcome)))
+}
+
+test "a catch-up no longer lands in the expensive tier" {
+  expect charges([actual("2026-01-01", 0), estimate("2026-02-01", 50), actual("2026-03-01", 590)])
+    == [(5, :corrected(31)), (110, :corrected(28))]
+}
+
+test "an overestimate is refunded" {
+  expect charges([actual("2026-01-01", 0), estimate("2026-02-01", 700), actual("2026-03-01", 590)])
+    == [(190, :corrected(31)), (0, :corrected(28))]
+}
+
+test "an old charge that's given is used, even if it's a credit" {
+  credited = Reading { ..actual("2026-03-01", 590), charged: -55 }
+  expect charges([actual("2026-01-01", 0), estimate("2026-02-01", 700), credited])[1]
+    == (-55, :corrected(28))
+}
+
+test "estimates after the last real reading are left alone" {
+  readings = [actual("2026-01-01", 0), estimate("2026-02-01", 50), estimate("2026-03-01", 150)]
+  expect charges(readings) == [(5, :awaiting_reading), (10, :awaiting_reading)]
+  expect charges(readings, [replaced_on("2026-01-20", 200, 0)])
+    == [(25, :corrected(25)), (10, :awaiting_reading)]
+}
+
+test "bills that rest on a held reading aren't corrected, and later ones are" {
+  readings = [
+    actual("2026-01-01", 1000),
+    estimate("2026-02-01", 1100),
+    actual("2026-03-01", 900),
+    actual("2026-04-01", 1300),
+    actual("2026-05-01", 1400),
+  ]
+
+  expect charges(readings) == [(10, :held), (0, :held), (40, :held), (10, :corrected(10))]
+}

@@ -1,0 +1,145 @@
+// Lays out old and corrected charges side by side, and lists what a clerk has to look at.
+import printf
+import unicode
+import ./periods { date_of }
+import ./rates { Money, TooMuchMoney }
+import ./review { Doubt, Hold }
+import ./statement { Bill, RebilledRun, billed_units }
+import ./usage { Event }
+
+const headings: List<List<Text>> = [
+  ["", "", "", "", "Old", "Old", "Corrected", "Corrected", "Corrected"],
+  [
+    "First day", "Last day", "Reading", "Kind", "units", "charge", "reading", "units", "charge",
+    "Change", "Notes",
+  ],
+]
+
+const alignments: List<unicode.Align> = [
+  :left,
+  :left,
+  :right,
+  :left,
+  :right,
+  :right,
+  :right,
+  :right,
+  :right,
+  :right,
+]
+
+fn change(from: Money, to: Money) -> Money { to.checked_sub(from) else fail TooMuchMoney {} }
+
+fn signed(amount: Money) -> Text {
+  if amount > 0 { "+{amount}" } else { "{amount}" }
+}
+
+fn note(event: Event) -> Text {
+  match event {
+    :rolled_over => "dial rolled over"
+    :overestimated(units) => "last estimate was {units} too high"
+    :underestimated(units) => "last estimate was {units} too low"
+    :meter_replaced(final) => "meter replaced on {date_of(final.day)} at {final.value}"
+  }
+}
+
+fn bill_row(bill: Bill) -> List<Text> {
+  used = bill.used
+  as_billed: List<Text> = [
+    "{date_of(used.period.start)}",
+    "{date_of(used.period.end - 1)}",
+    "{used.reading.value}",
+    "{used.reading.kind.name}",
+    "{billed_units(used)}",
+    "{bill.old_charge}",
+  ]
+
+  correction: List<Text> = match bill.outcome {
+    :held => ["-", "-", "-", "-", "HELD"]
+    :awaiting_reading => ["-", "-", "-", "-", "awaiting a real reading"]
+    :corrected(charge) => [
+      "{used.corrected_value}",
+      "{used.corrected_units()}",
+      "{charge}",
+      signed(change(bill.old_charge, charge)),
+      used.events.map(note).join("; "),
+    ]
+  }
+
+  as_billed + correction
+}
+
+// These cover only the corrected bills, so that the old and the new can be compared.
+type Totals {
+  bills: Int = 0,
+  old_units: i128 = 0,
+  old_charge: Money = 0,
+  units: i128 = 0,
+  charge: Money = 0,
+}
+
+fn Totals.add(edit self, bill: Bill) {
+  :corrected(charge) = bill.outcome else return
+  @bills += 1
+  @old_units += billed_units(bill.used)
+  @old_charge = @old_charge.checked_add(bill.old_charge) else fail TooMuchMoney {}
+  @units += bill.used.corrected_units()
+  @charge = @charge.checked_add(charge) else fail TooMuchMoney {}
+}
+
+fn Totals.row(self) -> List<Text> {
+  net = signed(change(@old_charge, @charge))
+  [
+    "Rebilled",
+    @bills.with_noun("bill", "bills"),
+    "",
+    "",
+    "{@old_units}",
+    "{@old_charge}",
+    "",
+    "{@units}",
+    "{@charge}",
+    net,
+  ]
+}
+
+fn Totals.verdict(self) -> Text {
+  net = change(@old_charge, @charge)
+  if net > 0 { return "Further charge to the customer: {net}" }
+  if net < 0 {
+    return "Credit to the customer: {change(@charge, @old_charge)}"
+  }
+
+  "No adjustment."
+}
+
+table complaint(doubt: Doubt) -> Str {
+  :backwards     => "is lower than a rollover can explain"
+  :too_high      => "means more than max_daily_units"
+  :too_low       => "means less than min_daily_units"
+  :turns_unclear => "could hide a whole turn of the dial"
+  :wild_estimate => "is too far off to work out the old charges from"
+  :follows_held  => "can't be billed until an earlier hold is settled"
+}
+
+fn hold_line(hold: Hold) -> Text {
+  "- {hold.reading} {complaint(hold.doubt)}\n  (measured from {hold.since})\n"
+}
+
+pub fn render(name: Str, runs: [RebilledRun]) -> Text {
+  var rows = copy headings, totals = Totals {}, held = ""
+  for run in runs {
+    for bill in run.bills {
+      rows.push(bill_row(bill))
+      totals.add(bill)
+    }
+
+    for hold in run.holds { held.add(hold_line(hold)) }
+  }
+
+  rows.push(totals.row())
+  var text = "Account {printf.replace_control_chars(name)}\n\n"
+  text.add("{unicode.format_table(rows, alignments)}\n{totals.verdict()}\n")
+  if not held.is_empty() { text.add("\nHeld for a clerk:\n{held}") }
+  text
+}

@@ -1,0 +1,55 @@
+#!/usr/bin/env python3
+"""Runs the built program, $PROGRAM, on a very long history and on the largest numbers."""
+import datetime
+import json
+import os
+import subprocess
+
+DAYS = int(os.environ.get("DAYS", 50_000))
+FULL_DIAL = 10**12 - 1
+
+
+def date(day):
+    return datetime.date.fromordinal(day + 1).isoformat()
+
+
+def rebill(**fields):
+    account = {"account": "large", "meter_digits": 12, **fields}
+    return subprocess.run([os.environ["PROGRAM"]], input=json.dumps(account), capture_output=True, text=True)
+
+
+def corrected_totals(result):
+    assert result.returncode == 0, result.stderr
+    *_, units, charge, _change = next(line for line in result.stdout.splitlines() if line.startswith("Rebilled")).split()
+    return int(units), charge
+
+
+def test_an_estimate_and_a_new_rate_every_day():
+    readings = [{"date": date(day), "kind": "estimate" if day else "actual", "value": day} for day in range(DAYS)]
+    readings.append({"date": date(DAYS), "kind": "actual", "value": 10 * DAYS})
+    rates = [{"from": date(day), "unit_price": day % 7} for day in range(DAYS)]
+    charge = sum(10 * rate["unit_price"] for rate in rates)
+    assert corrected_totals(rebill(max_daily_units=20, rates=rates, readings=readings)) == (10 * DAYS, f"{charge}.00")
+
+
+def full_dial_over_the_whole_calendar(unit_price):
+    return rebill(
+        max_daily_units=300_000,
+        seasonal_weights=[1_000_000] * 12,
+        rates=[{"from": "0001-01-01", "unit_price": unit_price, "tiers": [{"above": 2**63 - 1, "unit_price": 0}]}],
+        readings=[
+            {"date": "0001-01-01", "kind": "actual", "value": 1},
+            {"date": "5000-01-01", "kind": "estimate", "value": 2},
+            {"date": "9999-12-31", "kind": "actual", "value": 0},
+        ],
+    )
+
+
+def test_the_largest_numbers():
+    assert corrected_totals(full_dial_over_the_whole_calendar(1)) == (FULL_DIAL, f"{FULL_DIAL}.00")
+    result = full_dial_over_the_whole_calendar(9 * 10**12)
+    assert (result.returncode, result.stdout, result.stderr) == (2, "", "rebill: the charges are too large to add up\n")
+
+
+test_an_estimate_and_a_new_rate_every_day()
+test_the_largest_numbers()

@@ -24,8 +24,15 @@ pub type Doubt =
 
 pub data Hold { reading: Reading, since: Reading, doubt: Doubt }
 
+// However long the gap, a reading that's within a tenth of the dial behind the last is far likelier
+// to be a misreading than nearly a whole turn.
+fn is_just_behind(dial: Dial, from: Reading, to: Reading) -> Bool {
+  0 < from.value - to.value <= dial.turn / 10
+}
+
 // Only real readings are compared, so an overestimate can't be mistaken for a rollover.
 fn Limits.doubt(self, dial: Dial, from: Reading, to: Reading) -> Doubt? {
+  if is_just_behind(dial, from, to) { return :backwards }
   used = dial.advance(from.value, to.value)
   if used > @most(from, to) {
     return if to.value < from.value { :backwards } else { :too_high }
@@ -52,7 +59,13 @@ pub spec fn Limits.is_plausible(self, stretch: Stretch) -> Bool {
   days = stretch.last().day - stretch.first().day
   most = @max_daily * max(days, 1)
   used = stretch.metered_units()
-  not stretch.is_measured() or @min_daily * days <= used <= most < used + stretch.dial.turn
+  drop = stretch.first().value - stretch.last().value
+  if stretch.is_measured() {
+    @min_daily * days <= used <= most < used + stretch.dial.turn
+      and (drop <= 0 or 10 * drop > stretch.dial.turn)
+  } else {
+    true
+  }
 }
 
 // How far an old bill took the dial to be past a real reading, which is negative if it was behind.

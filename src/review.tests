@@ -36,6 +36,12 @@ test "a gap that could hide a whole turn of the dial is held" {
   expect doubts([actual("2026-01-01", 0), actual("2026-07-30", 501)]) == [[]]
 }
 
+test "a reading just behind the last is held, even if the gap allows a whole turn" {
+  start = actual("2026-01-01", 5000)
+  expect doubts([start, actual("2026-07-30", each(4999, 4000))]) == [[:backwards]]
+  expect doubts([start, actual("2026-07-30", 3999)]) == [[]]
+}
+
 test "a misreading holds the bills on both sides of it, and no more" {
   expect daily_doubts([100, 710, 120, 130]) == [[:too_high], [:follows_held], []]
   expect daily_doubts([100, 90, 120, 130]) == [[:backwards], [:follows_held], []]

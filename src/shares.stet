@@ -5,9 +5,12 @@ pub type Weight = Int where it >= 0
 
 // What's rounded off one share is carried into the next, so the last share closes the total.
 pub fn spread(total: Units, weights: [Weight]) -> List<Units> {
-  require weights.sum() > 0
+  require 0 < weights.sum() <= Int.max_value()
   claim result.size == weights.size
   claim result.sum() == total
+
+  // A negative share wouldn't fit in Units, so this shows that there never is one.
+  claim never panics
 
   // Each share is less than one unit from its exact proportion.
   claim every at in 0..weights.size {

@@ -26,6 +26,8 @@ spec fn times_priced(parts: [RatedDays], day: Int) -> Int {
 }
 
 fn Tariff.divide(self, period: Period) -> List<RatedDays> {
+  claim if fails { @dated.is_empty() or period.start < @dated[0].from }
+
   // Each day of the period is priced once, and no other day is.
   claim if succeeds {
     every day: Int {

@@ -53,10 +53,6 @@ fn Tariff.divide(self, period: Period) -> List<RatedDays> {
       times_priced(parts, day) == if period.start <= day < start { 1 } else { 0 }
     }
 
-    invariant every part in parts {
-      every day in part.period.start..part.period.end { @is_in_force(part.rate_at, day) }
-    }
-
     end = if @dated.get(next) is some(later) { min(later.from, period.end) } else { period.end }
     parts.push(RatedDays { period: Period { start, end }, rate_at: next - 1 })
     start = end

@@ -5,12 +5,10 @@ import ./shares { Units }
 // The range of this customer's average use in a day.
 pub data Limits { min_daily: Units, max_daily: Units } where min_daily <= max_daily
 
-pub fn Limits.least(self, from: Reading, to: Reading) -> i128 {
-  i128(@min_daily) * (to.day - from.day)
-}
+fn Limits.least(self, from: Reading, to: Reading) -> i128 { i128(@min_daily) * (to.day - from.day) }
 
 // A meter that's read on the day it was installed is allowed one day's use.
-pub fn Limits.most(self, from: Reading, to: Reading) -> i128 {
+fn Limits.most(self, from: Reading, to: Reading) -> i128 {
   i128(@max_daily) * max(to.day - from.day, 1)
 }
 
@@ -72,11 +70,8 @@ pub spec fn Limits.is_plausible(self, stretch: Stretch) -> Bool {
 // A lower value counts as a rollover if that's plausible, or is the shorter way round.
 pub fn Limits.face_value(self, dial: Dial, from: Reading, to: Reading) -> Int {
   forward = dial.advance(from.value, to.value)
-  if forward <= @most(from, to) or forward <= dial.turn / 2 {
-    forward
-  } else {
-    to.value - from.value
-  }
+  is_in_reach = forward <= @most(from, to) or forward <= dial.turn / 2
+  if is_in_reach and not is_just_behind(dial, from, to) { forward } else { to.value - from.value }
 }
 
 fn Limits.wild_estimates(self, stretch: Stretch) -> List<Hold> {

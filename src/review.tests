@@ -42,6 +42,11 @@ test "a reading just behind the last is held, even if the gap allows a whole tur
   expect doubts([start, actual("2026-07-30", 3999)]) == [[]]
 }
 
+test "an estimate just behind a real reading wasn't a bill for a whole turn" {
+  limits = Limits { min_daily: 0, max_daily: 50 }
+  expect limits.face_value(Dial(4), actual("2026-01-01", 5000), estimate("2026-07-30", 4999)) == -1
+}
+
 test "a misreading holds the bills on both sides of it, and no more" {
   expect daily_doubts([100, 710, 120, 130]) == [[:too_high], [:follows_held], []]
   expect daily_doubts([100, 90, 120, 130]) == [[:backwards], [:follows_held], []]

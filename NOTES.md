@@ -12,3 +12,16 @@
 4. Each day is priced under the rates in force on that day.
 5. Nobody pays for a turn of the dial because an estimate was too high.
 6. No bill is corrected from an implausible reading. It's held for a clerk.
+
+## Other rules
+- Only whole units are shared. What's rounded off one bill is carried into the next.
+- If every day between two real readings has a seasonal weight of zero, the units are shared by days.
+- When the rate changes within a bill, its units are shared among the rates by seasonal weight, and each share has its own part of the tiers.
+- A tier's limit for part of a month is rounded to the nearest unit. A bill is rounded once, to the nearest cent. Halves go up.
+- A bill between two actual readings is repriced too, so it changes only if its `charged` disagrees with the rates.
+- A replacement doesn't end a bill. Its two readings are real, so the old meter's estimates are corrected even if the new meter has only estimates so far.
+- A replacement needs a final reading. For a dead meter, a clerk has to supply an agreed one.
+- The bills between two actual readings are held together, and so are those that start from a held real reading.
+- After a hold, a real reading is trusted if it's plausible from either the held one or the last trusted one. A new meter's initial reading is always trusted.
+- When two real readings disagree, the later one is held, and the report names both.
+- Held bills, and those awaiting a real reading, are left out of the totals.

@@ -38,9 +38,9 @@ def full_dial_over_the_whole_calendar(unit_price):
         seasonal_weights=[1_000_000] * 12,
         rates=[{"from": "0001-01-01", "unit_price": unit_price, "tiers": [{"above": 2**63 - 1, "unit_price": 0}]}],
         readings=[
-            {"date": "0001-01-01", "kind": "actual", "value": 1},
+            {"date": "0001-01-01", "kind": "actual", "value": 0},
             {"date": "5000-01-01", "kind": "estimate", "value": 2},
-            {"date": "9999-12-31", "kind": "actual", "value": 0},
+            {"date": "9999-12-31", "kind": "actual", "value": FULL_DIAL},
         ],
     )
 

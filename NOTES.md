@@ -19,7 +19,7 @@
 - When the rate changes within a bill, its units are shared among the rates by seasonal weight, and each share has its own part of the tiers.
 - A tier's limit for part of a month is rounded to the nearest unit. A bill is rounded once, to the nearest cent. Halves go up.
 - A bill between two actual readings is repriced too, so it changes only if its `charged` disagrees with the rates.
-- A replacement doesn't end a bill. Its two readings are real, so the old meter's estimates are corrected even if the new meter has only estimates so far.
+- A replacement doesn't end a bill. Its two readings are real, so the old meter's estimates are corrected even if the new meter has only estimates so far. The bill for the replacement then takes the new meter's units from its first estimate.
 - A replacement needs a final reading. For a dead meter, a clerk has to supply an agreed one.
 - The bills between two actual readings are held together, and so are those that start from a held real reading.
 - After a hold, a real reading is trusted if it's plausible from either the held one or the last trusted one. A new meter's initial reading is always trusted.

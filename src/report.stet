@@ -114,12 +114,13 @@ fn Totals.verdict(self) -> Text {
 }
 
 table complaint(doubt: Doubt) -> Str {
-  :backwards     => "is lower than a rollover can explain"
-  :too_high      => "means more than max_daily_units"
-  :too_low       => "means less than min_daily_units"
-  :turns_unclear => "could hide a whole turn of the dial"
-  :wild_estimate => "is too far off to work out the old charges from"
-  :follows_held  => "can't be billed until an earlier hold is settled"
+  :backwards      => "is lower than a rollover can explain"
+  :too_high       => "means more than max_daily_units"
+  :too_low        => "means less than min_daily_units"
+  :turns_unclear  => "could hide a whole turn of the dial"
+  :wild_estimate  => "is too far off to work out the old charges from"
+  :wild_new_meter => "is too far off to bill the new meter from"
+  :follows_held   => "can't be billed until an earlier hold is settled"
 }
 
 fn hold_line(hold: Hold) -> Text {

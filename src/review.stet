@@ -16,9 +16,10 @@ pub type Doubt =
   | backwards  // It's lower, and a rollover would take too many units.
   | too_high
   | too_low
-  | turns_unclear  // The dial could also have gone all the way round once more.
-  | wild_estimate  // The old charges that it implies are too doubtful to refund.
-  | follows_held   // It can only be measured from a reading that's held.
+  | turns_unclear   // The dial could also have gone all the way round once more.
+  | wild_estimate   // The old charges that it implies are too doubtful to refund.
+  | wild_new_meter  // It would be billed as a new meter's usage, with no real reading to go by.
+  | follows_held    // It can only be measured from a reading that's held.
 
 pub data Hold { reading: Reading, since: Reading, doubt: Doubt }
 
@@ -74,14 +75,27 @@ pub fn Limits.face_value(self, dial: Dial, from: Reading, to: Reading) -> Int {
   if is_in_reach and not is_just_behind(dial, from, to) { forward } else { to.value - from.value }
 }
 
-fn Limits.wild_estimates(self, stretch: Stretch) -> List<Hold> {
+fn Limits.is_wild(self, stretch: Stretch, reading: Reading) -> Bool {
+  not reading.kind.is_real
+    and @face_value(stretch.dial, stretch.first(), reading).abs() > @most(stretch.first(), reading)
+}
+
+// An estimate matters if the old charges are worked out from it. A new meter's first estimate also
+// goes into the corrected bill for the replacement, until that meter has a real reading.
+fn Limits.review_estimates(self, stretch: Stretch, has_every_charge: Bool) -> List<Hold> {
   since = stretch.first()
-  stretch.readings
-    .filter(
-      reading => not reading.kind.is_real
-        and @face_value(stretch.dial, since, reading).abs() > @most(since, reading)
-    )
-    .map(reading => Hold { reading, since, doubt: :wild_estimate })
+  if not has_every_charge {
+    return stretch.readings
+      .filter(reading => @is_wild(stretch, reading))
+      .map(reading => Hold { reading, since, doubt: :wild_estimate })
+  }
+
+  next = stretch.readings[1]
+  if since.kind == :installed and not stretch.is_measured() and @is_wild(stretch, next) {
+    return [Hold { reading: next, since, doubt: :wild_new_meter }]
+  }
+
+  []
 }
 
 // Reviews an account's runs in order. While the latest real reading is held, `last_trusted` is the
@@ -120,11 +134,13 @@ pub fn Reviewer.review(edit self, run: Run) -> List<Hold> {
     every stretch in run.stretches { @limits.is_plausible(stretch) }
   }
 
-  // The estimates only matter for working out the old charges.
-  needs_estimates = not run.has_every_charge()
+  has_every_charge = run.has_every_charge()
   var holds = List<Hold>()
   for stretch in run.stretches {
-    if needs_estimates and @last_trusted is none { holds.append(@limits.wild_estimates(stretch)) }
+    if @last_trusted is none {
+      holds.append(@limits.review_estimates(stretch, has_every_charge))
+    }
+
     holds.append(@review_real_readings(stretch))
   }
 

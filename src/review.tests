@@ -78,3 +78,26 @@ test "an estimate that missed a replacement is held until the old charges are gi
   readings[2].charged = 20
   expect doubts(readings, replacements) == [[]]
 }
+
+test "a new meter's first estimate is held if it would be billed, even with the old charge given" {
+  start = actual("2026-01-01", 4000)
+  replacements = [replaced_on("2026-01-10", 4100, 0)]
+
+  // The new meter's 22 days allow 1,100 units.
+  for (value, expected) in [
+    (1100, List<Doubt>()),
+    (1101, [:wild_new_meter]),
+    (4300, [:wild_new_meter]),
+  ] {
+    guess = Reading { ..estimate("2026-02-01", value), charged: 30 }
+    expect doubts([start, guess], replacements) == [expected]
+  }
+}
+
+test "an estimate that nothing is worked out from isn't held" {
+  start = actual("2026-01-01", 4000)
+  near = Reading { ..estimate("2026-02-01", 200), charged: 30 }
+  far = Reading { ..estimate("2026-03-01", 9000), charged: 30 }
+  expect doubts([start, far]) == [[]]
+  expect doubts([start, near, far], [replaced_on("2026-01-10", 4100, 0)]) == [[]]
+}

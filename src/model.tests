@@ -5,24 +5,128 @@ import ./account { Account }
 import ./report
 import ./statement
 
-type Days = Int where 1 <= it <= 45
-type DailyUse = Int where 0 <= it <= 40
-type NearTop = Int where 98_000 <= it <= 99_999
-type Small = Int where 0 <= it <= 9
-type Visit = actual | estimate(DailyUse) | replacement(NearTop)
-data Step { days: Days, daily_use: DailyUse, visit: Visit }
-type Steps = List<Step> where it.size <= 10
+const max_daily = 40
 
-// Prices are in tenths of a cent. The last plan stays in force for good.
-data Plan { days: Days, daily: u8, low: u8, high: u8, above: u8 }
-data World { start_value: NearTop, weights: [Small; 12], plans: [Plan; 4] }
+type Days = Int where 0 <= it <= 45
+type DailyUse = Int where 0 <= it <= max_daily
+type Small = Int where 0 <= it <= 9
+type Cents = Int where -9999 <= it <= 99_999
+
+// A meter starts near the top of its dial, so that it often rolls over.
+data Meter { digits: Int, below_top: Int } where 5 <= digits <= 12 and 1 <= below_top <= 2000
+
+type Visit = actual | estimate(DailyUse) | replacement(Meter)
+data Step { days: Days, daily_use: DailyUse, visit: Visit, charged: Cents? }
+type Steps = List<Step> where 1 <= it.size <= 11
+
+// Prices are in millionths. Each tier starts `gap` units a month above the one before.
+type Micros = Int where 0 <= it <= 999_999
+data PlanTier { gap: u8, price: Micros }
+data Plan { days: Days, daily: Micros, price: Micros, tiers: List<PlanTier> } where tiers.size <= 3
+
+// The last plan stays in force for good.
+data World { meter: Meter, weights: [Small; 12], plans: [Plan; 4] }
 
 // The model counts days from shortly before a new year and a leap day.
 fn date(day: Int) -> Date {
   Date { year: 2023, month: 12, day: 20 }.plus_days(day) else panic("a near date")
 }
 
-fn World.plan_start(self, at: Int) -> Int { @plans[..at].sum(plan => plan.days) }
+fn money(cents: Int) -> Text {
+  sign = if cents < 0 { "-" } else { "" }
+  "{sign}{cents.abs() / 100}.{(cents.abs() % 100).zero_pad(2)}"
+}
+
+// The household
+
+// What was written down on one day. `position` never rolls over, unlike the dial that shows it.
+type MarkKind = actual | estimate | removed | installed
+data Mark { day: Int, kind: MarkKind, digits: Int, position: Int, charged: Cents? = none }
+
+fn Mark.turn(self) -> Int { Int(10).pow(@digits) }
+fn Mark.value(self) -> Int { @position.floor_mod(@turn()) }
+fn Mark.is_real(self) -> Bool { @kind != :estimate }
+fn Mark.ends_bill(self) -> Bool { @kind is :actual | :estimate }
+
+fn Meter.start(self, day: Int, kind: MarkKind) -> Mark {
+  Mark { day, kind, digits: @digits, position: Int(10).pow(@digits) - @below_top }
+}
+
+fn live(first_meter: Meter, steps: Steps) -> List<Mark> {
+  var marks: List<Mark> = [first_meter.start(0, :actual)], dial = marks[0].position
+  for step in steps {
+    // Only a replacement and the reading after it can share a day.
+    before = marks[marks.size - 1]
+    can_share_day = before.kind == :installed and step.visit is not :replacement(_)
+    days = if can_share_day { step.days } else { max(step.days, 1) }
+    dial += step.daily_use * if step.visit is :actual { max(days, 1) } else { days }
+    seen = Mark { ..before, day: before.day + days, position: dial, charged: step.charged }
+    match step.visit {
+      :actual => marks.push(Mark { ..seen, kind: :actual })
+      :estimate(guess) =>
+        marks.push(Mark { ..seen, kind: :estimate, position: before.position + guess * days })
+      :replacement(meter) => {
+        marks.push(Mark { ..seen, kind: :removed, charged: none })
+        marks.push(meter.start(seen.day, :installed))
+        dial = marks[marks.size - 1].position
+      }
+    }
+  }
+
+  last = marks[marks.size - 1]
+  if last.kind == :installed { marks.push(Mark { ..last, kind: :estimate }) }
+  marks
+}
+
+// Its file
+
+fn price(micros: Micros) -> Text { "0.{micros.zero_pad(6)}" }
+
+fn World.plan_start(self, at: Int) -> Int { @plans[..at].sum(plan => max(plan.days, 1)) }
+fn Plan.tier_start(self, at: Int) -> Int { at + @tiers[..at + 1].sum(tier => Int(tier.gap)) }
+
+fn World.rate_entry(self, at: Int) -> Text {
+  plan = @plans[at]
+  tiers = List.filled_by(plan.tiers.size, tier => {
+    "\{\"above\": {plan.tier_start(tier)}, \"unit_price\": {price(plan.tiers[tier].price)}}"
+  })
+
+  """
+    \{"from": "{date(@plan_start(at))}", "daily_charge": {price(plan.daily)},
+      "unit_price": {price(plan.price)}, "tiers": [{tiers.join(",")}]}
+    """
+}
+
+fn reading_entry(mark: Mark) -> Text {
+  charged = if mark.charged is some(cents) { ", \"charged\": {money(cents)}" } else { "" }
+  """
+    \{"date": "{date(mark.day)}", "kind": "{mark.kind.name}", "value": {mark.value()}{charged}}
+    """
+}
+
+fn replacement_entry(final: Mark, initial: Mark) -> Text {
+  """
+    \{"date": "{date(final.day)}", "old_final": {final.value()},
+      "new_initial": {initial.value()}, "new_digits": {initial.digits}}
+    """
+}
+
+fn World.file(self, marks: [Mark]) -> Text {
+  rates = List.filled_by(4, at => @rate_entry(at))
+  var readings = List<Text>(), replacements = List<Text>()
+  for at, mark in marks {
+    if mark.ends_bill() { readings.push(reading_entry(mark)) }
+    if mark.kind == :removed { replacements.push(replacement_entry(mark, marks[at + 1])) }
+  }
+
+  """
+    \{"account": "M", "meter_digits": {@meter.digits}, "max_daily_units": {max_daily},
+      "seasonal_weights": {@weights}, "rates": [{rates.join(",")}],
+      "readings": [{readings.join(",")}], "replacements": [{replacements.join(",")}]}
+    """
+}
+
+// Its units and charges
 
 fn World.plan_on(self, day: Int) -> Int {
   for at in reverse 0..4 {
@@ -43,117 +147,122 @@ fn World.units_by_day(self, start: Int, end: Int, total: Int) -> List<Int> {
   )
 }
 
-fn World.charge(self, start: Int, end: Int, total: Int) -> Text {
+// In cents.
+fn World.charge(self, start: Int, end: Int, total: Int) -> Int {
   month = 28 * 29 * 30 * 31
-  var mills = 0, units = [0; 4], months = [0; 4]
+  var micros = 0, units = [0; 4], months = [0; 4]
   for offset, used in @units_by_day(start, end, total) {
     today = date(start + offset)
     at = @plan_on(start + offset)
-    mills += @plans[at].daily
+    micros += @plans[at].daily
     units[at] += used
     months[at] += month / time.days_in_month(today.year, today.month)
   }
 
   for at, plan in @plans {
-    limit = (2 * months[at] * plan.above + month) / (2 * month)
+    limits = List.filled_by(plan.tiers.size, tier => {
+      (2 * months[at] * plan.tier_start(tier) + month) / (2 * month)
+    })
+
     for unit in 1..=units[at] {
-      mills += if unit <= limit { plan.low } else { plan.high }
+      passed = limits.count(limit => unit > limit)
+      micros += if passed == 0 { plan.price } else { plan.tiers[passed - 1].price }
     }
   }
 
-  cents = (mills + 5) / 10
-  "{cents / 100}.{(cents % 100).zero_pad(2)}"
+  (micros + 5000) / 10_000
 }
 
-fn price(mills: u8) -> Text { "0.{Int(mills).zero_pad(3)}" }
+// From one mark to the next, on one meter.
+data Leg { old_units: Int, units: Int, dial: Int, notes: List<Text> = [] }
 
-fn World.file(self, readings: [Text], replacements: [Text]) -> Text {
-  rates = List.filled_by(4, at => {
-    plan = @plans[at]
-    """
-      \{"from": "{date(@plan_start(at))}", "daily_charge": {price(plan.daily)},
-        "unit_price": {price(plan.low)},
-        "tiers": [\{"above": {plan.above}, "unit_price": {price(plan.high)}}]}
-      """
-  })
+fn World.leg_to(self, marks: [Mark], at: Int) -> Leg {
+  (before, mark) = (marks[at - 1], marks[at])
+  from = marks[..at].last_where(each => each.is_real()) else panic("the first mark is real")
+  old_units = mark.position - before.position
+  to = marks[at..].first_where(each => each.is_real())
+    else return Leg { old_units, units: max(old_units, 0), dial: mark.value() }
 
-  """
-    \{"account": "M", "meter_digits": 5, "max_daily_units": 40, "seasonal_weights": {@weights},
-      "rates": [{rates.join(",")}], "readings": [{readings.join(",")}],
-      "replacements": [{replacements.join(",")}]}
-    """
+  total = to.position - from.position
+  by_day = @units_by_day(from.day, to.day, total)
+  earlier = by_day[..before.day - from.day].sum()
+  so_far = if mark.is_real() { total } else { by_day[..mark.day - from.day].sum() }
+  var notes = List<Text>()
+  if from.value() + earlier < from.turn() <= from.value() + so_far {
+    notes.push("dial rolled over")
+  }
+
+  error = before.position - from.position - earlier
+  if mark.is_real() and error != 0 {
+    notes.push("last estimate was {error.abs()} too {if error > 0 { "high" } else { "low" }}")
+  }
+
+  if mark.kind == :removed {
+    notes.push("meter replaced on {date(mark.day)} at {mark.value()}")
+  }
+
+  Leg { old_units, units: so_far - earlier, dial: (from.value() + so_far) % from.turn(), notes }
 }
 
-fn reading_entry(day: Int, kind: Str, value: Int) -> Text {
-  "\{\"date\": \"{date(day)}\", \"kind\": \"{kind}\", \"value\": {value % 100_000}}"
+// Its report
+
+data Figures { old_units: Int, old_charge: Int, units: Int, charge: Int }
+
+fn change(cents: Int) -> Text {
+  if cents > 0 { "+{money(cents)}" } else { money(cents) }
 }
 
-fn replacement_entry(day: Int, final: Int, initial: Int) -> Text {
-  """
-    \{"date": "{date(day)}", "old_final": {final % 100_000},
-      "new_initial": {initial}, "new_digits": 5}
-    """
+fn closing_lines(corrected: [Figures]) -> List<Text> {
+  old_charge = corrected.sum(bill => bill.old_charge)
+  charge = corrected.sum(bill => bill.charge)
+  count = if corrected.size == 1 { "1 bill" } else { "{corrected.size} bills" }
+  as_billed = "{corrected.sum(bill => bill.old_units)} {money(old_charge)}"
+  rebilled = "{corrected.sum(bill => bill.units)} {money(charge)} {change(charge - old_charge)}"
+  verdict = match (charge - old_charge).sign() {
+    1 => "Further charge to the customer: {money(charge - old_charge)}"
+    -1 => "Credit to the customer: {money(old_charge - charge)}"
+    else => "No adjustment."
+  }
+
+  ["Rebilled {count} {as_billed} {rebilled}", verdict]
 }
 
-// The words in each bill's row of the report.
-fn printed_rows(file: Str) -> List<List<Text>> {
-  text = report.render("M", statement.rebill(Account.parse(file)))
-  text.lines()
-    .filter(line => line.starts_with("202"))
-    .map(line => line.words().map(word => "{word}"))
-}
+fn World.expected_lines(self, marks: [Mark]) -> List<Text> {
+  var lines = List<Text>(), corrected = List<Figures>(), legs = List<Leg>(), start = 0
+  for at, mark in marks {
+    if at == 0 or mark.kind == :installed { continue }
+    legs.push(@leg_to(marks, at))
+    if not mark.ends_bill() { continue }
 
-data ModelBill { start: Int, end: Int, kind: Text, shown: Int, old_units: Int }
-
-test "the report agrees with a day-by-day model" (world: World, steps: Steps, last_use: DailyUse) {
-  // These dials never roll over. Their values are only cut to five digits when they're written.
-  var dial = Int(world.start_value), last_real = dial, last_shown = dial
-  var today = 0, bill_start = 0, old_units = 0
-  var readings: List<Text> = [reading_entry(0, "actual", dial)], replacements = List<Text>()
-  var bills = List<ModelBill>(), units_on = List<Int>(), dial_after = List<Int>()
-  for step in steps + [Step { days: 30, daily_use: last_use, visit: :actual }] {
-    today += step.days
-    dial += step.days * step.daily_use
-    shown = if step.visit is :estimate(guess) { last_shown + guess * step.days } else { dial }
-    old_units += shown - last_shown
-    last_shown = shown
-    if step.visit is not :estimate(_) {
-      for used in world.units_by_day(units_on.size, today, dial - last_real) {
-        last_real += used
-        units_on.push(used)
-        dial_after.push(last_real)
-      }
-    }
-
-    if step.visit is :replacement(initial) {
-      replacements.push(replacement_entry(today, dial, initial))
-      dial = initial
-      last_real = initial
-      last_shown = initial
+    old_units = max(legs.sum(leg => leg.old_units), 0)
+    old_charge = mark.charged.map(cents => Int(cents)) else @charge(start, mark.day, old_units)
+    var line = "{date(start)} {date(mark.day - 1)} {mark.value()} {mark.kind.name}"
+    line.add(" {old_units} {money(old_charge)}")
+    if not marks.any(later => later.is_real() and later.day > start) {
+      line.add(" - - - - awaiting a real reading")
     } else {
-      kind = if step.visit is :actual { "actual" } else { "estimate" }
-      readings.push(reading_entry(today, kind, shown))
-      bills.push(ModelBill {
-        start: bill_start,
-        end: today,
-        kind,
-        shown,
-        old_units: max(old_units, 0),
-      })
-
-      bill_start = today
-      old_units = 0
+      units = legs.sum(leg => leg.units)
+      charge = @charge(start, mark.day, units)
+      corrected.push(Figures { old_units, old_charge, units, charge })
+      line.add(" {legs[legs.size - 1].dial} {units} {money(charge)} {change(charge - old_charge)}")
+      line.add(" {legs.flat_map(leg => leg.notes).join("; ")}")
     }
+
+    lines.push(line.trim())
+    legs.clear()
+    start = mark.day
   }
 
-  rows = printed_rows(world.file(readings, replacements))
-  expect rows.size == bills.size
-  for at, bill in bills {
-    units = units_on[bill.start..bill.end].sum()
-    given = "{date(bill.start)} {date(bill.end - 1)} {bill.shown % 100_000} {bill.kind}"
-    as_billed = "{bill.old_units} {world.charge(bill.start, bill.end, bill.old_units)}"
-    corrected =
-      "{dial_after[bill.end - 1] % 100_000} {units} {world.charge(bill.start, bill.end, units)}"
-    expect rows[at][..9].join(" ") == "{given} {as_billed} {corrected}"
-  }
+  lines + closing_lines(corrected)
+}
+
+// The report's lines below its headings, without blank lines or padding.
+fn printed_lines(file: Str) -> List<Text> {
+  text = report.render("M", statement.rebill(Account.parse(file)))
+  text.lines()[4..].filter(line => not line.is_blank()).map(line => line.words().list().join(" "))
+}
+
+test "the report agrees with a day-by-day model" (world: World, steps: Steps) {
+  marks = live(world.meter, steps)
+  expect printed_lines(world.file(marks)) == world.expected_lines(marks)
 }

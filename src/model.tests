@@ -111,7 +111,7 @@ fn replacement_entry(final: Mark, initial: Mark) -> Text {
     """
 }
 
-fn World.file(self, marks: [Mark]) -> Text {
+fn World.file(self, marks: [Mark], min_daily: Int = 0) -> Text {
   rates = List.filled_by(4, at => @rate_entry(at))
   var readings = List<Text>(), replacements = List<Text>()
   for at, mark in marks {
@@ -120,7 +120,8 @@ fn World.file(self, marks: [Mark]) -> Text {
   }
 
   """
-    \{"account": "M", "meter_digits": {@meter.digits}, "max_daily_units": {max_daily},
+    \{"account": "M", "meter_digits": {marks[0].digits},
+      "min_daily_units": {min_daily}, "max_daily_units": {max_daily},
       "seasonal_weights": {@weights}, "rates": [{rates.join(",")}],
       "readings": [{readings.join(",")}], "replacements": [{replacements.join(",")}]}
     """
@@ -204,7 +205,116 @@ fn World.leg_to(self, marks: [Mark], at: Int) -> Leg {
   Leg { old_units, units: so_far - earlier, dial: (from.value() + so_far) % from.turn(), notes }
 }
 
+// Its holds
+
+fn most(from: Mark, to: Mark) -> Int { max_daily * max(to.day - from.day, 1) }
+
+fn is_just_behind(from: Mark, to: Mark) -> Bool {
+  0 < 10 * (from.value() - to.value()) <= from.turn()
+}
+
+// Tries every amount that the customer could have used.
+fn complaint(from: Mark, to: Mark, min_daily: Int) -> Str? {
+  var fits = List<Int>()
+  for used in 0..=most(from, to) {
+    if (from.value() + used) % from.turn() == to.value() { fits.push(used) }
+  }
+
+  if is_just_behind(from, to) or (fits.is_empty() and to.value() < from.value()) {
+    return "is lower than a rollover can explain"
+  }
+
+  if fits.is_empty() { return "means more than max_daily_units" }
+  if fits.size > 1 { return "could hide a whole turn of the dial" }
+  if fits[0] < min_daily * (to.day - from.day) { "means less than min_daily_units" } else { none }
+}
+
+// Forgets the true positions, and takes each from what the dial showed, as the old bills did.
+fn at_face_value(take marks: List<Mark>) -> List<Mark> {
+  var from = marks[0]
+  for edit mark in marks {
+    if mark.kind != :installed {
+      forward = (mark.value() - from.value()).floor_mod(from.turn())
+      is_forward =
+        forward <= max(most(from, mark), from.turn() / 2) and not is_just_behind(from, mark)
+      mark.position = from.position + if is_forward { forward } else { mark.value() - from.value() }
+    }
+
+    if mark.is_real() { from = mark }
+  }
+
+  marks
+}
+
+// Marks are held together if the same number of actual readings come before them.
+fn group_of(marks: [Mark], at: Int) -> Int { marks[..at].count(mark => mark.kind == :actual) }
+
+data HeldMark { at: Int, since: Mark, why: Text }
+
+fn estimate_complaint(marks: [Mark], at: Int, from: Mark) -> Str? {
+  if (marks[at].position - from.position).abs() <= most(from, marks[at]) { return none }
+  for other, mark in marks {
+    if mark.ends_bill() and mark.charged is none and group_of(marks, other) == group_of(marks, at) {
+      return "is too far off to work out the old charges from"
+    }
+  }
+
+  is_billed = marks[at - 1].kind == :installed and not marks[at..].any(mark => mark.is_real())
+  if is_billed { "is too far off to bill the new meter from" } else { none }
+}
+
+fn held_marks(marks: [Mark], min_daily: Int) -> List<HeldMark> {
+  var held = List<HeldMark>(), from = marks[0], trusted = marks[0]
+  for at, mark in marks {
+    if at == 0 or mark.kind == :installed {
+      from = mark
+      trusted = mark
+      continue
+    }
+
+    is_disputed =
+      mark.is_real() and [from, trusted].all(since => complaint(since, mark, min_daily) is not none)
+    if is_disputed and complaint(trusted, mark, min_daily) is some(why) {
+      held.push(HeldMark { at, since: trusted, why })
+    } else if from != trusted and (mark.is_real() or at == marks.size - 1) {
+      why = "can't be billed until an earlier hold is settled"
+      held.push(HeldMark { at, since: from, why })
+    } else if from == trusted
+        and not mark.is_real()
+        and estimate_complaint(marks, at, from) is some(why) {
+      held.push(HeldMark { at, since: from, why })
+    }
+
+    if mark.is_real() { from = mark }
+    if mark.is_real() and not is_disputed { trusted = mark }
+  }
+
+  held
+}
+
 // Its report
+
+fn Mark.description(self) -> Text {
+  label = match @kind {
+    :actual => "reading"
+    :estimate => "estimate"
+    :removed => "old meter's final reading"
+    :installed => "new meter's initial reading"
+  }
+
+  "the {label} of {@value()} on {date(@day)}"
+}
+
+fn hold_lines(marks: [Mark], held: [HeldMark]) -> List<Text> {
+  var lines = List<Text>()
+  if not held.is_empty() { lines.push("Held for a clerk:") }
+  for hold in held {
+    lines.push("- {marks[hold.at].description()} {hold.why}")
+    lines.push("(measured from {hold.since.description()})")
+  }
+
+  lines
+}
 
 data Figures { old_units: Int, old_charge: Int, units: Int, charge: Int }
 
@@ -227,7 +337,7 @@ fn closing_lines(corrected: [Figures]) -> List<Text> {
   ["Rebilled {count} {as_billed} {rebilled}", verdict]
 }
 
-fn World.expected_lines(self, marks: [Mark]) -> List<Text> {
+fn World.expected_lines(self, marks: [Mark], held: [HeldMark] = []) -> List<Text> {
   var lines = List<Text>(), corrected = List<Figures>(), legs = List<Leg>(), start = 0
   for at, mark in marks {
     if at == 0 or mark.kind == :installed { continue }
@@ -238,7 +348,9 @@ fn World.expected_lines(self, marks: [Mark]) -> List<Text> {
     old_charge = mark.charged.map(cents => Int(cents)) else @charge(start, mark.day, old_units)
     var line = "{date(start)} {date(mark.day - 1)} {mark.value()} {mark.kind.name}"
     line.add(" {old_units} {money(old_charge)}")
-    if not marks.any(later => later.is_real() and later.day > start) {
+    if held.any(hold => group_of(marks, hold.at) == group_of(marks, at)) {
+      line.add(" - - - - HELD")
+    } else if not marks.any(later => later.is_real() and later.day > start) {
       line.add(" - - - - awaiting a real reading")
     } else {
       units = legs.sum(leg => leg.units)
@@ -253,7 +365,7 @@ fn World.expected_lines(self, marks: [Mark]) -> List<Text> {
     start = mark.day
   }
 
-  lines + closing_lines(corrected)
+  lines + closing_lines(corrected) + hold_lines(marks, held)
 }
 
 // The report's lines below its headings, without blank lines or padding.
@@ -262,7 +374,31 @@ fn printed_lines(file: Str) -> List<Text> {
   text.lines()[4..].filter(line => not line.is_blank()).map(line => line.words().list().join(" "))
 }
 
+// Nothing is held here, and the model works from the household's true usage.
 test "the report agrees with a day-by-day model" (world: World, steps: Steps) {
   marks = live(world.meter, steps)
   expect printed_lines(world.file(marks)) == world.expected_lines(marks)
+}
+
+data Slip { at: u8, units: i16 }
+type Slips = List<Slip> where it.size <= 3
+
+test "it also agrees on wrong readings, wild estimates and small dials" (
+  world: World,
+  steps: Steps,
+  slips: Slips,
+  min_daily: Small?,
+  has_every_charge: Bool,
+) {
+  var written = live(world.meter, steps)
+  for slip in slips { written[Int(slip.at) % written.size].position += slip.units }
+  for edit mark in written {
+    mark.digits = 3 + mark.digits % 3
+    if has_every_charge and mark.charged is none { mark.charged = 0 }
+  }
+
+  marks = at_face_value(written)
+  least = min_daily else 0
+  expect printed_lines(world.file(marks, least))
+    == world.expected_lines(marks, held_marks(marks, least))
 }

@@ -32,6 +32,12 @@ test "the dates of readings, replacements and rates are all validated" {
   expect Account.parse(source) fails periods.NoSuchDate { date: "2026-02-29" }
 }
 
+test "the least daily use is read, and the seasons are equal if they're left out" {
+  weights = `"seasonal_weights": [1.5, 1.4, 1.2, 1, 0.8, 0.7, 0.7, 0.7, 0.8, 1, 1.2, 1.4]`
+  parsed = Account.parse(winter_with(weights, `"min_daily_units": 7`))
+  expect parsed.limits.min_daily == 7 and parsed.weights == helpers.even_seasons
+}
+
 test "rates that tie or are out of order are refused" {
   source = winter_with("2025-01-01", each("2026-01-15", "2026-01-16"))
   expect Account.parse(source) fails RateOutOfOrder { from: "2026-01-15" }

@@ -37,9 +37,36 @@ test "bad input prints only the reason" with scenarios {
       ("2025-01-01", "2026-01-15", "the rate from 2026-01-15 isn't later than the one before it"),
       ("2025-01-01", "2025-10-02", "no rate is in force on 2025-10-01"),
       ("98850", "100000", "the estimate of 100000 on 2025-11-01 has more digits than its meter"),
+      (
+        `"actual", "value": 98600`,
+        `"estimate", "value": 98600`,
+        "the first reading must be an actual one",
+      ),
+      (
+        "2026-03-16",
+        "2026-05-02",
+        "the replacement on 2026-05-02 must be after the first reading and no later than the last",
+      ),
+      ("129.80", "92233720368547758.07", "the charges are too large to add up"),
+      ("129.80", "-92233720368547758.07", "the charges are too large to add up"),
     ] {
       expect run_command("", input: winter_with(good, bad)) == refusal(message)
     }
+  })
+}
+
+test "a wrong answer from Python prints no bills, and the exit code is 4" with scenarios {
+  with_tool(() => {
+    periods.Calendar.divide_by_month.answer_next([])
+    stderr = "rebill: Python's calendar gave a wrong answer\n"
+    expect run_command("winter.json") == CommandResult { exit_code: 4, stderr }
+  })
+}
+
+test "a hold in the last bill alone is enough for exit code 1" with scenarios {
+  with_tool(() => {
+    result = run_command("", input: winter_with(`"value": 520`, `"value": 5200`))
+    expect result.exit_code == 1 and result.stdout.count("HELD") == 1
   })
 }
 

@@ -28,7 +28,19 @@ Problem is Shown {
   }
 }
 
+spec fn are_in_order(readings: [Reading], replacements: [Replacement]) -> Bool {
+  readings.size >= 2
+    and readings[0].kind.is_real
+    and every at in 1..readings.size { readings[at - 1].day < readings[at].day }
+    and every at in 1..replacements.size { replacements[at - 1].day < replacements[at].day }
+    and every each in replacements {
+      readings[0].day < each.day <= readings[readings.size - 1].day
+    }
+}
+
 fn check_order(readings: [Reading], replacements: [Replacement]) {
+  claim succeeds == are_in_order(readings, replacements)
+
   if readings.size < 2 { fail Problem.too_few_readings }
   if not readings[0].kind.is_real { fail Problem.starts_with_estimate }
   for at, reading in readings {
@@ -51,49 +63,185 @@ type Builder {
   dial: Dial,
   runs: List<Run> = [],
   stretches: List<Stretch> = [],
-  readings: List<Reading> = [],
+  readings: List<Reading>,
+}
+  claim @readings.size > 0 and every reading in @readings { @dial.can_show(reading.value) }
+  claim every at in 1..@readings.size {
+    @readings[at].kind == :estimate and @readings[at - 1].can_precede(@readings[at])
+  }
+  claim every at in 1..@stretches.size { @stretches[at - 1].is_replaced_by(@stretches[at]) }
+  claim if @stretches.last() is some(before) {
+    @stretches[0].first().kind == :actual
+      and before.last().kind == :removed
+      and @readings[0].kind == :installed
+      and @readings[0].day == before.last().day
+  } else {
+    @readings[0].kind == :actual
+  }
+  claim meter.are_consecutive(@runs)
+  claim if @runs.last() is some(run) {
+    run_start(@stretches, @readings[0], @dial) == (run.last(), run.latest().dial)
+  }
+
+spec fn run_start(stretches: [Stretch], first: Reading, dial: Dial) -> (Reading, Dial) {
+  if stretches.first() is some(stretch) { (stretch.first(), stretch.dial) } else { (first, dial) }
 }
 
-fn Builder.add(edit self, reading: Reading) {
-  if not @dial.can_show(reading.value) { fail Problem.off_dial(reading) }
-  @readings.push(reading)
+spec fn Builder.start(self) -> (Reading, Dial) {
+  stretches = if @runs.first() is some(run) { run.stretches } else { @stretches }
+  run_start(stretches, @readings[0], @dial)
 }
 
-fn Builder.end_stretch(edit self) {
-  // allow(slow-guard): each stretch is checked only once, as it's made.
-  @stretches.push(Stretch { dial: @dial, readings: replace(edit @readings, []) })
+spec fn Builder.last(self) -> Reading { @readings[@readings.size - 1] }
+
+spec fn Builder.is_open(self) -> Bool { @last().kind != :actual }
+
+spec fn Builder.bill_readings(self) -> [Reading] {
+  @runs.flat_map(run => run.bill_readings())
+    + @stretches.flat_map(stretch => stretch.bill_readings())
+    + @readings[1..]
 }
 
-fn Builder.end_run(edit self) {
-  @end_stretch()
-  @runs.push(Run { stretches: replace(edit @stretches, []) })
+spec fn Builder.replacements(self) -> [Replacement] {
+  closed = @runs.flat_map(run => replacements_in(run.stretches)) + replacements_in(@stretches)
+  before = @stretches.last() else return closed
+  closed + [replacement_between(before, @readings[0], @dial)]
+}
+
+fn check_on_dial(dial: Dial, reading: Reading) {
+  if not dial.can_show(reading.value) { fail Problem.off_dial(reading) }
+}
+
+// allow(slow-guard): each stretch is checked only once, as it's made.
+fn stretch_of(dial: Dial, take readings: List<Reading>) -> Stretch { Stretch { dial, readings } }
+
+// allow(slow-guard): each run is checked only once, as it's made.
+fn run_of(take stretches: List<Stretch>) -> Run { Run { stretches } }
+
+fn Builder.new(dial: Dial, first: Reading) -> Builder {
+  proved require first.kind == :actual
+
+  check_on_dial(dial, first)
+  Builder { dial, readings: [first] }
 }
 
 fn Builder.replace_meter(edit self, replacement: Replacement) {
-  @add(Reading { day: replacement.day, kind: :removed, value: replacement.old_final })
-  @end_stretch()
+  proved require @last().day < replacement.day
+  claim if succeeds {
+    @start() == (old self).start()
+      and @bill_readings() == (old self).bill_readings()
+      and @replacements() == (old self).replacements() + [replacement]
+      and @last().kind == :installed
+      and @last().day == replacement.day
+  }
+
+  final = Reading { day: replacement.day, kind: :removed, value: replacement.old_final }
+  initial = Reading { day: replacement.day, kind: :installed, value: replacement.new_initial }
+  check_on_dial(@dial, final)
+  check_on_dial(replacement.new_dial, initial)
+  @readings.push(final)
+  @stretches.push(stretch_of(@dial, replace(edit @readings, [initial])))
   @dial = replacement.new_dial
-  @add(Reading { day: replacement.day, kind: :installed, value: replacement.new_initial })
+}
+
+// An actual reading ends one run and starts the next.
+fn Builder.add(edit self, reading: Reading) {
+  proved require reading.kind is :actual | :estimate, @last().can_precede(reading)
+  claim if succeeds {
+    @start() == (old self).start()
+      and @bill_readings() == (old self).bill_readings() + [reading]
+      and @replacements() == (old self).replacements()
+      and @last() == reading
+      and (@is_open() or @runs.size > 0)
+  }
+
+  check_on_dial(@dial, reading)
+  @readings.push(reading)
+  if reading.kind == :actual {
+    @stretches.push(stretch_of(@dial, replace(edit @readings, [reading])))
+    @runs.push(run_of(replace(edit @stretches, [])))
+  }
+}
+
+// Any estimates after the last actual reading make one more run.
+fn Builder.finish(take self) -> List<Run> {
+  proved require @last().kind != :installed, @is_open() or @runs.size > 0
+  claim result.size > 0 and meter.are_consecutive(result)
+  claim (result[0].first(), result[0].stretches[0].dial) == (old self).start()
+  claim result.flat_map(run => run.bill_readings()) == (old self).bill_readings()
+  claim result.flat_map(run => replacements_in(run.stretches)) == (old self).replacements()
+
+  Builder { dial, runs, stretches, readings } = take self
+  if readings.size == 1 { return runs }
+  runs + [run_of(stretches + [stretch_of(dial, readings)])]
+}
+
+// A replacement, as it's recorded at the end of one stretch and the start of the next.
+spec fn replacement_between(before: Stretch, initial: Reading, new_dial: Dial) -> Replacement {
+  Replacement {
+    day: initial.day,
+    old_final: before.last().value,
+    new_initial: initial.value,
+    new_dial,
+  }
+}
+
+spec fn replacements_in(stretches: [Stretch]) -> [Replacement] {
+  if stretches.size < 2 { return [] }
+  last = stretches[stretches.size - 1]
+  replacements_in(stretches[..stretches.size - 1])
+    + [replacement_between(stretches[stretches.size - 2], last.first(), last.dial)]
 }
 
 // A reading on the day of a replacement is from the new meter.
 pub fn arrange(dial: Dial, readings: [Reading], replacements: [Replacement]) -> List<Run> {
   require readings.all(reading => reading.kind is :actual | :estimate)
+  claim never panics
+  claim if are_in_order(readings, replacements) {
+    succeeds or fails Problem.off_dial(_)
+  } else {
+    fails
+  }
+
+  // The runs start from the first reading and meter, and leave no gaps.
+  claim if succeeds {
+    result.size > 0
+      and result[0].first() == readings[0]
+      and result[0].stretches[0].dial == dial
+      and meter.are_consecutive(result)
+  }
+
+  // They hold every later reading and every replacement once, in order and unaltered.
+  claim if succeeds { result.flat_map(run => run.bill_readings()) == readings[1..] }
+  claim if succeeds {
+    result.flat_map(run => replacements_in(run.stretches)) == replacements
+  }
 
   check_order(readings, replacements)
-  var builder = Builder { dial }, replaced = 0
-  for at, reading in readings {
+  var builder = Builder.new(dial, readings[0]), replaced = 0
+  for at in 1..readings.size {
+    invariant 0 <= replaced <= replacements.size
+    invariant builder.start() == (readings[0], dial) and builder.last() == readings[at - 1]
+    invariant builder.bill_readings() == readings[1..at]
+    invariant builder.replacements() == replacements[..replaced]
+    invariant replaced == replacements.size or readings[at - 1].day < replacements[replaced].day
+    invariant at == 1 or builder.is_open() or builder.runs.size > 0
+
+    reading = readings[at]
     while replacements.get(replaced) is some(next) and next.day <= reading.day {
+      invariant 0 <= replaced <= replacements.size
+      invariant builder.start() == (readings[0], dial)
+      invariant builder.bill_readings() == readings[1..at]
+      invariant builder.replacements() == replacements[..replaced]
+      invariant builder.last().can_precede(reading)
+      invariant replaced == replacements.size or builder.last().day < replacements[replaced].day
+
       builder.replace_meter(next)
       replaced += 1
     }
 
     builder.add(reading)
-    if at > 0 and (reading.kind.is_real or at == readings.size - 1) {
-      builder.end_run()
-      builder.add(reading)
-    }
   }
 
-  builder.runs
+  builder.finish()
 }

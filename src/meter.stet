@@ -35,10 +35,17 @@ Reading is Shown {
   fn text(self) -> Text { "the {@kind.label} of {@value} on {periods.date_of(@day)}" }
 }
 
+// Only a new meter's first bill can end on the day of the reading before.
+pub fn Reading.can_precede(self, next: Reading) -> Bool {
+  @day < next.day or (@day == next.day and @kind == :installed and next.kind != :removed)
+}
+
 // On one meter: a real reading, the estimates after it, and the next real reading if there is one.
 pub data Stretch { dial: Dial, readings: List<Reading> }
   where readings.size >= 2
-    and readings[0].kind.is_real
+    and readings[0].kind is :actual | :installed
+    and readings[readings.size - 1].kind != :installed
+    and every at in 1..readings.size { readings[at - 1].can_precede(readings[at]) }
     and every at in 1..readings.size - 1 { not readings[at].kind.is_real }
     and every reading in readings { dial.can_show(reading.value) }
 
@@ -49,6 +56,16 @@ pub fn Stretch.is_measured(self) -> Bool { @last().kind.is_real }
 // The usage between the stretch's real readings, or zero if it has only one.
 pub spec fn Stretch.metered_units(self) -> Int {
   if @is_measured() { (@last().value - @first().value).floor_mod(@dial.turn) } else { 0 }
+}
+
+// The readings that end a bill. A replacement doesn't.
+pub spec fn Stretch.bill_readings(self) -> [Reading] {
+  @readings[1..].filter(reading => reading.kind != :removed)
+}
+
+// Whether the next stretch's meter was put in on the day that this one's was taken out.
+pub fn Stretch.is_replaced_by(self, next: Stretch) -> Bool {
+  @last().kind == :removed and next.first().kind == :installed and next.first().day == @last().day
 }
 
 // The period from each reading to the next.
@@ -62,7 +79,26 @@ pub fn Stretch.spans(self) -> List<Period> {
 // The bills from one actual reading to the next, or to the latest estimate. They're corrected
 // together or held together. There's a stretch for each meter that was in place meanwhile.
 pub data Run { stretches: List<Stretch> }
-  where stretches.size > 0 and stretches[stretches.size - 1].last().kind != :removed
+  where stretches.size > 0
+    and stretches[0].first().kind == :actual
+    and stretches[stretches.size - 1].last().kind != :removed
+    and every at in 1..stretches.size { stretches[at - 1].is_replaced_by(stretches[at]) }
+
+pub fn Run.latest(self) -> read Stretch { @stretches[@stretches.size - 1] }
+pub fn Run.first(self) -> Reading { @stretches[0].first() }
+pub fn Run.last(self) -> Reading { @latest().last() }
+
+pub spec fn Run.bill_readings(self) -> [Reading] {
+  @stretches.flat_map(stretch => stretch.bill_readings())
+}
+
+// Each run starts from the reading that ended the one before, on the same meter.
+pub spec fn are_consecutive(runs: [Run]) -> Bool {
+  every at in 1..runs.size {
+    runs[at].first() == runs[at - 1].last()
+      and runs[at].stretches[0].dial == runs[at - 1].latest().dial
+  }
+}
 
 pub fn Run.has_every_charge(self) -> Bool {
   @stretches.all(stretch => {

@@ -16,7 +16,7 @@ pub data RebilledRun { bills: List<Bill>, holds: List<Hold> }
 pub fn billed_units(used: Usage) -> Units { max(used.old_units, 0) }
 
 fn is_after_last_real_reading(run: Run, used: Usage) -> Bool {
-  latest = run.stretches[run.stretches.size - 1]
+  latest = run.latest()
   not latest.is_measured() and used.period.start >= latest.first().day
 }
 

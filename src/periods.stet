@@ -31,10 +31,49 @@ pub fn read_day(date: Str) -> Day {
 
 pub fn Period.days(self) -> Size { @end - @start }
 
+// The periods follow one another from `start` to `end`, with no gap or overlap.
+pub spec fn cover(spans: [Period], start: Int, end: Int) -> Bool {
+  last = spans.last() else return start == end
+  spans[0].start == start
+    and last.end == end
+    and every at in 1..spans.size { spans[at].start == spans[at - 1].end }
+}
+
+// Claims go by these two, from Stet's own calendar, and not by what Python says.
+pub spec fn month_of(day: Int) -> Int {
+  claim 1 <= result <= 12
+
+  time.date_of_epoch_day(day).month
+}
+
+pub spec fn month_length_on(day: Int) -> Int {
+  claim 28 <= result <= 31
+
+  time.month_length(time.date_of_epoch_day(day).year, month_of(day))
+}
+
+pub spec fn are_months_of(period: Period, parts: [MonthPart]) -> Bool {
+  cover(parts.map(part => part.period), period.start, period.end)
+    and every part in parts { part.is_right() }
+}
+
+pub spec fn MonthPart.is_right(self) -> Bool {
+  every day in @period.start..@period.end {
+    month_of(day) == @month and month_length_on(day) == @month_length
+  }
+}
+
 pub fn Period.months(self) -> List<MonthPart> {
+  claim if succeeds { are_months_of(self, result) }
+
   parts = Calendar.divide_by_month(self)
   var next = @start
-  for part in parts {
+  for at, part in parts {
+    invariant next == if at == 0 { @start } else { parts[at - 1].period.end }
+    invariant at == 0 or parts[0].period.start == @start
+    invariant every done in 1..at { parts[done].period.start == parts[done - 1].period.end }
+    invariant every done in 0..at { parts[done].is_right() }
+
     if part.period.start != next or not part.is_in_its_month() { fail WrongAnswer {} }
     next = part.period.end
   }
@@ -44,8 +83,61 @@ pub fn Period.months(self) -> List<MonthPart> {
 }
 
 fn MonthPart.is_in_its_month(self) -> Bool {
+  claim if result { @is_right() } by {
+    prove every day in @period.start..@period.end {
+      if result {
+        month_of(day) == @month and month_length_on(day) == @month_length
+      }
+    } by {
+      stays_in_month(@period.start, day)
+    }
+  }
+
   first = date_of(@period.start)
   first.month == @month
     and time.days_in_month(first.year, first.month) == @month_length
     and first.day - 1 + @period.days() <= @month_length
+}
+
+proof fn stays_in_month(start: Day, day: Int) {
+  claim if 0 <= day - start <= month_length_on(start) - time.date_of_epoch_day(start).day {
+    month_of(day) == month_of(start) and month_length_on(day) == month_length_on(start)
+  }
+
+  first = time.date_of_epoch_day(start)
+  if 0 <= day - start <= month_length_on(start) - first.day {
+    later = Date { ..first, day: first.day + day - start }
+    time.date_round_trip_from_day(start)
+    prove time.epoch_day(later) == day
+    time.epoch_day_round_trip(later)
+  }
+}
+
+// Whatever depends only on a day's month can be added up a month at a time.
+pub proof fn sum_by_months(period: Period, parts: [MonthPart], per_day: fn(Int, Int) -> Int) {
+  require are_months_of(period, parts)
+  claim parts.sum(part => per_day(part.month, part.month_length) * part.period.days())
+    == range_list(period.start, period.end).sum(day => per_day(month_of(day), month_length_on(day)))
+  decreases parts.size
+
+  if parts.last() is some(last) {
+    earlier = parts[..parts.size - 1]
+    cover_is_ordered(parts.map(part => part.period), period.start, period.end)
+    sum_by_months(Period { start: period.start, end: last.period.start }, earlier, per_day)
+    each = per_day(last.month, last.month_length)
+    sum_bounds(
+      range_list(last.period.start, period.end),
+      day => per_day(month_of(day), month_length_on(day)),
+      each,
+      each,
+    )
+  }
+}
+
+pub proof fn cover_is_ordered(spans: [Period], start: Int, end: Int) {
+  require cover(spans, start, end)
+  claim every at in 0..spans.size { start <= spans[at].start and spans[at].end <= end }
+  decreases spans.size
+
+  if spans.last() is some(last) { cover_is_ordered(spans[..spans.size - 1], start, last.start) }
 }

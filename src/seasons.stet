@@ -8,16 +8,61 @@ pub type DayWeight = Decimal(4) where 0 <= it <= 1_000_000
 // January comes first.
 pub data Seasons { by_month: [DayWeight; 12] }
 
+spec fn Seasons.month_weight(self, month: Int) -> Int {
+  claim result >= 0
+
+  if 1 <= month <= 12 { @by_month[month - 1].units } else { 0 }
+}
+
+spec fn Seasons.weight_between(self, start: Int, end: Int) -> Int {
+  claim result >= 0
+
+  range_list(start, end).sum(day => @month_weight(periods.month_of(day)))
+}
+
+// How many of the `total` units that were used from `start` to `end` belong before `day`.
+pub spec fn Seasons.used_by(self, total: Int, start: Int, end: Int, day: Int) -> Int {
+  if day >= end { return total }
+  if day <= start { return 0 }
+  whole = @weight_between(start, end)
+  if whole > 0 {
+    total * @weight_between(start, day) / whole
+  } else {
+    total * (day - start) / (end - start)
+  }
+}
+
 fn Seasons.weight_of(self, period: Period) -> Weight {
-  period.months().sum(part => @by_month[part.month - 1].units * part.period.days())
+  claim if succeeds { result == @weight_between(period.start, period.end) }
+
+  parts = period.months()
+  proof periods.sum_by_months(period, parts, (month, _) => @month_weight(month))
+  parts.sum(part => @by_month[part.month - 1].units * part.period.days())
 }
 
 // A meter can move when the seasons expect nothing. Then the units are shared by days, or equally
 // if there are no days either, as when a meter is read on the day that it's installed.
 fn Seasons.weights_of(self, spans: [Period]) -> List<Weight> {
   claim if succeeds { result.size == spans.size }
+  claim if succeeds
+      and spans.size > 0
+      and periods.cover(spans, spans[0].start, spans[spans.size - 1].end) {
+    start = spans[0].start
+    end = spans[spans.size - 1].end
+    every at in 0..spans.size {
+      if @weight_between(start, end) > 0 {
+        result[..at + 1].sum() == @weight_between(start, spans[at].end)
+      } else if start < end {
+        result[..at + 1].sum() == spans[at].end - start
+      }
+    }
+  }
 
   seasonal: List<Weight> = spans.map(period => @weight_of(period))
+  proof if spans.size > 0 and periods.cover(spans, spans[0].start, spans[spans.size - 1].end) {
+    weights_add_up(self, spans, seasonal)
+  }
+
   if seasonal.sum() > 0 { return seasonal }
   daily: List<Weight> = spans.map(period => period.days())
   if daily.sum() > 0 { daily } else { List.filled(spans.size, 1) }
@@ -27,5 +72,39 @@ pub fn Seasons.spread(self, total: Units, spans: [Period]) -> List<Units> {
   require not spans.is_empty()
   claim if succeeds { result.size == spans.size and result.sum() == total }
 
+  // Each period gets the units that belong to its own days.
+  claim if succeeds {
+    start = spans[0].start
+    end = spans[spans.size - 1].end
+    if start < end and periods.cover(spans, start, end) {
+      every at in 0..spans.size {
+        result[..at + 1].sum() == @used_by(total, start, end, spans[at].end)
+      }
+    }
+  }
+
   shares.spread(total, @weights_of(spans))
+}
+
+proof fn weights_add_up(weights: Seasons, spans: [Period], seasonal: [Weight]) {
+  require spans.size > 0, seasonal.size == spans.size
+  require periods.cover(spans, spans[0].start, spans[spans.size - 1].end)
+  require every at in 0..spans.size {
+    seasonal[at] == weights.weight_between(spans[at].start, spans[at].end)
+  }
+
+  claim every at in 0..spans.size {
+    seasonal[..at + 1].sum() == weights.weight_between(spans[0].start, spans[at].end)
+  }
+
+  claim every at in 0..spans.size {
+    spans[..at + 1].sum(period => period.days()) == spans[at].end - spans[0].start
+  }
+
+  decreases spans.size
+
+  periods.cover_is_ordered(spans, spans[0].start, spans[spans.size - 1].end)
+  if spans.size > 1 {
+    weights_add_up(weights, spans[..spans.size - 1], seasonal[..spans.size - 1])
+  }
 }

@@ -17,12 +17,20 @@ pub fn spread(total: Units, weights: [Weight]) -> List<Units> {
     (result[at] * weights.sum() - total * weights[at]).abs() < weights.sum()
   }
 
+  // The shares so far always add up to their exact proportion, rounded down.
+  claim every at in 0..=weights.size {
+    result[..at].sum() == total * weights[..at].sum() / weights.sum()
+  }
+
   whole = i128(weights.sum())
   var shares = List<Units>(), carry = i128(0)
   for at, weight in weights {
     invariant shares.size == at
     invariant 0 <= carry < whole and shares.sum() * whole + carry == total * weights[..at].sum()
     invariant every done in 0..at { (shares[done] * whole - total * weights[done]).abs() < whole }
+    invariant every done in 0..=at {
+      shares[..done].sum() == total * weights[..done].sum() / whole
+    }
 
     due = i128(total) * weight + carry
     shares.push(Int(due / whole))

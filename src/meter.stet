@@ -58,6 +58,25 @@ pub spec fn Stretch.metered_units(self) -> Int {
   if @is_measured() { (@last().value - @first().value).floor_mod(@dial.turn) } else { 0 }
 }
 
+pub proof fn days_are_ordered(stretch: Stretch) {
+  claim every at in 1..stretch.readings.size - 1 {
+    stretch.first().day <= stretch.readings[at].day < stretch.last().day
+  }
+
+  claim stretch.first().day <= stretch.last().day
+
+  spec readings = stretch.readings
+  prove every at in 0..readings.size { readings[0].day <= readings[at].day }
+  prove every back in 1..readings.size - 1 {
+    readings[readings.size - 1 - back].day < stretch.last().day
+  }
+
+  prove every at in 1..readings.size - 1 { readings[at].day < stretch.last().day } by {
+    spec back = readings.size - 1 - at
+    prove readings[readings.size - 1 - back].day < stretch.last().day
+  }
+}
+
 // The readings that end a bill. A replacement doesn't.
 pub spec fn Stretch.bill_readings(self) -> [Reading] {
   @readings[1..].filter(reading => reading.kind != :removed)
@@ -70,6 +89,11 @@ pub fn Stretch.is_replaced_by(self, next: Stretch) -> Bool {
 
 // The period from each reading to the next.
 pub fn Stretch.spans(self) -> List<Period> {
+  claim result.size == @readings.size - 1
+  claim every at in 0..result.size {
+    result[at].start == @readings[at].day and result[at].end == @readings[at + 1].day
+  }
+
   List.filled_by(@readings.size - 1, at => Period {
     start: @readings[at].day,
     end: @readings[at + 1].day,
@@ -90,6 +114,13 @@ pub fn Run.last(self) -> Reading { @latest().last() }
 
 pub spec fn Run.bill_readings(self) -> [Reading] {
   @stretches.flat_map(stretch => stretch.bill_readings())
+}
+
+// Whether a bill that ends on this day was read from the meter of the stretch at this position.
+pub spec fn Run.is_in_place(self, at: Int, day: Int) -> Bool {
+  0 <= at < @stretches.size
+    and @stretches[at].first().day <= day <= @stretches[at].last().day
+    and (at == @stretches.size - 1 or day < @stretches[at].last().day)
 }
 
 // Each run starts from the reading that ended the one before, on the same meter.

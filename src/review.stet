@@ -70,6 +70,9 @@ pub spec fn Limits.is_plausible(self, stretch: Stretch) -> Bool {
 // How far an old bill took the dial to be past a real reading, which is negative if it was behind.
 // A lower value counts as a rollover if that's plausible, or is the shorter way round.
 pub fn Limits.face_value(self, dial: Dial, from: Reading, to: Reading) -> Int {
+  require dial.can_show(from.value), dial.can_show(to.value)
+  claim result.abs() < dial.turn and (from.value + result).floor_mod(dial.turn) == to.value
+
   forward = dial.advance(from.value, to.value)
   is_in_reach = forward <= @most(from, to) or forward <= dial.turn / 2
   if is_in_reach and not is_just_behind(dial, from, to) { forward } else { to.value - from.value }

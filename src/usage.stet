@@ -24,8 +24,15 @@ pub type Usage {
 }
   // Real readings are never altered.
   claim if @reading.kind.is_real { @corrected_value == @reading.value }
+  claim @period.end == @reading.day
 
-pub fn Usage.corrected_units(self) -> Units { @redistributed + @still_estimated }
+pub spec fn Usage.exact_units(self) -> Int { @redistributed + @still_estimated }
+
+pub fn Usage.corrected_units(self) -> Units {
+  claim result == @exact_units()
+
+  @redistributed + @still_estimated
+}
 
 fn face_values(stretch: Stretch, limits: Limits) -> List<Int> {
   stretch.readings.map(reading => limits.face_value(stretch.dial, stretch.first(), reading))
@@ -40,22 +47,36 @@ fn estimate_error(estimated: Int, corrected: Units) -> Event? {
 fn redistribute(stretch: Stretch, weights: Seasons, limits: Limits) -> List<Usage> {
   require stretch.is_measured()
   claim if succeeds {
-    result.sum(part => part.redistributed) == stretch.metered_units()
+    follows_readings(stretch, result)
+      and result[0].period.start == stretch.first().day
+      and result.sum(part => part.redistributed) == stretch.metered_units()
+      and total(result) == stretch.metered_units()
+      and all_fit_meter(result, stretch, 0, weights, limits)
   }
-
-  claim if succeeds { has_readings_of(stretch, result) }
 
   start = stretch.first().value
   turn = stretch.dial.turn
-  total = stretch.dial.advance(start, stretch.last().value)
+  measured = stretch.dial.advance(start, stretch.last().value)
   spans = stretch.spans()
-  units = weights.spread(total, spans)
+  units = weights.spread(measured, spans)
+  proof meter.days_are_ordered(stretch)
+  prove periods.cover(spans, stretch.first().day, stretch.last().day)
+  prove every at in 0..spans.size {
+    units[..at + 1].sum()
+      == weights.used_by(measured, stretch.first().day, stretch.last().day, spans[at].end)
+  }
+
   billed = face_values(stretch, limits)
   var parts = List<Usage>(), used = 0
   for at, period in spans {
     invariant parts.size == at and used == units[..at].sum()
     invariant parts.sum(part => part.redistributed) == used
-    invariant every done in 0..at { parts[done].reading == stretch.readings[done + 1] }
+    invariant total(parts) == used
+    invariant every done in 0..at {
+      parts[done].reading == stretch.readings[done + 1] and parts[done].period == spans[done]
+    }
+
+    invariant all_fit_meter(parts, stretch, 0, weights, limits)
 
     reading = stretch.readings[at + 1]
     var events = List<Event>()
@@ -82,7 +103,11 @@ fn redistribute(stretch: Stretch, weights: Seasons, limits: Limits) -> List<Usag
 fn keep_estimates(stretch: Stretch, limits: Limits) -> List<Usage> {
   require not stretch.is_measured()
   claim result.sum(part => part.redistributed) == 0
-  claim has_readings_of(stretch, result)
+  claim follows_readings(stretch, result) and result[0].period.start == stretch.first().day
+  claim result[0].corrected_value == stretch.readings[1].value
+  claim result[0].redistributed == 0
+  claim result[0].still_estimated
+    == max(limits.face_value(stretch.dial, stretch.first(), stretch.readings[1]), 0)
 
   spans = stretch.spans()
   billed = face_values(stretch, limits)
@@ -95,11 +120,6 @@ fn keep_estimates(stretch: Stretch, limits: Limits) -> List<Usage> {
     still_estimated: max(billed[at + 1] - billed[at], 0),
     events: [],
   })
-}
-
-spec fn has_readings_of(stretch: Stretch, parts: [Usage]) -> Bool {
-  parts.size == stretch.readings.size - 1
-    and every at in 0..parts.size { parts[at].reading == stretch.readings[at + 1] }
 }
 
 fn join_meters(before: Usage, after: Usage) -> Usage {
@@ -115,33 +135,230 @@ fn join_meters(before: Usage, after: Usage) -> Usage {
   }
 }
 
-// A replacement doesn't end a bill, so the part after one is joined to the part before it.
-fn add_part(edit bills: List<Usage>, part: Usage) {
-  claim bills.sum(bill => bill.redistributed)
-    == (old bills).sum(bill => bill.redistributed) + part.redistributed
-
-  if bills.last() is some(before) and before.reading.kind == :removed {
-    bills[bills.size - 1] = join_meters(before, part)
+// A bill's figures on the meter that it was read from. `own_units` is that meter's corrected units,
+// from the stretch's real reading to the end of the bill.
+pub spec fn Usage.fits(
+  self,
+  stretch: Stretch,
+  own_units: Int,
+  weights: Seasons,
+  limits: Limits,
+) -> Bool {
+  first = stretch.first()
+  if stretch.is_measured() {
+    // The meter's usage is shared by season, and brings the dial to the corrected reading.
+    @still_estimated == 0
+      and own_units
+        == weights.used_by(stretch.metered_units(), first.day, stretch.last().day, @period.end)
+      and @corrected_value == (first.value + own_units) % stretch.dial.turn
+  } else if @period.start < first.day {
+    // The bill for a replacement takes the new meter's units from its first estimate.
+    @reading == stretch.readings[1]
+      and @corrected_value == @reading.value
+      and own_units
+        == @still_estimated
+        == max(limits.face_value(stretch.dial, first, stretch.readings[1]), 0)
   } else {
-    bills.push(part)
+    not @reading.kind.is_real
   }
 }
 
-pub fn by_bill(run: Run, weights: Seasons, limits: Limits) -> List<Usage> {
-  claim if succeeds {
-    result.sum(bill => bill.redistributed) == run.stretches.sum(stretch => stretch.metered_units())
+// `so_far` is the corrected units of the run's bills, up to and including this one.
+pub spec fn Usage.fits_run(self, run: Run, so_far: Int, weights: Seasons, limits: Limits) -> Bool {
+  opaque
+  any at in 0..run.stretches.size {
+    run.is_in_place(at, @period.end)
+      and @fits(run.stretches[at], so_far - metered(run.stretches[..at]), weights, limits)
+  }
+}
+
+pub spec fn metered(stretches: [Stretch]) -> Int {
+  stretches.sum(stretch => stretch.metered_units())
+}
+
+pub spec fn total(bills: [Usage]) -> Int { bills.sum(bill => bill.exact_units()) }
+
+// The bills follow one another from `start` to `end`, and each has at least a day.
+pub spec fn cover(bills: [Usage], start: Int, end: Int) -> Bool {
+  periods.cover(bills.map(bill => bill.period), start, end)
+    and every bill in bills { bill.period.start < bill.period.end }
+}
+
+pub spec fn all_fit(bills: [Usage], run: Run, weights: Seasons, limits: Limits) -> Bool {
+  every at in 0..bills.size {
+    bills[at].fits_run(run, total(bills[..at + 1]), weights, limits)
+  }
+}
+
+pub spec fn are_bills_of(bills: [Usage], run: Run, weights: Seasons, limits: Limits) -> Bool {
+  bills.map(bill => bill.reading) == run.bill_readings()
+    and cover(bills, run.first().day, run.last().day)
+    and bills.sum(bill => bill.redistributed) == metered(run.stretches)
+    and (not run.latest().is_measured() or total(bills) == metered(run.stretches))
+    and all_fit(bills, run, weights, limits)
+}
+
+// There's a part for each of the stretch's later readings, which starts where the one before ends.
+spec fn follows_readings(stretch: Stretch, parts: [Usage]) -> Bool {
+  parts.size == stretch.readings.size - 1
+    and every at in 0..parts.size { parts[at].reading == stretch.readings[at + 1] }
+    and every at in 1..parts.size { parts[at].period.start == stretch.readings[at].day }
+}
+
+// The first `carried` units were used on earlier meters.
+spec fn all_fit_meter(
+  parts: [Usage],
+  stretch: Stretch,
+  carried: Int,
+  weights: Seasons,
+  limits: Limits,
+) -> Bool {
+  every at in 0..parts.size {
+    parts[at].fits(stretch, total(parts[..at + 1]) - carried, weights, limits)
+  }
+}
+
+// The stretch's parts, with the first joined to the rest of its bill if that was on an earlier
+// meter.
+fn on_meter(stretch: Stretch, waiting: Usage?, weights: Seasons, limits: Limits) -> List<Usage> {
+  proved require if waiting is some(part) {
+    part.period.start < part.period.end == stretch.first().day
+  } else {
+    stretch.first().kind == :actual
   }
 
-  var bills = List<Usage>()
-  for stretch in run.stretches {
-    parts = if stretch.is_measured() {
-      redistribute(stretch, weights, limits)
-    } else {
-      keep_estimates(stretch, limits)
-    }
+  claim if succeeds {
+    carried = waiting?.redistributed else 0
+    follows_readings(stretch, result)
+      and cover(result, waiting?.period.start else stretch.first().day, stretch.last().day)
+      and result.sum(part => part.redistributed) == carried + stretch.metered_units()
+      and (not stretch.is_measured() or total(result) == carried + stretch.metered_units())
+      and all_fit_meter(result, stretch, carried, weights, limits)
+  }
 
-    for part in parts { add_part(edit bills, part) }
+  var parts = if stretch.is_measured() {
+    redistribute(stretch, weights, limits)
+  } else {
+    keep_estimates(stretch, limits)
+  }
+
+  proof meter.days_are_ordered(stretch)
+  spec alone = parts
+  if waiting is some(before) { parts[0] = join_meters(before, parts[0]) }
+  prove every at in 0..parts.size { parts[at].period.end == stretch.readings[at + 1].day }
+  prove every at in 1..parts.size {
+    stretch.readings[at].can_precede(stretch.readings[at + 1])
+      and parts[at].period.start < parts[at].period.end
+  }
+
+  prove stretch.readings[0].can_precede(stretch.readings[1])
+  spec carried = waiting?.redistributed else 0
+  prove every at in 0..parts.size {
+    parts[at].fits(stretch, total(parts[..at + 1]) - carried, weights, limits)
+  } by {
+    prove total(parts[..at + 1]) == total(alone[..at + 1]) + carried
+    prove total(alone[..1]) == alone[0].exact_units()
+    cases stretch.is_measured()
+  }
+
+  parts
+}
+
+pub fn by_bill(run: Run, weights: Seasons, limits: Limits) -> List<Usage> {
+  claim if succeeds { are_bills_of(result, run, weights, limits) }
+
+  // A replacement doesn't end a bill, so the part before one waits for the part after it.
+  var bills = List<Usage>(), waiting: Usage? = none
+  for at, stretch in run.stretches {
+    invariant bills.map(bill => bill.reading)
+      == run.stretches[..at].flat_map(each => each.bill_readings())
+    invariant (waiting is not none) == (0 < at < run.stretches.size)
+    invariant waiting is not some(part)
+      or (part.period.start < part.period.end == run.stretches[at].first().day
+        and part.still_estimated == 0)
+    invariant cover(
+      bills,
+      run.first().day,
+      if waiting is some(part) {
+        part.period.start
+      } else if at == 0 {
+        run.first().day
+      } else {
+        run.last().day
+      },
+    )
+    invariant bills.sum(bill => bill.redistributed) + (waiting?.redistributed else 0)
+      == metered(run.stretches[..at])
+    invariant (at == run.stretches.size and not run.latest().is_measured())
+      or total(bills) + (waiting?.redistributed else 0) == metered(run.stretches[..at])
+    invariant all_fit(bills, run, weights, limits)
+
+    var parts = on_meter(stretch, waiting, weights, limits)
+    spec all_parts = parts
+    waiting = if stretch.last().kind == :removed { parts.pop() } else { none }
+    proof finished_bills(run, at, all_parts, parts)
+    proof still_fit(run, at, bills, all_parts, parts, weights, limits)
+    bills.append(parts)
   }
 
   bills
+}
+
+proof fn finished_bills(run: Run, at: Int, parts: [Usage], finished: [Usage]) {
+  require 0 <= at < run.stretches.size, follows_readings(run.stretches[at], parts)
+  require identical(
+    finished,
+    if at == run.stretches.size - 1 { parts } else { parts[..parts.size - 1] },
+  )
+  claim finished.map(bill => bill.reading) == run.stretches[at].bill_readings()
+  claim every bill in finished { run.is_in_place(at, bill.period.end) }
+
+  stretch = run.stretches[at]
+  meter.days_are_ordered(stretch)
+  prove (stretch.last().kind == :removed) == (at < run.stretches.size - 1)
+  kept = stretch.readings[1..finished.size + 1]
+  prove finished.map(bill => bill.reading) == kept
+  prove kept.filter(reading => reading.kind != :removed) == kept
+}
+
+proof fn still_fit(
+  run: Run,
+  at: Int,
+  bills: [Usage],
+  parts: [Usage],
+  finished: [Usage],
+  weights: Seasons,
+  limits: Limits,
+) {
+  require 0 <= at < run.stretches.size, all_fit(bills, run, weights, limits)
+  require finished.size <= parts.size and identical(finished, parts[..finished.size])
+  require every bill in finished { run.is_in_place(at, bill.period.end) }
+  require all_fit_meter(
+    parts,
+    run.stretches[at],
+    metered(run.stretches[..at]) - total(bills),
+    weights,
+    limits,
+  )
+  claim all_fit(bills + finished, run, weights, limits)
+
+  joined = bills + finished
+  prove every each in 0..joined.size {
+    joined[each].fits_run(run, total(joined[..each + 1]), weights, limits)
+  } by {
+    if each < bills.size {
+      prove identical(joined[..each + 1], bills[..each + 1])
+    } else {
+      part = each - bills.size
+      prove identical(joined[..each + 1], bills + parts[..part + 1])
+      prove total(joined[..each + 1]) == total(bills) + total(parts[..part + 1])
+      prove run.is_in_place(at, joined[each].period.end)
+      prove joined[each].fits(
+        run.stretches[at],
+        total(joined[..each + 1]) - metered(run.stretches[..at]),
+        weights,
+        limits,
+      )
+    }
+  }
 }

@@ -123,6 +123,26 @@ pub spec fn Run.is_in_place(self, at: Int, day: Int) -> Bool {
     and (at == @stretches.size - 1 or day < @stretches[at].last().day)
 }
 
+pub proof fn stretches_are_ordered(run: Run) {
+  claim every at in 0..run.stretches.size - 1 {
+    run.stretches[at].last().day <= run.latest().first().day
+  }
+
+  last = run.stretches.size - 1
+  prove every stretch in run.stretches { stretch.first().day <= stretch.last().day } by {
+    days_are_ordered(stretch)
+  }
+
+  prove every back in 0..=last {
+    run.stretches[last - back].first().day <= run.latest().first().day
+  }
+
+  prove every at in 0..last { run.stretches[at].last().day <= run.latest().first().day } by {
+    back = last - at - 1
+    prove run.stretches[last - back].first().day <= run.latest().first().day
+  }
+}
+
 // Each run starts from the reading that ended the one before, on the same meter.
 pub spec fn are_consecutive(runs: [Run]) -> Bool {
   every at in 1..runs.size {
@@ -132,6 +152,12 @@ pub spec fn are_consecutive(runs: [Run]) -> Bool {
 }
 
 pub fn Run.has_every_charge(self) -> Bool {
+  claim result == every stretch in @stretches {
+    every at in 1..stretch.readings.size {
+      stretch.readings[at].kind == :removed or stretch.readings[at].charged is not none
+    }
+  }
+
   @stretches.all(stretch => {
     stretch.readings[1..].all(reading => reading.kind == :removed or reading.charged is not none)
   })

@@ -31,6 +31,9 @@ fn is_just_behind(dial: Dial, from: Reading, to: Reading) -> Bool {
 
 // Only real readings are compared, so an overestimate can't be mistaken for a rollover.
 fn Limits.doubt(self, dial: Dial, from: Reading, to: Reading) -> Doubt? {
+  require dial.can_show(from.value), dial.can_show(to.value)
+  claim (result is none) == @can_follow(dial, from, to)
+
   if is_just_behind(dial, from, to) { return :backwards }
   used = dial.advance(from.value, to.value)
   if used > @most(from, to) {
@@ -54,16 +57,56 @@ pub proof fn usage_is_never_mistaken(
   claim limits.doubt(dial, from, to) is not none or dial.advance(from.value, to.value) == used
 }
 
-pub spec fn Limits.is_plausible(self, stretch: Stretch) -> Bool {
-  days = stretch.last().day - stretch.first().day
+spec fn Limits.can_follow(self, dial: Dial, from: Reading, to: Reading) -> Bool {
+  days = to.day - from.day
   most = @max_daily * max(days, 1)
-  used = stretch.metered_units()
-  drop = stretch.first().value - stretch.last().value
-  if stretch.is_measured() {
-    @min_daily * days <= used <= most < used + stretch.dial.turn
-      and (drop <= 0 or 10 * drop > stretch.dial.turn)
+  used = (to.value - from.value).floor_mod(dial.turn)
+  drop = from.value - to.value
+  @min_daily * days <= used <= most < used + dial.turn and (drop <= 0 or 10 * drop > dial.turn)
+}
+
+pub spec fn Limits.is_plausible(self, stretch: Stretch) -> Bool {
+  not stretch.is_measured() or @can_follow(stretch.dial, stretch.first(), stretch.last())
+}
+
+// If the stretch's last reading is held, the last trusted one. `earlier` is the same for its first.
+spec fn Limits.fallback(self, stretch: Stretch, earlier: Reading?) -> Reading? {
+  trusted = earlier else stretch.first()
+  if @is_plausible(stretch) or @can_follow(stretch.dial, trusted, stretch.last()) {
+    none
   } else {
-    true
+    trusted
+  }
+}
+
+// The same for the last of these runs. A new meter's initial reading is always trusted.
+pub spec fn Limits.fallback_after(self, runs: [Run]) -> Reading? {
+  run = runs.last() else return none
+  @fallback(
+    run.latest(),
+    if run.stretches.size > 1 { none } else { @fallback_after(runs[..runs.size - 1]) },
+  )
+}
+
+spec fn Limits.is_in_reach(self, stretch: Stretch, at: Int) -> Bool {
+  if not 0 <= at < stretch.readings.size or stretch.readings[at].kind.is_real { return true }
+  days = stretch.readings[at].day - stretch.first().day
+  @face_value(stretch.dial, stretch.first(), stretch.readings[at]).abs()
+    <= @max_daily * max(days, 1)
+}
+
+// Each estimate that an old or a corrected charge is worked out from is within reach.
+spec fn Limits.has_usable_estimates(self, stretch: Stretch, has_every_charge: Bool) -> Bool {
+  if not has_every_charge {
+    every at in 0..stretch.readings.size { @is_in_reach(stretch, at) }
+  } else {
+    stretch.first().kind != :installed or stretch.is_measured() or @is_in_reach(stretch, 1)
+  }
+}
+
+pub spec fn Limits.finds_no_fault(self, run: Run) -> Bool {
+  every stretch in run.stretches {
+    @is_plausible(stretch) and @has_usable_estimates(stretch, run.has_every_charge())
   }
 }
 
@@ -86,6 +129,8 @@ fn Limits.is_wild(self, stretch: Stretch, reading: Reading) -> Bool {
 // An estimate matters if the old charges are worked out from it. A new meter's first estimate also
 // goes into the corrected bill for the replacement, until that meter has a real reading.
 fn Limits.review_estimates(self, stretch: Stretch, has_every_charge: Bool) -> List<Hold> {
+  claim result.is_empty() == @has_usable_estimates(stretch, has_every_charge)
+
   since = stretch.first()
   if not has_every_charge {
     return stretch.readings
@@ -103,7 +148,7 @@ fn Limits.review_estimates(self, stretch: Stretch, has_every_charge: Bool) -> Li
 
 // Reviews an account's runs in order. While the latest real reading is held, `last_trusted` is the
 // last one on that meter that wasn't.
-pub type Reviewer { pub readonly limits: Limits, last_trusted: Reading? = none }
+pub type Reviewer { pub readonly limits: Limits, pub readonly last_trusted: Reading? = none }
 
 pub fn Reviewer.new(limits: Limits) -> Reviewer { Reviewer { limits } }
 
@@ -111,6 +156,12 @@ pub fn Reviewer.new(limits: Limits) -> Reviewer { Reviewer { limits } }
 fn Reviewer.review_real_readings(edit self, stretch: Stretch) -> List<Hold> {
   claim @limits == old @limits
   claim result.is_empty() == (old @last_trusted is none and @limits.is_plausible(stretch))
+  claim @last_trusted
+    == if stretch.last().kind == :removed {
+      none
+    } else {
+      @limits.fallback(stretch, old @last_trusted)
+    }
 
   first = stretch.first()
   last = stretch.last()
@@ -133,13 +184,27 @@ fn Reviewer.review_real_readings(edit self, stretch: Stretch) -> List<Hold> {
 // Returns the reasons to hold the run's bills. They may be corrected only if there are none.
 pub fn Reviewer.review(edit self, run: Run) -> List<Hold> {
   claim @limits == old @limits
-  claim if result.is_empty() {
-    every stretch in run.stretches { @limits.is_plausible(stretch) }
-  }
+  claim result.is_empty() == (old @last_trusted is none and @limits.finds_no_fault(run))
+  claim @last_trusted
+    == @limits.fallback(run.latest(), if run.stretches.size > 1 { none } else { old @last_trusted })
 
   has_every_charge = run.has_every_charge()
   var holds = List<Hold>()
-  for stretch in run.stretches {
+  for at, stretch in run.stretches {
+    invariant @limits == old @limits
+    invariant holds.is_empty()
+      == (at == 0
+        or (old @last_trusted is none and every done in 0..at {
+          @limits.is_plausible(run.stretches[done])
+            and @limits.has_usable_estimates(run.stretches[done], has_every_charge)
+        }))
+
+    invariant at == run.stretches.size
+      or @last_trusted == if at == 0 { old @last_trusted } else { none }
+    invariant at < run.stretches.size
+      or @last_trusted
+        == @limits.fallback(run.latest(), if at > 1 { none } else { old @last_trusted })
+
     if @last_trusted is none {
       holds.append(@limits.review_estimates(stretch, has_every_charge))
     }

@@ -1,6 +1,7 @@
 // Rebills an account: reviews each run, redistributes its usage and prices its bills.
 import ./account { Account }
 import ./meter { Run }
+import ./periods
 import ./rates { Money }
 import ./review { Hold, Reviewer }
 import ./shares { Units }
@@ -15,14 +16,46 @@ pub data RebilledRun { bills: List<Bill>, holds: List<Hold> }
 // An old bill whose reading was behind the one before charged for no units.
 pub fn billed_units(used: Usage) -> Units { max(used.old_units, 0) }
 
+// Whether any of the bill's days come before a real reading.
+spec fn can_be_corrected(run: Run, used: Usage) -> Bool {
+  any stretch in run.stretches {
+    stretch.is_measured() and used.period.start < stretch.last().day
+  }
+}
+
 fn is_after_last_real_reading(run: Run, used: Usage) -> Bool {
+  proved require run.first().day <= used.period.start < run.last().day
+  claim result == not can_be_corrected(run, used)
+
   latest = run.latest()
+  proof meter.stretches_are_ordered(run)
+  prove run.stretches.size == 1 or run.stretches[run.stretches.size - 2].is_replaced_by(latest)
   not latest.is_measured() and used.period.start >= latest.first().day
 }
 
+spec fn Bill.is_priced(self, customer: Account, run: Run, is_held: Bool) -> Bool {
+  period = @used.period
+  has_old_charge = if @used.reading.charged is some(given) {
+    @old_charge == given
+  } else {
+    customer.prices.is_price(@old_charge, period, max(@used.old_units, 0), customer.weights)
+  }
+
+  has_old_charge and match @outcome {
+    :held => is_held
+    :awaiting_reading => not is_held and not can_be_corrected(run, @used)
+    :corrected(charge) => not is_held
+      and can_be_corrected(run, @used)
+      and charge >= 0
+      and customer.prices.is_price(charge, period, @used.exact_units(), customer.weights)
+  }
+}
+
 fn price_bill(customer: Account, run: Run, used: Usage, is_held: Bool) -> Bill {
-  claim if succeeds { identical(result.used, used) }
-  claim if succeeds and result.outcome is :corrected(charge) { charge >= 0 and not is_held }
+  proved require run.first().day <= used.period.start < run.last().day
+  claim if succeeds {
+    identical(result.used, used) and result.is_priced(customer, run, is_held)
+  }
 
   old_charge = used.reading.charged
     else customer.prices.charge(used.period, billed_units(used), customer.weights)
@@ -38,26 +71,42 @@ fn price_bill(customer: Account, run: Run, used: Usage, is_held: Bool) -> Bill {
   Bill { used, old_charge, outcome }
 }
 
-spec fn is_sound(customer: Account, run: Run, bills: [Bill]) -> Bool {
-  // The redistributed units add up exactly to the usage between real readings.
-  bills.sum(bill => bill.used.redistributed)
-      == run.stretches.sum(stretch => stretch.metered_units())
-    and every bill in bills {
-      // No corrected charge is negative, or rests on an implausible reading.
-      if bill.outcome is :corrected(charge) {
-        charge >= 0 and every stretch in run.stretches { customer.limits.is_plausible(stretch) }
-      }
-    }
+spec fn RebilledRun.usage(self) -> [Usage] { @bills.map(bill => bill.used) }
+
+spec fn is_sound(
+  customer: Account,
+  run: Run,
+  rebilled: RebilledRun,
+  starts_from_held: Bool,
+) -> Bool {
+  // A run is held if it starts from a held reading or has a fault of its own, and only then.
+  is_held = starts_from_held or not customer.limits.finds_no_fault(run)
+  rebilled.holds.is_empty() != is_held
+    and usage.are_bills_of(rebilled.usage(), run, customer.weights, customer.limits)
+    and every bill in rebilled.bills { bill.is_priced(customer, run, is_held) }
 }
 
-fn rebill_run(customer: Account, run: Run, edit reviewer: Reviewer) -> RebilledRun {
-  proved require reviewer.limits == customer.limits
-  claim reviewer.limits == customer.limits
-  claim if succeeds { is_sound(customer, run, result.bills) }
+pub spec fn is_rebilled(customer: Account, rebilled: [RebilledRun]) -> Bool {
+  rebilled.size == customer.runs.size and every at in 0..rebilled.size {
+    starts_from_held = customer.limits.fallback_after(customer.runs[..at]) is not none
+    is_sound(customer, customer.runs[at], rebilled[at], starts_from_held)
+  }
+}
 
-  holds = reviewer.review(run)
+fn rebill_run(customer: Account, run: Run, take holds: List<Hold>) -> RebilledRun {
+  claim if succeeds {
+    identical(result.holds, old holds)
+      and usage.are_bills_of(result.usage(), run, customer.weights, customer.limits)
+      and every bill in result.bills { bill.is_priced(customer, run, not result.holds.is_empty()) }
+  }
+
+  by_bill = usage.by_bill(run, customer.weights, customer.limits)
+  proof periods.cover_is_ordered(by_bill.map(used => used.period), run.first().day, run.last().day)
   var bills = List<Bill>()
-  for used in usage.by_bill(run, customer.weights, customer.limits) {
+  for at, used in by_bill {
+    invariant identical(bills.map(bill => bill.used), by_bill[..at])
+    invariant every bill in bills { bill.is_priced(customer, run, not holds.is_empty()) }
+
     bills.push(price_bill(customer, run, used, not holds.is_empty()))
   }
 
@@ -65,12 +114,19 @@ fn rebill_run(customer: Account, run: Run, edit reviewer: Reviewer) -> RebilledR
 }
 
 pub fn rebill(customer: Account) -> List<RebilledRun> {
-  claim if succeeds {
-    result.size == customer.runs.size
-      and every at in 0..result.size { is_sound(customer, customer.runs[at], result[at].bills) }
-  }
+  claim if succeeds { is_rebilled(customer, result) }
 
   var reviewer = Reviewer(customer.limits), rebilled = List<RebilledRun>()
-  for run in customer.runs { rebilled.push(rebill_run(customer, run, edit reviewer)) }
+  for at, run in customer.runs {
+    invariant reviewer.limits == customer.limits and rebilled.size == at
+    invariant reviewer.last_trusted == customer.limits.fallback_after(customer.runs[..at])
+    invariant every done in 0..at {
+      starts_from_held = customer.limits.fallback_after(customer.runs[..done]) is not none
+      is_sound(customer, customer.runs[done], rebilled[done], starts_from_held)
+    }
+
+    rebilled.push(rebill_run(customer, run, reviewer.review(run)))
+  }
+
   rebilled
 }

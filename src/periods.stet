@@ -141,3 +141,14 @@ pub proof fn cover_is_ordered(spans: [Period], start: Int, end: Int) {
 
   if spans.last() is some(last) { cover_is_ordered(spans[..spans.size - 1], start, last.start) }
 }
+
+pub proof fn cover_has_day_once(spans: [Period], start: Int, end: Int, day: Int) {
+  require cover(spans, start, end)
+  claim start <= end
+  claim spans.count(span => span.start <= day < span.end) == if start <= day < end { 1 } else { 0 }
+  decreases spans.size
+
+  if spans.last() is some(last) {
+    cover_has_day_once(spans[..spans.size - 1], start, last.start, day)
+  }
+}

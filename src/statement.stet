@@ -1,6 +1,8 @@
 // Rebills an account: reviews each run, redistributes its usage and prices its bills.
+part promises
+
 import ./account { Account }
-import ./meter { Run }
+import ./meter { Run, Stretch }
 import ./periods
 import ./rates { Money }
 import ./review { Hold, Reviewer }

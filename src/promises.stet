@@ -1,0 +1,152 @@
+// What a customer can rely on. Each of these is about a harm, and is worded without the rules for
+// holding and sharing. They hold of whatever `rebill` returns, since it claims `is_rebilled`.
+part of statement
+
+spec fn could_have_used(customer: Account, stretch: Stretch, units: Int) -> Bool {
+  days = max(stretch.last().day - stretch.first().day, 1)
+  stretch.is_measured()
+    and 0 <= units <= customer.limits.max_daily * days
+    and stretch.last().value == (stretch.first().value + units) % stretch.dial.turn
+}
+
+// Whatever the estimates were, the units that are charged for are exactly those that were really
+// used on each meter, or else the bills are held.
+pub proof fn true_usage_is_charged_or_held(
+  customer: Account,
+  rebilled: [RebilledRun],
+  at: Size,
+  truth: [Int],
+) {
+  require is_rebilled(customer, rebilled), at < rebilled.size
+  require truth.size == customer.runs[at].stretches.size
+  require every each in 0..truth.size {
+    could_have_used(customer, customer.runs[at].stretches[each], truth[each])
+  }
+
+  claim every bill in rebilled[at].bills { bill.outcome is :held }
+    or (every bill in rebilled[at].bills { bill.outcome is :corrected(_) }
+      and rebilled[at].bills.sum(bill => bill.used.exact_units()) == truth.sum())
+
+  run = customer.runs[at]
+  bills = rebilled[at].bills
+  if rebilled[at].holds.is_empty() {
+    prove every each in 0..truth.size { run.stretches[each].metered_units() == truth[each] } by {
+      plausible_usage_is_true(customer, run.stretches[each], truth[each])
+    }
+
+    prove run.stretches.map(stretch => stretch.metered_units()) == truth
+    prove run.latest().is_measured()
+    periods.cover_is_ordered(
+      rebilled[at].usage().map(used => used.period),
+      run.first().day,
+      run.last().day,
+    )
+    prove every each in 0..bills.size { bills[each].used.period.start < run.last().day } by {
+      prove rebilled[at].usage().map(used => used.period)[each] == bills[each].used.period
+    }
+
+    prove every bill in bills { can_be_corrected(run, bill.used) }
+  }
+}
+
+proof fn plausible_usage_is_true(customer: Account, stretch: Stretch, units: Int) {
+  require could_have_used(customer, stretch, units), customer.limits.is_plausible(stretch)
+  claim stretch.metered_units() == units
+}
+
+// No corrected bill rests on an implausible reading. It has estimated units only if it ends on a
+// new meter that has no real reading yet, and then no more than the customer could have used on
+// that.
+pub proof fn nothing_implausible_is_charged(
+  customer: Account,
+  rebilled: [RebilledRun],
+  at: Size,
+  bill: Size,
+) {
+  require is_rebilled(customer, rebilled), at < rebilled.size, bill < rebilled[at].bills.size
+  require rebilled[at].bills[bill].outcome is :corrected(_)
+
+  spec run = customer.runs[at]
+  spec used = rebilled[at].bills[bill].used
+  spec since = run.latest().first()
+  claim every stretch in run.stretches { customer.limits.is_plausible(stretch) }
+  claim used.still_estimated == 0
+    or (not run.latest().is_measured()
+      and since.kind == :installed
+      and used.period.start < since.day <= used.period.end
+      and used.still_estimated <= customer.limits.max_daily * max(used.period.end - since.day, 1))
+
+  all = rebilled[at].usage()
+  so_far = usage.total(all[..bill + 1])
+  prove identical(all[bill], used)
+  prove used.fits_run(run, so_far, customer.weights, customer.limits)
+  meter.stretches_are_ordered(run)
+  periods.cover_is_ordered(all.map(each => each.period), run.first().day, run.last().day)
+  prove all.map(each => each.period)[bill] == used.period
+  prove every each in 0..run.stretches.size - 1 {
+    run.stretches[each].is_replaced_by(run.stretches[each + 1])
+  }
+
+  prove run.latest().is_measured() or used.period.start < since.day
+}
+
+// An account with no faulty reading has nothing held.
+pub proof fn nothing_is_held_without_cause(customer: Account, rebilled: [RebilledRun]) {
+  require is_rebilled(customer, rebilled)
+  require every run in customer.runs { customer.limits.finds_no_fault(run) }
+  claim every run in rebilled {
+    run.holds.is_empty() and every bill in run.bills { bill.outcome is not :held }
+  }
+
+  prove every at in 0..rebilled.size { customer.limits.fallback_after(customer.runs[..at]) is none }
+}
+
+spec fn RebilledRun.times_billed(self, day: Int) -> Int {
+  @bills.count(bill => bill.used.period.start <= day < bill.used.period.end)
+}
+
+// Each day from the first reading to the last is in one bill, and no other day is in any.
+pub proof fn each_day_is_billed_once(customer: Account, rebilled: [RebilledRun], day: Int) {
+  require is_rebilled(customer, rebilled), rebilled.size > 0, meter.are_consecutive(customer.runs)
+  claim rebilled.sum(run => run.times_billed(day))
+    == if customer.runs[0].first().day <= day < customer.runs[rebilled.size - 1].last().day {
+      1
+    } else {
+      0
+    }
+
+  prove every at in 0..rebilled.size {
+    run = customer.runs[at]
+    run.first().day <= run.last().day
+      and rebilled[at].times_billed(day)
+        == if run.first().day <= day < run.last().day { 1 } else { 0 }
+  } by {
+    periods.cover_has_day_once(
+      rebilled[at].usage().map(used => used.period),
+      customer.runs[at].first().day,
+      customer.runs[at].last().day,
+      day,
+    )
+  }
+
+  prove every at in 0..rebilled.size {
+    (start, end) = (customer.runs[0].first().day, customer.runs[at].last().day)
+    start <= end
+      and rebilled[..at + 1].sum(run => run.times_billed(day))
+        == if start <= day < end { 1 } else { 0 }
+  }
+}
+
+// The bills end at the account's own readings, each once, in order and unaltered.
+pub proof fn readings_are_unaltered(customer: Account, rebilled: [RebilledRun]) {
+  require is_rebilled(customer, rebilled)
+  claim rebilled.flat_map(run => run.bills.map(bill => bill.used.reading))
+    == customer.runs.flat_map(run => run.bill_readings())
+
+  flat_map_same(
+    rebilled,
+    run => run.bills.map(bill => bill.used.reading),
+    customer.runs,
+    run => run.bill_readings(),
+  )
+}

@@ -87,6 +87,31 @@ fn Totals.add(edit self, bill: Bill) {
   @charge = @charge.checked_add(charge) else fail TooMuchMoney {}
 }
 
+spec fn sum_corrected(runs: [RebilledRun], figure: fn(Bill, Money) -> Int) -> Int {
+  runs.sum(run => run.bills.sum(bill => if bill.outcome is :corrected(charge) {
+    figure(bill, charge)
+  } else {
+    0
+  }))
+}
+
+fn Totals.of(runs: [RebilledRun]) -> Totals {
+  claim if succeeds {
+    result.bills == sum_corrected(runs, (_, _) => 1)
+      and result.old_units == sum_corrected(runs, (bill, _) => max(bill.used.old_units, 0))
+      and result.old_charge.units == sum_corrected(runs, (bill, _) => bill.old_charge.units)
+      and result.units == sum_corrected(runs, (bill, _) => bill.used.exact_units())
+      and result.charge.units == sum_corrected(runs, (_, charge) => charge.units)
+  }
+
+  var totals = Totals {}
+  for run in runs {
+    for bill in run.bills { totals.add(bill) }
+  }
+
+  totals
+}
+
 fn Totals.row(self) -> List<Text> {
   net = signed(change(@old_charge, @charge))
   [
@@ -104,6 +129,17 @@ fn Totals.row(self) -> List<Text> {
 }
 
 fn Totals.verdict(self) -> Text {
+  claim if succeeds {
+    owed = @charge.units - @old_charge.units
+    if owed == 0 {
+      result == "No adjustment."
+    } else if owed > 0 {
+      result == "Further charge to the customer: {Money.units(owed)}"
+    } else {
+      result == "Credit to the customer: {Money.units(-owed)}"
+    }
+  }
+
   net = change(@old_charge, @charge)
   if net > 0 { return "Further charge to the customer: {net}" }
   if net < 0 {
@@ -128,13 +164,10 @@ fn hold_line(hold: Hold) -> Text {
 }
 
 pub fn render(name: Str, runs: [RebilledRun]) -> Text {
-  var rows = copy headings, totals = Totals {}, held = ""
+  totals = Totals.of(runs)
+  var rows = copy headings, held = ""
   for run in runs {
-    for bill in run.bills {
-      rows.push(bill_row(bill))
-      totals.add(bill)
-    }
-
+    for bill in run.bills { rows.push(bill_row(bill)) }
     for hold in run.holds { held.add(hold_line(hold)) }
   }
 

@@ -2,7 +2,7 @@
 import json { Json }
 import ./history { Replacement }
 import ./meter { Dial, Digits, Reading, Run }
-import ./periods { read_day }
+import ./periods { is_written, read_day }
 import ./rates { Money, Price, Rate, Tiers }
 import ./review { Limits }
 import ./seasons { DayWeight, Seasons }
@@ -34,7 +34,34 @@ table EntryKind | kind: meter.Kind {
 
 pub data RateOutOfOrder { from: Text }
 
+spec fn RateEntry.says(self, dated: DatedRate) -> Bool {
+  is_written(dated.from, @from)
+    and dated.rate.daily_charge == @daily_charge
+    and dated.rate.unit_price == @unit_price
+    and dated.rate.tiers == @tiers
+}
+
+spec fn ReadingEntry.says(self, reading: Reading) -> Bool {
+  is_written(reading.day, @date)
+    and reading.kind == (if @kind == :actual { meter.Kind.actual } else { meter.Kind.estimate })
+    and reading.value == @value
+    and reading.charged == @charged
+}
+
+spec fn ReplacementEntry.says(self, replacement: Replacement) -> Bool {
+  is_written(replacement.day, @date)
+    and replacement.old_final == @old_final
+    and replacement.new_initial == @new_initial
+    and replacement.new_dial.turn == Int(10).power(@new_digits)
+}
+
+spec fn are_read_as(entries: [RateEntry], dated: [DatedRate]) -> Bool {
+  dated.size == entries.size and every at in 0..dated.size { entries[at].says(dated[at]) }
+}
+
 fn read_tariff(entries: [RateEntry]) -> Tariff {
+  claim if succeeds { are_read_as(entries, result.dated) }
+
   var dated = List<DatedRate>()
   for entry in entries {
     from = read_day(entry.from)
@@ -55,10 +82,14 @@ fn read_tariff(entries: [RateEntry]) -> Tariff {
 }
 
 fn ReadingEntry.reading(self) -> Reading {
+  claim if succeeds { @says(result) }
+
   Reading { day: read_day(@date), kind: @kind.kind, value: @value, charged: @charged }
 }
 
 fn ReplacementEntry.replacement(self) -> Replacement {
+  claim if succeeds { @says(result) }
+
   Replacement {
     day: read_day(@date),
     old_final: @old_final,
@@ -67,15 +98,42 @@ fn ReplacementEntry.replacement(self) -> Replacement {
   }
 }
 
-pub fn Account.parse(source: [u8]) -> Account {
-  file = json.decode_strict<AccountFile>(source)
-  readings = file.readings.map(entry => entry.reading())
-  replacements = file.replacements.map(entry => entry.replacement())
-  Account {
-    name: file.account,
-    limits: Limits { min_daily: file.min_daily_units, max_daily: file.max_daily_units },
-    weights: Seasons { by_month: file.seasonal_weights },
-    prices: read_tariff(file.rates),
-    runs: history.arrange(Dial(file.meter_digits), readings, replacements),
+spec fn AccountFile.has_readings_of(self, runs: [Run]) -> Bool {
+  first = runs.first() else return false
+  readings = [first.first()] + runs.flat_map(run => run.bill_readings())
+  replacements = runs.flat_map(run => history.replacements_in(run.stretches))
+  meter.are_consecutive(runs)
+    and first.stretches[0].dial.turn == Int(10).power(@meter_digits)
+    and readings.size == @readings.size
+    and every at in 0..readings.size { @readings[at].says(readings[at]) }
+    and replacements.size == @replacements.size
+    and every at in 0..replacements.size { @replacements[at].says(replacements[at]) }
+}
+
+// The account has the file's readings, replacements and rates, each once, in order and unaltered.
+fn AccountFile.to_account(self) -> Account {
+  claim if succeeds {
+    @has_readings_of(result.runs) and are_read_as(@rates, result.prices.dated)
   }
+
+  readings = @readings.map(entry => entry.reading())
+  replacements = @replacements.map(entry => entry.replacement())
+  prove every at in 0..@readings.size { @readings[at].says(readings[at]) }
+  prove every at in 0..@replacements.size { @replacements[at].says(replacements[at]) }
+  prices = read_tariff(@rates)
+  runs = history.arrange(Dial(@meter_digits), readings, replacements)
+  prove [runs[0].first()] + runs.flat_map(run => run.bill_readings()) == readings
+  Account {
+    name: @account,
+    limits: Limits { min_daily: @min_daily_units, max_daily: @max_daily_units },
+    weights: Seasons { by_month: @seasonal_weights },
+    prices,
+    runs,
+  }
+}
+
+pub fn Account.parse(source: [u8]) -> Account {
+  claim if succeeds { result.runs.size > 0 and meter.are_consecutive(result.runs) }
+
+  json.decode_strict<AccountFile>(source).to_account()
 }

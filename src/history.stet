@@ -186,7 +186,7 @@ spec fn replacement_between(before: Stretch, initial: Reading, new_dial: Dial) -
   }
 }
 
-spec fn replacements_in(stretches: [Stretch]) -> [Replacement] {
+pub spec fn replacements_in(stretches: [Stretch]) -> [Replacement] {
   if stretches.size < 2 { return [] }
   last = stretches[stretches.size - 1]
   replacements_in(stretches[..stretches.size - 1])

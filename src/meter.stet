@@ -9,7 +9,11 @@ pub type Digits = Int where 1 <= it <= 12
 // The dial is back at zero after `turn` units.
 pub data Dial { turn: Int } where turn > 0
 
-pub fn Dial.new(digits: Digits) -> Dial { Dial { turn: Int(10).pow(digits) } }
+pub fn Dial.new(digits: Digits) -> Dial {
+  claim result.turn == Int(10).power(digits)
+
+  Dial { turn: Int(10).pow(digits) }
+}
 
 pub fn Dial.can_show(self, value: Int) -> Bool { 0 <= value < @turn }
 

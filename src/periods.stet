@@ -23,7 +23,11 @@ pub data WrongAnswer {}
 
 pub fn date_of(day: Day) -> Date { Date.from_day_number(day) }
 
+pub spec fn is_written(day: Day, date: Str) -> Bool { "{date_of(day)}" == date }
+
 pub fn read_day(date: Str) -> Day {
+  claim if succeeds { is_written(result, date) }
+
   day = Calendar.day_number(date) else fail NoSuchDate { date }
   if "{date_of(day)}" != date { fail WrongAnswer {} }
   day

@@ -118,10 +118,14 @@ fn AccountFile.to_account(self) -> Account {
 
   readings = @readings.map(entry => entry.reading())
   replacements = @replacements.map(entry => entry.replacement())
+
+  // Each entry is read as it's written.
   prove every at in 0..@readings.size { @readings[at].says(readings[at]) }
   prove every at in 0..@replacements.size { @replacements[at].says(replacements[at]) }
   prices = read_tariff(@rates)
   runs = history.arrange(Dial(@meter_digits), readings, replacements)
+
+  // The runs give back what was read.
   prove [runs[0].first()] + runs.flat_map(run => run.bill_readings()) == readings
   Account {
     name: @account,

@@ -220,20 +220,15 @@ pub fn arrange(dial: Dial, readings: [Reading], replacements: [Replacement]) -> 
   check_order(readings, replacements)
   var builder = Builder.new(dial, readings[0]), replaced = 0
   for at in 1..readings.size {
-    invariant 0 <= replaced <= replacements.size
     invariant builder.start() == (readings[0], dial) and builder.last() == readings[at - 1]
     invariant builder.bill_readings() == readings[1..at]
     invariant builder.replacements() == replacements[..replaced]
     invariant replaced == replacements.size or readings[at - 1].day < replacements[replaced].day
-    invariant at == 1 or builder.is_open() or builder.runs.size > 0
 
     reading = readings[at]
     while replacements.get(replaced) is some(next) and next.day <= reading.day {
-      invariant 0 <= replaced <= replacements.size
       invariant builder.start() == (readings[0], dial)
-      invariant builder.bill_readings() == readings[1..at]
       invariant builder.replacements() == replacements[..replaced]
-      invariant builder.last().can_precede(reading)
       invariant replaced == replacements.size or builder.last().day < replacements[replaced].day
 
       builder.replace_meter(next)

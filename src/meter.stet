@@ -68,17 +68,6 @@ pub proof fn days_are_ordered(stretch: Stretch) {
   }
 
   claim stretch.first().day <= stretch.last().day
-
-  spec readings = stretch.readings
-  prove every at in 0..readings.size { readings[0].day <= readings[at].day }
-  prove every back in 1..readings.size - 1 {
-    readings[readings.size - 1 - back].day < stretch.last().day
-  }
-
-  prove every at in 1..readings.size - 1 { readings[at].day < stretch.last().day } by {
-    spec back = readings.size - 1 - at
-    prove readings[readings.size - 1 - back].day < stretch.last().day
-  }
 }
 
 // The readings that end a bill. A replacement doesn't.
@@ -132,19 +121,7 @@ pub proof fn stretches_are_ordered(run: Run) {
     run.stretches[at].last().day <= run.latest().first().day
   }
 
-  last = run.stretches.size - 1
-  prove every stretch in run.stretches { stretch.first().day <= stretch.last().day } by {
-    days_are_ordered(stretch)
-  }
-
-  prove every back in 0..=last {
-    run.stretches[last - back].first().day <= run.latest().first().day
-  }
-
-  prove every at in 0..last { run.stretches[at].last().day <= run.latest().first().day } by {
-    back = last - at - 1
-    prove run.stretches[last - back].first().day <= run.latest().first().day
-  }
+  prove every stretch in run.stretches { stretch.first().day <= stretch.last().day }
 }
 
 // Each run starts from the reading that ended the one before, on the same meter.

@@ -41,11 +41,7 @@ pub proof fn true_usage_is_charged_or_held(
       run.first().day,
       run.last().day,
     )
-    prove every each in 0..bills.size { bills[each].used.period.start < run.last().day } by {
-      prove rebilled[at].usage().map(used => used.period)[each] == bills[each].used.period
-    }
-
-    prove every bill in bills { can_be_corrected(run, bill.used) }
+    prove every each in 0..bills.size { bills[each].used.period.start < run.last().day }
   }
 }
 

@@ -77,16 +77,11 @@ pub fn Rate.cost(self, period: Period, units: Units) -> Millionths {
       @price_after(earlier, slices) == tier.unit_price.units
     }
 
-    proof sum_bounds(
-      range_list(unpriced - in_tier, unpriced),
-      earlier => @price_after(earlier, slices),
-      tier.unit_price.units,
-      tier.unit_price.units,
-    )
     cost += in_tier * tier.unit_price.units
     unpriced -= in_tier
   }
 
+  // The units that are left are below every tier.
   prove every earlier in 0..unpriced { @price_after(earlier, slices) == @unit_price.units }
   proof sum_bounds(
     range_list(0, unpriced),

@@ -191,7 +191,6 @@ pub fn Reviewer.review(edit self, run: Run) -> List<Hold> {
   has_every_charge = run.has_every_charge()
   var holds = List<Hold>()
   for at, stretch in run.stretches {
-    invariant @limits == old @limits
     invariant holds.is_empty()
       == (at == 0
         or (old @last_trusted is none and every done in 0..at {
@@ -201,9 +200,6 @@ pub fn Reviewer.review(edit self, run: Run) -> List<Hold> {
 
     invariant at == run.stretches.size
       or @last_trusted == if at == 0 { old @last_trusted } else { none }
-    invariant at < run.stretches.size
-      or @last_trusted
-        == @limits.fallback(run.latest(), if at > 1 { none } else { old @last_trusted })
 
     if @last_trusted is none {
       holds.append(@limits.review_estimates(stretch, has_every_charge))

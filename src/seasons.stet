@@ -103,7 +103,6 @@ proof fn weights_add_up(weights: Seasons, spans: [Period], seasonal: [Weight]) {
 
   decreases spans.size
 
-  periods.cover_is_ordered(spans, spans[0].start, spans[spans.size - 1].end)
   if spans.size > 1 {
     weights_add_up(weights, spans[..spans.size - 1], seasonal[..spans.size - 1])
   }

@@ -31,7 +31,6 @@ fn is_after_last_real_reading(run: Run, used: Usage) -> Bool {
 
   latest = run.latest()
   proof meter.stretches_are_ordered(run)
-  prove run.stretches.size == 1 or run.stretches[run.stretches.size - 2].is_replaced_by(latest)
   not latest.is_measured() and used.period.start >= latest.first().day
 }
 
@@ -107,7 +106,6 @@ fn rebill_run(customer: Account, run: Run, take holds: List<Hold>) -> RebilledRu
   var bills = List<Bill>()
   for at, used in by_bill {
     invariant identical(bills.map(bill => bill.used), by_bill[..at])
-    invariant every bill in bills { bill.is_priced(customer, run, not holds.is_empty()) }
 
     bills.push(price_bill(customer, run, used, not holds.is_empty()))
   }

@@ -165,6 +165,7 @@ proof fn other_rates_cost_nothing(
   prove every at in 0..=first { prices.dated[at].from <= prices.dated[first].from }
   prove every at in after..prices.dated.size { prices.dated[after].from <= prices.dated[at].from }
 
+  // The earlier rates end by the period's start, and the later ones start at its end or after.
   sum_bounds(range_list(0, first), at => prices.cost_under(at, period, units, weights), 0, 0)
   sum_bounds(
     range_list(after, prices.dated.size),

@@ -1,4 +1,6 @@
 // Redistributes the usage between real readings over the bills that it belongs to.
+part proofs/usage
+
 import ./meter { Reading, Run, Stretch }
 import ./periods { Period }
 import ./review { Limits }
@@ -302,63 +304,4 @@ pub fn by_bill(run: Run, weights: Seasons, limits: Limits) -> List<Usage> {
   }
 
   bills
-}
-
-proof fn finished_bills(run: Run, at: Int, parts: [Usage], finished: [Usage]) {
-  require 0 <= at < run.stretches.size, follows_readings(run.stretches[at], parts)
-  require identical(
-    finished,
-    if at == run.stretches.size - 1 { parts } else { parts[..parts.size - 1] },
-  )
-  claim finished.map(bill => bill.reading) == run.stretches[at].bill_readings()
-  claim every bill in finished { run.is_in_place(at, bill.period.end) }
-
-  stretch = run.stretches[at]
-  meter.days_are_ordered(stretch)
-  prove (stretch.last().kind == :removed) == (at < run.stretches.size - 1)
-  kept = stretch.readings[1..finished.size + 1]
-  prove finished.map(bill => bill.reading) == kept
-  prove kept.filter(reading => reading.kind != :removed) == kept
-}
-
-proof fn still_fit(
-  run: Run,
-  at: Int,
-  bills: [Usage],
-  parts: [Usage],
-  finished: [Usage],
-  weights: Seasons,
-  limits: Limits,
-) {
-  require 0 <= at < run.stretches.size, all_fit(bills, run, weights, limits)
-  require finished.size <= parts.size and identical(finished, parts[..finished.size])
-  require every bill in finished { run.is_in_place(at, bill.period.end) }
-  require all_fit_meter(
-    parts,
-    run.stretches[at],
-    metered(run.stretches[..at]) - total(bills),
-    weights,
-    limits,
-  )
-  claim all_fit(bills + finished, run, weights, limits)
-
-  joined = bills + finished
-  prove every each in 0..joined.size {
-    joined[each].fits_run(run, total(joined[..each + 1]), weights, limits)
-  } by {
-    if each < bills.size {
-      prove identical(joined[..each + 1], bills[..each + 1])
-    } else {
-      part = each - bills.size
-      prove identical(joined[..each + 1], bills + parts[..part + 1])
-      prove total(joined[..each + 1]) == total(bills) + total(parts[..part + 1])
-      prove run.is_in_place(at, joined[each].period.end)
-      prove joined[each].fits(
-        run.stretches[at],
-        total(joined[..each + 1]) - metered(run.stretches[..at]),
-        weights,
-        limits,
-      )
-    }
-  }
 }

@@ -60,15 +60,38 @@ Usage is measured only between real readings, so a reading below an estimate is 
 To release a hold, correct the reading or the range, and run it again.
 
 ## What's proved
-For every account that's rebilled:
-- The redistributed units add up exactly to the usage between real readings, across rollovers and replacements.
-- No bill gets negative units or a negative corrected charge.
-- At a real reading, the corrected units bring the dial to exactly the value that was read.
-- When a bill is divided among rates, each of its days goes once to the rate in force on that day.
-- If the readings are right and the customer stayed within `max_daily_units`, their true usage is either found exactly or held, whatever the estimates were.
-- No bill is corrected if the usage between its real readings is implausible.
+The proofs start from the file's fields, once its JSON is decoded, and end at the figures that the report is laid out from. For every account that's rebilled:
+
+**Readings and days**
+- Each of the file's readings, replacements and rates is used once, in order and unaltered.
+- Each day from the first reading up to the last is in exactly one bill.
+
+**Units**
+- The units that are priced add up exactly to the usage between real readings, across rollovers and replacements, and no bill gets a negative amount.
+- Each bill gets the share that the seasonal weights give its own days.
+- Counted from the real reading before, those units bring the dial to each corrected reading, and to exactly the value of the next real one.
+- There's one exception. Until a new meter has a real reading, the bill for its replacement also has the units of its first estimate, and never more of them than `max_daily_units` allows.
+
+**Charges**
+- A corrected charge is the price of the bill's own days and corrected units, with each day under the rate in force on it and each unit in its own tier, rounded once. It's never negative.
+- An old charge is the `charged` that was given, or else the price of the bill's old units.
+- The totals are those of the corrected bills, and the final credit or charge is the difference between the old and the corrected total.
+
+**Holds**
+- If the real readings are right and the customer stayed within `max_daily_units`, then the bills between two actual readings either charge for exactly their true usage or are all held, whatever the estimates were.
+- Bills are held if they rest on an implausible reading or start from a held one, and never otherwise.
+- A bill that isn't held is corrected if any of its days come before a real reading. Only the others await one.
+
+src/promises.stet states the main promises, and `is_rebilled` in src/statement.stet has the exact rules.
 
 ## What's only checked or tested
-Nothing is proved about the Python. The days and divisions that it returns are checked on every call.
+Nothing is proved about the Python. The days and divisions that it returns are checked on every call, and the proofs above hold for any answer that passes.
 
-The rest is only tested: reading the file, grouping readings and replacements into bills, the seasonal weights, the arithmetic of tiers and charges, the old charges, holding estimates and the bills after a held reading, and the printed report. src/model.tests compares the report's bills with a day-by-day model on generated households, and test/large.py tries 50,000 bills and the largest numbers.
+These are only tested:
+- Decoding the JSON, and passing the account's daily range and seasonal weights on from it.
+- That a valid file is accepted, and doesn't make the program stop. The proofs only cover an account that's rebilled.
+- How far an estimate is taken to have moved the dial, which is only proved to land on the estimate's value. The old units come from that, and so does whether an estimate is too far off.
+- Which reading and reason a hold names, and the notes beside a bill.
+- Putting the figures in the report's columns, the Change column, and the exit code.
+
+src/model.tests compares every row, total and hold of the report with a day-by-day model. Its generated households have up to three tiers, dials of 3 to 12 digits, replacements, given charges, wrong readings and estimates that no real reading follows. test/large.py tries 50,000 bills and the largest numbers.

@@ -79,7 +79,7 @@ The proofs start from the file's fields, once its JSON is decoded, and end at th
 
 **Holds**
 - If the real readings are right and the customer stayed within `max_daily_units`, then the bills between two actual readings either charge for exactly their true usage or are all held, whatever the estimates were.
-- Bills are held if they rest on an implausible reading or start from a held one, and never otherwise.
+- The bills from one actual reading to the next, or to the latest estimate, are held together if they start from a held reading or have one that "What's held" lists. No others are.
 - A bill that isn't held is corrected if any of its days come before a real reading. Only the others await one.
 
 src/promises.stet states the main promises, and `is_rebilled` in src/statement.stet has the exact rules.

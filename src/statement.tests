@@ -5,14 +5,26 @@ import ./rates { Rate, Tier }
 import ./review { Limits }
 import ./tariff { DatedRate, Tariff }
 
-// Each bill's old charge and outcome, at 0.10 a unit up to 400 a month and 0.50 beyond that.
-fn charges(readings: [Reading], replacements: [Replacement] = []) -> List<(Money, Outcome)> {
-  rate = Rate { daily_charge: 0, unit_price: 0.10, tiers: [Tier { above: 400, unit_price: 0.50 }] }
+// 0.10 a unit up to 400 a month, and 0.50 beyond that.
+const tiered = Rate {
+  daily_charge: 0,
+  unit_price: 0.10,
+  tiers: [Tier { above: 400, unit_price: 0.50 }],
+}
+
+// Each bill's old charge and outcome, under that rate and then any later ones.
+fn charges(
+  readings: [Reading],
+  replacements: [Replacement] = [],
+  later_rates: [DatedRate] = [],
+) -> List<(Money, Outcome)> {
+  var dated: List<DatedRate> = [DatedRate { from: day("2026-01-01"), rate: tiered }]
+  dated.extend(later_rates)
   customer = Account {
     name: "A",
     limits: Limits { min_daily: 0, max_daily: 50 },
     weights: even_seasons,
-    prices: Tariff { dated: [DatedRate { from: day("2026-01-01"), rate }] },
+    prices: Tariff { dated },
     runs: history.arrange(Dial(5), readings, replacements),
   }
 
@@ -52,4 +64,18 @@ test "bills that rest on a held reading aren't corrected, and later ones are" {
   ]
 
   expect charges(readings) == [(10, :held), (0, :held), (40, :held), (10, :corrected(10))]
+}
+
+test "units on a meter that was removed before a new rate aren't priced under it" {
+  flat = Rate { daily_charge: 0, unit_price: 1, tiers: [] }
+  rise = DatedRate { from: day("2026-01-16"), rate: flat }
+  readings = [actual("2026-01-01", 0), actual("2026-01-31", 10)]
+
+  // 150 × 0.10 on the old meter, and 10 × 1 on the new one.
+  expect charges(readings, [replaced_on("2026-01-16", 150, 0)], [rise]) == [(25, :corrected(25))]
+}
+
+test "a replacement doesn't divide a bill's tiers" {
+  readings = [actual("2026-01-01", 0), actual("2026-02-01", 10)]
+  expect charges(readings, [replaced_on("2026-01-16", 390, 0)]) == [(40, :corrected(40))]
 }

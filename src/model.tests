@@ -112,7 +112,10 @@ fn replacement_entry(final: Mark, initial: Mark) -> Text {
 }
 
 fn World.file(self, marks: [Mark], min_daily: Int = 0) -> Text {
-  rates = List.filled_by(4, at => @rate_entry(at))
+  @file_with_rates(List.filled_by(4, at => @rate_entry(at)), marks, min_daily)
+}
+
+fn World.file_with_rates(self, rates: [Text], marks: [Mark], min_daily: Int = 0) -> Text {
   var readings = List<Text>(), replacements = List<Text>()
   for at, mark in marks {
     if mark.ends_bill() { readings.push(reading_entry(mark)) }
@@ -149,10 +152,10 @@ fn World.units_by_day(self, start: Int, end: Int, total: Int) -> List<Int> {
 }
 
 // In cents.
-fn World.charge(self, start: Int, end: Int, total: Int) -> Int {
+fn World.charge(self, start: Int, by_day: [Int]) -> Int {
   month = 28 * 29 * 30 * 31
   var micros = 0, units = [0; 4], months = [0; 4]
-  for offset, used in @units_by_day(start, end, total) {
+  for offset, used in by_day {
     today = date(start + offset)
     at = @plan_on(start + offset)
     micros += @plans[at].daily
@@ -175,14 +178,15 @@ fn World.charge(self, start: Int, end: Int, total: Int) -> Int {
 }
 
 // From one mark to the next, on one meter.
-data Leg { old_units: Int, units: Int, dial: Int, notes: List<Text> = [] }
+data Leg { start: Int, end: Int, old_units: Int, units: Int, dial: Int, notes: List<Text> = [] }
 
 fn World.leg_to(self, marks: [Mark], at: Int) -> Leg {
   (before, mark) = (marks[at - 1], marks[at])
   from = marks[..at].last_where(each => each.is_real()) else panic("the first mark is real")
+  (start, end) = (before.day, mark.day)
   old_units = mark.position - before.position
   to = marks[at..].first_where(each => each.is_real())
-    else return Leg { old_units, units: max(old_units, 0), dial: mark.value() }
+    else return Leg { start, end, old_units, units: max(old_units, 0), dial: mark.value() }
 
   total = to.position - from.position
   by_day = @units_by_day(from.day, to.day, total)
@@ -202,7 +206,22 @@ fn World.leg_to(self, marks: [Mark], at: Int) -> Leg {
     notes.push("meter replaced on {date(mark.day)} at {mark.value()}")
   }
 
-  Leg { old_units, units: so_far - earlier, dial: (from.value() + so_far) % from.turn(), notes }
+  dial = (from.value() + so_far) % from.turn()
+  Leg { start, end, old_units, units: so_far - earlier, dial, notes }
+}
+
+// Each leg's units stay on its own days. One that has no days adds them to the bill's last.
+fn World.lay_out(self, legs: [Leg], units: fn(Leg) -> Int) -> List<Int> {
+  var by_day = List<Int>()
+  for leg in legs {
+    if leg.start == leg.end {
+      by_day[by_day.size - 1] += units(leg)
+    } else {
+      by_day.append(@units_by_day(leg.start, leg.end, units(leg)))
+    }
+  }
+
+  by_day
 }
 
 // Its holds
@@ -345,7 +364,13 @@ fn World.expected_lines(self, marks: [Mark], held: [HeldMark] = []) -> List<Text
     if not mark.ends_bill() { continue }
 
     old_units = max(legs.sum(leg => leg.old_units), 0)
-    old_charge = mark.charged.map(cents => Int(cents)) else @charge(start, mark.day, old_units)
+    old_by_day = if legs.any(leg => leg.old_units < 0) {
+      @units_by_day(start, mark.day, old_units)
+    } else {
+      @lay_out(legs, leg => leg.old_units)
+    }
+
+    old_charge = mark.charged.map(cents => Int(cents)) else @charge(start, old_by_day)
     var line = "{date(start)} {date(mark.day - 1)} {mark.value()} {mark.kind.name}"
     line.add(" {old_units} {money(old_charge)}")
     if held.any(hold => group_of(marks, hold.at) == group_of(marks, at)) {
@@ -354,7 +379,7 @@ fn World.expected_lines(self, marks: [Mark], held: [HeldMark] = []) -> List<Text
       line.add(" - - - - awaiting a real reading")
     } else {
       units = legs.sum(leg => leg.units)
-      charge = @charge(start, mark.day, units)
+      charge = @charge(start, @lay_out(legs, leg => leg.units))
       corrected.push(Figures { old_units, old_charge, units, charge })
       line.add(" {legs[legs.size - 1].dial} {units} {money(charge)} {change(charge - old_charge)}")
       line.add(" {legs.flat_map(leg => leg.notes).join("; ")}")
@@ -378,6 +403,38 @@ fn printed_lines(file: Str) -> List<Text> {
 test "the report agrees with a day-by-day model" (world: World, steps: Steps) {
   marks = live(world.meter, steps)
   expect printed_lines(world.file(marks)) == world.expected_lines(marks)
+}
+
+// This uses none of the model's sharing, since every price starts on the day of a real reading.
+test "usage between real readings is paid for at the price in force between them" (
+  world: World,
+  steps: Steps,
+  cents: [u8; 12],
+) {
+  var marks = live(world.meter, steps)
+  last = marks.find_last_where(mark => mark.kind == :actual) else panic("the first is actual")
+  if last == 0 { return }
+  marks.truncate(last + 1)
+
+  real = marks.filter(mark => mark.is_real())
+  var rates = List<Text>(), owed = 0
+  for at in 1..real.size {
+    (from, to) = (real[at - 1], real[at])
+    if to.kind == :installed { continue }
+    if from.day < to.day {
+      rates.push("\{\"from\": \"{date(from.day)}\", \"unit_price\": {money(cents[rates.size])}}")
+    }
+
+    owed += (to.position - from.position) * cents[rates.size - 1]
+  }
+
+  customer = Account.parse(world.file_with_rates(rates, marks))
+  charges = statement.rebill(customer).flat_map(run => run.bills).map(bill => {
+    :corrected(charge) = bill.outcome else panic("every bill has a right reading after it")
+    charge.units
+  })
+
+  expect charges.sum() == owed
 }
 
 data Slip { at: u8, units: i16 }

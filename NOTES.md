@@ -16,7 +16,9 @@
 ## Other rules
 - Only whole units are shared. What's rounded off one bill is carried into the next.
 - If every day between two real readings has a seasonal weight of zero, the units are shared by days.
-- When the rate changes within a bill, its units are shared among the rates by seasonal weight, and each share has its own part of the tiers.
+- When the rate changes within a bill, each meter's units are shared by seasonal weight among the rates of that meter's own days. Each rate has its own part of the tiers, which a replacement doesn't divide.
+- An old charge is worked out in the same way, unless one of the bill's readings was behind the one before. Then its net units are shared over the whole bill.
+- Units on a meter that's read on the day it was installed go to the last day of the bill that the reading ends.
 - A tier's limit for part of a month is rounded to the nearest unit. A bill is rounded once, to the nearest cent. Halves go up.
 - A bill between two actual readings is repriced too, so it changes only if its `charged` disagrees with the rates.
 - A replacement doesn't end a bill. Its two readings are real, so the old meter's estimates are corrected even if the new meter has only estimates so far. The bill for the replacement then takes the new meter's units from its first estimate.

@@ -74,6 +74,7 @@ The proofs start from the file's fields, once its JSON is decoded, and end at th
 
 **Charges**
 - A corrected charge is the price of the bill's own days and corrected units, with each day under the rate in force on it and each unit in its own tier, rounded once. It's never negative.
+- In a bill with a replacement, each meter's units are priced on that meter's own days.
 - An old charge is the `charged` that was given, or else the price of the bill's old units.
 - The totals are those of the corrected bills, and the final credit or charge is the difference between the old and the corrected total.
 

@@ -39,7 +39,7 @@ spec fn Bill.is_priced(self, customer: Account, run: Run, is_held: Bool) -> Bool
   has_old_charge = if @used.reading.charged is some(given) {
     @old_charge == given
   } else {
-    customer.prices.is_price(@old_charge, period, max(@used.old_units, 0), customer.weights)
+    customer.prices.is_price(@old_charge, period, @used.old_portions(), customer.weights)
   }
 
   has_old_charge and match @outcome {
@@ -48,7 +48,7 @@ spec fn Bill.is_priced(self, customer: Account, run: Run, is_held: Bool) -> Bool
     :corrected(charge) => not is_held
       and can_be_corrected(run, @used)
       and charge >= 0
-      and customer.prices.is_price(charge, period, @used.exact_units(), customer.weights)
+      and customer.prices.is_price(charge, period, @used.corrected_portions(), customer.weights)
   }
 }
 
@@ -59,14 +59,14 @@ fn price_bill(customer: Account, run: Run, used: Usage, is_held: Bool) -> Bill {
   }
 
   old_charge = used.reading.charged
-    else customer.prices.charge(used.period, billed_units(used), customer.weights)
+    else customer.prices.charge(used.period, used.old_portions(), customer.weights)
 
   outcome: Outcome = if is_held {
     :held
   } else if is_after_last_real_reading(run, used) {
     :awaiting_reading
   } else {
-    :corrected(customer.prices.charge(used.period, used.corrected_units(), customer.weights))
+    :corrected(customer.prices.charge(used.period, used.corrected_portions(), customer.weights))
   }
 
   Bill { used, old_charge, outcome }

@@ -12,6 +12,13 @@ pub data Tariff { dated: List<DatedRate> }
 
 pub data NoRate { day: Day }
 
+// Units that are known to have been used in some period of a bill. A bill has one for each meter.
+pub data Portion { period: Period, units: Units }
+
+pub fn Portion.is_within(self, bill: Period) -> Bool {
+  bill.start <= @period.start and bill.start < @period.end <= bill.end
+}
+
 // Some days of a bill, and the position in the tariff of the rate that prices them.
 data RatedDays { period: Period, rate_at: Size }
 
@@ -41,15 +48,32 @@ spec fn Tariff.boundary(self, at: Int, period: Period) -> Int {
   }
 }
 
-// What one rate charges for the period's days on which it's in force, and for their share of the
-// units.
-spec fn Tariff.cost_under(self, at: Int, period: Period, units: Int, weights: Seasons) -> Int {
+// How many of the portion's units the seasons put under one rate. A meter that's read on the day it
+// was installed has a portion with no days, whose units go to the day before.
+spec fn Tariff.share_under(self, at: Int, portion: Portion, weights: Seasons) -> Int {
+  period = portion.period
+  if period.start == period.end {
+    return if @is_in_force(at, period.end - 1) { portion.units } else { 0 }
+  }
+
+  weights.used_by(portion.units, period.start, period.end, @boundary(at + 1, period))
+    - weights.used_by(portion.units, period.start, period.end, @boundary(at, period))
+}
+
+// What one rate charges for the period's days on which it's in force, and for their share of each
+// portion.
+spec fn Tariff.cost_under(
+  self,
+  at: Int,
+  period: Period,
+  portions: [Portion],
+  weights: Seasons,
+) -> Int {
   start = @boundary(at, period)
   end = @boundary(at + 1, period)
-  share = weights.used_by(units, period.start, period.end, end)
-    - weights.used_by(units, period.start, period.end, start)
+  units = portions.sum(portion => @share_under(at, portion, weights))
   if 0 <= at < @dated.size and start < end {
-    @dated[at].rate.exact_cost(start, end, share)
+    @dated[at].rate.exact_cost(start, end, units)
   } else {
     0
   }
@@ -62,11 +86,11 @@ pub spec fn Tariff.is_price(
   self,
   charge: Money,
   period: Period,
-  units: Int,
+  portions: [Portion],
   weights: Seasons,
 ) -> Bool {
   opaque
-  cost = range_list(0, @dated.size).sum(at => @cost_under(at, period, units, weights))
+  cost = range_list(0, @dated.size).sum(at => @cost_under(at, period, portions, weights))
   @covers(period.start) and charge.units == (cost + 5000) / 10_000
 }
 
@@ -121,31 +145,92 @@ fn Tariff.divide(self, period: Period) -> List<RatedDays> {
   parts
 }
 
-// The units are shared among the rates by season, and the bill is rounded only once.
-pub fn Tariff.charge(self, period: Period, units: Units, weights: Seasons) -> Money {
+// Shares a portion among the rates by season. `units` has a total for each rate from `first` on.
+fn Tariff.add_shares(
+  self,
+  edit units: List<Units>,
+  first: Size,
+  portion: Portion,
+  weights: Seasons,
+) {
+  claim if succeeds {
+    units.size == old units.size and every at in 0..units.size {
+      units[at] == (old units)[at] + @share_under(first + at, portion, weights)
+    }
+  }
+
+  end = portion.period.end
+  parts = @divide(Period { start: min(portion.period.start, end - 1), end })
+  shares = weights.spread(portion.units, parts.map(part => part.period))
+  spec own_first = parts[0].rate_at
+  prove every at in 0..parts.size {
+    shares[at] == @share_under(own_first + at, portion, weights)
+  } by {
+    if portion.period.start < end {
+      prove shares[..at].sum()
+        == weights.used_by(portion.units, portion.period.start, end, parts[at].period.start)
+      prove shares[..at + 1].sum()
+        == weights.used_by(portion.units, portion.period.start, end, parts[at].period.end)
+    } else {
+      periods.cover_is_ordered(parts.map(part => part.period), end - 1, end)
+      prove parts.size == 1
+    }
+  }
+
+  prove every at in 0..units.size {
+    own_first <= first + at < own_first + parts.size
+      or @share_under(first + at, portion, weights) == 0
+  } by {
+    rates_are_ordered(self)
+  }
+
+  for done, part in parts {
+    invariant units.size == old units.size and every at in 0..units.size {
+      is_added = own_first <= first + at < own_first + done
+      units[at]
+        == (old units)[at] + if is_added { @share_under(first + at, portion, weights) } else { 0 }
+    }
+
+    units[part.rate_at - first] += shares[done]
+  }
+}
+
+// A rate's tiers apply to its units from all of the portions, and the bill is rounded only once.
+pub fn Tariff.charge(self, period: Period, portions: [Portion], weights: Seasons) -> Money {
   require period.days() > 0
-  claim if succeeds { result >= 0 and @is_price(result, period, units, weights) }
+  require portions.all(portion => portion.is_within(period))
+  claim if succeeds { result >= 0 and @is_price(result, period, portions, weights) }
   claim if fails NoRate(_) { not @covers(period.start) }
 
   parts = @divide(period)
-  part_units = weights.spread(units, parts.map(part => part.period))
-  var cost: Millionths = 0
-  spec first = parts[0].rate_at
-  for at, part in parts {
-    invariant cost
-      == range_list(first, first + at).sum(rate => @cost_under(rate, period, units, weights))
+  first = parts[0].rate_at
+  var units: List<Units> = List.filled(parts.size, 0)
+  for done, portion in portions {
+    invariant units.size == parts.size and every at in 0..units.size {
+      units[at] == portions[..done].sum(each => @share_under(first + at, each, weights))
+    }
 
-    prove part_units[..at].sum()
-      == weights.used_by(units, period.start, period.end, part.period.start)
-    prove part_units[..at + 1].sum()
-      == weights.used_by(units, period.start, period.end, part.period.end)
-    prove @cost_under(first + at, period, units, weights)
-      == @dated[part.rate_at].rate.exact_cost(part.period.start, part.period.end, part_units[at])
-    cost += @dated[part.rate_at].rate.cost(part.period, part_units[at])
+    @add_shares(edit units, first, portion, weights)
   }
 
-  proof other_rates_cost_nothing(self, first, first + parts.size, period, units, weights)
+  var cost: Millionths = 0
+  for at, part in parts {
+    invariant cost
+      == range_list(first, first + at).sum(rate => @cost_under(rate, period, portions, weights))
+
+    prove @cost_under(first + at, period, portions, weights)
+      == @dated[part.rate_at].rate.exact_cost(part.period.start, part.period.end, units[at])
+    cost += @dated[part.rate_at].rate.cost(part.period, units[at])
+  }
+
+  proof other_rates_cost_nothing(self, first, first + parts.size, period, portions, weights)
   rates.round_to_cents(cost)
+}
+
+proof fn rates_are_ordered(prices: Tariff) {
+  claim every later in 0..prices.dated.size {
+    every earlier in 0..later { prices.dated[earlier].from < prices.dated[later].from }
+  }
 }
 
 proof fn other_rates_cost_nothing(
@@ -153,23 +238,23 @@ proof fn other_rates_cost_nothing(
   first: Int,
   after: Int,
   period: Period,
-  units: Int,
+  portions: [Portion],
   weights: Seasons,
 ) {
   require 0 <= first < after <= prices.dated.size, period.start < period.end
   require prices.boundary(first, period) == period.start,
     prices.boundary(after, period) == period.end
-  claim range_list(0, prices.dated.size).sum(at => prices.cost_under(at, period, units, weights))
-    == range_list(first, after).sum(at => prices.cost_under(at, period, units, weights))
+  claim range_list(0, prices.dated.size).sum(at => prices.cost_under(at, period, portions, weights))
+    == range_list(first, after).sum(at => prices.cost_under(at, period, portions, weights))
 
   prove every at in 0..=first { prices.dated[at].from <= prices.dated[first].from }
   prove every at in after..prices.dated.size { prices.dated[after].from <= prices.dated[at].from }
 
   // The earlier rates end by the period's start, and the later ones start at its end or after.
-  sum_bounds(range_list(0, first), at => prices.cost_under(at, period, units, weights), 0, 0)
+  sum_bounds(range_list(0, first), at => prices.cost_under(at, period, portions, weights), 0, 0)
   sum_bounds(
     range_list(after, prices.dated.size),
-    at => prices.cost_under(at, period, units, weights),
+    at => prices.cost_under(at, period, portions, weights),
     0,
     0,
   )

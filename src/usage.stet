@@ -6,6 +6,7 @@ import ./periods { Period }
 import ./review { Limits }
 import ./seasons { Seasons }
 import ./shares { Units }
+import ./tariff { Portion }
 
 // Something about a bill that explains its figures.
 pub type Event =
@@ -13,6 +14,9 @@ pub type Event =
   | overestimated(Units)
   | underestimated(Units)
   | meter_replaced(Reading)
+
+// From one reading to the next, on one meter. A bill has one more for each replacement.
+pub data Leg { period: Period, old_units: Int, units: Units }
 
 // The units of one bill, or of the part of it that was on one meter.
 pub type Usage {
@@ -22,11 +26,17 @@ pub type Usage {
   pub readonly old_units: Int,        // This is negative if the reading is behind the one before.
   pub readonly redistributed: Units,
   pub readonly still_estimated: Units,  // No real reading follows these yet.
+  pub readonly legs: List<Leg>,
   pub readonly events: List<Event>,
 }
   // Real readings are never altered.
   claim if @reading.kind.is_real { @corrected_value == @reading.value }
   claim @period.end == @reading.day
+
+  // The legs make up its days and its units.
+  claim @legs.size > 0 and periods.cover(@legs.map(leg => leg.period), @period.start, @period.end)
+  claim @legs.sum(leg => leg.units) == @redistributed + @still_estimated
+  claim @legs.sum(leg => leg.old_units) == @old_units
 
 pub spec fn Usage.exact_units(self) -> Int { @redistributed + @still_estimated }
 
@@ -34,6 +44,25 @@ pub fn Usage.corrected_units(self) -> Units {
   claim result == @exact_units()
 
   @redistributed + @still_estimated
+}
+
+pub fn Usage.corrected_portions(self) -> List<Portion> {
+  claim result.map(portion => portion.period) == @legs.map(leg => leg.period)
+  claim result.map(portion => portion.units) == @legs.map(leg => leg.units)
+
+  @legs.map(leg => Portion { period: leg.period, units: leg.units })
+}
+
+// If a reading was behind the one before, the old bill charged only for its net units, if any.
+pub fn Usage.old_portions(self) -> List<Portion> {
+  claim periods.cover(result.map(portion => portion.period), @period.start, @period.end)
+  claim result.sum(portion => portion.units) == max(@old_units, 0)
+
+  if @legs.any(leg => leg.old_units < 0) {
+    return [Portion { period: @period, units: max(@old_units, 0) }]
+  }
+
+  @legs.map(leg => Portion { period: leg.period, units: leg.old_units })
 }
 
 fn face_values(stretch: Stretch, limits: Limits) -> List<Int> {
@@ -54,6 +83,9 @@ fn redistribute(stretch: Stretch, weights: Seasons, limits: Limits) -> List<Usag
       and result.sum(part => part.redistributed) == stretch.metered_units()
       and total(result) == stretch.metered_units()
       and all_fit_meter(result, stretch, 0, weights, limits)
+      and every part in result {
+        every leg in part.legs { leg.fits(stretch, weights) }
+      }
   }
 
   start = stretch.first().value
@@ -79,6 +111,9 @@ fn redistribute(stretch: Stretch, weights: Seasons, limits: Limits) -> List<Usag
     }
 
     invariant all_fit_meter(parts, stretch, 0, weights, limits)
+    invariant every part in parts {
+      every leg in part.legs { leg.fits(stretch, weights) }
+    }
 
     reading = stretch.readings[at + 1]
     var events = List<Event>()
@@ -88,13 +123,15 @@ fn redistribute(stretch: Stretch, weights: Seasons, limits: Limits) -> List<Usag
     }
 
     used += units[at]
+    old_units = billed[at + 1] - billed[at]
     parts.push(Usage {
       period,
       reading,
       corrected_value: (start + used) % turn,
-      old_units: billed[at + 1] - billed[at],
+      old_units,
       redistributed: units[at],
       still_estimated: 0,
+      legs: [Leg { period, old_units, units: units[at] }],
       events,
     })
   }
@@ -108,32 +145,42 @@ fn keep_estimates(stretch: Stretch, limits: Limits) -> List<Usage> {
   claim follows_readings(stretch, result) and result[0].period.start == stretch.first().day
   claim result[0].corrected_value == stretch.readings[1].value
   claim result[0].redistributed == 0
+  claim every part in result {
+    every leg in part.legs { leg.period == part.period }
+  }
+
   claim result[0].still_estimated
     == max(limits.face_value(stretch.dial, stretch.first(), stretch.readings[1]), 0)
 
   spans = stretch.spans()
   billed = face_values(stretch, limits)
-  List.filled_by(spans.size, at => Usage {
-    period: spans[at],
-    reading: stretch.readings[at + 1],
-    corrected_value: stretch.readings[at + 1].value,
-    old_units: billed[at + 1] - billed[at],
-    redistributed: 0,
-    still_estimated: max(billed[at + 1] - billed[at], 0),
-    events: [],
+  List.filled_by(spans.size, at => {
+    old_units = billed[at + 1] - billed[at]
+    units = max(old_units, 0)
+    Usage {
+      period: spans[at],
+      reading: stretch.readings[at + 1],
+      corrected_value: stretch.readings[at + 1].value,
+      old_units,
+      redistributed: 0,
+      still_estimated: units,
+      legs: [Leg { period: spans[at], old_units, units }],
+      events: [],
+    }
   })
 }
 
-fn join_meters(before: Usage, after: Usage) -> Usage {
-  var events = copy before.events
-  events.push(:meter_replaced(before.reading))
-  events.extend(after.events)
+fn join_meters(take before: Usage, after: Usage) -> Usage {
+  proved require before.period.end == after.period.start, before.still_estimated == 0
+
+  replaced: Event = :meter_replaced(before.reading)
   Usage {
     ..after,
     period: Period { start: before.period.start, end: after.period.end },
     old_units: before.old_units + after.old_units,
     redistributed: before.redistributed + after.redistributed,
-    events,
+    legs: (take before.legs) + after.legs,
+    events: (take before.events) + [replaced] + after.events,
   }
 }
 
@@ -174,6 +221,24 @@ pub spec fn Usage.fits_run(self, run: Run, so_far: Int, weights: Seasons, limits
   }
 }
 
+// The leg goes from one of the stretch's readings to the next, and has its own days' share of that
+// meter's usage.
+spec fn Leg.fits(self, stretch: Stretch, weights: Seasons) -> Bool {
+  (start, end) = (stretch.first().day, stretch.last().day)
+  share = weights.used_by(stretch.metered_units(), start, end, @period.end)
+    - weights.used_by(stretch.metered_units(), start, end, @period.start)
+  (not stretch.is_measured() or @units == if start < end { share } else { stretch.metered_units() })
+    and any at in 1..stretch.readings.size {
+      @period.start == stretch.readings[at - 1].day and @period.end == stretch.readings[at].day
+    }
+}
+
+spec fn Usage.has_legs_on(self, stretches: [Stretch], weights: Seasons) -> Bool {
+  every leg in @legs {
+    any stretch in stretches { leg.fits(stretch, weights) }
+  }
+}
+
 pub spec fn metered(stretches: [Stretch]) -> Int {
   stretches.sum(stretch => stretch.metered_units())
 }
@@ -198,6 +263,7 @@ pub spec fn are_bills_of(bills: [Usage], run: Run, weights: Seasons, limits: Lim
     and bills.sum(bill => bill.redistributed) == metered(run.stretches)
     and (not run.latest().is_measured() or total(bills) == metered(run.stretches))
     and all_fit(bills, run, weights, limits)
+    and every bill in bills { bill.has_legs_on(run.stretches, weights) }
 }
 
 // There's a part for each of the stretch's later readings, which starts where the one before ends.
@@ -222,20 +288,30 @@ spec fn all_fit_meter(
 
 // The stretch's parts, with the first joined to the rest of its bill if that was on an earlier
 // meter.
-fn on_meter(stretch: Stretch, waiting: Usage?, weights: Seasons, limits: Limits) -> List<Usage> {
+fn on_meter(
+  stretch: Stretch,
+  take waiting: Usage?,
+  weights: Seasons,
+  limits: Limits,
+) -> List<Usage> {
   proved require if waiting is some(part) {
-    part.period.start < part.period.end == stretch.first().day
+    part.period.start < part.period.end == stretch.first().day and part.still_estimated == 0
   } else {
     stretch.first().kind == :actual
   }
 
   claim if succeeds {
-    carried = waiting?.redistributed else 0
+    carried = (old waiting)?.redistributed else 0
     follows_readings(stretch, result)
-      and cover(result, waiting?.period.start else stretch.first().day, stretch.last().day)
+      and cover(result, (old waiting)?.period.start else stretch.first().day, stretch.last().day)
       and result.sum(part => part.redistributed) == carried + stretch.metered_units()
       and (not stretch.is_measured() or total(result) == carried + stretch.metered_units())
       and all_fit_meter(result, stretch, carried, weights, limits)
+      and every part in result {
+        every leg in part.legs {
+          leg.fits(stretch, weights) or (old waiting is some(before) and before.legs.has(leg))
+        }
+      }
   }
 
   var parts = if stretch.is_measured() {
@@ -246,7 +322,8 @@ fn on_meter(stretch: Stretch, waiting: Usage?, weights: Seasons, limits: Limits)
 
   proof meter.days_are_ordered(stretch)
   spec alone = parts
-  if waiting is some(before) { parts[0] = join_meters(before, parts[0]) }
+  spec carried = waiting?.redistributed else 0
+  if take waiting is some(before) { parts[0] = join_meters(before, parts[0]) }
   prove every at in 0..parts.size { parts[at].period.end == stretch.readings[at + 1].day }
   prove every at in 1..parts.size {
     stretch.readings[at].can_precede(stretch.readings[at + 1])
@@ -254,7 +331,6 @@ fn on_meter(stretch: Stretch, waiting: Usage?, weights: Seasons, limits: Limits)
   }
 
   prove stretch.readings[0].can_precede(stretch.readings[1])
-  spec carried = waiting?.redistributed else 0
   prove every at in 0..parts.size {
     parts[at].fits(stretch, total(parts[..at + 1]) - carried, weights, limits)
   } by {
@@ -294,6 +370,8 @@ pub fn by_bill(run: Run, weights: Seasons, limits: Limits) -> List<Usage> {
     invariant (at == run.stretches.size and not run.latest().is_measured())
       or total(bills) + (waiting?.redistributed else 0) == metered(run.stretches[..at])
     invariant all_fit(bills, run, weights, limits)
+    invariant every bill in bills { bill.has_legs_on(run.stretches, weights) }
+    invariant waiting is not some(part) or part.has_legs_on(run.stretches, weights)
 
     var parts = on_meter(stretch, waiting, weights, limits)
     spec all_parts = parts

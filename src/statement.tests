@@ -17,6 +17,7 @@ fn charges(
   readings: [Reading],
   replacements: [Replacement] = [],
   later_rates: [DatedRate] = [],
+  digits: meter.Digits = 5,
 ) -> List<(Money, Outcome)> {
   var dated: List<DatedRate> = [DatedRate { from: day("2026-01-01"), rate: tiered }]
   dated.extend(later_rates)
@@ -25,7 +26,7 @@ fn charges(
     limits: Limits { min_daily: 0, max_daily: 50 },
     weights: even_seasons,
     prices: Tariff { dated },
-    runs: history.arrange(Dial(5), readings, replacements),
+    runs: history.arrange(Dial(digits), readings, replacements),
   }
 
   rebill(customer).flat_map(run => run.bills.map(bill => (bill.old_charge, bill.outcome)))
@@ -78,4 +79,16 @@ test "units on a meter that was removed before a new rate aren't priced under it
 test "a replacement doesn't divide a bill's tiers" {
   readings = [actual("2026-01-01", 0), actual("2026-02-01", 10)]
   expect charges(readings, [replaced_on("2026-01-16", 390, 0)]) == [(40, :corrected(40))]
+}
+
+test "estimates that add up to nearly a turn of the dial are refunded only once" {
+  var readings: List<Reading> = [actual("2026-01-01", 5000)]
+  for month in 2..=12 {
+    readings.push(estimate("2026-{month.zero_pad(2)}-01", (5000 + 840 * (month - 1)) % 10_000))
+  }
+
+  // Eleven bills charged for 9,240 units in all, and the customer had used 8,000.
+  readings.push(actual("2027-01-01", 3000))
+  old_charges = charges(readings, digits: 4).map(bill => bill.0)
+  expect old_charges == List.filled(11, Money(260)) + [0]
 }

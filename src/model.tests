@@ -437,6 +437,30 @@ test "usage between real readings is paid for at the price in force between them
   expect charges.sum() == owed
 }
 
+type MonthLength = Int where 28 <= it <= 31
+type Months = Int where 1 <= it <= 14
+type UnderATurn = Int where 0 <= it < 9000
+
+// The old bills are known here, since each estimate adds its own guess to the one before.
+test "it agrees on estimates that go round the dial when the meter doesn't" (
+  world: World,
+  start: u16,
+  guesses: [(MonthLength, Small); 14],
+  months: Months,
+  used: UnderATurn,
+) {
+  first = Mark { day: 0, kind: :actual, digits: 4, position: start }
+  var marks: List<Mark> = [first], day = 0, position = first.position
+  for (days, below_most) in guesses[..months] {
+    day += days
+    position += (max_daily - below_most) * days
+    marks.push(Mark { ..first, day, kind: :estimate, position })
+  }
+
+  marks.push(Mark { ..first, day: day + 30, position: first.position + min(used, max_daily * day) })
+  expect printed_lines(world.file(marks)) == world.expected_lines(marks, held_marks(marks, 0))
+}
+
 data Slip { at: u8, units: i16 }
 type Slips = List<Slip> where it.size <= 3
 

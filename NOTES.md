@@ -21,6 +21,8 @@
 - Units on a meter that's read on the day it was installed go to the last day of the bill that the reading ends.
 - A tier's limit for part of a month is rounded to the nearest unit. A bill is rounded once, to the nearest cent. Halves go up.
 - A bill between two actual readings is repriced too, so it changes only if its `charged` disagrees with the rates.
+- An estimate carries on from the estimate before it, so estimates can add up to more than a turn of the dial. It went forward if that's the shorter way round, or is within `max_daily_units` and under nine tenths of a turn. Otherwise it went back.
+- An estimate is measured from the real reading instead if it's the first after that, follows one that's too far off, or would be a long fall to behind the real reading.
 - A replacement doesn't end a bill. Its two readings are real, so the old meter's estimates are corrected even if the new meter has only estimates so far. The bill for the replacement then takes the new meter's units from its first estimate.
 - A replacement needs a final reading. For a dead meter, a clerk has to supply an agreed one.
 - The bills between two actual readings are held together, and so are those that start from a held real reading.

@@ -54,7 +54,7 @@ Usage is measured only between real readings, so a reading below an estimate is 
 - A real reading whose usage is outside the account's daily range.
 - One that's behind the last real reading by a tenth of the dial or less.
 - One that comes so late that the dial could have gone round once more.
-- An estimate that's further from the last real reading than `max_daily_units` allows, unless the bills between the actual readings around it all give `charged`.
+- An estimate that has taken the dial further from the last real reading than `max_daily_units` allows, unless the bills between the actual readings around it all give `charged`.
 - A new meter's first estimate that's as far off as that, even with `charged`, until that meter has a real reading.
 
 To release a hold, correct the reading or the range, and run it again.

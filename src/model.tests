@@ -248,17 +248,32 @@ fn complaint(from: Mark, to: Mark, min_daily: Int) -> Str? {
   if fits[0] < min_daily * (to.day - from.day) { "means less than min_daily_units" } else { none }
 }
 
+// Where an estimate is, going by the estimate before it, if that's any guide.
+fn carried_on(from: Mark, before: Mark, mark: Mark) -> Int? {
+  if mark.is_real() or before.is_real() { return none }
+  if (before.position - from.position).abs() > most(from, before) { return none }
+
+  step = (mark.value() - before.value()).floor_mod(mark.turn())
+  longest = max(mark.turn() / 2, min(most(before, mark), mark.turn() * 9 / 10 - 1))
+  if step <= longest { return before.position + step }
+  behind = before.position + step - mark.turn()
+  if behind >= from.position or is_just_behind(before, mark) { behind } else { none }
+}
+
 // Forgets the true positions, and takes each from what the dial showed, as the old bills did.
 fn at_face_value(take marks: List<Mark>) -> List<Mark> {
-  var from = marks[0]
+  var from = marks[0], before = marks[0]
   for edit mark in marks {
-    if mark.kind != :installed {
+    if carried_on(from, before, mark) is some(position) {
+      mark.position = position
+    } else if mark.kind != :installed {
       forward = (mark.value() - from.value()).floor_mod(from.turn())
       is_forward =
         forward <= max(most(from, mark), from.turn() / 2) and not is_just_behind(from, mark)
       mark.position = from.position + if is_forward { forward } else { mark.value() - from.value() }
     }
 
+    before = mark
     if mark.is_real() { from = mark }
   }
 

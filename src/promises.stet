@@ -84,6 +84,9 @@ pub proof fn nothing_implausible_is_charged(
   }
 
   prove run.latest().is_measured() or used.period.start < since.day
+  if since.kind == :installed and not run.latest().is_measured() {
+    review.billed_estimate_is_in_reach(customer.limits, run)
+  }
 }
 
 // An account with no faulty reading has nothing held.

@@ -91,8 +91,7 @@ pub spec fn Limits.fallback_after(self, runs: [Run]) -> Reading? {
 spec fn Limits.is_in_reach(self, stretch: Stretch, at: Int) -> Bool {
   if not 0 <= at < stretch.readings.size or stretch.readings[at].kind.is_real { return true }
   days = stretch.readings[at].day - stretch.first().day
-  @face_value(stretch.dial, stretch.first(), stretch.readings[at]).abs()
-    <= @max_daily * max(days, 1)
+  @position(stretch, at).abs() <= @max_daily * max(days, 1)
 }
 
 // Each estimate that an old or a corrected charge is worked out from is within reach.
@@ -110,6 +109,18 @@ pub spec fn Limits.finds_no_fault(self, run: Run) -> Bool {
   }
 }
 
+pub proof fn billed_estimate_is_in_reach(limits: Limits, run: Run) {
+  require limits.finds_no_fault(run), run.latest().first().kind == :installed
+  require not run.latest().is_measured()
+
+  spec stretch = run.latest()
+  claim limits.face_value(stretch.dial, stretch.first(), stretch.readings[1])
+    <= limits.max_daily * max(stretch.readings[1].day - stretch.first().day, 1)
+
+  prove limits.is_in_reach(stretch, 1)
+  prove not stretch.readings[1].kind.is_real
+}
+
 // How far an old bill took the dial to be past a real reading, which is negative if it was behind.
 // A lower value counts as a rollover if that's plausible, or is the shorter way round.
 pub fn Limits.face_value(self, dial: Dial, from: Reading, to: Reading) -> Int {
@@ -121,9 +132,61 @@ pub fn Limits.face_value(self, dial: Dial, from: Reading, to: Reading) -> Int {
   if is_in_reach and not is_just_behind(dial, from, to) { forward } else { to.value - from.value }
 }
 
-fn Limits.is_wild(self, stretch: Stretch, reading: Reading) -> Bool {
-  not reading.kind.is_real
-    and @face_value(stretch.dial, stretch.first(), reading).abs() > @most(stretch.first(), reading)
+fn Limits.is_wild(self, stretch: Stretch, reading: Reading, position: i128) -> Bool {
+  most = @most(stretch.first(), reading)
+  not reading.kind.is_real and not -most <= position <= most
+}
+
+// An estimate carries on from the one before, which was at `earlier`, unless that one was wild. So
+// estimates can add up to more than a turn.
+fn Limits.next_position(self, stretch: Stretch, at: Int, earlier: i128) -> i128 {
+  require 0 < at < stretch.readings.size
+
+  (dial, before, reading) = (stretch.dial, stretch.readings[at - 1], stretch.readings[at])
+  afresh = @face_value(dial, stretch.first(), reading)
+  if before.kind.is_real or reading.kind.is_real or @is_wild(stretch, before, earlier) {
+    return afresh
+  }
+
+  forward = dial.advance(before.value, reading.value)
+  back = dial.turn - forward
+  if forward <= back or (forward <= @most(before, reading) and back > dial.turn / 10) {
+    return earlier + forward
+  }
+
+  // What looks like a long fall to behind the real reading may be a catch-up.
+  if back <= earlier or is_just_behind(dial, before, reading) { earlier - back } else { afresh }
+}
+
+spec fn Limits.position(self, stretch: Stretch, at: Int) -> i128 {
+  claim if at == 1 {
+    result == @face_value(stretch.dial, stretch.first(), stretch.readings[1])
+  }
+
+  claim if 0 <= at < stretch.readings.size {
+    (stretch.first().value + result).floor_mod(stretch.dial.turn) == stretch.readings[at].value
+  }
+
+  decreases at
+
+  if not 0 < at < stretch.readings.size { return 0 }
+  @next_position(stretch, at, @position(stretch, at - 1))
+}
+
+// How far the old bills took the dial to be past the stretch's first reading, at each of them.
+pub fn Limits.positions(self, stretch: Stretch) -> List<Int> {
+  claim result.size == stretch.readings.size
+  claim every at in 0..result.size { result[at] == @position(stretch, at) }
+
+  var positions: List<Int> = [0]
+  for at in 1..stretch.readings.size {
+    invariant positions.size == at
+      and every done in 0..at { positions[done] == @position(stretch, done) }
+
+    positions.push(Int(@next_position(stretch, at, positions[at - 1])))
+  }
+
+  positions
 }
 
 // An estimate matters if the old charges are worked out from it. A new meter's first estimate also
@@ -132,14 +195,24 @@ fn Limits.review_estimates(self, stretch: Stretch, has_every_charge: Bool) -> Li
   claim result.is_empty() == @has_usable_estimates(stretch, has_every_charge)
 
   since = stretch.first()
+  positions = @positions(stretch)
   if not has_every_charge {
-    return stretch.readings
-      .filter(reading => @is_wild(stretch, reading))
-      .map(reading => Hold { reading, since, doubt: :wild_estimate })
+    var holds = List<Hold>()
+    for at, reading in stretch.readings {
+      invariant holds.is_empty() == every done in 0..at { @is_in_reach(stretch, done) }
+
+      if @is_wild(stretch, reading, positions[at]) {
+        holds.push(Hold { reading, since, doubt: :wild_estimate })
+      }
+    }
+
+    return holds
   }
 
   next = stretch.readings[1]
-  if since.kind == :installed and not stretch.is_measured() and @is_wild(stretch, next) {
+  if since.kind == :installed
+      and not stretch.is_measured()
+      and @is_wild(stretch, next, positions[1]) {
     return [Hold { reading: next, since, doubt: :wild_new_meter }]
   }
 

@@ -101,3 +101,35 @@ test "an estimate that nothing is worked out from isn't held" {
   expect doubts([start, far]) == [[]]
   expect doubts([start, near, far], [replaced_on("2026-01-10", 4100, 0)]) == [[]]
 }
+
+// Where the old bills took a four-digit dial to be, at estimates that are 100 days apart.
+fn positions_from(start: Units, values: [Units]) -> List<Int> {
+  var readings: List<Reading> = [Reading { day: 0, kind: :actual, value: start }]
+  for at, value in values {
+    readings.push(Reading { day: 100 * (at + 1), kind: :estimate, value })
+  }
+
+  Limits { min_daily: 0, max_daily: 60 }.positions(Stretch { dial: Dial(4), readings })[1..]
+}
+
+test "an estimate carries on from the one before" {
+  expect positions_from(5000, [1000, 7000]) == [6000, 12_000]
+  expect positions_from(5000, [1000, 5500, 5400, 3000]) == [6000, 10_500, 10_400, 8000]
+  expect positions_from(9900, [200, 9990]) == [300, 90]
+  expect positions_from(5000, [4500, 3900]) == [-500, -1100]
+}
+
+test "a catch-up, or an estimate after a wild one, is measured from the real reading" {
+  expect positions_from(5000, [5100, 2000]) == [100, 7000]
+  expect positions_from(0, [7000, 600]) == [7000, 600]
+}
+
+test "estimates that are a turn too high are held, though they land near the real reading" {
+  readings = [
+    actual("2026-01-01", 0),
+    estimate("2026-04-01", 4000),
+    estimate("2026-07-01", 8000),
+    estimate("2026-08-01", 2000),
+  ]
+  expect doubts(readings) == [[:wild_estimate]]
+}

@@ -65,10 +65,6 @@ pub fn Usage.old_portions(self) -> List<Portion> {
   @legs.map(leg => Portion { period: leg.period, units: leg.old_units })
 }
 
-fn face_values(stretch: Stretch, limits: Limits) -> List<Int> {
-  stretch.readings.map(reading => limits.face_value(stretch.dial, stretch.first(), reading))
-}
-
 // Compares how far the last estimate had moved the dial with how far it should have.
 fn estimate_error(estimated: Int, corrected: Units) -> Event? {
   if estimated > corrected { return :overestimated(estimated - corrected) }
@@ -100,7 +96,7 @@ fn redistribute(stretch: Stretch, weights: Seasons, limits: Limits) -> List<Usag
       == weights.used_by(measured, stretch.first().day, stretch.last().day, spans[at].end)
   }
 
-  billed = face_values(stretch, limits)
+  billed = limits.positions(stretch)
   var parts = List<Usage>(), used = 0
   for at, period in spans {
     invariant parts.size == at and used == units[..at].sum()
@@ -153,7 +149,7 @@ fn keep_estimates(stretch: Stretch, limits: Limits) -> List<Usage> {
     == max(limits.face_value(stretch.dial, stretch.first(), stretch.readings[1]), 0)
 
   spans = stretch.spans()
-  billed = face_values(stretch, limits)
+  billed = limits.positions(stretch)
   List.filled_by(spans.size, at => {
     old_units = billed[at + 1] - billed[at]
     units = max(old_units, 0)

@@ -76,6 +76,7 @@ The proofs start from the file's fields, once its JSON is decoded, and end at th
 - A corrected charge is the price of the bill's own days and corrected units, with each day under the rate in force on it and each unit in its own tier, rounded once. It's never negative.
 - In a bill with a replacement, each meter's units are priced on that meter's own days.
 - An old charge is the `charged` that was given, or else the price of the bill's old units.
+- While each estimate since a real reading adds no more than `max_daily_units` allows, and under nine tenths of the dial, its old units are just what it added, however often the estimates go round the dial.
 - The totals are those of the corrected bills, and the final credit or charge is the difference between the old and the corrected total.
 
 **Holds**
@@ -91,7 +92,7 @@ Nothing is proved about the Python. The days and divisions that it returns are c
 These are only tested:
 - Decoding the JSON, and passing the account's daily range and seasonal weights on from it.
 - That a valid file is accepted, and doesn't make the program stop. The proofs only cover an account that's rebilled.
-- How far an estimate is taken to have moved the dial, which is only proved to land on the estimate's value. The old units come from that, and so does whether an estimate is too far off.
+- How far estimates are taken to have moved the dial once one has gone backwards or jumped, which is only proved to land on the estimate's value. The old units come from that, and so does whether an estimate is too far off.
 - Which reading and reason a hold names, and the notes beside a bill.
 - Putting the figures in the report's columns, the Change column, and the exit code.
 

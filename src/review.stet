@@ -158,7 +158,7 @@ fn Limits.next_position(self, stretch: Stretch, at: Int, earlier: i128) -> i128 
   if back <= earlier or is_just_behind(dial, before, reading) { earlier - back } else { afresh }
 }
 
-spec fn Limits.position(self, stretch: Stretch, at: Int) -> i128 {
+pub spec fn Limits.position(self, stretch: Stretch, at: Int) -> i128 {
   claim if at == 1 {
     result == @face_value(stretch.dial, stretch.first(), stretch.readings[1])
   }
@@ -187,6 +187,39 @@ pub fn Limits.positions(self, stretch: Stretch) -> List<Int> {
   }
 
   positions
+}
+
+// If each estimate added plausible units to the reading before, those are just the units that it's
+// taken to have billed, however often the estimates went round the dial.
+pub proof fn plausible_estimates_are_followed(limits: Limits, stretch: Stretch, billed: [Int]) {
+  require billed.size < stretch.readings.size
+  require every at, units in billed {
+    (before, reading) = (stretch.readings[at], stretch.readings[at + 1])
+    not reading.kind.is_real
+      and 0 <= units <= limits.max_daily * (reading.day - before.day)
+      and 10 * units < 9 * stretch.dial.turn
+      and reading.value == (before.value + units) % stretch.dial.turn
+  }
+
+  claim every at, units in billed {
+    limits.position(stretch, at + 1) - limits.position(stretch, at) == units
+  }
+
+  // And they aren't too far off.
+  claim 0
+    <= limits.position(stretch, billed.size)
+    <= limits.max_daily * (stretch.readings[billed.size].day - stretch.first().day)
+  decreases billed.size
+
+  if billed.last() is some(units) {
+    plausible_estimates_are_followed(limits, stretch, billed[..billed.size - 1])
+    (before, reading) = (stretch.readings[billed.size - 1], stretch.readings[billed.size])
+    earlier = limits.position(stretch, billed.size - 1)
+    prove stretch.dial.advance(before.value, reading.value) == units
+    prove not limits.is_wild(stretch, before, earlier)
+    prove units <= limits.most(before, reading)
+    prove limits.position(stretch, billed.size) == earlier + units
+  }
 }
 
 // An estimate matters if the old charges are worked out from it. A new meter's first estimate also

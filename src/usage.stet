@@ -80,7 +80,7 @@ fn redistribute(stretch: Stretch, weights: Seasons, limits: Limits) -> List<Usag
       and total(result) == stretch.metered_units()
       and all_fit_meter(result, stretch, 0, weights, limits)
       and every part in result {
-        every leg in part.legs { leg.fits(stretch, weights) }
+        every leg in part.legs { leg.fits(stretch, weights, limits) }
       }
   }
 
@@ -108,7 +108,7 @@ fn redistribute(stretch: Stretch, weights: Seasons, limits: Limits) -> List<Usag
 
     invariant all_fit_meter(parts, stretch, 0, weights, limits)
     invariant every part in parts {
-      every leg in part.legs { leg.fits(stretch, weights) }
+      every leg in part.legs { leg.fits(stretch, weights, limits) }
     }
 
     reading = stretch.readings[at + 1]
@@ -141,8 +141,9 @@ fn keep_estimates(stretch: Stretch, limits: Limits) -> List<Usage> {
   claim follows_readings(stretch, result) and result[0].period.start == stretch.first().day
   claim result[0].corrected_value == stretch.readings[1].value
   claim result[0].redistributed == 0
-  claim every part in result {
-    every leg in part.legs { leg.period == part.period }
+  claim every at, part in result {
+    moved = limits.position(stretch, at + 1) - limits.position(stretch, at)
+    every leg in part.legs { leg.period == part.period and leg.old_units == moved }
   }
 
   claim result[0].still_estimated
@@ -217,21 +218,23 @@ pub spec fn Usage.fits_run(self, run: Run, so_far: Int, weights: Seasons, limits
   }
 }
 
-// The leg goes from one of the stretch's readings to the next, and has its own days' share of that
-// meter's usage.
-spec fn Leg.fits(self, stretch: Stretch, weights: Seasons) -> Bool {
+// The leg goes from one of the stretch's readings to the next. It has the old units between the
+// two, and its own days' share of that meter's usage.
+spec fn Leg.fits(self, stretch: Stretch, weights: Seasons, limits: Limits) -> Bool {
   (start, end) = (stretch.first().day, stretch.last().day)
   share = weights.used_by(stretch.metered_units(), start, end, @period.end)
     - weights.used_by(stretch.metered_units(), start, end, @period.start)
   (not stretch.is_measured() or @units == if start < end { share } else { stretch.metered_units() })
     and any at in 1..stretch.readings.size {
-      @period.start == stretch.readings[at - 1].day and @period.end == stretch.readings[at].day
+      @period.start == stretch.readings[at - 1].day
+        and @period.end == stretch.readings[at].day
+        and @old_units == limits.position(stretch, at) - limits.position(stretch, at - 1)
     }
 }
 
-spec fn Usage.has_legs_on(self, stretches: [Stretch], weights: Seasons) -> Bool {
+spec fn Usage.has_legs_on(self, stretches: [Stretch], weights: Seasons, limits: Limits) -> Bool {
   every leg in @legs {
-    any stretch in stretches { leg.fits(stretch, weights) }
+    any stretch in stretches { leg.fits(stretch, weights, limits) }
   }
 }
 
@@ -259,7 +262,7 @@ pub spec fn are_bills_of(bills: [Usage], run: Run, weights: Seasons, limits: Lim
     and bills.sum(bill => bill.redistributed) == metered(run.stretches)
     and (not run.latest().is_measured() or total(bills) == metered(run.stretches))
     and all_fit(bills, run, weights, limits)
-    and every bill in bills { bill.has_legs_on(run.stretches, weights) }
+    and every bill in bills { bill.has_legs_on(run.stretches, weights, limits) }
 }
 
 // There's a part for each of the stretch's later readings, which starts where the one before ends.
@@ -305,7 +308,8 @@ fn on_meter(
       and all_fit_meter(result, stretch, carried, weights, limits)
       and every part in result {
         every leg in part.legs {
-          leg.fits(stretch, weights) or (old waiting is some(before) and before.legs.has(leg))
+          leg.fits(stretch, weights, limits)
+            or (old waiting is some(before) and before.legs.has(leg))
         }
       }
   }
@@ -366,8 +370,8 @@ pub fn by_bill(run: Run, weights: Seasons, limits: Limits) -> List<Usage> {
     invariant (at == run.stretches.size and not run.latest().is_measured())
       or total(bills) + (waiting?.redistributed else 0) == metered(run.stretches[..at])
     invariant all_fit(bills, run, weights, limits)
-    invariant every bill in bills { bill.has_legs_on(run.stretches, weights) }
-    invariant waiting is not some(part) or part.has_legs_on(run.stretches, weights)
+    invariant every bill in bills { bill.has_legs_on(run.stretches, weights, limits) }
+    invariant waiting is not some(part) or part.has_legs_on(run.stretches, weights, limits)
 
     var parts = on_meter(stretch, waiting, weights, limits)
     spec all_parts = parts

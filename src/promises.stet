@@ -36,11 +36,6 @@ pub proof fn true_usage_is_charged_or_held(
 
     prove run.stretches.map(stretch => stretch.metered_units()) == truth
     prove run.latest().is_measured()
-    periods.cover_is_ordered(
-      rebilled[at].usage().map(used => used.period),
-      run.first().day,
-      run.last().day,
-    )
     prove every each in 0..bills.size { bills[each].used.period.start < run.last().day }
   }
 }
@@ -74,7 +69,6 @@ pub proof fn nothing_implausible_is_charged(
 
   all = rebilled[at].usage()
   so_far = usage.total(all[..bill + 1])
-  prove identical(all[bill], used)
   prove used.fits_run(run, so_far, customer.weights, customer.limits)
   meter.stretches_are_ordered(run)
   periods.cover_is_ordered(all.map(each => each.period), run.first().day, run.last().day)

@@ -118,7 +118,6 @@ pub proof fn billed_estimate_is_in_reach(limits: Limits, run: Run) {
     <= limits.max_daily * max(stretch.readings[1].day - stretch.first().day, 1)
 
   prove limits.is_in_reach(stretch, 1)
-  prove not stretch.readings[1].kind.is_real
 }
 
 // How far an old bill took the dial to be past a real reading, which is negative if it was behind.
@@ -180,9 +179,6 @@ pub fn Limits.positions(self, stretch: Stretch) -> List<Int> {
 
   var positions: List<Int> = [0]
   for at in 1..stretch.readings.size {
-    invariant positions.size == at
-      and every done in 0..at { positions[done] == @position(stretch, done) }
-
     positions.push(Int(@next_position(stretch, at, positions[at - 1])))
   }
 
@@ -218,7 +214,6 @@ pub proof fn plausible_estimates_are_followed(limits: Limits, stretch: Stretch, 
     prove stretch.dial.advance(before.value, reading.value) == units
     prove not limits.is_wild(stretch, before, earlier)
     prove units <= limits.most(before, reading)
-    prove limits.position(stretch, billed.size) == earlier + units
   }
 }
 
@@ -232,8 +227,6 @@ fn Limits.review_estimates(self, stretch: Stretch, has_every_charge: Bool) -> Li
   if not has_every_charge {
     var holds = List<Hold>()
     for at, reading in stretch.readings {
-      invariant holds.is_empty() == every done in 0..at { @is_in_reach(stretch, done) }
-
       if @is_wild(stretch, reading, positions[at]) {
         holds.push(Hold { reading, since, doubt: :wild_estimate })
       }

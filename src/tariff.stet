@@ -163,6 +163,8 @@ fn Tariff.add_shares(
   parts = @divide(Period { start: min(portion.period.start, end - 1), end })
   shares = weights.spread(portion.units, parts.map(part => part.period))
   spec own_first = parts[0].rate_at
+
+  // Each of the portion's own rates gets its share.
   prove every at in 0..parts.size {
     shares[at] == @share_under(own_first + at, portion, weights)
   } by {
@@ -177,6 +179,7 @@ fn Tariff.add_shares(
     }
   }
 
+  // The bill's other rates get none.
   prove every at in 0..units.size {
     own_first <= first + at < own_first + parts.size
       or @share_under(first + at, portion, weights) == 0

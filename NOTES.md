@@ -1,9 +1,12 @@
 # Notes
 
 ## Open questions for the owner
-- **What did the old bills charge?** SPEC.md's inputs don't include them. So an old bill is priced from its readings, unless the file gives what it `charged`. A bill whose reading is behind the one before is taken to have charged for no units and given no credit. If the billing system did give a credit there, `charged` has to say so, or the customer is refunded twice.
+- **What did the old bills charge?** SPEC.md's inputs don't include them. So an old bill is priced from its readings, unless the file gives what it `charged`. A bill whose reading is behind the one before is taken to have charged for no units and given no credit. If the billing system did give a credit there, `charged` has to say so, or the customer is refunded twice. The same goes if it took the excess off a later bill.
 - **What is implausible?** Each account gives its own range of units a day, since no one figure suits both a flat and a factory.
 - **What is a tier's limit counted over?** A calendar month, with a share of it for part of a month.
+- **May a corrected bill have estimated units?** The bill for a replacement has the new meter's first estimate, until that meter has a real reading. If the estimate missed the replacement but is still within `max_daily_units`, as when the old meter's reading was low, it's charged and not held. The alternative is to leave every bill since the last actual reading waiting.
+- **How does a clerk confirm a reading that's right?** A customer who really used nine tenths of the dial or more between real readings can be held whatever the range is. The alternative is a field that confirms a reading and its turns.
+- **Is a reading just behind zero doubtful?** On four digits, 9998 after 0003 is billed as 9,995 units if the range allows, though 4998 after 5003 is held. Holding both would also hold more true readings.
 
 ## Rules that must always hold
 1. The redistributed units add up exactly to the usage between real readings.

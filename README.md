@@ -31,7 +31,7 @@ With no file, it reads standard input. `tmp/main examples/misread.json` shows a 
 |-|-|
 | 0 | The report is printed, and nothing is held. |
 | 1 | The report is printed, and a reading is held. |
-| 2 | The input is wrong or can't be read. |
+| 2 | The input is wrong or can't be read, or `main.foreign` is missing. |
 | 3 | Output was lost. |
 | 4 | Python's calendar gave an answer that failed its check. |
 
@@ -52,12 +52,12 @@ One JSON object, as in [examples/winter.json](examples/winter.json). Dates are Y
 ## What's held
 Usage is measured only between real readings, so a reading below an estimate is just an overestimate. A reading below the last *real* one is a rollover, if that's plausible. These are held, and their bills are left as they were:
 - A real reading whose usage is outside the account's daily range.
-- One that's behind the last real reading by a tenth of the dial or less.
+- One that's lower than the last real reading by a tenth of the dial or less.
 - One that comes so late that the dial could have gone round once more.
 - An estimate that has taken the dial further from the last real reading than `max_daily_units` allows, unless the bills between the actual readings around it all give `charged`.
 - A new meter's first estimate that's as far off as that, even with `charged`, until that meter has a real reading.
 
-To release a hold, correct the reading or the range, and run it again.
+To release a hold, correct the reading or the range, and run it again. No range releases a reading that's a tenth of the dial or less below the last, or usage of a whole turn or more.
 
 ## What's proved
 The proofs start from the file's fields, once its JSON is decoded, and end at the figures that the report is laid out from. For every account that's rebilled:
@@ -74,7 +74,7 @@ The proofs start from the file's fields, once its JSON is decoded, and end at th
 
 **Charges**
 - A corrected charge is the price of the bill's own days and corrected units, with each day under the rate in force on it and each unit in its own tier, rounded once. It's never negative.
-- In a bill with a replacement, each meter's units are priced on that meter's own days.
+- In a bill with a replacement, each meter's units are priced on that meter's own days, or on the bill's last day if it has none.
 - An old charge is the `charged` that was given, or else the price of the bill's old units.
 - While each estimate since a real reading adds no more than `max_daily_units` allows, and under nine tenths of the dial, its old units are just what it added, however often the estimates go round the dial.
 - The totals are those of the corrected bills, and the final credit or charge is the difference between the old and the corrected total.
@@ -96,4 +96,4 @@ These are only tested:
 - Which reading and reason a hold names, and the notes beside a bill.
 - Putting the figures in the report's columns, the Change column, and the exit code.
 
-src/model.tests compares every row, total and hold of the report with a day-by-day model. Its generated households have up to three tiers, dials of 3 to 12 digits, replacements, given charges, wrong readings and estimates that no real reading follows. test/large.py tries 50,000 bills and the largest numbers.
+src/model.tests compares every row, total and hold of the report with a day-by-day model. Its generated households have up to three tiers, dials of 3 to 12 digits, replacements, given charges, wrong readings, estimates that go round the dial and estimates that no real reading follows. Another test checks that true usage is paid for at the price in force between its real readings. test/large.py tries 50,000 bills and the largest numbers.

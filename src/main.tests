@@ -93,3 +93,42 @@ test "a damaged file is refused or rebilled, and never panics" (position: u16, n
   runs = statement.rebill(customer) catch tariff.NoRate(_) { return }
   expect report.render(customer.name, runs).contains("Rebilled")
 }
+
+// The customer uses up to 60 units a day, at 0.10 each.
+fn flat_rate_account(name: Str, digits: Int, readings: [Str], replacement: Str = "") -> Text {
+  """
+    \{"account": "{name}", "meter_digits": {digits}, "max_daily_units": 60,
+      "rates": [\{"from": "2026-01-01", "unit_price": 0.1}],
+      "readings": [{readings.join(",")}], "replacements": [{replacement}]}
+    """
+}
+
+fn expect_result(input: Str, expected: CommandResult) {
+  with_tool(() => { expect run_command("", input: input) == expected })
+}
+
+test "a small step back past zero is held" with scenarios {
+  readings = [
+    `{"date": "2026-01-01", "kind": "actual", "value": 3}`,
+    `{"date": "2026-04-01", "kind": "estimate", "value": 303}`,
+    `{"date": "2026-07-01", "kind": "actual", "value": 9998, "charged": 0}`,
+  ]
+  input = flat_rate_account("M-1", 4, readings)
+  stdout = """
+    Account M-1
+
+                                                 Old     Old  Corrected  Corrected  Corrected
+    First day   Last day    Reading  Kind      units  charge    reading      units     charge  Change  Notes
+    2026-01-01  2026-03-31      303  estimate    300   30.00          -          -          -       -  HELD
+    2026-04-01  2026-06-30     9998  actual     9695    0.00          -          -          -       -  HELD
+    Rebilled    0 bills                            0    0.00                     0       0.00    0.00
+
+    No adjustment.
+
+    Held for a clerk:
+    - the reading of 9998 on 2026-07-01 could be a small step back past zero
+      (measured from the reading of 3 on 2026-01-01)
+
+    """
+  expect_result(input, CommandResult { exit_code: 1, stdout })
+}

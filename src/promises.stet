@@ -83,6 +83,21 @@ pub proof fn nothing_implausible_is_charged(
   }
 }
 
+// A reading that slips back a little is never charged for as nearly a turn of the dial.
+pub proof fn nearly_a_turn_is_never_shared(
+  customer: Account,
+  rebilled: [RebilledRun],
+  at: Size,
+  bill: Size,
+) {
+  require is_rebilled(customer, rebilled), at < rebilled.size, bill < rebilled[at].bills.size
+  require rebilled[at].bills[bill].outcome is :corrected(_)
+
+  spec stretches = customer.runs[at].stretches
+  claim rebilled[at].usage().sum(used => used.redistributed) == usage.metered(stretches)
+  claim every stretch in stretches { 10 * stretch.metered_units() < 9 * stretch.dial.turn }
+}
+
 // An account with no faulty reading has nothing held.
 pub proof fn nothing_is_held_without_cause(customer: Account, rebilled: [RebilledRun]) {
   require is_rebilled(customer, rebilled)

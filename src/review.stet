@@ -57,6 +57,21 @@ pub proof fn usage_is_never_mistaken(
   claim limits.doubt(dial, from, to) is not none or dial.advance(from.value, to.value) == used
 }
 
+// Two real readings are just as plausible if both are moved round the dial by the same amount.
+pub proof fn place_on_dial_is_ignored(
+  limits: Limits,
+  dial: Dial,
+  from: Reading,
+  to: Reading,
+  shift: Units,
+) {
+  require dial.can_show(from.value), dial.can_show(to.value)
+
+  spec moved_from = Reading { ..from, value: (from.value + shift) % dial.turn }
+  spec moved_to = Reading { ..to, value: (to.value + shift) % dial.turn }
+  claim (limits.doubt(dial, from, to) is none) == (limits.doubt(dial, moved_from, moved_to) is none)
+}
+
 spec fn Limits.can_follow(self, dial: Dial, from: Reading, to: Reading) -> Bool {
   days = to.day - from.day
   most = @max_daily * max(days, 1)

@@ -6,7 +6,6 @@
 - **What is a tier's limit counted over?** A calendar month, with a share of it for part of a month.
 - **May a corrected bill have estimated units?** The bill for a replacement has the new meter's first estimate, until that meter has a real reading. If the estimate missed the replacement but is still within `max_daily_units`, as when the old meter's reading was low, it's charged and not held. The alternative is to leave every bill since the last actual reading waiting.
 - **How does a clerk confirm a reading that's right?** A customer who really used nine tenths of the dial or more between real readings can be held whatever the range is. The alternative is a field that confirms a reading and its turns.
-- **Is a reading just behind zero doubtful?** On four digits, 9998 after 0003 is billed as 9,995 units if the range allows, though 4998 after 5003 is held. Holding both would also hold more true readings.
 
 ## Rules that must always hold
 1. The redistributed units add up exactly to the usage between real readings.
@@ -15,6 +14,8 @@
 4. Each day is priced under the rates in force on that day.
 5. Nobody pays for a turn of the dial because an estimate was too high.
 6. No bill is corrected from an implausible reading. It's held for a clerk.
+7. Whether a real reading is plausible doesn't depend on where on the dial the real readings fall.
+8. Corrected bills never share nine tenths of a turn or more between two real readings.
 
 ## Other rules
 - Only whole units are shared. What's rounded off one bill is carried into the next.

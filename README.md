@@ -52,12 +52,12 @@ One JSON object, as in [examples/winter.json](examples/winter.json). Dates are Y
 ## What's held
 Usage is measured only between real readings, so a reading below an estimate is just an overestimate. A reading below the last *real* one is a rollover, if that's plausible. These are held, and their bills are left as they were:
 - A real reading whose usage is outside the account's daily range.
-- One that's lower than the last real reading by a tenth of the dial or less.
+- One that means nine tenths of a turn of the dial or more, since it could be a small step back. On four digits, that's 4998 after 5003, or 9998 after 3.
 - One that comes so late that the dial could have gone round once more.
 - An estimate that has taken the dial further from the last real reading than `max_daily_units` allows, unless the bills between the actual readings around it all give `charged`.
 - A new meter's first estimate that's as far off as that, even with `charged`, until that meter has a real reading.
 
-To release a hold, correct the reading or the range, and run it again. No range releases a reading that's a tenth of the dial or less below the last, or usage of a whole turn or more.
+To release a hold, correct the reading or the range, and run it again. No range releases usage of nine tenths of a turn or more.
 
 ## What's proved
 The proofs start from the file's fields, once its JSON is decoded, and end at the figures that the report is laid out from. For every account that's rebilled:

@@ -245,7 +245,8 @@ fn complaint(from: Mark, to: Mark, min_daily: Int) -> Str? {
 
   if fits.is_empty() { return "means more than max_daily_units" }
   if fits.size > 1 { return "could hide a whole turn of the dial" }
-  if fits[0] < min_daily * (to.day - from.day) { "means less than min_daily_units" } else { none }
+  if fits[0] < min_daily * (to.day - from.day) { return "means less than min_daily_units" }
+  if 10 * fits[0] >= 9 * from.turn() { "could be a small step back past zero" } else { none }
 }
 
 // Where an estimate is, going by the estimate before it, if that's any guide.

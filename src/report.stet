@@ -154,6 +154,7 @@ table complaint(doubt: Doubt) -> Str {
   :too_high       => "means more than max_daily_units"
   :too_low        => "means less than min_daily_units"
   :turns_unclear  => "could hide a whole turn of the dial"
+  :back_past_zero => "could be a small step back past zero"
   :wild_estimate  => "is too far off to work out the old charges from"
   :wild_new_meter => "is too far off to bill the new meter from"
   :follows_held   => "can't be billed until an earlier hold is settled"

@@ -17,6 +17,7 @@ pub type Doubt =
   | too_high
   | too_low
   | turns_unclear   // The dial could also have gone all the way round once more.
+  | back_past_zero  // It's higher, but by nearly a whole turn.
   | wild_estimate   // The old charges that it implies are too doubtful to refund.
   | wild_new_meter  // It would be billed as a new meter's usage, with no real reading to go by.
   | follows_held    // It can only be measured from a reading that's held.
@@ -41,7 +42,8 @@ fn Limits.doubt(self, dial: Dial, from: Reading, to: Reading) -> Doubt? {
   }
 
   if i128(used) + dial.turn <= @most(from, to) { return :turns_unclear }
-  if used < @least(from, to) { :too_low } else { none }
+  if used < @least(from, to) { return :too_low }
+  if dial.turn - used <= dial.turn / 10 { :back_past_zero } else { none }
 }
 
 // Whatever the customer really used, up to their limit, it's either found exactly or held.
@@ -76,8 +78,7 @@ spec fn Limits.can_follow(self, dial: Dial, from: Reading, to: Reading) -> Bool 
   days = to.day - from.day
   most = @max_daily * max(days, 1)
   used = (to.value - from.value).floor_mod(dial.turn)
-  drop = from.value - to.value
-  @min_daily * days <= used <= most < used + dial.turn and (drop <= 0 or 10 * drop > dial.turn)
+  @min_daily * days <= used <= most < used + dial.turn and 10 * used < 9 * dial.turn
 }
 
 pub spec fn Limits.is_plausible(self, stretch: Stretch) -> Bool {

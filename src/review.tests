@@ -42,6 +42,19 @@ test "a reading just behind the last is held, even if the gap allows a whole tur
   expect doubts([start, actual("2026-07-30", 3999)]) == [[]]
 }
 
+test "nine tenths of a turn is held even if the reading is higher" {
+  start = actual("2026-01-01", 3)
+  expect doubts([start, actual("2026-07-30", each(9999, 9003))]) == [[:back_past_zero]]
+  expect doubts([start, actual("2026-07-30", 9002)]) == [[]]
+}
+
+test "any other doubt comes before a step back past zero" {
+  (from, to) = (actual("2026-01-01", 3), actual("2026-01-02", 9998))
+  expect Limits { min_daily: 0, max_daily: 9994 }.doubt(Dial(4), from, to) == :too_high
+  expect Limits { min_daily: 0, max_daily: 19_995 }.doubt(Dial(4), from, to) == :turns_unclear
+  expect Limits { min_daily: 9996, max_daily: 9999 }.doubt(Dial(4), from, to) == :too_low
+}
+
 test "an estimate just behind a real reading wasn't a bill for a whole turn" {
   limits = Limits { min_daily: 0, max_daily: 50 }
   expect limits.face_value(Dial(4), actual("2026-01-01", 5000), estimate("2026-07-30", 4999)) == -1

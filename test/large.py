@@ -6,7 +6,7 @@ import os
 import subprocess
 
 DAYS = int(os.environ.get("DAYS", 50_000))
-FULL_DIAL = 10**12 - 1
+MOST_PLAUSIBLE = 9 * 10**11 - 1
 
 
 def date(day):
@@ -32,7 +32,7 @@ def test_an_estimate_and_a_new_rate_every_day():
     assert corrected_totals(rebill(max_daily_units=20, rates=rates, readings=readings)) == (10 * DAYS, f"{charge}.00")
 
 
-def full_dial_over_the_whole_calendar(unit_price):
+def most_units_over_the_whole_calendar(unit_price):
     return rebill(
         max_daily_units=300_000,
         seasonal_weights=[1_000_000] * 12,
@@ -40,14 +40,14 @@ def full_dial_over_the_whole_calendar(unit_price):
         readings=[
             {"date": "0001-01-01", "kind": "actual", "value": 0},
             {"date": "5000-01-01", "kind": "estimate", "value": 2},
-            {"date": "9999-12-31", "kind": "actual", "value": FULL_DIAL},
+            {"date": "9999-12-31", "kind": "actual", "value": MOST_PLAUSIBLE},
         ],
     )
 
 
 def test_the_largest_numbers():
-    assert corrected_totals(full_dial_over_the_whole_calendar(1)) == (FULL_DIAL, f"{FULL_DIAL}.00")
-    result = full_dial_over_the_whole_calendar(9 * 10**12)
+    assert corrected_totals(most_units_over_the_whole_calendar(1)) == (MOST_PLAUSIBLE, f"{MOST_PLAUSIBLE}.00")
+    result = most_units_over_the_whole_calendar(9 * 10**12)
     assert (result.returncode, result.stdout, result.stderr) == (2, "", "rebill: the charges are too large to add up\n")
 
 

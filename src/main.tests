@@ -132,3 +132,28 @@ test "a small step back past zero is held" with scenarios {
     """
   expect_result(input, CommandResult { exit_code: 1, stdout })
 }
+
+test "an estimate that could be of the old meter is held" with scenarios {
+  readings = [
+    `{"date": "2026-01-01", "kind": "actual", "value": 800}`,
+    `{"date": "2026-02-01", "kind": "estimate", "value": 1100, "charged": 30}`,
+  ]
+  replacement = `{"date": "2026-01-11", "old_final": 900, "new_initial": 0, "new_digits": 5}`
+  input = flat_rate_account("M-3", 5, readings, replacement)
+  stdout = """
+    Account M-3
+
+                                                 Old     Old  Corrected  Corrected  Corrected
+    First day   Last day    Reading  Kind      units  charge    reading      units     charge  Change  Notes
+    2026-01-01  2026-01-31     1100  estimate   1200   30.00          -          -          -       -  HELD
+    Rebilled    0 bills                            0    0.00                     0       0.00    0.00
+
+    No adjustment.
+
+    Held for a clerk:
+    - the estimate of 1100 on 2026-02-01 could be an estimate of the old meter
+      (measured from the reading of 800 on 2026-01-01)
+
+    """
+  expect_result(input, CommandResult { exit_code: 1, stdout })
+}

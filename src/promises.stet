@@ -98,6 +98,32 @@ pub proof fn nearly_a_turn_is_never_shared(
   claim every stretch in stretches { 10 * stretch.metered_units() < 9 * stretch.dial.turn }
 }
 
+// Suppose that a bill's estimate was made by adding plausible units to the reading that starts the
+// bill, on that reading's dial. However many meters were put in meanwhile, the corrected bill has
+// only units that real readings measured.
+pub proof fn old_meter_estimate_adds_nothing(
+  customer: Account,
+  rebilled: [RebilledRun],
+  at: Size,
+  bill: Size,
+  old_meter: Size,
+  opening: Reading,
+  added: Units,
+) {
+  require is_rebilled(customer, rebilled), at < rebilled.size, bill < rebilled[at].bills.size
+  require rebilled[at].bills[bill].outcome is :corrected(_)
+  require old_meter < customer.runs[at].stretches.size
+
+  spec run = customer.runs[at]
+  spec used = rebilled[at].bills[bill].used
+
+  require run.stretches[old_meter].readings.has(opening), opening.kind is :actual | :estimate
+  require opening.day == used.period.start, added <= customer.limits.max_daily * used.period.days()
+  require used.reading.value == (opening.value + added) % run.stretches[old_meter].dial.turn
+
+  claim used.exact_units() == used.redistributed
+}
+
 // An account with no faulty reading has nothing held.
 pub proof fn nothing_is_held_without_cause(customer: Account, rebilled: [RebilledRun]) {
   require is_rebilled(customer, rebilled)

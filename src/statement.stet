@@ -2,7 +2,7 @@
 part promises
 
 import ./account { Account }
-import ./meter { Run, Stretch }
+import ./meter { Reading, Run, Stretch }
 import ./periods
 import ./rates { Money }
 import ./review { Hold, Reviewer }

@@ -4,7 +4,6 @@
 - **What did the old bills charge?** SPEC.md's inputs don't include them. So an old bill is priced from its readings, unless the file gives what it `charged`. A bill whose reading is behind the one before is taken to have charged for no units and given no credit. If the billing system did give a credit there, `charged` has to say so, or the customer is refunded twice. The same goes if it took the excess off a later bill.
 - **What is implausible?** Each account gives its own range of units a day, since no one figure suits both a flat and a factory.
 - **What is a tier's limit counted over?** A calendar month, with a share of it for part of a month.
-- **May a corrected bill have estimated units?** The bill for a replacement has the new meter's first estimate, until that meter has a real reading. If the estimate missed the replacement but is still within `max_daily_units`, as when the old meter's reading was low, it's charged and not held. The alternative is to leave every bill since the last actual reading waiting.
 - **How does a clerk confirm a reading that's right?** A customer who really used nine tenths of the dial or more between real readings can be held whatever the range is. The alternative is a field that confirms a reading and its turns.
 
 ## Rules that must always hold
@@ -16,6 +15,7 @@
 6. No bill is corrected from an implausible reading. It's held for a clerk.
 7. Whether a real reading is plausible doesn't depend on where on the dial the real readings fall.
 8. Corrected bills never share nine tenths of a turn or more between two real readings.
+9. An estimate that plausibly carries on from the old meter never adds units to a corrected bill.
 
 ## Other rules
 - Only whole units are shared. What's rounded off one bill is carried into the next.
@@ -27,7 +27,7 @@
 - A bill between two actual readings is repriced too, so it changes only if its `charged` disagrees with the rates.
 - An estimate carries on from the estimate before it, so estimates can add up to more than a turn of the dial. It went forward if that's the shorter way round, or is within `max_daily_units` and under nine tenths of a turn. Otherwise it went back.
 - An estimate is measured from the real reading instead if it's the first after that, follows one that's too far off, or would be a long fall to behind the real reading.
-- A replacement doesn't end a bill. Its two readings are real, so the old meter's estimates are corrected even if the new meter has only estimates so far. The bill for the replacement then takes the new meter's units from its first estimate.
+- A replacement doesn't end a bill. Its two readings are real, so the old meter's estimates are corrected even if the new meter has only estimates so far. The bill for the replacement then takes the new meter's units from its first estimate, unless that's held.
 - A replacement needs a final reading. For a dead meter, a clerk has to supply an agreed one.
 - The bills between two actual readings are held together, and so are those that start from a held real reading.
 - After a hold, a real reading is trusted if it's plausible from either the held one or the last trusted one. A new meter's initial reading is always trusted.

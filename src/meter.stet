@@ -55,6 +55,7 @@ pub data Stretch { dial: Dial, readings: List<Reading> }
 
 pub fn Stretch.first(self) -> Reading { @readings[0] }
 pub fn Stretch.last(self) -> Reading { @readings[@readings.size - 1] }
+pub fn Stretch.next_to_last(self) -> Reading { @readings[@readings.size - 2] }
 pub fn Stretch.is_measured(self) -> Bool { @last().kind.is_real }
 
 // The usage between the stretch's real readings, or zero if it has only one.
@@ -109,6 +110,14 @@ pub spec fn Run.bill_readings(self) -> [Reading] {
   @stretches.flat_map(stretch => stretch.bill_readings())
 }
 
+// The stretch on which the bill for the run's last replacement starts, from its next to last
+// reading. Meters that came and went within that bill are passed over.
+pub fn Run.old_meter(self) -> Size? {
+  @stretches[..@stretches.size - 1].find_last_where(
+    stretch => stretch.next_to_last().kind != :installed
+  )
+}
+
 // Whether a bill that ends on this day was read from the meter of the stretch at this position.
 pub spec fn Run.is_in_place(self, at: Int, day: Int) -> Bool {
   0 <= at < @stretches.size
@@ -122,6 +131,39 @@ pub proof fn stretches_are_ordered(run: Run) {
   }
 
   prove every stretch in run.stretches { stretch.first().day <= stretch.last().day }
+}
+
+// If no bill ends between `opening` and the last replacement, then `old_meter` finds that reading.
+pub proof fn old_meter_is_found(run: Run, at: Size, opening: Reading) {
+  require at < run.stretches.size, run.stretches[at].readings.has(opening)
+  require opening.kind is :actual | :estimate, opening.day < run.latest().first().day
+  require every reading in run.bill_readings() {
+    not opening.day < reading.day < run.latest().first().day
+  }
+
+  claim run.old_meter() == at and run.stretches[at].next_to_last() == opening
+
+  stretches_are_ordered(run)
+  days_are_ordered(run.stretches[at])
+  prove at < run.stretches.size - 1 and opening.day < run.stretches[at].last().day
+  prove every stretch in run.stretches { stretch.first().day <= stretch.last().day }
+  prove every later in at + 1..run.stretches.size { opening.day < run.stretches[later].first().day }
+  prove every each in at..run.stretches.size - 1 {
+    run.stretches[each].readings.size == 2 or run.stretches[each].next_to_last().day <= opening.day
+  } by {
+    days_are_ordered(run.stretches[each])
+    if run.stretches[each].readings.size > 2 {
+      prove run.stretches[each].bill_readings().has(run.stretches[each].next_to_last())
+      prove run.bill_readings().has(run.stretches[each].next_to_last())
+    }
+  }
+
+  prove run.stretches[at].next_to_last() == opening
+  prove every later in at + 1..run.stretches.size - 1 {
+    run.stretches[later].next_to_last().kind == :installed
+  } by {
+    days_are_ordered(run.stretches[later])
+  }
 }
 
 // Each run starts from the reading that ended the one before, on the same meter.

@@ -298,6 +298,20 @@ fn estimate_complaint(marks: [Mark], at: Int, from: Mark) -> Str? {
   if is_billed { "is too far off to bill the new meter from" } else { none }
 }
 
+// The mark that starts a new meter's first bill, if that bill's estimate would be charged for and
+// could have been reached from there. This tries every amount.
+fn old_meter_mark(marks: [Mark], at: Int) -> Mark? {
+  (before, mark) = (marks[at - 1], marks[at])
+  if before.kind != :installed or marks[at..].any(each => each.is_real()) { return none }
+  if not 0 < mark.position - before.position <= most(before, mark) { return none }
+  opening = marks[..at].last_where(each => each.ends_bill()) else panic("the first is actual")
+  for added in 0..=most(opening, mark) {
+    if (opening.value() + added) % opening.turn() == mark.value() { return opening }
+  }
+
+  none
+}
+
 fn held_marks(marks: [Mark], min_daily: Int) -> List<HeldMark> {
   var held = List<HeldMark>(), from = marks[0], trusted = marks[0]
   for at, mark in marks {
@@ -318,6 +332,8 @@ fn held_marks(marks: [Mark], min_daily: Int) -> List<HeldMark> {
         and not mark.is_real()
         and estimate_complaint(marks, at, from) is some(why) {
       held.push(HeldMark { at, since: from, why })
+    } else if old_meter_mark(marks, at) is some(since) {
+      held.push(HeldMark { at, since, why: "could be an estimate of the old meter" })
     }
 
     if mark.is_real() { from = mark }
@@ -372,7 +388,7 @@ fn closing_lines(corrected: [Figures]) -> List<Text> {
   ["Rebilled {count} {as_billed} {rebilled}", verdict]
 }
 
-fn World.expected_lines(self, marks: [Mark], held: [HeldMark] = []) -> List<Text> {
+fn World.expected_lines(self, marks: [Mark], held: [HeldMark]) -> List<Text> {
   var lines = List<Text>(), corrected = List<Figures>(), legs = List<Leg>(), start = 0
   for at, mark in marks {
     if at == 0 or mark.kind == :installed { continue }
@@ -415,10 +431,12 @@ fn printed_lines(file: Str) -> List<Text> {
   text.lines()[4..].filter(line => not line.is_blank()).map(line => line.words().list().join(" "))
 }
 
-// Nothing is held here, and the model works from the household's true usage.
+// The model works from the household's true usage here.
 test "the report agrees with a day-by-day model" (world: World, steps: Steps) {
   marks = live(world.meter, steps)
-  expect printed_lines(world.file(marks)) == world.expected_lines(marks)
+  held = held_marks(marks, 0)
+  expect held.all(hold => hold.why == "could be an estimate of the old meter")
+  expect printed_lines(world.file(marks)) == world.expected_lines(marks, held)
 }
 
 // This uses none of the model's sharing, since every price starts on the day of a real reading.

@@ -122,6 +122,30 @@ pub proof fn old_meter_estimate_adds_nothing(
   require used.reading.value == (opening.value + added) % run.stretches[old_meter].dial.turn
 
   claim used.exact_units() == used.redistributed
+
+  nothing_implausible_is_charged(customer, rebilled, at, bill)
+  if used.still_estimated > 0 {
+    all = rebilled[at].usage()
+    meter.stretches_are_ordered(run)
+    prove used.fits_run(run, usage.total(all[..bill + 1]), customer.weights, customer.limits)
+    prove used.reading == run.latest().readings[1]
+    prove used.still_estimated == customer.limits.position(run.latest(), 1)
+    no_reading_is_inside_bill(run, all, bill)
+    meter.old_meter_is_found(run, old_meter, opening)
+    review.missed_replacement_is_a_fault(customer.limits, run, old_meter, added)
+  }
+}
+
+proof fn no_reading_is_inside_bill(run: Run, bills: [Usage], at: Size) {
+  require at < bills.size, usage.cover(bills, run.first().day, run.last().day)
+  require bills.map(bill => bill.reading) == run.bill_readings()
+  claim every reading in run.bill_readings() {
+    not bills[at].period.start < reading.day < bills[at].period.end
+  }
+
+  prove every each in 1..bills.size { bills[each].period.start == bills[each - 1].period.end }
+  prove every each in 0..at { bills[each].period.end <= bills[at].period.start }
+  prove every each in at..bills.size { bills[at].period.end <= bills[each].period.end }
 }
 
 // An account with no faulty reading has nothing held.

@@ -157,6 +157,7 @@ table complaint(doubt: Doubt) -> Str {
   :back_past_zero => "could be a small step back past zero"
   :wild_estimate  => "is too far off to work out the old charges from"
   :wild_new_meter => "is too far off to bill the new meter from"
+  :fits_old_meter => "could be an estimate of the old meter"
   :follows_held   => "can't be billed until an earlier hold is settled"
 }
 

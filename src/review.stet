@@ -20,6 +20,7 @@ pub type Doubt =
   | back_past_zero  // It's higher, but by nearly a whole turn.
   | wild_estimate   // The old charges that it implies are too doubtful to refund.
   | wild_new_meter  // It would be billed as a new meter's usage, with no real reading to go by.
+  | fits_old_meter  // The same, and whoever made it may not have known of the replacement.
   | follows_held    // It can only be measured from a reading that's held.
 
 pub data Hold { reading: Reading, since: Reading, doubt: Doubt }
@@ -119,8 +120,20 @@ spec fn Limits.has_usable_estimates(self, stretch: Stretch, has_every_charge: Bo
   }
 }
 
+// The run ends on a new meter with only estimates, and the first of them would suit either meter.
+spec fn Limits.may_have_missed_replacement(self, run: Run) -> Bool {
+  at = run.old_meter() else return false
+  (turn, opening) = (run.stretches[at].dial.turn, run.stretches[at].next_to_last())
+  guess = run.latest().readings[1]
+  not run.latest().is_measured()
+    and @position(run.latest(), 1) > 0
+    and @is_in_reach(run.latest(), 1)
+    and guess.value < turn
+    and (guess.value - opening.value).floor_mod(turn) <= @max_daily * (guess.day - opening.day)
+}
+
 pub spec fn Limits.finds_no_fault(self, run: Run) -> Bool {
-  every stretch in run.stretches {
+  not @may_have_missed_replacement(run) and every stretch in run.stretches {
     @is_plausible(stretch) and @has_usable_estimates(stretch, run.has_every_charge())
   }
 }
@@ -134,6 +147,19 @@ pub proof fn billed_estimate_is_in_reach(limits: Limits, run: Run) {
     <= limits.max_daily * max(stretch.readings[1].day - stretch.first().day, 1)
 
   prove limits.is_in_reach(stretch, 1)
+}
+
+pub proof fn missed_replacement_is_a_fault(limits: Limits, run: Run, at: Size, added: Units) {
+  require run.old_meter() == at, not run.latest().is_measured()
+
+  spec opening = run.stretches[at].next_to_last()
+  spec guess = run.latest().readings[1]
+
+  require limits.position(run.latest(), 1) > 0,
+    added <= limits.max_daily * (guess.day - opening.day)
+  require guess.value == (opening.value + added) % run.stretches[at].dial.turn
+
+  claim not limits.finds_no_fault(run)
 }
 
 // How far an old bill took the dial to be past a real reading, which is negative if it was behind.
@@ -261,6 +287,23 @@ fn Limits.review_estimates(self, stretch: Stretch, has_every_charge: Bool) -> Li
   []
 }
 
+// A new meter's first estimate can be within its range, and still have carried on from the old
+// meter.
+fn Limits.review_replacement(self, run: Run) -> Hold? {
+  claim (result is not none) == @may_have_missed_replacement(run)
+
+  replaced = run.stretches[try run.old_meter()]
+  latest = run.latest()
+  if latest.is_measured() { return none }
+  (since, reading) = (replaced.next_to_last(), latest.readings[1])
+  added = @face_value(latest.dial, latest.first(), reading)
+  if added <= 0 or @is_wild(latest, reading, added) { return none }
+
+  fits = replaced.dial.can_show(reading.value)
+    and replaced.dial.advance(since.value, reading.value) <= @most(since, reading)
+  if fits { Hold { reading, since, doubt: :fits_old_meter } } else { none }
+}
+
 // Reviews an account's runs in order. While the latest real reading is held, `last_trusted` is the
 // last one on that meter that wasn't.
 pub type Reviewer { pub readonly limits: Limits, pub readonly last_trusted: Reading? = none }
@@ -308,13 +351,19 @@ pub fn Reviewer.review(edit self, run: Run) -> List<Hold> {
   for at, stretch in run.stretches {
     invariant holds.is_empty()
       == (at == 0
-        or (old @last_trusted is none and every done in 0..at {
-          @limits.is_plausible(run.stretches[done])
-            and @limits.has_usable_estimates(run.stretches[done], has_every_charge)
-        }))
+        or (old @last_trusted is none
+          and every done in 0..at {
+            @limits.is_plausible(run.stretches[done])
+              and @limits.has_usable_estimates(run.stretches[done], has_every_charge)
+          }
+          and (at < run.stretches.size or not @limits.may_have_missed_replacement(run))))
 
     invariant at == run.stretches.size
       or @last_trusted == if at == 0 { old @last_trusted } else { none }
+
+    if at == run.stretches.size - 1 and @limits.review_replacement(run) is some(hold) {
+      holds.push(hold)
+    }
 
     if @last_trusted is none {
       holds.append(@limits.review_estimates(stretch, has_every_charge))

@@ -107,6 +107,51 @@ test "a new meter's first estimate is held if it would be billed, even with the 
   }
 }
 
+// A month's estimate, after a replacement on the 11th. The bill's 31 days allow 1,550 units, and
+// the new meter's 21 allow 1,050.
+fn doubts_after_swap(opening: Units, new_initial: Units, guess: Units) -> List<Doubt> {
+  readings = [actual("2026-01-01", opening), estimate("2026-02-01", guess)]
+  doubts(readings, [replaced_on("2026-01-11", (opening + 100) % 10_000, new_initial)])[0]
+}
+
+test "a first estimate is held if the old dial can show it, and reach it in the bill's days" {
+  expect doubts_after_swap(800, 2000, 2350) == [:fits_old_meter]
+  expect doubts_after_swap(800, 2000, 2351) == []
+  expect doubts_after_swap(800, 0, 800) == [:fits_old_meter]
+  expect doubts_after_swap(800, 0, 799) == []
+  expect doubts_after_swap(9950, 0, 250) == [:fits_old_meter]
+  expect doubts_after_swap(9950, 9900, 10_000) == []
+}
+
+test "one that adds nothing isn't held, and one that's too far off keeps its own reason" {
+  expect doubts_after_swap(800, each(1000, 1001), 1000) == []
+  expect doubts_after_swap(800, 0, 1051) == [:wild_estimate]
+}
+
+test "a first estimate is measured from the start of its bill, past any meters in between" {
+  readings = [
+    actual("2026-01-01", 500),
+    estimate("2026-02-01", 800),
+    estimate("2026-03-01", 1100),
+    estimate("2026-04-01", 9000),
+  ]
+  replacements = [replaced_on("2026-02-05", 900, 50_000), replaced_on("2026-02-09", 50_040, 1000)]
+  var reviewer = Reviewer(Limits { min_daily: 1, max_daily: 50 })
+  holds = reviewer.review(history.arrange(Dial(4), readings, replacements)[0])
+  expect holds.map(hold => hold.doubt) == [:fits_old_meter, :wild_estimate]
+  expect (holds[0].since, holds[0].reading) == (readings[1], readings[2])
+}
+
+test "a real reading of the new meter releases its first estimate" {
+  (start, guess) = (actual("2026-01-01", 800), estimate("2026-02-01", 1000))
+  swap = replaced_on("2026-01-11", 900, 0)
+  expect doubts([start, guess, actual("2026-03-01", 400)], [swap]) == [[]]
+  expect doubts(
+    [start, guess, estimate("2026-03-01", 90)],
+    [swap, replaced_on("2026-02-20", 300, 0)],
+  ) == [[]]
+}
+
 test "an estimate that nothing is worked out from isn't held" {
   start = actual("2026-01-01", 4000)
   near = Reading { ..estimate("2026-02-01", 200), charged: 30 }

@@ -51,8 +51,14 @@ test "an old charge that's given is used, even if it's a credit" {
 test "estimates after the last real reading are left alone" {
   readings = [actual("2026-01-01", 0), estimate("2026-02-01", 50), estimate("2026-03-01", 150)]
   expect charges(readings) == [(5, :awaiting_reading), (10, :awaiting_reading)]
-  expect charges(readings, [replaced_on("2026-01-20", 200, 0)])
+}
+
+test "the bill for a replacement is corrected, unless its estimate fits the old meter" {
+  guesses: List<Reading> = [estimate("2026-02-01", 50), estimate("2026-03-01", 150)]
+  expect charges([actual("2026-01-01", 1000)] + guesses, [replaced_on("2026-01-20", 1200, 0)])
     == [(25, :corrected(25)), (10, :awaiting_reading)]
+  expect charges([actual("2026-01-01", 0)] + guesses, [replaced_on("2026-01-20", 200, 0)])
+    == [(25, :held), (10, :held)]
 }
 
 test "bills that rest on a held reading aren't corrected, and later ones are" {

@@ -58,7 +58,7 @@ Usage is measured only between real readings, so a reading below an estimate is 
 - A new meter's first estimate that's as far off as that, even with `charged`, until that meter has a real reading.
 - Until then, and with or without `charged`, a first estimate that adds units to the new meter and also fits the old one. It fits if the dial of the reading that starts its bill can show it, and gets forward to it within `max_daily_units` times the bill's days.
 
-That last rule goes by the numbers alone. It can't detect an estimate of the old meter that's behind the reading that starts its bill, or further ahead than `max_daily_units` allows, or an estimate of the new meter that's simply wrong. Any of those is charged if it's within the new meter's range. Nor can it tell a good estimate of the new meter that happens to fit the old one, so that's held too.
+That last rule goes by the numbers alone. It can't detect an estimate of the old meter that's behind the reading that starts its bill, or further ahead than `max_daily_units` allows, or an estimate of the new meter that's simply wrong. Any of those is charged if it's within the new meter's range, and the bill's notes end with how many units are `still estimated`. Nor can it tell a good estimate of the new meter that happens to fit the old one, so that's held too.
 
 To release a hold, correct the reading or the range, and run it again. No range releases usage of nine tenths of a turn or more.
 

@@ -157,3 +157,23 @@ test "an estimate that could be of the old meter is held" with scenarios {
     """
   expect_result(input, CommandResult { exit_code: 1, stdout })
 }
+
+test "a corrected bill's notes end with its estimated units" with scenarios {
+  readings = [
+    `{"date": "2026-01-01", "kind": "actual", "value": 40000}`,
+    `{"date": "2026-02-01", "kind": "estimate", "value": 1100}`,
+  ]
+  (new_initial, ending) = each(
+    (0, "; 1100 units still estimated"),
+    (1099, "; 1 unit still estimated"),
+    (1100, ""),
+    (1101, ""),
+  )
+  replacement = """
+    \{"date": "2026-01-11", "old_final": 40100, "new_initial": {new_initial}, "new_digits": 5}
+    """
+  input = flat_rate_account("A", 5, readings, replacement)
+  with_tool(() => {
+    expect run_command("", input: input).stdout.contains("at 40100{ending}\nRebilled")
+  })
+}

@@ -180,13 +180,23 @@ fn World.charge(self, start: Int, by_day: [Int]) -> Int {
 // From one mark to the next, on one meter.
 data Leg { start: Int, end: Int, old_units: Int, units: Int, dial: Int, notes: List<Text> = [] }
 
+fn estimate_notes(units: Int) -> List<Text> {
+  match units {
+    0 => []
+    1 => ["1 unit still estimated"]
+    else => ["{units} units still estimated"]
+  }
+}
+
 fn World.leg_to(self, marks: [Mark], at: Int) -> Leg {
   (before, mark) = (marks[at - 1], marks[at])
   from = marks[..at].last_where(each => each.is_real()) else panic("the first mark is real")
   (start, end) = (before.day, mark.day)
   old_units = mark.position - before.position
-  to = marks[at..].first_where(each => each.is_real())
-    else return Leg { start, end, old_units, units: max(old_units, 0), dial: mark.value() }
+  to = marks[at..].first_where(each => each.is_real()) else {
+    units = max(old_units, 0)
+    return Leg { start, end, old_units, units, dial: mark.value(), notes: estimate_notes(units) }
+  }
 
   total = to.position - from.position
   by_day = @units_by_day(from.day, to.day, total)

@@ -5,7 +5,7 @@ import ./periods { date_of }
 import ./rates { Money, TooMuchMoney }
 import ./review { Doubt, Hold }
 import ./statement { Bill, RebilledRun, billed_units }
-import ./usage { Event }
+import ./usage { Event, Usage }
 
 const headings: List<List<Text>> = [
   ["", "", "", "", "Old", "Old", "Corrected", "Corrected", "Corrected"],
@@ -43,6 +43,16 @@ fn note(event: Event) -> Text {
   }
 }
 
+fn notes(used: Usage) -> Text {
+  var all = used.events.map(note)
+  if used.still_estimated > 0 {
+    noun = if used.still_estimated == 1 { "unit" } else { "units" }
+    all.push("{used.still_estimated} {noun} still estimated")
+  }
+
+  all.join("; ")
+}
+
 fn bill_row(bill: Bill) -> List<Text> {
   used = bill.used
   as_billed: List<Text> = [
@@ -62,7 +72,7 @@ fn bill_row(bill: Bill) -> List<Text> {
       "{used.corrected_units()}",
       "{charge}",
       signed(change(bill.old_charge, charge)),
-      used.events.map(note).join("; "),
+      notes(used),
     ]
   }
 

@@ -1,7 +1,7 @@
 // Reads and checks an account's file. README.md describes its fields.
 import json { Json }
 import ./history { Replacement }
-import ./meter { Dial, Digits, Reading, Run }
+import ./meter { ConfirmedUnits, Dial, Digits, Reading, Run }
 import ./periods { is_written, read_day }
 import ./rates { Money, Price, Rate, Tiers }
 import ./review { Limits }
@@ -24,8 +24,22 @@ data AccountFile is Json {
 } where min_daily_units <= max_daily_units, "min_daily_units is above max_daily_units"
 
 data RateEntry { from: Text, daily_charge: Price = 0, unit_price: Price, tiers: Tiers = [] }
-data ReadingEntry { date: Text, kind: EntryKind, value: Units, charged: Money? }
-data ReplacementEntry { date: Text, old_final: Units, new_initial: Units, new_digits: Digits }
+
+data ReadingEntry {
+  date: Text,
+  kind: EntryKind,
+  value: Units,
+  charged: Money?,
+  confirmed_units: ConfirmedUnits?,
+}
+
+data ReplacementEntry {
+  date: Text,
+  old_final: Units,
+  new_initial: Units,
+  new_digits: Digits,
+  confirmed_units: ConfirmedUnits?,
+}
 
 table EntryKind | kind: meter.Kind {
   actual        | :actual
@@ -46,6 +60,7 @@ spec fn ReadingEntry.says(self, reading: Reading) -> Bool {
     and reading.kind == (if @kind == :actual { meter.Kind.actual } else { meter.Kind.estimate })
     and reading.value == @value
     and reading.charged == @charged
+    and reading.confirmed_units == @confirmed_units
 }
 
 spec fn ReplacementEntry.says(self, replacement: Replacement) -> Bool {
@@ -53,6 +68,7 @@ spec fn ReplacementEntry.says(self, replacement: Replacement) -> Bool {
     and replacement.old_final == @old_final
     and replacement.new_initial == @new_initial
     and replacement.new_dial.turn == Int(10).power(@new_digits)
+    and replacement.confirmed_units == @confirmed_units
 }
 
 spec fn are_read_as(entries: [RateEntry], dated: [DatedRate]) -> Bool {
@@ -84,7 +100,18 @@ fn read_tariff(entries: [RateEntry]) -> Tariff {
 fn ReadingEntry.reading(self) -> Reading {
   claim if succeeds { @says(result) }
 
-  Reading { day: read_day(@date), kind: @kind.kind, value: @value, charged: @charged }
+  day = read_day(@date)
+  if @kind == :estimate and @confirmed_units is not none {
+    fail history.Problem.confirmed_estimate(day)
+  }
+
+  Reading {
+    day,
+    kind: @kind.kind,
+    value: @value,
+    charged: @charged,
+    confirmed_units: @confirmed_units,
+  }
 }
 
 fn ReplacementEntry.replacement(self) -> Replacement {
@@ -95,6 +122,7 @@ fn ReplacementEntry.replacement(self) -> Replacement {
     old_final: @old_final,
     new_initial: @new_initial,
     new_dial: Dial(@new_digits),
+    confirmed_units: @confirmed_units,
   }
 }
 

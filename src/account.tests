@@ -16,6 +16,10 @@ test "a field that's unknown or out of range is refused" {
     (`"meter_digits": 5`, `"meter_digits": 13`),
     (`"meter_digits": 5`, `"meter_digits": 5, "min_daily_units": 61`),
     (`"estimate"`, `"removed"`),
+    (`"value": 600`, `"value": 600, "confirmed_units": -98000`),
+    (`"value": 600`, `"value": 600, "confirmed_units": 2000.5`),
+    (`"value": 600`, `"value": 98601, "confirmed_units": 1000000000001`),
+    (`"old_final": 1250`, `"old_final": 601, "confirmed_units": 1000000000001`),
     ("98850", "-1"),
     ("98850", "98850.5"),
     ("[1.5, ", "["),

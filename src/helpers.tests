@@ -1,7 +1,7 @@
 // Short ways for tests to write their inputs.
 import time { Date }
 import ./history { Replacement }
-import ./meter { Dial, Reading }
+import ./meter { ConfirmedUnits, Dial, Reading }
 import ./periods { Day, Period }
 import ./seasons { Seasons }
 import ./shares { Units }
@@ -14,6 +14,10 @@ pub fn between(start: Str, end: Str) -> Period { Period { start: day(start), end
 
 pub fn actual(date: Str, value: Units) -> Reading {
   Reading { day: day(date), kind: :actual, value }
+}
+
+pub fn confirmed(date: Str, value: Units, units: ConfirmedUnits) -> Reading {
+  Reading { ..actual(date, value), confirmed_units: units }
 }
 
 pub fn estimate(date: Str, value: Units) -> Reading {

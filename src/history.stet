@@ -1,9 +1,15 @@
 // Checks an account's readings and replacements, and arranges them in runs.
-import ./meter { Dial, Reading, Run, Stretch }
+import ./meter { ConfirmedUnits, Dial, Reading, Run, Stretch }
 import ./periods { Day, date_of }
 import ./shares { Units }
 
-pub data Replacement { day: Day, old_final: Units, new_initial: Units, new_dial: Dial }
+pub data Replacement {
+  day: Day,
+  old_final: Units,
+  new_initial: Units,
+  new_dial: Dial,
+  confirmed_units: ConfirmedUnits? = none,  // These are the old meter's.
+}
 
 pub type Problem =
   | too_few_readings
@@ -12,6 +18,9 @@ pub type Problem =
   | replacement_out_of_order(Day)
   | replacement_outside_bills(Day)
   | off_dial(Reading)
+  | confirmed_estimate(Day)
+  | confirmed_first_reading(Day)
+  | confirmed_wrongly(since: Reading, reading: Reading)
 
 Problem is Shown {
   fn text(self) -> Text {
@@ -24,6 +33,11 @@ Problem is Shown {
         "the replacement on {date_of(day)} isn't later than the one before it"
       :replacement_outside_bills(day) => "the replacement on {date_of(day)} must be after the first reading and no later than the last"
       :off_dial(reading) => "{reading} has more digits than its meter"
+      :confirmed_estimate(day) => "the estimate on {date_of(day)} can't have confirmed_units"
+      :confirmed_first_reading(day) =>
+        "the first reading, on {date_of(day)}, can't have confirmed_units"
+      :confirmed_wrongly(since, reading) =>
+        "confirmed_units doesn't take the dial from {since} to {reading}"
     }
   }
 }
@@ -112,6 +126,10 @@ fn check_on_dial(dial: Dial, reading: Reading) {
   if not dial.can_show(reading.value) { fail Problem.off_dial(reading) }
 }
 
+fn check_confirmation(dial: Dial, since: Reading, reading: Reading) {
+  if not dial.bears_out(since, reading) { fail Problem.confirmed_wrongly(since, reading) }
+}
+
 // allow(slow-guard): each stretch is checked only once, as it's made.
 fn stretch_of(dial: Dial, take readings: List<Reading>) -> Stretch { Stretch { dial, readings } }
 
@@ -122,6 +140,7 @@ fn Builder.new(dial: Dial, first: Reading) -> Builder {
   proved require first.kind == :actual
 
   check_on_dial(dial, first)
+  if first.confirmed_units is not none { fail Problem.confirmed_first_reading(first.day) }
   Builder { dial, readings: [first] }
 }
 
@@ -135,9 +154,16 @@ fn Builder.replace_meter(edit self, replacement: Replacement) {
       and @last().day == replacement.day
   }
 
-  final = Reading { day: replacement.day, kind: :removed, value: replacement.old_final }
+  final = Reading {
+    day: replacement.day,
+    kind: :removed,
+    value: replacement.old_final,
+    confirmed_units: replacement.confirmed_units,
+  }
+
   initial = Reading { day: replacement.day, kind: :installed, value: replacement.new_initial }
   check_on_dial(@dial, final)
+  check_confirmation(@dial, @readings[0], final)
   check_on_dial(replacement.new_dial, initial)
   @readings.push(final)
   @stretches.push(stretch_of(@dial, replace(edit @readings, [initial])))
@@ -156,6 +182,7 @@ fn Builder.add(edit self, reading: Reading) {
   }
 
   check_on_dial(@dial, reading)
+  check_confirmation(@dial, @readings[0], reading)
   @readings.push(reading)
   if reading.kind == :actual {
     @stretches.push(stretch_of(@dial, replace(edit @readings, [reading])))
@@ -183,6 +210,7 @@ spec fn replacement_between(before: Stretch, initial: Reading, new_dial: Dial) -
     old_final: before.last().value,
     new_initial: initial.value,
     new_dial,
+    confirmed_units: before.last().confirmed_units,
   }
 }
 
@@ -198,7 +226,10 @@ pub fn arrange(dial: Dial, readings: [Reading], replacements: [Replacement]) -> 
   require readings.all(reading => reading.kind is :actual | :estimate)
   claim never panics
   claim if are_in_order(readings, replacements) {
-    succeeds or fails Problem.off_dial(_)
+    succeeds
+      or fails Problem.off_dial(_)
+      or (fails Problem.confirmed_first_reading(_) and readings[0].confirmed_units is not none)
+      or fails Problem.confirmed_wrongly(_, Reading { confirmed_units: some(_), .. })
   } else {
     fails
   }
@@ -207,6 +238,7 @@ pub fn arrange(dial: Dial, readings: [Reading], replacements: [Replacement]) -> 
   claim if succeeds {
     result.size > 0
       and result[0].first() == readings[0]
+      and readings[0].confirmed_units is none
       and result[0].stretches[0].dial == dial
       and meter.are_consecutive(result)
   }

@@ -1,4 +1,4 @@
-import ./helpers { actual, estimate, replaced_on }
+import ./helpers { actual, confirmed, estimate, replaced_on }
 
 // The values in each stretch of each run, starting on a meter with four digits.
 fn values(readings: [Reading], replacements: [Replacement]) -> List<List<List<Units>>> {
@@ -46,4 +46,26 @@ test "replacements that don't fit the readings are refused" {
   expect values(readings, [inside, inside]) fails :replacement_out_of_order(_)
   expect values(readings, [replaced_on("2026-01-10", 10_000, 0)]) fails :off_dial(_)
   expect values(readings, [replaced_on("2026-01-10", 1, 100_000)]) fails :off_dial(_)
+}
+
+test "confirmed units have to take the dial from the previous real reading to this one" {
+  (first, guess) = (actual("2026-01-01", 5000), estimate("2026-02-01", 8000))
+  expect values([first, guess, confirmed("2026-03-01", 4500, each(9500, 29_500))], [])
+    == [[[5000, 8000, 4500]]]
+  expect values(
+    [first, guess, confirmed("2026-03-01", 4500, each(0, 500, 6500, 9501))],
+    [],
+  ) fails :confirmed_wrongly(_, _)
+}
+
+test "each meter's confirmed units go by its own dial and readings" {
+  first = actual("2026-01-01", 5000)
+  swap = Replacement { ..replaced_on("2026-01-10", 5100, 7), confirmed_units: 10_100 }
+  last = confirmed("2026-02-01", 9, 100_002)
+  expect values([first, last], [swap]) == [[[5000, 5100], [7, 9]]]
+  expect values([first, confirmed("2026-02-01", 9, 10_002)], [swap]) fails :confirmed_wrongly(_, _)
+  expect values(
+    [first, last],
+    [Replacement { ..swap, confirmed_units: 102 }],
+  ) fails :confirmed_wrongly(_, _)
 }

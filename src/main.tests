@@ -177,3 +177,28 @@ test "a corrected bill's notes end with its estimated units" with scenarios {
     expect run_command("", input: input).stdout.contains("at 40100{ending}\nRebilled")
   })
 }
+
+test "a confirmation that's wrong or out of place is refused, with its date" with scenarios {
+  first = `{"date": "2026-01-01", "kind": "actual", "value": 5000}`
+  guess = `{"date": "2026-04-01", "kind": "estimate", "value": 8000}`
+  last = `{"date": "2026-07-01", "kind": "actual", "value": 9000}`
+
+  wrong = `{"date": "2026-07-01", "kind": "actual", "value": 4500, "confirmed_units": 9400}`
+  between = "from the reading of 5000 on 2026-01-01 to the reading of 4500 on 2026-07-01"
+  expect_result(
+    flat_rate_account("M-7", 4, [first, guess, wrong]),
+    refusal("confirmed_units doesn't take the dial {between}"),
+  )
+
+  on_estimate = `{"date": "2026-04-01", "kind": "estimate", "value": 8000, "confirmed_units": 3000}`
+  expect_result(
+    flat_rate_account("M-8", 4, [first, on_estimate, last]),
+    refusal("the estimate on 2026-04-01 can't have confirmed_units"),
+  )
+
+  on_first = `{"date": "2026-01-01", "kind": "actual", "value": 5000, "confirmed_units": 0}`
+  expect_result(
+    flat_rate_account("A", 4, [on_first, guess, last]),
+    refusal("the first reading, on 2026-01-01, can't have confirmed_units"),
+  )
+}

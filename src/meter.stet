@@ -32,8 +32,17 @@ pub table Kind | is_real: Bool | label: Str {
   installed    | true          | "new meter's initial reading"
 }
 
-// A reading is taken at the start of its day. `charged` is what the bill that it ended came to.
-pub data Reading { day: Day, kind: Kind, value: Units, charged: Money? = none }
+pub type ConfirmedUnits = Int where 0 <= it <= 1_000_000_000_000
+
+// A reading is taken at the start of its day. `charged` is what the bill that it ended came to, and
+// `confirmed_units` is what a clerk says that the meter recorded since its previous real reading.
+pub data Reading {
+  day: Day,
+  kind: Kind,
+  value: Units,
+  charged: Money? = none,
+  confirmed_units: ConfirmedUnits? = none,
+} where confirmed_units is none or kind is :actual | :removed
 
 Reading is Shown {
   fn text(self) -> Text { "the {@kind.label} of {@value} on {periods.date_of(@day)}" }
@@ -44,6 +53,12 @@ pub fn Reading.can_precede(self, next: Reading) -> Bool {
   @day < next.day or (@day == next.day and @kind == :installed and next.kind != :removed)
 }
 
+// Whether the later reading's confirmed units, if it has any, take the dial exactly to it.
+pub fn Dial.bears_out(self, from: Reading, to: Reading) -> Bool {
+  units = to.confirmed_units else return true
+  (i128(from.value) + units) % @turn == to.value
+}
+
 // On one meter: a real reading, the estimates after it, and the next real reading if there is one.
 pub data Stretch { dial: Dial, readings: List<Reading> }
   where readings.size >= 2
@@ -52,6 +67,7 @@ pub data Stretch { dial: Dial, readings: List<Reading> }
     and every at in 1..readings.size { readings[at - 1].can_precede(readings[at]) }
     and every at in 1..readings.size - 1 { not readings[at].kind.is_real }
     and every reading in readings { dial.can_show(reading.value) }
+    and dial.bears_out(readings[0], readings[readings.size - 1])
 
 pub fn Stretch.first(self) -> Reading { @readings[0] }
 pub fn Stretch.last(self) -> Reading { @readings[@readings.size - 1] }

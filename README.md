@@ -46,11 +46,11 @@ One JSON object, as in [examples/winter.json](examples/winter.json). Dates are Y
 | `min_daily_units` | The least. It's 0 if left out. |
 | `seasonal_weights` | Twelve numbers from 0 to 1,000,000, with up to four places, January first: how much a *day* of that month uses, compared with the others. They're equal if left out. |
 | `rates` | Each has `from`, `unit_price`, and optionally `daily_charge` and `tiers`. Units beyond a tier's `above` in a month cost its `unit_price`. A rate lasts until the next. |
-| `readings` | Each has `date`, `kind` (`actual` or `estimate`) and `value`. The first must be actual, and each later one ends a bill on the day before its date. The optional `charged` is what that bill came to, without tax or anything else that the rates don't cover. Without it, the old charge is worked out from the readings, with no units for a reading that's behind the one before. |
-| `replacements` | Optional. Each has `date`, `old_final`, `new_initial` and `new_digits`. Readings from that date on are of the new meter, and there must be at least one. |
+| `readings` | Each has `date`, `kind` (`actual` or `estimate`) and `value`. The first must be actual, and each later one ends a bill on the day before its date. The optional `charged` is what that bill came to, without tax or anything else that the rates don't cover. Without it, the old charge is worked out from the readings, with no units for a reading that's behind the one before. An actual reading after the first may have `confirmed_units`. |
+| `replacements` | Optional. Each has `date`, `old_final`, `new_initial` and `new_digits`, and may have `confirmed_units` for the old meter. Readings from that date on are of the new meter, and there must be at least one. |
 
 ## What's held
-Usage is measured only between real readings, so a reading below an estimate is just an overestimate. A reading below the last *real* one is a rollover, if that's plausible. These are held, and their bills are left as they were:
+Usage is measured only between real readings, so a reading below an estimate is just an overestimate. A reading below the last *real* one is a rollover, if that's plausible. These are held unless they're confirmed, and their bills are left as they were:
 - A real reading whose usage is outside the account's daily range.
 - One that means nine tenths of a turn of the dial or more, since it could be a small step back. On four digits, that's 4998 after 5003, or 9998 after 3.
 - One that comes so late that the dial could have gone round once more.
@@ -60,7 +60,14 @@ Usage is measured only between real readings, so a reading below an estimate is 
 
 That last rule goes by the numbers alone. It can't detect an estimate of the old meter that's behind the reading that starts its bill, or further ahead than `max_daily_units` allows, or an estimate of the new meter that's simply wrong. Any of those is charged if it's within the new meter's range, and the bill's notes end with how many units are `still estimated`. Nor can it tell a good estimate of the new meter that happens to fit the old one, so that's held too.
 
-To release a hold, correct the reading or the range, and run it again. No range releases usage of nine tenths of a turn or more.
+## Releasing a hold
+Correct the reading or the range, and run it again. If a real reading is right, give it `confirmed_units`: what that meter recorded since its previous real reading, from 0 to 10^12. Nothing else releases usage of nine tenths of a turn or more.
+
+    { "date": "2026-07-01", "kind": "actual", "value": 4500, "confirmed_units": 9500 }
+
+The reading is then trusted, and its bills share exactly those units, which may be more than a turn. Its old bill is taken to have missed any whole turns. Estimates are judged as before, and if the previous real reading is held, so are the bills between the two.
+
+The file is refused if the units don't take the dial from the previous real reading exactly to this one, or are on an estimate or the first reading.
 
 ## What's proved
 The proofs start from the file's fields, once its JSON is decoded, and end at the figures that the report is laid out from. For every account that's rebilled:

@@ -76,7 +76,9 @@ pub fn Stretch.is_measured(self) -> Bool { @last().kind.is_real }
 
 // The usage between the stretch's real readings, or zero if it has only one.
 pub spec fn Stretch.metered_units(self) -> Int {
-  if @is_measured() { (@last().value - @first().value).floor_mod(@dial.turn) } else { 0 }
+  if not @is_measured() { return 0 }
+  if @last().confirmed_units is some(units) { return units }
+  (@last().value - @first().value).floor_mod(@dial.turn)
 }
 
 pub proof fn days_are_ordered(stretch: Stretch) {

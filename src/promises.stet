@@ -3,6 +3,7 @@
 part of statement
 
 spec fn could_have_used(customer: Account, stretch: Stretch, units: Int) -> Bool {
+  if stretch.last().confirmed_units is some(confirmed) { return units == confirmed }
   days = max(stretch.last().day - stretch.first().day, 1)
   stretch.is_measured()
     and 0 <= units <= customer.limits.max_daily * days
@@ -83,8 +84,9 @@ pub proof fn nothing_implausible_is_charged(
   }
 }
 
-// A reading that slips back a little is never charged for as nearly a turn of the dial.
-pub proof fn nearly_a_turn_is_never_shared(
+// Corrected bills share exactly the units that a clerk confirmed. Without that, a reading that
+// slips back a little is never charged for as nearly a turn of the dial.
+pub proof fn shared_units_are_confirmed_or_short_of_a_turn(
   customer: Account,
   rebilled: [RebilledRun],
   at: Size,
@@ -95,7 +97,13 @@ pub proof fn nearly_a_turn_is_never_shared(
 
   spec stretches = customer.runs[at].stretches
   claim rebilled[at].usage().sum(used => used.redistributed) == usage.metered(stretches)
-  claim every stretch in stretches { 10 * stretch.metered_units() < 9 * stretch.dial.turn }
+  claim every stretch in stretches {
+    if stretch.last().confirmed_units is some(units) {
+      stretch.metered_units() == units
+    } else {
+      10 * stretch.metered_units() < 9 * stretch.dial.turn
+    }
+  }
 }
 
 // Suppose that a bill's estimate was made by adding plausible units to the reading that starts the

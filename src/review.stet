@@ -36,6 +36,7 @@ fn Limits.doubt(self, dial: Dial, from: Reading, to: Reading) -> Doubt? {
   require dial.can_show(from.value), dial.can_show(to.value)
   claim (result is none) == @can_follow(dial, from, to)
 
+  if to.confirmed_units is not none { return none }
   if is_just_behind(dial, from, to) { return :backwards }
   used = dial.advance(from.value, to.value)
   if used > @most(from, to) {
@@ -56,7 +57,7 @@ pub proof fn usage_is_never_mistaken(
   used: Int,
 ) {
   require dial.can_show(from.value), 0 <= used <= limits.max_daily * (to.day - from.day)
-  require to.value == (from.value + used) % dial.turn
+  require to.value == (from.value + used) % dial.turn, to.confirmed_units is none
   claim limits.doubt(dial, from, to) is not none or dial.advance(from.value, to.value) == used
 }
 
@@ -76,6 +77,7 @@ pub proof fn place_on_dial_is_ignored(
 }
 
 spec fn Limits.can_follow(self, dial: Dial, from: Reading, to: Reading) -> Bool {
+  if to.confirmed_units is not none { return true }
   days = to.day - from.day
   most = @max_daily * max(days, 1)
   used = (to.value - from.value).floor_mod(dial.turn)
@@ -178,12 +180,34 @@ fn Limits.is_wild(self, stretch: Stretch, reading: Reading, position: i128) -> B
   not reading.kind.is_real and not -most <= position <= most
 }
 
+// The old bill for a confirmed reading started at `earlier`, and couldn't see whole turns.
+fn confirmed_position(dial: Dial, units: Units, earlier: i128) -> i128 {
+  if units < earlier { units } else { earlier + (units - earlier) % dial.turn }
+}
+
+proof fn whole_turns_are_unseen(dial: Dial, start: Units, units: Units, earlier: i128) {
+  claim (start + confirmed_position(dial, units, earlier)).floor_mod(dial.turn)
+    == (start + units) % dial.turn
+}
+
+spec fn lands_on_reading(stretch: Stretch, at: Int, position: Int) -> Bool {
+  reading = stretch.readings.get(at) else return false
+  (stretch.first().value + position).floor_mod(stretch.dial.turn) == reading.value
+}
+
 // An estimate carries on from the one before, which was at `earlier`, unless that one was wild. So
 // estimates can add up to more than a turn.
 fn Limits.next_position(self, stretch: Stretch, at: Int, earlier: i128) -> i128 {
   require 0 < at < stretch.readings.size
+  claim if lands_on_reading(stretch, at - 1, earlier) { lands_on_reading(stretch, at, result) }
 
   (dial, before, reading) = (stretch.dial, stretch.readings[at - 1], stretch.readings[at])
+  if reading.confirmed_units is some(units) {
+    prove (stretch.first().value + units) % dial.turn == reading.value
+    proof whole_turns_are_unseen(dial, stretch.first().value, units, earlier)
+    return confirmed_position(dial, units, earlier)
+  }
+
   afresh = @face_value(dial, stretch.first(), reading)
   if before.kind.is_real or reading.kind.is_real or @is_wild(stretch, before, earlier) {
     return afresh
@@ -200,13 +224,11 @@ fn Limits.next_position(self, stretch: Stretch, at: Int, earlier: i128) -> i128 
 }
 
 pub spec fn Limits.position(self, stretch: Stretch, at: Int) -> i128 {
-  claim if at == 1 {
+  claim if at == 1 and stretch.readings[1].confirmed_units is none {
     result == @face_value(stretch.dial, stretch.first(), stretch.readings[1])
   }
 
-  claim if 0 <= at < stretch.readings.size {
-    (stretch.first().value + result).floor_mod(stretch.dial.turn) == stretch.readings[at].value
-  }
+  claim if 0 <= at < stretch.readings.size { lands_on_reading(stretch, at, result) }
 
   decreases at
 
@@ -299,6 +321,8 @@ fn Limits.review_replacement(self, run: Run) -> Hold? {
   added = @face_value(latest.dial, latest.first(), reading)
   if added <= 0 or @is_wild(latest, reading, added) { return none }
 
+  proof meter.stretches_are_ordered(run)
+  prove since.day < reading.day
   fits = replaced.dial.can_show(reading.value)
     and replaced.dial.advance(since.value, reading.value) <= @most(since, reading)
   if fits { Hold { reading, since, doubt: :fits_old_meter } } else { none }

@@ -1,4 +1,4 @@
-import ./helpers { actual, estimate, replaced_on }
+import ./helpers { actual, confirmed, estimate, replaced_on }
 import ./history { Replacement }
 
 // The doubts about each run, on a meter with four digits, at 1 to 50 units a day.
@@ -158,6 +158,23 @@ test "an estimate that nothing is worked out from isn't held" {
   far = Reading { ..estimate("2026-03-01", 9000), charged: 30 }
   expect doubts([start, far]) == [[]]
   expect doubts([start, near, far], [replaced_on("2026-01-10", 4100, 0)]) == [[]]
+}
+
+test "a confirmed reading is trusted, whatever the range or the dial suggests" {
+  reading = each(
+    confirmed("2026-01-02", 3, 0),
+    confirmed("2026-01-02", 3, 1_000_000_000_000),
+    confirmed("2026-01-02", 2, 9999),
+    confirmed("2026-07-30", 303, 300),
+    confirmed("2026-07-30", 9998, 9995),
+  )
+  expect doubts([actual("2026-01-01", 3), reading]) == [[]]
+}
+
+test "a confirmation releases neither an estimate nor the next reading" {
+  (start, end) = (actual("2026-01-01", 0), confirmed("2026-03-01", 8000, 8000))
+  expect doubts([start, estimate("2026-02-01", 4000), end]) == [[:wild_estimate]]
+  expect doubts([start, end, actual("2026-03-02", 8100)]) == [[], [:too_high]]
 }
 
 // Where the old bills took a four-digit dial to be, at estimates that are 100 days apart.

@@ -86,7 +86,9 @@ fn redistribute(stretch: Stretch, weights: Seasons, limits: Limits) -> List<Usag
 
   start = stretch.first().value
   turn = stretch.dial.turn
-  measured = stretch.dial.advance(start, stretch.last().value)
+  measured: Units =
+    stretch.last().confirmed_units else stretch.dial.advance(start, stretch.last().value)
+  prove measured == stretch.metered_units()
   spans = stretch.spans()
   units = weights.spread(measured, spans)
   proof meter.days_are_ordered(stretch)
@@ -113,7 +115,7 @@ fn redistribute(stretch: Stretch, weights: Seasons, limits: Limits) -> List<Usag
 
     reading = stretch.readings[at + 1]
     var events = List<Event>()
-    if start + used < turn <= start + used + units[at] { events.push(:rolled_over) }
+    if (start + used) % turn + units[at] >= turn { events.push(:rolled_over) }
     if reading.kind.is_real and estimate_error(billed[at], used) is some(error) {
       events.push(error)
     }

@@ -1,4 +1,4 @@
-import ./helpers { actual, between, estimate, even_seasons, replaced_on }
+import ./helpers { actual, between, confirmed, estimate, even_seasons, replaced_on }
 import ./history { Replacement }
 import ./meter { Dial }
 
@@ -64,4 +64,19 @@ test "an old meter's final reading corrects its estimates, but not the new meter
 test "units on a new meter's first day go to the bill that's read that day" {
   bills = two_bills(1000, 1050, 3, [replaced_on("2026-01-21", 1200, 0)])
   expect figures(bills) == [(50, 100, 1100), (153, 103, 3)]
+}
+
+test "each bill says once that the dial rolled over, however many turns were confirmed" {
+  (start, end) = (actual("2026-01-01", 1000), confirmed("2026-01-21", 1200, 40_200))
+  bills = only_run([start, estimate("2026-01-11", 1500), end], [])
+  expect figures(bills) == [(500, 20_100, 1100), (9700, 20_100, 1200)]
+  expect bills.map(bill => bill.events) == [[:rolled_over], [:rolled_over, :underestimated(19_600)]]
+  expect figures(only_run([start, end], [])) == [(200, 40_200, 1200)]
+}
+
+test "a confirmed reading is behind only if the estimates were ahead of its units" {
+  start = actual("2026-01-01", 1000)
+  bills = only_run([start, estimate("2026-01-11", 1500), confirmed("2026-01-21", 1200, 200)], [])
+  expect figures(bills) == [(500, 100, 1100), (-300, 100, 1200)]
+  expect figures(only_run([start, confirmed("2026-01-21", 999, 9999)], [])) == [(9999, 9999, 999)]
 }

@@ -41,7 +41,15 @@ fn money(cents: Int) -> Text {
 
 // What was written down on one day. `position` never rolls over, unlike the dial that shows it.
 type MarkKind = actual | estimate | removed | installed
-data Mark { day: Int, kind: MarkKind, digits: Int, position: Int, charged: Cents? = none }
+
+data Mark {
+  day: Int,
+  kind: MarkKind,
+  digits: Int,
+  position: Int,
+  charged: Cents? = none,
+  confirmed: Int? = none,
+}
 
 fn Mark.turn(self) -> Int { Int(10).pow(@digits) }
 fn Mark.value(self) -> Int { @position.floor_mod(@turn()) }
@@ -97,16 +105,21 @@ fn World.rate_entry(self, at: Int) -> Text {
     """
 }
 
+fn confirmation(mark: Mark) -> Text {
+  if mark.confirmed is some(units) { ", \"confirmed_units\": {units}" } else { "" }
+}
+
 fn reading_entry(mark: Mark) -> Text {
   charged = if mark.charged is some(cents) { ", \"charged\": {money(cents)}" } else { "" }
   """
-    \{"date": "{date(mark.day)}", "kind": "{mark.kind.name}", "value": {mark.value()}{charged}}
+    \{"date": "{date(mark.day)}", "kind": "{mark.kind.name}",
+      "value": {mark.value()}{charged}{confirmation(mark)}}
     """
 }
 
 fn replacement_entry(final: Mark, initial: Mark) -> Text {
   """
-    \{"date": "{date(final.day)}", "old_final": {final.value()},
+    \{"date": "{date(final.day)}", "old_final": {final.value()}{confirmation(final)},
       "new_initial": {initial.value()}, "new_digits": {initial.digits}}
     """
 }
@@ -198,12 +211,12 @@ fn World.leg_to(self, marks: [Mark], at: Int) -> Leg {
     return Leg { start, end, old_units, units, dial: mark.value(), notes: estimate_notes(units) }
   }
 
-  total = to.position - from.position
+  total = to.confirmed else (to.position - from.position)
   by_day = @units_by_day(from.day, to.day, total)
   earlier = by_day[..before.day - from.day].sum()
   so_far = if mark.is_real() { total } else { by_day[..mark.day - from.day].sum() }
   var notes = List<Text>()
-  if from.value() + earlier < from.turn() <= from.value() + so_far {
+  if (from.value() + earlier) / from.turn() < (from.value() + so_far) / from.turn() {
     notes.push("dial rolled over")
   }
 
@@ -244,6 +257,7 @@ fn is_just_behind(from: Mark, to: Mark) -> Bool {
 
 // Tries every amount that the customer could have used.
 fn complaint(from: Mark, to: Mark, min_daily: Int) -> Str? {
+  if to.confirmed is not none { return none }
   var fits = List<Int>()
   for used in 0..=most(from, to) {
     if (from.value() + used) % from.turn() == to.value() { fits.push(used) }
@@ -275,7 +289,10 @@ fn carried_on(from: Mark, before: Mark, mark: Mark) -> Int? {
 fn at_face_value(take marks: List<Mark>) -> List<Mark> {
   var from = marks[0], before = marks[0]
   for edit mark in marks {
-    if carried_on(from, before, mark) is some(position) {
+    if mark.confirmed is some(units) {
+      mark.position = from.position + units
+      while mark.position - before.position >= mark.turn() { mark.position -= mark.turn() }
+    } else if carried_on(from, before, mark) is some(position) {
       mark.position = position
     } else if mark.kind != :installed {
       forward = (mark.value() - from.value()).floor_mod(from.turn())
@@ -508,6 +525,22 @@ test "it agrees on estimates that go round the dial when the meter doesn't" (
 data Slip { at: u8, units: i16 }
 type Slips = List<Slip> where it.size <= 3
 
+fn live_on_small_dials(
+  first_meter: Meter,
+  steps: Steps,
+  slips: Slips,
+  has_every_charge: Bool,
+) -> List<Mark> {
+  var written = live(first_meter, steps)
+  for slip in slips { written[Int(slip.at) % written.size].position += slip.units }
+  for edit mark in written {
+    mark.digits = 3 + mark.digits % 3
+    if has_every_charge and mark.charged is none { mark.charged = 0 }
+  }
+
+  written
+}
+
 test "it also agrees on wrong readings, wild estimates and small dials" (
   world: World,
   steps: Steps,
@@ -515,11 +548,29 @@ test "it also agrees on wrong readings, wild estimates and small dials" (
   min_daily: Small?,
   has_every_charge: Bool,
 ) {
-  var written = live(world.meter, steps)
-  for slip in slips { written[Int(slip.at) % written.size].position += slip.units }
-  for edit mark in written {
-    mark.digits = 3 + mark.digits % 3
-    if has_every_charge and mark.charged is none { mark.charged = 0 }
+  marks = at_face_value(live_on_small_dials(world.meter, steps, slips, has_every_charge))
+  least = min_daily else 0
+  expect printed_lines(world.file(marks, least))
+    == world.expected_lines(marks, held_marks(marks, least))
+}
+
+type Turns = Int where 0 <= it <= 2
+
+test "it agrees when a clerk confirms some of those readings, with or without whole turns" (
+  world: World,
+  steps: Steps,
+  slips: Slips,
+  min_daily: Small?,
+  has_every_charge: Bool,
+  turns: [Turns?; 8],
+) {
+  var written = live_on_small_dials(world.meter, steps, slips, has_every_charge), from = written[0]
+  for at, edit mark in written {
+    if at > 0 and mark.kind is :actual | :removed and turns[at % turns.size] is some(whole) {
+      mark.confirmed = (mark.value() - from.value()).floor_mod(mark.turn()) + whole * mark.turn()
+    }
+
+    if mark.is_real() { from = mark }
   }
 
   marks = at_face_value(written)

@@ -50,7 +50,7 @@ One JSON object, as in [examples/winter.json](examples/winter.json). Dates are Y
 | `replacements` | Optional. Each has `date`, `old_final`, `new_initial` and `new_digits`, and may have `confirmed_units` for the old meter. Readings from that date on are of the new meter, and there must be at least one. |
 
 ## What's held
-Usage is measured only between real readings, so a reading below an estimate is just an overestimate. A reading below the last *real* one is a rollover, if that's plausible. These are held unless they're confirmed, and their bills are left as they were:
+Usage is measured only between real readings, so a reading below an estimate is just an overestimate. A reading below the last *real* one is a rollover, if that's plausible. A confirmed reading is always trusted. Otherwise these are held, and their bills are left as they were:
 - A real reading whose usage is outside the account's daily range.
 - One that means nine tenths of a turn of the dial or more, since it could be a small step back. On four digits, that's 4998 after 5003, or 9998 after 3.
 - One that comes so late that the dial could have gone round once more.
@@ -78,20 +78,23 @@ The proofs start from the file's fields, once its JSON is decoded, and end at th
 
 **Units**
 - The units that are priced add up exactly to the usage between real readings, across rollovers and replacements, and no bill gets a negative amount.
+- That usage is exactly the `confirmed_units` where they're given. Where they aren't, corrected bills never share nine tenths of a turn or more.
 - Each bill gets the share that the seasonal weights give its own days.
 - Counted from the real reading before, those units bring the dial to each corrected reading, and to exactly the value of the next real one.
-- There's one exception. Until a new meter has a real reading, the bill for its replacement also has the units of its first estimate, and never more of them than `max_daily_units` allows.
+- There's one exception. Until a new meter has a real reading, the bill for its replacement also has the units of its first estimate, and never more of them than `max_daily_units` allows. It has none if that estimate fits the old meter, however many meters were put in during the bill.
 
 **Charges**
 - A corrected charge is the price of the bill's own days and corrected units, with each day under the rate in force on it and each unit in its own tier, rounded once. It's never negative.
 - In a bill with a replacement, each meter's units are priced on that meter's own days, or on the bill's last day if it has none.
 - An old charge is the `charged` that was given, or else the price of the bill's old units.
 - While each estimate since a real reading adds no more than `max_daily_units` allows, and under nine tenths of the dial, its old units are just what it added, however often the estimates go round the dial.
+- The old units from the last estimate to a confirmed reading are the confirmed units, less how far the estimates are taken to have moved the dial, less any whole turns.
 - The totals are those of the corrected bills, and the final credit or charge is the difference between the old and the corrected total.
 
 **Holds**
-- If the real readings are right and the customer stayed within `max_daily_units`, then the bills between two actual readings either charge for exactly their true usage or are all held, whatever the estimates were.
-- The bills from one actual reading to the next, or to the latest estimate, are held together if they start from a held reading or have one that "What's held" lists. No others are.
+- Whether one real reading is plausible from another doesn't depend on where on the dial the two fall.
+- If the real readings and confirmed units are right, and unconfirmed usage stayed within `max_daily_units`, then the bills between two actual readings either charge for exactly their true usage or are all held, whatever the estimates were.
+- The bills from one actual reading to the next, or to the latest estimate, are held together if they start from a held reading or have one that "What's held" lists. No others are. A hold never reaches past a confirmed actual reading.
 - A bill that isn't held is corrected if any of its days come before a real reading. Only the others await one.
 
 src/promises.stet states the main promises, and `is_rebilled` in src/statement.stet has the exact rules.
@@ -106,4 +109,4 @@ These are only tested:
 - Which reading and reason a hold names, and the notes beside a bill.
 - Putting the figures in the report's columns, the Change column, and the exit code.
 
-src/model.tests compares every row, total and hold of the report with a day-by-day model. Its generated households have up to three tiers, dials of 3 to 12 digits, replacements, given charges, wrong readings, estimates that go round the dial and estimates that no real reading follows. Another test checks that true usage is paid for at the price in force between its real readings. test/large.py tries 50,000 bills and the largest numbers.
+src/model.tests compares every row, total and hold of the report with a day-by-day model. Its generated households have up to three tiers, dials of 3 to 12 digits, replacements, given charges, wrong readings, confirmed readings, estimates that go round the dial and estimates that no real reading follows. Another test checks that true usage is paid for at the price in force between its real readings. test/large.py tries 50,000 bills, 50,000 confirmed meters and the largest numbers.

@@ -167,6 +167,14 @@ pub proof fn nothing_is_held_without_cause(customer: Account, rebilled: [Rebille
   prove every at in 0..rebilled.size { customer.limits.fallback_after(customer.runs[..at]) is none }
 }
 
+// No earlier hold reaches past a confirmed reading.
+pub proof fn confirmation_frees_later_bills(customer: Account, rebilled: [RebilledRun], at: Size) {
+  require is_rebilled(customer, rebilled), 0 < at < rebilled.size
+  require customer.runs[at - 1].last().confirmed_units is not none
+  require customer.limits.finds_no_fault(customer.runs[at])
+  claim every bill in rebilled[at].bills { bill.outcome is not :held }
+}
+
 spec fn RebilledRun.times_billed(self, day: Int) -> Int {
   @bills.count(bill => bill.used.period.start <= day < bill.used.period.end)
 }

@@ -281,6 +281,20 @@ pub proof fn plausible_estimates_are_followed(limits: Limits, stretch: Stretch, 
   }
 }
 
+// The old units up to a confirmed reading are what the estimates had left unbilled, less whole
+// turns. They're negative just if the estimates were ahead.
+pub proof fn old_bill_misses_only_whole_turns(limits: Limits, stretch: Stretch, units: Units) {
+  require stretch.last().confirmed_units is some(confirmed) and confirmed == units
+
+  spec estimated = limits.position(stretch, stretch.readings.size - 2)
+  spec billed = limits.position(stretch, stretch.readings.size - 1)
+  claim if estimated > units {
+    billed == units
+  } else {
+    billed - estimated == (units - estimated) % stretch.dial.turn
+  }
+}
+
 // An estimate matters if the old charges are worked out from it. A new meter's first estimate also
 // goes into the corrected bill for the replacement, until that meter has a real reading.
 fn Limits.review_estimates(self, stretch: Stretch, has_every_charge: Bool) -> List<Hold> {

@@ -255,6 +255,8 @@ pub fn arrange(dial: Dial, readings: [Reading], replacements: [Replacement]) -> 
     invariant builder.start() == (readings[0], dial) and builder.last() == readings[at - 1]
     invariant builder.bill_readings() == readings[1..at]
     invariant builder.replacements() == replacements[..replaced]
+
+    // Every replacement up to the reading before has been made.
     invariant replaced == replacements.size or readings[at - 1].day < replacements[replaced].day
 
     reading = readings[at]

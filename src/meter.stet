@@ -166,6 +166,8 @@ pub proof fn old_meter_is_found(run: Run, at: Size, opening: Reading) {
   prove at < run.stretches.size - 1 and opening.day < run.stretches[at].last().day
   prove every stretch in run.stretches { stretch.first().day <= stretch.last().day }
   prove every later in at + 1..run.stretches.size { opening.day < run.stretches[later].first().day }
+
+  // A later estimate on any of these meters would have ended the bill.
   prove every each in at..run.stretches.size - 1 {
     run.stretches[each].readings.size == 2 or run.stretches[each].next_to_last().day <= opening.day
   } by {
@@ -177,11 +179,6 @@ pub proof fn old_meter_is_found(run: Run, at: Size, opening: Reading) {
   }
 
   prove run.stretches[at].next_to_last() == opening
-  prove every later in at + 1..run.stretches.size - 1 {
-    run.stretches[later].next_to_last().kind == :installed
-  } by {
-    days_are_ordered(run.stretches[later])
-  }
 }
 
 // Each run starts from the reading that ended the one before, on the same meter.

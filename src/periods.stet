@@ -112,8 +112,6 @@ proof fn stays_in_month(start: Day, day: Int) {
   if 0 <= day - start <= month_length_on(start) - first.day {
     later = Date { ..first, day: first.day + day - start }
 
-    time.date_round_trip_from_day(start)
-
     // The later date of the same month has the day's number.
     prove time.epoch_day(later) == day
     time.epoch_day_round_trip(later)  // So it's the day's date.

@@ -73,7 +73,6 @@ pub proof fn nothing_implausible_is_charged(
   prove used.fits_run(run, so_far, customer.weights, customer.limits)
   meter.stretches_are_ordered(run)
   periods.cover_is_ordered(all.map(each => each.period), run.first().day, run.last().day)
-  prove all.map(each => each.period)[bill] == used.period
   prove every each in 0..run.stretches.size - 1 {
     run.stretches[each].is_replaced_by(run.stretches[each + 1])
   }
@@ -136,8 +135,9 @@ pub proof fn old_meter_estimate_adds_nothing(
     all = rebilled[at].usage()
     meter.stretches_are_ordered(run)
     prove used.fits_run(run, usage.total(all[..bill + 1]), customer.weights, customer.limits)
+
+    // So this is the bill for the last replacement, and the review would have held it.
     prove used.reading == run.latest().readings[1]
-    prove used.still_estimated == customer.limits.position(run.latest(), 1)
     no_reading_is_inside_bill(run, all, bill)
     meter.old_meter_is_found(run, old_meter, opening)
     review.missed_replacement_is_a_fault(customer.limits, run, old_meter, added)
@@ -153,7 +153,6 @@ proof fn no_reading_is_inside_bill(run: Run, bills: [Usage], at: Size) {
 
   prove every each in 1..bills.size { bills[each].period.start == bills[each - 1].period.end }
   prove every each in 0..at { bills[each].period.end <= bills[at].period.start }
-  prove every each in at..bills.size { bills[at].period.end <= bills[each].period.end }
 }
 
 // An account with no faulty reading has nothing held.

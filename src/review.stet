@@ -20,7 +20,7 @@ pub type Doubt =
   | back_past_zero  // It's higher, but by nearly a whole turn.
   | wild_estimate   // The old charges that it implies are too doubtful to refund.
   | wild_new_meter  // It would be billed as a new meter's usage, with no real reading to go by.
-  | fits_old_meter  // The same, and whoever made it may not have known of the replacement.
+  | fits_old_meter  // It may have been made without knowing of the replacement.
   | follows_held    // It can only be measured from a reading that's held.
 
 pub data Hold { reading: Reading, since: Reading, doubt: Doubt }
@@ -147,8 +147,6 @@ pub proof fn billed_estimate_is_in_reach(limits: Limits, run: Run) {
   spec stretch = run.latest()
   claim limits.face_value(stretch.dial, stretch.first(), stretch.readings[1])
     <= limits.max_daily * max(stretch.readings[1].day - stretch.first().day, 1)
-
-  prove limits.is_in_reach(stretch, 1)
 }
 
 pub proof fn missed_replacement_is_a_fault(limits: Limits, run: Run, at: Size, added: Units) {
@@ -203,7 +201,6 @@ fn Limits.next_position(self, stretch: Stretch, at: Int, earlier: i128) -> i128 
 
   (dial, before, reading) = (stretch.dial, stretch.readings[at - 1], stretch.readings[at])
   if reading.confirmed_units is some(units) {
-    prove (stretch.first().value + units) % dial.turn == reading.value
     proof whole_turns_are_unseen(dial, stretch.first().value, units, earlier)
     return confirmed_position(dial, units, earlier)
   }

@@ -120,6 +120,8 @@ pub fn rebill(customer: Account) -> List<RebilledRun> {
   for at, run in customer.runs {
     invariant reviewer.limits == customer.limits and rebilled.size == at
     invariant reviewer.last_trusted == customer.limits.fallback_after(customer.runs[..at])
+
+    // The runs so far are rebilled as `is_rebilled` asks.
     invariant every done in 0..at {
       starts_from_held = customer.limits.fallback_after(customer.runs[..done]) is not none
       is_sound(customer, customer.runs[done], rebilled[done], starts_from_held)

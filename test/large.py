@@ -55,11 +55,11 @@ def test_the_most_confirmed_units_on_a_new_meter_every_day():
     most = {"confirmed_units": 10**12}
     result = rebill(
         max_daily_units=0,
-        rates=[{"from": date(0), "unit_price": 1}],
+        rates=[{"from": date(0), "unit_price": 0.01}],
         readings=[{"date": date(0), "kind": "actual", "value": 0}, {"date": date(DAYS), "kind": "actual", "value": 0, **most}],
         replacements=[{"date": date(day), "old_final": 0, "new_initial": 0, "new_digits": 1, **most} for day in range(1, DAYS)],
     )
-    assert corrected_totals(result) == (DAYS * 10**12, f"{DAYS * 10**12}.00")
+    assert corrected_totals(result) == (DAYS * 10**12, f"{DAYS * 10**10}.00")
 
 
 test_an_estimate_and_a_new_rate_every_day()

@@ -1,7 +1,8 @@
 # Notes
 
 ## Open questions for the owner
-None.
+- **Should a confirmation change how an estimate of nearly a turn is read?** On four digits, an estimate of 4500 after 5000 is taken to have billed nothing, even if the next reading, 4600, confirms 9,600 units. If that estimate really billed 9,500 units, `charged` has to say so, or the customer pays for them twice. The alternative is to hold it until `charged` is given.
+- **Should a first estimate also be compared with the old meter's final reading?** It's only compared with the reading that starts its bill. After 40000, a confirmed final 44100 and a new meter at 43500, an estimate of 44200 adds 700 units.
 
 ## Rules that must always hold
 1. The redistributed units add up exactly to the usage between real readings.

@@ -88,7 +88,7 @@ The proofs start from the file's fields, once its JSON is decoded, and end at th
 - In a bill with a replacement, each meter's units are priced on that meter's own days, or on the bill's last day if it has none.
 - An old charge is the `charged` that was given, or else the price of the bill's old units.
 - While each estimate since a real reading adds no more than `max_daily_units` allows, and under nine tenths of the dial, its old units are just what it added, however often the estimates go round the dial.
-- The old units from the last estimate to a confirmed reading are the confirmed units, less how far the estimates are taken to have moved the dial, less any whole turns.
+- The old units from the last estimate to a confirmed reading are the confirmed units, less how far the estimates are taken to have moved the dial, less any whole turns. If the estimates were ahead, it counts as behind them.
 - The totals are those of the corrected bills, and the final credit or charge is the difference between the old and the corrected total.
 
 **Holds**

@@ -1,8 +1,7 @@
 # Notes
 
 ## Open questions for the owner
-- **Should a confirmation change how an estimate of nearly a turn is read?** On four digits, an estimate of 4500 after 5000 is taken to have billed nothing, even if the next reading, 4600, confirms 9,600 units. If that estimate really billed 9,500 units, `charged` has to say so, or the customer pays for them twice. The alternative is to hold it until `charged` is given.
-- **Should a first estimate also be compared with the old meter's final reading?** It's only compared with the reading that starts its bill. After 40000, a confirmed final 44100 and a new meter at 43500, an estimate of 44200 adds 700 units.
+None.
 
 ## Rules that must always hold
 1. The redistributed units add up exactly to the usage between real readings.
@@ -14,6 +13,9 @@
 7. Whether a real reading is plausible doesn't depend on where on the dial the real readings fall.
 8. Corrected bills share exactly the confirmed units, and without a confirmation never share nine tenths of a turn or more between two real readings.
 9. An estimate that plausibly carries on from the old meter never adds units to a corrected bill.
+10. The back-billing limit never changes a bill's row, and never leaves a customer worse off.
+11. Unless the customer was at fault, a group's days before its catch-up's cutoff never cost more, after the write-off, than its earlier bills charged for them.
+12. Unless the customer was at fault, a group that's wholly before the rebill's cutoff never brings a further charge.
 
 ## Other rules
 - Only whole units are shared. What's rounded off one bill is carried into the next.
@@ -35,3 +37,6 @@
 - A confirmation releases only its own reading. Its bills are still held if they start from a held reading, or have a held estimate.
 - When two real readings disagree, the later one is held, and the report names both.
 - Held bills, and those awaiting a real reading, are left out of the totals.
+- A replacement on the day of a reading is in the bill that the reading ends, so that's the catch-up bill.
+- When a bill's days before a cutoff are priced as a bill of their own, they get their own part of the tiers, and each meter's units stay on that meter's days.
+- A `back_billing` or `customer_at_fault` of `null` counts as left out, as a `charged` does.

@@ -1,15 +1,23 @@
 // Reads and checks an account's file. README.md describes its fields.
 import json { Json }
+import ./back_billing { BackBilling, Months }
 import ./history { Replacement }
 import ./meter { ConfirmedUnits, Dial, Digits, Reading, Run }
-import ./periods { is_written, read_day }
+import ./periods { Day, date_of, is_written, read_day }
 import ./rates { Money, Price, Rate, Tiers }
 import ./review { Limits }
 import ./seasons { DayWeight, Seasons }
 import ./shares { Units }
 import ./tariff { DatedRate, Tariff }
 
-pub data Account { name: Text, limits: Limits, weights: Seasons, prices: Tariff, runs: List<Run> }
+pub data Account {
+  name: Text,
+  limits: Limits,
+  weights: Seasons,
+  prices: Tariff,
+  runs: List<Run>,
+  back_billing: BackBilling? = none,
+}
 
 // Dates are text in these records, since it's Python's calendar that reads them.
 data AccountFile is Json {
@@ -21,6 +29,7 @@ data AccountFile is Json {
   rates: List<RateEntry>,
   readings: List<ReadingEntry>,
   replacements: List<ReplacementEntry> = [],
+  back_billing: BackBillingEntry?,
 } where min_daily_units <= max_daily_units, "min_daily_units is above max_daily_units"
 
 data RateEntry { from: Text, daily_charge: Price = 0, unit_price: Price, tiers: Tiers = [] }
@@ -31,6 +40,7 @@ data ReadingEntry {
   value: Units,
   charged: Money?,
   confirmed_units: ConfirmedUnits?,
+  customer_at_fault: Bool?,
 }
 
 data ReplacementEntry {
@@ -41,12 +51,32 @@ data ReplacementEntry {
   confirmed_units: ConfirmedUnits?,
 }
 
+data BackBillingEntry { months: Months, rebill_date: Text }
+
 table EntryKind | kind: meter.Kind {
   actual        | :actual
   estimate      | :estimate
 }
 
 pub data RateOutOfOrder { from: Text }
+
+pub type BackBillingProblem =
+  | no_such_date(Text)
+  | before_last_reading(Day)
+  | fault_without_limit(Day)
+
+BackBillingProblem is Shown {
+  fn text(self) -> Text {
+    match self {
+      :no_such_date(date) =>
+        "back_billing.rebill_date, \"{date}\", isn't a calendar date (YYYY-MM-DD)"
+      :before_last_reading(day) =>
+        "back_billing.rebill_date is earlier than the last reading, on {date_of(day)}"
+      :fault_without_limit(day) =>
+        "the reading on {date_of(day)} can't have customer_at_fault without back_billing"
+    }
+  }
+}
 
 spec fn RateEntry.says(self, dated: DatedRate) -> Bool {
   is_written(dated.from, @from)
@@ -61,6 +91,7 @@ spec fn ReadingEntry.says(self, reading: Reading) -> Bool {
     and reading.value == @value
     and reading.charged == @charged
     and reading.confirmed_units == @confirmed_units
+    and reading.customer_at_fault == @customer_at_fault
 }
 
 spec fn ReplacementEntry.says(self, replacement: Replacement) -> Bool {
@@ -111,6 +142,7 @@ fn ReadingEntry.reading(self) -> Reading {
     value: @value,
     charged: @charged,
     confirmed_units: @confirmed_units,
+    customer_at_fault: @customer_at_fault,
   }
 }
 
@@ -124,6 +156,26 @@ fn ReplacementEntry.replacement(self) -> Replacement {
     new_dial: Dial(@new_digits),
     confirmed_units: @confirmed_units,
   }
+}
+
+fn read_back_billing(entry: BackBillingEntry?, readings: [Reading]) -> BackBilling? {
+  given = entry else {
+    if readings.first_where(reading => reading.customer_at_fault is not none) is some(reading) {
+      fail BackBillingProblem.fault_without_limit(reading.day)
+    }
+
+    return none
+  }
+
+  rebill_day = read_day(given.rebill_date) catch periods.NoSuchDate(e) {
+    fail BackBillingProblem.no_such_date(e.date)
+  }
+
+  if readings.last() is some(last) and rebill_day < last.day {
+    fail BackBillingProblem.before_last_reading(last.day)
+  }
+
+  BackBilling { months: given.months, rebill_day }
 }
 
 spec fn AccountFile.has_readings_of(self, runs: [Run]) -> Bool {
@@ -161,6 +213,7 @@ fn AccountFile.to_account(self) -> Account {
     weights: Seasons { by_month: @seasonal_weights },
     prices,
     runs,
+    back_billing: read_back_billing(@back_billing, readings),
   }
 }
 

@@ -16,6 +16,9 @@ test "a field that's unknown or out of range is refused" {
     (`"meter_digits": 5`, `"meter_digits": 13`),
     (`"meter_digits": 5`, `"meter_digits": 5, "min_daily_units": 61`),
     (`"estimate"`, `"removed"`),
+    (`"rates"`, `"back_billing": {"months": 1, "rebill_date": "2026-05-01", "days": 1}, "rates"`),
+    (`"value": 600`, `"value": 600, "customer_at_fault": 1`),
+    (`"old_final": 1250`, `"old_final": 1250, "customer_at_fault": true`),
     (`"value": 600`, `"value": 600, "confirmed_units": -98000`),
     (`"value": 600`, `"value": 600, "confirmed_units": 2000.5`),
     (`"value": 600`, `"value": 98601, "confirmed_units": 1000000000001`),
@@ -45,4 +48,12 @@ test "the least daily use is read, and the seasons are equal if they're left out
 test "rates that tie or are out of order are refused" {
   source = winter_with("2025-01-01", each("2026-01-15", "2026-01-16"))
   expect Account.parse(source) fails RateOutOfOrder { from: "2026-01-15" }
+}
+
+test "a back-billing limit is read, and the rebill may go out on the day of the last reading" {
+  months = each(1, 120)
+  limit = "\"back_billing\": \{\"months\": {months}, \"rebill_date\": \"2026-05-01\"}"
+  expect Account.parse(winter_with(`"rates"`, "{limit}, \"rates\"")).back_billing
+    == BackBilling { months, rebill_day: day("2026-05-01") }
+  expect Account.parse(helpers.winter).back_billing is none
 }

@@ -21,6 +21,7 @@ pub type Problem =
   | confirmed_estimate(Day)
   | confirmed_first_reading(Day)
   | confirmed_wrongly(since: Reading, reading: Reading)
+  | fault_without_catch_up(Day)
 
 Problem is Shown {
   fn text(self) -> Text {
@@ -38,6 +39,8 @@ Problem is Shown {
         "the first reading, on {date_of(day)}, can't have confirmed_units"
       :confirmed_wrongly(since, reading) =>
         "confirmed_units doesn't take the dial from {since} to {reading}"
+      :fault_without_catch_up(day) =>
+        "the reading on {date_of(day)} ends no catch-up bill, so it can't have customer_at_fault"
     }
   }
 }
@@ -130,6 +133,12 @@ fn check_confirmation(dial: Dial, since: Reading, reading: Reading) {
   if not dial.bears_out(since, reading) { fail Problem.confirmed_wrongly(since, reading) }
 }
 
+fn check_fault(reading: Reading, ends_catch_up: Bool) {
+  if reading.customer_at_fault is not none and not ends_catch_up {
+    fail Problem.fault_without_catch_up(reading.day)
+  }
+}
+
 // allow(slow-guard): each stretch is checked only once, as it's made.
 fn stretch_of(dial: Dial, take readings: List<Reading>) -> Stretch { Stretch { dial, readings } }
 
@@ -141,6 +150,7 @@ fn Builder.new(dial: Dial, first: Reading) -> Builder {
 
   check_on_dial(dial, first)
   if first.confirmed_units is not none { fail Problem.confirmed_first_reading(first.day) }
+  check_fault(first, ends_catch_up: false)
   Builder { dial, readings: [first] }
 }
 
@@ -183,6 +193,8 @@ fn Builder.add(edit self, reading: Reading) {
 
   check_on_dial(@dial, reading)
   check_confirmation(@dial, @readings[0], reading)
+  is_after_replacement = @readings[@readings.size - 1].kind == :installed
+  check_fault(reading, ends_catch_up: reading.kind == :actual or is_after_replacement)
   @readings.push(reading)
   if reading.kind == :actual {
     @stretches.push(stretch_of(@dial, replace(edit @readings, [reading])))
@@ -230,6 +242,8 @@ pub fn arrange(dial: Dial, readings: [Reading], replacements: [Replacement]) -> 
       or fails Problem.off_dial(_)
       or (fails Problem.confirmed_first_reading(_) and readings[0].confirmed_units is not none)
       or fails Problem.confirmed_wrongly(_, Reading { confirmed_units: some(_), .. })
+      or (fails Problem.fault_without_catch_up(_)
+        and any reading in readings { reading.customer_at_fault is not none })
   } else {
     fails
   }

@@ -69,3 +69,13 @@ test "each meter's confirmed units go by its own dial and readings" {
     [Replacement { ..swap, confirmed_units: 102 }],
   ) fails :confirmed_wrongly(_, _)
 }
+
+test "an estimate may have customer_at_fault only if its own bill has a replacement" {
+  marked = Reading { ..estimate("2026-03-01", 20), customer_at_fault: each(true, false) }
+  readings = [actual("2026-01-01", 0), estimate("2026-02-01", 10), marked, actual("2026-04-01", 30)]
+  inside = replaced_on(each("2026-02-02", "2026-03-01"), 15, 0)
+  expect arrange(Dial(5), readings, [inside])[0].latest().readings[1] == marked
+
+  outside = replaced_on(each("2026-02-01", "2026-03-02"), 15, 0)
+  expect arrange(Dial(5), readings, [outside]) fails Problem.fault_without_catch_up(marked.day)
+}

@@ -299,3 +299,74 @@ test "a confirmation doesn't settle an earlier hold, but frees later bills" with
     """
   expect_result(input, CommandResult { exit_code: 1, stdout })
 }
+
+fn reading_on(date: Str, kind: Str, value: Int, more: Str = "") -> Text {
+  "\{\"date\": \"{date}\", \"kind\": \"{kind}\", \"value\": {value}{more}}"
+}
+
+fn limit_of(months: Int, rebill_date: Str) -> Text {
+  "\{\"months\": {months}, \"rebill_date\": \"{rebill_date}\"}"
+}
+
+// As `flat_rate_account`, with a back-billing limit.
+fn limited_account(name: Str, limit: Str, readings: [Text], replacement: Str = "") -> Text {
+  """
+    \{"account": "{name}", "meter_digits": 5, "max_daily_units": 60, "back_billing": {limit},
+      "rates": [\{"from": "2023-01-01", "unit_price": 0.1}],
+      "readings": [{readings.join(",")}], "replacements": [{replacement}]}
+    """
+}
+
+// The last estimate and the actual reading after it can each be given more fields.
+fn low_estimates(on_estimate: Str = "", on_actual: Str = "") -> List<Text> {
+  [
+    reading_on("2025-01-01", "actual", 0),
+    reading_on("2025-04-01", "estimate", 500),
+    reading_on("2025-07-01", "estimate", 1000),
+    reading_on("2026-01-01", "estimate", 2000, on_estimate),
+    reading_on("2026-07-01", "actual", 5460, on_actual),
+  ]
+}
+
+test "a wrong back_billing is refused, and the field is named" with scenarios {
+  early = "back_billing.rebill_date is earlier than the last reading, on 2026-07-01"
+  unreal = `back_billing.rebill_date, "2027-02-29", isn't a calendar date (YYYY-MM-DD)`
+  cases: List<(Text, Text)> = [
+    (limit_of(12, "2026-06-30"), early),
+    (limit_of(12, "2027-02-29"), unreal),
+    (limit_of(0, "2026-07-20"), `"back_billing.months": must be 1 to 120`),
+    (limit_of(121, "2026-07-20"), `"back_billing.months": must be 1 to 120`),
+    (
+      `{"months": 1.5, "rebill_date": "2026-07-20"}`,
+      `"back_billing.months": must be a whole number`,
+    ),
+    (`{"rebill_date": "2026-07-20"}`, `"back_billing.months": is needed`),
+    (`{"months": 12}`, `"back_billing.rebill_date": is needed`),
+    ("12", `"back_billing": must be an object`),
+  ]
+
+  with_tool(() => {
+    for (limit, message) in cases {
+      input = limited_account("B-8", limit, low_estimates())
+      expect run_command("", input: input) == refusal(message)
+    }
+  })
+}
+
+test "a misplaced customer_at_fault is refused, with its date" with scenarios {
+  fault = ", \"customer_at_fault\": {each(true, false)}"
+  limit = limit_of(12, "2026-07-20")
+  why = "ends no catch-up bill, so it can't have customer_at_fault"
+  expect_result(
+    limited_account("B-7", limit, low_estimates(on_estimate: fault)),
+    refusal("the reading on 2026-01-01 {why}"),
+  )
+
+  var on_first = low_estimates()
+  on_first[0] = reading_on("2025-01-01", "actual", 0, fault)
+  expect_result(limited_account("A", limit, on_first), refusal("the reading on 2025-01-01 {why}"))
+  expect_result(
+    winter_with(`"value": 600`, "\"value\": 600{fault}"),
+    refusal("the reading on 2026-02-01 can't have customer_at_fault without back_billing"),
+  )
+}

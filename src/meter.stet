@@ -36,12 +36,14 @@ pub type ConfirmedUnits = Int where 0 <= it <= 1_000_000_000_000
 
 // A reading is taken at the start of its day. `charged` is what the bill that it ended came to, and
 // `confirmed_units` is what a clerk says that the meter recorded since its previous real reading.
+// Only the reading that ends a catch-up bill may have `customer_at_fault`.
 pub data Reading {
   day: Day,
   kind: Kind,
   value: Units,
   charged: Money? = none,
   confirmed_units: ConfirmedUnits? = none,
+  customer_at_fault: Bool? = none,
 } where confirmed_units is none or kind is :actual | :removed
 
 Reading is Shown {

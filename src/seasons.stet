@@ -1,5 +1,5 @@
 // Shares usage among periods by how heavy their days are expected to be.
-import ./periods { Period }
+import ./periods { Day, Period }
 import ./shares { Units, Weight }
 
 // How much a day of some month uses, compared with a day of any other.
@@ -84,6 +84,13 @@ pub fn Seasons.spread(self, total: Units, spans: [Period]) -> List<Units> {
   }
 
   shares.spread(total, @weights_of(spans))
+}
+
+// How many of the period's units belong before `day`, rounded down.
+pub fn Seasons.share_before(self, total: Units, period: Period, day: Day) -> Units {
+  if day >= period.end { return total }
+  if day <= period.start { return 0 }
+  @spread(total, [Period { ..period, end: day }, Period { ..period, start: day }])[0]
 }
 
 proof fn weights_add_up(weights: Seasons, spans: [Period], seasonal: [Weight]) {

@@ -94,6 +94,8 @@ pub fn Rate.cost(self, period: Period, units: Units) -> Millionths {
 
 pub data TooMuchMoney {}
 
+pub fn change(from: Money, to: Money) -> Money { to.checked_sub(from) else fail TooMuchMoney {} }
+
 pub fn round_to_cents(cost: Millionths) -> Money {
   claim if succeeds { result >= 0 and -5000 < result.units * 10_000 - cost <= 5000 }
 

@@ -2,7 +2,7 @@
 import printf
 import unicode
 import ./periods { date_of }
-import ./rates { Money, TooMuchMoney }
+import ./rates { Money, TooMuchMoney, change }
 import ./review { Doubt, Hold }
 import ./statement { Bill, RebilledRun, billed_units }
 import ./usage { Event, Usage }
@@ -27,8 +27,6 @@ const alignments: List<unicode.Align> = [
   :right,
   :right,
 ]
-
-fn change(from: Money, to: Money) -> Money { to.checked_sub(from) else fail TooMuchMoney {} }
 
 fn signed(amount: Money) -> Text {
   if amount > 0 { "+{amount}" } else { "{amount}" }

@@ -1,10 +1,14 @@
 // Works out what was billed too late, and has to be written off.
 import ./account { Account }
+import ./back_billing { BackBilling }
 import ./periods { Day, Period }
-import ./rates { Money }
+import ./rates { Money, TooMuchMoney }
 import ./statement { Bill, RebilledRun }
 import ./tariff { Portion }
 import ./usage { Usage }
+
+// A group's sum, which is zero if nothing was late, and its days before that sum's cutoff.
+pub data WriteOff { amount: Money, period: Period, customer_at_fault: Bool } where amount >= 0
 
 // A bill that's been corrected. Only these get a write-off.
 data Correction { used: Usage, old_charge: Money, charge: Money } where charge >= 0
@@ -13,6 +17,11 @@ fn Correction.of(bill: Bill) -> Correction? {
   :corrected(charge) = bill.outcome else return none
   Correction { used: bill.used, old_charge: bill.old_charge, charge }
 }
+
+fn Correction.change(self) -> Money { rates.change(@old_charge, @charge) }
+
+// A bill has a leg for each meter.
+fn Correction.is_catch_up(self) -> Bool { @used.reading.kind == :actual or @used.legs.size > 1 }
 
 fn corrections(runs: [RebilledRun]) -> List<Correction> {
   runs.flat_map(run => run.bills.filter_map(bill => Correction.of(bill)))
@@ -37,4 +46,68 @@ fn Correction.part_before(self, amount: Money, cutoff: Day, customer: Account) -
   if cutoff <= @used.period.start or @charge == 0 { return 0 }
   price = min(price_before(customer, @used, cutoff), @charge)
   (i128(amount.units) * price.units + @charge.units / 2).floor_div(@charge.units)
+}
+
+// A catch-up bill, and the bills since the one before.
+data Group { earlier: List<Correction>, catch_up: Correction }
+
+// A run's corrected bills end with a catch-up bill, so none is left over, and no group spans a
+// hold.
+fn groups_of(take bills: List<Correction>) -> List<Group> {
+  var groups = List<Group>(), earlier = List<Correction>()
+  for bill in take bills {
+    if bill.is_catch_up() {
+      groups.push(Group { earlier: replace(edit earlier, []), catch_up: bill })
+    } else {
+      earlier.push(bill)
+    }
+  }
+
+  groups
+}
+
+fn Group.period(self) -> Period {
+  first = @earlier.first() else @catch_up
+  Period { start: first.used.period.start, end: @catch_up.used.period.end }
+}
+
+fn Group.earlier_changes_before(self, cutoff: Day, customer: Account) -> i128 {
+  var cents = i128(0)
+  for bill in @earlier { cents += bill.part_before(bill.change(), cutoff, customer) }
+  cents
+}
+
+// What the catch-up came too late for. Its own bill is late too, whatever that charged.
+fn Group.late_catch_up(self, cutoff: Day, customer: Account) -> i128 {
+  @earlier_changes_before(cutoff, customer)
+    + @catch_up.part_before(@catch_up.charge, cutoff, customer)
+}
+
+// What this rebill comes too late for.
+fn Group.late_rebill(self, cutoff: Day, customer: Account) -> i128 {
+  late = @earlier_changes_before(cutoff, customer)
+    + @catch_up.part_before(@catch_up.change(), cutoff, customer)
+  var total = i128(@catch_up.change().units)
+  for bill in @earlier { total += bill.change().units }
+  min(late, total)
+}
+
+fn Group.write_off(self, limit: BackBilling, customer: Account) -> WriteOff {
+  reading = @catch_up.used.reading
+  (catch_up_cutoff, rebill_cutoff) = (limit.cutoff(reading.day), limit.cutoff(limit.rebill_day))
+  first = @late_catch_up(catch_up_cutoff, customer)
+  second = @late_rebill(rebill_cutoff, customer)
+  (cents, cutoff) = if first >= second { (first, catch_up_cutoff) } else { (second, rebill_cutoff) }
+  whole = @period()
+  WriteOff {
+    amount: Money.units(Int.of(max(cents, 0)) else fail TooMuchMoney {}),
+    period: Period { ..whole, end: cutoff.clamp(whole.start, whole.end) },
+    customer_at_fault: reading.customer_at_fault == true,
+  }
+}
+
+// There's one for each group, in date order, if the account has a back-billing limit.
+pub fn assess(customer: Account, runs: [RebilledRun]) -> List<WriteOff> {
+  limit = customer.back_billing else return []
+  groups_of(corrections(runs)).map(group => group.write_off(limit, customer))
 }

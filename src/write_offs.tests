@@ -1,4 +1,4 @@
-import ./helpers { actual, day, even_seasons, replaced_on }
+import ./helpers { actual, between, day, estimate, even_seasons, replaced_on }
 import ./history { Replacement }
 import ./meter { Dial, Reading }
 import ./rates { Price, Rate, Tier }
@@ -86,4 +86,68 @@ test "no more than the whole amount falls before a cutoff" {
 test "a bill that costs nothing has no part before a cutoff, unless it's wholly before" {
   expect part_of(-10, "2026-02-01", january_heavy(0)) == 0
   expect part_of(-10, "2026-03-01", january_heavy(0)) == -1000
+}
+
+// The limit is one month.
+fn assessed(
+  rebill_date: Str,
+  readings: [Reading],
+  replacements: [Replacement] = [],
+) -> List<(Money, Period)> {
+  customer = Account {
+    ..customer_with(readings, replacements),
+    back_billing: BackBilling { months: 1, rebill_day: day(rebill_date) },
+  }
+
+  assess(customer, statement.rebill(customer)).map(late => (late.amount, late.period))
+}
+
+fn charged(amount: Money, reading: Reading) -> Reading { Reading { ..reading, charged: amount } }
+
+// The corrected charges are 310, 280 and 310.
+fn quarter(january: Money, february: Money, march: Money) -> List<Reading> {
+  [
+    actual("2026-01-01", 0),
+    charged(january, estimate("2026-02-01", 100)),
+    charged(february, estimate("2026-03-01", 200)),
+    charged(march, actual("2026-04-01", 900)),
+  ]
+}
+
+test "an overcharge offsets an undercharge, and is never taken back" {
+  late = between("2026-01-01", "2026-03-01")
+  expect assessed("2026-04-01", quarter(210, 310, 380)) == [(70, late)]
+  expect assessed("2026-04-01", quarter(410, 250, 240)) == [(0, late)]
+}
+
+test "a late rebill's sum is used only if it's the larger" {
+  expect assessed("2026-06-01", quarter(210, 280, 310))
+    == [(100, between("2026-01-01", "2026-03-01"))]
+  expect assessed("2026-06-01", quarter(210, 280, 309.99))
+    == [(100.01, between("2026-01-01", "2026-04-01"))]
+}
+
+test "a late rebill's sum is no more than the group's total change" {
+  readings = [
+    actual("2026-01-01", 0),
+    charged(0, estimate("2026-01-11", 10)),
+    charged(170, actual("2026-01-21", 200)),
+  ]
+
+  expect assessed("2026-02-11", readings) == [(30, between("2026-01-01", "2026-01-11"))]
+}
+
+test "a replacement on the day of an estimate ends a group, and later estimates are in none" {
+  readings = [actual("2026-01-01", 5000), estimate("2026-03-01", 0), estimate("2026-09-01", 10)]
+  expect assessed("2026-09-01", readings, [replaced_on("2026-03-01", 5590, 0)])
+    == [(310, between("2026-01-01", "2026-02-01"))]
+}
+
+test "a sum that's too large is refused" {
+  most = Money.units(Int.max_value() / 2)
+  expect assessed("2026-04-01", quarter(-most, -most, most)) fails TooMuchMoney {}
+}
+
+test "without a limit, nothing is written off" {
+  expect assess(steady(), statement.rebill(steady())).is_empty()
 }

@@ -12,6 +12,7 @@ import ./rates
 import ./report
 import ./statement
 import ./tariff
+import ./write_offs
 
 // Corrects an account's estimated bills, and prints the old and new charges side by side.
 data Options {
@@ -36,7 +37,7 @@ fn run(options: Options) -> u8 {
   reader = io.reader_or_stdin(options.file?.path())
   customer = Account.parse(reader.read_all())
   runs = statement.rebill(customer)
-  text = report.render(customer.name, runs)
+  text = report.render(customer.name, runs, write_offs.assess(customer, runs))
   io.write_stdout(text) catch e { return stop(:output_lost, "the output is incomplete: {e}") }
   if runs.all(rebilled => rebilled.holds.is_empty()) { Exit.done.code } else { Exit.held.code }
 }

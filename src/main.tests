@@ -5,6 +5,8 @@ import ./helpers { winter, winter_with }
 const winter_report: Str = embed "../examples/winter.txt"
 const misread: Str = embed "../examples/misread.json"
 const misread_report: Str = embed "../examples/misread.txt"
+const late: Str = embed "../examples/late.json"
+const late_report: Str = embed "../examples/late.txt"
 
 fn with_tool(scene: fn()) {
   scenarios.run(main, autostart: false, files: [("winter.json", winter)], scene)
@@ -91,7 +93,7 @@ test "a damaged file is refused or rebilled, and never panics" (position: u16, n
   if new_byte is some(byte) { input[index] = byte } else { input.truncate(index) }
   customer = Account.parse(input) catch _ { return }
   runs = statement.rebill(customer) catch tariff.NoRate(_) { return }
-  expect report.render(customer.name, runs).contains("Rebilled")
+  expect report.render(customer.name, runs, write_offs.assess(customer, runs)).contains("Rebilled")
 }
 
 // The customer uses up to 60 units a day, at 0.10 each.
@@ -369,4 +371,172 @@ test "a misplaced customer_at_fault is refused, with its date" with scenarios {
     winter_with(`"value": 600`, "\"value\": 600{fault}"),
     refusal("the reading on 2026-02-01 can't have customer_at_fault without back_billing"),
   )
+}
+
+test "what a catch-up came too late for is written off" with scenarios {
+  expect_result(late, CommandResult { stdout: late_report })
+}
+
+test "a customer who's said not to be at fault is protected" with scenarios {
+  readings = low_estimates(on_actual: `, "customer_at_fault": false`)
+  input = limited_account("B-1", limit_of(12, "2026-07-20"), readings)
+  expect_result(input, CommandResult { stdout: late_report })
+}
+
+test "what the rebill comes too late for is written off, if that's more" with scenarios {
+  readings = low_estimates(on_actual: `, "charged": 0`)
+  input = limited_account("B-2", limit_of(12, "2026-07-20"), readings)
+  stdout = """
+    Account B-2
+
+                                                 Old     Old  Corrected  Corrected  Corrected
+    First day   Last day    Reading  Kind      units  charge    reading      units     charge   Change  Notes
+    2025-01-01  2025-03-31      500  estimate    500   50.00        900        900      90.00   +40.00
+    2025-04-01  2025-06-30     1000  estimate    500   50.00       1810        910      91.00   +41.00
+    2025-07-01  2025-12-31     2000  estimate   1000  100.00       3650       1840     184.00   +84.00
+    2026-01-01  2026-06-30     5460  actual     3460    0.00       5460       1810     181.00  +181.00  last estimate was 1650 too low
+    Rebilled    4 bills                         5460  200.00                  5460     546.00  +346.00
+
+    Written off: 89.67 for 2025-01-01 to 2025-07-19
+    Further charge to the customer: 256.33
+
+    """
+  expect_result(input, CommandResult { stdout })
+}
+
+test "groups are judged separately" with scenarios {
+  readings: List<Text> = [
+    reading_on("2023-01-01", "actual", 0),
+    reading_on("2023-02-01", "actual", 310, `, "charged": 40`),
+    reading_on("2023-03-01", "actual", 590, `, "charged": 20`),
+    reading_on("2023-04-01", "estimate", 1000),
+    reading_on("2023-05-01", "estimate", 1100),
+    reading_on("2023-06-01", "estimate", 1410),
+    reading_on("2023-11-01", "actual", 3040),
+    reading_on("2023-12-01", "estimate", 3100),
+    reading_on("2024-01-01", "actual", 3650),
+  ]
+
+  input = limited_account("B-3", limit_of(6, "2026-01-10"), readings)
+  stdout = """
+    Account B-3
+
+                                                 Old     Old  Corrected  Corrected  Corrected
+    First day   Last day    Reading  Kind      units  charge    reading      units     charge  Change  Notes
+    2023-01-01  2023-01-31      310  actual      310   40.00        310        310      31.00   -9.00
+    2023-02-01  2023-02-28      590  actual      280   20.00        590        280      28.00   +8.00
+    2023-03-01  2023-03-31     1000  estimate    410   41.00        900        310      31.00  -10.00
+    2023-04-01  2023-04-30     1100  estimate    100   10.00       1200        300      30.00  +20.00
+    2023-05-01  2023-05-31     1410  estimate    310   31.00       1510        310      31.00    0.00
+    2023-06-01  2023-10-31     3040  actual     1630  163.00       3040       1530     153.00  -10.00  last estimate was 100 too low
+    2023-11-01  2023-11-30     3100  estimate     60    6.00       3340        300      30.00  +24.00
+    2023-12-01  2023-12-31     3650  actual      550   55.00       3650        310      31.00  -24.00  last estimate was 240 too low
+    Rebilled    8 bills                         3650  366.00                  3650     365.00   -1.00
+
+    Written off: 8.00 for 2023-02-01 to 2023-02-28
+    Written off: 10.00 for 2023-03-01 to 2023-04-30
+    Credit to the customer: 19.00
+
+    """
+  expect_result(input, CommandResult { stdout })
+}
+
+test "a catch-up bill's days before the cutoff are priced as a bill of their own" with scenarios {
+  input = """
+    \{"account": "B-4", "meter_digits": 5, "max_daily_units": 60,
+      "back_billing": \{"months": 1, "rebill_date": "2024-03-31"},
+      "seasonal_weights": [3, 3, 1, 1, 1, 1, 1, 1, 1, 1, 1, 1],
+      "rates": [
+        \{"from": "2024-01-01", "daily_charge": 0.2, "unit_price": 0.1,
+          "tiers": [\{"above": 600, "unit_price": 0.3}]},
+        \{"from": "2024-03-01", "daily_charge": 0.2, "unit_price": 0.5}],
+      "readings": [
+        \{"date": "2024-01-01", "kind": "actual", "value": 99000},
+        \{"date": "2024-03-31", "kind": "actual", "value": 1100}]}
+    """
+  stdout = """
+    Account B-4
+
+                                               Old     Old  Corrected  Corrected  Corrected
+    First day   Last day    Reading  Kind    units  charge    reading      units     charge  Change  Notes
+    2024-01-01  2024-03-30     1100  actual   2100  468.00       1100       2100     468.00    0.00  dial rolled over
+    Rebilled    1 bill                        2100  468.00                  2100     468.00    0.00
+
+    Written off: 307.00 for 2024-01-01 to 2024-02-28
+    Credit to the customer: 307.00
+
+    """
+  expect_result(input, CommandResult { stdout })
+}
+
+test "a replacement ends a group, and a customer's fault counts only in its own" with scenarios {
+  readings: List<Text> = [
+    reading_on("2025-01-01", "actual", 0),
+    reading_on("2025-02-01", "estimate", 100),
+    reading_on("2025-04-01", "estimate", 300),
+    reading_on("2025-05-01", "estimate", 50, `, "customer_at_fault": true`),
+    reading_on("2025-06-01", "estimate", 150),
+    reading_on("2025-08-01", "estimate", 350),
+    reading_on("2025-09-01", "actual", 1330),
+    reading_on("2025-10-01", "estimate", 1500),
+  ]
+
+  replacement = `{"date": "2025-04-21", "old_final": 1100, "new_initial": 0, "new_digits": 5}`
+  input = limited_account("B-5", limit_of(2, "2025-10-01"), readings, replacement)
+  stdout = """
+    Account B-5
+
+                                                 Old     Old  Corrected  Corrected  Corrected
+    First day   Last day    Reading  Kind      units  charge    reading      units     charge  Change  Notes
+    2025-01-01  2025-01-31      100  estimate    100   10.00        310        310      31.00  +21.00
+    2025-02-01  2025-03-31      300  estimate    200   20.00        900        590      59.00  +39.00
+    2025-04-01  2025-04-30       50  estimate    850   85.00        100        300      30.00  -55.00  last estimate was 600 too low; meter replaced on 2025-04-21 at 1100
+    2025-05-01  2025-05-31      150  estimate    100   10.00        410        310      31.00  +21.00
+    2025-06-01  2025-07-31      350  estimate    200   20.00       1020        610      61.00  +41.00
+    2025-08-01  2025-08-31     1330  actual      980   98.00       1330        310      31.00  -67.00  last estimate was 670 too low
+    2025-09-01  2025-09-30     1500  estimate    170   17.00          -          -          -       -  awaiting a real reading
+    Rebilled    6 bills                         2430  243.00                  2430     243.00    0.00
+
+    Not written off, customer at fault: 39.51 for 2025-01-01 to 2025-02-28
+    Written off: 41.16 for 2025-05-01 to 2025-06-30
+    Credit to the customer: 41.16
+
+    """
+  expect_result(input, CommandResult { stdout })
+}
+
+test "held bills get no write-off" with scenarios {
+  readings: List<Text> = [
+    reading_on("2025-01-01", "actual", 5000),
+    reading_on("2025-02-01", "estimate", 5100),
+    reading_on("2025-07-01", "actual", 4990),
+    reading_on("2025-08-01", "actual", 7120),
+    reading_on("2025-09-01", "estimate", 7220),
+    reading_on("2025-12-01", "actual", 8340),
+  ]
+
+  input = limited_account("B-6", limit_of(3, "2025-12-01"), readings)
+  stdout = """
+    Account B-6
+
+                                                 Old     Old  Corrected  Corrected  Corrected
+    First day   Last day    Reading  Kind      units  charge    reading      units     charge  Change  Notes
+    2025-01-01  2025-01-31     5100  estimate    100   10.00          -          -          -       -  HELD
+    2025-02-01  2025-06-30     4990  actual        0    0.00          -          -          -       -  HELD
+    2025-07-01  2025-07-31     7120  actual     2130  213.00          -          -          -       -  HELD
+    2025-08-01  2025-08-31     7220  estimate    100   10.00       7430        310      31.00  +21.00
+    2025-09-01  2025-11-30     8340  actual     1120  112.00       8340        910      91.00  -21.00  last estimate was 210 too low
+    Rebilled    2 bills                         1220  122.00                  1220     122.00    0.00
+
+    Written off: 21.00 for 2025-08-01 to 2025-08-31
+    Credit to the customer: 21.00
+
+    Held for a clerk:
+    - the reading of 4990 on 2025-07-01 is lower than a rollover can explain
+      (measured from the reading of 5000 on 2025-01-01)
+    - the reading of 7120 on 2025-08-01 can't be billed until an earlier hold is settled
+      (measured from the reading of 4990 on 2025-07-01)
+
+    """
+  expect_result(input, CommandResult { exit_code: 1, stdout })
 }

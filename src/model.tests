@@ -4,6 +4,7 @@ import time { Date }
 import ./account { Account }
 import ./report
 import ./statement
+import ./write_offs
 
 const max_daily = 40
 
@@ -454,7 +455,9 @@ fn World.expected_lines(self, marks: [Mark], held: [HeldMark]) -> List<Text> {
 
 // The report's lines below its headings, without blank lines or padding.
 fn printed_lines(file: Str) -> List<Text> {
-  text = report.render("M", statement.rebill(Account.parse(file)))
+  customer = Account.parse(file)
+  runs = statement.rebill(customer)
+  text = report.render("M", runs, write_offs.assess(customer, runs))
   text.lines()[4..].filter(line => not line.is_blank()).map(line => line.words().list().join(" "))
 }
 

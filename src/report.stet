@@ -6,6 +6,7 @@ import ./rates { Money, TooMuchMoney, change }
 import ./review { Doubt, Hold }
 import ./statement { Bill, RebilledRun, billed_units }
 import ./usage { Event, Usage }
+import ./write_offs { WriteOff }
 
 const headings: List<List<Text>> = [
   ["", "", "", "", "Old", "Old", "Corrected", "Corrected", "Corrected"],
@@ -136,9 +137,14 @@ fn Totals.row(self) -> List<Text> {
   ]
 }
 
-fn Totals.verdict(self) -> Text {
+fn write_off_line(late: WriteOff) -> Text {
+  label = if late.customer_at_fault { "Not written off, customer at fault" } else { "Written off" }
+  "{label}: {late.amount} for {date_of(late.period.start)} to {date_of(late.period.end - 1)}\n"
+}
+
+fn Totals.verdict(self, late: [WriteOff]) -> Text {
   claim if succeeds {
-    owed = @charge.units - @old_charge.units
+    owed = @charge.units - @old_charge.units - late.sum(each => each.written_off().units)
     if owed == 0 {
       result == "No adjustment."
     } else if owed > 0 {
@@ -148,12 +154,13 @@ fn Totals.verdict(self) -> Text {
     }
   }
 
-  net = change(@old_charge, @charge)
-  if net > 0 { return "Further charge to the customer: {net}" }
-  if net < 0 {
-    return "Credit to the customer: {change(@charge, @old_charge)}"
+  var net = change(@old_charge, @charge)
+  for each in late {
+    net = net.checked_sub(each.written_off()) else fail TooMuchMoney {}
   }
 
+  if net > 0 { return "Further charge to the customer: {net}" }
+  if net < 0 { return "Credit to the customer: {change(net, 0)}" }
   "No adjustment."
 }
 
@@ -173,7 +180,7 @@ fn hold_line(hold: Hold) -> Text {
   "- {hold.reading} {complaint(hold.doubt)}\n  (measured from {hold.since})\n"
 }
 
-pub fn render(name: Str, runs: [RebilledRun]) -> Text {
+pub fn render(name: Str, runs: [RebilledRun], late: [WriteOff]) -> Text {
   totals = Totals.of(runs)
   var rows = copy headings, held = ""
   for run in runs {
@@ -183,7 +190,12 @@ pub fn render(name: Str, runs: [RebilledRun]) -> Text {
 
   rows.push(totals.row())
   var text = "Account {printf.replace_control_chars(name)}\n\n"
-  text.add("{unicode.format_table(rows, alignments)}\n{totals.verdict()}\n")
+  text.add("{unicode.format_table(rows, alignments)}\n")
+  for each in late {
+    if each.amount > 0 { text.add(write_off_line(each)) }
+  }
+
+  text.add("{totals.verdict(late)}\n")
   if not held.is_empty() { text.add("\nHeld for a clerk:\n{held}") }
   text
 }

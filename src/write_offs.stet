@@ -10,6 +10,10 @@ import ./usage { Usage }
 // A group's sum, which is zero if nothing was late, and its days before that sum's cutoff.
 pub data WriteOff { amount: Money, period: Period, customer_at_fault: Bool } where amount >= 0
 
+pub fn WriteOff.written_off(self) -> Money {
+  if @customer_at_fault { 0 } else { @amount }
+}
+
 // A bill that's been corrected. Only these get a write-off.
 data Correction { used: Usage, old_charge: Money, charge: Money } where charge >= 0
 

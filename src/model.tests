@@ -28,6 +28,9 @@ data Plan { days: Days, daily: Micros, price: Micros, tiers: List<PlanTier> } wh
 // The last plan stays in force for good.
 data World { meter: Meter, weights: [Small; 12], plans: [Plan; 4] }
 
+// The rebill goes out `delay` days after the last reading. Short limits suit these short histories.
+data Limit { months: Int, delay: u8 } where 1 <= months <= 4
+
 // The model counts days from shortly before a new year and a leap day.
 fn date(day: Int) -> Date {
   Date { year: 2023, month: 12, day: 20 }.plus_days(day) else panic("a near date")
@@ -50,6 +53,7 @@ data Mark {
   position: Int,
   charged: Cents? = none,
   confirmed: Int? = none,
+  at_fault: Bool? = none,
 }
 
 fn Mark.turn(self) -> Int { Int(10).pow(@digits) }
@@ -112,9 +116,10 @@ fn confirmation(mark: Mark) -> Text {
 
 fn reading_entry(mark: Mark) -> Text {
   charged = if mark.charged is some(cents) { ", \"charged\": {money(cents)}" } else { "" }
+  fault = if mark.at_fault is some(is_so) { ", \"customer_at_fault\": {is_so}" } else { "" }
   """
     \{"date": "{date(mark.day)}", "kind": "{mark.kind.name}",
-      "value": {mark.value()}{charged}{confirmation(mark)}}
+      "value": {mark.value()}{charged}{confirmation(mark)}{fault}}
     """
 }
 
@@ -142,6 +147,13 @@ fn World.file_with_rates(self, rates: [Text], marks: [Mark], min_daily: Int = 0)
       "seasonal_weights": {@weights}, "rates": [{rates.join(",")}],
       "readings": [{readings.join(",")}], "replacements": [{replacements.join(",")}]}
     """
+}
+
+fn Limit.rebill_day(self, marks: [Mark]) -> Int { marks[marks.size - 1].day + @delay }
+
+fn Limit.added_to(self, file: Str, marks: [Mark]) -> Text {
+  entry = "\{\"months\": {@months}, \"rebill_date\": \"{date(@rebill_day(marks))}\"}"
+  file.replace(`"rates"`, "\"back_billing\": {entry}, \"rates\"")
 }
 
 // Its units and charges
@@ -371,6 +383,89 @@ fn held_marks(marks: [Mark], min_daily: Int) -> List<HeldMark> {
   held
 }
 
+// Its write-offs
+
+// A corrected bill, which `mark` ends.
+data Figures {
+  old_units: Int,
+  old_charge: Int,
+  units: Int,
+  charge: Int,
+  legs: List<Leg>,
+  mark: Mark,
+}
+
+fn Figures.start(self) -> Int { @legs[0].start }
+fn Figures.change(self) -> Int { @charge - @old_charge }
+
+fn month_number(day: Int) -> Int { 12 * date(day).year + date(day).month }
+
+// Walks back to the right month, and on to the right day of it.
+fn Limit.cutoff(self, from: Int) -> Int {
+  var day = from
+  while month_number(day) > month_number(from) - @months or date(day).day > date(from).day {
+    day -= 1
+  }
+
+  day
+}
+
+fn World.part_before(self, bill: Figures, cents: Int, cutoff: Int) -> Int {
+  if bill.mark.day <= cutoff { return cents }
+  if bill.start() >= cutoff or bill.charge == 0 { return 0 }
+  var by_day = List<Int>()
+  for leg in bill.legs {
+    if leg.start >= cutoff { continue }
+    days = min(leg.end, cutoff) - leg.start
+    units = @units_by_day(leg.start, leg.end, leg.units)[..days].sum()
+    by_day.append(@units_by_day(leg.start, leg.start + days, units))
+  }
+
+  exact = cents * min(@charge(bill.start(), by_day), bill.charge)
+  lower = exact.floor_div(bill.charge)
+  if 2 * (exact - lower * bill.charge) >= bill.charge { lower + 1 } else { lower }
+}
+
+data Late { line: Text, written_off: Int }
+
+fn World.late_sums(self, marks: [Mark], corrected: [Figures], limit: Limit) -> List<Late> {
+  var sums = List<Late>(), first = 0
+  for at, bill in corrected {
+    end = bill.mark.day
+    has_replacement = marks.any(mark => mark.kind == :removed and bill.start() < mark.day <= end)
+    if bill.mark.kind != :actual and not has_replacement { continue }
+
+    group = corrected[first..at + 1]
+    var cutoff = limit.cutoff(end)
+    var sum = corrected[first..at].sum(each => @part_before(each, each.change(), cutoff))
+      + @part_before(bill, bill.charge, cutoff)
+
+    later = limit.cutoff(limit.rebill_day(marks))
+    second = min(
+      group.sum(each => @part_before(each, each.change(), later)),
+      group.sum(each => each.change()),
+    )
+
+    if second > sum {
+      sum = second
+      cutoff = later
+    }
+
+    first = at + 1
+    if sum <= 0 { continue }
+    what = "{money(sum)} for {date(group[0].start())} to {date(min(cutoff, end) - 1)}"
+    sums.push(
+      if bill.mark.at_fault == true {
+        Late { line: "Not written off, customer at fault: {what}", written_off: 0 }
+      } else {
+        Late { line: "Written off: {what}", written_off: sum }
+      }
+    )
+  }
+
+  sums
+}
+
 // Its report
 
 fn Mark.description(self) -> Text {
@@ -395,28 +490,28 @@ fn hold_lines(marks: [Mark], held: [HeldMark]) -> List<Text> {
   lines
 }
 
-data Figures { old_units: Int, old_charge: Int, units: Int, charge: Int }
-
 fn change(cents: Int) -> Text {
   if cents > 0 { "+{money(cents)}" } else { money(cents) }
 }
 
-fn closing_lines(corrected: [Figures]) -> List<Text> {
+fn closing_lines(corrected: [Figures], late: [Late]) -> List<Text> {
   old_charge = corrected.sum(bill => bill.old_charge)
   charge = corrected.sum(bill => bill.charge)
   count = if corrected.size == 1 { "1 bill" } else { "{corrected.size} bills" }
   as_billed = "{corrected.sum(bill => bill.old_units)} {money(old_charge)}"
   rebilled = "{corrected.sum(bill => bill.units)} {money(charge)} {change(charge - old_charge)}"
-  verdict = match (charge - old_charge).sign() {
-    1 => "Further charge to the customer: {money(charge - old_charge)}"
-    -1 => "Credit to the customer: {money(old_charge - charge)}"
+  owed = charge - old_charge - late.sum(each => each.written_off)
+  verdict = match owed.sign() {
+    1 => "Further charge to the customer: {money(owed)}"
+    -1 => "Credit to the customer: {money(-owed)}"
     else => "No adjustment."
   }
 
-  ["Rebilled {count} {as_billed} {rebilled}", verdict]
+  totals: List<Text> = ["Rebilled {count} {as_billed} {rebilled}"]
+  totals + late.map(each => each.line) + [verdict]
 }
 
-fn World.expected_lines(self, marks: [Mark], held: [HeldMark]) -> List<Text> {
+fn World.expected_lines(self, marks: [Mark], held: [HeldMark], limit: Limit? = none) -> List<Text> {
   var lines = List<Text>(), corrected = List<Figures>(), legs = List<Leg>(), start = 0
   for at, mark in marks {
     if at == 0 or mark.kind == :installed { continue }
@@ -440,7 +535,7 @@ fn World.expected_lines(self, marks: [Mark], held: [HeldMark]) -> List<Text> {
     } else {
       units = legs.sum(leg => leg.units)
       charge = @charge(start, @lay_out(legs, leg => leg.units))
-      corrected.push(Figures { old_units, old_charge, units, charge })
+      corrected.push(Figures { old_units, old_charge, units, charge, legs, mark })
       line.add(" {legs[legs.size - 1].dial} {units} {money(charge)} {change(charge - old_charge)}")
       line.add(" {legs.flat_map(leg => leg.notes).join("; ")}")
     }
@@ -450,7 +545,8 @@ fn World.expected_lines(self, marks: [Mark], held: [HeldMark]) -> List<Text> {
     start = mark.day
   }
 
-  lines + closing_lines(corrected) + hold_lines(marks, held)
+  late = limit.map(given => @late_sums(marks, corrected, given)) else []
+  lines + closing_lines(corrected, late) + hold_lines(marks, held)
 }
 
 // The report's lines below its headings, without blank lines or padding.
@@ -580,4 +676,69 @@ test "it agrees when a clerk confirms some of those readings, with or without wh
   least = min_daily else 0
   expect printed_lines(world.file(marks, least))
     == world.expected_lines(marks, held_marks(marks, least))
+}
+
+fn with_faults(take marks: List<Mark>, faults: [Bool?]) -> List<Mark> {
+  for at in 1..marks.size {
+    if marks[at].kind == :actual or (marks[at].ends_bill() and marks[at - 1].kind == :installed) {
+      marks[at].at_fault = faults[at % faults.size]
+    }
+  }
+
+  marks
+}
+
+test "it agrees on write-offs" (world: World, steps: Steps, limit: Limit, faults: [Bool?; 4]) {
+  marks = with_faults(live(world.meter, steps), faults)
+  expect printed_lines(limit.added_to(world.file(marks), marks))
+    == world.expected_lines(marks, held_marks(marks, 0), limit)
+}
+
+test "it agrees on write-offs among wrong readings and held bills" (
+  world: World,
+  steps: Steps,
+  slips: Slips,
+  has_every_charge: Bool,
+  limit: Limit,
+  faults: [Bool?; 4],
+) {
+  written = live_on_small_dials(world.meter, steps, slips, has_every_charge)
+  marks = with_faults(at_face_value(written), faults)
+  expect printed_lines(limit.added_to(world.file(marks), marks))
+    == world.expected_lines(marks, held_marks(marks, 0), limit)
+}
+
+// What the line says that the customer owes, in cents, if it's the final credit or charge.
+fn owed_in(line: Str) -> Int? {
+  if line == "No adjustment." { return 0 }
+  cents = try (try line.cut_text(" to the customer: ").1).replace(".", "").to_int()
+  if line.starts_with("Credit") { -cents } else { cents }
+}
+
+fn owed(lines: [Text]) -> Int { lines.filter_map(line => owed_in(line))[0] }
+
+// These last two use none of the model's write-offs.
+test "a limit changes no row or hold, and leaves nobody worse off" (
+  world: World,
+  steps: Steps,
+  slips: Slips,
+  limit: Limit,
+  faults: [Bool?; 4],
+) {
+  marks = live_on_small_dials(world.meter, steps, slips, false)
+  plain = printed_lines(world.file(marks))
+  limited = printed_lines(limit.added_to(world.file(with_faults(marks, faults)), marks))
+  expect owed(limited) <= owed(plain)
+  expect limited.filter(line => owed_in(line) is none and not line.contains("ritten off"))
+    == plain.filter(line => owed_in(line) is none)
+}
+
+test "a rebill that's too late for every bill brings no further charge" (
+  world: World,
+  steps: Steps,
+  slips: Slips,
+) {
+  marks = live_on_small_dials(world.meter, steps, slips, false)
+  file = Limit { months: 1, delay: 31 }.added_to(world.file(marks), marks)
+  expect owed(printed_lines(file)) <= 0
 }

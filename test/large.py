@@ -32,7 +32,7 @@ def test_an_estimate_and_a_new_rate_every_day():
     assert corrected_totals(rebill(max_daily_units=20, rates=rates, readings=readings)) == (10 * DAYS, f"{charge}.00")
 
 
-def most_units_over_the_whole_calendar(unit_price):
+def most_units_over_the_whole_calendar(unit_price, **fields):
     return rebill(
         max_daily_units=300_000,
         seasonal_weights=[1_000_000] * 12,
@@ -42,6 +42,7 @@ def most_units_over_the_whole_calendar(unit_price):
             {"date": "5000-01-01", "kind": "estimate", "value": 2},
             {"date": "9999-12-31", "kind": "actual", "value": MOST_PLAUSIBLE},
         ],
+        **fields,
     )
 
 
@@ -62,6 +63,35 @@ def test_the_most_confirmed_units_on_a_new_meter_every_day():
     assert corrected_totals(result) == (DAYS * 10**12, f"{DAYS * 10**10}.00")
 
 
+def closing_lines(result):
+    assert result.returncode == 0, result.stderr
+    return result.stdout.split("\n\n")[-1].splitlines()
+
+
+def test_write_offs_for_one_long_group_and_for_a_group_every_day():
+    def unbilled(kind):
+        readings = [{"date": date(day), "kind": kind, "value": day, "charged": 0} for day in range(DAYS + 1)]
+        readings[0]["kind"] = readings[-1]["kind"] = "actual"
+        limit = {"months": 120, "rebill_date": "9999-12-31"}
+        return rebill(max_daily_units=1, rates=[{"from": date(0), "unit_price": 1}], readings=readings, back_billing=limit)
+
+    assert closing_lines(unbilled("estimate")) == [f"Written off: {DAYS}.00 for {date(0)} to {date(DAYS - 1)}", "No adjustment."]
+    daily = [f"Written off: 1.00 for {date(day)} to {date(day)}" for day in range(DAYS)]
+    assert closing_lines(unbilled("actual")) == daily + ["No adjustment."]
+
+
+def test_the_largest_write_off():
+    price = 100_000
+    result = most_units_over_the_whole_calendar(price, back_billing={"months": 1, "rebill_date": "9999-12-31"})
+    days, first_days = datetime.date.max.toordinal() - 1, datetime.date(5000, 1, 1).toordinal() - 1
+    first_units = MOST_PLAUSIBLE * first_days // days
+    late_units = (MOST_PLAUSIBLE - first_units) * (days - first_days - 31) // (days - first_days)
+    amount = f"{(first_units - 2 + late_units) * price}.00"
+    assert closing_lines(result) == [f"Written off: {amount} for 0001-01-01 to 9999-11-29", f"Credit to the customer: {amount}"]
+
+
 test_an_estimate_and_a_new_rate_every_day()
 test_the_largest_numbers()
 test_the_most_confirmed_units_on_a_new_meter_every_day()
+test_write_offs_for_one_long_group_and_for_a_group_every_day()
+test_the_largest_write_off()

@@ -102,6 +102,13 @@ spec fn ReplacementEntry.says(self, replacement: Replacement) -> Bool {
     and replacement.confirmed_units == @confirmed_units
 }
 
+spec fn AccountFile.has_back_billing(self, read_as: BackBilling?) -> Bool {
+  entry = @back_billing else return read_as is none
+  read_as is some(limit)
+    and limit.months == entry.months
+    and is_written(limit.rebill_day, entry.rebill_date)
+}
+
 spec fn are_read_as(entries: [RateEntry], dated: [DatedRate]) -> Bool {
   dated.size == entries.size and every at in 0..dated.size { entries[at].says(dated[at]) }
 }
@@ -190,10 +197,13 @@ spec fn AccountFile.has_readings_of(self, runs: [Run]) -> Bool {
     and every at in 0..replacements.size { @replacements[at].says(replacements[at]) }
 }
 
-// The account has the file's readings, replacements and rates, each once, in order and unaltered.
+// The account has the file's readings, replacements and rates, each once, in order and unaltered,
+// and its back-billing limit.
 fn AccountFile.to_account(self) -> Account {
   claim if succeeds {
-    @has_readings_of(result.runs) and are_read_as(@rates, result.prices.dated)
+    @has_readings_of(result.runs)
+      and are_read_as(@rates, result.prices.dated)
+      and @has_back_billing(result.back_billing)
   }
 
   readings = @readings.map(entry => entry.reading())

@@ -22,6 +22,8 @@ spec fn Seasons.weight_between(self, start: Int, end: Int) -> Int {
 
 // How many of the `total` units that were used from `start` to `end` belong before `day`.
 pub spec fn Seasons.used_by(self, total: Int, start: Int, end: Int, day: Int) -> Int {
+  claim if total >= 0 { 0 <= result <= total }
+
   if day >= end { return total }
   if day <= start { return 0 }
   whole = @weight_between(start, end)
@@ -88,6 +90,8 @@ pub fn Seasons.spread(self, total: Units, spans: [Period]) -> List<Units> {
 
 // How many of the period's units belong before `day`, rounded down.
 pub fn Seasons.share_before(self, total: Units, period: Period, day: Day) -> Units {
+  claim if succeeds { result == @used_by(total, period.start, period.end, day) }
+
   if day >= period.end { return total }
   if day <= period.start { return 0 }
   @spread(total, [Period { ..period, end: day }, Period { ..period, start: day }])[0]

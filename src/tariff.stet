@@ -81,7 +81,14 @@ spec fn Tariff.cost_under(
 
 pub spec fn Tariff.covers(self, day: Int) -> Bool { @dated.size > 0 and @dated[0].from <= day }
 
-// Every day has a rate, and the charge is what they all come to, to the nearest cent.
+// What all of the rates come to, to the nearest cent.
+pub spec fn Tariff.cents(self, period: Period, portions: [Portion], weights: Seasons) -> Int {
+  opaque
+  cost = range_list(0, @dated.size).sum(at => @cost_under(at, period, portions, weights))
+  (cost + 5000) / 10_000
+}
+
+// Every day has a rate, and the charge is what they all come to.
 pub spec fn Tariff.is_price(
   self,
   charge: Money,
@@ -89,9 +96,7 @@ pub spec fn Tariff.is_price(
   portions: [Portion],
   weights: Seasons,
 ) -> Bool {
-  opaque
-  cost = range_list(0, @dated.size).sum(at => @cost_under(at, period, portions, weights))
-  @covers(period.start) and charge.units == (cost + 5000) / 10_000
+  @covers(period.start) and charge.units == @cents(period, portions, weights)
 }
 
 fn Tariff.divide(self, period: Period) -> List<RatedDays> {

@@ -1,4 +1,6 @@
 // Works out what was billed too late, and has to be written off.
+part write_off_rules
+
 import ./account { Account }
 import ./back_billing { BackBilling }
 import ./periods { Day, Period }
@@ -34,18 +36,26 @@ fn corrections(runs: [RebilledRun]) -> List<Correction> {
 // What the bill's days before the cutoff would cost as a bill of their own.
 fn price_before(customer: Account, used: Usage, cutoff: Day) -> Money {
   require used.period.start < cutoff
+  claim if succeeds {
+    result >= 0 and result.units == cents_before(customer, used, cutoff)
+  }
 
-  portions = used.legs.filter(leg => leg.period.start < cutoff).map(leg => Portion {
+  legs = used.legs.filter(leg => leg.period.start < cutoff)
+  portions = legs.map(leg => Portion {
     period: Period { ..leg.period, end: min(leg.period.end, cutoff) },
     units: customer.weights.share_before(leg.units, leg.period, cutoff),
   })
 
+  prove every at in 0..legs.size { portions[at] == portion_before(legs[at], cutoff, customer) }
+  prove portions == legs.map(leg => portion_before(leg, cutoff, customer))
   customer.prices.charge(Period { ..used.period, end: cutoff }, portions, customer.weights)
 }
 
 // How much of the amount falls before the cutoff, in cents. A half goes to the higher amount, even
 // below zero, which none of the usual ways of rounding does.
 fn Correction.part_before(self, amount: Money, cutoff: Day, customer: Account) -> i128 {
+  claim if succeeds { result == @exact_part(amount.units, cutoff, customer) }
+
   if @used.period.end <= cutoff { return amount.units }
   if cutoff <= @used.period.start or @charge == 0 { return 0 }
   price = min(price_before(customer, @used, cutoff), @charge)
@@ -58,8 +68,12 @@ data Group { earlier: List<Correction>, catch_up: Correction }
 // A run's corrected bills end with a catch-up bill, so none is left over, and no group spans a
 // hold.
 fn groups_of(take bills: List<Correction>) -> List<Group> {
+  claim are_groups_of(old bills, result)
+
   var groups = List<Group>(), earlier = List<Correction>()
-  for bill in take bills {
+  for at, bill in take bills {
+    invariant identical(groups.flat_map(group => group.bills()) + earlier, (old bills)[..at])
+
     if bill.is_catch_up() {
       groups.push(Group { earlier: replace(edit earlier, []), catch_up: bill })
     } else {
@@ -76,6 +90,8 @@ fn Group.period(self) -> Period {
 }
 
 fn Group.earlier_changes_before(self, cutoff: Day, customer: Account) -> i128 {
+  claim if succeeds { result == changes_before(@earlier, cutoff, customer) }
+
   var cents = i128(0)
   for bill in @earlier { cents += bill.part_before(bill.change(), cutoff, customer) }
   cents
@@ -83,12 +99,16 @@ fn Group.earlier_changes_before(self, cutoff: Day, customer: Account) -> i128 {
 
 // What the catch-up came too late for. Its own bill is late too, whatever that charged.
 fn Group.late_catch_up(self, cutoff: Day, customer: Account) -> i128 {
+  claim if succeeds { result == @first_sum(cutoff, customer) }
+
   @earlier_changes_before(cutoff, customer)
     + @catch_up.part_before(@catch_up.charge, cutoff, customer)
 }
 
 // What this rebill comes too late for.
 fn Group.late_rebill(self, cutoff: Day, customer: Account) -> i128 {
+  claim if succeeds { result == @second_sum(cutoff, customer) }
+
   late = @earlier_changes_before(cutoff, customer)
     + @catch_up.part_before(@catch_up.change(), cutoff, customer)
   var total = i128(@catch_up.change().units)
@@ -97,6 +117,8 @@ fn Group.late_rebill(self, cutoff: Day, customer: Account) -> i128 {
 }
 
 fn Group.write_off(self, limit: BackBilling, customer: Account) -> WriteOff {
+  claim if succeeds { result.is_for(self, limit, customer) }
+
   reading = @catch_up.used.reading
   (catch_up_cutoff, rebill_cutoff) = (limit.cutoff(reading.day), limit.cutoff(limit.rebill_day))
   first = @late_catch_up(catch_up_cutoff, customer)
@@ -112,6 +134,16 @@ fn Group.write_off(self, limit: BackBilling, customer: Account) -> WriteOff {
 
 // There's one for each group, in date order, if the account has a back-billing limit.
 pub fn assess(customer: Account, runs: [RebilledRun]) -> List<WriteOff> {
+  claim if succeeds {
+    if customer.back_billing is some(limit) {
+      groups = groups_of(corrections(runs))
+      result.size == groups.size
+        and every at in 0..groups.size { result[at].is_for(groups[at], limit, customer) }
+    } else {
+      result.is_empty()
+    }
+  }
+
   limit = customer.back_billing else return []
   groups_of(corrections(runs)).map(group => group.write_off(limit, customer))
 }

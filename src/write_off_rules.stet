@@ -1,0 +1,76 @@
+// The exact rules for a write-off, which `assess` claims to follow.
+part of write_offs
+
+spec fn Correction.exact_change(self) -> Int { @charge.units - @old_charge.units }
+
+// The meter's days before the cutoff, and their share of its units.
+spec fn portion_before(leg: usage.Leg, cutoff: Day, customer: Account) -> Portion {
+  (start, end) = (leg.period.start, leg.period.end)
+  Portion {
+    period: Period { start, end: max(min(cutoff, end), start) },
+    units: customer.weights.used_by(leg.units, start, end, cutoff),
+  }
+}
+
+spec fn cents_before(customer: Account, used: Usage, cutoff: Day) -> Int {
+  legs = used.legs.filter(leg => leg.period.start < cutoff)
+  portions = legs.map(leg => portion_before(leg, cutoff, customer))
+  days = Period { start: used.period.start, end: max(cutoff, used.period.start) }
+  customer.prices.cents(days, portions, customer.weights)
+}
+
+// How much of the corrected charge is for days before the cutoff.
+spec fn Correction.cost_before(self, cutoff: Day, customer: Account) -> Int {
+  if @used.period.end <= cutoff { return @charge.units }
+  if cutoff <= @used.period.start or @charge == 0 { return 0 }
+  min(cents_before(customer, @used, cutoff), @charge.units)
+}
+
+// The same fraction of another amount, to the nearest cent.
+spec fn Correction.exact_part(self, cents: Int, cutoff: Day, customer: Account) -> Int {
+  claim if cents == @charge.units { result == @cost_before(cutoff, customer) }
+
+  if @used.period.end <= cutoff { return cents }
+  if @charge == 0 { return 0 }
+  (2 * cents * @cost_before(cutoff, customer) + @charge.units).floor_div(2 * @charge.units)
+}
+
+spec fn changes_before(bills: [Correction], cutoff: Day, customer: Account) -> Int {
+  bills.sum(bill => bill.exact_part(bill.exact_change(), cutoff, customer))
+}
+
+spec fn Group.bills(self) -> [Correction] { @earlier + [@catch_up] }
+
+spec fn Group.total_change(self) -> Int { @bills().sum(bill => bill.exact_change()) }
+
+// The groups have each bill up to the last catch-up bill once, in order, and each has just one
+// catch-up bill.
+spec fn are_groups_of(bills: [Correction], groups: [Group]) -> Bool {
+  grouped = groups.flat_map(group => group.bills())
+  grouped.size <= bills.size
+    and identical(grouped, bills[..grouped.size])
+    and every bill in bills[grouped.size..] { not bill.is_catch_up() }
+    and every group in groups {
+      group.catch_up.is_catch_up() and every bill in group.earlier { not bill.is_catch_up() }
+    }
+}
+
+spec fn Group.first_sum(self, cutoff: Day, customer: Account) -> Int {
+  changes_before(@earlier, cutoff, customer) + @catch_up.cost_before(cutoff, customer)
+}
+
+spec fn Group.second_sum(self, cutoff: Day, customer: Account) -> Int {
+  min(changes_before(@bills(), cutoff, customer), @total_change())
+}
+
+spec fn WriteOff.is_for(self, group: Group, limit: BackBilling, customer: Account) -> Bool {
+  (start, end) = (group.bills()[0].used.period.start, group.catch_up.used.period.end)
+  (catch_up_cutoff, rebill_cutoff) = (limit.cutoff(end), limit.cutoff(limit.rebill_day))
+  first = group.first_sum(catch_up_cutoff, customer)
+  second = group.second_sum(rebill_cutoff, customer)
+  cutoff = if first >= second { catch_up_cutoff } else { rebill_cutoff }
+  @amount.units == max(max(first, second), 0)
+    and @customer_at_fault == (group.catch_up.used.reading.customer_at_fault == true)
+    and @period.start == start
+    and @period.end == max(min(cutoff, end), start)
+}

@@ -1,4 +1,5 @@
-// The exact rules for a write-off, which `assess` claims to follow.
+// The exact rules for a write-off, which `assess` claims to follow, and then the harms that they
+// rule out.
 part of write_offs
 
 spec fn Correction.exact_change(self) -> Int { @charge.units - @old_charge.units }
@@ -73,4 +74,43 @@ spec fn WriteOff.is_for(self, group: Group, limit: BackBilling, customer: Accoun
     and @customer_at_fault == (group.catch_up.used.reading.customer_at_fault == true)
     and @period.start == start
     and @period.end == max(min(cutoff, end), start)
+}
+
+// The final credit or charge is the total change less this, so nobody is left worse off.
+pub proof fn write_offs_add_no_charge(late: [WriteOff]) {
+  claim late.sum(each => each.written_off().units) >= 0
+}
+
+// After the write-off, the days before the catch-up's cutoff cost no more than the earlier bills
+// charged for them.
+pub proof fn old_days_cost_no_more(
+  customer: Account,
+  limit: BackBilling,
+  group: Group,
+  late: WriteOff,
+) {
+  require late.is_for(group, limit, customer), group.catch_up.used.reading.customer_at_fault != true
+
+  spec cutoff = limit.cutoff(group.catch_up.used.reading.day)
+  claim group.bills().sum(bill => bill.cost_before(cutoff, customer)) - late.written_off().units
+    <= group.earlier.sum(bill => bill.exact_part(bill.old_charge.units, cutoff, customer))
+
+  prove every bill in group.earlier {
+    bill.cost_before(cutoff, customer)
+      <= bill.exact_part(bill.exact_change(), cutoff, customer)
+        + bill.exact_part(bill.old_charge.units, cutoff, customer)
+  }
+}
+
+// A group that's wholly before the rebill's cutoff never brings a further charge.
+pub proof fn old_group_brings_no_charge(
+  customer: Account,
+  limit: BackBilling,
+  group: Group,
+  late: WriteOff,
+) {
+  require late.is_for(group, limit, customer), group.catch_up.used.reading.customer_at_fault != true
+  require every bill in group.bills() { bill.used.period.end <= limit.cutoff(limit.rebill_day) }
+  claim group.bills().sum(bill => bill.charge.units) - late.written_off().units
+    <= group.bills().sum(bill => bill.old_charge.units)
 }

@@ -130,6 +130,14 @@ pub spec fn Run.bill_readings(self) -> [Reading] {
   @stretches.flat_map(stretch => stretch.bill_readings())
 }
 
+pub proof fn bill_readings_are_actual_or_estimated(run: Run) {
+  claim every reading in run.bill_readings() { reading.kind is :actual | :estimate }
+
+  prove every stretch in run.stretches {
+    every reading in stretch.bill_readings() { reading.kind is :actual | :estimate }
+  }
+}
+
 // The stretch on which the bill for the run's last replacement starts, from its next to last
 // reading. Meters that came and went within that bill are passed over.
 pub fn Run.old_meter(self) -> Size? {

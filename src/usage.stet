@@ -193,6 +193,9 @@ pub spec fn Usage.fits(
   limits: Limits,
 ) -> Bool {
   first = stretch.first()
+
+  // It has more than one leg just if it started on an earlier meter.
+  if (@legs.size > 1) != (@period.start < first.day) { return false }
   if stretch.is_measured() {
     // The meter's usage is shared by season, and brings the dial to the corrected reading.
     @still_estimated == 0

@@ -76,6 +76,84 @@ spec fn WriteOff.is_for(self, group: Group, limit: BackBilling, customer: Accoun
     and @period.end == max(min(cutoff, end), start)
 }
 
+// The bills that are taken for catch-up bills are those that end on an actual reading or have a
+// replacement.
+pub proof fn catch_up_bills_are_found(
+  customer: Account,
+  rebilled: [RebilledRun],
+  at: Size,
+  bill: Size,
+  corrected: Correction,
+) {
+  require statement.is_rebilled(customer, rebilled),
+    at < rebilled.size,
+    bill < rebilled[at].bills.size
+  require identical(corrected.used, rebilled[at].bills[bill].used)
+
+  spec run = customer.runs[at]
+  spec used = corrected.used
+  claim corrected.is_catch_up()
+    == (used.reading.kind == :actual or any each in 1..run.stretches.size {
+      used.period.start < run.stretches[each].first().day <= used.period.end
+    })
+
+  all = rebilled[at].bills.map(each => each.used)
+  prove used.fits_run(run, usage.total(all[..bill + 1]), customer.weights, customer.limits)
+  periods.cover_is_ordered(all.map(each => each.period), run.first().day, run.last().day)
+  prove every stretch in run.stretches { stretch.first().day <= stretch.last().day }
+  prove every later in 0..run.stretches.size {
+    every earlier in 0..later {
+      run.stretches[earlier].last().day <= run.stretches[later].first().day
+    }
+  }
+}
+
+// A run's corrected bills end with a catch-up bill. So each is in a group, and none spans a hold.
+pub proof fn corrected_bills_reach_a_catch_up(
+  customer: Account,
+  rebilled: [RebilledRun],
+  at: Size,
+  bill: Size,
+) {
+  require statement.is_rebilled(customer, rebilled), at < rebilled.size
+
+  spec bills = rebilled[at].bills
+
+  require bill < bills.size, Correction.of(bills[bill]) is some(own) and not own.is_catch_up()
+
+  claim bill + 1 < bills.size and bills[bill + 1].outcome is :corrected(_)
+
+  run = customer.runs[at]
+  all = bills.map(each => each.used)
+  used = all[bill]
+  prove used.fits_run(run, usage.total(all[..bill + 1]), customer.weights, customer.limits)
+  periods.cover_is_ordered(all.map(each => each.period), run.first().day, run.last().day)
+  meter.stretches_are_ordered(run)
+  prove run.bill_readings().has(used.reading)
+  meter.bill_readings_are_actual_or_estimated(run)
+  prove used.reading.kind == :estimate
+
+  // The bill is on one meter, whose next real reading comes after it.
+  prove every each in 1..run.stretches.size {
+    run.stretches[each - 1].is_replaced_by(run.stretches[each])
+  }
+
+  prove run.stretches[run.stretches.size - 1].is_measured()
+    or used.period.start < run.latest().first().day
+  prove if run.latest().is_measured() {
+    used.period.end < run.last().day
+  } else {
+    used.period.end < run.latest().first().day
+  }
+
+  prove any stretch in run.stretches {
+    stretch.is_measured() and used.period.end < stretch.last().day
+  }
+
+  prove bill + 1 < bills.size
+  prove all[bill + 1].period.start == used.period.end
+}
+
 // The final credit or charge is the total change less this, so nobody is left worse off.
 pub proof fn write_offs_add_no_charge(late: [WriteOff]) {
   claim late.sum(each => each.written_off().units) >= 0

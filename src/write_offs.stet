@@ -3,6 +3,7 @@ part write_off_rules
 
 import ./account { Account }
 import ./back_billing { BackBilling }
+import ./meter
 import ./periods { Day, Period }
 import ./rates { Money, TooMuchMoney }
 import ./statement { Bill, RebilledRun }

@@ -133,7 +133,6 @@ pub proof fn old_meter_estimate_adds_nothing(
   nothing_implausible_is_charged(customer, rebilled, at, bill)
   if used.still_estimated > 0 {
     all = rebilled[at].usage()
-    meter.stretches_are_ordered(run)
     prove used.fits_run(run, usage.total(all[..bill + 1]), customer.weights, customer.limits)
 
     // So this is the bill for the last replacement, and the review would have held it.

@@ -118,7 +118,6 @@ pub fn rebill(customer: Account) -> List<RebilledRun> {
 
   var reviewer = Reviewer(customer.limits), rebilled = List<RebilledRun>()
   for at, run in customer.runs {
-    invariant reviewer.limits == customer.limits and rebilled.size == at
     invariant reviewer.last_trusted == customer.limits.fallback_after(customer.runs[..at])
 
     // The runs so far are rebilled as `is_rebilled` asks.

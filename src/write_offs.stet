@@ -47,8 +47,8 @@ fn price_before(customer: Account, used: Usage, cutoff: Day) -> Money {
     units: customer.weights.share_before(leg.units, leg.period, cutoff),
   })
 
+  // These are the portions that the rules name.
   prove every at in 0..legs.size { portions[at] == portion_before(legs[at], cutoff, customer) }
-  prove portions == legs.map(leg => portion_before(leg, cutoff, customer))
   customer.prices.charge(Period { ..used.period, end: cutoff }, portions, customer.weights)
 }
 

@@ -46,8 +46,9 @@ One JSON object, as in [examples/winter.json](examples/winter.json). Dates are Y
 | `min_daily_units` | The least. It's 0 if left out. |
 | `seasonal_weights` | Twelve numbers from 0 to 1,000,000, with up to four places, January first: how much a *day* of that month uses, compared with the others. They're equal if left out. |
 | `rates` | Each has `from`, `unit_price`, and optionally `daily_charge` and `tiers`. Units beyond a tier's `above` in a month cost its `unit_price`. A rate lasts until the next. |
-| `readings` | Each has `date`, `kind` (`actual` or `estimate`) and `value`. The first must be actual, and each later one ends a bill on the day before its date. The optional `charged` is what that bill came to, without tax or anything else that the rates don't cover. Without it, the old charge is worked out from the readings, with no units for a reading that's behind the one before. An actual reading after the first may have `confirmed_units`. |
+| `readings` | Each has `date`, `kind` (`actual` or `estimate`) and `value`. The first must be actual, and each later one ends a bill on the day before its date. The optional `charged` is what that bill came to, without tax or anything else that the rates don't cover. Without it, the old charge is worked out from the readings, with no units for a reading that's behind the one before. An actual reading after the first may have `confirmed_units`, and any reading that ends a catch-up bill may have `customer_at_fault`. |
 | `replacements` | Optional. Each has `date`, `old_final`, `new_initial` and `new_digits`, and may have `confirmed_units` for the old meter. Readings from that date on are of the new meter, and there must be at least one. |
+| `back_billing` | Optional. It has `months`, from 1 to 120, which is how far back the utility may bill, and `rebill_date`, when this rebill goes out, which is no earlier than the last reading. |
 
 ## What's held
 Usage is measured only between real readings, so a reading below an estimate is just an overestimate. A reading below the last *real* one is a rollover, if that's plausible. A confirmed reading is always trusted. Otherwise these are held, and their bills are left as they were:
@@ -69,11 +70,46 @@ The reading is then trusted, and its bills share exactly those units, which may 
 
 The file is refused if the units don't take the dial from the previous real reading exactly to this one, or are on an estimate or the first reading.
 
+## Writing off what was billed too late
+[examples/late.json](examples/late.json) has `"back_billing": { "months": 12, "rebill_date": "2026-07-20" }`. Its table is the same as without that.
+
+```text
+Account B-1
+
+                                             Old     Old  Corrected  Corrected  Corrected
+First day   Last day    Reading  Kind      units  charge    reading      units     charge   Change  Notes
+2025-01-01  2025-03-31      500  estimate    500   50.00        900        900      90.00   +40.00
+2025-04-01  2025-06-30     1000  estimate    500   50.00       1810        910      91.00   +41.00
+2025-07-01  2025-12-31     2000  estimate   1000  100.00       3650       1840     184.00   +84.00
+2026-01-01  2026-06-30     5460  actual     3460  346.00       5460       1810     181.00  -165.00  last estimate was 1650 too low
+Rebilled    4 bills                         5460  546.00                  5460     546.00     0.00
+
+Written off: 81.00 for 2025-01-01 to 2025-06-30
+Credit to the customer: 81.00
+```
+
+**A catch-up bill that hasn't gone out takes `"charged": 0`.** Otherwise it counts as already billed, as the last one does here. With that, this customer would get a further charge of 256.33, which includes that bill.
+
+A *catch-up bill* ends on an actual reading or has a replacement. With the bills since the one before, it makes a *group*, and each group is judged separately. Held bills and those awaiting a real reading get no write-off. A date's *cutoff* is the same day of the month, `months` earlier, or that month's last day if it's shorter. A group has two sums, in which overcharges offset undercharges:
+1. **What the catch-up came too late for.** This is what falls before the cutoff of the group's last reading, of each earlier bill's Change and of the catch-up bill's whole corrected charge.
+2. **What this rebill comes too late for.** This is what falls before the cutoff of `rebill_date`, of every bill's Change, but no more than the group's total Change.
+
+The larger, or the first on a tie, is written off if it's above zero. Its line gives the group's first day, and its last day before that sum's cutoff.
+
+If a cutoff divides a bill, the earlier days are priced as a bill of their own, with their seasonal share of each meter's corrected units, rounded down. The fraction that falls before the cutoff is that price over the corrected charge. It's at most 1, and 0 if that charge is zero. Each bill's part is rounded to the nearest cent, with halves going to the higher amount.
+
+If the customer blocked access, give the reading that ends the catch-up bill `"customer_at_fault": true`. That group's sum is then shown as `Not written off, customer at fault`. The field is refused, even if it's false, on any other reading or without `back_billing`.
+
+## Limits
+- **A replacement's bill belongs wholly to the group that it ends.** Its days on the new meter go by that group's cutoffs and `customer_at_fault`, even if the new meter's first real reading comes much later.
+- **A confirmation doesn't change how an estimate of nearly a turn is read.** On four digits, an estimate of 4500 after 5000 is taken to have billed nothing, even if the next reading, 4600, confirms 9,600 units. Nothing is held. If that estimate really billed 9,500 units, give it `charged` with what its bill came to, or the customer pays for them twice.
+- **A new meter's first estimate isn't compared with the old meter's final reading,** but only with the reading that starts its bill. After 40000, a confirmed final 44100 and a new meter at 43500, an estimate of 44200 adds 700 units, which the notes call `still estimated`. If it was an estimate of the old meter, add a real reading of the new one. Until there is one, set the estimate's `value` to `new_initial`, and give it `charged` with what its bill came to.
+
 ## What's proved
 The proofs start from the file's fields, once its JSON is decoded, and end at the figures that the report is laid out from. For every account that's rebilled:
 
 **Readings and days**
-- Each of the file's readings, replacements and rates is used once, in order and unaltered.
+- Each of the file's readings, replacements and rates is used once, in order and unaltered, and its `back_billing` is read as it's written.
 - Each day from the first reading up to the last is in exactly one bill.
 
 **Units**
@@ -89,7 +125,13 @@ The proofs start from the file's fields, once its JSON is decoded, and end at th
 - An old charge is the `charged` that was given, or else the price of the bill's old units.
 - While each estimate since a real reading adds no more than `max_daily_units` allows, and under nine tenths of the dial, its old units are just what it added, however often the estimates go round the dial.
 - The old units from the last estimate to a confirmed reading are the confirmed units, less how far the estimates are taken to have moved the dial, less any whole turns. If the estimates were ahead, it counts as behind them.
-- The totals are those of the corrected bills, and the final credit or charge is the difference between the old and the corrected total.
+- The totals are those of the corrected bills, and the final credit or charge is the difference between the old and the corrected total, less everything that's written off.
+
+**Write-offs**
+- The corrected bills are divided into groups at the catch-up bills, and each group's cutoffs, sum and dates are exactly those described above. Without `back_billing` there are no write-offs.
+- Write-offs never leave a customer worse off, and all else that's proved here holds with or without them.
+- Unless the customer was at fault, a group's days before its catch-up's cutoff never cost more, after the write-off, than its earlier bills charged for them. Where the cutoff divides a bill, both its old and its corrected charge are divided by the fraction above, to the nearest cent.
+- Unless the customer was at fault, a group that's wholly before the rebill's cutoff never brings a further charge.
 
 **Holds**
 - Whether one real reading is plausible from another doesn't depend on where on the dial the two fall.
@@ -97,7 +139,7 @@ The proofs start from the file's fields, once its JSON is decoded, and end at th
 - The bills from one actual reading to the next, or to the latest estimate, are held together if they start from a held reading or have one that "What's held" lists. No others are. A hold never reaches past a confirmed actual reading.
 - A bill that isn't held is corrected if any of its days come before a real reading. Only the others await one.
 
-src/promises.stet states the main promises, and `is_rebilled` in src/statement.stet has the exact rules.
+src/promises.stet states the main promises, and `is_rebilled` in src/statement.stet has the exact rules. src/write_off_rules.stet has both for write-offs.
 
 ## What's only checked or tested
 Nothing is proved about the Python. The days and divisions that it returns are checked on every call, and the proofs above hold for any answer that passes.
@@ -107,6 +149,7 @@ These are only tested:
 - That a valid file is accepted, and doesn't make the program stop. The proofs only cover an account that's rebilled.
 - How far estimates are taken to have moved the dial once one has gone backwards or jumped, which is only proved to land on the estimate's value. The old units come from that, and so does whether an estimate is too far off.
 - Which reading and reason a hold names, and the notes beside a bill.
-- Putting the figures in the report's columns, the Change column, and the exit code.
+- That a wrong `back_billing` or a misplaced `customer_at_fault` is refused, and that neither field changes a row or a hold.
+- Putting the figures in the report's columns and write-off lines, the Change column, and the exit code.
 
-src/model.tests compares every row, total and hold of the report with a day-by-day model. Its generated households have up to three tiers, dials of 3 to 12 digits, replacements, given charges, wrong readings, confirmed readings, estimates that go round the dial and estimates that no real reading follows. Another test checks that true usage is paid for at the price in force between its real readings. test/large.py tries 50,000 bills, 50,000 confirmed meters and the largest numbers.
+src/model.tests compares every row, total, write-off and hold of the report with a day-by-day model. Its generated households have up to three tiers, dials of 3 to 12 digits, replacements, given charges, wrong readings, confirmed readings, back-billing limits, customers at fault, estimates that go round the dial and estimates that no real reading follows. Another test checks that true usage is paid for at the price in force between its real readings. test/large.py tries 50,000 bills, 50,000 confirmed meters, 50,000 write-offs and the largest numbers.

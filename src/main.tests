@@ -540,3 +540,34 @@ test "held bills get no write-off" with scenarios {
     """
   expect_result(input, CommandResult { exit_code: 1, stdout })
 }
+
+// README.md gives clerks these two remedies.
+test "charged keeps an estimate of nearly a turn from being paid twice" with scenarios {
+  (more, verdict) =
+    each(("", "Further charge to the customer: 950.00"), (`, "charged": 950`, "No adjustment."))
+  readings: List<Text> = [
+    reading_on("2026-01-01", "actual", 5000),
+    reading_on("2026-06-01", "estimate", 4500, more),
+    reading_on("2026-07-01", "actual", 4600, `, "confirmed_units": 9600`),
+  ]
+
+  input = flat_rate_account("A", 4, readings.map(entry => entry[..]))
+  with_tool(() => {
+    expect run_command("", input: input).stdout.ends_with("\n\n{verdict}\n")
+  })
+}
+
+test "an estimate that carried on from a final reading adds nothing once it's reset"
+    with scenarios {
+  (value, verdict) = each(
+    (44_200, "Further charge to the customer: 60.00"),
+    (43_500, "Credit to the customer: 10.00"),
+  )
+  first = reading_on("2026-01-01", "actual", 40_000)
+  guess = reading_on("2026-02-01", "estimate", value, `, "charged": 420`)
+  replacement = `{"date": "2026-01-11", "old_final": 44100, "new_initial": 43500, "new_digits": 5, "confirmed_units": 4100}`
+  input = flat_rate_account("A", 5, [first[..], guess[..]], replacement)
+  with_tool(() => {
+    expect run_command("", input: input).stdout.ends_with("\n\n{verdict}\n")
+  })
+}

@@ -14,6 +14,9 @@ import ./usage { Usage }
 pub data WriteOff { amount: Money, period: Period, customer_at_fault: Bool } where amount >= 0
 
 pub fn WriteOff.written_off(self) -> Money {
+  claim result == 0 or not @customer_at_fault
+  claim result == @amount or @customer_at_fault
+
   if @customer_at_fault { 0 } else { @amount }
 }
 
@@ -21,6 +24,14 @@ pub fn WriteOff.written_off(self) -> Money {
 data Correction { used: Usage, old_charge: Money, charge: Money } where charge >= 0
 
 fn Correction.of(bill: Bill) -> Correction? {
+  claim if result is some(own) {
+    bill.outcome == :corrected(own.charge)
+      and own.old_charge == bill.old_charge
+      and identical(own.used, bill.used)
+  } else {
+    bill.outcome is :held | :awaiting_reading
+  }
+
   :corrected(charge) = bill.outcome else return none
   Correction { used: bill.used, old_charge: bill.old_charge, charge }
 }
@@ -31,6 +42,8 @@ fn Correction.change(self) -> Money { rates.change(@old_charge, @charge) }
 fn Correction.is_catch_up(self) -> Bool { @used.reading.kind == :actual or @used.legs.size > 1 }
 
 fn corrections(runs: [RebilledRun]) -> List<Correction> {
+  claim result.size == runs.sum(run => run.bills.count(bill => bill.outcome is :corrected(_)))
+
   runs.flat_map(run => run.bills.filter_map(bill => Correction.of(bill)))
 }
 

@@ -1,7 +1,7 @@
 # Notes
 
 ## Open questions for the owner
-None.
+- **Should a meter that moved while the premises were wholly vacant be held?** If every day between two real readings is vacant, "a vacant day gets no corrected units" clashes with rule 1. Rule 1 is kept: the units are shared and priced as if none of those days were vacant, and nothing is held. The same goes for units still estimated, if all of the new meter's days in the bill are vacant.
 
 ## Rules that must always hold
 1. The redistributed units add up exactly to the usage between real readings.
@@ -16,18 +16,22 @@ None.
 10. The back-billing limit never changes a bill's row, and never leaves a customer worse off.
 11. Unless the customer was at fault, a group's days before its catch-up's cutoff never cost more, after the write-off, than its earlier bills charged for them.
 12. Unless the customer was at fault, a group that's wholly before the rebill's cutoff never brings a further charge.
+13. Vacancies never change a bill's old units or old charge.
+14. An account with no vacant day in any bill gets the same report as it would without `vacancies`.
 
 ## Other rules
 - Only whole units are shared. What's rounded off one bill is carried into the next.
-- If every day between two real readings has a seasonal weight of zero, the units are shared by days.
+- A vacant day gets no corrected units. The other days between two real readings share them by seasonal weight, or by days if those all weigh zero. The same goes at a change of rate or a cutoff.
+- A vacant day pays its daily charge, and counts towards the tiers' limits and the daily range.
+- A corrected bill's notes begin with how many vacant days it has, even if they had to take units.
 - When the rate changes within a bill, each meter's units are shared by seasonal weight among the rates of that meter's own days. Each rate has its own part of the tiers, which a replacement doesn't divide.
-- An old charge is worked out in the same way, unless one of the bill's readings was behind the one before. Then its net units are shared over the whole bill.
+- An old charge is worked out in the same way, but with no day vacant. If one of the bill's readings was behind the one before, its net units are shared over the whole bill.
 - A bill whose reading is behind the one before is taken to have given no credit. If it gave one, or the excess came off a later bill, `charged` has to say so, or the customer is refunded twice.
 - The old units from the last estimate, if any, to a confirmed reading are the confirmed units, less how far the estimates had moved the dial, less any whole turns. If the estimates were ahead, the reading is behind by all of their excess, even if that's more than a turn.
 - A bill says `dial rolled over` once for each meter whose corrected dial comes round to zero in it, however often it does.
-- Units on a meter that's read on the day it was installed go to the last day of the bill that the reading ends.
+- Units on a meter that's read on the day it was installed go to the last day of the bill that the reading ends. In the corrected bill, that's its last day that isn't vacant, if it has one.
 - A tier's limit is for a calendar month. Part of a month gets a share of it, rounded to the nearest unit. A bill is rounded once, to the nearest cent. Halves go up.
-- A bill between two actual readings is repriced too, so it changes only if its `charged` disagrees with the rates.
+- A bill between two actual readings is repriced too, so it changes only if its `charged` disagrees with the rates, or a vacancy moves units across a change of rate.
 - An estimate carries on from the estimate before it, so estimates can add up to more than a turn of the dial. It went forward if that's the shorter way round, or is within `max_daily_units` and under nine tenths of a turn. Otherwise it went back.
 - An estimate is measured from the real reading instead if it's the first after that, follows one that's too far off, or would be a long fall to behind the real reading.
 - A replacement doesn't end a bill. Its two readings are real, so the old meter's estimates are corrected even if the new meter has only estimates so far. The bill for the replacement then takes the new meter's units from its first estimate, unless that's held.

@@ -9,6 +9,7 @@ import ./review { Limits }
 import ./seasons { DayWeight, Seasons }
 import ./shares { Units }
 import ./tariff { DatedRate, Tariff }
+import ./vacancies { Vacancies, Vacancy }
 
 pub data Account {
   name: Text,
@@ -30,6 +31,7 @@ data AccountFile is Json {
   readings: List<ReadingEntry>,
   replacements: List<ReplacementEntry> = [],
   back_billing: BackBillingEntry?,
+  vacancies: List<VacancyEntry>?,
 } where min_daily_units <= max_daily_units, "min_daily_units is above max_daily_units"
 
 data RateEntry { from: Text, daily_charge: Price = 0, unit_price: Price, tiers: Tiers = [] }
@@ -52,6 +54,7 @@ data ReplacementEntry {
 }
 
 data BackBillingEntry { months: Months, rebill_date: Text }
+data VacancyEntry { first_day: Text, last_day: Text }
 
 table EntryKind | kind: meter.Kind {
   actual        | :actual
@@ -74,6 +77,19 @@ BackBillingProblem is Shown {
         "back_billing.rebill_date is earlier than the last reading, on {date_of(day)}"
       :fault_without_limit(day) =>
         "the reading on {date_of(day)} can't have customer_at_fault without back_billing"
+    }
+  }
+}
+
+pub type VacancyProblem = no_such_date(Text) | ends_before_start(Day) | out_of_order(Day)
+
+VacancyProblem is Shown {
+  fn text(self) -> Text {
+    match self {
+      :no_such_date(date) => "in vacancies, \"{date}\" isn't a calendar date (YYYY-MM-DD)"
+      :ends_before_start(day) => "in vacancies, the one from {date_of(day)} ends before it starts"
+      :out_of_order(day) =>
+        "in vacancies, the one from {date_of(day)} doesn't start after the one before it ends"
     }
   }
 }
@@ -185,6 +201,29 @@ fn read_back_billing(entry: BackBillingEntry?, readings: [Reading]) -> BackBilli
   BackBilling { months: given.months, rebill_day }
 }
 
+fn VacancyEntry.vacancy(self) -> Vacancy {
+  (first_day, last_day) = (read_day(@first_day), read_day(@last_day)) catch periods.NoSuchDate(e) {
+    fail VacancyProblem.no_such_date(e.date)
+  }
+
+  if last_day < first_day { fail VacancyProblem.ends_before_start(first_day) }
+  Vacancy { first_day, last_day }
+}
+
+fn read_vacancies(entries: [VacancyEntry]) -> Vacancies {
+  var listed = List<Vacancy>()
+  for entry in entries {
+    vacancy = entry.vacancy()
+    if listed.last() is some(before) and vacancy.first_day <= before.last_day {
+      fail VacancyProblem.out_of_order(vacancy.first_day)
+    }
+
+    listed.push(vacancy)
+  }
+
+  Vacancies { listed }
+}
+
 spec fn AccountFile.has_readings_of(self, runs: [Run]) -> Bool {
   first = runs.first() else return false
   readings = [first.first()] + runs.flat_map(run => run.bill_readings())
@@ -220,7 +259,7 @@ fn AccountFile.to_account(self) -> Account {
   Account {
     name: @account,
     limits: Limits { min_daily: @min_daily_units, max_daily: @max_daily_units },
-    weights: Seasons { by_month: @seasonal_weights },
+    weights: Seasons { by_month: @seasonal_weights, vacant: read_vacancies(@vacancies else []) },
     prices,
     runs,
     back_billing: read_back_billing(@back_billing, readings),

@@ -57,3 +57,13 @@ test "a back-billing limit is read, and the rebill may go out on the day of the 
     == BackBilling { months, rebill_day: day("2026-05-01") }
   expect Account.parse(helpers.winter).back_billing is none
 }
+
+test "vacancies are read, and may last a day, adjoin or reach the end of the calendar" {
+  entries = """
+    \{"first_day": "2026-02-01", "last_day": "2026-02-01"},
+    \{"first_day": "2026-02-02", "last_day": "9999-12-31"}
+    """
+  expect Account.parse(
+    winter_with(`"rates"`, "\"vacancies\": [{entries}], \"rates\"")
+  ).weights.vacant == helpers.vacant([("2026-02-01", "2026-02-01"), ("2026-02-02", "9999-12-31")])
+}

@@ -5,12 +5,20 @@ import ./meter { ConfirmedUnits, Dial, Reading }
 import ./periods { Day, Period }
 import ./seasons { Seasons }
 import ./shares { Units }
+import ./vacancies { Vacancies, Vacancy }
 
 pub const even_seasons = Seasons { by_month: [1; 12] }
 
 pub fn day(date: Str) -> Day { (Date.parse(date) else panic("not a date")).day_number() }
 
 pub fn between(start: Str, end: Str) -> Period { Period { start: day(start), end: day(end) } }
+
+// Each pair is a first and a last day.
+pub fn vacant(dates: [(Str, Str)]) -> Vacancies {
+  Vacancies {
+    listed: dates.map(((first, last)) => Vacancy { first_day: day(first), last_day: day(last) }),
+  }
+}
 
 pub fn actual(date: Str, value: Units) -> Reading {
   Reading { day: day(date), kind: :actual, value }

@@ -50,6 +50,7 @@ fn main() -> u8 {
       json.Error(e) => stop(:bad_input, "{e}")
       history.Problem(e) => stop(:bad_input, "{e}")
       account.BackBillingProblem(e) => stop(:bad_input, "{e}")
+      account.VacancyProblem(e) => stop(:bad_input, "{e}")
       periods.NoSuchDate(e) => stop(:bad_input, "\"{e.date}\" isn't a calendar date (YYYY-MM-DD)")
       account.RateOutOfOrder(e) =>
         stop(:bad_input, "the rate from {e.from} isn't later than the one before it")

@@ -571,3 +571,52 @@ test "an estimate that carried on from a final reading adds nothing once it's re
     expect run_command("", input: input).stdout.ends_with("\n\n{verdict}\n")
   })
 }
+
+fn vacancy(first_day: Str, last_day: Str) -> Text {
+  "\{\"first_day\": \"{first_day}\", \"last_day\": \"{last_day}\"}"
+}
+
+fn with_vacancies(file: Str, value: Str) -> Text {
+  file.replace(`"rates"`, "\"vacancies\": {value}, \"rates\"")
+}
+
+test "vacancies that are empty or null count as left out" with scenarios {
+  expect_result(with_vacancies(winter, each("[]", "null")), CommandResult { stdout: winter_report })
+}
+
+test "wrong vacancies are refused, and the field is named" with scenarios {
+  early = vacancy("2026-02-01", "2026-02-10")
+  too_soon = "doesn't start after the one before it ends"
+  unreal = "isn't a calendar date (YYYY-MM-DD)"
+  cases: List<(Text, Text)> = [
+    (
+      "[{early}, {vacancy("2026-02-10", "2026-02-20")}]",
+      "in vacancies, the one from 2026-02-10 {too_soon}",
+    ),
+    (
+      "[{early}, {vacancy("1999-01-01", "1999-01-02")}]",
+      "in vacancies, the one from 1999-01-01 {too_soon}",
+    ),
+    (
+      "[{vacancy("2026-02-02", "2026-02-01")}]",
+      "in vacancies, the one from 2026-02-02 ends before it starts",
+    ),
+    ("[{vacancy("2026-02-01", "2026-02-29")}]", "in vacancies, \"2026-02-29\" {unreal}"),
+    ("[{vacancy("20260201", "2026-02-28")}]", "in vacancies, \"20260201\" {unreal}"),
+    (`[{"first_day": "2026-02-01"}]`, `"vacancies[0].last_day": is needed`),
+    (`[{"last_day": "2026-02-01"}]`, `"vacancies[0].first_day": is needed`),
+    (`[{"first_day": "2026-02-01", "last_day": null}]`, `"vacancies[0].last_day": is null`),
+    (
+      `[{"first_day": "2026-02-01", "last_day": "2026-02-01", "why": 1}]`,
+      `"vacancies[0]": line 6: the name at column 71 isn't allowed here`,
+    ),
+    ("[null]", `"vacancies[0]": is null`),
+    (early, `"vacancies": must be a list`),
+  ]
+
+  with_tool(() => {
+    for (value, message) in cases {
+      expect run_command("", input: with_vacancies(winter, value)) == refusal(message)
+    }
+  })
+}

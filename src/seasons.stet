@@ -1,12 +1,13 @@
 // Shares usage among periods by how heavy their days are expected to be.
 import ./periods { Day, Period }
 import ./shares { Units, Weight }
+import ./vacancies { Vacancies }
 
 // How much a day of some month uses, compared with a day of any other.
 pub type DayWeight = Decimal(4) where 0 <= it <= 1_000_000
 
-// January comes first.
-pub data Seasons { by_month: [DayWeight; 12] }
+// A day has its month's weight, unless it's vacant. January comes first.
+pub data Seasons { by_month: [DayWeight; 12], vacant: Vacancies = Vacancies {} }
 
 spec fn Seasons.month_weight(self, month: Int) -> Int {
   claim result >= 0

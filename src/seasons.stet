@@ -9,6 +9,8 @@ pub type DayWeight = Decimal(4) where 0 <= it <= 1_000_000
 // A day has its month's weight, unless it's vacant. January comes first.
 pub data Seasons { by_month: [DayWeight; 12], vacant: Vacancies = Vacancies {} }
 
+pub fn Seasons.without_vacancies(self) -> Seasons { Seasons { by_month: @by_month } }
+
 spec fn Seasons.month_weight(self, month: Int) -> Int {
   claim result >= 0
 
@@ -35,12 +37,14 @@ pub spec fn Seasons.used_by(self, total: Int, start: Int, end: Int, day: Int) ->
   }
 }
 
+fn Seasons.occupied_days(self, period: Period) -> Size { period.days() - @vacant.days_in(period) }
+
 fn Seasons.weight_of(self, period: Period) -> Weight {
   claim if succeeds { result == @weight_between(period.start, period.end) }
 
   parts = period.months()
   proof periods.sum_by_months(period, parts, (month, _) => @month_weight(month))
-  parts.sum(part => @by_month[part.month - 1].units * part.period.days())
+  parts.sum(part => @by_month[part.month - 1].units * @occupied_days(part.period))
 }
 
 // A meter can move when the seasons expect nothing. Then the units are shared by days, or equally
@@ -67,7 +71,7 @@ fn Seasons.weights_of(self, spans: [Period]) -> List<Weight> {
   }
 
   if seasonal.sum() > 0 { return seasonal }
-  daily: List<Weight> = spans.map(period => period.days())
+  daily: List<Weight> = spans.map(period => @occupied_days(period))
   if daily.sum() > 0 { daily } else { List.filled(spans.size, 1) }
 }
 
@@ -84,6 +88,11 @@ pub fn Seasons.spread(self, total: Units, spans: [Period]) -> List<Units> {
         result[..at + 1].sum() == @used_by(total, start, end, spans[at].end)
       }
     }
+  }
+
+  // A meter can move even if every day is vacant, and its units mustn't be lost.
+  if spans.all(period => @occupied_days(period) == 0) {
+    return shares.spread(total, @without_vacancies().weights_of(spans))
   }
 
   shares.spread(total, @weights_of(spans))

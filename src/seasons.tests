@@ -1,4 +1,4 @@
-import ./helpers { between, even_seasons }
+import ./helpers { between, even_seasons, vacant }
 
 const heating = Seasons { by_month: [3, 2, 1, 0.5, 0, 0, 0, 0, 0, 0.5, 1, 2] }
 
@@ -25,4 +25,28 @@ test "units used when none were expected are shared by days" {
 
 test "units used within one day are kept" {
   expect heating.spread(3, [between("2026-01-05", "2026-01-05")]) == [3]
+}
+
+fn heating_while_away(first_day: Str, last_day: Str) -> Seasons {
+  Seasons { ..heating, vacant: vacant([(first_day, last_day)]) }
+}
+
+test "vacant days are passed over" {
+  // 10 days at 3, and then 5 at 2.
+  spans = [between("2026-01-01", "2026-02-01"), between("2026-02-01", "2026-03-01")]
+  expect heating_while_away("2026-01-11", "2026-02-23").spread(400, spans) == [300, 100]
+  expect heating_while_away("2026-02-01", "2026-02-28").spread(401, spans) == [401, 0]
+}
+
+test "if only vacant days have any weight, the others share by days" {
+  spans = [between("2026-04-01", "2026-06-01"), between("2026-06-01", "2026-07-01")]
+  expect heating_while_away("2026-04-01", "2026-05-21").spread(40, spans) == [10, 30]
+}
+
+test "units used when every day was vacant are shared as if none was" {
+  away = heating_while_away("2026-01-01", "2026-12-31")
+  winter = [between("2026-01-22", "2026-02-06"), between("2026-02-06", "2026-03-15")]
+  summer = [between("2026-06-01", "2026-07-01"), between("2026-07-01", "2026-08-01")]
+  expect away.spread(1000, winter) == [400, 600]
+  expect away.spread(610, summer) == [300, 310]
 }

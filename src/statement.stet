@@ -39,7 +39,12 @@ spec fn Bill.is_priced(self, customer: Account, run: Run, is_held: Bool) -> Bool
   has_old_charge = if @used.reading.charged is some(given) {
     @old_charge == given
   } else {
-    customer.prices.is_price(@old_charge, period, @used.old_portions(), customer.weights)
+    customer.prices.is_price(
+      @old_charge,
+      period,
+      @used.old_portions(),
+      customer.weights.without_vacancies(),
+    )
   }
 
   has_old_charge and match @outcome {
@@ -58,8 +63,11 @@ fn price_bill(customer: Account, run: Run, used: Usage, is_held: Bool) -> Bill {
     identical(result.used, used) and result.is_priced(customer, run, is_held)
   }
 
-  old_charge = used.reading.charged
-    else customer.prices.charge(used.period, used.old_portions(), customer.weights)
+  old_charge = used.reading.charged else customer.prices.charge(
+    used.period,
+    used.old_portions(),
+    customer.weights.without_vacancies(),
+  )
 
   outcome: Outcome = if is_held {
     :held

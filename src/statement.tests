@@ -1,8 +1,9 @@
-import ./helpers { actual, day, estimate, even_seasons, replaced_on }
+import ./helpers { actual, day, estimate, even_seasons, replaced_on, vacant }
 import ./history { Replacement }
 import ./meter { Dial, Reading }
 import ./rates { Rate, Tier }
 import ./review { Limits }
+import ./seasons { Seasons }
 import ./tariff { DatedRate, Tariff }
 
 // 0.10 a unit up to 400 a month, and 0.50 beyond that.
@@ -18,13 +19,14 @@ fn charges(
   replacements: [Replacement] = [],
   later_rates: [DatedRate] = [],
   digits: meter.Digits = 5,
+  away: [(Str, Str)] = [],
 ) -> List<(Money, Outcome)> {
   var dated: List<DatedRate> = [DatedRate { from: day("2026-01-01"), rate: tiered }]
   dated.extend(later_rates)
   customer = Account {
     name: "A",
     limits: Limits { min_daily: 0, max_daily: 50 },
-    weights: even_seasons,
+    weights: Seasons { ..even_seasons, vacant: vacant(away) },
     prices: Tariff { dated },
     runs: history.arrange(Dial(digits), readings, replacements),
   }
@@ -97,4 +99,21 @@ test "estimates that add up to nearly a turn of the dial are refunded only once"
   readings.push(actual("2027-01-01", 3000))
   old_charges = charges(readings, digits: 4).map(bill => bill.0)
   expect old_charges == List.filled(11, Money(260)) + [0]
+}
+
+// From the 16th of January, every unit costs 1.00.
+fn mid_january_rise() -> DatedRate {
+  DatedRate { from: day("2026-01-16"), rate: Rate { daily_charge: 0, unit_price: 1, tiers: [] } }
+}
+
+test "a vacancy moves corrected units across a change of rate, but not old units" {
+  readings = [actual("2026-01-01", 0), actual("2026-01-31", 100)]
+  (first_vacant, charge) = each(("2026-01-16", Money(10)), ("2026-01-01", Money(55)))
+  expect charges(readings, [], [mid_january_rise()], away: [(first_vacant, "2026-01-30")])
+    == [(55, :corrected(charge))]
+}
+
+test "vacant days count towards the tiers' limits and max_daily_units" {
+  readings = [actual("2026-01-01", 0), actual("2026-02-01", 400)]
+  expect charges(readings, away: [("2026-01-02", "2026-01-31")]) == [(40, :corrected(40))]
 }

@@ -620,3 +620,211 @@ test "wrong vacancies are refused, and the field is named" with scenarios {
     }
   })
 }
+
+test "a vacant month gets no units, and still pays its daily charge" with scenarios {
+  input = """
+    \{"account": "V-1", "meter_digits": 5, "max_daily_units": 60,
+      "rates": [\{"from": "2025-01-01", "daily_charge": 0.5, "unit_price": 0.1}],
+      "readings": [
+        \{"date": "2026-01-01", "kind": "actual", "value": 0},
+        \{"date": "2026-02-01", "kind": "estimate", "value": 300},
+        \{"date": "2026-03-01", "kind": "estimate", "value": 600},
+        \{"date": "2026-04-01", "kind": "actual", "value": 1240}],
+      "vacancies": [\{"first_day": "2026-02-01", "last_day": "2026-02-28"}]}
+    """
+  stdout = """
+    Account V-1
+
+                                                 Old     Old  Corrected  Corrected  Corrected
+    First day   Last day    Reading  Kind      units  charge    reading      units     charge  Change  Notes
+    2026-01-01  2026-01-31      300  estimate    300   45.50        620        620      77.50  +32.00
+    2026-02-01  2026-02-28      600  estimate    300   44.00        620          0      14.00  -30.00  vacant for 28 days
+    2026-03-01  2026-03-31     1240  actual      640   79.50       1240        620      77.50   -2.00  last estimate was 20 too low
+    Rebilled    3 bills                         1240  169.00                  1240     169.00    0.00
+
+    No adjustment.
+
+    """
+  expect_result(input, CommandResult { stdout })
+}
+
+test "only a corrected bill's own vacant days are noted" with scenarios {
+  input = """
+    \{"account": "V-2", "meter_digits": 5, "max_daily_units": 60,
+      "seasonal_weights": [2, 2, 2, 1, 1, 1, 1, 1, 1, 1, 2, 2],
+      "rates": [
+        \{"from": "2025-01-01", "unit_price": 0.1, "tiers": [\{"above": 200, "unit_price": 0.3}]}],
+      "readings": [
+        \{"date": "2026-03-01", "kind": "actual", "value": 0},
+        \{"date": "2026-04-01", "kind": "estimate", "value": 100},
+        \{"date": "2026-05-01", "kind": "actual", "value": 750},
+        \{"date": "2026-06-01", "kind": "estimate", "value": 850}],
+      "vacancies": [
+        \{"first_day": "2026-02-10", "last_day": "2026-03-01"},
+        \{"first_day": "2026-04-16", "last_day": "2026-04-20"},
+        \{"first_day": "2026-04-21", "last_day": "2026-08-31"}]}
+    """
+  stdout = """
+    Account V-2
+
+                                                 Old     Old  Corrected  Corrected  Corrected
+    First day   Last day    Reading  Kind      units  charge    reading      units     charge   Change  Notes
+    2026-03-01  2026-03-31      100  estimate    100   10.00        600        600     140.00  +130.00  vacant for 1 day
+    2026-04-01  2026-04-30      750  actual      650  155.00        750        150      15.00  -140.00  vacant for 15 days; last estimate was 500 too low
+    2026-05-01  2026-05-31      850  estimate    100   10.00          -          -          -        -  awaiting a real reading
+    Rebilled    2 bills                          750  165.00                   750     155.00   -10.00
+
+    Credit to the customer: 10.00
+
+    """
+  expect_result(input, CommandResult { stdout })
+}
+
+test "vacant days are passed over at a change of rate" with scenarios {
+  input = """
+    \{"account": "V-3", "meter_digits": 5, "max_daily_units": 60,
+      "rates": [
+        \{"from": "2025-01-01", "unit_price": 0.1},
+        \{"from": "2026-04-16", "unit_price": 0.2}],
+      "readings": [
+        \{"date": "2026-04-01", "kind": "actual", "value": 0},
+        \{"date": "2026-05-01", "kind": "actual", "value": 400}],
+      "vacancies": [\{"first_day": "2026-04-21", "last_day": "2026-04-30"}]}
+    """
+  stdout = """
+    Account V-3
+
+                                               Old     Old  Corrected  Corrected  Corrected
+    First day   Last day    Reading  Kind    units  charge    reading      units     charge  Change  Notes
+    2026-04-01  2026-04-30      400  actual    400   60.00        400        400      50.00  -10.00  vacant for 10 days
+    Rebilled    1 bill                         400   60.00                   400      50.00  -10.00
+
+    Credit to the customer: 10.00
+
+    """
+  expect_result(input, CommandResult { stdout })
+}
+
+test "a vacancy can span a replacement" with scenarios {
+  input = """
+    \{"account": "V-4", "meter_digits": 5, "max_daily_units": 60,
+      "replacements": [
+        \{"date": "2026-02-15", "old_final": 400, "new_initial": 0, "new_digits": 5}],
+      "rates": [\{"from": "2025-01-01", "unit_price": 0.1}],
+      "readings": [
+        \{"date": "2026-01-01", "kind": "actual", "value": 0},
+        \{"date": "2026-02-01", "kind": "estimate", "value": 200},
+        \{"date": "2026-03-01", "kind": "estimate", "value": 100},
+        \{"date": "2026-04-01", "kind": "actual", "value": 800}],
+      "vacancies": [\{"first_day": "2026-02-10", "last_day": "2026-02-19"}]}
+    """
+  stdout = """
+    Account V-4
+
+                                                 Old     Old  Corrected  Corrected  Corrected
+    First day   Last day    Reading  Kind      units  charge    reading      units     charge  Change  Notes
+    2026-01-01  2026-01-31      200  estimate    200   20.00        310        310      31.00  +11.00
+    2026-02-01  2026-02-28      100  estimate    300   30.00        180        270      27.00   -3.00  vacant for 10 days; last estimate was 110 too low; meter replaced on 2026-02-15 at 400
+    2026-03-01  2026-03-31      800  actual      700   70.00        800        620      62.00   -8.00  last estimate was 80 too low
+    Rebilled    3 bills                         1200  120.00                  1200     120.00    0.00
+
+    No adjustment.
+
+    """
+  expect_result(input, CommandResult { stdout })
+}
+
+test "days that weigh nothing get the units before vacant ones do" with scenarios {
+  input = """
+    \{"account": "V-5", "meter_digits": 5, "max_daily_units": 60,
+      "seasonal_weights": [1, 1, 1, 1, 1, 0, 0, 1, 1, 1, 1, 1],
+      "rates": [\{"from": "2025-01-01", "unit_price": 0.1}],
+      "readings": [
+        \{"date": "2026-06-01", "kind": "actual", "value": 0},
+        \{"date": "2026-07-01", "kind": "estimate", "value": 50},
+        \{"date": "2026-08-01", "kind": "estimate", "value": 100},
+        \{"date": "2026-09-01", "kind": "actual", "value": 200}],
+      "vacancies": [\{"first_day": "2026-07-11", "last_day": "2026-08-31"}]}
+    """
+  stdout = """
+    Account V-5
+
+                                                 Old     Old  Corrected  Corrected  Corrected
+    First day   Last day    Reading  Kind      units  charge    reading      units     charge  Change  Notes
+    2026-06-01  2026-06-30       50  estimate     50    5.00        150        150      15.00  +10.00
+    2026-07-01  2026-07-31      100  estimate     50    5.00        200         50       5.00    0.00  vacant for 21 days
+    2026-08-01  2026-08-31      200  actual      100   10.00        200          0       0.00  -10.00  vacant for 31 days; last estimate was 100 too low
+    Rebilled    3 bills                          200   20.00                   200      20.00    0.00
+
+    No adjustment.
+
+    """
+  expect_result(input, CommandResult { stdout })
+}
+
+test "vacant days are passed over at a cutoff" with scenarios {
+  input = """
+    \{"account": "V-6", "meter_digits": 5, "max_daily_units": 60,
+      "back_billing": \{"months": 2, "rebill_date": "2026-04-01"},
+      "rates": [\{"from": "2025-01-01", "unit_price": 0.1}],
+      "readings": [
+        \{"date": "2026-01-01", "kind": "actual", "value": 0},
+        \{"date": "2026-03-01", "kind": "estimate", "value": 200},
+        \{"date": "2026-04-01", "kind": "actual", "value": 690, "charged": 0}],
+      "vacancies": [\{"first_day": "2026-01-11", "last_day": "2026-01-31"}]}
+    """
+  stdout = """
+    Account V-6
+
+                                                 Old     Old  Corrected  Corrected  Corrected
+    First day   Last day    Reading  Kind      units  charge    reading      units     charge  Change  Notes
+    2026-01-01  2026-02-28      200  estimate    200   20.00        380        380      38.00  +18.00  vacant for 21 days
+    2026-03-01  2026-03-31      690  actual      490    0.00        690        310      31.00  +31.00  last estimate was 180 too low
+    Rebilled    2 bills                          690   20.00                   690      69.00  +49.00
+
+    Written off: 4.74 for 2026-01-01 to 2026-01-31
+    Further charge to the customer: 44.26
+
+    """
+  expect_result(input, CommandResult { stdout })
+}
+
+test "vacant days count towards min_daily_units, and a held bill has no note" with scenarios {
+  input = """
+    \{"account": "V-7", "meter_digits": 5, "max_daily_units": 60, "min_daily_units": 15,
+      "rates": [\{"from": "2025-01-01", "unit_price": 0.1}],
+      "readings": [
+        \{"date": "2026-01-01", "kind": "actual", "value": 0},
+        \{"date": "2026-02-01", "kind": "estimate", "value": 300},
+        \{"date": "2026-03-01", "kind": "estimate", "value": 600},
+        \{"date": "2026-04-01", "kind": "actual", "value": 1240}],
+      "vacancies": [\{"first_day": "2026-02-01", "last_day": "2026-02-28"}]}
+    """
+  stdout = """
+    Account V-7
+
+                                                 Old     Old  Corrected  Corrected  Corrected
+    First day   Last day    Reading  Kind      units  charge    reading      units     charge  Change  Notes
+    2026-01-01  2026-01-31      300  estimate    300   30.00          -          -          -       -  HELD
+    2026-02-01  2026-02-28      600  estimate    300   30.00          -          -          -       -  HELD
+    2026-03-01  2026-03-31     1240  actual      640   64.00          -          -          -       -  HELD
+    Rebilled    0 bills                            0    0.00                     0       0.00    0.00
+
+    No adjustment.
+
+    Held for a clerk:
+    - the reading of 1240 on 2026-04-01 means less than min_daily_units
+      (measured from the reading of 0 on 2026-01-01)
+
+    """
+  expect_result(input, CommandResult { exit_code: 1, stdout })
+}
+
+test "a long vacancy's days are written without commas" with scenarios {
+  readings = [reading_on("2026-01-01", "actual", 0), reading_on("2029-01-01", "actual", 0)]
+  file = flat_rate_account("A", 5, readings.map(entry => entry[..]))
+  input = with_vacancies(file, "[{vacancy("0001-01-01", "9999-12-31")}]")
+  with_tool(() => {
+    expect run_command("", input: input).stdout.contains("  vacant for 1096 days\n")
+  })
+}

@@ -5,7 +5,7 @@ import ./periods { date_of }
 import ./rates { Money, TooMuchMoney, change }
 import ./review { Doubt, Hold }
 import ./statement { Bill, RebilledRun, billed_units }
-import ./usage { Event, Usage }
+import ./usage { Event }
 import ./write_offs { WriteOff }
 
 const headings: List<List<Text>> = [
@@ -42,11 +42,20 @@ fn note(event: Event) -> Text {
   }
 }
 
-fn notes(used: Usage) -> Text {
+// Numbers in the notes have no commas, which `with_noun` would add.
+fn counted(count: Int, noun: Str) -> Text {
+  if count == 1 { "1 {noun}" } else { "{count} {noun}s" }
+}
+
+fn notes(bill: Bill) -> Text {
+  used = bill.used
   var all = used.events.map(note)
+  if bill.vacant_days > 0 {
+    all.insert(0, "vacant for {counted(bill.vacant_days, "day")}")
+  }
+
   if used.still_estimated > 0 {
-    noun = if used.still_estimated == 1 { "unit" } else { "units" }
-    all.push("{used.still_estimated} {noun} still estimated")
+    all.push("{counted(used.still_estimated, "unit")} still estimated")
   }
 
   all.join("; ")
@@ -71,7 +80,7 @@ fn bill_row(bill: Bill) -> List<Text> {
       "{used.corrected_units()}",
       "{charge}",
       signed(change(bill.old_charge, charge)),
-      notes(used),
+      notes(bill),
     ]
   }
 

@@ -11,7 +11,7 @@ import ./usage { Usage }
 
 pub type Outcome = corrected(Money) | held | awaiting_reading
 
-pub data Bill { used: Usage, old_charge: Money, outcome: Outcome }
+pub data Bill { used: Usage, old_charge: Money, outcome: Outcome, vacant_days: Size }
 
 pub data RebilledRun { bills: List<Bill>, holds: List<Hold> }
 
@@ -77,7 +77,7 @@ fn price_bill(customer: Account, run: Run, used: Usage, is_held: Bool) -> Bill {
     :corrected(customer.prices.charge(used.period, used.corrected_portions(), customer.weights))
   }
 
-  Bill { used, old_charge, outcome }
+  Bill { used, old_charge, outcome, vacant_days: customer.weights.vacant.days_in(used.period) }
 }
 
 spec fn RebilledRun.usage(self) -> [Usage] { @bills.map(bill => bill.used) }

@@ -53,7 +53,12 @@ spec fn Bill.is_priced(self, customer: Account, run: Run, is_held: Bool) -> Bool
     :corrected(charge) => not is_held
       and can_be_corrected(run, @used)
       and charge >= 0
-      and customer.prices.is_price(charge, period, @used.corrected_portions(), customer.weights)
+      and customer.prices.is_price(
+        charge,
+        period,
+        @used.corrected_portions(customer.weights.vacant),
+        customer.weights,
+      )
   }
 }
 
@@ -74,7 +79,13 @@ fn price_bill(customer: Account, run: Run, used: Usage, is_held: Bool) -> Bill {
   } else if is_after_last_real_reading(run, used) {
     :awaiting_reading
   } else {
-    :corrected(customer.prices.charge(used.period, used.corrected_portions(), customer.weights))
+    :corrected(
+      customer.prices.charge(
+        used.period,
+        used.corrected_portions(customer.weights.vacant),
+        customer.weights,
+      )
+    )
   }
 
   Bill { used, old_charge, outcome, vacant_days: customer.weights.vacant.days_in(used.period) }

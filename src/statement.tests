@@ -117,3 +117,12 @@ test "vacant days count towards the tiers' limits and max_daily_units" {
   readings = [actual("2026-01-01", 0), actual("2026-02-01", 400)]
   expect charges(readings, away: [("2026-01-02", "2026-01-31")]) == [(40, :corrected(40))]
 }
+
+test "units on a meter that's read on the day it was installed go to the last day that isn't vacant" {
+  readings = [actual("2026-01-01", 0), actual("2026-01-31", 10)]
+  (first_vacant, charge) =
+    each(("2026-01-17", Money(10)), ("2026-01-16", Money(1)), ("2026-01-01", Money(10)))
+  away = [(first_vacant, "2026-01-30")]
+  expect charges(readings, [replaced_on("2026-01-31", 0, 0)], [mid_january_rise()], away: away)
+    == [(10, :corrected(charge))]
+}

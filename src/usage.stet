@@ -7,6 +7,7 @@ import ./review { Limits }
 import ./seasons { Seasons }
 import ./shares { Units }
 import ./tariff { Portion }
+import ./vacancies { Vacancies }
 
 // Something about a bill that explains its figures.
 pub type Event =
@@ -46,11 +47,20 @@ pub fn Usage.corrected_units(self) -> Units {
   @redistributed + @still_estimated
 }
 
-pub fn Usage.corrected_portions(self) -> List<Portion> {
-  claim result.map(portion => portion.period) == @legs.map(leg => leg.period)
+// The days on which a leg's corrected units are priced. A meter that's read on the day it was
+// installed has none of its own, so it takes the bill's last day that isn't vacant, if there is
+// one.
+fn Usage.days_for(self, leg: Leg, vacant: Vacancies) -> Period {
+  if leg.period.days() > 0 { return leg.period }
+  day = vacant.last_occupied(@period) else return leg.period
+  Period { start: day, end: day + 1 }
+}
+
+pub fn Usage.corrected_portions(self, vacant: Vacancies) -> List<Portion> {
+  claim result.map(portion => portion.period) == @legs.map(leg => @days_for(leg, vacant))
   claim result.map(portion => portion.units) == @legs.map(leg => leg.units)
 
-  @legs.map(leg => Portion { period: leg.period, units: leg.units })
+  @legs.map(leg => Portion { period: @days_for(leg, vacant), units: leg.units })
 }
 
 // If a reading was behind the one before, the old bill charged only for its net units, if any.

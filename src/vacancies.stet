@@ -18,3 +18,12 @@ pub fn Vacancies.days_in(self, period: Period) -> Size {
 
   days
 }
+
+// The period's last day that isn't vacant, if it has one.
+pub fn Vacancies.last_occupied(self, period: Period) -> Day? {
+  for day in reverse period.start..period.end {
+    if @days_in(Period { start: day, end: day + 1 }) == 0 { return day }
+  }
+
+  none
+}

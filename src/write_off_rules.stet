@@ -5,17 +5,18 @@ part of write_offs
 spec fn Correction.exact_change(self) -> Int { @charge.units - @old_charge.units }
 
 // The meter's days before the cutoff, and their share of its units.
-spec fn portion_before(leg: usage.Leg, cutoff: Day, customer: Account) -> Portion {
-  (start, end) = (leg.period.start, leg.period.end)
+spec fn portion_before(whole: Portion, cutoff: Day, customer: Account) -> Portion {
+  (start, end) = (whole.period.start, whole.period.end)
   Portion {
     period: Period { start, end: max(min(cutoff, end), start) },
-    units: customer.weights.used_by(leg.units, start, end, cutoff),
+    units: customer.weights.used_by(whole.units, start, end, cutoff),
   }
 }
 
 spec fn cents_before(customer: Account, used: Usage, cutoff: Day) -> Int {
-  legs = used.legs.filter(leg => leg.period.start < cutoff)
-  portions = legs.map(leg => portion_before(leg, cutoff, customer))
+  begun =
+    used.corrected_portions(customer.weights.vacant).filter(each => each.period.start < cutoff)
+  portions = begun.map(whole => portion_before(whole, cutoff, customer))
   days = Period { start: used.period.start, end: max(cutoff, used.period.start) }
   customer.prices.cents(days, portions, customer.weights)
 }

@@ -54,14 +54,15 @@ fn price_before(customer: Account, used: Usage, cutoff: Day) -> Money {
     result >= 0 and result.units == cents_before(customer, used, cutoff)
   }
 
-  legs = used.legs.filter(leg => leg.period.start < cutoff)
-  portions = legs.map(leg => Portion {
-    period: Period { ..leg.period, end: min(leg.period.end, cutoff) },
-    units: customer.weights.share_before(leg.units, leg.period, cutoff),
+  begun =
+    used.corrected_portions(customer.weights.vacant).filter(each => each.period.start < cutoff)
+  portions = begun.map(whole => Portion {
+    period: Period { ..whole.period, end: min(whole.period.end, cutoff) },
+    units: customer.weights.share_before(whole.units, whole.period, cutoff),
   })
 
   // These are the portions that the rules name.
-  prove every at in 0..legs.size { portions[at] == portion_before(legs[at], cutoff, customer) }
+  prove every at in 0..begun.size { portions[at] == portion_before(begun[at], cutoff, customer) }
   customer.prices.charge(Period { ..used.period, end: cutoff }, portions, customer.weights)
 }
 

@@ -1,4 +1,4 @@
-import ./helpers { actual, between, day, estimate, even_seasons, replaced_on }
+import ./helpers { actual, between, day, estimate, even_seasons, replaced_on, vacant }
 import ./history { Replacement }
 import ./meter { Dial, Reading }
 import ./rates { Price, Rate, Tier }
@@ -68,6 +68,17 @@ test "units on a meter that's read on the day it was installed aren't on the ear
   readings = [actual("2026-01-01", 0), actual("2026-01-11", 7)]
   customer = customer_with(readings, [replaced_on("2026-01-11", 100, 0)])
   expect part_of(107, "2026-01-10", customer) == 9000
+}
+
+test "they are on the earlier days if all of the later ones are vacant" {
+  readings = [actual("2026-01-01", 0), actual("2026-01-11", 7)]
+  customer = Account {
+    ..customer_with(readings, [replaced_on("2026-01-11", 100, 0)]),
+    weights: Seasons { ..even_seasons, vacant: vacant([("2026-01-06", "2026-01-10")]) },
+  }
+
+  expect part_of(107, "2026-01-05", customer) == 8000
+  expect part_of(107, "2026-01-06", customer) == 10_700
 }
 
 // All of the units are January's, so they pass a tier that the whole bill stays under.

@@ -31,6 +31,11 @@ data World { meter: Meter, weights: [Small; 12], plans: [Plan; 4] }
 // The rebill goes out `delay` days after the last reading. Short limits suit these short histories.
 data Limit { months: Int, delay: u8 } where 1 <= months <= 4
 
+// The premises are vacant on both of these days, and on those between.
+data Absence { first: Int, last: Int }
+
+fn is_vacant(day: Int, away: [Absence]) -> Bool { away.any(each => each.first <= day <= each.last) }
+
 // The model counts days from shortly before a new year and a leap day.
 fn date(day: Int) -> Date {
   Date { year: 2023, month: 12, day: 20 }.plus_days(day) else panic("a near date")
@@ -156,6 +161,14 @@ fn Limit.added_to(self, file: Str, marks: [Mark]) -> Text {
   file.replace(`"rates"`, "\"back_billing\": {entry}, \"rates\"")
 }
 
+fn with_vacancies(file: Str, away: [Absence]) -> Text {
+  entries = away.map(each => {
+    "\{\"first_day\": \"{date(each.first)}\", \"last_day\": \"{date(each.last)}\"}"
+  })
+
+  file.replace(`"rates"`, "\"vacancies\": [{entries.join(",")}], \"rates\"")
+}
+
 // Its units and charges
 
 fn World.plan_on(self, day: Int) -> Int {
@@ -166,10 +179,13 @@ fn World.plan_on(self, day: Int) -> Int {
   panic("the first plan starts on day 0")
 }
 
-fn World.units_by_day(self, start: Int, end: Int, total: Int) -> List<Int> {
+fn World.units_by_day(self, start: Int, end: Int, total: Int, away: [Absence]) -> List<Int> {
+  var sharing: List<Int> =
+    List.filled_by(end - start, at => if is_vacant(start + at, away) { 0 } else { 1 })
+  if sharing.sum() == 0 { sharing = List.filled(end - start, 1) }
   var weights: List<Int> =
-    List.filled_by(end - start, at => Int(@weights[date(start + at).month - 1]))
-  if weights.sum() == 0 { weights = List.filled(end - start, 1) }
+    List.filled_by(end - start, at => sharing[at] * @weights[date(start + at).month - 1])
+  if weights.sum() == 0 { weights = sharing }
   whole = weights.sum()
   List.filled_by(
     weights.size,
@@ -214,7 +230,16 @@ fn estimate_notes(units: Int) -> List<Text> {
   }
 }
 
-fn World.leg_to(self, marks: [Mark], at: Int) -> Leg {
+fn vacancy_notes(start: Int, end: Int, away: [Absence]) -> List<Text> {
+  days = List.filled_by(end - start, at => start + at).count(day => is_vacant(day, away))
+  match days {
+    0 => []
+    1 => ["vacant for 1 day"]
+    else => ["vacant for {days} days"]
+  }
+}
+
+fn World.leg_to(self, marks: [Mark], at: Int, away: [Absence]) -> Leg {
   (before, mark) = (marks[at - 1], marks[at])
   from = marks[..at].last_where(each => each.is_real()) else panic("the first mark is real")
   (start, end) = (before.day, mark.day)
@@ -225,7 +250,7 @@ fn World.leg_to(self, marks: [Mark], at: Int) -> Leg {
   }
 
   total = to.confirmed else (to.position - from.position)
-  by_day = @units_by_day(from.day, to.day, total)
+  by_day = @units_by_day(from.day, to.day, total, away)
   earlier = by_day[..before.day - from.day].sum()
   so_far = if mark.is_real() { total } else { by_day[..mark.day - from.day].sum() }
   var notes = List<Text>()
@@ -246,14 +271,20 @@ fn World.leg_to(self, marks: [Mark], at: Int) -> Leg {
   Leg { start, end, old_units, units: so_far - earlier, dial, notes }
 }
 
-// Each leg's units stay on its own days. One that has no days adds them to the bill's last.
-fn World.lay_out(self, legs: [Leg], units: fn(Leg) -> Int) -> List<Int> {
+// A leg that has no days adds its units to the bill's last that isn't vacant, or else to its last.
+fn day_for_extra_units(start: Int, end: Int, away: [Absence]) -> Int {
+  List.filled_by(end - start, at => start + at).filter(day => not is_vacant(day, away)).max()
+    else (end - 1)
+}
+
+// Each leg's units stay on its own days, if it has any.
+fn World.lay_out(self, legs: [Leg], away: [Absence], units: fn(Leg) -> Int) -> List<Int> {
   var by_day = List<Int>()
   for leg in legs {
     if leg.start == leg.end {
-      by_day[by_day.size - 1] += units(leg)
+      by_day[day_for_extra_units(legs[0].start, leg.end, away) - legs[0].start] += units(leg)
     } else {
-      by_day.append(@units_by_day(leg.start, leg.end, units(leg)))
+      by_day.append(@units_by_day(leg.start, leg.end, units(leg), away))
     }
   }
 
@@ -410,15 +441,20 @@ fn Limit.cutoff(self, from: Int) -> Int {
   day
 }
 
-fn World.part_before(self, bill: Figures, cents: Int, cutoff: Int) -> Int {
+fn World.part_before(self, bill: Figures, cents: Int, cutoff: Int, away: [Absence]) -> Int {
   if bill.mark.day <= cutoff { return cents }
   if bill.start() >= cutoff or bill.charge == 0 { return 0 }
   var by_day = List<Int>()
   for leg in bill.legs {
+    if leg.start == leg.end {
+      day = day_for_extra_units(bill.start(), leg.end, away)
+      if day < cutoff { by_day[day - bill.start()] += leg.units }
+    }
+
     if leg.start >= cutoff { continue }
     days = min(leg.end, cutoff) - leg.start
-    units = @units_by_day(leg.start, leg.end, leg.units)[..days].sum()
-    by_day.append(@units_by_day(leg.start, leg.start + days, units))
+    units = @units_by_day(leg.start, leg.end, leg.units, away)[..days].sum()
+    by_day.append(@units_by_day(leg.start, leg.start + days, units, away))
   }
 
   exact = cents * min(@charge(bill.start(), by_day), bill.charge)
@@ -428,7 +464,13 @@ fn World.part_before(self, bill: Figures, cents: Int, cutoff: Int) -> Int {
 
 data Late { line: Text, written_off: Int }
 
-fn World.late_sums(self, marks: [Mark], corrected: [Figures], limit: Limit) -> List<Late> {
+fn World.late_sums(
+  self,
+  marks: [Mark],
+  corrected: [Figures],
+  limit: Limit,
+  away: [Absence],
+) -> List<Late> {
   var sums = List<Late>(), first = 0
   for at, bill in corrected {
     end = bill.mark.day
@@ -437,12 +479,12 @@ fn World.late_sums(self, marks: [Mark], corrected: [Figures], limit: Limit) -> L
 
     group = corrected[first..at + 1]
     var cutoff = limit.cutoff(end)
-    var sum = corrected[first..at].sum(each => @part_before(each, each.change(), cutoff))
-      + @part_before(bill, bill.charge, cutoff)
+    var sum = corrected[first..at].sum(each => @part_before(each, each.change(), cutoff, away))
+      + @part_before(bill, bill.charge, cutoff, away)
 
     later = limit.cutoff(limit.rebill_day(marks))
     second = min(
-      group.sum(each => @part_before(each, each.change(), later)),
+      group.sum(each => @part_before(each, each.change(), later, away)),
       group.sum(each => each.change()),
     )
 
@@ -511,18 +553,24 @@ fn closing_lines(corrected: [Figures], late: [Late]) -> List<Text> {
   totals + late.map(each => each.line) + [verdict]
 }
 
-fn World.expected_lines(self, marks: [Mark], held: [HeldMark], limit: Limit? = none) -> List<Text> {
+fn World.expected_lines(
+  self,
+  marks: [Mark],
+  held: [HeldMark],
+  limit: Limit? = none,
+  away: [Absence] = [],
+) -> List<Text> {
   var lines = List<Text>(), corrected = List<Figures>(), legs = List<Leg>(), start = 0
   for at, mark in marks {
     if at == 0 or mark.kind == :installed { continue }
-    legs.push(@leg_to(marks, at))
+    legs.push(@leg_to(marks, at, away))
     if not mark.ends_bill() { continue }
 
     old_units = max(legs.sum(leg => leg.old_units), 0)
     old_by_day = if legs.any(leg => leg.old_units < 0) {
-      @units_by_day(start, mark.day, old_units)
+      @units_by_day(start, mark.day, old_units, [])
     } else {
-      @lay_out(legs, leg => leg.old_units)
+      @lay_out(legs, [], leg => leg.old_units)
     }
 
     old_charge = mark.charged.map(cents => Int(cents)) else @charge(start, old_by_day)
@@ -534,10 +582,11 @@ fn World.expected_lines(self, marks: [Mark], held: [HeldMark], limit: Limit? = n
       line.add(" - - - - awaiting a real reading")
     } else {
       units = legs.sum(leg => leg.units)
-      charge = @charge(start, @lay_out(legs, leg => leg.units))
+      charge = @charge(start, @lay_out(legs, away, leg => leg.units))
       corrected.push(Figures { old_units, old_charge, units, charge, legs, mark })
       line.add(" {legs[legs.size - 1].dial} {units} {money(charge)} {change(charge - old_charge)}")
-      line.add(" {legs.flat_map(leg => leg.notes).join("; ")}")
+      notes = vacancy_notes(start, mark.day, away) + legs.flat_map(leg => leg.notes)
+      line.add(" {notes.join("; ")}")
     }
 
     lines.push(line.trim())
@@ -545,7 +594,7 @@ fn World.expected_lines(self, marks: [Mark], held: [HeldMark], limit: Limit? = n
     start = mark.day
   }
 
-  late = limit.map(given => @late_sums(marks, corrected, given)) else []
+  late = limit.map(given => @late_sums(marks, corrected, given, away)) else []
   lines + closing_lines(corrected, late) + hold_lines(marks, held)
 }
 
@@ -717,7 +766,7 @@ fn owed_in(line: Str) -> Int? {
 
 fn owed(lines: [Text]) -> Int { lines.filter_map(line => owed_in(line))[0] }
 
-// These last two use none of the model's write-offs.
+// These two use none of the model's write-offs.
 test "a limit changes no row or hold, and leaves nobody worse off" (
   world: World,
   steps: Steps,
@@ -741,4 +790,96 @@ test "a rebill that's too late for every bill brings no further charge" (
   marks = live_on_small_dials(world.meter, steps, slips, false)
   file = Limit { months: 1, delay: 31 }.added_to(world.file(marks), marks)
   expect owed(printed_lines(file)) <= 0
+}
+
+// Each absence starts `gap` days after the one before. Short ones and long ones are both common.
+data Trip { gap: Days, days: Days, is_long: Bool }
+type Trips = List<Trip> where 1 <= it.size <= 6
+
+fn absences(trips: Trips) -> List<Absence> {
+  var away = List<Absence>(), last = -10
+  for trip in trips {
+    first = last + 1 + trip.gap
+    last = first + trip.days + if trip.is_long { 45 } else { 0 }
+    away.push(Absence { first, last })
+  }
+
+  away
+}
+
+test "it agrees on vacancies, with and without write-offs" (
+  world: World,
+  steps: Steps,
+  trips: Trips,
+  limit: Limit,
+) {
+  (marks, away) = (live(world.meter, steps), absences(trips))
+  (file, held) = (with_vacancies(world.file(marks), away), held_marks(marks, 0))
+  expect printed_lines(file) == world.expected_lines(marks, held, none, away)
+  expect printed_lines(limit.added_to(file, marks))
+    == world.expected_lines(marks, held, limit, away)
+}
+
+test "it agrees on vacancies among wrong readings and held bills" (
+  world: World,
+  steps: Steps,
+  slips: Slips,
+  min_daily: Small?,
+  trips: Trips,
+  limit: Limit,
+) {
+  marks = at_face_value(live_on_small_dials(world.meter, steps, slips, false))
+  (least, away) = (min_daily else 0, absences(trips))
+  expect printed_lines(with_vacancies(limit.added_to(world.file(marks, least), marks), away))
+    == world.expected_lines(marks, held_marks(marks, least), limit, away)
+}
+
+test "it agrees on a vacancy before a meter that's read on the day it's installed" (
+  world: World,
+  days: Days,
+  vacant_days: Days,
+  daily_use: DailyUse,
+  limit: Limit,
+) {
+  replaced = Step { days: 45, daily_use, visit: :replacement(world.meter), charged: none }
+  marks = live(world.meter, [
+    Step { ..replaced, days },
+    replaced,
+    Step { ..replaced, days: 0, visit: :actual },
+  ])
+  end = marks[marks.size - 1].day
+  away = [Absence { first: end - vacant_days, last: end }]
+  expect printed_lines(with_vacancies(limit.added_to(world.file(marks), marks), away))
+    == world.expected_lines(marks, [], limit, away)
+}
+
+// Each row as far as its old charge, and the holds.
+fn as_billed(lines: [Text]) -> List<Text> {
+  rows: List<Text> =
+    lines.filter(line => line.starts_with("20")).map(line => line.words().list()[..6].join(" "))
+  rows + lines.filter(line => line.starts_with("- ") or line.ends_with("HELD"))
+}
+
+// These two use none of the model's sharing.
+test "vacancies change no old units, old charge or hold" (
+  world: World,
+  steps: Steps,
+  slips: Slips,
+  trips: Trips,
+) {
+  file = world.file(live_on_small_dials(world.meter, steps, slips, false))
+  expect as_billed(printed_lines(with_vacancies(file, absences(trips))))
+    == as_billed(printed_lines(file))
+}
+
+test "vacancies just outside the bills change nothing" (
+  world: World,
+  steps: Steps,
+  limit: Limit,
+  days: Days,
+) {
+  marks = live(world.meter, steps)
+  (file, end) = (limit.added_to(world.file(marks), marks), marks[marks.size - 1].day)
+  away = [Absence { first: -1 - days, last: -1 }, Absence { first: end, last: end + days }]
+  expect printed_lines(with_vacancies(file, away)) == printed_lines(file)
 }

@@ -90,8 +90,28 @@ def test_the_largest_write_off():
     assert closing_lines(result) == [f"Written off: {amount} for 0001-01-01 to 9999-11-29", f"Credit to the customer: {amount}"]
 
 
+def every_other_day():
+    return [{"first_day": date(day), "last_day": date(day)} for day in range(1, DAYS, 2)]
+
+
+def test_a_vacancy_every_other_day_in_daily_bills_and_in_one():
+    units = 10 * len(range(0, DAYS, 2))
+    rates = [{"from": date(day), "unit_price": 9 if day % 2 else 1} for day in range(DAYS)]
+    first, last = {"date": date(0), "kind": "actual", "value": 0}, {"date": date(DAYS), "kind": "actual", "value": units}
+    for estimates in [{"date": date(day), "kind": "estimate", "value": day} for day in range(1, DAYS)], []:
+        result = rebill(max_daily_units=20, rates=rates, readings=[first, *estimates, last], vacancies=every_other_day())
+        assert corrected_totals(result) == (units, f"{units}.00")
+
+
+def test_the_whole_calendar_vacant():
+    result = most_units_over_the_whole_calendar(1, vacancies=[{"first_day": "0001-01-01", "last_day": "9999-12-31"}])
+    assert corrected_totals(result) == (MOST_PLAUSIBLE, f"{MOST_PLAUSIBLE}.00")
+
+
 test_an_estimate_and_a_new_rate_every_day()
 test_the_largest_numbers()
 test_the_most_confirmed_units_on_a_new_meter_every_day()
 test_write_offs_for_one_long_group_and_for_a_group_every_day()
 test_the_largest_write_off()
+test_a_vacancy_every_other_day_in_daily_bills_and_in_one()
+test_the_whole_calendar_vacant()

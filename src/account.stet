@@ -118,6 +118,14 @@ spec fn ReplacementEntry.says(self, replacement: Replacement) -> Bool {
     and replacement.confirmed_units == @confirmed_units
 }
 
+spec fn VacancyEntry.says(self, vacancy: Vacancy) -> Bool {
+  is_written(vacancy.first_day, @first_day) and is_written(vacancy.last_day, @last_day)
+}
+
+spec fn are_listed_as(entries: [VacancyEntry], listed: [Vacancy]) -> Bool {
+  listed.size == entries.size and every at in 0..listed.size { entries[at].says(listed[at]) }
+}
+
 spec fn AccountFile.has_back_billing(self, read_as: BackBilling?) -> Bool {
   entry = @back_billing else return read_as is none
   read_as is some(limit)
@@ -202,6 +210,8 @@ fn read_back_billing(entry: BackBillingEntry?, readings: [Reading]) -> BackBilli
 }
 
 fn VacancyEntry.vacancy(self) -> Vacancy {
+  claim if succeeds { @says(result) }
+
   (first_day, last_day) = (read_day(@first_day), read_day(@last_day)) catch periods.NoSuchDate(e) {
     fail VacancyProblem.no_such_date(e.date)
   }
@@ -211,6 +221,8 @@ fn VacancyEntry.vacancy(self) -> Vacancy {
 }
 
 fn read_vacancies(entries: [VacancyEntry]) -> Vacancies {
+  claim if succeeds { are_listed_as(entries, result.listed) }
+
   var listed = List<Vacancy>()
   for entry in entries {
     vacancy = entry.vacancy()
@@ -236,13 +248,14 @@ spec fn AccountFile.has_readings_of(self, runs: [Run]) -> Bool {
     and every at in 0..replacements.size { @replacements[at].says(replacements[at]) }
 }
 
-// The account has the file's readings, replacements and rates, each once, in order and unaltered,
-// and its back-billing limit.
+// The account has the file's readings, replacements, rates and vacancies, each once, in order and
+// unaltered, and its back-billing limit.
 fn AccountFile.to_account(self) -> Account {
   claim if succeeds {
     @has_readings_of(result.runs)
       and are_read_as(@rates, result.prices.dated)
       and @has_back_billing(result.back_billing)
+      and are_listed_as(@vacancies else [], result.weights.vacant.listed)
   }
 
   readings = @readings.map(entry => entry.reading())

@@ -1,5 +1,5 @@
 // Shares usage among periods by how heavy their days are expected to be.
-import ./periods { Day, Period }
+import ./periods { Day, MonthPart, Period }
 import ./shares { Units, Weight }
 import ./vacancies { Vacancies }
 
@@ -9,7 +9,11 @@ pub type DayWeight = Decimal(4) where 0 <= it <= 1_000_000
 // A day has its month's weight, unless it's vacant. January comes first.
 pub data Seasons { by_month: [DayWeight; 12], vacant: Vacancies = Vacancies {} }
 
-pub fn Seasons.without_vacancies(self) -> Seasons { Seasons { by_month: @by_month } }
+pub fn Seasons.without_vacancies(self) -> Seasons {
+  claim result.by_month == @by_month and result.vacant.listed.is_empty()
+
+  Seasons { by_month: @by_month }
+}
 
 spec fn Seasons.month_weight(self, month: Int) -> Int {
   claim result >= 0
@@ -17,10 +21,29 @@ spec fn Seasons.month_weight(self, month: Int) -> Int {
   if 1 <= month <= 12 { @by_month[month - 1].units } else { 0 }
 }
 
+spec fn Seasons.day_weight(self, day: Int) -> Int {
+  if @vacant.has(day) { 0 } else { @month_weight(periods.month_of(day)) }
+}
+
 spec fn Seasons.weight_between(self, start: Int, end: Int) -> Int {
   claim result >= 0
 
-  range_list(start, end).sum(day => @month_weight(periods.month_of(day)))
+  range_list(start, end).sum(day => @day_weight(day))
+}
+
+spec fn Seasons.occupied_between(self, start: Int, end: Int) -> Int {
+  end - start - @vacant.days_between(start, end)
+}
+
+// The share that falls before `day`, by weight or else by occupied days.
+spec fn Seasons.occupied_share(self, total: Int, start: Int, end: Int, day: Int) -> Int {
+  claim if total >= 0 and start <= day <= end { 0 <= result <= total }
+  claim if day == start { result == 0 }
+  claim if day == end and @occupied_between(start, end) > 0 { result == total }
+
+  (weight, days) = (@weight_between(start, end), @occupied_between(start, end))
+  if weight > 0 { return total * @weight_between(start, day) / weight }
+  if days > 0 { total * @occupied_between(start, day) / days } else { 0 }
 }
 
 // How many of the `total` units that were used from `start` to `end` belong before `day`.
@@ -29,26 +52,30 @@ pub spec fn Seasons.used_by(self, total: Int, start: Int, end: Int, day: Int) ->
 
   if day >= end { return total }
   if day <= start { return 0 }
-  whole = @weight_between(start, end)
-  if whole > 0 {
-    total * @weight_between(start, day) / whole
+  if @occupied_between(start, end) > 0 {
+    @occupied_share(total, start, end, day)
   } else {
-    total * (day - start) / (end - start)
+    @without_vacancies().occupied_share(total, start, end, day)
   }
 }
 
-fn Seasons.occupied_days(self, period: Period) -> Size { period.days() - @vacant.days_in(period) }
+fn Seasons.occupied_days(self, period: Period) -> Size {
+  claim result == @occupied_between(period.start, period.end)
+
+  period.days() - @vacant.days_in(period)
+}
 
 fn Seasons.weight_of(self, period: Period) -> Weight {
   claim if succeeds { result == @weight_between(period.start, period.end) }
 
   parts = period.months()
-  proof periods.sum_by_months(period, parts, (month, _) => @month_weight(month))
+  proof months_add_up(self, period, parts)
   parts.sum(part => @by_month[part.month - 1].units * @occupied_days(part.period))
 }
 
-// A meter can move when the seasons expect nothing. Then the units are shared by days, or equally
-// if there are no days either, as when a meter is read on the day that it's installed.
+// A meter can move when the seasons expect nothing. Then the units are shared by occupied days, or
+// equally if there are none of those either, as when a meter is read on the day that it's
+// installed.
 fn Seasons.weights_of(self, spans: [Period]) -> List<Weight> {
   claim if succeeds { result.size == spans.size }
   claim if succeeds
@@ -59,8 +86,8 @@ fn Seasons.weights_of(self, spans: [Period]) -> List<Weight> {
     every at in 0..spans.size {
       if @weight_between(start, end) > 0 {
         result[..at + 1].sum() == @weight_between(start, spans[at].end)
-      } else if start < end {
-        result[..at + 1].sum() == spans[at].end - start
+      } else if @occupied_between(start, end) > 0 {
+        result[..at + 1].sum() == @occupied_between(start, spans[at].end)
       }
     }
   }
@@ -72,7 +99,23 @@ fn Seasons.weights_of(self, spans: [Period]) -> List<Weight> {
 
   if seasonal.sum() > 0 { return seasonal }
   daily: List<Weight> = spans.map(period => @occupied_days(period))
+  prove daily == spans.map(period => @occupied_between(period.start, period.end))
   if daily.sum() > 0 { daily } else { List.filled(spans.size, 1) }
+}
+
+fn Seasons.spread_over_occupied(self, total: Units, spans: [Period]) -> List<Units> {
+  require not spans.is_empty()
+  claim if succeeds { result.size == spans.size and result.sum() == total }
+  claim if succeeds {
+    (start, end) = (spans[0].start, spans[spans.size - 1].end)
+    if @occupied_between(start, end) > 0 and periods.cover(spans, start, end) {
+      every at in 0..spans.size {
+        result[..at + 1].sum() == @occupied_share(total, start, end, spans[at].end)
+      }
+    }
+  }
+
+  shares.spread(total, @weights_of(spans))
 }
 
 pub fn Seasons.spread(self, total: Units, spans: [Period]) -> List<Units> {
@@ -90,12 +133,16 @@ pub fn Seasons.spread(self, total: Units, spans: [Period]) -> List<Units> {
     }
   }
 
-  // A meter can move even if every day is vacant, and its units mustn't be lost.
-  if spans.all(period => @occupied_days(period) == 0) {
-    return shares.spread(total, @without_vacancies().weights_of(spans))
+  whole = Period { start: spans[0].start, end: spans[spans.size - 1].end }
+  proof if periods.cover(spans, whole.start, whole.end) {
+    periods.cover_is_ordered(spans, whole.start, whole.end)
   }
 
-  shares.spread(total, @weights_of(spans))
+  if @occupied_days(whole) > 0 { return @spread_over_occupied(total, spans) }
+
+  // A meter can move even if every day is vacant, and its units mustn't be lost.
+  proof every_day_is_occupied(@without_vacancies(), whole.start, whole.end)
+  @without_vacancies().spread_over_occupied(total, spans)
 }
 
 // How many of the period's units belong before `day`, rounded down.
@@ -105,6 +152,35 @@ pub fn Seasons.share_before(self, total: Units, period: Period, day: Day) -> Uni
   if day >= period.end { return total }
   if day <= period.start { return 0 }
   @spread(total, [Period { ..period, end: day }, Period { ..period, start: day }])[0]
+}
+
+proof fn every_day_is_occupied(weights: Seasons, start: Int, end: Int) {
+  require every day in start..end { not weights.vacant.has(day) }
+  claim weights.occupied_between(start, end) == end - start
+}
+
+proof fn months_add_up(weights: Seasons, period: Period, parts: [MonthPart]) {
+  require periods.are_months_of(period, parts)
+  claim weights.weight_between(period.start, period.end) == parts.sum(part => {
+    weights.month_weight(part.month) * weights.occupied_between(part.period.start, part.period.end)
+  })
+
+  decreases parts.size
+
+  if parts.last() is some(last) {
+    periods.cover_is_ordered(parts.map(part => part.period), period.start, period.end)
+    months_add_up(weights, Period { ..period, end: last.period.start }, parts[..parts.size - 1])
+    days_add_up(weights, last.period.start, period.end, last.month)
+  }
+}
+
+proof fn days_add_up(weights: Seasons, start: Int, end: Int, month: Int) {
+  require start <= end, every day in start..end { periods.month_of(day) == month }
+  claim weights.weight_between(start, end)
+    == weights.month_weight(month) * weights.occupied_between(start, end)
+  decreases end - start
+
+  if start < end { days_add_up(weights, start, end - 1, month) }
 }
 
 proof fn weights_add_up(weights: Seasons, spans: [Period], seasonal: [Weight]) {
@@ -119,7 +195,8 @@ proof fn weights_add_up(weights: Seasons, spans: [Period], seasonal: [Weight]) {
   }
 
   claim every at in 0..spans.size {
-    spans[..at + 1].sum(period => period.days()) == spans[at].end - spans[0].start
+    spans[..at + 1].sum(period => weights.occupied_between(period.start, period.end))
+      == weights.occupied_between(spans[0].start, spans[at].end)
   }
 
   decreases spans.size

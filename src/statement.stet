@@ -47,7 +47,8 @@ spec fn Bill.is_priced(self, customer: Account, run: Run, is_held: Bool) -> Bool
     )
   }
 
-  has_old_charge and match @outcome {
+  has_vacant_days = @vacant_days == customer.weights.vacant.days_between(period.start, period.end)
+  has_old_charge and has_vacant_days and match @outcome {
     :held => is_held
     :awaiting_reading => not is_held and not can_be_corrected(run, @used)
     :corrected(charge) => not is_held

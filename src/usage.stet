@@ -51,6 +51,15 @@ pub fn Usage.corrected_units(self) -> Units {
 // installed has none of its own, so it takes the bill's last day that isn't vacant, if there is
 // one.
 fn Usage.days_for(self, leg: Leg, vacant: Vacancies) -> Period {
+  claim if leg.period.start < leg.period.end or vacant.fill(@period.start, @period.end) {
+    result == leg.period
+  } else {
+    result.days() == 1
+      and @period.start <= result.start < @period.end
+      and not vacant.has(result.start)
+      and vacant.fill(result.end, @period.end)
+  }
+
   if leg.period.days() > 0 { return leg.period }
   day = vacant.last_occupied(@period) else return leg.period
   Period { start: day, end: day + 1 }

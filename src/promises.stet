@@ -222,3 +222,33 @@ pub proof fn readings_are_unaltered(customer: Account, rebilled: [RebilledRun]) 
     run => run.bill_readings(),
   )
 }
+
+// A customer who was away for the whole of a bill pays for no units in it, if each of its meters
+// has an occupied day between two real readings.
+pub proof fn vacant_bill_has_no_units(
+  customer: Account,
+  rebilled: [RebilledRun],
+  at: Size,
+  bill: Size,
+) {
+  require is_rebilled(customer, rebilled), at < rebilled.size, bill < rebilled[at].bills.size
+
+  spec used = rebilled[at].bills[bill].used
+  spec vacant = customer.weights.vacant
+
+  require vacant.fill(used.period.start, used.period.end)
+  require every stretch in customer.runs[at].stretches {
+    if stretch.first().day <= used.period.end and used.period.start <= stretch.last().day {
+      stretch.is_measured() and not vacant.fill(stretch.first().day, stretch.last().day)
+    }
+  }
+
+  claim used.exact_units() == 0
+
+  usage.vacant_legs_are_empty(
+    rebilled[at].usage()[bill],
+    customer.runs[at],
+    customer.weights,
+    customer.limits,
+  )
+}

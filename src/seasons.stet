@@ -154,9 +154,71 @@ pub fn Seasons.share_before(self, total: Units, period: Period, day: Day) -> Uni
   @spread(total, [Period { ..period, end: day }, Period { ..period, start: day }])[0]
 }
 
+// Wherever units are divided, whether among bills, at a change of rate or at a cutoff, the vacant
+// days from `from` to `to` get none, so long as some other day can take them.
+pub proof fn vacant_days_get_nothing(
+  weights: Seasons,
+  total: Int,
+  start: Int,
+  end: Int,
+  from: Int,
+  to: Int,
+) {
+  require start <= from <= to <= end
+  require weights.vacant.fill(from, to), not weights.vacant.fill(start, end)
+  claim weights.used_by(total, start, end, to) == weights.used_by(total, start, end, from)
+
+  some_day_is_occupied(weights, start, end)
+  prove weights.occupied_between(from, to) == 0
+  prove weights.weight_between(from, to) == 0
+  prove weights.weight_between(start, to) == weights.weight_between(start, from)
+  prove weights.occupied_between(start, to) == weights.occupied_between(start, from)
+  prove weights.occupied_share(total, start, end, to)
+    == weights.occupied_share(total, start, end, from)
+}
+
+// Vacancies on other days make no difference to how a period's units are divided.
+pub proof fn other_vacancies_are_ignored(
+  weights: Seasons,
+  total: Int,
+  start: Int,
+  end: Int,
+  day: Int,
+) {
+  require every each in start..end { not weights.vacant.has(each) }
+
+  spec plain = weights.without_vacancies()
+  claim weights.used_by(total, start, end, day) == plain.used_by(total, start, end, day)
+
+  if start < day < end {
+    every_day_is_occupied(weights, start, day)
+    every_day_is_occupied(weights, start, end)
+    every_day_is_occupied(plain, start, day)
+    every_day_is_occupied(plain, start, end)
+    sum_same(
+      range_list(start, day),
+      each => weights.day_weight(each),
+      each => plain.day_weight(each),
+    )
+    sum_same(
+      range_list(start, end),
+      each => weights.day_weight(each),
+      each => plain.day_weight(each),
+    )
+  }
+}
+
 proof fn every_day_is_occupied(weights: Seasons, start: Int, end: Int) {
   require every day in start..end { not weights.vacant.has(day) }
   claim weights.occupied_between(start, end) == end - start
+}
+
+proof fn some_day_is_occupied(weights: Seasons, start: Int, end: Int) {
+  require not weights.vacant.fill(start, end)
+  claim weights.occupied_between(start, end) > 0
+  decreases end - start
+
+  if weights.vacant.has(end - 1) { some_day_is_occupied(weights, start, end - 1) }
 }
 
 proof fn months_add_up(weights: Seasons, period: Period, parts: [MonthPart]) {

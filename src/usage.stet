@@ -256,7 +256,12 @@ spec fn Leg.fits(self, stretch: Stretch, weights: Seasons, limits: Limits) -> Bo
     }
 }
 
-spec fn Usage.has_legs_on(self, stretches: [Stretch], weights: Seasons, limits: Limits) -> Bool {
+pub spec fn Usage.has_legs_on(
+  self,
+  stretches: [Stretch],
+  weights: Seasons,
+  limits: Limits,
+) -> Bool {
   every leg in @legs {
     any stretch in stretches { leg.fits(stretch, weights, limits) }
   }

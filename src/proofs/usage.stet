@@ -1,4 +1,4 @@
-// Lemmas for adding one meter's bills to those before, in `by_bill`.
+// Lemmas for adding one meter's bills to those before, in `by_bill`, and about vacant bills.
 part of usage
 
 proof fn finished_bills(run: Run, at: Int, parts: [Usage], finished: [Usage]) {
@@ -46,5 +46,52 @@ proof fn still_fit(
       part = each - bills.size
       prove identical(joined[..each + 1], bills + parts[..part + 1])
     }
+  }
+}
+
+pub proof fn vacant_legs_are_empty(used: Usage, run: Run, weights: Seasons, limits: Limits) {
+  require used.has_legs_on(run.stretches, weights, limits)
+  require weights.vacant.fill(used.period.start, used.period.end)
+  require every stretch in run.stretches {
+    if stretch.first().day <= used.period.end and used.period.start <= stretch.last().day {
+      stretch.is_measured() and not weights.vacant.fill(stretch.first().day, stretch.last().day)
+    }
+  }
+
+  claim used.exact_units() == 0
+
+  periods.cover_is_ordered(used.legs.map(leg => leg.period), used.period.start, used.period.end)
+  prove every at in 0..used.legs.size { used.legs[at].units == 0 } by {
+    prove used.period.start <= used.legs[at].period.start
+      and used.legs[at].period.end <= used.period.end
+    prove every stretch in run.stretches {
+      if used.legs[at].fits(stretch, weights, limits) { used.legs[at].units == 0 }
+    } by {
+      vacant_leg_is_empty(used.legs[at], stretch, weights, limits)
+    }
+  }
+}
+
+proof fn vacant_leg_is_empty(leg: Leg, stretch: Stretch, weights: Seasons, limits: Limits) {
+  require weights.vacant.fill(leg.period.start, leg.period.end)
+
+  spec start = stretch.first().day
+  spec end = stretch.last().day
+  claim if leg.fits(stretch, weights, limits) {
+    start <= leg.period.start
+      and leg.period.end <= end
+      and (leg.units == 0 or not stretch.is_measured() or weights.vacant.fill(start, end))
+  }
+
+  meter.days_are_ordered(stretch)
+  if leg.fits(stretch, weights, limits) and not weights.vacant.fill(start, end) {
+    seasons.vacant_days_get_nothing(
+      weights,
+      stretch.metered_units(),
+      start,
+      end,
+      leg.period.start,
+      leg.period.end,
+    )
   }
 }

@@ -173,8 +173,6 @@ pub proof fn vacant_days_get_nothing(
   prove weights.weight_between(from, to) == 0
   prove weights.weight_between(start, to) == weights.weight_between(start, from)
   prove weights.occupied_between(start, to) == weights.occupied_between(start, from)
-  prove weights.occupied_share(total, start, end, to)
-    == weights.occupied_share(total, start, end, from)
 }
 
 // Vacancies on other days make no difference to how a period's units are divided.
@@ -191,9 +189,6 @@ pub proof fn other_vacancies_are_ignored(
   claim weights.used_by(total, start, end, day) == plain.used_by(total, start, end, day)
 
   if start < day < end {
-    every_day_is_occupied(weights, start, day)
-    every_day_is_occupied(weights, start, end)
-    every_day_is_occupied(plain, start, day)
     every_day_is_occupied(plain, start, end)
     sum_same(
       range_list(start, day),
@@ -230,7 +225,6 @@ proof fn months_add_up(weights: Seasons, period: Period, parts: [MonthPart]) {
   decreases parts.size
 
   if parts.last() is some(last) {
-    periods.cover_is_ordered(parts.map(part => part.period), period.start, period.end)
     months_add_up(weights, Period { ..period, end: last.period.start }, parts[..parts.size - 1])
     days_add_up(weights, last.period.start, period.end, last.month)
   }

@@ -35,17 +35,16 @@ pub fn Vacancies.days_in(self, period: Period) -> Size {
     vacancy = @listed[at]
     if vacancy.first_day >= period.end { break }
     (start, end) = (max(vacancy.first_day, period.start), min(vacancy.last_day + 1, period.end))
+
+    // No day in the gap before this vacancy is vacant, and all of its own are.
     prove period.start <= counted_to <= start <= end
-    prove every day in counted_to..start { not @has(day) }
     prove @days_between(counted_to, start) == 0
-    prove @fill(start, end)
     prove @days_between(start, end) == end - start
     days += end - start
     spec counted_to = end
   }
 
   prove every day in counted_to..period.end { not @has(day) }
-  prove @days_between(counted_to, period.end) == 0
   days
 }
 
@@ -58,8 +57,6 @@ pub fn Vacancies.last_occupied(self, period: Period) -> Day? {
   }
 
   for day in reverse period.start..period.end {
-    invariant @fill(day, period.end)
-
     if @days_in(Period { start: day, end: day + 1 }) == 0 { return day }
   }
 

@@ -49,6 +49,7 @@ One JSON object, as in [examples/winter.json](examples/winter.json). Dates are Y
 | `readings` | Each has `date`, `kind` (`actual` or `estimate`) and `value`. The first must be actual, and each later one ends a bill on the day before its date. The optional `charged` is what that bill came to, without tax or anything else that the rates don't cover. Without it, the old charge is worked out from the readings, with no units for a reading that's behind the one before. An actual reading after the first may have `confirmed_units`, and any reading that ends a catch-up bill may have `customer_at_fault`. |
 | `replacements` | Optional. Each has `date`, `old_final`, `new_initial` and `new_digits`, and may have `confirmed_units` for the old meter. Readings from that date on are of the new meter, and there must be at least one. |
 | `back_billing` | Optional. It has `months`, from 1 to 120, which is how far back the utility may bill, and `rebill_date`, when this rebill goes out, which is no earlier than the last reading. |
+| `vacancies` | Optional. Each has `first_day` and `last_day`, which are both included, and starts after the one before ends. Days outside the bills are ignored. An empty list or `null` counts as left out. |
 
 ## What's held
 Usage is measured only between real readings, so a reading below an estimate is just an overestimate. A reading below the last *real* one is a rollover, if that's plausible. A confirmed reading is always trusted. Otherwise these are held, and their bills are left as they were:
@@ -69,6 +70,28 @@ Correct the reading or the range, and run it again. If a real reading is right, 
 The reading is then trusted, and its bills share exactly those units, which may be more than a turn. Its old bill is taken to have missed any whole turns. Estimates are judged as before, and if the previous real reading is held, so are the bills between the two.
 
 The file is refused if the units don't take the dial from the previous real reading exactly to this one, or are on an estimate or the first reading.
+
+## Vacancies
+In [examples/vacant.json](examples/vacant.json) the customer was away all February, so it has `"vacancies": [{ "first_day": "2026-02-01", "last_day": "2026-02-28" }]`.
+
+```text
+Account V-1
+
+                                             Old     Old  Corrected  Corrected  Corrected
+First day   Last day    Reading  Kind      units  charge    reading      units     charge  Change  Notes
+2026-01-01  2026-01-31      300  estimate    300   45.50        620        620      77.50  +32.00
+2026-02-01  2026-02-28      600  estimate    300   44.00        620          0      14.00  -30.00  vacant for 28 days
+2026-03-01  2026-03-31     1240  actual      640   79.50       1240        620      77.50   -2.00  last estimate was 20 too low
+Rebilled    3 bills                         1240  169.00                  1240     169.00    0.00
+
+No adjustment.
+```
+
+A vacant day gets no corrected units. The other days between the same two real readings share them by seasonal weight, or by days if those all weigh zero. Vacant days are also passed over where a bill's corrected units are divided at a change of rate or at a back-billing cutoff. A corrected bill's notes begin with how many it has.
+
+A vacant day still pays its daily charge, and still counts towards the tiers' limits, `min_daily_units` and `max_daily_units`. So a long vacancy can leave a right reading held as too low, until it's confirmed. Old units, old charges and the number of units still estimated don't change.
+
+**Units are never dropped.** If a meter moved although every day between two real readings is vacant, its units are shared and priced as if none of those days were. Nothing is held, so check the dates if a wholly vacant bill has units. The same goes for units still estimated, if all of the new meter's days in the bill are vacant.
 
 ## Writing off what was billed too late
 [examples/late.json](examples/late.json) has `"back_billing": { "months": 12, "rebill_date": "2026-07-20" }`. Its table is the same as without that.
@@ -101,6 +124,7 @@ If a cutoff divides a bill, the earlier days are priced as a bill of their own, 
 If the customer blocked access, give the reading that ends the catch-up bill `"customer_at_fault": true`. That group's sum is then shown as `Not written off, customer at fault`. The field is refused, even if it's false, on any other reading or without `back_billing`.
 
 ## Limits
+- **Rebilling the same history shows an earlier write-off again,** and takes it off the final credit or charge again, since the file can't record that it was given. Once a rebill is settled, start the next file at the last actual reading that it covered. Leave out the replacements up to that day, and that reading's `confirmed_units` and `customer_at_fault`. If settled bills have to stay in the file, give each its corrected charge as `charged`. A catch-up bill that's longer than `months` still shows a write-off then. If its group's Changes are all zero, that was already given, so add it back to what the customer owes. If they aren't, compare it with the earlier report before crediting any of it.
 - **A replacement's bill belongs wholly to the group that it ends.** Its days on the new meter go by that group's cutoffs and `customer_at_fault`, even if the new meter's first real reading comes much later.
 - **A confirmation doesn't change how an estimate of nearly a turn is read.** On four digits, an estimate of 4500 after 5000 is taken to have billed nothing, even if the next reading, 4600, confirms 9,600 units. Nothing is held. If that estimate really billed 9,500 units, give it `charged` with what its bill came to, or the customer pays for them twice.
 - **A new meter's first estimate isn't compared with the old meter's final reading,** but only with the reading that starts its bill. After 40000, a confirmed final 44100 and a new meter at 43500, an estimate of 44200 adds 700 units, which the notes call `still estimated`. If it was an estimate of the old meter, add a real reading of the new one. Until there is one, set the estimate's `value` to `new_initial`, and give it `charged` with what its bill came to.
@@ -109,23 +133,28 @@ If the customer blocked access, give the reading that ends the catch-up bill `"c
 The proofs start from the file's fields, once its JSON is decoded, and end at the figures that the report is laid out from. For every account that's rebilled:
 
 **Readings and days**
-- Each of the file's readings, replacements and rates is used once, in order and unaltered, and its `back_billing` is read as it's written.
+- Each of the file's readings, replacements, rates and vacancies is used once, in order and unaltered, and its `back_billing` is read as it's written.
 - Each day from the first reading up to the last is in exactly one bill.
 
 **Units**
 - The units that are priced add up exactly to the usage between real readings, across rollovers and replacements, and no bill gets a negative amount.
 - That usage is exactly the `confirmed_units` where they're given. Where they aren't, corrected bills never share nine tenths of a turn or more.
-- Each bill gets the share that the seasonal weights give its own days.
+- Each bill gets the share that the seasonal weights give its own days, passing over the vacant ones as described above.
 - Counted from the real reading before, those units bring the dial to each corrected reading, and to exactly the value of the next real one.
 - There's one exception. Until a new meter has a real reading, the bill for its replacement also has the units of its first estimate, and never more of them than `max_daily_units` allows. It has none if that estimate fits the old meter, however many meters were put in during the bill.
 
 **Charges**
 - A corrected charge is the price of the bill's own days and corrected units, with each day under the rate in force on it and each unit in its own tier, rounded once. It's never negative.
-- In a bill with a replacement, each meter's units are priced on that meter's own days, or on the bill's last day if it has none.
-- An old charge is the `charged` that was given, or else the price of the bill's old units.
+- In a bill with a replacement, each meter's units are priced on that meter's own days, or, if it has none, on the bill's last day that isn't vacant, or else its last.
+- An old charge is the `charged` that was given, or else the price of the bill's old units with no day taken as vacant.
 - While each estimate since a real reading adds no more than `max_daily_units` allows, and under nine tenths of the dial, its old units are just what it added, however often the estimates go round the dial.
 - The old units from the last estimate to a confirmed reading are the confirmed units, less how far the estimates are taken to have moved the dial, less any whole turns. If the estimates were ahead, it counts as behind them.
 - The totals are those of the corrected bills, and the final credit or charge is the difference between the old and the corrected total, less everything that's written off.
+
+**Vacancies**
+- Wherever a meter's corrected units are divided, among bills, at a change of rate or at a cutoff, vacant days get none unless all of the days being divided are vacant. Vacancies outside those days don't affect that division.
+- A wholly vacant bill has no units, unless it overlaps or adjoins a time between two real readings that has no occupied day, or estimates that no real reading follows.
+- Each bill's count of vacant days is exact. The rules for holds, daily charges and tiers' limits take no account of them.
 
 **Write-offs**
 - The corrected bills are divided into groups at the catch-up bills, and each group's cutoffs, sum and dates are exactly those described above. Without `back_billing` there are no write-offs.
@@ -150,6 +179,7 @@ These are only tested:
 - How far estimates are taken to have moved the dial once one has gone backwards or jumped, which is only proved to land on the estimate's value. The old units come from that, and so does whether an estimate is too far off.
 - Which reading and reason a hold names, and the notes beside a bill.
 - That a wrong `back_billing` or a misplaced `customer_at_fault` is refused, and that neither field changes a row or a hold.
+- That wrong `vacancies` are refused, that an account has the same old units and old charges with and without its vacancies, and that the whole report is the same if none is in a bill.
 - Putting the figures in the report's columns and write-off lines, the Change column, and the exit code.
 
-src/model.tests compares every row, total, write-off and hold of the report with a day-by-day model. Its generated households have up to three tiers, dials of 3 to 12 digits, replacements, given charges, wrong readings, confirmed readings, back-billing limits, customers at fault, estimates that go round the dial and estimates that no real reading follows. Another test checks that true usage is paid for at the price in force between its real readings. test/large.py tries 50,000 bills, 50,000 confirmed meters, 50,000 write-offs and the largest numbers.
+src/model.tests compares every row, total, write-off and hold of the report with a day-by-day model. Its generated households have up to three tiers, dials of 3 to 12 digits, replacements, given charges, wrong readings, confirmed readings, back-billing limits, customers at fault, vacancies, estimates that go round the dial and estimates that no real reading follows. Another test checks that true usage is paid for at the price in force between its real readings. test/large.py tries 50,000 bills, 50,000 confirmed meters, 50,000 write-offs, 25,000 vacancies and the largest numbers.

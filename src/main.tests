@@ -7,6 +7,8 @@ const misread: Str = embed "../examples/misread.json"
 const misread_report: Str = embed "../examples/misread.txt"
 const late: Str = embed "../examples/late.json"
 const late_report: Str = embed "../examples/late.txt"
+const vacant: Str = embed "../examples/vacant.json"
+const vacant_report: Str = embed "../examples/vacant.txt"
 
 fn with_tool(scene: fn()) {
   scenarios.run(main, autostart: false, files: [("winter.json", winter)], scene)
@@ -622,30 +624,7 @@ test "wrong vacancies are refused, and the field is named" with scenarios {
 }
 
 test "a vacant month gets no units, and still pays its daily charge" with scenarios {
-  input = """
-    \{"account": "V-1", "meter_digits": 5, "max_daily_units": 60,
-      "rates": [\{"from": "2025-01-01", "daily_charge": 0.5, "unit_price": 0.1}],
-      "readings": [
-        \{"date": "2026-01-01", "kind": "actual", "value": 0},
-        \{"date": "2026-02-01", "kind": "estimate", "value": 300},
-        \{"date": "2026-03-01", "kind": "estimate", "value": 600},
-        \{"date": "2026-04-01", "kind": "actual", "value": 1240}],
-      "vacancies": [\{"first_day": "2026-02-01", "last_day": "2026-02-28"}]}
-    """
-  stdout = """
-    Account V-1
-
-                                                 Old     Old  Corrected  Corrected  Corrected
-    First day   Last day    Reading  Kind      units  charge    reading      units     charge  Change  Notes
-    2026-01-01  2026-01-31      300  estimate    300   45.50        620        620      77.50  +32.00
-    2026-02-01  2026-02-28      600  estimate    300   44.00        620          0      14.00  -30.00  vacant for 28 days
-    2026-03-01  2026-03-31     1240  actual      640   79.50       1240        620      77.50   -2.00  last estimate was 20 too low
-    Rebilled    3 bills                         1240  169.00                  1240     169.00    0.00
-
-    No adjustment.
-
-    """
-  expect_result(input, CommandResult { stdout })
+  expect_result(vacant, CommandResult { stdout: vacant_report })
 }
 
 test "only a corrected bill's own vacant days are noted" with scenarios {
@@ -827,4 +806,33 @@ test "a long vacancy's days are written without commas" with scenarios {
   with_tool(() => {
     expect run_command("", input: input).stdout.contains("  vacant for 1096 days\n")
   })
+}
+
+// README.md gives clerks these two remedies for a write-off that has already been given.
+fn expect_closing(limit: Str, readings: [Text], lines: Str) {
+  input = limited_account("A", limit, readings)
+  with_tool(() => {
+    expect run_command("", input: input).stdout.ends_with("\n\n{lines}\n")
+  })
+}
+
+test "an earlier write-off is shown again, unless the file starts after it" with scenarios {
+  limit = limit_of(12, "2026-08-10")
+  readings = low_estimates() + [reading_on("2026-08-01", "actual", 5770, `, "charged": 30`)]
+  again = "Written off: 81.00 for 2025-01-01 to 2025-06-30"
+  expect_closing(limit, readings, "{again}\nCredit to the customer: 80.00")
+  expect_closing(limit, readings[4..], "Further charge to the customer: 1.00")
+}
+
+test "with their corrected charges given, settled bills show only a long catch-up's write-off"
+    with scenarios {
+  readings: List<Text> = [
+    reading_on("2025-01-01", "actual", 0),
+    reading_on("2026-01-01", "estimate", 2000, `, "charged": 365`),
+    reading_on("2026-07-01", "actual", 5460, `, "charged": 181`),
+  ]
+
+  expect_closing(limit_of(12, "2026-08-10"), readings, "No adjustment.")
+  again = "Written off: 31.00 for 2025-01-01 to 2026-01-31"
+  expect_closing(limit_of(5, "2026-08-10"), readings, "{again}\nCredit to the customer: 31.00")
 }

@@ -45,7 +45,7 @@ One JSON object, as in [examples/winter.json](examples/winter.json). Dates are Y
 | `max_daily_units` | The most that this customer could plausibly average in a day. |
 | `min_daily_units` | The least. It's 0 if left out. |
 | `seasonal_weights` | Twelve numbers from 0 to 1,000,000, with up to four places, January first: how much a *day* of that month uses, compared with the others. They're equal if left out. |
-| `rates` | Each has `from`, `unit_price`, and optionally `daily_charge` and `tiers`. Units beyond a tier's `above` in a month cost its `unit_price`. A rate lasts until the next. |
+| `rates` | Each has `from`, `unit_price`, and optionally `daily_charge` and `tiers`. Units beyond a tier's `above` in a month cost its `unit_price`. A bill's days under one rate share one limit, so a quarter has three times `above`, whichever month uses it. A rate lasts until the next. |
 | `readings` | Each has `date`, `kind` (`actual` or `estimate`) and `value`. The first must be actual, and each later one ends a bill on the day before its date. The optional `charged` is what that bill came to, without tax or anything else that the rates don't cover. Without it, the old charge is worked out from the readings, with no units for a reading that's behind the one before. An actual reading after the first may have `confirmed_units`, and any reading that ends a catch-up bill may have `customer_at_fault`. |
 | `replacements` | Optional. Each has `date`, `old_final`, `new_initial` and `new_digits`, and may have `confirmed_units` for the old meter. Readings from that date on are of the new meter, and there must be at least one. |
 | `back_billing` | Optional. It has `months`, from 1 to 120, which is how far back the utility may bill, and `rebill_date`, when this rebill goes out, which is no earlier than the last reading. |
@@ -130,7 +130,11 @@ If the customer blocked access, give the reading that ends the catch-up bill `"c
 - **A new meter's first estimate isn't compared with the old meter's final reading,** but only with the reading that starts its bill. After 40000, a confirmed final 44100 and a new meter at 43500, an estimate of 44200 adds 700 units, which the notes call `still estimated`. If it was an estimate of the old meter, add a real reading of the new one. Until there is one, set the estimate's `value` to `new_initial`, and give it `charged` with what its bill came to.
 
 ## What's proved
-The proofs start from the file's fields, once its JSON is decoded, and end at the figures that the report is laid out from. For every account that's rebilled:
+The proofs start from the file's fields, once its JSON is decoded, and end at the figures that the report is laid out from.
+
+Several rules share one gap. An estimate may go backwards, or jump by more than `max_daily_units` allows or by at least nine tenths of a turn. From there to the next real reading, how far the estimates moved the dial is only tested. That decides their old units, any units still estimated, and whether they're held. [REVIEWS.md](REVIEWS.md) has a case where it's wrong.
+
+For every account that's rebilled:
 
 **Readings and days**
 - Each of the file's readings, replacements, rates and vacancies is used once, in order and unaltered, and its `back_billing` is read as it's written.
@@ -141,23 +145,23 @@ The proofs start from the file's fields, once its JSON is decoded, and end at th
 - That usage is exactly the `confirmed_units` where they're given. Where they aren't, corrected bills never share nine tenths of a turn or more.
 - Each bill gets the share that the seasonal weights give its own days, passing over the vacant ones as described above.
 - Counted from the real reading before, those units bring the dial to each corrected reading, and to exactly the value of the next real one.
-- There's one exception. Until a new meter has a real reading, the bill for its replacement also has the units of its first estimate, and never more of them than `max_daily_units` allows. It has none if that estimate fits the old meter, however many meters were put in during the bill.
+- Only one kind of corrected bill has units that weren't measured. Until a new meter has a real reading, the bill in which it was put in also has the units of its first estimate, and never more of them than `max_daily_units` allows. They're never charged if that estimate also fits the old meter.
 
 **Charges**
-- A corrected charge is the price of the bill's own days and corrected units, with each day under the rate in force on it and each unit in its own tier, rounded once. It's never negative.
-- In a bill with a replacement, each meter's units are priced on that meter's own days, or, if it has none, on the bill's last day that isn't vacant, or else its last.
-- An old charge is the `charged` that was given, or else the price of the bill's old units with no day taken as vacant.
-- While each estimate since a real reading adds no more than `max_daily_units` allows, and under nine tenths of the dial, its old units are just what it added, however often the estimates go round the dial.
-- The old units from the last estimate to a confirmed reading are the confirmed units, less how far the estimates are taken to have moved the dial, less any whole turns. If the estimates were ahead, it counts as behind them.
+- A corrected charge is the price of the bill's own days and corrected units, with each day under the rate in force on it. Each rate's tiers apply to all of the bill's days under that rate together. The charge is rounded once, and is never negative.
+- In a bill with a replacement, each meter's corrected units are priced on that meter's own days. A meter that's read on the day it was put in takes the bill's last day that isn't vacant, or its very last if they all are.
+- An old charge is the `charged` that was given, or else the price of the bill's old units with no day taken as vacant. Two parts of that are only tested, and both affect the final credit or charge: finding the old units up to a real reading that isn't confirmed, as in most catch-up bills, and keeping each meter's old units on its own days.
+- Outside the gap above, an estimate's old units are just what it added to the dial, however often the estimates go round.
+- The old units from the last estimate to a confirmed reading are the confirmed units, less how far the estimates are taken to have moved the dial, less any whole turns. If the estimates had gone past the confirmed units, the reading counts as behind the one before.
 - The totals are those of the corrected bills, and the final credit or charge is the difference between the old and the corrected total, less everything that's written off.
 
 **Vacancies**
 - Wherever a meter's corrected units are divided, among bills, at a change of rate or at a cutoff, vacant days get none unless all of the days being divided are vacant. Vacancies outside those days don't affect that division.
-- A wholly vacant bill has no units, unless it overlaps or adjoins a time between two real readings that has no occupied day, or estimates that no real reading follows.
-- Each bill's count of vacant days is exact. The rules for holds, daily charges and tiers' limits take no account of them.
+- A wholly vacant bill has no corrected units, if each of its meters has an occupied day between the real readings on either side.
+- Each bill's count of vacant days is exact. For holds, daily charges and tiers' limits, they count like any other day.
 
 **Write-offs**
-- The corrected bills are divided into groups at the catch-up bills, and each group's cutoffs, sum and dates are exactly those described above. Without `back_billing` there are no write-offs.
+- The corrected bills are divided into groups at the catch-up bills, and each group's cutoffs, sum and dates are exactly those described above. Gathering those bills in date order is only tested. Without `back_billing` there are no write-offs.
 - Write-offs never leave a customer worse off, and all else that's proved here holds with or without them.
 - Unless the customer was at fault, a group's days before its catch-up's cutoff never cost more, after the write-off, than its earlier bills charged for them. Where the cutoff divides a bill, both its old and its corrected charge are divided by the fraction above, to the nearest cent.
 - Unless the customer was at fault, a group that's wholly before the rebill's cutoff never brings a further charge.
@@ -173,10 +177,9 @@ src/promises.stet states the main promises, and `is_rebilled` in src/statement.s
 ## What's only checked or tested
 Nothing is proved about the Python. The days and divisions that it returns are checked on every call, and the proofs above hold for any answer that passes.
 
-These are only tested:
+Besides the gaps named above, these are only tested:
 - Decoding the JSON, and passing the account's daily range and seasonal weights on from it.
 - That a valid file is accepted, and doesn't make the program stop. The proofs only cover an account that's rebilled.
-- How far estimates are taken to have moved the dial once one has gone backwards or jumped, which is only proved to land on the estimate's value. The old units come from that, and so does whether an estimate is too far off.
 - Which reading and reason a hold names, and the notes beside a bill.
 - That a wrong `back_billing` or a misplaced `customer_at_fault` is refused, and that neither field changes a row or a hold.
 - That wrong `vacancies` are refused, that an account has the same old units and old charges with and without its vacancies, and that the whole report is the same if none is in a bill.

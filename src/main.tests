@@ -836,3 +836,90 @@ test "with their corrected charges given, settled bills show only a long catch-u
   again = "Written off: 31.00 for 2025-01-01 to 2026-01-31"
   expect_closing(limit_of(5, "2026-08-10"), readings, "{again}\nCredit to the customer: 31.00")
 }
+
+test "an estimate that steps back past zero is held, and billed no units" with scenarios {
+  readings = [
+    `{"date": "2026-01-01", "kind": "actual", "value": 3}`,
+    `{"date": "2026-07-01", "kind": "estimate", "value": 9998}`,
+    `{"date": "2026-08-01", "kind": "actual", "value": 2800}`,
+  ]
+  input = flat_rate_account("F-1", 4, readings)
+  stdout = """
+    Account F-1
+
+                                                 Old     Old  Corrected  Corrected  Corrected
+    First day   Last day    Reading  Kind      units  charge    reading      units     charge  Change  Notes
+    2026-01-01  2026-06-30     9998  estimate      0    0.00          -          -          -       -  HELD
+    2026-07-01  2026-07-31     2800  actual     2802  280.20          -          -          -       -  HELD
+    Rebilled    0 bills                            0    0.00                     0       0.00    0.00
+
+    No adjustment.
+
+    Held for a clerk:
+    - the estimate of 9998 on 2026-07-01 could be a step back
+      (measured from the reading of 3 on 2026-01-01)
+
+    """
+  expect_result(input, CommandResult { exit_code: 1, stdout })
+}
+
+test "a step back is held unless its bills give charged, and half a turn isn't one" with scenarios {
+  readings = [
+    `{"date": "2026-01-01", "kind": "actual", "value": 3}`,
+    `{"date": "2026-07-01", "kind": "estimate", "value": 9998, "charged": 0}`,
+    `{"date": "2026-08-01", "kind": "actual", "value": 2800, "charged": 280.2}`,
+    `{"date": "2026-11-01", "kind": "estimate", "value": 7800}`,
+    `{"date": "2026-12-01", "kind": "actual", "value": 8000}`,
+    `{"date": "2027-01-01", "kind": "estimate", "value": 8300}`,
+    `{"date": "2027-02-01", "kind": "estimate", "value": 8200}`,
+    `{"date": "2027-03-01", "kind": "actual", "value": 8900}`,
+  ]
+  input = flat_rate_account("F-2", 4, readings)
+  stdout = """
+    Account F-2
+
+                                                 Old     Old  Corrected  Corrected  Corrected
+    First day   Last day    Reading  Kind      units  charge    reading      units     charge   Change  Notes
+    2026-01-01  2026-06-30     9998  estimate      0    0.00       2391       2388     238.80  +238.80
+    2026-07-01  2026-07-31     2800  actual     2802  280.20       2800        409      40.90  -239.30  last estimate was 2393 too low
+    2026-08-01  2026-10-31     7800  estimate   5000  500.00       6721       3921     392.10  -107.90
+    2026-11-01  2026-11-30     8000  actual      200   20.00       8000       1279     127.90  +107.90  last estimate was 1079 too high
+    2026-12-01  2026-12-31     8300  estimate    300   30.00          -          -          -        -  HELD
+    2027-01-01  2027-01-31     8200  estimate      0    0.00          -          -          -        -  HELD
+    2027-02-01  2027-02-28     8900  actual      700   70.00          -          -          -        -  HELD
+    Rebilled    4 bills                         8002  800.20                  7997     799.70    -0.50
+
+    Credit to the customer: 0.50
+
+    Held for a clerk:
+    - the estimate of 8200 on 2027-02-01 could be a step back
+      (measured from the estimate of 8300 on 2027-01-01)
+
+    """
+  expect_result(input, CommandResult { exit_code: 1, stdout })
+}
+
+test "a new meter's first estimate that steps back is held, even with charged" with scenarios {
+  readings = [
+    `{"date": "2026-01-01", "kind": "actual", "value": 40000}`,
+    `{"date": "2026-07-01", "kind": "estimate", "value": 9998, "charged": 10}`,
+  ]
+  replacement = `{"date": "2026-01-10", "old_final": 40100, "new_initial": 3, "new_digits": 4}`
+  input = flat_rate_account("F-3", 5, readings, replacement)
+  stdout = """
+    Account F-3
+
+                                                 Old     Old  Corrected  Corrected  Corrected
+    First day   Last day    Reading  Kind      units  charge    reading      units     charge  Change  Notes
+    2026-01-01  2026-06-30     9998  estimate     95   10.00          -          -          -       -  HELD
+    Rebilled    0 bills                            0    0.00                     0       0.00    0.00
+
+    No adjustment.
+
+    Held for a clerk:
+    - the estimate of 9998 on 2026-07-01 could be a step back
+      (measured from the new meter's initial reading of 3 on 2026-01-10)
+
+    """
+  expect_result(input, CommandResult { exit_code: 1, stdout })
+}

@@ -154,6 +154,34 @@ proof fn no_reading_is_inside_bill(run: Run, bills: [Usage], at: Size) {
   prove every each in 0..at { bills[each].period.end <= bills[at].period.start }
 }
 
+// Suppose that an estimate was made by moving the reading before it less than half a turn, either
+// way. If corrected bills have an old or a corrected charge that's worked out from it, then it went
+// forward, and it's taken to have billed just the units that it added.
+pub proof fn no_charge_rests_on_a_step_back(
+  customer: Account,
+  rebilled: [RebilledRun],
+  at: Size,
+  stretch: Stretch,
+  estimate: Size,
+  moved: Int,
+) {
+  require is_rebilled(customer, rebilled), at < rebilled.size
+  require any bill in rebilled[at].bills { bill.outcome is :corrected(_) }
+  require customer.runs[at].stretches.has(stretch), 0 < estimate < stretch.readings.size
+
+  spec before = stretch.readings[estimate - 1]
+  spec reading = stretch.readings[estimate]
+
+  require not reading.kind.is_real, 2 * moved.abs() < stretch.dial.turn
+  require reading.value == (before.value + moved).floor_mod(stretch.dial.turn)
+  require not customer.runs[at].has_every_charge()
+    or (before.kind == :installed and not stretch.is_measured())
+
+  claim moved >= 0
+  claim customer.limits.position(stretch, estimate)
+    == customer.limits.position(stretch, estimate - 1) + moved
+}
+
 // An account with no faulty reading has nothing held.
 pub proof fn nothing_is_held_without_cause(customer: Account, rebilled: [RebilledRun]) {
   require is_rebilled(customer, rebilled)

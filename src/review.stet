@@ -246,6 +246,30 @@ pub fn Limits.positions(self, stretch: Stretch) -> List<Int> {
   positions
 }
 
+// An estimate is taken to have gone the same way, and just as far, if all of the meter's readings
+// are moved round the dial by the same amount.
+pub proof fn estimates_ignore_place_on_dial(
+  limits: Limits,
+  stretch: Stretch,
+  moved: Stretch,
+  shift: Units,
+  at: Size,
+) {
+  require moved.dial == stretch.dial, moved.readings.size == stretch.readings.size
+  require every each, reading in stretch.readings {
+    moved.readings[each]
+      == Reading { ..reading, value: (reading.value + shift) % stretch.dial.turn }
+  }
+
+  require at < stretch.readings.size, at == 0 or not stretch.readings[at].kind.is_real
+  claim limits.position(moved, at) == limits.position(stretch, at)
+  decreases at
+
+  if at > 0 {
+    estimates_ignore_place_on_dial(limits, stretch, moved, shift, at - 1)
+  }
+}
+
 // If each estimate added plausible units to the reading before, those are just the units that it's
 // taken to have billed, however often the estimates went round the dial.
 pub proof fn plausible_estimates_are_followed(limits: Limits, stretch: Stretch, billed: [Int]) {

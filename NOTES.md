@@ -18,6 +18,7 @@
 12. Unless the customer was at fault, a group that's wholly before the rebill's cutoff never brings a further charge.
 13. Vacancies never change a bill's old units or old charge.
 14. An account with no vacant day in any bill gets the same report as it would without `vacancies`.
+15. Which way an estimate went doesn't depend on where on the dial the readings fall.
 
 ## Other rules
 - Only whole units are shared. What's rounded off one bill is carried into the next.
@@ -33,7 +34,7 @@
 - A tier's limit is for a calendar month. Part of a month gets a share of it, rounded to the nearest unit. A bill is rounded once, to the nearest cent. Halves go up.
 - A bill between two actual readings is repriced too, so it changes only if its `charged` disagrees with the rates, or a vacancy moves units across a change of rate.
 - An estimate carries on from the estimate before it, so estimates can add up to more than a turn of the dial. It went forward if that's the shorter way round, or is within `max_daily_units` and under nine tenths of a turn. Otherwise it went back.
-- An estimate is measured from the real reading instead if it's the first after that, follows one that's too far off, or would be a long fall to behind the real reading.
+- An estimate is measured from the real reading instead if it's the first after that, follows one that's too far off, or would be a fall of over a tenth of a turn to behind the real reading. The same rule says which way it went.
 - A replacement doesn't end a bill. Its two readings are real, so the old meter's estimates are corrected even if the new meter has only estimates so far. The bill for the replacement then takes the new meter's units from its first estimate, unless that's held.
 - A replacement needs a final reading. For a dead meter, a clerk has to supply an agreed one.
 - The bills between two actual readings are held together, and so are those that start from a held real reading.

@@ -317,16 +317,21 @@ fn complaint(from: Mark, to: Mark, min_daily: Int) -> Str? {
   if 10 * fits[0] >= 9 * from.turn() { "could be a small step back past zero" } else { none }
 }
 
+// How far an estimate went from an earlier mark.
+fn estimated_step(from: Mark, to: Mark) -> Int {
+  forward = (to.value() - from.value()).floor_mod(to.turn())
+  longest = max(to.turn() / 2, min(most(from, to), to.turn() * 9 / 10 - 1))
+  if forward <= longest { forward } else { forward - to.turn() }
+}
+
 // Where an estimate is, going by the estimate before it, if that's any guide.
 fn carried_on(from: Mark, before: Mark, mark: Mark) -> Int? {
-  if mark.is_real() or before.is_real() { return none }
+  if before.is_real() { return none }
   if (before.position - from.position).abs() > most(from, before) { return none }
 
-  step = (mark.value() - before.value()).floor_mod(mark.turn())
-  longest = max(mark.turn() / 2, min(most(before, mark), mark.turn() * 9 / 10 - 1))
-  if step <= longest { return before.position + step }
-  behind = before.position + step - mark.turn()
-  if behind >= from.position or is_just_behind(before, mark) { behind } else { none }
+  step = estimated_step(before, mark)
+  position = before.position + step
+  if 10 * step >= -mark.turn() or position >= from.position { position } else { none }
 }
 
 // Forgets the true positions, and takes each from what the dial showed, as the old bills did.
@@ -336,8 +341,9 @@ fn at_face_value(take marks: List<Mark>) -> List<Mark> {
     if mark.confirmed is some(units) {
       mark.position = from.position + units
       while mark.position - before.position >= mark.turn() { mark.position -= mark.turn() }
-    } else if carried_on(from, before, mark) is some(position) {
-      mark.position = position
+    } else if not mark.is_real() {
+      mark.position =
+        carried_on(from, before, mark) else (from.position + estimated_step(from, mark))
     } else if mark.kind != :installed {
       forward = (mark.value() - from.value()).floor_mod(from.turn())
       is_forward =

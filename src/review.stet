@@ -145,7 +145,7 @@ pub proof fn billed_estimate_is_in_reach(limits: Limits, run: Run) {
   require not run.latest().is_measured()
 
   spec stretch = run.latest()
-  claim limits.face_value(stretch.dial, stretch.first(), stretch.readings[1])
+  claim limits.step(stretch.dial, stretch.first(), stretch.readings[1])
     <= limits.max_daily * max(stretch.readings[1].day - stretch.first().day, 1)
 }
 
@@ -162,9 +162,21 @@ pub proof fn missed_replacement_is_a_fault(limits: Limits, run: Run, at: Size, a
   claim not limits.finds_no_fault(run)
 }
 
-// How far an old bill took the dial to be past a real reading, which is negative if it was behind.
-// A lower value counts as a rollover if that's plausible, or is the shorter way round.
-pub fn Limits.face_value(self, dial: Dial, from: Reading, to: Reading) -> Int {
+// How far an estimate went from an earlier reading, which is negative if it went back. It went
+// forward if that's the shorter way round, or is plausible and under nine tenths of a turn.
+pub fn Limits.step(self, dial: Dial, from: Reading, to: Reading) -> Int {
+  require dial.can_show(from.value), dial.can_show(to.value)
+  claim result.abs() < dial.turn and (from.value + result).floor_mod(dial.turn) == to.value
+
+  forward = dial.advance(from.value, to.value)
+  back = dial.turn - forward
+  is_plausible = forward <= @most(from, to) and back > dial.turn / 10
+  if forward <= back or is_plausible { forward } else { -back }
+}
+
+// How far an old bill took a real reading to be past the one before, which is negative if it was
+// behind. A lower value counts as a rollover if that's plausible, or is the shorter way round.
+fn Limits.face_value(self, dial: Dial, from: Reading, to: Reading) -> Int {
   require dial.can_show(from.value), dial.can_show(to.value)
   claim result.abs() < dial.turn and (from.value + result).floor_mod(dial.turn) == to.value
 
@@ -205,24 +217,19 @@ fn Limits.next_position(self, stretch: Stretch, at: Int, earlier: i128) -> i128 
     return confirmed_position(dial, units, earlier)
   }
 
-  afresh = @face_value(dial, stretch.first(), reading)
-  if before.kind.is_real or reading.kind.is_real or @is_wild(stretch, before, earlier) {
-    return afresh
-  }
-
-  forward = dial.advance(before.value, reading.value)
-  back = dial.turn - forward
-  if forward <= back or (forward <= @most(before, reading) and back > dial.turn / 10) {
-    return earlier + forward
-  }
+  if reading.kind.is_real { return @face_value(dial, stretch.first(), reading) }
+  afresh = @step(dial, stretch.first(), reading)
+  if before.kind.is_real or @is_wild(stretch, before, earlier) { return afresh }
 
   // What looks like a long fall to behind the real reading may be a catch-up.
-  if back <= earlier or is_just_behind(dial, before, reading) { earlier - back } else { afresh }
+  moved = @step(dial, before, reading)
+  is_long_fall = -moved > dial.turn / 10
+  if is_long_fall and earlier + moved < 0 { afresh } else { earlier + moved }
 }
 
 pub spec fn Limits.position(self, stretch: Stretch, at: Int) -> i128 {
-  claim if at == 1 and stretch.readings[1].confirmed_units is none {
-    result == @face_value(stretch.dial, stretch.first(), stretch.readings[1])
+  claim if at == 1 and not stretch.readings[1].kind.is_real {
+    result == @step(stretch.dial, stretch.first(), stretch.readings[1])
   }
 
   claim if 0 <= at < stretch.readings.size { lands_on_reading(stretch, at, result) }
@@ -267,7 +274,29 @@ pub proof fn estimates_ignore_place_on_dial(
 
   if at > 0 {
     estimates_ignore_place_on_dial(limits, stretch, moved, shift, at - 1)
+    step_ignores_place_on_dial(limits, stretch.dial, stretch.first(), stretch.readings[at], shift)
+    step_ignores_place_on_dial(
+      limits,
+      stretch.dial,
+      stretch.readings[at - 1],
+      stretch.readings[at],
+      shift,
+    )
   }
+}
+
+proof fn step_ignores_place_on_dial(
+  limits: Limits,
+  dial: Dial,
+  from: Reading,
+  to: Reading,
+  shift: Units,
+) {
+  require dial.can_show(from.value), dial.can_show(to.value)
+
+  spec moved_from = Reading { ..from, value: (from.value + shift) % dial.turn }
+  spec moved_to = Reading { ..to, value: (to.value + shift) % dial.turn }
+  claim limits.step(dial, moved_from, moved_to) == limits.step(dial, from, to)
 }
 
 // If each estimate added plausible units to the reading before, those are just the units that it's
@@ -353,7 +382,7 @@ fn Limits.review_replacement(self, run: Run) -> Hold? {
   latest = run.latest()
   if latest.is_measured() { return none }
   (since, reading) = (replaced.next_to_last(), latest.readings[1])
-  added = @face_value(latest.dial, latest.first(), reading)
+  added = @step(latest.dial, latest.first(), reading)
   if added <= 0 or @is_wild(latest, reading, added) { return none }
 
   proof meter.stretches_are_ordered(run)

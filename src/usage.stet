@@ -168,7 +168,7 @@ fn keep_estimates(stretch: Stretch, limits: Limits) -> List<Usage> {
   }
 
   claim result[0].still_estimated
-    == max(limits.face_value(stretch.dial, stretch.first(), stretch.readings[1]), 0)
+    == max(limits.step(stretch.dial, stretch.first(), stretch.readings[1]), 0)
 
   spans = stretch.spans()
   billed = limits.positions(stretch)
@@ -227,7 +227,7 @@ pub spec fn Usage.fits(
       and @corrected_value == @reading.value
       and own_units
         == @still_estimated
-        == max(limits.face_value(stretch.dial, first, stretch.readings[1]), 0)
+        == max(limits.step(stretch.dial, first, stretch.readings[1]), 0)
   } else {
     not @reading.kind.is_real
   }

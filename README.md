@@ -62,6 +62,9 @@ Usage is measured only between real readings, so a reading below an estimate is 
 
 That last rule goes by the numbers alone. It can't detect an estimate of the old meter that's behind the reading that starts its bill, or further ahead than `max_daily_units` allows, or an estimate of the new meter that's simply wrong. Any of those is charged if it's within the new meter's range, and the bill's notes end with how many units are `still estimated`. Nor can it tell a good estimate of the new meter that happens to fit the old one, so that's held too.
 
+These are held as a precaution, so **they can hold true readings.** They're listed in date order, and only for bills that no hold above covers, so one may appear once another is released.
+- `could be a step back`: an estimate that's more than half a turn forward from the reading before it on its meter, as every short step back is. On four digits, that's 4998 after 5003, 9998 after 3, or a true 6000 after 0. The numbers can't show what its bill charged.
+
 ## Releasing a hold
 Correct the reading or the range, and run it again. If a real reading is right, give it `confirmed_units`: what that meter recorded since its previous real reading, from 0 to 10^12. Nothing else releases usage of nine tenths of a turn or more.
 
@@ -70,6 +73,8 @@ Correct the reading or the range, and run it again. If a real reading is right, 
 The reading is then trusted, and its bills share exactly those units, which may be more than a turn. Its old bill is taken to have missed any whole turns. Estimates are judged as before, and if the previous real reading is held, so are the bills between the two.
 
 The file is refused if the units don't take the dial from the previous real reading exactly to this one, or are on an estimate or the first reading.
+
+An estimate can't be confirmed. If one that's too far off or `could be a step back` is what was really billed, give `charged` for every bill between the actual readings around it, or since the last one if none follows. A new meter's first estimate also needs a real reading of that meter. Until there is one, set the estimate's `value` to `new_initial`, and give it `charged`.
 
 ## Vacancies
 In [examples/vacant.json](examples/vacant.json) the customer was away all February, so it has `"vacancies": [{ "first_day": "2026-02-01", "last_day": "2026-02-28" }]`.
@@ -126,7 +131,6 @@ If the customer blocked access, give the reading that ends the catch-up bill `"c
 ## Limits
 - **Rebilling the same history shows an earlier write-off again,** and takes it off the final credit or charge again, since the file can't record that it was given. Once a rebill is settled, start the next file at the last actual reading that it covered. Leave out the replacements up to that day, and that reading's `confirmed_units` and `customer_at_fault`. If settled bills have to stay in the file, give each its corrected charge as `charged`. A catch-up bill that's longer than `months` still shows a write-off then. If its group's Changes are all zero, that was already given, so add it back to what the customer owes. If they aren't, compare it with the earlier report before crediting any of it.
 - **A replacement's bill belongs wholly to the group that it ends.** Its days on the new meter go by that group's cutoffs and `customer_at_fault`, even if the new meter's first real reading comes much later.
-- **A confirmation doesn't change how an estimate of nearly a turn is read.** On four digits, an estimate of 4500 after 5000 is taken to have billed nothing, even if the next reading, 4600, confirms 9,600 units. Nothing is held. If that estimate really billed 9,500 units, give it `charged` with what its bill came to, or the customer pays for them twice.
 - **A new meter's first estimate isn't compared with the old meter's final reading,** but only with the reading that starts its bill. After 40000, a confirmed final 44100 and a new meter at 43500, an estimate of 44200 adds 700 units, which the notes call `still estimated`. If it was an estimate of the old meter, add a real reading of the new one. Until there is one, set the estimate's `value` to `new_initial`, and give it `charged` with what its bill came to.
 
 ## What's proved

@@ -167,12 +167,8 @@ test "a corrected bill's notes end with its estimated units" with scenarios {
     `{"date": "2026-01-01", "kind": "actual", "value": 40000}`,
     `{"date": "2026-02-01", "kind": "estimate", "value": 1100}`,
   ]
-  (new_initial, ending) = each(
-    (0, "; 1100 units still estimated"),
-    (1099, "; 1 unit still estimated"),
-    (1100, ""),
-    (1101, ""),
-  )
+  (new_initial, ending) =
+    each((0, "; 1100 units still estimated"), (1099, "; 1 unit still estimated"), (1100, ""))
   replacement = """
     \{"date": "2026-01-11", "old_final": 40100, "new_initial": {new_initial}, "new_digits": 5}
     """
@@ -544,18 +540,22 @@ test "held bills get no write-off" with scenarios {
 }
 
 // README.md gives clerks these two remedies.
-test "charged keeps an estimate of nearly a turn from being paid twice" with scenarios {
-  (more, verdict) =
-    each(("", "Further charge to the customer: 950.00"), (`, "charged": 950`, "No adjustment."))
+test "an estimate of nearly a turn is held until its bills give charged" with scenarios {
+  held = "could be a step back\n  (measured from the reading of 5000 on 2026-01-01)"
+  (on_estimate, on_actual, ending) = each(
+    ("", "", held),
+    (`, "charged": 950`, "", held),
+    (`, "charged": 950`, `, "charged": 10`, "\n\nNo adjustment."),
+  )
   readings: List<Text> = [
     reading_on("2026-01-01", "actual", 5000),
-    reading_on("2026-06-01", "estimate", 4500, more),
-    reading_on("2026-07-01", "actual", 4600, `, "confirmed_units": 9600`),
+    reading_on("2026-06-01", "estimate", 4500, on_estimate),
+    reading_on("2026-07-01", "actual", 4600, ", \"confirmed_units\": 9600{on_actual}"),
   ]
 
   input = flat_rate_account("A", 4, readings.map(entry => entry[..]))
   with_tool(() => {
-    expect run_command("", input: input).stdout.ends_with("\n\n{verdict}\n")
+    expect run_command("", input: input).stdout.ends_with("{ending}\n")
   })
 }
 

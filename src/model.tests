@@ -363,16 +363,25 @@ fn group_of(marks: [Mark], at: Int) -> Int { marks[..at].count(mark => mark.kind
 
 data HeldMark { at: Int, since: Mark, why: Text }
 
-fn estimate_complaint(marks: [Mark], at: Int, from: Mark) -> Str? {
-  if (marks[at].position - from.position).abs() <= most(from, marks[at]) { return none }
+// Whether any of the bills that would be held with this mark has no `charged`.
+fn lacks_a_charge(marks: [Mark], at: Int) -> Bool {
   for other, mark in marks {
     if mark.ends_bill() and mark.charged is none and group_of(marks, other) == group_of(marks, at) {
-      return "is too far off to work out the old charges from"
+      return true
     }
   }
 
-  is_billed = marks[at - 1].kind == :installed and not marks[at..].any(mark => mark.is_real())
-  if is_billed { "is too far off to bill the new meter from" } else { none }
+  false
+}
+
+fn is_billed_as_estimated(marks: [Mark], at: Int) -> Bool {
+  marks[at - 1].kind == :installed and not marks[at..].any(mark => mark.is_real())
+}
+
+fn estimate_complaint(marks: [Mark], at: Int, from: Mark) -> Str? {
+  if (marks[at].position - from.position).abs() <= most(from, marks[at]) { return none }
+  if lacks_a_charge(marks, at) { return "is too far off to work out the old charges from" }
+  if is_billed_as_estimated(marks, at) { "is too far off to bill the new meter from" } else { none }
 }
 
 // The mark that starts a new meter's first bill, if that bill's estimate would be charged for and
@@ -384,6 +393,18 @@ fn old_meter_mark(marks: [Mark], at: Int) -> Mark? {
   opening = marks[..at].last_where(each => each.ends_bill()) else panic("the first is actual")
   for added in 0..=most(opening, mark) {
     if (opening.value() + added) % opening.turn() == mark.value() { return opening }
+  }
+
+  none
+}
+
+// A hold that's listed only if its bills have no other.
+fn precaution(marks: [Mark], at: Int) -> HeldMark? {
+  (before, mark) = (marks[at - 1], marks[at])
+  if mark.is_real() { return none }
+  if 2 * (mark.value() - before.value()).floor_mod(mark.turn()) > mark.turn()
+      and (lacks_a_charge(marks, at) or is_billed_as_estimated(marks, at)) {
+    return HeldMark { at, since: before, why: "could be a step back" }
   }
 
   none
@@ -417,7 +438,14 @@ fn held_marks(marks: [Mark], min_daily: Int) -> List<HeldMark> {
     if mark.is_real() and not is_disputed { trusted = mark }
   }
 
-  held
+  covered = held.map(hold => group_of(marks, hold.at))
+  for at in 1..marks.size {
+    if not covered.has(group_of(marks, at)) and precaution(marks, at) is some(hold) {
+      held.push(hold)
+    }
+  }
+
+  held.sorted_by(hold => hold.at)
 }
 
 // Its write-offs

@@ -180,6 +180,8 @@ pub proof fn no_charge_rests_on_a_step_back(
   claim moved >= 0
   claim customer.limits.position(stretch, estimate)
     == customer.limits.position(stretch, estimate - 1) + moved
+
+  review.relied_on_estimate_went_forward(customer.limits, customer.runs[at], stretch, estimate)
 }
 
 // An account with no faulty reading has nothing held.

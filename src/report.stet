@@ -183,6 +183,7 @@ table complaint(doubt: Doubt) -> Str {
   :wild_new_meter => "is too far off to bill the new meter from"
   :fits_old_meter => "could be an estimate of the old meter"
   :follows_held   => "can't be billed until an earlier hold is settled"
+  :step_back      => "could be a step back"
 }
 
 fn hold_line(hold: Hold) -> Text {

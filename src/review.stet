@@ -1,4 +1,6 @@
 // Decides which readings are implausible, and so are held for a clerk.
+part precautions
+
 import ./meter { Dial, Reading, Run, Stretch }
 import ./shares { Units }
 
@@ -22,6 +24,7 @@ pub type Doubt =
   | wild_new_meter  // It would be billed as a new meter's usage, with no real reading to go by.
   | fits_old_meter  // It may have been made without knowing of the replacement.
   | follows_held    // It can only be measured from a reading that's held.
+  | step_back       // It's an estimate that's more than half a turn on from the reading before.
 
 pub data Hold { reading: Reading, since: Reading, doubt: Doubt }
 
@@ -134,10 +137,14 @@ spec fn Limits.may_have_missed_replacement(self, run: Run) -> Bool {
     and (guess.value - opening.value).floor_mod(turn) <= @max_daily * (guess.day - opening.day)
 }
 
-pub spec fn Limits.finds_no_fault(self, run: Run) -> Bool {
+spec fn Limits.is_believable(self, run: Run) -> Bool {
   not @may_have_missed_replacement(run) and every stretch in run.stretches {
     @is_plausible(stretch) and @has_usable_estimates(stretch, run.has_every_charge())
   }
+}
+
+pub spec fn Limits.finds_no_fault(self, run: Run) -> Bool {
+  @is_believable(run) and needs_no_precaution(run)
 }
 
 pub proof fn billed_estimate_is_in_reach(limits: Limits, run: Run) {
@@ -347,30 +354,26 @@ pub proof fn old_bill_misses_only_whole_turns(limits: Limits, stretch: Stretch, 
 
 // An estimate matters if the old charges are worked out from it. A new meter's first estimate also
 // goes into the corrected bill for the replacement, until that meter has a real reading.
+fn is_relied_on(stretch: Stretch, at: Int, has_every_charge: Bool) -> Bool {
+  require 0 <= at < stretch.readings.size
+
+  is_billed = at == 1 and stretch.first().kind == :installed and not stretch.is_measured()
+  not stretch.readings[at].kind.is_real and (is_billed or not has_every_charge)
+}
+
 fn Limits.review_estimates(self, stretch: Stretch, has_every_charge: Bool) -> List<Hold> {
   claim result.is_empty() == @has_usable_estimates(stretch, has_every_charge)
 
-  since = stretch.first()
   positions = @positions(stretch)
-  if not has_every_charge {
-    var holds = List<Hold>()
-    for at, reading in stretch.readings {
-      if @is_wild(stretch, reading, positions[at]) {
-        holds.push(Hold { reading, since, doubt: :wild_estimate })
-      }
+  doubt: Doubt = if has_every_charge { :wild_new_meter } else { :wild_estimate }
+  var holds = List<Hold>()
+  for at, reading in stretch.readings {
+    if is_relied_on(stretch, at, has_every_charge) and @is_wild(stretch, reading, positions[at]) {
+      holds.push(Hold { reading, since: stretch.first(), doubt })
     }
-
-    return holds
   }
 
-  next = stretch.readings[1]
-  if since.kind == :installed
-      and not stretch.is_measured()
-      and @is_wild(stretch, next, positions[1]) {
-    return [Hold { reading: next, since, doubt: :wild_new_meter }]
-  }
-
-  []
+  holds
 }
 
 // A new meter's first estimate can be within its range, and still have carried on from the old
@@ -427,10 +430,9 @@ fn Reviewer.review_real_readings(edit self, stretch: Stretch) -> List<Hold> {
   holds
 }
 
-// Returns the reasons to hold the run's bills. They may be corrected only if there are none.
-pub fn Reviewer.review(edit self, run: Run) -> List<Hold> {
+fn Reviewer.review_readings(edit self, run: Run) -> List<Hold> {
   claim @limits == old @limits
-  claim result.is_empty() == (old @last_trusted is none and @limits.finds_no_fault(run))
+  claim result.is_empty() == (old @last_trusted is none and @limits.is_believable(run))
   claim @last_trusted
     == @limits.fallback(run.latest(), if run.stretches.size > 1 { none } else { old @last_trusted })
 
@@ -461,4 +463,15 @@ pub fn Reviewer.review(edit self, run: Run) -> List<Hold> {
   }
 
   holds
+}
+
+// Returns the reasons to hold the run's bills. They may be corrected only if there are none.
+pub fn Reviewer.review(edit self, run: Run) -> List<Hold> {
+  claim @limits == old @limits
+  claim result.is_empty() == (old @last_trusted is none and @limits.finds_no_fault(run))
+  claim @last_trusted
+    == @limits.fallback(run.latest(), if run.stretches.size > 1 { none } else { old @last_trusted })
+
+  holds = @review_readings(run)
+  if holds.is_empty() { precautions(run) } else { holds }
 }

@@ -124,8 +124,9 @@ test "a first estimate is held if the old dial can show it, and reach it in the 
   expect doubts_after_swap(9950, 9900, 10_000) == []
 }
 
-test "one that adds nothing isn't held, and one that's too far off keeps its own reason" {
-  expect doubts_after_swap(800, each(1000, 1001), 1000) == []
+test "one that adds nothing isn't held, and one that's behind or too far off has its own reason" {
+  expect doubts_after_swap(800, 1000, 1000) == []
+  expect doubts_after_swap(800, 1001, 1000) == [:step_back]
   expect doubts_after_swap(800, 0, 1051) == [:wild_estimate]
 }
 
@@ -223,4 +224,32 @@ test "estimates that are a turn too high are held, though they land near the rea
     estimate("2026-08-01", 2000),
   ]
   expect doubts(readings) == [[:wild_estimate]]
+}
+
+test "an estimate that's more than half a turn on is held, even within max_daily_units" {
+  start = actual("2026-01-01", 7000)
+  expect doubts([start, estimate("2026-07-01", 2000)]) == [[]]
+  expect doubts([start, estimate("2026-07-01", each(2001, 6999))]) == [[:step_back]]
+}
+
+test "each step back is listed, unless another hold covers its bills" {
+  guesses: List<Reading> = [
+    actual("2026-01-01", 500),
+    estimate("2026-02-01", 490),
+    estimate("2026-03-01", 480),
+  ]
+  expect doubts(guesses) == [[:step_back, :step_back]]
+  expect doubts(guesses + [actual("2026-04-01", 470)]) == [[:backwards]]
+  expect doubts(guesses + [estimate("2026-04-01", 5400)]) == [[:wild_estimate]]
+}
+
+test "charged releases a step back, except on a new meter's first estimate that would be billed" {
+  (start, swap) = (actual("2026-01-01", 4000), replaced_on("2026-01-10", 4100, 100))
+  first = Reading { ..estimate("2026-02-01", 90), charged: 30 }
+  second = Reading { ..estimate("2026-03-01", 80), charged: 30 }
+  read = Reading { ..actual("2026-03-01", 400), charged: 30 }
+  expect doubts([start, first, second], [swap]) == [[:step_back]]
+  expect doubts([start, Reading { ..first, value: 100 }, second], [swap]) == [[]]
+  expect doubts([start, first, read], [swap]) == [[]]
+  expect doubts([start, first, Reading { ..read, charged: none }], [swap]) == [[:step_back]]
 }

@@ -923,3 +923,95 @@ test "a new meter's first estimate that steps back is held, even with charged" w
     """
   expect_result(input, CommandResult { exit_code: 1, stdout })
 }
+
+test "units that a vacancy would pile on the other days are held, and later bills are free"
+    with scenarios {
+  input = """
+    \{"account": "F-4", "meter_digits": 5, "max_daily_units": 30,
+      "vacancies": [\{"first_day": "2025-01-01", "last_day": "2025-11-30"}],
+      "rates": [
+        \{"from": "2020-01-01", "unit_price": 0.1, "tiers": [\{"above": 300, "unit_price": 0.3}]}],
+      "readings": [
+        \{"date": "2025-01-01", "kind": "actual", "value": 0},
+        \{"date": "2025-02-01", "kind": "estimate", "value": 100},
+        \{"date": "2025-03-01", "kind": "estimate", "value": 200},
+        \{"date": "2025-04-01", "kind": "estimate", "value": 300},
+        \{"date": "2025-05-01", "kind": "estimate", "value": 400},
+        \{"date": "2025-06-01", "kind": "estimate", "value": 500},
+        \{"date": "2025-07-01", "kind": "estimate", "value": 600},
+        \{"date": "2025-08-01", "kind": "estimate", "value": 700},
+        \{"date": "2025-09-01", "kind": "estimate", "value": 800},
+        \{"date": "2025-10-01", "kind": "estimate", "value": 900},
+        \{"date": "2025-11-01", "kind": "estimate", "value": 1000},
+        \{"date": "2025-12-01", "kind": "estimate", "value": 1100},
+        \{"date": "2026-01-01", "kind": "actual", "value": 1281},
+        \{"date": "2026-02-01", "kind": "actual", "value": 1560}]}
+    """
+  stdout = """
+    Account F-4
+
+                                                 Old     Old  Corrected  Corrected  Corrected
+    First day   Last day    Reading  Kind      units  charge    reading      units     charge  Change  Notes
+    2025-01-01  2025-01-31      100  estimate    100   10.00          -          -          -       -  HELD
+    2025-02-01  2025-02-28      200  estimate    100   10.00          -          -          -       -  HELD
+    2025-03-01  2025-03-31      300  estimate    100   10.00          -          -          -       -  HELD
+    2025-04-01  2025-04-30      400  estimate    100   10.00          -          -          -       -  HELD
+    2025-05-01  2025-05-31      500  estimate    100   10.00          -          -          -       -  HELD
+    2025-06-01  2025-06-30      600  estimate    100   10.00          -          -          -       -  HELD
+    2025-07-01  2025-07-31      700  estimate    100   10.00          -          -          -       -  HELD
+    2025-08-01  2025-08-31      800  estimate    100   10.00          -          -          -       -  HELD
+    2025-09-01  2025-09-30      900  estimate    100   10.00          -          -          -       -  HELD
+    2025-10-01  2025-10-31     1000  estimate    100   10.00          -          -          -       -  HELD
+    2025-11-01  2025-11-30     1100  estimate    100   10.00          -          -          -       -  HELD
+    2025-12-01  2025-12-31     1281  actual      181   18.10          -          -          -       -  HELD
+    2026-01-01  2026-01-31     1560  actual      279   27.90       1560        279      27.90    0.00
+    Rebilled    1 bill                           279   27.90                   279      27.90    0.00
+
+    No adjustment.
+
+    Held for a clerk:
+    - the reading of 1281 on 2026-01-01 means too much for the occupied days
+      (measured from the reading of 0 on 2025-01-01)
+
+    """
+  expect_result(input, CommandResult { exit_code: 1, stdout })
+}
+
+test "the occupied days may take max_daily_units each, or more if that's confirmed" with scenarios {
+  readings = [
+    `{"date": "2026-01-01", "kind": "actual", "value": 0}`,
+    `{"date": "2026-02-01", "kind": "estimate", "value": 300}`,
+    `{"date": "2026-03-01", "kind": "actual", "value": 600}`,
+    `{"date": "2026-04-01", "kind": "estimate", "value": 900}`,
+    `{"date": "2026-05-01", "kind": "actual", "value": 1201, "confirmed_units": 601}`,
+    `{"date": "2026-06-01", "kind": "estimate", "value": 1501}`,
+    `{"date": "2026-07-01", "kind": "actual", "value": 1802}`,
+  ]
+  away = [
+    vacancy("2026-01-01", "2026-02-18"),
+    vacancy("2026-03-01", "2026-04-20"),
+    vacancy("2026-05-01", "2026-06-20"),
+  ]
+  input = with_vacancies(flat_rate_account("F-5", 4, readings), "[{away.join(",")}]")
+  stdout = """
+    Account F-5
+
+                                                 Old     Old  Corrected  Corrected  Corrected
+    First day   Last day    Reading  Kind      units  charge    reading      units     charge  Change  Notes
+    2026-01-01  2026-01-31      300  estimate    300   30.00          0          0       0.00  -30.00  vacant for 31 days
+    2026-02-01  2026-02-28      600  actual      300   30.00        600        600      60.00  +30.00  vacant for 18 days; last estimate was 300 too high
+    2026-03-01  2026-03-31      900  estimate    300   30.00        600          0       0.00  -30.00  vacant for 31 days
+    2026-04-01  2026-04-30     1201  actual      301   30.10       1201        601      60.10  +30.00  vacant for 20 days; last estimate was 300 too high
+    2026-05-01  2026-05-31     1501  estimate    300   30.00          -          -          -       -  HELD
+    2026-06-01  2026-06-30     1802  actual      301   30.10          -          -          -       -  HELD
+    Rebilled    4 bills                         1201  120.10                  1201     120.10    0.00
+
+    No adjustment.
+
+    Held for a clerk:
+    - the reading of 1802 on 2026-07-01 means too much for the occupied days
+      (measured from the reading of 1201 on 2026-05-01)
+
+    """
+  expect_result(input, CommandResult { exit_code: 1, stdout })
+}

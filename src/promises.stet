@@ -105,6 +105,23 @@ pub proof fn shared_units_are_confirmed_or_short_of_a_turn(
   }
 }
 
+// However long the premises were vacant, the other days are never given more units than the
+// customer could have used on them, unless a clerk confirmed those units.
+pub proof fn occupied_days_are_never_overloaded(
+  customer: Account,
+  rebilled: [RebilledRun],
+  at: Size,
+  stretch: Stretch,
+) {
+  require is_rebilled(customer, rebilled), at < rebilled.size
+  require any bill in rebilled[at].bills { bill.outcome is :corrected(_) }
+  require customer.runs[at].stretches.has(stretch), stretch.last().confirmed_units is none
+
+  spec days = range_list(stretch.first().day, stretch.last().day)
+  spec occupied = days.count(day => not customer.weights.vacant.has(day))
+  claim occupied == 0 or stretch.metered_units() <= customer.limits.max_daily * occupied
+}
+
 // Suppose that a bill's estimate was made by adding plausible units to the reading that starts the
 // bill, on that reading's dial. However many meters were put in meanwhile, the corrected bill has
 // only units that real readings measured.

@@ -1,7 +1,7 @@
 # Notes
 
 ## Open questions for the owner
-- **Should a meter that moved while the premises were wholly vacant be held?** If every day between two real readings is vacant, "a vacant day gets no corrected units" clashes with rule 1. Rule 1 is kept: the units are shared and priced as if none of those days were vacant, and nothing is held. The same goes for units still estimated, if all of the new meter's days in the bill are vacant.
+None.
 
 ## Rules that must always hold
 1. The redistributed units add up exactly to the usage between real readings.
@@ -19,11 +19,13 @@
 13. Vacancies never change a bill's old units or old charge.
 14. An account with no vacant day in any bill gets the same report as it would without `vacancies`.
 15. Which way an estimate went doesn't depend on where on the dial the readings fall.
+16. Between two real readings with an occupied day, corrected bills never share more than `max_daily_units` times the occupied days, unless that's confirmed.
 
 ## Other rules
 - Only whole units are shared. What's rounded off one bill is carried into the next.
 - A vacant day gets no corrected units. The other days between two real readings share them by seasonal weight, or by days if those all weigh zero. The same goes at a change of rate or a cutoff.
-- A vacant day pays its daily charge, and counts towards the tiers' limits and the daily range.
+- A vacant day pays its daily charge, and counts towards the tiers' limits and the daily range. Usage that's within that range is still held if it's too much for the occupied days, but its reading is trusted.
+- If every day between two real readings is vacant, the units are shared and priced as if none were, and nothing is held for that. The same goes for units still estimated, if all of the new meter's days in the bill are vacant.
 - A corrected bill's notes begin with how many vacant days it has, even if they had to take units.
 - When the rate changes within a bill, each meter's units are shared by seasonal weight among the rates of that meter's own days. Each rate has its own part of the tiers, which a replacement doesn't divide.
 - An old charge is worked out in the same way, but with no day vacant. If one of the bill's readings was behind the one before, its net units are shared over the whole bill.

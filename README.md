@@ -64,6 +64,7 @@ That last rule goes by the numbers alone. It can't detect an estimate of the old
 
 These are held as a precaution, so **they can hold true readings.** They're listed in date order, and only for bills that no hold above covers, so one may appear once another is released.
 - `could be a step back`: an estimate that's more than half a turn forward from the reading before it on its meter, as every short step back is. On four digits, that's 4998 after 5003, 9998 after 3, or a true 6000 after 0. The numbers can't show what its bill charged.
+- `means too much for the occupied days`: a real reading whose usage is above `max_daily_units` times the occupied days since the real reading before, if only some of those days are vacant. Standby use during a long vacancy is enough. The reading is still trusted, so later bills aren't held.
 
 ## Releasing a hold
 Correct the reading or the range, and run it again. If a real reading is right, give it `confirmed_units`: what that meter recorded since its previous real reading, from 0 to 10^12. Nothing else releases usage of nine tenths of a turn or more.
@@ -71,6 +72,8 @@ Correct the reading or the range, and run it again. If a real reading is right, 
     { "date": "2026-07-01", "kind": "actual", "value": 4500, "confirmed_units": 9500 }
 
 The reading is then trusted, and its bills share exactly those units, which may be more than a turn. Its old bill is taken to have missed any whole turns. Estimates are judged as before, and if the previous real reading is held, so are the bills between the two.
+
+Usage that `means too much for the occupied days` is released in the same way, but the occupied days then get all of it, in whatever tiers it reaches. If some was used while the customer was away, shorten or remove the vacancy instead.
 
 The file is refused if the units don't take the dial from the previous real reading exactly to this one, or are on an estimate or the first reading.
 
@@ -94,7 +97,7 @@ No adjustment.
 
 A vacant day gets no corrected units. The other days between the same two real readings share them by seasonal weight, or by days if those all weigh zero. Vacant days are also passed over where a bill's corrected units are divided at a change of rate or at a back-billing cutoff. A corrected bill's notes begin with how many it has.
 
-A vacant day still pays its daily charge, and still counts towards the tiers' limits, `min_daily_units` and `max_daily_units`. So a long vacancy can leave a right reading held as too low, until it's confirmed. Old units, old charges and the number of units still estimated don't change.
+A vacant day still pays its daily charge, and still counts towards the tiers' limits, `min_daily_units` and `max_daily_units`. So a long vacancy can leave a right reading held as too low, until it's confirmed. Usage is also held if it's more than `max_daily_units` allows for the occupied days alone. Old units, old charges and the number of units still estimated don't change.
 
 **Units are never dropped.** If a meter moved although every day between two real readings is vacant, its units are shared and priced as if none of those days were. Nothing is held, so check the dates if a wholly vacant bill has units. The same goes for units still estimated, if all of the new meter's days in the bill are vacant.
 

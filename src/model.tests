@@ -398,10 +398,23 @@ fn old_meter_mark(marks: [Mark], at: Int) -> Mark? {
   none
 }
 
+fn is_too_much_for_occupied_days(from: Mark, to: Mark, away: [Absence]) -> Bool {
+  days = List.filled_by(to.day - from.day, at => from.day + at)
+  occupied = days.count(day => not is_vacant(day, away))
+  used = (to.value() - from.value()).floor_mod(to.turn())
+  to.confirmed is none and 0 < occupied < days.size and used > max_daily * occupied
+}
+
 // A hold that's listed only if its bills have no other.
-fn precaution(marks: [Mark], at: Int) -> HeldMark? {
+fn precaution(marks: [Mark], at: Int, away: [Absence]) -> HeldMark? {
   (before, mark) = (marks[at - 1], marks[at])
-  if mark.is_real() { return none }
+  if mark.kind == :installed { return none }
+  if mark.is_real() {
+    since = marks[..at].last_where(each => each.is_real()) else panic("the first mark is real")
+    if not is_too_much_for_occupied_days(since, mark, away) { return none }
+    return HeldMark { at, since, why: "means too much for the occupied days" }
+  }
+
   if 2 * (mark.value() - before.value()).floor_mod(mark.turn()) > mark.turn()
       and (lacks_a_charge(marks, at) or is_billed_as_estimated(marks, at)) {
     return HeldMark { at, since: before, why: "could be a step back" }
@@ -410,7 +423,7 @@ fn precaution(marks: [Mark], at: Int) -> HeldMark? {
   none
 }
 
-fn held_marks(marks: [Mark], min_daily: Int) -> List<HeldMark> {
+fn held_marks(marks: [Mark], min_daily: Int, away: [Absence] = []) -> List<HeldMark> {
   var held = List<HeldMark>(), from = marks[0], trusted = marks[0]
   for at, mark in marks {
     if at == 0 or mark.kind == :installed {
@@ -440,7 +453,7 @@ fn held_marks(marks: [Mark], min_daily: Int) -> List<HeldMark> {
 
   covered = held.map(hold => group_of(marks, hold.at))
   for at in 1..marks.size {
-    if not covered.has(group_of(marks, at)) and precaution(marks, at) is some(hold) {
+    if not covered.has(group_of(marks, at)) and precaution(marks, at, away) is some(hold) {
       held.push(hold)
     }
   }
@@ -841,17 +854,30 @@ fn absences(trips: Trips) -> List<Absence> {
   away
 }
 
+// A clerk confirms the true usage, so that it's shared however few days are occupied.
+fn with_confirmations(take marks: List<Mark>) -> List<Mark> {
+  var from = marks[0]
+  for at, edit mark in marks {
+    if at > 0 and mark.kind is :actual | :removed { mark.confirmed = mark.position - from.position }
+    if mark.is_real() { from = mark }
+  }
+
+  marks
+}
+
 test "it agrees on vacancies, with and without write-offs" (
   world: World,
   steps: Steps,
   trips: Trips,
   limit: Limit,
 ) {
-  (marks, away) = (live(world.meter, steps), absences(trips))
-  (file, held) = (with_vacancies(world.file(marks), away), held_marks(marks, 0))
-  expect printed_lines(file) == world.expected_lines(marks, held, none, away)
-  expect printed_lines(limit.added_to(file, marks))
-    == world.expected_lines(marks, held, limit, away)
+  (lived, away) = (live(world.meter, steps), absences(trips))
+  for marks in [lived, with_confirmations(lived)] {
+    (file, held) = (with_vacancies(world.file(marks), away), held_marks(marks, 0, away))
+    expect printed_lines(file) == world.expected_lines(marks, held, none, away)
+    expect printed_lines(limit.added_to(file, marks))
+      == world.expected_lines(marks, held, limit, away)
+  }
 }
 
 test "it agrees on vacancies among wrong readings and held bills" (
@@ -865,7 +891,7 @@ test "it agrees on vacancies among wrong readings and held bills" (
   marks = at_face_value(live_on_small_dials(world.meter, steps, slips, false))
   (least, away) = (min_daily else 0, absences(trips))
   expect printed_lines(with_vacancies(limit.added_to(world.file(marks, least), marks), away))
-    == world.expected_lines(marks, held_marks(marks, least), limit, away)
+    == world.expected_lines(marks, held_marks(marks, least, away), limit, away)
 }
 
 test "it agrees on a vacancy before a meter that's read on the day it's installed" (
@@ -876,34 +902,35 @@ test "it agrees on a vacancy before a meter that's read on the day it's installe
   limit: Limit,
 ) {
   replaced = Step { days: 45, daily_use, visit: :replacement(world.meter), charged: none }
-  marks = live(world.meter, [
-    Step { ..replaced, days },
-    replaced,
-    Step { ..replaced, days: 0, visit: :actual },
-  ])
+  steps: Steps = [Step { ..replaced, days }, replaced, Step { ..replaced, days: 0, visit: :actual }]
+  marks = with_confirmations(live(world.meter, steps))
   end = marks[marks.size - 1].day
   away = [Absence { first: end - vacant_days, last: end }]
   expect printed_lines(with_vacancies(limit.added_to(world.file(marks), marks), away))
     == world.expected_lines(marks, [], limit, away)
 }
 
-// Each row as far as its old charge, and the holds.
+// Each row as far as its old charge, and the holds that aren't about occupied days.
 fn as_billed(lines: [Text]) -> List<Text> {
   rows: List<Text> =
     lines.filter(line => line.starts_with("20")).map(line => line.words().list()[..6].join(" "))
-  rows + lines.filter(line => line.starts_with("- ") or line.ends_with("HELD"))
+  rows + lines.filter(line => line.starts_with("- ") and not line.ends_with("occupied days"))
 }
 
+fn held_rows(lines: [Text]) -> List<Text> { lines.filter(line => line.ends_with("HELD")) }
+
 // These two use none of the model's sharing.
-test "vacancies change no old units, old charge or hold" (
+test "vacancies change no old units or old charge, and only add holds about the occupied days" (
   world: World,
   steps: Steps,
   slips: Slips,
   trips: Trips,
 ) {
   file = world.file(live_on_small_dials(world.meter, steps, slips, false))
-  expect as_billed(printed_lines(with_vacancies(file, absences(trips))))
-    == as_billed(printed_lines(file))
+  (plain, away) = (printed_lines(file), printed_lines(with_vacancies(file, absences(trips))))
+  expect as_billed(away) == as_billed(plain)
+  expect held_rows(plain).all(row => away.has(row))
+  expect held_rows(away) == held_rows(plain) or away.any(line => line.ends_with("occupied days"))
 }
 
 test "vacancies just outside the bills change nothing" (

@@ -120,6 +120,20 @@ pub proof fn occupied_days_are_never_overloaded(
   spec days = range_list(stretch.first().day, stretch.last().day)
   spec occupied = days.count(day => not customer.weights.vacant.has(day))
   claim occupied == 0 or stretch.metered_units() <= customer.limits.max_daily * occupied
+
+  meter.days_are_ordered(stretch)
+  prove occupied
+    == days.size - customer.weights.vacant.days_between(stretch.first().day, stretch.last().day)
+  prove customer.limits.finds_no_fault(customer.runs[at], customer.weights.vacant)
+  prove customer.limits.is_plausible(stretch)
+  prove occupied <= days.size == stretch.last().day - stretch.first().day
+  review.usage_fits_occupied_days(
+    customer.limits,
+    customer.runs[at],
+    customer.weights.vacant,
+    stretch,
+    occupied,
+  )
 }
 
 // Suppose that a bill's estimate was made by adding plausible units to the reading that starts the
@@ -198,13 +212,22 @@ pub proof fn no_charge_rests_on_a_step_back(
   claim customer.limits.position(stretch, estimate)
     == customer.limits.position(stretch, estimate - 1) + moved
 
-  review.relied_on_estimate_went_forward(customer.limits, customer.runs[at], stretch, estimate)
+  review.relied_on_estimate_went_forward(
+    customer.limits,
+    customer.runs[at],
+    customer.weights.vacant,
+    stretch,
+    estimate,
+  )
 }
 
 // An account with no faulty reading has nothing held.
 pub proof fn nothing_is_held_without_cause(customer: Account, rebilled: [RebilledRun]) {
   require is_rebilled(customer, rebilled)
-  require every run in customer.runs { customer.limits.finds_no_fault(run) }
+  require every run in customer.runs {
+    customer.limits.finds_no_fault(run, customer.weights.vacant)
+  }
+
   claim every run in rebilled {
     run.holds.is_empty() and every bill in run.bills { bill.outcome is not :held }
   }
@@ -216,7 +239,7 @@ pub proof fn nothing_is_held_without_cause(customer: Account, rebilled: [Rebille
 pub proof fn confirmation_frees_later_bills(customer: Account, rebilled: [RebilledRun], at: Size) {
   require is_rebilled(customer, rebilled), 0 < at < rebilled.size
   require customer.runs[at - 1].last().confirmed_units is not none
-  require customer.limits.finds_no_fault(customer.runs[at])
+  require customer.limits.finds_no_fault(customer.runs[at], customer.weights.vacant)
   claim every bill in rebilled[at].bills { bill.outcome is not :held }
 }
 

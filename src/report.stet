@@ -184,6 +184,7 @@ table complaint(doubt: Doubt) -> Str {
   :fits_old_meter => "could be an estimate of the old meter"
   :follows_held   => "can't be billed until an earlier hold is settled"
   :step_back      => "could be a step back"
+  :overloaded     => "means too much for the occupied days"
 }
 
 fn hold_line(hold: Hold) -> Text {

@@ -2,7 +2,9 @@
 part precautions
 
 import ./meter { Dial, Reading, Run, Stretch }
+import ./periods { Period }
 import ./shares { Units }
+import ./vacancies { Vacancies }
 
 // The range of this customer's average use in a day.
 pub data Limits { min_daily: Units, max_daily: Units } where min_daily <= max_daily
@@ -25,6 +27,7 @@ pub type Doubt =
   | fits_old_meter  // It may have been made without knowing of the replacement.
   | follows_held    // It can only be measured from a reading that's held.
   | step_back       // It's an estimate that's more than half a turn on from the reading before.
+  | overloaded      // It's too high for the days that weren't vacant.
 
 pub data Hold { reading: Reading, since: Reading, doubt: Doubt }
 
@@ -137,18 +140,18 @@ spec fn Limits.may_have_missed_replacement(self, run: Run) -> Bool {
     and (guess.value - opening.value).floor_mod(turn) <= @max_daily * (guess.day - opening.day)
 }
 
-spec fn Limits.is_believable(self, run: Run) -> Bool {
+pub spec fn Limits.is_believable(self, run: Run) -> Bool {
   not @may_have_missed_replacement(run) and every stretch in run.stretches {
     @is_plausible(stretch) and @has_usable_estimates(stretch, run.has_every_charge())
   }
 }
 
-pub spec fn Limits.finds_no_fault(self, run: Run) -> Bool {
-  @is_believable(run) and needs_no_precaution(run)
+pub spec fn Limits.finds_no_fault(self, run: Run, vacant: Vacancies) -> Bool {
+  @is_believable(run) and @needs_no_precaution(run, vacant)
 }
 
 pub proof fn billed_estimate_is_in_reach(limits: Limits, run: Run) {
-  require limits.finds_no_fault(run), run.latest().first().kind == :installed
+  require limits.is_believable(run), run.latest().first().kind == :installed
   require not run.latest().is_measured()
 
   spec stretch = run.latest()
@@ -166,7 +169,7 @@ pub proof fn missed_replacement_is_a_fault(limits: Limits, run: Run, at: Size, a
     added <= limits.max_daily * (guess.day - opening.day)
   require guess.value == (opening.value + added) % run.stretches[at].dial.turn
 
-  claim not limits.finds_no_fault(run)
+  claim not limits.is_believable(run)
 }
 
 // How far an estimate went from an earlier reading, which is negative if it went back. It went
@@ -466,12 +469,12 @@ fn Reviewer.review_readings(edit self, run: Run) -> List<Hold> {
 }
 
 // Returns the reasons to hold the run's bills. They may be corrected only if there are none.
-pub fn Reviewer.review(edit self, run: Run) -> List<Hold> {
+pub fn Reviewer.review(edit self, run: Run, vacant: Vacancies) -> List<Hold> {
   claim @limits == old @limits
-  claim result.is_empty() == (old @last_trusted is none and @limits.finds_no_fault(run))
+  claim result.is_empty() == (old @last_trusted is none and @limits.finds_no_fault(run, vacant))
   claim @last_trusted
     == @limits.fallback(run.latest(), if run.stretches.size > 1 { none } else { old @last_trusted })
 
   holds = @review_readings(run)
-  if holds.is_empty() { precautions(run) } else { holds }
+  if holds.is_empty() { @limits.precautions(run, vacant) } else { holds }
 }

@@ -1,11 +1,15 @@
-import ./helpers { actual, confirmed, estimate, replaced_on }
+import ./helpers { actual, confirmed, estimate, replaced_on, vacant }
 import ./history { Replacement }
 
 // The doubts about each run, on a meter with four digits, at 1 to 50 units a day.
-fn doubts(readings: [Reading], replacements: [Replacement] = []) -> List<List<Doubt>> {
+fn doubts(
+  readings: [Reading],
+  replacements: [Replacement] = [],
+  away: [(Str, Str)] = [],
+) -> List<List<Doubt>> {
   var reviewer = Reviewer(Limits { min_daily: 1, max_daily: 50 })
   history.arrange(Dial(4), readings, replacements)
-    .map(run => reviewer.review(run).map(hold => hold.doubt))
+    .map(run => reviewer.review(run, vacant(away)).map(hold => hold.doubt))
 }
 
 // The same, for actual readings that are a day apart.
@@ -139,7 +143,7 @@ test "a first estimate is measured from the start of its bill, past any meters i
   ]
   replacements = [replaced_on("2026-02-05", 900, 50_000), replaced_on("2026-02-09", 50_040, 1000)]
   var reviewer = Reviewer(Limits { min_daily: 1, max_daily: 50 })
-  holds = reviewer.review(history.arrange(Dial(4), readings, replacements)[0])
+  holds = reviewer.review(history.arrange(Dial(4), readings, replacements)[0], vacant([]))
   expect holds.map(hold => hold.doubt) == [:fits_old_meter, :wild_estimate]
   expect (holds[0].since, holds[0].reading) == (readings[1], readings[2])
 }
@@ -252,4 +256,26 @@ test "charged releases a step back, except on a new meter's first estimate that 
   expect doubts([start, Reading { ..first, value: 100 }, second], [swap]) == [[]]
   expect doubts([start, first, read], [swap]) == [[]]
   expect doubts([start, first, Reading { ..read, charged: none }], [swap]) == [[:step_back]]
+}
+
+test "usage is held if it's too much for the occupied days, unless there are none" {
+  (start, away) = (actual("2026-01-01", 9990), [("2025-12-01", "2026-01-29")])
+  expect doubts([start, actual("2026-02-01", 90)], away: away) == [[]]
+  expect doubts([start, actual("2026-02-01", 91)], away: away) == [[:overloaded]]
+  expect doubts([start, confirmed("2026-02-01", 91, 101)], away: away) == [[]]
+  expect doubts([start, actual("2026-02-01", 1541)], away: away) == [[:backwards]]
+  expect doubts([start, actual("2026-01-30", 1000)], away: away) == [[]]
+  expect doubts([start, estimate("2026-02-01", 1000)], away: away) == [[]]
+}
+
+test "each meter has its own occupied days, and precautions are in date order" {
+  readings = [
+    actual("2026-01-01", 0),
+    estimate("2026-01-21", 90),
+    actual("2026-02-01", 151),
+    actual("2026-03-01", 800),
+  ]
+  away = [("2026-01-02", "2026-01-30")]
+  expect doubts(readings, [replaced_on("2026-01-21", 51, 100)], away)
+    == [[:overloaded, :step_back, :overloaded], []]
 }

@@ -101,7 +101,7 @@ spec fn is_sound(
   starts_from_held: Bool,
 ) -> Bool {
   // A run is held if it starts from a held reading or has a fault of its own, and only then.
-  is_held = starts_from_held or not customer.limits.finds_no_fault(run)
+  is_held = starts_from_held or not customer.limits.finds_no_fault(run, customer.weights.vacant)
   rebilled.holds.is_empty() != is_held
     and usage.are_bills_of(rebilled.usage(), run, customer.weights, customer.limits)
     and every bill in rebilled.bills { bill.is_priced(customer, run, is_held) }
@@ -146,7 +146,7 @@ pub fn rebill(customer: Account) -> List<RebilledRun> {
       is_sound(customer, customer.runs[done], rebilled[done], starts_from_held)
     }
 
-    rebilled.push(rebill_run(customer, run, reviewer.review(run)))
+    rebilled.push(rebill_run(customer, run, reviewer.review(run, customer.weights.vacant)))
   }
 
   rebilled

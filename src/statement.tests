@@ -1,4 +1,4 @@
-import ./helpers { actual, day, estimate, even_seasons, replaced_on, vacant }
+import ./helpers { actual, confirmed, day, estimate, even_seasons, replaced_on, vacant }
 import ./history { Replacement }
 import ./meter { Dial, Reading }
 import ./rates { Rate, Tier }
@@ -113,8 +113,8 @@ test "a vacancy moves corrected units across a change of rate, but not old units
     == [(55, :corrected(charge))]
 }
 
-test "vacant days count towards the tiers' limits and max_daily_units" {
-  readings = [actual("2026-01-01", 0), actual("2026-02-01", 400)]
+test "vacant days count towards the tiers' limits" {
+  readings = [actual("2026-01-01", 0), confirmed("2026-02-01", 400, 400)]
   expect charges(readings, away: [("2026-01-02", "2026-01-31")]) == [(40, :corrected(40))]
 }
 

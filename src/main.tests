@@ -1015,3 +1015,29 @@ test "the occupied days may take max_daily_units each, or more if that's confirm
     """
   expect_result(input, CommandResult { exit_code: 1, stdout })
 }
+
+test "two months' write-off takes only their units' share of a year's bill" with scenarios {
+  input = """
+    \{"account": "F-6", "meter_digits": 5, "max_daily_units": 60,
+      "back_billing": \{"months": 10, "rebill_date": "2026-01-01"},
+      "seasonal_weights": [3, 3, 1, 1, 1, 1, 1, 1, 1, 1, 1, 1],
+      "rates": [
+        \{"from": "2020-01-01", "unit_price": 0.1, "tiers": [\{"above": 300, "unit_price": 0.5}]}],
+      "readings": [
+        \{"date": "2025-01-01", "kind": "actual", "value": 0},
+        \{"date": "2026-01-01", "kind": "actual", "value": 3600, "charged": 0}]}
+    """
+  stdout = """
+    Account F-6
+
+                                               Old     Old  Corrected  Corrected  Corrected
+    First day   Last day    Reading  Kind    units  charge    reading      units     charge   Change  Notes
+    2025-01-01  2025-12-31     3600  actual   3600    0.00       3600       3600     360.00  +360.00
+    Rebilled    1 bill                        3600    0.00                  3600     360.00  +360.00
+
+    Written off: 131.90 for 2025-01-01 to 2025-02-28
+    Further charge to the customer: 228.10
+
+    """
+  expect_result(input, CommandResult { stdout })
+}

@@ -1,9 +1,10 @@
+import arrays
 import ./helpers { actual, between, day, estimate, even_seasons, replaced_on, vacant }
 import ./history { Replacement }
 import ./meter { Dial, Reading }
 import ./rates { Price, Rate, Tier }
 import ./review { Limits }
-import ./seasons { Seasons }
+import ./seasons { DayWeight, Seasons }
 import ./tariff { DatedRate, Tariff }
 
 fn priced_at(unit_price: Price, take tiers: List<Tier> = []) -> Tariff {
@@ -97,6 +98,37 @@ test "no more than the whole amount falls before a cutoff" {
 test "a bill that costs nothing has no part before a cutoff, unless it's wholly before" {
   expect part_of(-10, "2026-02-01", january_heavy(0)) == 0
   expect part_of(-10, "2026-03-01", january_heavy(0)) == -1000
+}
+
+type Small = Int where 0 <= it <= 9
+type Micros = Int where 0 <= it <= 999_999
+type YearsUnits = Int where 1 <= it <= 9999
+type DayOfYear = Int where 1 <= it <= 364
+
+// Rounding the charge and the part can cost half a cent each, and rounding a unit's price to six
+// places under one more.
+test "whatever the tiers, the days before a cutoff have the same share of the charge as of the units" (
+  by_month: [Small; 12],
+  prices: [Micros; 3],
+  above: u8,
+  units: YearsUnits,
+  days: DayOfYear,
+) {
+  tiers: List<Tier> = [
+    Tier { above, unit_price: Price.units(prices[1]) },
+    Tier { above: 2 * Int(above) + 1, unit_price: Price.units(prices[2]) },
+  ]
+  customer = Account {
+    ..customer_with([actual("2026-01-01", 0), actual("2027-01-01", units)]),
+    weights: Seasons { by_month: arrays.map(by_month, weight => DayWeight(weight)) },
+    prices: priced_at(Price.units(prices[0]), tiers),
+  }
+
+  bill = corrections(statement.rebill(customer))[0]
+  cutoff = bill.used.period.start + days
+  earlier_units = customer.weights.share_before(units, bill.used.period, cutoff)
+  cents = bill.part_before(bill.charge, cutoff, customer)
+  expect (cents * units - bill.charge.units * earlier_units).abs() < 2 * units
 }
 
 // The limit is one month.

@@ -45,5 +45,5 @@ None.
 - When two real readings disagree, the later one is held, and the report names both.
 - Held bills, and those awaiting a real reading, are left out of the totals.
 - A replacement on the day of a reading is in the bill that the reading ends, so that's the catch-up bill.
-- When a bill's days before a cutoff are priced as a bill of their own, they get their own part of the tiers, and each meter's units stay on that meter's days.
+- When a bill's days before a cutoff are priced, each meter's units stay on that meter's days, and are shared among those days' rates afresh.
 - A `back_billing` or `customer_at_fault` of `null` counts as left out, as a `charged` does.

@@ -127,7 +127,7 @@ A *catch-up bill* ends on an actual reading or has a replacement. With the bills
 
 The larger, or the first on a tie, is written off if it's above zero. Its line gives the group's first day, and its last day before that sum's cutoff.
 
-If a cutoff divides a bill, the earlier days are priced as a bill of their own, with their seasonal share of each meter's corrected units, rounded down. The fraction that falls before the cutoff is that price over the corrected charge. It's at most 1, and 0 if that charge is zero. Each bill's part is rounded to the nearest cent, with halves going to the higher amount.
+If a cutoff divides a bill, the earlier days are priced with their daily charges and their seasonal share of each meter's corrected units, rounded down, but without tiers. Under each rate, a unit costs the average that the whole corrected bill pays for a unit under that rate, leaving out daily charges, rounded down to six places. If the bill has no units under that rate, it costs `unit_price`. The fraction that falls before the cutoff is that price over the corrected charge. It's at most 1, and 0 if that charge is zero. Each bill's part is rounded to the nearest cent, with halves going to the higher amount.
 
 If the customer blocked access, give the reading that ends the catch-up bill `"customer_at_fault": true`. That group's sum is then shown as `Not written off, customer at fault`. The field is refused, even if it's false, on any other reading or without `back_billing`.
 

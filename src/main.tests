@@ -439,7 +439,8 @@ test "groups are judged separately" with scenarios {
   expect_result(input, CommandResult { stdout })
 }
 
-test "a catch-up bill's days before the cutoff are priced as a bill of their own" with scenarios {
+test "a catch-up bill's days before the cutoff pay its average price under each rate"
+    with scenarios {
   input = """
     \{"account": "B-4", "meter_digits": 5, "max_daily_units": 60,
       "back_billing": \{"months": 1, "rebill_date": "2024-03-31"},
@@ -460,8 +461,8 @@ test "a catch-up bill's days before the cutoff are priced as a bill of their own
     2024-01-01  2024-03-30     1100  actual   2100  468.00       1100       2100     468.00    0.00  dial rolled over
     Rebilled    1 bill                        2100  468.00                  2100     468.00    0.00
 
-    Written off: 307.00 for 2024-01-01 to 2024-02-28
-    Credit to the customer: 307.00
+    Written off: 306.80 for 2024-01-01 to 2024-02-28
+    Credit to the customer: 306.80
 
     """
   expect_result(input, CommandResult { stdout })

@@ -193,27 +193,50 @@ fn World.units_by_day(self, start: Int, end: Int, total: Int, away: [Absence]) -
   )
 }
 
-// In cents.
-fn World.charge(self, start: Int, by_day: [Int]) -> Int {
-  month = 28 * 29 * 30 * 31
-  var micros = 0, units = [0; 4], months = [0; 4]
+// How many units fall under one plan, and what they cost in millionths, without its daily charge.
+data PlanUse { units: Int, micros: Int }
+
+fn World.use_of_plan(self, at: Int, start: Int, by_day: [Int]) -> PlanUse {
+  (plan, month) = (@plans[at], 28 * 29 * 30 * 31)
+  var units = 0, months = 0, micros = 0
   for offset, used in by_day {
+    if @plan_on(start + offset) != at { continue }
     today = date(start + offset)
-    at = @plan_on(start + offset)
-    micros += @plans[at].daily
-    units[at] += used
-    months[at] += month / time.days_in_month(today.year, today.month)
+    units += used
+    months += month / time.days_in_month(today.year, today.month)
   }
 
-  for at, plan in @plans {
-    limits = List.filled_by(plan.tiers.size, tier => {
-      (2 * months[at] * plan.tier_start(tier) + month) / (2 * month)
-    })
+  limits = List.filled_by(plan.tiers.size, tier => {
+    (2 * months * plan.tier_start(tier) + month) / (2 * month)
+  })
 
-    for unit in 1..=units[at] {
-      passed = limits.count(limit => unit > limit)
-      micros += if passed == 0 { plan.price } else { plan.tiers[passed - 1].price }
-    }
+  for unit in 1..=units {
+    passed = limits.count(limit => unit > limit)
+    micros += if passed == 0 { plan.price } else { plan.tiers[passed - 1].price }
+  }
+
+  PlanUse { units, micros }
+}
+
+// In cents.
+fn World.charge(self, start: Int, by_day: [Int]) -> Int {
+  var micros = 0
+  for offset in 0..by_day.size { micros += @plans[@plan_on(start + offset)].daily }
+  for at in 0..4 { micros += @use_of_plan(at, start, by_day).micros }
+  (micros + 5000) / 10_000
+}
+
+// The same for a bill's earlier days, at the average prices of the whole bill.
+fn World.charge_at_averages(self, start: Int, earlier: [Int], whole: [Int]) -> Int {
+  averages = List.filled_by(4, at => {
+    used = @use_of_plan(at, start, whole)
+    if used.units == 0 { Int(@plans[at].price) } else { used.micros / used.units }
+  })
+
+  var micros = 0
+  for offset, units in earlier {
+    at = @plan_on(start + offset)
+    micros += @plans[at].daily + units * averages[at]
   }
 
   (micros + 5000) / 10_000
@@ -504,7 +527,8 @@ fn World.part_before(self, bill: Figures, cents: Int, cutoff: Int, away: [Absenc
     by_day.append(@units_by_day(leg.start, leg.start + days, units, away))
   }
 
-  exact = cents * min(@charge(bill.start(), by_day), bill.charge)
+  whole = @lay_out(bill.legs, away, leg => leg.units)
+  exact = cents * min(@charge_at_averages(bill.start(), by_day, whole), bill.charge)
   lower = exact.floor_div(bill.charge)
   if 2 * (exact - lower * bill.charge) >= bill.charge { lower + 1 } else { lower }
 }

@@ -92,6 +92,24 @@ pub fn Rate.cost(self, period: Period, units: Units) -> Millionths {
   cost + unpriced * @unit_price.units
 }
 
+// In millionths: the average of the units' own prices, rounded down.
+pub spec fn Rate.exact_average(self, start: Int, end: Int, units: Int) -> Int {
+  if units <= 0 { return @unit_price.units }
+  slices = slices_between(start, end)
+  range_list(0, units).sum(earlier => @price_after(earlier, slices)) / units
+}
+
+// What a unit costs on average, leaving out the daily charge. With no units, it's `unit_price`.
+pub fn Rate.average_price(self, period: Period, units: Units) -> Price {
+  claim if succeeds {
+    result.units == @exact_average(period.start, period.end, units)
+  }
+
+  if units == 0 { return @unit_price }
+  for_units = @cost(period, units) - i128(@daily_charge.units) * period.days()
+  Price.units(Int(for_units / units))
+}
+
 pub data TooMuchMoney {}
 
 pub fn change(from: Money, to: Money) -> Money { to.checked_sub(from) else fail TooMuchMoney {} }

@@ -32,6 +32,12 @@ test "the daily charge is due with no usage" {
   expect charge(Rate { ..tiered, daily_charge: 0.25 }, "2026-01-01", "2026-02-01", 0) == 7.75
 }
 
+test "a unit's average price leaves out the daily charge, and is rounded down" {
+  (rate, february) = (Rate { ..tiered, daily_charge: 0.25 }, between("2026-02-01", "2026-03-01"))
+  expect rate.average_price(february, 900) == 0.266666
+  expect rate.average_price(february, 0) == 0.10
+}
+
 test "a day is a whole number of slices" { expect slices_per_month % each(28..=31) == 0 }
 
 expect round_to_cents(4999) == 0

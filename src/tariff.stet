@@ -88,6 +88,40 @@ pub spec fn Tariff.cents(self, period: Period, portions: [Portion], weights: Sea
   (cost + 5000) / 10_000
 }
 
+// What one rate charges for a bill's days before the cutoff, if their `earlier` portions pay the
+// average that all of the bill's `portions` pay under it.
+spec fn Tariff.cost_before_under(
+  self,
+  at: Int,
+  cutoff: Int,
+  earlier: [Portion],
+  period: Period,
+  portions: [Portion],
+  weights: Seasons,
+) -> Int {
+  start = @boundary(at, period)
+  end = @boundary(at + 1, period)
+  if not (0 <= at < @dated.size and start < end) { return 0 }
+  rate = @dated[at].rate
+  average = rate.exact_average(start, end, portions.sum(each => @share_under(at, each, weights)))
+  rate.daily_charge.units * max(min(cutoff, end) - start, 0)
+    + average * earlier.sum(each => @share_under(at, each, weights))
+}
+
+pub spec fn Tariff.cents_before(
+  self,
+  cutoff: Int,
+  earlier: [Portion],
+  period: Period,
+  portions: [Portion],
+  weights: Seasons,
+) -> Int {
+  opaque
+  cost = range_list(0, @dated.size)
+    .sum(at => @cost_before_under(at, cutoff, earlier, period, portions, weights))
+  (cost + 5000) / 10_000
+}
+
 // Every day has a rate, and the charge is what they all come to.
 pub spec fn Tariff.is_price(
   self,
@@ -203,6 +237,32 @@ fn Tariff.add_shares(
   }
 }
 
+// The portions' units under each of `count` rates, from `first` on.
+fn Tariff.units_by_rate(
+  self,
+  first: Size,
+  count: Size,
+  portions: [Portion],
+  weights: Seasons,
+) -> List<Units> {
+  claim if succeeds {
+    result.size == count and every at in 0..count {
+      result[at] == portions.sum(each => @share_under(first + at, each, weights))
+    }
+  }
+
+  var units: List<Units> = List.filled(count, 0)
+  for done, portion in portions {
+    invariant units.size == count and every at in 0..units.size {
+      units[at] == portions[..done].sum(each => @share_under(first + at, each, weights))
+    }
+
+    @add_shares(edit units, first, portion, weights)
+  }
+
+  units
+}
+
 // A rate's tiers apply to its units from all of the portions, and the bill is rounded only once.
 pub fn Tariff.charge(self, period: Period, portions: [Portion], weights: Seasons) -> Money {
   require period.days() > 0
@@ -212,15 +272,7 @@ pub fn Tariff.charge(self, period: Period, portions: [Portion], weights: Seasons
 
   parts = @divide(period)
   first = parts[0].rate_at
-  var units: List<Units> = List.filled(parts.size, 0)
-  for done, portion in portions {
-    invariant units.size == parts.size and every at in 0..units.size {
-      units[at] == portions[..done].sum(each => @share_under(first + at, each, weights))
-    }
-
-    @add_shares(edit units, first, portion, weights)
-  }
-
+  units = @units_by_rate(first, parts.size, portions, weights)
   var cost: Millionths = 0
   for at, part in parts {
     invariant cost
@@ -231,7 +283,57 @@ pub fn Tariff.charge(self, period: Period, portions: [Portion], weights: Seasons
     cost += @dated[part.rate_at].rate.cost(part.period, units[at])
   }
 
-  proof other_rates_cost_nothing(self, first, first + parts.size, period, portions, weights)
+  proof other_rates_cost_nothing(
+    self,
+    first,
+    first + parts.size,
+    period,
+    rate => @cost_under(rate, period, portions, weights),
+  )
+  rates.round_to_cents(cost)
+}
+
+// Prices a bill's days before the cutoff, which have the `earlier` portions. The tiers are the
+// whole bill's, so under each rate a unit costs the average that the whole bill pays.
+pub fn Tariff.charge_before(
+  self,
+  cutoff: Day,
+  earlier: [Portion],
+  period: Period,
+  portions: [Portion],
+  weights: Seasons,
+) -> Money {
+  require period.days() > 0
+  require earlier.all(portion => portion.is_within(period) and portion.period.end <= cutoff)
+  require portions.all(portion => portion.is_within(period))
+  claim if succeeds {
+    result >= 0 and result.units == @cents_before(cutoff, earlier, period, portions, weights)
+  }
+
+  parts = @divide(period)
+  first = parts[0].rate_at
+  units = @units_by_rate(first, parts.size, portions, weights)
+  earlier_units = @units_by_rate(first, parts.size, earlier, weights)
+  var cost: Millionths = 0
+  for at, part in parts {
+    invariant cost == range_list(first, first + at)
+      .sum(rate => @cost_before_under(rate, cutoff, earlier, period, portions, weights))
+
+    rate = @dated[part.rate_at].rate
+    days = max(min(cutoff, part.period.end) - part.period.start, 0)
+    average = rate.average_price(part.period, units[at])
+    own_cost = i128(rate.daily_charge.units) * days + i128(average.units) * earlier_units[at]
+    prove own_cost == @cost_before_under(first + at, cutoff, earlier, period, portions, weights)
+    cost += own_cost
+  }
+
+  proof other_rates_cost_nothing(
+    self,
+    first,
+    first + parts.size,
+    period,
+    rate => @cost_before_under(rate, cutoff, earlier, period, portions, weights),
+  )
   rates.round_to_cents(cost)
 }
 
@@ -246,24 +348,21 @@ proof fn other_rates_cost_nothing(
   first: Int,
   after: Int,
   period: Period,
-  portions: [Portion],
-  weights: Seasons,
+  cost: fn(Int) -> Int,
 ) {
   require 0 <= first < after <= prices.dated.size, period.start < period.end
   require prices.boundary(first, period) == period.start,
     prices.boundary(after, period) == period.end
-  claim range_list(0, prices.dated.size).sum(at => prices.cost_under(at, period, portions, weights))
-    == range_list(first, after).sum(at => prices.cost_under(at, period, portions, weights))
+  require every at in 0..prices.dated.size {
+    prices.boundary(at, period) < prices.boundary(at + 1, period) or cost(at) == 0
+  }
+
+  claim range_list(0, prices.dated.size).sum(cost) == range_list(first, after).sum(cost)
 
   prove every at in 0..=first { prices.dated[at].from <= prices.dated[first].from }
   prove every at in after..prices.dated.size { prices.dated[after].from <= prices.dated[at].from }
 
   // The earlier rates end by the period's start, and the later ones start at its end or after.
-  sum_bounds(range_list(0, first), at => prices.cost_under(at, period, portions, weights), 0, 0)
-  sum_bounds(
-    range_list(after, prices.dated.size),
-    at => prices.cost_under(at, period, portions, weights),
-    0,
-    0,
-  )
+  sum_bounds(range_list(0, first), cost, 0, 0)
+  sum_bounds(range_list(after, prices.dated.size), cost, 0, 0)
 }

@@ -14,11 +14,10 @@ spec fn portion_before(whole: Portion, cutoff: Day, customer: Account) -> Portio
 }
 
 spec fn cents_before(customer: Account, used: Usage, cutoff: Day) -> Int {
-  begun =
-    used.corrected_portions(customer.weights.vacant).filter(each => each.period.start < cutoff)
-  portions = begun.map(whole => portion_before(whole, cutoff, customer))
-  days = Period { start: used.period.start, end: max(cutoff, used.period.start) }
-  customer.prices.cents(days, portions, customer.weights)
+  portions = used.corrected_portions(customer.weights.vacant)
+  begun = portions.filter(each => each.period.start < cutoff)
+  earlier = begun.map(whole => portion_before(whole, cutoff, customer))
+  customer.prices.cents_before(cutoff, earlier, used.period, portions, customer.weights)
 }
 
 // How much of the corrected charge is for days before the cutoff.

@@ -47,23 +47,23 @@ fn corrections(runs: [RebilledRun]) -> List<Correction> {
   runs.flat_map(run => run.bills.filter_map(bill => Correction.of(bill)))
 }
 
-// What the bill's days before the cutoff would cost as a bill of their own.
+// What the bill's days before the cutoff cost, at the whole bill's average prices.
 fn price_before(customer: Account, used: Usage, cutoff: Day) -> Money {
   require used.period.start < cutoff
   claim if succeeds {
     result >= 0 and result.units == cents_before(customer, used, cutoff)
   }
 
-  begun =
-    used.corrected_portions(customer.weights.vacant).filter(each => each.period.start < cutoff)
-  portions = begun.map(whole => Portion {
+  portions = used.corrected_portions(customer.weights.vacant)
+  begun = portions.filter(each => each.period.start < cutoff)
+  earlier = begun.map(whole => Portion {
     period: Period { ..whole.period, end: min(whole.period.end, cutoff) },
     units: customer.weights.share_before(whole.units, whole.period, cutoff),
   })
 
   // These are the portions that the rules name.
-  prove every at in 0..begun.size { portions[at] == portion_before(begun[at], cutoff, customer) }
-  customer.prices.charge(Period { ..used.period, end: cutoff }, portions, customer.weights)
+  prove every at in 0..begun.size { earlier[at] == portion_before(begun[at], cutoff, customer) }
+  customer.prices.charge_before(cutoff, earlier, used.period, portions, customer.weights)
 }
 
 // How much of the amount falls before the cutoff, in cents. A half goes to the higher amount, even

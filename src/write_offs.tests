@@ -82,7 +82,7 @@ test "they are on the earlier days if all of the later ones are vacant" {
   expect part_of(107, "2026-01-06", customer) == 10_700
 }
 
-// All of the units are January's, so they pass a tier that the whole bill stays under.
+// All of the units are January's, so on its own it would pass a tier that the bill stays under.
 fn january_heavy(unit_price: Price) -> Account {
   Account {
     ..steady(),
@@ -91,8 +91,34 @@ fn january_heavy(unit_price: Price) -> Account {
   }
 }
 
-test "no more than the whole amount falls before a cutoff" {
+test "the earlier days reach no tier that the whole bill doesn't" {
+  expect part_of(590, "2026-01-17", january_heavy(1)) == 30_400
   expect part_of(10, "2026-02-01", january_heavy(1)) == 1000
+}
+
+// The bill's two units cost 1.00 each, and neither is under the sixth day's rate. The first six
+// days have one unit, which is under that rate when they share it afresh.
+fn with_unused_rate(unit_price: Price) -> Account {
+  usual = priced_at(1).dated[0]
+  unused = Rate { daily_charge: 0, unit_price, tiers: [Tier { above: 0, unit_price: 0.01 }] }
+  dated: List<DatedRate> = [
+    usual,
+    DatedRate { from: day("2026-01-06"), rate: unused },
+    DatedRate { ..usual, from: day("2026-01-07") },
+  ]
+
+  Account {
+    ..customer_with([actual("2026-01-01", 0), actual("2026-01-11", 2)]),
+    prices: Tariff { dated },
+  }
+}
+
+test "under a rate where the bill has no units, an earlier unit costs unit_price" {
+  expect part_of(2, "2026-01-07", with_unused_rate(1.50)) == 150
+}
+
+test "no more than the whole amount falls before a cutoff" {
+  expect part_of(10, "2026-01-07", with_unused_rate(5)) == 1000
 }
 
 test "a bill that costs nothing has no part before a cutoff, unless it's wholly before" {

@@ -1042,3 +1042,31 @@ test "two months' write-off takes only their units' share of a year's bill" with
     """
   expect_result(input, CommandResult { stdout })
 }
+
+test "an estimate that could be of the old meter stays held once the new one is read"
+    with scenarios {
+  readings = [
+    `{"date": "2026-01-01", "kind": "actual", "value": 800}`,
+    `{"date": "2026-02-01", "kind": "estimate", "value": 1100}`,
+    `{"date": "2026-03-01", "kind": "actual", "value": 490}`,
+  ]
+  replacement = `{"date": "2026-01-11", "old_final": 900, "new_initial": 0, "new_digits": 4}`
+  input = flat_rate_account("F-7", 4, readings, replacement)
+  stdout = """
+    Account F-7
+
+                                                 Old     Old  Corrected  Corrected  Corrected
+    First day   Last day    Reading  Kind      units  charge    reading      units     charge  Change  Notes
+    2026-01-01  2026-01-31     1100  estimate   1200  120.00          -          -          -       -  HELD
+    2026-02-01  2026-02-28      490  actual        0    0.00          -          -          -       -  HELD
+    Rebilled    0 bills                            0    0.00                     0       0.00    0.00
+
+    No adjustment.
+
+    Held for a clerk:
+    - the estimate of 1100 on 2026-02-01 could be an estimate of the old meter
+      (measured from the reading of 800 on 2026-01-01)
+
+    """
+  expect_result(input, CommandResult { exit_code: 1, stdout })
+}

@@ -174,6 +174,34 @@ pub proof fn old_meter_estimate_adds_nothing(
   }
 }
 
+// Suppose the same of any new meter's first estimate, whether or not that meter has been read
+// since. If corrected bills' old charges are worked out from it, it's taken to have billed no units
+// on the new meter, so none are refunded.
+pub proof fn old_meter_estimate_refunds_nothing(
+  customer: Account,
+  rebilled: [RebilledRun],
+  at: Size,
+  old_meter: Size,
+  new_meter: Size,
+  opening: Reading,
+  added: Units,
+) {
+  require is_rebilled(customer, rebilled), at < rebilled.size
+  require any bill in rebilled[at].bills { bill.outcome is :corrected(_) }
+  require old_meter < new_meter < customer.runs[at].stretches.size
+
+  spec run = customer.runs[at]
+  spec guess = run.stretches[new_meter].readings[1]
+
+  require not run.has_every_charge(), not guess.kind.is_real
+  require run.stretches[old_meter].readings.has(opening), opening.kind is :actual | :estimate
+  require every reading in run.bill_readings() { not opening.day < reading.day < guess.day }
+  require added <= customer.limits.max_daily * (guess.day - opening.day)
+  require guess.value == (opening.value + added) % run.stretches[old_meter].dial.turn
+
+  claim customer.limits.position(run.stretches[new_meter], 1) == 0
+}
+
 proof fn no_reading_is_inside_bill(run: Run, bills: [Usage], at: Size) {
   require at < bills.size, usage.cover(bills, run.first().day, run.last().day)
   require bills.map(bill => bill.reading) == run.bill_readings()

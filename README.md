@@ -64,6 +64,7 @@ That last rule goes by the numbers alone. It can't detect an estimate of the old
 
 These are held as a precaution, so **they can hold true readings.** They're listed in date order, and only for bills that no hold above covers, so one may appear once another is released.
 - `could be a step back`: an estimate that's more than half a turn forward from the reading before it on its meter, as every short step back is. On four digits, that's 4998 after 5003, 9998 after 3, or a true 6000 after 0. The numbers can't show what its bill charged.
+- `could be an estimate of the old meter`: a first estimate that fits the old meter, by the same test as above, once the new meter has a real reading. Its old charge could otherwise be refunded for units that were never billed. If it could also be a step back, it gets that reason.
 - `means too much for the occupied days`: a real reading whose usage is above `max_daily_units` times the occupied days since the real reading before, if only some of those days are vacant. Standby use during a long vacancy is enough. The reading is still trusted, so later bills aren't held.
 
 ## Releasing a hold
@@ -77,7 +78,7 @@ Usage that `means too much for the occupied days` is released in the same way, b
 
 The file is refused if the units don't take the dial from the previous real reading exactly to this one, or are on an estimate or the first reading.
 
-An estimate can't be confirmed. If one that's too far off or `could be a step back` is what was really billed, give `charged` for every bill between the actual readings around it, or since the last one if none follows. A new meter's first estimate also needs a real reading of that meter. Until there is one, set the estimate's `value` to `new_initial`, and give it `charged`.
+An estimate can't be confirmed. If a held one is what was really billed, give `charged` for every bill between the actual readings around it, or since the last one if none follows. A new meter's first estimate also needs a real reading of that meter. Until there is one, set the estimate's `value` to `new_initial`, and give it `charged`.
 
 ## Vacancies
 In [examples/vacant.json](examples/vacant.json) the customer was away all February, so it has `"vacancies": [{ "first_day": "2026-02-01", "last_day": "2026-02-28" }]`.

@@ -138,12 +138,12 @@ pub proof fn bill_readings_are_actual_or_estimated(run: Run) {
   }
 }
 
-// The stretch on which the bill for the run's last replacement starts, from its next to last
+// The stretch on which the bill for a new meter's replacement starts, from its next to last
 // reading. Meters that came and went within that bill are passed over.
-pub fn Run.old_meter(self) -> Size? {
-  @stretches[..@stretches.size - 1].find_last_where(
-    stretch => stretch.next_to_last().kind != :installed
-  )
+pub fn Run.old_meter(self, new_meter: Size) -> Size? {
+  require new_meter < @stretches.size
+
+  @stretches[..new_meter].find_last_where(stretch => stretch.next_to_last().kind != :installed)
 }
 
 // Whether a bill that ends on this day was read from the meter of the stretch at this position.
@@ -161,24 +161,38 @@ pub proof fn stretches_are_ordered(run: Run) {
   prove every stretch in run.stretches { stretch.first().day <= stretch.last().day }
 }
 
-// If no bill ends between `opening` and the last replacement, then `old_meter` finds that reading.
-pub proof fn old_meter_is_found(run: Run, at: Size, opening: Reading) {
-  require at < run.stretches.size, run.stretches[at].readings.has(opening)
-  require opening.kind is :actual | :estimate, opening.day < run.latest().first().day
-  require every reading in run.bill_readings() {
-    not opening.day < reading.day < run.latest().first().day
+pub proof fn earlier_meters_are_removed(run: Run, new_meter: Size) {
+  require new_meter < run.stretches.size
+  claim every at in 0..new_meter {
+    run.stretches[at].last().kind == :removed
+      and run.stretches[at].last().day <= run.stretches[new_meter].first().day
   }
 
-  claim run.old_meter() == at and run.stretches[at].next_to_last() == opening
-
-  stretches_are_ordered(run)
-  days_are_ordered(run.stretches[at])
-  prove at < run.stretches.size - 1 and opening.day < run.stretches[at].last().day
   prove every stretch in run.stretches { stretch.first().day <= stretch.last().day }
+}
+
+// If no bill ends between `opening` and a replacement, then `old_meter` finds that reading.
+pub proof fn old_meter_is_found(run: Run, new_meter: Size, at: Size, opening: Reading) {
+  require at < run.stretches.size, new_meter < run.stretches.size
+
+  spec installed = run.stretches[new_meter].first().day
+
+  require run.stretches[at].readings.has(opening)
+  require opening.kind is :actual | :estimate, opening.day < installed
+  require every reading in run.bill_readings() { not opening.day < reading.day < installed }
+
+  claim run.old_meter(new_meter) == at and run.stretches[at].next_to_last() == opening
+
+  earlier_meters_are_removed(run, new_meter)
+  earlier_meters_are_removed(run, at)
+  days_are_ordered(run.stretches[at])
+  prove every stretch in run.stretches { stretch.first().day <= stretch.last().day }
+  prove run.stretches[at].first().day <= opening.day
+  prove at < new_meter and opening.day < run.stretches[at].last().day
   prove every later in at + 1..run.stretches.size { opening.day < run.stretches[later].first().day }
 
   // A later estimate on any of these meters would have ended the bill.
-  prove every each in at..run.stretches.size - 1 {
+  prove every each in at..new_meter {
     run.stretches[each].readings.size == 2 or run.stretches[each].next_to_last().day <= opening.day
   } by {
     days_are_ordered(run.stretches[each])

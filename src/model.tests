@@ -407,11 +407,11 @@ fn estimate_complaint(marks: [Mark], at: Int, from: Mark) -> Str? {
   if is_billed_as_estimated(marks, at) { "is too far off to bill the new meter from" } else { none }
 }
 
-// The mark that starts a new meter's first bill, if that bill's estimate would be charged for and
-// could have been reached from there. This tries every amount.
+// The mark that starts a new meter's first bill, if that bill's estimate adds units and could have
+// been reached from there. This tries every amount.
 fn old_meter_mark(marks: [Mark], at: Int) -> Mark? {
   (before, mark) = (marks[at - 1], marks[at])
-  if before.kind != :installed or marks[at..].any(each => each.is_real()) { return none }
+  if before.kind != :installed or mark.is_real() { return none }
   if not 0 < mark.position - before.position <= most(before, mark) { return none }
   opening = marks[..at].last_where(each => each.ends_bill()) else panic("the first is actual")
   for added in 0..=most(opening, mark) {
@@ -443,6 +443,10 @@ fn precaution(marks: [Mark], at: Int, away: [Absence]) -> HeldMark? {
     return HeldMark { at, since: before, why: "could be a step back" }
   }
 
+  if lacks_a_charge(marks, at) and old_meter_mark(marks, at) is some(since) {
+    return HeldMark { at, since, why: "could be an estimate of the old meter" }
+  }
+
   none
 }
 
@@ -466,7 +470,7 @@ fn held_marks(marks: [Mark], min_daily: Int, away: [Absence] = []) -> List<HeldM
         and not mark.is_real()
         and estimate_complaint(marks, at, from) is some(why) {
       held.push(HeldMark { at, since: from, why })
-    } else if old_meter_mark(marks, at) is some(since) {
+    } else if is_billed_as_estimated(marks, at) and old_meter_mark(marks, at) is some(since) {
       held.push(HeldMark { at, since, why: "could be an estimate of the old meter" })
     }
 
@@ -695,6 +699,9 @@ test "usage between real readings is paid for at the price in force between them
   last = marks.find_last_where(mark => mark.kind == :actual) else panic("the first is actual")
   if last == 0 { return }
   marks.truncate(last + 1)
+
+  // This releases any true estimate of a new meter that also fits the old one.
+  for edit mark in marks { mark.charged = mark.charged else 0 }
 
   real = marks.filter(mark => mark.is_real())
   var rates = List<Text>(), owed = 0

@@ -19,24 +19,41 @@ spec fn Limits.overloads_occupied_days(self, stretch: Stretch, vacant: Vacancies
     and stretch.metered_units() > @max_daily * occupied
 }
 
-spec fn Limits.is_clear(self, run: Run, stretch: Stretch, vacant: Vacancies) -> Bool {
+spec fn Limits.is_doubtful_estimate(self, run: Run, on: Int, at: Int) -> Bool {
+  stretch = run.stretches.get(on) else return false
+  may_be_step_back(run, stretch, at)
+    or (at == 1
+      and (not run.has_every_charge() or not stretch.is_measured())
+      and @fits_both_meters(run, on))
+}
+
+spec fn Limits.is_clear(self, run: Run, on: Int, vacant: Vacancies) -> Bool {
+  stretch = run.stretches.get(on) else return true
   not @overloads_occupied_days(stretch, vacant)
-    and every at in 1..stretch.readings.size { not may_be_step_back(run, stretch, at) }
+    and every at in 1..stretch.readings.size { not @is_doubtful_estimate(run, on, at) }
 }
 
 spec fn Limits.needs_no_precaution(self, run: Run, vacant: Vacancies) -> Bool {
-  every stretch in run.stretches { @is_clear(run, stretch, vacant) }
+  every on in 0..run.stretches.size { @is_clear(run, on, vacant) }
 }
 
-// Every short step back is more than half a turn forward, and the numbers can't show which of the
-// two its bill charged for.
-fn review_step(stretch: Stretch, at: Int, has_every_charge: Bool) -> Hold? {
-  require 0 < at < stretch.readings.size
+// `on` is the position of the estimate's stretch in the run, and `at` is its own in that stretch.
+fn Limits.review_estimate(self, run: Run, on: Size, at: Int, has_every_charge: Bool) -> Hold? {
+  require on < run.stretches.size, 0 < at < run.stretches[on].readings.size
+  proved require has_every_charge == run.has_every_charge()
+  claim (result is not none) == @is_doubtful_estimate(run, on, at)
 
-  (since, reading) = (stretch.readings[at - 1], stretch.readings[at])
+  stretch = run.stretches[on]
   if not is_relied_on(stretch, at, has_every_charge) { return none }
-  is_far_forward = stretch.dial.advance(since.value, reading.value) > stretch.dial.turn / 2
-  if is_far_forward { Hold { reading, since, doubt: :step_back } } else { none }
+
+  // Every short step back is more than half a turn forward, and the numbers can't show which of the
+  // two its bill charged for.
+  (since, reading) = (stretch.readings[at - 1], stretch.readings[at])
+  if stretch.dial.advance(since.value, reading.value) > stretch.dial.turn / 2 {
+    return Hold { reading, since, doubt: :step_back }
+  }
+
+  if at == 1 { @review_replacement(run, on) } else { none }
 }
 
 // The occupied days have to take all of the units. If there are none, the vacant days share them.
@@ -56,18 +73,20 @@ fn Limits.review_occupied_days(self, stretch: Stretch, vacant: Vacancies) -> Hol
 fn Limits.precautions_on_meter(
   self,
   run: Run,
-  stretch: Stretch,
+  on: Size,
   has_every_charge: Bool,
   vacant: Vacancies,
 ) -> List<Hold> {
+  require on < run.stretches.size
   proved require has_every_charge == run.has_every_charge()
-  claim result.is_empty() == @is_clear(run, stretch, vacant)
+  claim result.is_empty() == @is_clear(run, on, vacant)
 
+  stretch = run.stretches[on]
   var holds = List<Hold>()
   for at in 1..stretch.readings.size {
-    invariant holds.is_empty() == every done in 1..at { not may_be_step_back(run, stretch, done) }
+    invariant holds.is_empty() == every done in 1..at { not @is_doubtful_estimate(run, on, done) }
 
-    if review_step(stretch, at, has_every_charge) is some(hold) { holds.push(hold) }
+    if @review_estimate(run, on, at, has_every_charge) is some(hold) { holds.push(hold) }
   }
 
   if @review_occupied_days(stretch, vacant) is some(hold) { holds.push(hold) }
@@ -80,11 +99,10 @@ fn Limits.precautions(self, run: Run, vacant: Vacancies) -> List<Hold> {
 
   has_every_charge = run.has_every_charge()
   var holds = List<Hold>()
-  for at, stretch in run.stretches {
-    invariant holds.is_empty()
-      == every done in 0..at { @is_clear(run, run.stretches[done], vacant) }
+  for on in 0..run.stretches.size {
+    invariant holds.is_empty() == every done in 0..on { @is_clear(run, done, vacant) }
 
-    holds.append(@precautions_on_meter(run, stretch, has_every_charge, vacant))
+    holds.append(@precautions_on_meter(run, on, has_every_charge, vacant))
   }
 
   holds
@@ -110,6 +128,10 @@ pub proof fn relied_on_estimate_went_forward(
   claim 2 * forward <= stretch.dial.turn
   claim limits.position(stretch, at) == limits.position(stretch, at - 1) + forward
 
+  prove every on in 0..run.stretches.size {
+    run.stretches[on] != stretch or not limits.is_doubtful_estimate(run, on, at)
+  }
+
   prove not may_be_step_back(run, stretch, at)
   prove limits.step(stretch.dial, before, stretch.readings[at]) == forward
   prove limits.is_in_reach(stretch, at - 1)
@@ -133,4 +155,29 @@ pub proof fn usage_fits_occupied_days(
   claim occupied <= 0 or stretch.metered_units() <= limits.max_daily * occupied
 
   prove limits.is_plausible(stretch) and not limits.overloads_occupied_days(stretch, vacant)
+}
+
+pub proof fn missed_replacement_moves_nothing(
+  limits: Limits,
+  run: Run,
+  vacant: Vacancies,
+  old_meter: Size,
+  new_meter: Size,
+  added: Units,
+) {
+  require limits.finds_no_fault(run, vacant), not run.has_every_charge()
+  require new_meter < run.stretches.size, run.old_meter(new_meter) == old_meter
+
+  spec stretch = run.stretches[new_meter]
+  spec opening = run.stretches[old_meter].next_to_last()
+  spec guess = stretch.readings[1]
+
+  require not guess.kind.is_real, added <= limits.max_daily * (guess.day - opening.day)
+  require guess.value == (opening.value + added) % run.stretches[old_meter].dial.turn
+
+  claim limits.position(stretch, 1) == 0
+
+  relied_on_estimate_went_forward(limits, run, vacant, stretch, 1)
+  prove not limits.is_doubtful_estimate(run, new_meter, 1)
+  prove limits.is_in_reach(stretch, 1)
 }

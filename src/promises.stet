@@ -169,7 +169,7 @@ pub proof fn old_meter_estimate_adds_nothing(
     // So this is the bill for the last replacement, and the review would have held it.
     prove used.reading == run.latest().readings[1]
     no_reading_is_inside_bill(run, all, bill)
-    meter.old_meter_is_found(run, old_meter, opening)
+    meter.old_meter_is_found(run, run.stretches.size - 1, old_meter, opening)
     review.missed_replacement_is_a_fault(customer.limits, run, old_meter, added)
   }
 }
@@ -200,6 +200,14 @@ pub proof fn old_meter_estimate_refunds_nothing(
   require guess.value == (opening.value + added) % run.stretches[old_meter].dial.turn
 
   claim customer.limits.position(run.stretches[new_meter], 1) == 0
+
+  meter.earlier_meters_are_removed(run, new_meter)
+  meter.days_are_ordered(run.stretches[old_meter])
+  prove opening.day < run.stretches[new_meter].first().day <= guess.day
+  meter.old_meter_is_found(run, new_meter, old_meter, opening)
+  review.missed_replacement_moves_nothing(
+    customer.limits, run, customer.weights.vacant, old_meter, new_meter, added,
+  )
 }
 
 proof fn no_reading_is_inside_bill(run: Run, bills: [Usage], at: Size) {

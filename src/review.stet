@@ -128,16 +128,23 @@ spec fn Limits.has_usable_estimates(self, stretch: Stretch, has_every_charge: Bo
   }
 }
 
-// The run ends on a new meter with only estimates, and the first of them would suit either meter.
-spec fn Limits.may_have_missed_replacement(self, run: Run) -> Bool {
-  at = run.old_meter() else return false
+// A new meter's first reading is an estimate that would suit either meter.
+spec fn Limits.fits_both_meters(self, run: Run, new_meter: Int) -> Bool {
+  if not 0 <= new_meter < run.stretches.size { return false }
+  at = run.old_meter(new_meter) else return false
   (turn, opening) = (run.stretches[at].dial.turn, run.stretches[at].next_to_last())
-  guess = run.latest().readings[1]
-  not run.latest().is_measured()
-    and @position(run.latest(), 1) > 0
-    and @is_in_reach(run.latest(), 1)
+  stretch = run.stretches[new_meter]
+  guess = stretch.readings[1]
+  not guess.kind.is_real
+    and @position(stretch, 1) > 0
+    and @is_in_reach(stretch, 1)
     and guess.value < turn
     and (guess.value - opening.value).floor_mod(turn) <= @max_daily * (guess.day - opening.day)
+}
+
+// The run ends on such a meter, which has only estimates.
+spec fn Limits.may_have_missed_replacement(self, run: Run) -> Bool {
+  not run.latest().is_measured() and @fits_both_meters(run, run.stretches.size - 1)
 }
 
 pub spec fn Limits.is_believable(self, run: Run) -> Bool {
@@ -160,7 +167,7 @@ pub proof fn billed_estimate_is_in_reach(limits: Limits, run: Run) {
 }
 
 pub proof fn missed_replacement_is_a_fault(limits: Limits, run: Run, at: Size, added: Units) {
-  require run.old_meter() == at, not run.latest().is_measured()
+  require run.old_meter(run.stretches.size - 1) == at, not run.latest().is_measured()
 
   spec opening = run.stretches[at].next_to_last()
   spec guess = run.latest().readings[1]
@@ -381,17 +388,19 @@ fn Limits.review_estimates(self, stretch: Stretch, has_every_charge: Bool) -> Li
 
 // A new meter's first estimate can be within its range, and still have carried on from the old
 // meter.
-fn Limits.review_replacement(self, run: Run) -> Hold? {
-  claim (result is not none) == @may_have_missed_replacement(run)
+fn Limits.review_replacement(self, run: Run, new_meter: Size) -> Hold? {
+  require new_meter < run.stretches.size
+  claim (result is not none) == @fits_both_meters(run, new_meter)
 
-  replaced = run.stretches[try run.old_meter()]
-  latest = run.latest()
-  if latest.is_measured() { return none }
-  (since, reading) = (replaced.next_to_last(), latest.readings[1])
-  added = @step(latest.dial, latest.first(), reading)
-  if added <= 0 or @is_wild(latest, reading, added) { return none }
+  stretch = run.stretches[new_meter]
+  reading = stretch.readings[1]
+  if reading.kind.is_real { return none }
+  replaced = run.stretches[try run.old_meter(new_meter)]
+  since = replaced.next_to_last()
+  added = @step(stretch.dial, stretch.first(), reading)
+  if added <= 0 or @is_wild(stretch, reading, added) { return none }
 
-  proof meter.stretches_are_ordered(run)
+  proof meter.earlier_meters_are_removed(run, new_meter)
   prove since.day < reading.day
   fits = replaced.dial.can_show(reading.value)
     and replaced.dial.advance(since.value, reading.value) <= @most(since, reading)
@@ -454,7 +463,7 @@ fn Reviewer.review_readings(edit self, run: Run) -> List<Hold> {
     invariant at == run.stretches.size
       or @last_trusted == if at == 0 { old @last_trusted } else { none }
 
-    if at == run.stretches.size - 1 and @limits.review_replacement(run) is some(hold) {
+    if not stretch.is_measured() and @limits.review_replacement(run, at) is some(hold) {
       holds.push(hold)
     }
 

@@ -148,14 +148,28 @@ test "a first estimate is measured from the start of its bill, past any meters i
   expect (holds[0].since, holds[0].reading) == (readings[1], readings[2])
 }
 
-test "a real reading of the new meter releases its first estimate" {
-  (start, guess) = (actual("2026-01-01", 800), estimate("2026-02-01", 1000))
+test "once the new meter has a real reading, charged releases its first estimate" {
+  start = actual("2026-01-01", 800)
   swap = replaced_on("2026-01-11", 900, 0)
-  expect doubts([start, guess, actual("2026-03-01", 400)], [swap]) == [[]]
-  expect doubts(
-    [start, guess, estimate("2026-03-01", 90)],
-    [swap, replaced_on("2026-02-20", 300, 0)],
-  ) == [[]]
+  is_replaced_again = each(false, true)
+  var replacements: List<Replacement> = [swap]
+  if is_replaced_again { replacements.push(replaced_on("2026-02-20", 300, 0)) }
+  next = if is_replaced_again { estimate("2026-03-01", 90) } else { actual("2026-03-01", 400) }
+  var readings: List<Reading> = [start, estimate("2026-02-01", 1000), next]
+  expect doubts(readings, replacements) == [[:fits_old_meter]]
+  readings[1].charged = 20
+  expect doubts(readings, replacements) == [[:fits_old_meter]]
+  readings[2].charged = 20
+  expect doubts(readings, replacements) == [[]]
+}
+
+test "a first estimate that's also a step back has that reason once the new meter is read" {
+  // The new meter's dial has four digits, and its 171 days allow 8,550 units.
+  swap = Replacement { ..replaced_on("2026-01-11", 900, 0), new_dial: Dial(4) }
+  readings: List<Reading> = [actual("2026-01-01", 800), estimate("2026-07-01", 6000)]
+  expect doubts(readings, [swap]) == [[:fits_old_meter]]
+  expect doubts(readings + [actual("2026-07-11", 6100)], [swap]) == [[:step_back]]
+  expect doubts(readings + [actual("2026-07-11", 0)], [swap]) == [[:too_low]]
 }
 
 test "an estimate that nothing is worked out from isn't held" {

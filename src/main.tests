@@ -1070,3 +1070,37 @@ test "an estimate that could be of the old meter stays held once the new one is 
     """
   expect_result(input, CommandResult { exit_code: 1, stdout })
 }
+
+test "no bill is corrected from a second misreading that fits the first" with scenarios {
+  readings = [
+    `{"date": "2026-01-01", "kind": "actual", "value": 5000}`,
+    `{"date": "2026-02-01", "kind": "actual", "value": 4000}`,
+    `{"date": "2026-03-01", "kind": "actual", "value": 4300}`,
+    `{"date": "2026-04-01", "kind": "actual", "value": 5900, "charged": 30}`,
+    `{"date": "2026-05-01", "kind": "actual", "value": 6200}`,
+  ]
+  input = flat_rate_account("F-8", 4, readings)
+  stdout = """
+    Account F-8
+
+                                               Old     Old  Corrected  Corrected  Corrected
+    First day   Last day    Reading  Kind    units  charge    reading      units     charge  Change  Notes
+    2026-01-01  2026-01-31     4000  actual      0    0.00          -          -          -       -  HELD
+    2026-02-01  2026-02-28     4300  actual    300   30.00          -          -          -       -  HELD
+    2026-03-01  2026-03-31     5900  actual   1600   30.00          -          -          -       -  HELD
+    2026-04-01  2026-04-30     6200  actual    300   30.00       6200        300      30.00    0.00
+    Rebilled    1 bill                         300   30.00                   300      30.00    0.00
+
+    No adjustment.
+
+    Held for a clerk:
+    - the reading of 4000 on 2026-02-01 is lower than a rollover can explain
+      (measured from the reading of 5000 on 2026-01-01)
+    - the reading of 4300 on 2026-03-01 can't be billed until an earlier hold is settled
+      (measured from the reading of 4000 on 2026-02-01)
+    - the reading of 5900 on 2026-04-01 can't be billed until an earlier hold is settled
+      (measured from the reading of 4300 on 2026-03-01)
+
+    """
+  expect_result(input, CommandResult { exit_code: 1, stdout })
+}

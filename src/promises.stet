@@ -271,6 +271,32 @@ pub proof fn nothing_is_held_without_cause(customer: Account, rebilled: [Rebille
   prove every at in 0..rebilled.size { customer.limits.fallback_after(customer.runs[..at]) is none }
 }
 
+// The reading that starts this run can be traced back, by plausible steps on one meter, to the
+// account's first reading, a new meter's initial one or a confirmed one.
+spec fn is_supported(customer: Account, at: Int) -> Bool {
+  decreases at
+
+  if not 0 < at < customer.runs.size { return at == 0 }
+  ending = customer.runs[at - 1].latest()
+  ending.last().confirmed_units is not none or any from in 0..at {
+    start = customer.runs[from].latest().first()
+    (start.kind == :installed or is_supported(customer, from))
+      and every later in from + 1..at { customer.runs[later].stretches.size == 1 }
+      and customer.limits.can_follow(ending.dial, start, ending.last())
+  }
+}
+
+// However many misreadings agree with one another, no bill is corrected from one of them.
+pub proof fn corrected_bills_start_from_a_supported_reading(
+  customer: Account,
+  rebilled: [RebilledRun],
+  at: Size,
+) {
+  require is_rebilled(customer, rebilled), at < rebilled.size, meter.are_consecutive(customer.runs)
+  require any bill in rebilled[at].bills { bill.outcome is :corrected(_) }
+  claim is_supported(customer, at)
+}
+
 // No earlier hold reaches past a confirmed reading.
 pub proof fn confirmation_frees_later_bills(customer: Account, rebilled: [RebilledRun], at: Size) {
   require is_rebilled(customer, rebilled), 0 < at < rebilled.size

@@ -82,7 +82,7 @@ pub proof fn place_on_dial_is_ignored(
   claim (limits.doubt(dial, from, to) is none) == (limits.doubt(dial, moved_from, moved_to) is none)
 }
 
-spec fn Limits.can_follow(self, dial: Dial, from: Reading, to: Reading) -> Bool {
+pub spec fn Limits.can_follow(self, dial: Dial, from: Reading, to: Reading) -> Bool {
   if to.confirmed_units is not none { return true }
   days = to.day - from.day
   most = @max_daily * max(days, 1)

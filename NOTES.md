@@ -20,6 +20,7 @@ None.
 14. An account with no vacant day in any bill gets the same report as it would without `vacancies`.
 15. Which way an estimate went doesn't depend on where on the dial the readings fall.
 16. Between two real readings with an occupied day, corrected bills never share more than `max_daily_units` times the occupied days, unless that's confirmed.
+17. No bill is corrected from a reading that only a held one supports.
 
 ## Other rules
 - Only whole units are shared. What's rounded off one bill is carried into the next.
@@ -40,7 +41,7 @@ None.
 - A replacement doesn't end a bill. Its two readings are real, so the old meter's estimates are corrected even if the new meter has only estimates so far. The bill for the replacement then takes the new meter's units from its first estimate, unless that's held.
 - A replacement needs a final reading. For a dead meter, a clerk has to supply an agreed one.
 - The bills between two actual readings are held together, and so are those that start from a held real reading.
-- After a hold, a real reading is trusted if it's plausible from either the held one or the last trusted one. A new meter's initial reading is always trusted, and so is a confirmed one.
+- After a hold, a real reading is trusted only if it's plausible from the last trusted one, is confirmed, or is a new meter's initial reading. One that fits only the held reading is held too, and is listed as waiting for the earlier hold.
 - A confirmation releases only its own reading. Its bills are still held if they start from a held reading, or have a held estimate.
 - When two real readings disagree, the later one is held, and the report names both.
 - Held bills, and those awaiting a real reading, are left out of the totals.

@@ -62,6 +62,8 @@ Usage is measured only between real readings, so a reading below an estimate is 
 
 That last rule goes by the numbers alone. It can't detect an estimate of the old meter that's behind the reading that starts its bill, or further ahead than `max_daily_units` allows, or an estimate of the new meter that's simply wrong. Any of those is charged if it's within the new meter's range, and the bill's notes end with how many units are `still estimated`. Nor can it tell a good estimate of the new meter that happens to fit the old one, so that's held too.
 
+Bills that start from a held real reading are held too. After a hold, a real reading is trusted only if it's plausible from the last trusted one, is confirmed, or is a new meter's initial reading. One that fits only the held reading `can't be billed until an earlier hold is settled`, and nor can the bills that start from it. With actuals of 5000, 4000, 4300 and 5900, all three bills wait. **This can hold true readings,** such as all of those after a real jump, or after a mistake in the trusted reading itself.
+
 These are held as a precaution, so **they can hold true readings.** They're listed in date order, and only for bills that no hold above covers, so one may appear once another is released.
 - `could be a step back`: an estimate that's more than half a turn forward from the reading before it on its meter, as every short step back is. On four digits, that's 4998 after 5003, 9998 after 3, or a true 6000 after 0. The numbers can't show what its bill charged.
 - `could be an estimate of the old meter`: a first estimate that fits the old meter, by the same test as above, once the new meter has a real reading. Its old charge could otherwise be refunded for units that were never billed. If it could also be a step back, it gets that reason.
@@ -73,6 +75,8 @@ Correct the reading or the range, and run it again. If a real reading is right, 
     { "date": "2026-07-01", "kind": "actual", "value": 4500, "confirmed_units": 9500 }
 
 The reading is then trusted, and its bills share exactly those units, which may be more than a turn. Its old bill is taken to have missed any whole turns. Estimates are judged as before, and if the previous real reading is held, so are the bills between the two.
+
+To release readings that fit only a held one, settle the first hold: correct whichever of its two readings is wrong, or confirm the later. Confirming one further on frees only the bills after it.
 
 Usage that `means too much for the occupied days` is released in the same way, but the occupied days then get all of it, in whatever tiers it reaches. If some was used while the customer was away, shorten or remove the vacancy instead.
 

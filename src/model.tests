@@ -475,7 +475,7 @@ fn held_marks(marks: [Mark], min_daily: Int, away: [Absence] = []) -> List<HeldM
     }
 
     if mark.is_real() { from = mark }
-    if mark.is_real() and not is_disputed { trusted = mark }
+    if mark.is_real() and complaint(trusted, mark, min_daily) is none { trusted = mark }
   }
 
   covered = held.map(hold => group_of(marks, hold.at))

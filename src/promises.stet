@@ -295,6 +295,31 @@ pub proof fn corrected_bills_start_from_a_supported_reading(
   require is_rebilled(customer, rebilled), at < rebilled.size, meter.are_consecutive(customer.runs)
   require any bill in rebilled[at].bills { bill.outcome is :corrected(_) }
   claim is_supported(customer, at)
+
+  trusted_reading_is_supported(customer, at)
+}
+
+proof fn trusted_reading_is_supported(customer: Account, at: Size) {
+  require at < customer.runs.size, meter.are_consecutive(customer.runs)
+  claim if customer.limits.fallback_after(customer.runs[..at]) is some(trusted) {
+    any from in 0..at {
+      trusted == customer.runs[from].latest().first()
+        and (trusted.kind == :installed or is_supported(customer, from))
+        and every later in from + 1..at { customer.runs[later].stretches.size == 1 }
+    }
+  } else {
+    is_supported(customer, at)
+  }
+
+  decreases at
+
+  if at > 0 {
+    trusted_reading_is_supported(customer, at - 1)
+    run = customer.runs[at - 1]
+    prove run.latest().is_measured()
+    prove (run.latest().first().kind == :installed) == (run.stretches.size > 1)
+    prove identical(customer.runs[..at][..at - 1], customer.runs[..at - 1])
+  }
 }
 
 // No earlier hold reaches past a confirmed reading.

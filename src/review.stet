@@ -97,7 +97,7 @@ pub spec fn Limits.is_plausible(self, stretch: Stretch) -> Bool {
 // If the stretch's last reading is held, the last trusted one. `earlier` is the same for its first.
 spec fn Limits.fallback(self, stretch: Stretch, earlier: Reading?) -> Reading? {
   trusted = earlier else stretch.first()
-  if @is_plausible(stretch) or @can_follow(stretch.dial, trusted, stretch.last()) {
+  if not stretch.is_measured() or @can_follow(stretch.dial, trusted, stretch.last()) {
     none
   } else {
     trusted
@@ -413,7 +413,8 @@ pub type Reviewer { pub readonly limits: Limits, pub readonly last_trusted: Read
 
 pub fn Reviewer.new(limits: Limits) -> Reviewer { Reviewer { limits } }
 
-// After a hold, a reading is trusted again if it fits either the held one or the last trusted one.
+// After a hold, a reading is trusted again only if it fits the last trusted one. One that fits just
+// the held reading is listed as following that, and stays held itself.
 fn Reviewer.review_real_readings(edit self, stretch: Stretch) -> List<Hold> {
   claim @limits == old @limits
   claim result.is_empty() == (old @last_trusted is none and @limits.is_plausible(stretch))
@@ -432,11 +433,11 @@ fn Reviewer.review_real_readings(edit self, stretch: Stretch) -> List<Hold> {
     trusted = earlier
   }
 
-  if stretch.is_measured()
-      and @limits.doubt(stretch.dial, first, last) is not none
-      and @limits.doubt(stretch.dial, trusted, last) is some(doubt) {
+  if stretch.is_measured() and @limits.doubt(stretch.dial, trusted, last) is some(doubt) {
     if last.kind != :removed { @last_trusted = trusted }
-    return [Hold { reading: last, since: trusted, doubt }]
+    if @limits.doubt(stretch.dial, first, last) is not none {
+      return [Hold { reading: last, since: trusted, doubt }]
+    }
   }
 
   holds

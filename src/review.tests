@@ -70,8 +70,25 @@ test "a misreading holds the bills on both sides of it, and no more" {
   expect daily_doubts([100, 90, 120, 130]) == [[:backwards], [:follows_held], []]
 }
 
-test "billing resumes after a jump that later readings bear out" {
-  expect daily_doubts([100, 710, 720, 730]) == [[:too_high], [:follows_held], []]
+test "readings that fit only a held one stay held, until one fits the last trusted one" {
+  expect daily_doubts([100, 710, 720, 730]) == [[:too_high], [:follows_held], [:follows_held]]
+  expect daily_doubts([100, 710, 720, 250, 260])
+    == [[:too_high], [:follows_held], [:follows_held], []]
+  expect daily_doubts([100, 710, 720, 251, 260])
+    == [[:too_high], [:follows_held], [:too_high], [:follows_held]]
+}
+
+test "billing also resumes after a confirmed reading or a replacement" {
+  jump: List<Reading> = [
+    actual("2026-01-01", 100),
+    actual("2026-01-02", 710),
+    actual("2026-01-03", 720),
+  ]
+  last = actual("2026-01-06", 740)
+  held: List<List<Doubt>> = [[:too_high], [:follows_held], [:follows_held], []]
+  expect doubts(jump + [confirmed("2026-01-05", 730, 10), last]) == held
+  expect doubts(jump + [actual("2026-01-05", 730), last], [replaced_on("2026-01-04", 725, 720)])
+    == held
 }
 
 test "two misreadings in a row are both held" {

@@ -108,6 +108,39 @@ def test_the_whole_calendar_vacant():
     assert corrected_totals(result) == (MOST_PLAUSIBLE, f"{MOST_PLAUSIBLE}.00")
 
 
+def count_holds(reason, **fields):
+    result = rebill(max_daily_units=20, rates=[{"from": date(0), "unit_price": 1}], **fields)
+    assert result.returncode == 1, result.stderr
+    return sum(line.endswith(reason) for line in result.stdout.splitlines())
+
+
+def read_daily(kind, value):
+    """An actual reading of 0, and then one of this kind on each day."""
+    later = [{"date": date(day), "kind": kind, "value": value(day)} for day in range(1, DAYS + 1)]
+    return [{"date": date(0), "kind": "actual", "value": 0}, *later]
+
+
+def test_a_hold_every_day():
+    assert count_holds("could be a step back", readings=read_daily("estimate", lambda day: 10**12 - day)) == DAYS
+    assert count_holds("an earlier hold is settled", readings=read_daily("actual", lambda day: 10**11 + day)) == DAYS - 1
+    every_second = read_daily("actual", lambda day: 20 * day)[::2]
+    assert count_holds("the occupied days", readings=every_second, vacancies=every_other_day()) == DAYS // 2
+    swaps = [{"date": date(day), "old_final": 1, "new_initial": 0, "new_digits": 12} for day in range(1, DAYS + 1)]
+    assert count_holds("of the old meter", readings=read_daily("estimate", lambda day: 1), replacements=swaps) == 1
+    read = read_daily("estimate", lambda day: 1)
+    read[-1]["kind"] = "actual"
+    assert count_holds("of the old meter", readings=read, replacements=swaps) == DAYS - 1
+
+
+def test_a_write_off_that_divides_a_bill_with_a_new_rate_every_day():
+    rates = [{"from": date(day), "unit_price": 1, "tiers": [{"above": 0, "unit_price": 2}]} for day in range(DAYS)]
+    first, *_, last = read_daily("actual", lambda day: 10 * day)
+    limit = {"months": 120, "rebill_date": last["date"]}
+    written_off, _ = closing_lines(rebill(max_daily_units=20, rates=rates, readings=[first, last], back_billing=limit))
+    late_days = datetime.date.fromisoformat(written_off.split()[-1]).toordinal()
+    assert written_off.startswith(f"Written off: {20 * late_days}.00 for {date(0)} to ")
+
+
 test_an_estimate_and_a_new_rate_every_day()
 test_the_largest_numbers()
 test_the_most_confirmed_units_on_a_new_meter_every_day()
@@ -115,3 +148,5 @@ test_write_offs_for_one_long_group_and_for_a_group_every_day()
 test_the_largest_write_off()
 test_a_vacancy_every_other_day_in_daily_bills_and_in_one()
 test_the_whole_calendar_vacant()
+test_a_hold_every_day()
+test_a_write_off_that_divides_a_bill_with_a_new_rate_every_day()

@@ -35,7 +35,7 @@ None.
 - A bill says `dial rolled over` once for each meter whose corrected dial comes round to zero in it, however often it does.
 - Units on a meter that's read on the day it was installed go to the last day of the bill that the reading ends. In the corrected bill, that's its last day that isn't vacant, if it has one.
 - A tier's limit is for a calendar month. Part of a month gets a share of it, rounded to the nearest unit. A bill is rounded once, to the nearest cent. Halves go up.
-- A bill between two actual readings is repriced too, so it changes only if its `charged` disagrees with the rates, or a vacancy moves units across a change of rate.
+- A bill between two actual readings is repriced too, so it changes only if its `charged` disagrees with the rates, a turn or more is confirmed, or a vacancy moves units across a change of rate.
 - An estimate carries on from the estimate before it, so estimates can add up to more than a turn of the dial. It went forward if that's the shorter way round, or is within `max_daily_units` and under nine tenths of a turn. Otherwise it went back.
 - An estimate is measured from the real reading instead if it's the first after that, follows one that's too far off, or would be a fall of over a tenth of a turn to behind the real reading. The same rule says which way it went.
 - A replacement doesn't end a bill. Its two readings are real, so the old meter's estimates are corrected even if the new meter has only estimates so far. The bill for the replacement then takes the new meter's units from its first estimate, unless that's held.
@@ -43,6 +43,7 @@ None.
 - The bills between two actual readings are held together, and so are those that start from a held real reading.
 - After a hold, a real reading is trusted only if it's plausible from the last trusted one, is confirmed, or is a new meter's initial reading. One that fits only the held reading is held too, and is listed as waiting for the earlier hold.
 - A confirmation releases only its own reading. Its bills are still held if they start from a held reading, or have a held estimate.
+- A step back, an estimate that fits the old meter after the new one is read, and usage that's too much for the occupied days don't hide one another. All are listed if no other hold covers their bills, and on one day the old meter's comes first.
 - When two real readings disagree, the later one is held, and the report names both.
 - Held bills, and those awaiting a real reading, are left out of the totals.
 - A replacement on the day of a reading is in the bill that the reading ends, so that's the catch-up bill.

@@ -104,7 +104,7 @@ A vacant day gets no corrected units. The other days between the same two real r
 
 A vacant day still pays its daily charge, and still counts towards the tiers' limits, `min_daily_units` and `max_daily_units`. So a long vacancy can leave a right reading held as too low, until it's confirmed. Usage is also held if it's more than `max_daily_units` allows for the occupied days alone. Old units, old charges and the number of units still estimated don't change.
 
-**Units are never dropped.** If a meter moved although every day between two real readings is vacant, its units are shared and priced as if none of those days were. Nothing is held, so check the dates if a wholly vacant bill has units. The same goes for units still estimated, if all of the new meter's days in the bill are vacant.
+**Units are never dropped.** If a meter moved although every day between two real readings is vacant, its units are shared and priced as if none of those days were. Nothing is held for that, so check the dates if a wholly vacant bill has units. The same goes for units still estimated, if all of the new meter's days in the bill are vacant.
 
 ## Writing off what was billed too late
 [examples/late.json](examples/late.json) has `"back_billing": { "months": 12, "rebill_date": "2026-07-20" }`. Its table is the same as without that.
@@ -137,14 +137,14 @@ If a cutoff divides a bill, the earlier days are priced with their daily charges
 If the customer blocked access, give the reading that ends the catch-up bill `"customer_at_fault": true`. That group's sum is then shown as `Not written off, customer at fault`. The field is refused, even if it's false, on any other reading or without `back_billing`.
 
 ## Limits
-- **Rebilling the same history shows an earlier write-off again,** and takes it off the final credit or charge again, since the file can't record that it was given. Once a rebill is settled, start the next file at the last actual reading that it covered. Leave out the replacements up to that day, and that reading's `confirmed_units` and `customer_at_fault`. If settled bills have to stay in the file, give each its corrected charge as `charged`. A catch-up bill that's longer than `months` still shows a write-off then. If its group's Changes are all zero, that was already given, so add it back to what the customer owes. If they aren't, compare it with the earlier report before crediting any of it.
+- **Rebilling the same history shows an earlier write-off again,** and takes it off the final credit or charge again, since the file can't record that it was given. Once a rebill is settled, start the next file at the last actual reading that it covered. Leave out the replacements up to that day, and that reading's `confirmed_units` and `customer_at_fault`, and give the current meter's `meter_digits`. If settled bills have to stay in the file, give each its corrected charge as `charged`. A catch-up bill that's longer than `months` still shows a write-off then. If its group's Changes are all zero, that was already given, so add it back to what the customer owes. If they aren't, compare it with the earlier report before crediting any of it.
 - **A replacement's bill belongs wholly to the group that it ends.** Its days on the new meter go by that group's cutoffs and `customer_at_fault`, even if the new meter's first real reading comes much later.
 - **A new meter's first estimate isn't compared with the old meter's final reading,** but only with the reading that starts its bill. After 40000, a confirmed final 44100 and a new meter at 43500, an estimate of 44200 adds 700 units, which the notes call `still estimated`. If it was an estimate of the old meter, add a real reading of the new one. Until there is one, set the estimate's `value` to `new_initial`, and give it `charged` with what its bill came to.
 
 ## What's proved
 The proofs start from the file's fields, once its JSON is decoded, and end at the figures that the report is laid out from.
 
-Several rules share one gap. An estimate may go backwards, or jump by more than `max_daily_units` allows or by at least nine tenths of a turn. From there to the next real reading, how far the estimates moved the dial is only tested. That decides their old units, any units still estimated, and whether they're held. [REVIEWS.md](REVIEWS.md) has a case where it's wrong.
+Several rules share one gap. An estimate may go backwards, or jump by more than `max_daily_units` allows or by at least nine tenths of a turn. From there to the next real reading, how far the estimates moved the dial is only tested, except as "Estimates" says below. That decides their old units, and whether they're too far off.
 
 For every account that's rebilled:
 
@@ -155,6 +155,7 @@ For every account that's rebilled:
 **Units**
 - The units that are priced add up exactly to the usage between real readings, across rollovers and replacements, and no bill gets a negative amount.
 - That usage is exactly the `confirmed_units` where they're given. Where they aren't, corrected bills never share nine tenths of a turn or more.
+- Between two real readings with an occupied day, corrected bills never share more than `max_daily_units` times the occupied days, unless that's confirmed.
 - Each bill gets the share that the seasonal weights give its own days, passing over the vacant ones as described above.
 - Counted from the real reading before, those units bring the dial to each corrected reading, and to exactly the value of the next real one.
 - Only one kind of corrected bill has units that weren't measured. Until a new meter has a real reading, the bill in which it was put in also has the units of its first estimate, and never more of them than `max_daily_units` allows. They're never charged if that estimate also fits the old meter.
@@ -167,10 +168,15 @@ For every account that's rebilled:
 - The old units from the last estimate to a confirmed reading are the confirmed units, less how far the estimates are taken to have moved the dial, less any whole turns. If the estimates had gone past the confirmed units, the reading counts as behind the one before.
 - The totals are those of the corrected bills, and the final credit or charge is the difference between the old and the corrected total, less everything that's written off.
 
+**Estimates**
+- Which way an estimate went, and how far, doesn't depend on where on the dial the readings fall.
+- No old or corrected charge of a corrected bill is worked out from an estimate that went back by less than half a turn. One that went forward by less than that is taken to have billed just what it added.
+- If a new meter's first estimate plausibly carries on from the reading that starts its bill, no corrected bill's old charge is worked out with units on the new meter for it.
+
 **Vacancies**
 - Wherever a meter's corrected units are divided, among bills, at a change of rate or at a cutoff, vacant days get none unless all of the days being divided are vacant. Vacancies outside those days don't affect that division.
 - A wholly vacant bill has no corrected units, if each of its meters has an occupied day between the real readings on either side.
-- Each bill's count of vacant days is exact. For holds, daily charges and tiers' limits, they count like any other day.
+- Each bill's count of vacant days is exact. For the daily range, daily charges and tiers' limits, they count like any other day.
 
 **Write-offs**
 - The corrected bills are divided into groups at the catch-up bills, and each group's cutoffs, sum and dates are exactly those described above. Gathering those bills in date order is only tested. Without `back_billing` there are no write-offs.
@@ -182,6 +188,7 @@ For every account that's rebilled:
 - Whether one real reading is plausible from another doesn't depend on where on the dial the two fall.
 - If the real readings and confirmed units are right, and unconfirmed usage stayed within `max_daily_units`, then the bills between two actual readings either charge for exactly their true usage or are all held, whatever the estimates were.
 - The bills from one actual reading to the next, or to the latest estimate, are held together if they start from a held reading or have one that "What's held" lists. No others are. A hold never reaches past a confirmed actual reading.
+- Corrected bills start from a reading that can be traced back, by plausible steps on one meter, to the first reading, a new meter's initial one or a confirmed one.
 - A bill that isn't held is corrected if any of its days come before a real reading. Only the others await one.
 
 src/promises.stet states the main promises, and `is_rebilled` in src/statement.stet has the exact rules. src/write_off_rules.stet has both for write-offs.
@@ -192,9 +199,10 @@ Nothing is proved about the Python. The days and divisions that it returns are c
 Besides the gaps named above, these are only tested:
 - Decoding the JSON, and passing the account's daily range and seasonal weights on from it.
 - That a valid file is accepted, and doesn't make the program stop. The proofs only cover an account that's rebilled.
-- Which reading and reason a hold names, and the notes beside a bill.
+- Which holds are listed and in what order, which reading and reason each names, and the notes beside a bill.
+- That under one rate, the days before a cutoff take the same share of the units' cost as of the units.
 - That a wrong `back_billing` or a misplaced `customer_at_fault` is refused, and that neither field changes a row or a hold.
 - That wrong `vacancies` are refused, that an account has the same old units and old charges with and without its vacancies, and that the whole report is the same if none is in a bill.
 - Putting the figures in the report's columns and write-off lines, the Change column, and the exit code.
 
-src/model.tests compares every row, total, write-off and hold of the report with a day-by-day model. Its generated households have up to three tiers, dials of 3 to 12 digits, replacements, given charges, wrong readings, confirmed readings, back-billing limits, customers at fault, vacancies, estimates that go round the dial and estimates that no real reading follows. Another test checks that true usage is paid for at the price in force between its real readings. test/large.py tries 50,000 bills, 50,000 confirmed meters, 50,000 write-offs, 25,000 vacancies and the largest numbers.
+src/model.tests compares every row, total, write-off and hold of the report with a day-by-day model. Its generated households have up to three tiers, dials of 3 to 12 digits, replacements, given charges, wrong readings, confirmed readings, back-billing limits, customers at fault, vacancies, estimates that go round the dial and estimates that no real reading follows. Another test checks that true usage is paid for at the price in force between its real readings. test/large.py tries 50,000 bills, 50,000 confirmed meters, 50,000 write-offs, 25,000 vacancies, a hold on each of 50,000 days and the largest numbers.

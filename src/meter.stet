@@ -188,6 +188,8 @@ pub proof fn old_meter_is_found(run: Run, new_meter: Size, at: Size, opening: Re
   days_are_ordered(run.stretches[at])
   prove every stretch in run.stretches { stretch.first().day <= stretch.last().day }
   prove run.stretches[at].first().day <= opening.day
+
+  // The reading is on an earlier meter, and before that one was taken out.
   prove at < new_meter and opening.day < run.stretches[at].last().day
   prove every later in at + 1..run.stretches.size { opening.day < run.stretches[later].first().day }
 
@@ -198,7 +200,6 @@ pub proof fn old_meter_is_found(run: Run, new_meter: Size, at: Size, opening: Re
     days_are_ordered(run.stretches[each])
     if run.stretches[each].readings.size > 2 {
       prove run.stretches[each].bill_readings().has(run.stretches[each].next_to_last())
-      prove run.bill_readings().has(run.stretches[each].next_to_last())
     }
   }
 

@@ -62,7 +62,6 @@ fn Limits.review_occupied_days(self, stretch: Stretch, vacant: Vacancies) -> Hol
 
   (since, reading) = (stretch.first(), stretch.last())
   if not stretch.is_measured() or reading.confirmed_units is not none { return none }
-  proof meter.days_are_ordered(stretch)
   period = Period { start: since.day, end: reading.day }
   occupied = period.days() - vacant.days_in(period)
   is_overloaded = 0 < occupied < period.days()
@@ -100,8 +99,6 @@ fn Limits.precautions(self, run: Run, vacant: Vacancies) -> List<Hold> {
   has_every_charge = run.has_every_charge()
   var holds = List<Hold>()
   for on in 0..run.stretches.size {
-    invariant holds.is_empty() == every done in 0..on { @is_clear(run, done, vacant) }
-
     holds.append(@precautions_on_meter(run, on, has_every_charge, vacant))
   }
 
@@ -128,11 +125,6 @@ pub proof fn relied_on_estimate_went_forward(
   claim 2 * forward <= stretch.dial.turn
   claim limits.position(stretch, at) == limits.position(stretch, at - 1) + forward
 
-  prove every on in 0..run.stretches.size {
-    run.stretches[on] != stretch or not limits.is_doubtful_estimate(run, on, at)
-  }
-
-  prove not may_be_step_back(run, stretch, at)
   prove limits.step(stretch.dial, before, stretch.readings[at]) == forward
   prove limits.is_in_reach(stretch, at - 1)
 }
@@ -179,5 +171,4 @@ pub proof fn missed_replacement_moves_nothing(
 
   relied_on_estimate_went_forward(limits, run, vacant, stretch, 1)
   prove not limits.is_doubtful_estimate(run, new_meter, 1)
-  prove limits.is_in_reach(stretch, 1)
 }

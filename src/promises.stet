@@ -121,12 +121,7 @@ pub proof fn occupied_days_are_never_overloaded(
   spec occupied = days.count(day => not customer.weights.vacant.has(day))
   claim occupied == 0 or stretch.metered_units() <= customer.limits.max_daily * occupied
 
-  meter.days_are_ordered(stretch)
-  prove occupied
-    == days.size - customer.weights.vacant.days_between(stretch.first().day, stretch.last().day)
   prove customer.limits.finds_no_fault(customer.runs[at], customer.weights.vacant)
-  prove customer.limits.is_plausible(stretch)
-  prove occupied <= days.size == stretch.last().day - stretch.first().day
   review.usage_fits_occupied_days(
     customer.limits,
     customer.runs[at],
@@ -203,7 +198,6 @@ pub proof fn old_meter_estimate_refunds_nothing(
 
   meter.earlier_meters_are_removed(run, new_meter)
   meter.days_are_ordered(run.stretches[old_meter])
-  prove opening.day < run.stretches[new_meter].first().day <= guess.day
   meter.old_meter_is_found(run, new_meter, old_meter, opening)
   review.missed_replacement_moves_nothing(
     customer.limits, run, customer.weights.vacant, old_meter, new_meter, added,
@@ -318,7 +312,6 @@ proof fn trusted_reading_is_supported(customer: Account, at: Size) {
     run = customer.runs[at - 1]
     prove run.latest().is_measured()
     prove (run.latest().first().kind == :installed) == (run.stretches.size > 1)
-    prove identical(customer.runs[..at][..at - 1], customer.runs[..at - 1])
   }
 }
 

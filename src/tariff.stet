@@ -252,13 +252,7 @@ fn Tariff.units_by_rate(
   }
 
   var units: List<Units> = List.filled(count, 0)
-  for done, portion in portions {
-    invariant units.size == count and every at in 0..units.size {
-      units[at] == portions[..done].sum(each => @share_under(first + at, each, weights))
-    }
-
-    @add_shares(edit units, first, portion, weights)
-  }
+  for portion in portions { @add_shares(edit units, first, portion, weights) }
 
   units
 }
@@ -278,8 +272,6 @@ pub fn Tariff.charge(self, period: Period, portions: [Portion], weights: Seasons
     invariant cost
       == range_list(first, first + at).sum(rate => @cost_under(rate, period, portions, weights))
 
-    prove @cost_under(first + at, period, portions, weights)
-      == @dated[part.rate_at].rate.exact_cost(part.period.start, part.period.end, units[at])
     cost += @dated[part.rate_at].rate.cost(part.period, units[at])
   }
 
@@ -322,9 +314,7 @@ pub fn Tariff.charge_before(
     rate = @dated[part.rate_at].rate
     days = max(min(cutoff, part.period.end) - part.period.start, 0)
     average = rate.average_price(part.period, units[at])
-    own_cost = i128(rate.daily_charge.units) * days + i128(average.units) * earlier_units[at]
-    prove own_cost == @cost_before_under(first + at, cutoff, earlier, period, portions, weights)
-    cost += own_cost
+    cost += i128(rate.daily_charge.units) * days + i128(average.units) * earlier_units[at]
   }
 
   proof other_rates_cost_nothing(

@@ -170,7 +170,7 @@ For every account that's rebilled:
 
 **Estimates**
 - Which way an estimate went, and how far, doesn't depend on where on the dial the readings fall.
-- No old or corrected charge of a corrected bill is worked out from an estimate that went back by less than half a turn. One that went forward by less than that is taken to have billed just what it added.
+- No old or corrected charge of a corrected bill is worked out from an estimate that went back by less than half a turn. If one is worked out from an estimate that went forward by less than that, the estimate is taken to have billed just what it added.
 - If a new meter's first estimate plausibly carries on from the reading that starts its bill, no corrected bill's old charge is worked out with units on the new meter for it.
 
 **Vacancies**

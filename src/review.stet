@@ -1,5 +1,5 @@
 // Decides which readings are implausible, and so are held for a clerk.
-part precautions
+part precautions, proofs/precautions
 
 import ./meter { Dial, Reading, Run, Stretch }
 import ./periods { Period }

@@ -199,7 +199,9 @@ pub proof fn old_meter_is_found(run: Run, new_meter: Size, at: Size, opening: Re
   } by {
     days_are_ordered(run.stretches[each])
     if run.stretches[each].readings.size > 2 {
+      // That estimate ends one of this meter's bills, and so one of the run's.
       prove run.stretches[each].bill_readings().has(run.stretches[each].next_to_last())
+      prove run.bill_readings().has(run.stretches[each].next_to_last())
     }
   }
 

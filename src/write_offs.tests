@@ -1,4 +1,3 @@
-import arrays
 import ./helpers { actual, between, day, estimate, even_seasons, replaced_on, vacant }
 import ./history { Replacement }
 import ./meter { Dial, Reading }
@@ -144,9 +143,11 @@ test "whatever the tiers, the days before a cutoff have the same share of the ch
     Tier { above, unit_price: Price.units(prices[1]) },
     Tier { above: 2 * Int(above) + 1, unit_price: Price.units(prices[2]) },
   ]
+  var weights = even_seasons
+  for month, weight in by_month { weights.by_month[month] = DayWeight(weight) }
   customer = Account {
     ..customer_with([actual("2026-01-01", 0), actual("2027-01-01", units)]),
-    weights: Seasons { by_month: arrays.map(by_month, weight => DayWeight(weight)) },
+    weights,
     prices: priced_at(Price.units(prices[0]), tiers),
   }
 

@@ -78,7 +78,7 @@ The reading is then trusted, and its bills share exactly those units, which may 
 
 To release readings that fit only a held one, settle the first hold: correct whichever of its two readings is wrong, or confirm the later. Confirming one further on frees only the bills after it.
 
-Usage that `means too much for the occupied days` is released in the same way, but the occupied days then get all of it, in whatever tiers it reaches. If some was used while the customer was away, shorten or remove the vacancy instead.
+Usage that `means too much for the occupied days` is also released by `confirmed_units`, but the occupied days then get all of it, in whatever tiers it reaches. If some was used while the customer was away, shorten or remove the vacancy instead.
 
 The file is refused if the units don't take the dial from the previous real reading exactly to this one, or are on an estimate or the first reading.
 

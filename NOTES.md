@@ -1,26 +1,19 @@
 # Notes
 
-## Open questions for the owner
-None.
-
 ## Rules that must always hold
-1. The redistributed units add up exactly to the usage between real readings.
+1. The redistributed units add up exactly to the usage between real readings. That's exactly the confirmed units if there are any, and otherwise less than nine tenths of a turn of the dial.
 2. No period gets a negative amount.
 3. Real readings are never altered.
 4. Each day is priced under the rates in force on that day.
 5. Nobody pays for a turn of the dial because an estimate was too high.
-6. No bill is corrected from an implausible reading. It's held until a clerk corrects or confirms it.
-7. Whether a real reading is plausible doesn't depend on where on the dial the real readings fall.
-8. Corrected bills share exactly the confirmed units, and without a confirmation never share nine tenths of a turn or more between two real readings.
-9. An estimate that plausibly carries on from the old meter never adds units to a corrected bill.
-10. The back-billing limit never changes a bill's row, and never leaves a customer worse off.
-11. Unless the customer was at fault, a group's days before its catch-up's cutoff never cost more, after the write-off, than its earlier bills charged for them.
-12. Unless the customer was at fault, a group that's wholly before the rebill's cutoff never brings a further charge.
-13. Vacancies never change a bill's old units or old charge.
-14. An account with no vacant day in any bill gets the same report as it would without `vacancies`.
-15. Which way an estimate went doesn't depend on where on the dial the readings fall.
-16. Between two real readings with an occupied day, corrected bills never share more than `max_daily_units` times the occupied days, unless that's confirmed.
-17. No bill is corrected from a reading that only a held one supports.
+6. No bill is corrected from an implausible reading, which is held until a clerk corrects or confirms it, or from a reading that only a held one supports.
+7. Where on the dial the readings fall affects neither whether a real reading is plausible nor which way an estimate went.
+8. An estimate that plausibly carries on from the old meter never adds units to a corrected bill.
+9. The back-billing limit never changes a bill's row, and never leaves a customer worse off.
+10. Unless the customer was at fault, a group's days before its catch-up's cutoff never cost more, after the write-off, than its earlier bills charged for them.
+11. Unless the customer was at fault, a group that's wholly before the rebill's cutoff never brings a further charge.
+12. Vacancies never change a bill's old units or old charge, and change nothing in the report if no bill has a vacant day.
+13. Between two real readings with an occupied day, corrected bills never share more than `max_daily_units` times the occupied days, unless that's confirmed.
 
 ## Other rules
 - Only whole units are shared. What's rounded off one bill is carried into the next.
@@ -44,6 +37,7 @@ None.
 - After a hold, a real reading is trusted only if it's plausible from the last trusted one, is confirmed, or is a new meter's initial reading. One that fits only the held reading is held too, and is listed as waiting for the earlier hold.
 - A confirmation releases only its own reading. Its bills are still held if they start from a held reading, or have a held estimate.
 - A step back, an estimate that fits the old meter after the new one is read, and usage that's too much for the occupied days don't hide one another. All are listed if no other hold covers their bills, and on one day the old meter's comes first.
+- A new meter's first estimate may both fit the old meter and look like a step back. It's listed as an estimate of the old meter until the new one has a real reading, and as a step back after that.
 - When two real readings disagree, the later one is held, and the report names both.
 - Held bills, and those awaiting a real reading, are left out of the totals.
 - A replacement on the day of a reading is in the bill that the reading ends, so that's the catch-up bill.

@@ -1,10 +1,14 @@
 // Short ways for tests to write their inputs.
 import time { Date }
+import ./account { Account }
 import ./history { Replacement }
-import ./meter { ConfirmedUnits, Dial, Reading }
+import ./meter { ConfirmedUnits, Dial, Digits, Reading }
 import ./periods { Day, Period }
+import ./rates { Money, Price, Rate, Tier }
+import ./review { Limits }
 import ./seasons { Seasons }
 import ./shares { Units }
+import ./tariff { DatedRate, Tariff }
 import ./vacancies { Vacancies, Vacancy }
 
 pub const even_seasons = Seasons { by_month: [1; 12] }
@@ -32,9 +36,52 @@ pub fn estimate(date: Str, value: Units) -> Reading {
   Reading { day: day(date), kind: :estimate, value }
 }
 
-// The new meter has five digits.
-pub fn replaced_on(date: Str, old_final: Units, new_initial: Units) -> Replacement {
-  Replacement { day: day(date), old_final, new_initial, new_dial: Dial(5) }
+pub fn charged(amount: Money, reading: Reading) -> Reading {
+  Reading { ..reading, charged: amount }
+}
+
+pub fn replaced_on(
+  date: Str,
+  old_final: Units,
+  new_initial: Units,
+  new_digits: Digits = 5,
+  confirmed_units: ConfirmedUnits? = none,
+) -> Replacement {
+  Replacement {
+    day: day(date),
+    old_final,
+    new_initial,
+    new_dial: Dial(new_digits),
+    confirmed_units,
+  }
+}
+
+// Each tier is a month's limit, and the price of the units above it.
+pub fn rate(
+  from: Str,
+  unit_price: Price,
+  daily_charge: Price = 0,
+  tiers: [(Units, Price)] = [],
+) -> DatedRate {
+  listed = tiers.map(((above, price)) => Tier { above, unit_price: price })
+  DatedRate { from: day(from), rate: Rate { daily_charge, unit_price, tiers: listed } }
+}
+
+// The customer uses up to 50 units a day, in any season.
+pub fn account_with(
+  take dated: List<DatedRate>,
+  readings: [Reading],
+  replacements: [Replacement] = [],
+  digits: Digits = 5,
+  away: [(Str, Str)] = [],
+) -> Account {
+  Account {
+    name: "A",
+    limits: Limits { min_daily: 0, max_daily: 50 },
+    weights: Seasons { ..even_seasons, vacant: vacant(away) },
+    prices: Tariff { dated },
+    runs: history.arrange(Dial(digits), readings, replacements),
+  }
 }
 
 pub const winter: Str = embed "../examples/winter.json"

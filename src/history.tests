@@ -60,7 +60,7 @@ test "confirmed units have to take the dial from the previous real reading to th
 
 test "each meter's confirmed units go by its own dial and readings" {
   first = actual("2026-01-01", 5000)
-  swap = Replacement { ..replaced_on("2026-01-10", 5100, 7), confirmed_units: 10_100 }
+  swap = replaced_on("2026-01-10", 5100, 7, confirmed_units: 10_100)
   last = confirmed("2026-02-01", 9, 100_002)
   expect values([first, last], [swap]) == [[[5000, 5100], [7, 9]]]
   expect values([first, confirmed("2026-02-01", 9, 10_002)], [swap]) fails :confirmed_wrongly(_, _)

@@ -1,4 +1,4 @@
-import ./helpers { actual, confirmed, estimate, replaced_on, vacant }
+import ./helpers { actual, charged, confirmed, estimate, replaced_on, vacant }
 import ./history { Replacement }
 
 // The doubts about each run, on a meter with four digits, at 1 to 50 units a day.
@@ -124,7 +124,7 @@ test "a new meter's first estimate is held if it would be billed, even with the 
     (1101, [:wild_new_meter]),
     (4300, [:wild_new_meter]),
   ] {
-    guess = Reading { ..estimate("2026-02-01", value), charged: 30 }
+    guess = charged(30, estimate("2026-02-01", value))
     expect doubts([start, guess], replacements) == [expected]
   }
 }
@@ -181,8 +181,8 @@ test "once the new meter has a real reading, charged releases its first estimate
 }
 
 test "a first estimate that's also a step back has that reason once the new meter is read" {
-  // The new meter's dial has four digits, and its 171 days allow 8,550 units.
-  swap = Replacement { ..replaced_on("2026-01-11", 900, 0), new_dial: Dial(4) }
+  // The new meter's 171 days allow 8,550 units.
+  swap = replaced_on("2026-01-11", 900, 0, new_digits: 4)
   readings: List<Reading> = [actual("2026-01-01", 800), estimate("2026-07-01", 6000)]
   expect doubts(readings, [swap]) == [[:fits_old_meter]]
   expect doubts(readings + [actual("2026-07-11", 6100)], [swap]) == [[:step_back]]
@@ -191,8 +191,8 @@ test "a first estimate that's also a step back has that reason once the new mete
 
 test "an estimate that nothing is worked out from isn't held" {
   start = actual("2026-01-01", 4000)
-  near = Reading { ..estimate("2026-02-01", 200), charged: 30 }
-  far = Reading { ..estimate("2026-03-01", 9000), charged: 30 }
+  near = charged(30, estimate("2026-02-01", 200))
+  far = charged(30, estimate("2026-03-01", 9000))
   expect doubts([start, far]) == [[]]
   expect doubts([start, near, far], [replaced_on("2026-01-10", 4100, 0)]) == [[]]
 }
@@ -280,9 +280,9 @@ test "each step back is listed, unless another hold covers its bills" {
 
 test "charged releases a step back, except on a new meter's first estimate that would be billed" {
   (start, swap) = (actual("2026-01-01", 4000), replaced_on("2026-01-10", 4100, 100))
-  first = Reading { ..estimate("2026-02-01", 90), charged: 30 }
-  second = Reading { ..estimate("2026-03-01", 80), charged: 30 }
-  read = Reading { ..actual("2026-03-01", 400), charged: 30 }
+  first = charged(30, estimate("2026-02-01", 90))
+  second = charged(30, estimate("2026-03-01", 80))
+  read = charged(30, actual("2026-03-01", 400))
   expect doubts([start, first, second], [swap]) == [[:step_back]]
   expect doubts([start, Reading { ..first, value: 100 }, second], [swap]) == [[]]
   expect doubts([start, first, read], [swap]) == [[]]

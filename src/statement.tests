@@ -1,19 +1,9 @@
-import ./helpers { actual, confirmed, day, estimate, even_seasons, replaced_on, vacant }
+import ./helpers { account_with, actual, charged, confirmed, estimate, rate, replaced_on }
 import ./history { Replacement }
-import ./meter { Dial, Reading }
-import ./rates { Rate, Tier }
-import ./review { Limits }
-import ./seasons { Seasons }
-import ./tariff { DatedRate, Tariff }
+import ./tariff { DatedRate }
 
-// 0.10 a unit up to 400 a month, and 0.50 beyond that.
-const tiered = Rate {
-  daily_charge: 0,
-  unit_price: 0.10,
-  tiers: [Tier { above: 400, unit_price: 0.50 }],
-}
-
-// Each bill's old charge and outcome, under that rate and then any later ones.
+// Each bill's old charge and outcome. Until any later rates, a unit costs 0.10 up to 400 a month,
+// and 0.50 beyond that.
 fn charges(
   readings: [Reading],
   replacements: [Replacement] = [],
@@ -21,18 +11,13 @@ fn charges(
   digits: meter.Digits = 5,
   away: [(Str, Str)] = [],
 ) -> List<(Money, Outcome)> {
-  var dated: List<DatedRate> = [DatedRate { from: day("2026-01-01"), rate: tiered }]
+  var dated: List<DatedRate> = [rate("2026-01-01", 0.10, tiers: [(400, 0.50)])]
   dated.extend(later_rates)
-  customer = Account {
-    name: "A",
-    limits: Limits { min_daily: 0, max_daily: 50 },
-    weights: Seasons { ..even_seasons, vacant: vacant(away) },
-    prices: Tariff { dated },
-    runs: history.arrange(Dial(digits), readings, replacements),
-  }
-
+  customer = account_with(dated, readings, replacements, digits, away)
   rebill(customer).flat_map(run => run.bills.map(bill => (bill.old_charge, bill.outcome)))
 }
+
+fn mid_january_rise() -> DatedRate { rate("2026-01-16", 1) }
 
 test "a catch-up no longer lands in the expensive tier" {
   expect charges([actual("2026-01-01", 0), estimate("2026-02-01", 50), actual("2026-03-01", 590)])
@@ -45,7 +30,7 @@ test "an overestimate is refunded" {
 }
 
 test "an old charge that's given is used, even if it's a credit" {
-  credited = Reading { ..actual("2026-03-01", 590), charged: -55 }
+  credited = charged(-55, actual("2026-03-01", 590))
   expect charges([actual("2026-01-01", 0), estimate("2026-02-01", 700), credited])[1]
     == (-55, :corrected(28))
 }
@@ -76,12 +61,11 @@ test "bills that rest on a held reading aren't corrected, and later ones are" {
 }
 
 test "units on a meter that was removed before a new rate aren't priced under it" {
-  flat = Rate { daily_charge: 0, unit_price: 1, tiers: [] }
-  rise = DatedRate { from: day("2026-01-16"), rate: flat }
   readings = [actual("2026-01-01", 0), actual("2026-01-31", 10)]
 
   // 150 × 0.10 on the old meter, and 10 × 1 on the new one.
-  expect charges(readings, [replaced_on("2026-01-16", 150, 0)], [rise]) == [(25, :corrected(25))]
+  expect charges(readings, [replaced_on("2026-01-16", 150, 0)], [mid_january_rise()])
+    == [(25, :corrected(25))]
 }
 
 test "a replacement doesn't divide a bill's tiers" {
@@ -99,11 +83,6 @@ test "estimates that add up to nearly a turn of the dial are refunded only once"
   readings.push(actual("2027-01-01", 3000))
   old_charges = charges(readings, digits: 4).map(bill => bill.0)
   expect old_charges == List.filled(11, Money(260)) + [0]
-}
-
-// From the 16th of January, every unit costs 1.00.
-fn mid_january_rise() -> DatedRate {
-  DatedRate { from: day("2026-01-16"), rate: Rate { daily_charge: 0, unit_price: 1, tiers: [] } }
 }
 
 test "a vacancy moves corrected units across a change of rate, but not old units" {

@@ -1,25 +1,13 @@
-import ./helpers { actual, between, day, estimate, even_seasons, replaced_on, vacant }
+import ./helpers { account_with, actual, between, charged, day, estimate, rate, replaced_on }
 import ./history { Replacement }
-import ./meter { Dial, Reading }
-import ./rates { Price, Rate, Tier }
-import ./review { Limits }
+import ./meter { Reading }
+import ./rates { Price }
 import ./seasons { DayWeight, Seasons }
-import ./tariff { DatedRate, Tariff }
+import ./shares { Units }
+import ./tariff { DatedRate }
 
-fn priced_at(unit_price: Price, take tiers: List<Tier> = []) -> Tariff {
-  rate = Rate { daily_charge: 0, unit_price, tiers }
-  Tariff { dated: [DatedRate { from: day("2026-01-01"), rate }] }
-}
-
-// A unit costs 1.00.
-fn customer_with(readings: [Reading], replacements: [Replacement] = []) -> Account {
-  Account {
-    name: "A",
-    limits: Limits { min_daily: 0, max_daily: 50 },
-    weights: even_seasons,
-    prices: priced_at(1),
-    runs: history.arrange(Dial(5), readings, replacements),
-  }
+fn priced_at(unit_price: Price, tiers: [(Units, Price)] = []) -> List<DatedRate> {
+  [rate("2026-01-01", unit_price, tiers: tiers)]
 }
 
 // The first bill's part of the amount, in cents.
@@ -29,7 +17,7 @@ fn part_of(amount: Money, cutoff: Str, customer: Account) -> i128 {
 
 // Ten units a day, in January and February.
 fn steady() -> Account {
-  customer_with([actual("2026-01-01", 0), actual("2026-03-01", 590)])
+  account_with(priced_at(1), [actual("2026-01-01", 0), actual("2026-03-01", 590)])
 }
 
 test "a bill is wholly before a cutoff on the day of its reading, and not before its first day" {
@@ -40,14 +28,14 @@ test "a bill is wholly before a cutoff on the day of its reading, and not before
 }
 
 test "half a cent goes to the higher amount" {
-  customer = customer_with([actual("2026-01-01", 0), actual("2026-01-21", 200)])
+  customer = account_with(priced_at(1), [actual("2026-01-01", 0), actual("2026-01-21", 200)])
   expect part_of(0.03, "2026-01-11", customer) == 2
   expect part_of(-0.03, "2026-01-11", customer) == -1
   expect part_of(-0.03, "2026-01-12", customer) == -2
 }
 
 test "the earlier days' units are rounded down" {
-  customer = customer_with([actual("2026-01-01", 0), actual("2026-01-11", 9)])
+  customer = account_with(priced_at(1), [actual("2026-01-01", 0), actual("2026-01-11", 9)])
   expect part_of(9, "2026-01-02", customer) == 0
   expect part_of(9, "2026-01-10", customer) == 800
 }
@@ -55,7 +43,7 @@ test "the earlier days' units are rounded down" {
 test "each meter's units go by the weights of its own days, or by days if those are all zero" {
   readings = [actual("2026-01-01", 0), actual("2026-03-01", 56)]
   customer = Account {
-    ..customer_with(readings, [replaced_on("2026-01-11", 100, 0)]),
+    ..account_with(priced_at(1), readings, [replaced_on("2026-01-11", 100, 0)]),
     weights: Seasons { by_month: [0, 1, 1, 1, 1, 1, 1, 1, 1, 1, 1, 1] },
   }
 
@@ -66,27 +54,24 @@ test "each meter's units go by the weights of its own days, or by days if those 
 
 test "units on a meter that's read on the day it was installed aren't on the earlier days" {
   readings = [actual("2026-01-01", 0), actual("2026-01-11", 7)]
-  customer = customer_with(readings, [replaced_on("2026-01-11", 100, 0)])
+  customer = account_with(priced_at(1), readings, [replaced_on("2026-01-11", 100, 0)])
   expect part_of(107, "2026-01-10", customer) == 9000
 }
 
 test "they are on the earlier days if all of the later ones are vacant" {
   readings = [actual("2026-01-01", 0), actual("2026-01-11", 7)]
-  customer = Account {
-    ..customer_with(readings, [replaced_on("2026-01-11", 100, 0)]),
-    weights: Seasons { ..even_seasons, vacant: vacant([("2026-01-06", "2026-01-10")]) },
-  }
-
+  away = [("2026-01-06", "2026-01-10")]
+  customer = account_with(priced_at(1), readings, [replaced_on("2026-01-11", 100, 0)], away: away)
   expect part_of(107, "2026-01-05", customer) == 8000
   expect part_of(107, "2026-01-06", customer) == 10_700
 }
 
 // All of the units are January's, so on its own it would pass a tier that the bill stays under.
 fn january_heavy(unit_price: Price) -> Account {
+  readings = [actual("2026-01-01", 0), actual("2026-03-01", 590)]
   Account {
-    ..steady(),
+    ..account_with(priced_at(unit_price, [(300, 5)]), readings),
     weights: Seasons { by_month: [1, 0, 0, 0, 0, 0, 0, 0, 0, 0, 0, 0] },
-    prices: priced_at(unit_price, [Tier { above: 300, unit_price: 5 }]),
   }
 }
 
@@ -98,18 +83,9 @@ test "the earlier days reach no tier that the whole bill doesn't" {
 // The bill's two units cost 1.00 each, and neither is under the sixth day's rate. The first six
 // days have one unit, which is under that rate when they share it afresh.
 fn with_unused_rate(unit_price: Price) -> Account {
-  usual = priced_at(1).dated[0]
-  unused = Rate { daily_charge: 0, unit_price, tiers: [Tier { above: 0, unit_price: 0.01 }] }
-  dated: List<DatedRate> = [
-    usual,
-    DatedRate { from: day("2026-01-06"), rate: unused },
-    DatedRate { ..usual, from: day("2026-01-07") },
-  ]
-
-  Account {
-    ..customer_with([actual("2026-01-01", 0), actual("2026-01-11", 2)]),
-    prices: Tariff { dated },
-  }
+  unused = rate("2026-01-06", unit_price, tiers: [(0, 0.01)])
+  readings = [actual("2026-01-01", 0), actual("2026-01-11", 2)]
+  account_with([rate("2026-01-01", 1), unused, rate("2026-01-07", 1)], readings)
 }
 
 test "under a rate where the bill has no units, an earlier unit costs unit_price" {
@@ -139,17 +115,13 @@ test "whatever the tiers, the days before a cutoff have the same share of the ch
   units: YearsUnits,
   days: DayOfYear,
 ) {
-  tiers: List<Tier> = [
-    Tier { above, unit_price: Price.units(prices[1]) },
-    Tier { above: 2 * Int(above) + 1, unit_price: Price.units(prices[2]) },
+  tiers: List<(Units, Price)> = [
+    (above, Price.units(prices[1])),
+    (2 * Int(above) + 1, Price.units(prices[2])),
   ]
-  var weights = even_seasons
-  for month, weight in by_month { weights.by_month[month] = DayWeight(weight) }
-  customer = Account {
-    ..customer_with([actual("2026-01-01", 0), actual("2027-01-01", units)]),
-    weights,
-    prices: priced_at(Price.units(prices[0]), tiers),
-  }
+  readings = [actual("2026-01-01", 0), actual("2027-01-01", units)]
+  var customer = account_with(priced_at(Price.units(prices[0]), tiers), readings)
+  for month, weight in by_month { customer.weights.by_month[month] = DayWeight(weight) }
 
   bill = corrections(statement.rebill(customer))[0]
   cutoff = bill.used.period.start + days
@@ -165,14 +137,12 @@ fn assessed(
   replacements: [Replacement] = [],
 ) -> List<(Money, Period)> {
   customer = Account {
-    ..customer_with(readings, replacements),
+    ..account_with(priced_at(1), readings, replacements),
     back_billing: BackBilling { months: 1, rebill_day: day(rebill_date) },
   }
 
   assess(customer, statement.rebill(customer)).map(late => (late.amount, late.period))
 }
-
-fn charged(amount: Money, reading: Reading) -> Reading { Reading { ..reading, charged: amount } }
 
 // The corrected charges are 310, 280 and 310.
 fn quarter(january: Money, february: Money, march: Money) -> List<Reading> {

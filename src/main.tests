@@ -1,6 +1,8 @@
 // These tests run the real main, and the real Python, on a simulated machine.
 import server/scenarios { CommandResult, run_command, start_command }
-import ./helpers { winter, winter_with }
+import ./helpers { actual, charged, confirmed, estimate, rate, replaced_on, winter, winter_with }
+import ./meter { Reading }
+import ./test_files { TestFile, away, limit_of }
 
 const winter_report: Str = embed "../examples/winter.txt"
 const misread: Str = embed "../examples/misread.json"
@@ -98,26 +100,34 @@ test "a damaged file is refused or rebilled, and never panics" (position: u16, n
   expect report.render(customer.name, runs, write_offs.assess(customer, runs)).contains("Rebilled")
 }
 
-// The customer uses up to 60 units a day, at 0.10 each.
-fn flat_rate_account(name: Str, digits: Int, readings: [Str], replacement: Str = "") -> Text {
-  """
-    \{"account": "{name}", "meter_digits": {digits}, "max_daily_units": 60,
-      "rates": [\{"from": "2026-01-01", "unit_price": 0.1}],
-      "readings": [{readings.join(",")}], "replacements": [{replacement}]}
-    """
-}
-
 fn expect_result(input: Str, expected: CommandResult) {
   with_tool(() => { expect run_command("", input: input) == expected })
 }
 
+fn expect_in_report(file: TestFile, text: Str) {
+  with_tool(() => {
+    expect run_command("", input: file.text()).stdout.contains(text)
+  })
+}
+
+// The lines are all of those after the report's last blank one.
+fn expect_closing(file: TestFile, lines: Str) {
+  with_tool(() => {
+    expect run_command("", input: file.text()).stdout.ends_with("\n\n{lines}\n")
+  })
+}
+
 test "a small step back past zero is held" with scenarios {
-  readings = [
-    `{"date": "2026-01-01", "kind": "actual", "value": 3}`,
-    `{"date": "2026-04-01", "kind": "estimate", "value": 303}`,
-    `{"date": "2026-07-01", "kind": "actual", "value": 9998, "charged": 0}`,
-  ]
-  input = flat_rate_account("M-1", 4, readings)
+  file = TestFile {
+    name: "M-1",
+    digits: 4,
+    readings: [
+      actual("2026-01-01", 3),
+      estimate("2026-04-01", 303),
+      charged(0, actual("2026-07-01", 9998)),
+    ],
+  }
+
   stdout = """
     Account M-1
 
@@ -134,16 +144,16 @@ test "a small step back past zero is held" with scenarios {
       (measured from the reading of 3 on 2026-01-01)
 
     """
-  expect_result(input, CommandResult { exit_code: 1, stdout })
+  expect_result(file.text(), CommandResult { exit_code: 1, stdout })
 }
 
 test "an estimate that could be of the old meter is held" with scenarios {
-  readings = [
-    `{"date": "2026-01-01", "kind": "actual", "value": 800}`,
-    `{"date": "2026-02-01", "kind": "estimate", "value": 1100, "charged": 30}`,
-  ]
-  replacement = `{"date": "2026-01-11", "old_final": 900, "new_initial": 0, "new_digits": 5}`
-  input = flat_rate_account("M-3", 5, readings, replacement)
+  file = TestFile {
+    name: "M-3",
+    readings: [actual("2026-01-01", 800), charged(30, estimate("2026-02-01", 1100))],
+    replacements: [replaced_on("2026-01-11", 900, 0)],
+  }
+
   stdout = """
     Account M-3
 
@@ -159,57 +169,53 @@ test "an estimate that could be of the old meter is held" with scenarios {
       (measured from the reading of 800 on 2026-01-01)
 
     """
-  expect_result(input, CommandResult { exit_code: 1, stdout })
+  expect_result(file.text(), CommandResult { exit_code: 1, stdout })
 }
 
 test "a corrected bill's notes end with its estimated units" with scenarios {
-  readings = [
-    `{"date": "2026-01-01", "kind": "actual", "value": 40000}`,
-    `{"date": "2026-02-01", "kind": "estimate", "value": 1100}`,
-  ]
   (new_initial, ending) =
     each((0, "; 1100 units still estimated"), (1099, "; 1 unit still estimated"), (1100, ""))
-  replacement = """
-    \{"date": "2026-01-11", "old_final": 40100, "new_initial": {new_initial}, "new_digits": 5}
-    """
-  input = flat_rate_account("A", 5, readings, replacement)
-  with_tool(() => {
-    expect run_command("", input: input).stdout.contains("at 40100{ending}\nRebilled")
-  })
+  file = TestFile {
+    readings: [actual("2026-01-01", 40_000), estimate("2026-02-01", 1100)],
+    replacements: [replaced_on("2026-01-11", 40_100, new_initial)],
+  }
+
+  expect_in_report(file, "at 40100{ending}\nRebilled")
 }
 
 test "a confirmation that's wrong or out of place is refused, with its date" with scenarios {
-  first = `{"date": "2026-01-01", "kind": "actual", "value": 5000}`
-  guess = `{"date": "2026-04-01", "kind": "estimate", "value": 8000}`
-  last = `{"date": "2026-07-01", "kind": "actual", "value": 9000}`
+  (first, guess) = (actual("2026-01-01", 5000), estimate("2026-04-01", 8000))
+  last = actual("2026-07-01", 9000)
 
-  wrong = `{"date": "2026-07-01", "kind": "actual", "value": 4500, "confirmed_units": 9400}`
+  wrong = TestFile { digits: 4, readings: [first, guess, confirmed("2026-07-01", 4500, 9400)] }
   between = "from the reading of 5000 on 2026-01-01 to the reading of 4500 on 2026-07-01"
-  expect_result(
-    flat_rate_account("M-7", 4, [first, guess, wrong]),
-    refusal("confirmed_units doesn't take the dial {between}"),
-  )
+  expect_result(wrong.text(), refusal("confirmed_units doesn't take the dial {between}"))
 
-  on_estimate = `{"date": "2026-04-01", "kind": "estimate", "value": 8000, "confirmed_units": 3000}`
+  // A Reading can't be a confirmed estimate, so this one is written into the text.
+  plain = TestFile { digits: 4, readings: [first, guess, last] }
   expect_result(
-    flat_rate_account("M-8", 4, [first, on_estimate, last]),
+    plain.text().replace("8000", `8000, "confirmed_units": 3000`),
     refusal("the estimate on 2026-04-01 can't have confirmed_units"),
   )
 
-  on_first = `{"date": "2026-01-01", "kind": "actual", "value": 5000, "confirmed_units": 0}`
+  on_first = TestFile { digits: 4, readings: [confirmed("2026-01-01", 5000, 0), guess, last] }
   expect_result(
-    flat_rate_account("A", 4, [on_first, guess, last]),
+    on_first.text(),
     refusal("the first reading, on 2026-01-01, can't have confirmed_units"),
   )
 }
 
 test "a confirmed reading is billed, though it's just behind the last" with scenarios {
-  readings = [
-    `{"date": "2026-01-01", "kind": "actual", "value": 5000}`,
-    `{"date": "2026-04-01", "kind": "estimate", "value": 8000}`,
-    `{"date": "2026-07-01", "kind": "actual", "value": 4500, "confirmed_units": 9500}`,
-  ]
-  input = flat_rate_account("M-2", 4, readings)
+  file = TestFile {
+    name: "M-2",
+    digits: 4,
+    readings: [
+      actual("2026-01-01", 5000),
+      estimate("2026-04-01", 8000),
+      confirmed("2026-07-01", 4500, 9500),
+    ],
+  }
+
   stdout = """
     Account M-2
 
@@ -222,17 +228,20 @@ test "a confirmed reading is billed, though it's just behind the last" with scen
     No adjustment.
 
     """
-  expect_result(input, CommandResult { stdout })
+  expect_result(file.text(), CommandResult { stdout })
 }
 
 test "an old meter's final reading can be confirmed" with scenarios {
-  readings = [
-    `{"date": "2026-01-01", "kind": "actual", "value": 40000}`,
-    `{"date": "2026-02-01", "kind": "estimate", "value": 40300}`,
-    `{"date": "2026-03-01", "kind": "estimate", "value": 190}`,
-  ]
-  replacement = `{"date": "2026-02-11", "old_final": 44100, "new_initial": 0, "new_digits": 5, "confirmed_units": 4100}`
-  input = flat_rate_account("M-4", 5, readings, replacement)
+  file = TestFile {
+    name: "M-4",
+    readings: [
+      actual("2026-01-01", 40_000),
+      estimate("2026-02-01", 40_300),
+      estimate("2026-03-01", 190),
+    ],
+    replacements: [replaced_on("2026-02-11", 44_100, 0, confirmed_units: 4100)],
+  }
+
   stdout = """
     Account M-4
 
@@ -245,16 +254,20 @@ test "an old meter's final reading can be confirmed" with scenarios {
     No adjustment.
 
     """
-  expect_result(input, CommandResult { stdout })
+  expect_result(file.text(), CommandResult { stdout })
 }
 
 test "confirmed units can be more than a turn, which the old bill couldn't see" with scenarios {
-  readings = [
-    `{"date": "2026-01-01", "kind": "actual", "value": 2000}`,
-    `{"date": "2026-07-01", "kind": "estimate", "value": 3000}`,
-    `{"date": "2027-01-01", "kind": "actual", "value": 6600, "confirmed_units": 14600}`,
-  ]
-  input = flat_rate_account("M-5", 4, readings)
+  file = TestFile {
+    name: "M-5",
+    digits: 4,
+    readings: [
+      actual("2026-01-01", 2000),
+      estimate("2026-07-01", 3000),
+      confirmed("2027-01-01", 6600, 14_600),
+    ],
+  }
+
   stdout = """
     Account M-5
 
@@ -267,17 +280,20 @@ test "confirmed units can be more than a turn, which the old bill couldn't see" 
     Further charge to the customer: 1000.00
 
     """
-  expect_result(input, CommandResult { stdout })
+  expect_result(file.text(), CommandResult { stdout })
 }
 
 test "a confirmation doesn't settle an earlier hold, but frees later bills" with scenarios {
-  readings = [
-    `{"date": "2026-01-01", "kind": "actual", "value": 1000}`,
-    `{"date": "2026-02-01", "kind": "actual", "value": 7000}`,
-    `{"date": "2026-03-01", "kind": "actual", "value": 12000, "confirmed_units": 5000}`,
-    `{"date": "2026-04-01", "kind": "actual", "value": 12300}`,
-  ]
-  input = flat_rate_account("M-6", 5, readings)
+  file = TestFile {
+    name: "M-6",
+    readings: [
+      actual("2026-01-01", 1000),
+      actual("2026-02-01", 7000),
+      confirmed("2026-03-01", 12_000, 5000),
+      actual("2026-04-01", 12_300),
+    ],
+  }
+
   stdout = """
     Account M-6
 
@@ -297,35 +313,26 @@ test "a confirmation doesn't settle an earlier hold, but frees later bills" with
       (measured from the reading of 7000 on 2026-02-01)
 
     """
-  expect_result(input, CommandResult { exit_code: 1, stdout })
+  expect_result(file.text(), CommandResult { exit_code: 1, stdout })
 }
 
-fn reading_on(date: Str, kind: Str, value: Int, more: Str = "") -> Text {
-  "\{\"date\": \"{date}\", \"kind\": \"{kind}\", \"value\": {value}{more}}"
+fn at_fault(is_so: Bool, reading: Reading) -> Reading {
+  Reading { ..reading, customer_at_fault: is_so }
 }
 
-fn limit_of(months: Int, rebill_date: Str) -> Text {
-  "\{\"months\": {months}, \"rebill_date\": \"{rebill_date}\"}"
-}
-
-// As `flat_rate_account`, with a back-billing limit.
-fn limited_account(name: Str, limit: Str, readings: [Text], replacement: Str = "") -> Text {
-  """
-    \{"account": "{name}", "meter_digits": 5, "max_daily_units": 60, "back_billing": {limit},
-      "rates": [\{"from": "2023-01-01", "unit_price": 0.1}],
-      "readings": [{readings.join(",")}], "replacements": [{replacement}]}
-    """
-}
-
-// The last estimate and the actual reading after it can each be given more fields.
-fn low_estimates(on_estimate: Str = "", on_actual: Str = "") -> List<Text> {
-  [
-    reading_on("2025-01-01", "actual", 0),
-    reading_on("2025-04-01", "estimate", 500),
-    reading_on("2025-07-01", "estimate", 1000),
-    reading_on("2026-01-01", "estimate", 2000, on_estimate),
-    reading_on("2026-07-01", "actual", 5460, on_actual),
-  ]
+// The account in examples/late.json.
+fn low_estimates() -> TestFile {
+  TestFile {
+    name: "B-1",
+    readings: [
+      actual("2025-01-01", 0),
+      estimate("2025-04-01", 500),
+      estimate("2025-07-01", 1000),
+      estimate("2026-01-01", 2000),
+      actual("2026-07-01", 5460),
+    ],
+    back_billing: limit_of(12, "2026-07-20"),
+  }
 }
 
 test "a wrong back_billing is refused, and the field is named" with scenarios {
@@ -347,26 +354,31 @@ test "a wrong back_billing is refused, and the field is named" with scenarios {
 
   with_tool(() => {
     for (limit, message) in cases {
-      input = limited_account("B-8", limit, low_estimates())
-      expect run_command("", input: input) == refusal(message)
+      file = TestFile { ..low_estimates(), back_billing: limit }
+      expect run_command("", input: file.text()) == refusal(message)
     }
   })
 }
 
 test "a misplaced customer_at_fault is refused, with its date" with scenarios {
-  fault = ", \"customer_at_fault\": {each(true, false)}"
-  limit = limit_of(12, "2026-07-20")
+  is_so = each(true, false)
   why = "ends no catch-up bill, so it can't have customer_at_fault"
-  expect_result(
-    limited_account("B-7", limit, low_estimates(on_estimate: fault)),
-    refusal("the reading on 2026-01-01 {why}"),
-  )
+  for (at, date) in [(3, "2026-01-01"), (0, "2025-01-01")] {
+    var file = low_estimates()
+    file.readings[at].customer_at_fault = is_so
+    expect_result(file.text(), refusal("the reading on {date} {why}"))
+  }
 
-  var on_first = low_estimates()
-  on_first[0] = reading_on("2025-01-01", "actual", 0, fault)
-  expect_result(limited_account("A", limit, on_first), refusal("the reading on 2025-01-01 {why}"))
+  unlimited = TestFile {
+    readings: [
+      actual("2026-01-01", 0),
+      at_fault(is_so, actual("2026-02-01", 600)),
+      estimate("2026-03-01", 1300),
+    ],
+  }
+
   expect_result(
-    winter_with(`"value": 600`, "\"value\": 600{fault}"),
+    unlimited.text(),
     refusal("the reading on 2026-02-01 can't have customer_at_fault without back_billing"),
   )
 }
@@ -376,14 +388,24 @@ test "what a catch-up came too late for is written off" with scenarios {
 }
 
 test "a customer who's said not to be at fault is protected" with scenarios {
-  readings = low_estimates(on_actual: `, "customer_at_fault": false`)
-  input = limited_account("B-1", limit_of(12, "2026-07-20"), readings)
-  expect_result(input, CommandResult { stdout: late_report })
+  var file = low_estimates()
+  file.readings[4].customer_at_fault = false
+  expect_result(file.text(), CommandResult { stdout: late_report })
 }
 
 test "what the rebill comes too late for is written off, if that's more" with scenarios {
-  readings = low_estimates(on_actual: `, "charged": 0`)
-  input = limited_account("B-2", limit_of(12, "2026-07-20"), readings)
+  file = TestFile {
+    name: "B-2",
+    readings: [
+      actual("2025-01-01", 0),
+      estimate("2025-04-01", 500),
+      estimate("2025-07-01", 1000),
+      estimate("2026-01-01", 2000),
+      charged(0, actual("2026-07-01", 5460)),
+    ],
+    back_billing: limit_of(12, "2026-07-20"),
+  }
+
   stdout = """
     Account B-2
 
@@ -399,23 +421,26 @@ test "what the rebill comes too late for is written off, if that's more" with sc
     Further charge to the customer: 256.33
 
     """
-  expect_result(input, CommandResult { stdout })
+  expect_result(file.text(), CommandResult { stdout })
 }
 
 test "groups are judged separately" with scenarios {
-  readings: List<Text> = [
-    reading_on("2023-01-01", "actual", 0),
-    reading_on("2023-02-01", "actual", 310, `, "charged": 40`),
-    reading_on("2023-03-01", "actual", 590, `, "charged": 20`),
-    reading_on("2023-04-01", "estimate", 1000),
-    reading_on("2023-05-01", "estimate", 1100),
-    reading_on("2023-06-01", "estimate", 1410),
-    reading_on("2023-11-01", "actual", 3040),
-    reading_on("2023-12-01", "estimate", 3100),
-    reading_on("2024-01-01", "actual", 3650),
-  ]
+  file = TestFile {
+    name: "B-3",
+    readings: [
+      actual("2023-01-01", 0),
+      charged(40, actual("2023-02-01", 310)),
+      charged(20, actual("2023-03-01", 590)),
+      estimate("2023-04-01", 1000),
+      estimate("2023-05-01", 1100),
+      estimate("2023-06-01", 1410),
+      actual("2023-11-01", 3040),
+      estimate("2023-12-01", 3100),
+      actual("2024-01-01", 3650),
+    ],
+    back_billing: limit_of(6, "2026-01-10"),
+  }
 
-  input = limited_account("B-3", limit_of(6, "2026-01-10"), readings)
   stdout = """
     Account B-3
 
@@ -436,23 +461,22 @@ test "groups are judged separately" with scenarios {
     Credit to the customer: 19.00
 
     """
-  expect_result(input, CommandResult { stdout })
+  expect_result(file.text(), CommandResult { stdout })
 }
 
 test "a catch-up bill's days before the cutoff pay its average price under each rate"
     with scenarios {
-  input = """
-    \{"account": "B-4", "meter_digits": 5, "max_daily_units": 60,
-      "back_billing": \{"months": 1, "rebill_date": "2024-03-31"},
-      "seasonal_weights": [3, 3, 1, 1, 1, 1, 1, 1, 1, 1, 1, 1],
-      "rates": [
-        \{"from": "2024-01-01", "daily_charge": 0.2, "unit_price": 0.1,
-          "tiers": [\{"above": 600, "unit_price": 0.3}]},
-        \{"from": "2024-03-01", "daily_charge": 0.2, "unit_price": 0.5}],
-      "readings": [
-        \{"date": "2024-01-01", "kind": "actual", "value": 99000},
-        \{"date": "2024-03-31", "kind": "actual", "value": 1100}]}
-    """
+  file = TestFile {
+    name: "B-4",
+    weights: [3, 3, 1, 1, 1, 1, 1, 1, 1, 1, 1, 1],
+    rates: [
+      rate("2024-01-01", 0.10, daily_charge: 0.20, tiers: [(600, 0.30)]),
+      rate("2024-03-01", 0.50, daily_charge: 0.20),
+    ],
+    readings: [actual("2024-01-01", 99_000), actual("2024-03-31", 1100)],
+    back_billing: limit_of(1, "2024-03-31"),
+  }
+
   stdout = """
     Account B-4
 
@@ -465,23 +489,26 @@ test "a catch-up bill's days before the cutoff pay its average price under each 
     Credit to the customer: 306.80
 
     """
-  expect_result(input, CommandResult { stdout })
+  expect_result(file.text(), CommandResult { stdout })
 }
 
 test "a replacement ends a group, and a customer's fault counts only in its own" with scenarios {
-  readings: List<Text> = [
-    reading_on("2025-01-01", "actual", 0),
-    reading_on("2025-02-01", "estimate", 100),
-    reading_on("2025-04-01", "estimate", 300),
-    reading_on("2025-05-01", "estimate", 50, `, "customer_at_fault": true`),
-    reading_on("2025-06-01", "estimate", 150),
-    reading_on("2025-08-01", "estimate", 350),
-    reading_on("2025-09-01", "actual", 1330),
-    reading_on("2025-10-01", "estimate", 1500),
-  ]
+  file = TestFile {
+    name: "B-5",
+    readings: [
+      actual("2025-01-01", 0),
+      estimate("2025-02-01", 100),
+      estimate("2025-04-01", 300),
+      at_fault(true, estimate("2025-05-01", 50)),
+      estimate("2025-06-01", 150),
+      estimate("2025-08-01", 350),
+      actual("2025-09-01", 1330),
+      estimate("2025-10-01", 1500),
+    ],
+    replacements: [replaced_on("2025-04-21", 1100, 0)],
+    back_billing: limit_of(2, "2025-10-01"),
+  }
 
-  replacement = `{"date": "2025-04-21", "old_final": 1100, "new_initial": 0, "new_digits": 5}`
-  input = limited_account("B-5", limit_of(2, "2025-10-01"), readings, replacement)
   stdout = """
     Account B-5
 
@@ -501,20 +528,23 @@ test "a replacement ends a group, and a customer's fault counts only in its own"
     Credit to the customer: 41.16
 
     """
-  expect_result(input, CommandResult { stdout })
+  expect_result(file.text(), CommandResult { stdout })
 }
 
 test "held bills get no write-off" with scenarios {
-  readings: List<Text> = [
-    reading_on("2025-01-01", "actual", 5000),
-    reading_on("2025-02-01", "estimate", 5100),
-    reading_on("2025-07-01", "actual", 4990),
-    reading_on("2025-08-01", "actual", 7120),
-    reading_on("2025-09-01", "estimate", 7220),
-    reading_on("2025-12-01", "actual", 8340),
-  ]
+  file = TestFile {
+    name: "B-6",
+    readings: [
+      actual("2025-01-01", 5000),
+      estimate("2025-02-01", 5100),
+      actual("2025-07-01", 4990),
+      actual("2025-08-01", 7120),
+      estimate("2025-09-01", 7220),
+      actual("2025-12-01", 8340),
+    ],
+    back_billing: limit_of(3, "2025-12-01"),
+  }
 
-  input = limited_account("B-6", limit_of(3, "2025-12-01"), readings)
   stdout = """
     Account B-6
 
@@ -537,89 +567,86 @@ test "held bills get no write-off" with scenarios {
       (measured from the reading of 4990 on 2025-07-01)
 
     """
-  expect_result(input, CommandResult { exit_code: 1, stdout })
+  expect_result(file.text(), CommandResult { exit_code: 1, stdout })
 }
 
-// README.md gives clerks these two remedies.
+// README.md gives clerks this remedy.
 test "an estimate of nearly a turn is held until its bills give charged" with scenarios {
-  held = "could be a step back\n  (measured from the reading of 5000 on 2026-01-01)"
-  (on_estimate, on_actual, ending) = each(
-    ("", "", held),
-    (`, "charged": 950`, "", held),
-    (`, "charged": 950`, `, "charged": 10`, "\n\nNo adjustment."),
-  )
-  readings: List<Text> = [
-    reading_on("2026-01-01", "actual", 5000),
-    reading_on("2026-06-01", "estimate", 4500, on_estimate),
-    reading_on("2026-07-01", "actual", 4600, ", \"confirmed_units\": 9600{on_actual}"),
-  ]
+  var file = TestFile {
+    digits: 4,
+    readings: [
+      actual("2026-01-01", 5000),
+      estimate("2026-06-01", 4500),
+      confirmed("2026-07-01", 4600, 9600),
+    ],
+  }
 
-  input = flat_rate_account("A", 4, readings.map(entry => entry[..]))
-  with_tool(() => {
-    expect run_command("", input: input).stdout.ends_with("{ending}\n")
-  })
+  held = """
+    Held for a clerk:
+    - the estimate of 4500 on 2026-06-01 could be a step back
+      (measured from the reading of 5000 on 2026-01-01)
+    """
+  expect_closing(file, held)
+  file.readings[1].charged = 950
+  expect_closing(file, held)
+  file.readings[2].charged = 10
+  expect_closing(file, "No adjustment.")
 }
 
+// README.md gives clerks this remedy.
 test "an estimate that carried on from a final reading adds nothing once it's reset"
     with scenarios {
   (value, verdict) = each(
     (44_200, "Further charge to the customer: 60.00"),
     (43_500, "Credit to the customer: 10.00"),
   )
-  first = reading_on("2026-01-01", "actual", 40_000)
-  guess = reading_on("2026-02-01", "estimate", value, `, "charged": 420`)
-  replacement = `{"date": "2026-01-11", "old_final": 44100, "new_initial": 43500, "new_digits": 5, "confirmed_units": 4100}`
-  input = flat_rate_account("A", 5, [first[..], guess[..]], replacement)
-  with_tool(() => {
-    expect run_command("", input: input).stdout.ends_with("\n\n{verdict}\n")
-  })
-}
+  file = TestFile {
+    readings: [actual("2026-01-01", 40_000), charged(420, estimate("2026-02-01", value))],
+    replacements: [replaced_on("2026-01-11", 44_100, 43_500, confirmed_units: 4100)],
+  }
 
-fn vacancy(first_day: Str, last_day: Str) -> Text {
-  "\{\"first_day\": \"{first_day}\", \"last_day\": \"{last_day}\"}"
-}
-
-fn with_vacancies(file: Str, value: Str) -> Text {
-  file.replace(`"rates"`, "\"vacancies\": {value}, \"rates\"")
+  expect_closing(file, verdict)
 }
 
 test "vacancies that are empty or null count as left out" with scenarios {
-  expect_result(with_vacancies(winter, each("[]", "null")), CommandResult { stdout: winter_report })
+  file = TestFile { ..low_estimates(), vacancies: each("[]", "null") }
+  expect_result(file.text(), CommandResult { stdout: late_report })
 }
 
 test "wrong vacancies are refused, and the field is named" with scenarios {
-  early = vacancy("2026-02-01", "2026-02-10")
+  early = ("2026-02-01", "2026-02-10")
   too_soon = "doesn't start after the one before it ends"
   unreal = "isn't a calendar date (YYYY-MM-DD)"
   cases: List<(Text, Text)> = [
     (
-      "[{early}, {vacancy("2026-02-10", "2026-02-20")}]",
+      away([early, ("2026-02-10", "2026-02-20")]),
       "in vacancies, the one from 2026-02-10 {too_soon}",
     ),
     (
-      "[{early}, {vacancy("1999-01-01", "1999-01-02")}]",
+      away([early, ("1999-01-01", "1999-01-02")]),
       "in vacancies, the one from 1999-01-01 {too_soon}",
     ),
     (
-      "[{vacancy("2026-02-02", "2026-02-01")}]",
+      away([("2026-02-02", "2026-02-01")]),
       "in vacancies, the one from 2026-02-02 ends before it starts",
     ),
-    ("[{vacancy("2026-02-01", "2026-02-29")}]", "in vacancies, \"2026-02-29\" {unreal}"),
-    ("[{vacancy("20260201", "2026-02-28")}]", "in vacancies, \"20260201\" {unreal}"),
+    (away([("2026-02-01", "2026-02-29")]), "in vacancies, \"2026-02-29\" {unreal}"),
+    (away([("20260201", "2026-02-28")]), "in vacancies, \"20260201\" {unreal}"),
     (`[{"first_day": "2026-02-01"}]`, `"vacancies[0].last_day": is needed`),
     (`[{"last_day": "2026-02-01"}]`, `"vacancies[0].first_day": is needed`),
     (`[{"first_day": "2026-02-01", "last_day": null}]`, `"vacancies[0].last_day": is null`),
     (
       `[{"first_day": "2026-02-01", "last_day": "2026-02-01", "why": 1}]`,
-      `"vacancies[0]": line 6: the name at column 71 isn't allowed here`,
+      `"vacancies[0]": line 3: the name at column 71 isn't allowed here`,
     ),
     ("[null]", `"vacancies[0]": is null`),
-    (early, `"vacancies": must be a list`),
+    (`{"first_day": "2026-02-01", "last_day": "2026-02-10"}`, `"vacancies": must be a list`),
   ]
 
   with_tool(() => {
     for (value, message) in cases {
-      expect run_command("", input: with_vacancies(winter, value)) == refusal(message)
+      file = TestFile { ..low_estimates(), vacancies: value }
+      expect run_command("", input: file.text()) == refusal(message)
     }
   })
 }
@@ -629,21 +656,23 @@ test "a vacant month gets no units, and still pays its daily charge" with scenar
 }
 
 test "only a corrected bill's own vacant days are noted" with scenarios {
-  input = """
-    \{"account": "V-2", "meter_digits": 5, "max_daily_units": 60,
-      "seasonal_weights": [2, 2, 2, 1, 1, 1, 1, 1, 1, 1, 2, 2],
-      "rates": [
-        \{"from": "2025-01-01", "unit_price": 0.1, "tiers": [\{"above": 200, "unit_price": 0.3}]}],
-      "readings": [
-        \{"date": "2026-03-01", "kind": "actual", "value": 0},
-        \{"date": "2026-04-01", "kind": "estimate", "value": 100},
-        \{"date": "2026-05-01", "kind": "actual", "value": 750},
-        \{"date": "2026-06-01", "kind": "estimate", "value": 850}],
-      "vacancies": [
-        \{"first_day": "2026-02-10", "last_day": "2026-03-01"},
-        \{"first_day": "2026-04-16", "last_day": "2026-04-20"},
-        \{"first_day": "2026-04-21", "last_day": "2026-08-31"}]}
-    """
+  file = TestFile {
+    name: "V-2",
+    weights: [2, 2, 2, 1, 1, 1, 1, 1, 1, 1, 2, 2],
+    rates: [rate("2025-01-01", 0.10, tiers: [(200, 0.30)])],
+    readings: [
+      actual("2026-03-01", 0),
+      estimate("2026-04-01", 100),
+      actual("2026-05-01", 750),
+      estimate("2026-06-01", 850),
+    ],
+    vacancies: away([
+      ("2026-02-10", "2026-03-01"),
+      ("2026-04-16", "2026-04-20"),
+      ("2026-04-21", "2026-08-31"),
+    ]),
+  }
+
   stdout = """
     Account V-2
 
@@ -657,20 +686,17 @@ test "only a corrected bill's own vacant days are noted" with scenarios {
     Credit to the customer: 10.00
 
     """
-  expect_result(input, CommandResult { stdout })
+  expect_result(file.text(), CommandResult { stdout })
 }
 
 test "vacant days are passed over at a change of rate" with scenarios {
-  input = """
-    \{"account": "V-3", "meter_digits": 5, "max_daily_units": 60,
-      "rates": [
-        \{"from": "2025-01-01", "unit_price": 0.1},
-        \{"from": "2026-04-16", "unit_price": 0.2}],
-      "readings": [
-        \{"date": "2026-04-01", "kind": "actual", "value": 0},
-        \{"date": "2026-05-01", "kind": "actual", "value": 400}],
-      "vacancies": [\{"first_day": "2026-04-21", "last_day": "2026-04-30"}]}
-    """
+  file = TestFile {
+    name: "V-3",
+    rates: [rate("2025-01-01", 0.10), rate("2026-04-16", 0.20)],
+    readings: [actual("2026-04-01", 0), actual("2026-05-01", 400)],
+    vacancies: away([("2026-04-21", "2026-04-30")]),
+  }
+
   stdout = """
     Account V-3
 
@@ -682,22 +708,22 @@ test "vacant days are passed over at a change of rate" with scenarios {
     Credit to the customer: 10.00
 
     """
-  expect_result(input, CommandResult { stdout })
+  expect_result(file.text(), CommandResult { stdout })
 }
 
 test "a vacancy can span a replacement" with scenarios {
-  input = """
-    \{"account": "V-4", "meter_digits": 5, "max_daily_units": 60,
-      "replacements": [
-        \{"date": "2026-02-15", "old_final": 400, "new_initial": 0, "new_digits": 5}],
-      "rates": [\{"from": "2025-01-01", "unit_price": 0.1}],
-      "readings": [
-        \{"date": "2026-01-01", "kind": "actual", "value": 0},
-        \{"date": "2026-02-01", "kind": "estimate", "value": 200},
-        \{"date": "2026-03-01", "kind": "estimate", "value": 100},
-        \{"date": "2026-04-01", "kind": "actual", "value": 800}],
-      "vacancies": [\{"first_day": "2026-02-10", "last_day": "2026-02-19"}]}
-    """
+  file = TestFile {
+    name: "V-4",
+    readings: [
+      actual("2026-01-01", 0),
+      estimate("2026-02-01", 200),
+      estimate("2026-03-01", 100),
+      actual("2026-04-01", 800),
+    ],
+    replacements: [replaced_on("2026-02-15", 400, 0)],
+    vacancies: away([("2026-02-10", "2026-02-19")]),
+  }
+
   stdout = """
     Account V-4
 
@@ -711,21 +737,22 @@ test "a vacancy can span a replacement" with scenarios {
     No adjustment.
 
     """
-  expect_result(input, CommandResult { stdout })
+  expect_result(file.text(), CommandResult { stdout })
 }
 
 test "days that weigh nothing get the units before vacant ones do" with scenarios {
-  input = """
-    \{"account": "V-5", "meter_digits": 5, "max_daily_units": 60,
-      "seasonal_weights": [1, 1, 1, 1, 1, 0, 0, 1, 1, 1, 1, 1],
-      "rates": [\{"from": "2025-01-01", "unit_price": 0.1}],
-      "readings": [
-        \{"date": "2026-06-01", "kind": "actual", "value": 0},
-        \{"date": "2026-07-01", "kind": "estimate", "value": 50},
-        \{"date": "2026-08-01", "kind": "estimate", "value": 100},
-        \{"date": "2026-09-01", "kind": "actual", "value": 200}],
-      "vacancies": [\{"first_day": "2026-07-11", "last_day": "2026-08-31"}]}
-    """
+  file = TestFile {
+    name: "V-5",
+    weights: [1, 1, 1, 1, 1, 0, 0, 1, 1, 1, 1, 1],
+    readings: [
+      actual("2026-06-01", 0),
+      estimate("2026-07-01", 50),
+      estimate("2026-08-01", 100),
+      actual("2026-09-01", 200),
+    ],
+    vacancies: away([("2026-07-11", "2026-08-31")]),
+  }
+
   stdout = """
     Account V-5
 
@@ -739,20 +766,21 @@ test "days that weigh nothing get the units before vacant ones do" with scenario
     No adjustment.
 
     """
-  expect_result(input, CommandResult { stdout })
+  expect_result(file.text(), CommandResult { stdout })
 }
 
 test "vacant days are passed over at a cutoff" with scenarios {
-  input = """
-    \{"account": "V-6", "meter_digits": 5, "max_daily_units": 60,
-      "back_billing": \{"months": 2, "rebill_date": "2026-04-01"},
-      "rates": [\{"from": "2025-01-01", "unit_price": 0.1}],
-      "readings": [
-        \{"date": "2026-01-01", "kind": "actual", "value": 0},
-        \{"date": "2026-03-01", "kind": "estimate", "value": 200},
-        \{"date": "2026-04-01", "kind": "actual", "value": 690, "charged": 0}],
-      "vacancies": [\{"first_day": "2026-01-11", "last_day": "2026-01-31"}]}
-    """
+  file = TestFile {
+    name: "V-6",
+    readings: [
+      actual("2026-01-01", 0),
+      estimate("2026-03-01", 200),
+      charged(0, actual("2026-04-01", 690)),
+    ],
+    back_billing: limit_of(2, "2026-04-01"),
+    vacancies: away([("2026-01-11", "2026-01-31")]),
+  }
+
   stdout = """
     Account V-6
 
@@ -766,20 +794,22 @@ test "vacant days are passed over at a cutoff" with scenarios {
     Further charge to the customer: 44.26
 
     """
-  expect_result(input, CommandResult { stdout })
+  expect_result(file.text(), CommandResult { stdout })
 }
 
 test "vacant days count towards min_daily_units, and a held bill has no note" with scenarios {
-  input = """
-    \{"account": "V-7", "meter_digits": 5, "max_daily_units": 60, "min_daily_units": 15,
-      "rates": [\{"from": "2025-01-01", "unit_price": 0.1}],
-      "readings": [
-        \{"date": "2026-01-01", "kind": "actual", "value": 0},
-        \{"date": "2026-02-01", "kind": "estimate", "value": 300},
-        \{"date": "2026-03-01", "kind": "estimate", "value": 600},
-        \{"date": "2026-04-01", "kind": "actual", "value": 1240}],
-      "vacancies": [\{"first_day": "2026-02-01", "last_day": "2026-02-28"}]}
-    """
+  file = TestFile {
+    name: "V-7",
+    min_daily: 15,
+    readings: [
+      actual("2026-01-01", 0),
+      estimate("2026-02-01", 300),
+      estimate("2026-03-01", 600),
+      actual("2026-04-01", 1240),
+    ],
+    vacancies: away([("2026-02-01", "2026-02-28")]),
+  }
+
   stdout = """
     Account V-7
 
@@ -797,54 +827,52 @@ test "vacant days count towards min_daily_units, and a held bill has no note" wi
       (measured from the reading of 0 on 2026-01-01)
 
     """
-  expect_result(input, CommandResult { exit_code: 1, stdout })
+  expect_result(file.text(), CommandResult { exit_code: 1, stdout })
 }
 
 test "a long vacancy's days are written without commas" with scenarios {
-  readings = [reading_on("2026-01-01", "actual", 0), reading_on("2029-01-01", "actual", 0)]
-  file = flat_rate_account("A", 5, readings.map(entry => entry[..]))
-  input = with_vacancies(file, "[{vacancy("0001-01-01", "9999-12-31")}]")
-  with_tool(() => {
-    expect run_command("", input: input).stdout.contains("  vacant for 1096 days\n")
-  })
+  file = TestFile {
+    readings: [actual("2026-01-01", 0), actual("2029-01-01", 0)],
+    vacancies: away([("0001-01-01", "9999-12-31")]),
+  }
+
+  expect_in_report(file, "  vacant for 1096 days\n")
 }
 
 // README.md gives clerks these two remedies for a write-off that has already been given.
-fn expect_closing(limit: Str, readings: [Text], lines: Str) {
-  input = limited_account("A", limit, readings)
-  with_tool(() => {
-    expect run_command("", input: input).stdout.ends_with("\n\n{lines}\n")
-  })
-}
-
 test "an earlier write-off is shown again, unless the file starts after it" with scenarios {
-  limit = limit_of(12, "2026-08-10")
-  readings = low_estimates() + [reading_on("2026-08-01", "actual", 5770, `, "charged": 30`)]
+  var file = TestFile { ..low_estimates(), back_billing: limit_of(12, "2026-08-10") }
+  file.readings.push(charged(30, actual("2026-08-01", 5770)))
   again = "Written off: 81.00 for 2025-01-01 to 2025-06-30"
-  expect_closing(limit, readings, "{again}\nCredit to the customer: 80.00")
-  expect_closing(limit, readings[4..], "Further charge to the customer: 1.00")
+  expect_closing(file, "{again}\nCredit to the customer: 80.00")
+  file.readings.remove_range(0, 4)
+  expect_closing(file, "Further charge to the customer: 1.00")
 }
 
 test "with their corrected charges given, settled bills show only a long catch-up's write-off"
     with scenarios {
-  readings: List<Text> = [
-    reading_on("2025-01-01", "actual", 0),
-    reading_on("2026-01-01", "estimate", 2000, `, "charged": 365`),
-    reading_on("2026-07-01", "actual", 5460, `, "charged": 181`),
-  ]
+  var file = TestFile {
+    readings: [
+      actual("2025-01-01", 0),
+      charged(365, estimate("2026-01-01", 2000)),
+      charged(181, actual("2026-07-01", 5460)),
+    ],
+    back_billing: limit_of(12, "2026-08-10"),
+  }
 
-  expect_closing(limit_of(12, "2026-08-10"), readings, "No adjustment.")
+  expect_closing(file, "No adjustment.")
+  file.back_billing = limit_of(5, "2026-08-10")
   again = "Written off: 31.00 for 2025-01-01 to 2026-01-31"
-  expect_closing(limit_of(5, "2026-08-10"), readings, "{again}\nCredit to the customer: 31.00")
+  expect_closing(file, "{again}\nCredit to the customer: 31.00")
 }
 
 test "an estimate that steps back past zero is held, and billed no units" with scenarios {
-  readings = [
-    `{"date": "2026-01-01", "kind": "actual", "value": 3}`,
-    `{"date": "2026-07-01", "kind": "estimate", "value": 9998}`,
-    `{"date": "2026-08-01", "kind": "actual", "value": 2800}`,
-  ]
-  input = flat_rate_account("F-1", 4, readings)
+  file = TestFile {
+    name: "F-1",
+    digits: 4,
+    readings: [actual("2026-01-01", 3), estimate("2026-07-01", 9998), actual("2026-08-01", 2800)],
+  }
+
   stdout = """
     Account F-1
 
@@ -861,21 +889,25 @@ test "an estimate that steps back past zero is held, and billed no units" with s
       (measured from the reading of 3 on 2026-01-01)
 
     """
-  expect_result(input, CommandResult { exit_code: 1, stdout })
+  expect_result(file.text(), CommandResult { exit_code: 1, stdout })
 }
 
 test "a step back is held unless its bills give charged, and half a turn isn't one" with scenarios {
-  readings = [
-    `{"date": "2026-01-01", "kind": "actual", "value": 3}`,
-    `{"date": "2026-07-01", "kind": "estimate", "value": 9998, "charged": 0}`,
-    `{"date": "2026-08-01", "kind": "actual", "value": 2800, "charged": 280.2}`,
-    `{"date": "2026-11-01", "kind": "estimate", "value": 7800}`,
-    `{"date": "2026-12-01", "kind": "actual", "value": 8000}`,
-    `{"date": "2027-01-01", "kind": "estimate", "value": 8300}`,
-    `{"date": "2027-02-01", "kind": "estimate", "value": 8200}`,
-    `{"date": "2027-03-01", "kind": "actual", "value": 8900}`,
-  ]
-  input = flat_rate_account("F-2", 4, readings)
+  file = TestFile {
+    name: "F-2",
+    digits: 4,
+    readings: [
+      actual("2026-01-01", 3),
+      charged(0, estimate("2026-07-01", 9998)),
+      charged(280.20, actual("2026-08-01", 2800)),
+      estimate("2026-11-01", 7800),
+      actual("2026-12-01", 8000),
+      estimate("2027-01-01", 8300),
+      estimate("2027-02-01", 8200),
+      actual("2027-03-01", 8900),
+    ],
+  }
+
   stdout = """
     Account F-2
 
@@ -897,16 +929,16 @@ test "a step back is held unless its bills give charged, and half a turn isn't o
       (measured from the estimate of 8300 on 2027-01-01)
 
     """
-  expect_result(input, CommandResult { exit_code: 1, stdout })
+  expect_result(file.text(), CommandResult { exit_code: 1, stdout })
 }
 
 test "a new meter's first estimate that steps back is held, even with charged" with scenarios {
-  readings = [
-    `{"date": "2026-01-01", "kind": "actual", "value": 40000}`,
-    `{"date": "2026-07-01", "kind": "estimate", "value": 9998, "charged": 10}`,
-  ]
-  replacement = `{"date": "2026-01-10", "old_final": 40100, "new_initial": 3, "new_digits": 4}`
-  input = flat_rate_account("F-3", 5, readings, replacement)
+  file = TestFile {
+    name: "F-3",
+    readings: [actual("2026-01-01", 40_000), charged(10, estimate("2026-07-01", 9998))],
+    replacements: [replaced_on("2026-01-10", 40_100, 3, new_digits: 4)],
+  }
+
   stdout = """
     Account F-3
 
@@ -922,32 +954,34 @@ test "a new meter's first estimate that steps back is held, even with charged" w
       (measured from the new meter's initial reading of 3 on 2026-01-10)
 
     """
-  expect_result(input, CommandResult { exit_code: 1, stdout })
+  expect_result(file.text(), CommandResult { exit_code: 1, stdout })
 }
 
 test "units that a vacancy would pile on the other days are held, and later bills are free"
     with scenarios {
-  input = """
-    \{"account": "F-4", "meter_digits": 5, "max_daily_units": 30,
-      "vacancies": [\{"first_day": "2025-01-01", "last_day": "2025-11-30"}],
-      "rates": [
-        \{"from": "2020-01-01", "unit_price": 0.1, "tiers": [\{"above": 300, "unit_price": 0.3}]}],
-      "readings": [
-        \{"date": "2025-01-01", "kind": "actual", "value": 0},
-        \{"date": "2025-02-01", "kind": "estimate", "value": 100},
-        \{"date": "2025-03-01", "kind": "estimate", "value": 200},
-        \{"date": "2025-04-01", "kind": "estimate", "value": 300},
-        \{"date": "2025-05-01", "kind": "estimate", "value": 400},
-        \{"date": "2025-06-01", "kind": "estimate", "value": 500},
-        \{"date": "2025-07-01", "kind": "estimate", "value": 600},
-        \{"date": "2025-08-01", "kind": "estimate", "value": 700},
-        \{"date": "2025-09-01", "kind": "estimate", "value": 800},
-        \{"date": "2025-10-01", "kind": "estimate", "value": 900},
-        \{"date": "2025-11-01", "kind": "estimate", "value": 1000},
-        \{"date": "2025-12-01", "kind": "estimate", "value": 1100},
-        \{"date": "2026-01-01", "kind": "actual", "value": 1281},
-        \{"date": "2026-02-01", "kind": "actual", "value": 1560}]}
-    """
+  file = TestFile {
+    name: "F-4",
+    max_daily: 30,
+    rates: [rate("2020-01-01", 0.10, tiers: [(300, 0.30)])],
+    readings: [
+      actual("2025-01-01", 0),
+      estimate("2025-02-01", 100),
+      estimate("2025-03-01", 200),
+      estimate("2025-04-01", 300),
+      estimate("2025-05-01", 400),
+      estimate("2025-06-01", 500),
+      estimate("2025-07-01", 600),
+      estimate("2025-08-01", 700),
+      estimate("2025-09-01", 800),
+      estimate("2025-10-01", 900),
+      estimate("2025-11-01", 1000),
+      estimate("2025-12-01", 1100),
+      actual("2026-01-01", 1281),
+      actual("2026-02-01", 1560),
+    ],
+    vacancies: away([("2025-01-01", "2025-11-30")]),
+  }
+
   stdout = """
     Account F-4
 
@@ -975,25 +1009,29 @@ test "units that a vacancy would pile on the other days are held, and later bill
       (measured from the reading of 0 on 2025-01-01)
 
     """
-  expect_result(input, CommandResult { exit_code: 1, stdout })
+  expect_result(file.text(), CommandResult { exit_code: 1, stdout })
 }
 
 test "the occupied days may take max_daily_units each, or more if that's confirmed" with scenarios {
-  readings = [
-    `{"date": "2026-01-01", "kind": "actual", "value": 0}`,
-    `{"date": "2026-02-01", "kind": "estimate", "value": 300}`,
-    `{"date": "2026-03-01", "kind": "actual", "value": 600}`,
-    `{"date": "2026-04-01", "kind": "estimate", "value": 900}`,
-    `{"date": "2026-05-01", "kind": "actual", "value": 1201, "confirmed_units": 601}`,
-    `{"date": "2026-06-01", "kind": "estimate", "value": 1501}`,
-    `{"date": "2026-07-01", "kind": "actual", "value": 1802}`,
-  ]
-  away = [
-    vacancy("2026-01-01", "2026-02-18"),
-    vacancy("2026-03-01", "2026-04-20"),
-    vacancy("2026-05-01", "2026-06-20"),
-  ]
-  input = with_vacancies(flat_rate_account("F-5", 4, readings), "[{away.join(",")}]")
+  file = TestFile {
+    name: "F-5",
+    digits: 4,
+    readings: [
+      actual("2026-01-01", 0),
+      estimate("2026-02-01", 300),
+      actual("2026-03-01", 600),
+      estimate("2026-04-01", 900),
+      confirmed("2026-05-01", 1201, 601),
+      estimate("2026-06-01", 1501),
+      actual("2026-07-01", 1802),
+    ],
+    vacancies: away([
+      ("2026-01-01", "2026-02-18"),
+      ("2026-03-01", "2026-04-20"),
+      ("2026-05-01", "2026-06-20"),
+    ]),
+  }
+
   stdout = """
     Account F-5
 
@@ -1014,20 +1052,18 @@ test "the occupied days may take max_daily_units each, or more if that's confirm
       (measured from the reading of 1201 on 2026-05-01)
 
     """
-  expect_result(input, CommandResult { exit_code: 1, stdout })
+  expect_result(file.text(), CommandResult { exit_code: 1, stdout })
 }
 
 test "two months' write-off takes only their units' share of a year's bill" with scenarios {
-  input = """
-    \{"account": "F-6", "meter_digits": 5, "max_daily_units": 60,
-      "back_billing": \{"months": 10, "rebill_date": "2026-01-01"},
-      "seasonal_weights": [3, 3, 1, 1, 1, 1, 1, 1, 1, 1, 1, 1],
-      "rates": [
-        \{"from": "2020-01-01", "unit_price": 0.1, "tiers": [\{"above": 300, "unit_price": 0.5}]}],
-      "readings": [
-        \{"date": "2025-01-01", "kind": "actual", "value": 0},
-        \{"date": "2026-01-01", "kind": "actual", "value": 3600, "charged": 0}]}
-    """
+  file = TestFile {
+    name: "F-6",
+    weights: [3, 3, 1, 1, 1, 1, 1, 1, 1, 1, 1, 1],
+    rates: [rate("2020-01-01", 0.10, tiers: [(300, 0.50)])],
+    readings: [actual("2025-01-01", 0), charged(0, actual("2026-01-01", 3600))],
+    back_billing: limit_of(10, "2026-01-01"),
+  }
+
   stdout = """
     Account F-6
 
@@ -1040,18 +1076,18 @@ test "two months' write-off takes only their units' share of a year's bill" with
     Further charge to the customer: 228.10
 
     """
-  expect_result(input, CommandResult { stdout })
+  expect_result(file.text(), CommandResult { stdout })
 }
 
 test "an estimate that could be of the old meter stays held once the new one is read"
     with scenarios {
-  readings = [
-    `{"date": "2026-01-01", "kind": "actual", "value": 800}`,
-    `{"date": "2026-02-01", "kind": "estimate", "value": 1100}`,
-    `{"date": "2026-03-01", "kind": "actual", "value": 490}`,
-  ]
-  replacement = `{"date": "2026-01-11", "old_final": 900, "new_initial": 0, "new_digits": 4}`
-  input = flat_rate_account("F-7", 4, readings, replacement)
+  file = TestFile {
+    name: "F-7",
+    digits: 4,
+    readings: [actual("2026-01-01", 800), estimate("2026-02-01", 1100), actual("2026-03-01", 490)],
+    replacements: [replaced_on("2026-01-11", 900, 0, new_digits: 4)],
+  }
+
   stdout = """
     Account F-7
 
@@ -1068,18 +1104,22 @@ test "an estimate that could be of the old meter stays held once the new one is 
       (measured from the reading of 800 on 2026-01-01)
 
     """
-  expect_result(input, CommandResult { exit_code: 1, stdout })
+  expect_result(file.text(), CommandResult { exit_code: 1, stdout })
 }
 
 test "no bill is corrected from a second misreading that fits the first" with scenarios {
-  readings = [
-    `{"date": "2026-01-01", "kind": "actual", "value": 5000}`,
-    `{"date": "2026-02-01", "kind": "actual", "value": 4000}`,
-    `{"date": "2026-03-01", "kind": "actual", "value": 4300}`,
-    `{"date": "2026-04-01", "kind": "actual", "value": 5900, "charged": 30}`,
-    `{"date": "2026-05-01", "kind": "actual", "value": 6200}`,
-  ]
-  input = flat_rate_account("F-8", 4, readings)
+  file = TestFile {
+    name: "F-8",
+    digits: 4,
+    readings: [
+      actual("2026-01-01", 5000),
+      actual("2026-02-01", 4000),
+      actual("2026-03-01", 4300),
+      charged(30, actual("2026-04-01", 5900)),
+      actual("2026-05-01", 6200),
+    ],
+  }
+
   stdout = """
     Account F-8
 
@@ -1102,5 +1142,5 @@ test "no bill is corrected from a second misreading that fits the first" with sc
       (measured from the reading of 4300 on 2026-03-01)
 
     """
-  expect_result(input, CommandResult { exit_code: 1, stdout })
+  expect_result(file.text(), CommandResult { exit_code: 1, stdout })
 }

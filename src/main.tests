@@ -1,7 +1,7 @@
 // These tests run the real main, and the real Python, on a simulated machine. They cover its input,
 // its output and its exit codes. Those in cases/ use the same helpers, and cover its reports.
 import server/scenarios { CommandResult, run_command, start_command }
-import ./helpers { winter, winter_with }
+import ./helpers { actual, estimate, winter, winter_with }
 import ./test_files { TestFile }
 
 const winter_report: Str = embed "../examples/winter.txt"
@@ -64,6 +64,17 @@ test "bad input prints only the reason" with scenarios {
       expect run_command("", input: winter_with(good, bad)) == refusal(message)
     }
   })
+}
+
+test "a leap day in a common year is refused" with scenarios {
+  file = TestFile {
+    name: "T-8",
+    digits: 4,
+    readings: [actual("2026-01-01", 0), estimate("2026-02-28", 300), actual("2026-04-01", 900)],
+  }
+
+  input = file.text().replace("2026-02-28", "2026-02-29")
+  expect_result(input, refusal(`"2026-02-29" isn't a calendar date (YYYY-MM-DD)`))
 }
 
 test "a wrong answer from Python prints no bills, and the exit code is 4" with scenarios {

@@ -2,7 +2,6 @@
 import server/scenarios { CommandResult }
 import /src/helpers { actual, confirmed, estimate, replaced_on }
 import /src/main { expect_result, refusal }
-import /src/meter { Reading }
 import /src/test_files { TestFile }
 
 test "a confirmed reading is billed, though it's just behind the last" with scenarios {

@@ -43,6 +43,32 @@ test "a small step back past zero is held" with scenarios {
   expect_result(file.text(), CommandResult { exit_code: 1, stdout })
 }
 
+test "a reading that could hide a whole turn is held" with scenarios {
+  file = TestFile {
+    name: "T-3",
+    digits: 4,
+    readings: [actual("2026-01-01", 0), estimate("2026-04-01", 300), actual("2026-07-01", 860)],
+  }
+
+  stdout = """
+    Account T-3
+
+                                                 Old     Old  Corrected  Corrected  Corrected
+    First day   Last day    Reading  Kind      units  charge    reading      units     charge  Change  Notes
+    2026-01-01  2026-03-31      300  estimate    300   30.00          -          -          -       -  HELD
+    2026-04-01  2026-06-30      860  actual      560   56.00          -          -          -       -  HELD
+    Rebilled    0 bills                            0    0.00                     0       0.00    0.00
+
+    No adjustment.
+
+    Held for a clerk:
+    - the reading of 860 on 2026-07-01 could hide a whole turn of the dial
+      (measured from the reading of 0 on 2026-01-01)
+
+    """
+  expect_result(file.text(), CommandResult { exit_code: 1, stdout })
+}
+
 test "no bill is corrected from a second misreading that fits the first" with scenarios {
   file = TestFile {
     name: "F-8",
@@ -76,6 +102,41 @@ test "no bill is corrected from a second misreading that fits the first" with sc
       (measured from the reading of 4000 on 2026-02-01)
     - the reading of 5900 on 2026-04-01 can't be billed until an earlier hold is settled
       (measured from the reading of 4300 on 2026-03-01)
+
+    """
+  expect_result(file.text(), CommandResult { exit_code: 1, stdout })
+}
+
+test "an estimate that's too far off is held, and its reason says why it matters" with scenarios {
+  file = TestFile {
+    name: "T-4",
+    digits: 4,
+    readings: [
+      actual("2026-01-01", 4000),
+      estimate("2026-02-01", 5861),
+      actual("2026-03-01", 4590),
+      charged(30, estimate("2026-04-01", 1261)),
+    ],
+    replacements: [replaced_on("2026-03-11", 4690, 0, new_digits: 4)],
+  }
+
+  stdout = """
+    Account T-4
+
+                                                 Old     Old  Corrected  Corrected  Corrected
+    First day   Last day    Reading  Kind      units  charge    reading      units     charge  Change  Notes
+    2026-01-01  2026-01-31     5861  estimate   1861  186.10          -          -          -       -  HELD
+    2026-02-01  2026-02-28     4590  actual        0    0.00          -          -          -       -  HELD
+    2026-03-01  2026-03-31     1261  estimate   1361   30.00          -          -          -       -  HELD
+    Rebilled    0 bills                            0    0.00                     0       0.00    0.00
+
+    No adjustment.
+
+    Held for a clerk:
+    - the estimate of 5861 on 2026-02-01 is too far off to work out the old charges from
+      (measured from the reading of 4000 on 2026-01-01)
+    - the estimate of 1261 on 2026-04-01 is too far off to bill the new meter from
+      (measured from the new meter's initial reading of 0 on 2026-03-11)
 
     """
   expect_result(file.text(), CommandResult { exit_code: 1, stdout })
@@ -248,6 +309,33 @@ test "an estimate that could be of the old meter stays held once the new one is 
   expect_result(file.text(), CommandResult { exit_code: 1, stdout })
 }
 
+test "once the new meter is read, charged releases an estimate of the old one" with scenarios {
+  file = TestFile {
+    name: "T-6",
+    digits: 4,
+    readings: [
+      actual("2026-01-01", 800),
+      charged(30, estimate("2026-02-01", 1100)),
+      charged(0, actual("2026-03-01", 490)),
+    ],
+    replacements: [replaced_on("2026-01-11", 900, 0, new_digits: 4)],
+  }
+
+  stdout = """
+    Account T-6
+
+                                                 Old     Old  Corrected  Corrected  Corrected
+    First day   Last day    Reading  Kind      units  charge    reading      units     charge  Change  Notes
+    2026-01-01  2026-01-31     1100  estimate   1200   30.00        210        310      31.00   +1.00  meter replaced on 2026-01-11 at 900
+    2026-02-01  2026-02-28      490  actual        0    0.00        490        280      28.00  +28.00  last estimate was 890 too high
+    Rebilled    2 bills                         1200   30.00                   590      59.00  +29.00
+
+    Further charge to the customer: 29.00
+
+    """
+  expect_result(file.text(), CommandResult { stdout })
+}
+
 test "vacant days count towards min_daily_units, and a held bill has no note" with scenarios {
   file = TestFile {
     name: "V-7",
@@ -374,6 +462,52 @@ test "the occupied days may take max_daily_units each, or more if that's confirm
     Held for a clerk:
     - the reading of 1802 on 2026-07-01 means too much for the occupied days
       (measured from the reading of 1201 on 2026-05-01)
+
+    """
+  expect_result(file.text(), CommandResult { exit_code: 1, stdout })
+}
+
+test "precautions don't hide one another, and an unread meter's estimate keeps its reason"
+    with scenarios {
+  file = TestFile {
+    name: "T-5",
+    digits: 4,
+    readings: [
+      actual("2026-01-01", 0),
+      estimate("2026-01-21", 90),
+      actual("2026-02-01", 161),
+      actual("2026-03-01", 800),
+      estimate("2026-09-01", 6000),
+    ],
+    replacements: [
+      replaced_on("2026-01-21", 61, 100, new_digits: 4),
+      replaced_on("2026-03-11", 900, 0, new_digits: 4),
+    ],
+    vacancies: away([("2026-01-02", "2026-01-30")]),
+  }
+
+  stdout = """
+    Account T-5
+
+                                                 Old     Old  Corrected  Corrected  Corrected
+    First day   Last day    Reading  Kind      units  charge    reading      units     charge  Change  Notes
+    2026-01-01  2026-01-20       90  estimate     51    5.10          -          -          -       -  HELD
+    2026-01-21  2026-01-31      161  actual       71    7.10          -          -          -       -  HELD
+    2026-02-01  2026-02-28      800  actual      639   63.90        800        639      63.90    0.00
+    2026-03-01  2026-08-31     6000  estimate   6100  610.00          -          -          -       -  HELD
+    Rebilled    1 bill                           639   63.90                   639      63.90    0.00
+
+    No adjustment.
+
+    Held for a clerk:
+    - the old meter's final reading of 61 on 2026-01-21 means too much for the occupied days
+      (measured from the reading of 0 on 2026-01-01)
+    - the estimate of 90 on 2026-01-21 could be a step back
+      (measured from the new meter's initial reading of 100 on 2026-01-21)
+    - the reading of 161 on 2026-02-01 means too much for the occupied days
+      (measured from the new meter's initial reading of 100 on 2026-01-21)
+    - the estimate of 6000 on 2026-09-01 could be an estimate of the old meter
+      (measured from the reading of 800 on 2026-03-01)
 
     """
   expect_result(file.text(), CommandResult { exit_code: 1, stdout })

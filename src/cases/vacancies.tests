@@ -163,6 +163,29 @@ test "days that weigh nothing get the units before vacant ones do" with scenario
   expect_result(file.text(), CommandResult { stdout })
 }
 
+test "if every day is vacant, the units are shared as if none were" with scenarios {
+  file = TestFile {
+    name: "T-7",
+    digits: 4,
+    readings: [actual("2026-01-01", 0), estimate("2026-02-01", 300), actual("2026-03-01", 118)],
+    vacancies: away([("2025-12-20", "2026-03-10")]),
+  }
+
+  stdout = """
+    Account T-7
+
+                                                 Old     Old  Corrected  Corrected  Corrected
+    First day   Last day    Reading  Kind      units  charge    reading      units     charge  Change  Notes
+    2026-01-01  2026-01-31      300  estimate    300   30.00         62         62       6.20  -23.80  vacant for 31 days
+    2026-02-01  2026-02-28      118  actual        0    0.00        118         56       5.60   +5.60  vacant for 28 days; last estimate was 238 too high
+    Rebilled    2 bills                          300   30.00                   118      11.80  -18.20
+
+    Credit to the customer: 18.20
+
+    """
+  expect_result(file.text(), CommandResult { stdout })
+}
+
 test "vacancies that are empty or null count as left out" with scenarios {
   file = TestFile { ..low_estimates(), vacancies: each("[]", "null") }
   expect_result(file.text(), CommandResult { stdout: late_report })

@@ -249,6 +249,12 @@ pub spec fn Limits.position(self, stretch: Stretch, at: Int) -> i128 {
     result == @step(stretch.dial, stretch.first(), stretch.readings[1])
   }
 
+  claim if at == stretch.readings.size - 1
+      and stretch.is_measured()
+      and stretch.last().confirmed_units is none {
+    result == @face_value(stretch.dial, stretch.first(), stretch.last())
+  }
+
   claim if 0 <= at < stretch.readings.size { lands_on_reading(stretch, at, result) }
 
   decreases at

@@ -2,10 +2,10 @@
 import json { Json }
 import ./back_billing { BackBilling, Months }
 import ./history { Replacement }
+import ./limits { Limits }
 import ./meter { ConfirmedUnits, Dial, Digits, Reading, Run }
 import ./periods { Day, date_of, is_written, read_day }
 import ./rates { Money, Price, Rate, Tiers }
-import ./review { Limits }
 import ./seasons { DayWeight, Seasons }
 import ./shares { Units }
 import ./tariff { DatedRate, Tariff }

@@ -2,10 +2,10 @@
 import time { Date }
 import ./account { Account }
 import ./history { Replacement }
+import ./limits { Limits }
 import ./meter { ConfirmedUnits, Dial, Digits, Reading }
 import ./periods { Day, Period }
 import ./rates { Money, Price, Rate, Tier }
-import ./review { Limits }
 import ./seasons { Seasons }
 import ./shares { Units }
 import ./tariff { DatedRate, Tariff }

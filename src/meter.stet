@@ -25,6 +25,10 @@ pub fn Dial.advance(self, from: Units, to: Units) -> Units {
   if to >= from { to - from } else { @turn - from + to }
 }
 
+// However long the gap, a reading that's within a tenth of a turn behind another is far likelier to
+// have gone back than nearly all the way round.
+pub fn Dial.is_small_step(self, units: Int) -> Bool { units <= @turn / 10 }
+
 pub table Kind | is_real: Bool | label: Str {
   actual       | true          | "reading"
   estimate     | false         | "estimate"

@@ -2,6 +2,8 @@
 // holding and sharing. They hold of whatever `rebill` returns, since it claims `is_rebilled`.
 part of statement
 
+import ./old_bills
+
 spec fn could_have_used(customer: Account, stretch: Stretch, units: Int) -> Bool {
   if stretch.last().confirmed_units is some(confirmed) { return units == confirmed }
   days = max(stretch.last().day - stretch.first().day, 1)
@@ -42,7 +44,7 @@ pub proof fn true_usage_is_charged_or_held(
 }
 
 proof fn plausible_usage_is_true(customer: Account, stretch: Stretch, units: Int) {
-  require could_have_used(customer, stretch, units), customer.limits.is_plausible(stretch)
+  require could_have_used(customer, stretch, units), review.is_plausible(customer.limits, stretch)
   claim stretch.metered_units() == units
 }
 
@@ -61,7 +63,7 @@ pub proof fn nothing_implausible_is_charged(
   spec run = customer.runs[at]
   spec used = rebilled[at].bills[bill].used
   spec since = run.latest().first()
-  claim every stretch in run.stretches { customer.limits.is_plausible(stretch) }
+  claim every stretch in run.stretches { review.is_plausible(customer.limits, stretch) }
   claim used.still_estimated == 0
     or (not run.latest().is_measured()
       and since.kind == :installed
@@ -121,7 +123,7 @@ pub proof fn occupied_days_are_never_overloaded(
   spec occupied = days.count(day => not customer.weights.vacant.has(day))
   claim occupied == 0 or stretch.metered_units() <= customer.limits.max_daily * occupied
 
-  prove customer.limits.finds_no_fault(customer.runs[at], customer.weights.vacant)
+  prove review.finds_no_fault(customer.limits, customer.runs[at], customer.weights.vacant)
   review.usage_fits_occupied_days(
     customer.limits,
     customer.runs[at],
@@ -194,7 +196,7 @@ pub proof fn old_meter_estimate_refunds_nothing(
   require added <= customer.limits.max_daily * (guess.day - opening.day)
   require guess.value == (opening.value + added) % run.stretches[old_meter].dial.turn
 
-  claim customer.limits.position(run.stretches[new_meter], 1) == 0
+  claim old_bills.position(customer.limits, run.stretches[new_meter], 1) == 0
 
   meter.earlier_meters_are_removed(run, new_meter)
   meter.days_are_ordered(run.stretches[old_meter])
@@ -239,8 +241,8 @@ pub proof fn no_charge_rests_on_a_step_back(
     or (before.kind == :installed and not stretch.is_measured())
 
   claim moved >= 0
-  claim customer.limits.position(stretch, estimate)
-    == customer.limits.position(stretch, estimate - 1) + moved
+  claim old_bills.position(customer.limits, stretch, estimate)
+    == old_bills.position(customer.limits, stretch, estimate - 1) + moved
 
   review.relied_on_estimate_went_forward(
     customer.limits,
@@ -255,14 +257,16 @@ pub proof fn no_charge_rests_on_a_step_back(
 pub proof fn nothing_is_held_without_cause(customer: Account, rebilled: [RebilledRun]) {
   require is_rebilled(customer, rebilled)
   require every run in customer.runs {
-    customer.limits.finds_no_fault(run, customer.weights.vacant)
+    review.finds_no_fault(customer.limits, run, customer.weights.vacant)
   }
 
   claim every run in rebilled {
     run.holds.is_empty() and every bill in run.bills { bill.outcome is not :held }
   }
 
-  prove every at in 0..rebilled.size { customer.limits.fallback_after(customer.runs[..at]) is none }
+  prove every at in 0..rebilled.size {
+    review.fallback_after(customer.limits, customer.runs[..at]) is none
+  }
 }
 
 // The reading that starts this run can be traced back, by plausible steps on one meter, to the
@@ -276,7 +280,7 @@ spec fn is_supported(customer: Account, at: Int) -> Bool {
     start = customer.runs[from].latest().first()
     (start.kind == :installed or is_supported(customer, from))
       and every later in from + 1..at { customer.runs[later].stretches.size == 1 }
-      and customer.limits.can_follow(ending.dial, start, ending.last())
+      and review.can_follow(customer.limits, ending.dial, start, ending.last())
   }
 }
 
@@ -295,7 +299,7 @@ pub proof fn corrected_bills_start_from_a_supported_reading(
 
 proof fn trusted_reading_is_supported(customer: Account, at: Size) {
   require at < customer.runs.size, meter.are_consecutive(customer.runs)
-  claim if customer.limits.fallback_after(customer.runs[..at]) is some(trusted) {
+  claim if review.fallback_after(customer.limits, customer.runs[..at]) is some(trusted) {
     any from in 0..at {
       trusted == customer.runs[from].latest().first()
         and (trusted.kind == :installed or is_supported(customer, from))
@@ -319,7 +323,7 @@ proof fn trusted_reading_is_supported(customer: Account, at: Size) {
 pub proof fn confirmation_frees_later_bills(customer: Account, rebilled: [RebilledRun], at: Size) {
   require is_rebilled(customer, rebilled), 0 < at < rebilled.size
   require customer.runs[at - 1].last().confirmed_units is not none
-  require customer.limits.finds_no_fault(customer.runs[at], customer.weights.vacant)
+  require review.finds_no_fault(customer.limits, customer.runs[at], customer.weights.vacant)
   claim every bill in rebilled[at].bills { bill.outcome is not :held }
 }
 

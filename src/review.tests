@@ -54,15 +54,10 @@ test "nine tenths of a turn is held even if the reading is higher" {
 
 test "any other doubt comes before a step back past zero" {
   (from, to) = (actual("2026-01-01", 3), actual("2026-01-02", 9998))
-  expect Limits { min_daily: 0, max_daily: 9994 }.doubt(Dial(4), from, to) == :too_high
-  expect Limits { min_daily: 0, max_daily: 19_995 }.doubt(Dial(4), from, to) == :turns_unclear
-  expect Limits { min_daily: 9996, max_daily: 9999 }.doubt(Dial(4), from, to) == :too_low
-}
-
-test "an estimate just behind a real reading wasn't a bill for a whole turn" {
-  limits = Limits { min_daily: 0, max_daily: 50 }
-  (start, guess) = each((5000, 4999), (0, 9999))
-  expect limits.step(Dial(4), actual("2026-01-01", start), estimate("2026-07-30", guess)) == -1
+  expect usage_doubt(Limits { min_daily: 0, max_daily: 9994 }, Dial(4), from, to) == :too_high
+  expect usage_doubt(Limits { min_daily: 0, max_daily: 19_995 }, Dial(4), from, to)
+    == :turns_unclear
+  expect usage_doubt(Limits { min_daily: 9996, max_daily: 9999 }, Dial(4), from, to) == :too_low
 }
 
 test "a misreading holds the bills on both sides of it, and no more" {
@@ -212,43 +207,6 @@ test "a confirmation releases neither an estimate nor the next reading" {
   (start, end) = (actual("2026-01-01", 0), confirmed("2026-03-01", 8000, 8000))
   expect doubts([start, estimate("2026-02-01", 4000), end]) == [[:wild_estimate]]
   expect doubts([start, end, actual("2026-03-02", 8100)]) == [[], [:too_high]]
-}
-
-// Where the old bills took a four-digit dial to be, at estimates that are 100 days apart.
-fn positions_from(start: Units, values: [Units], max_daily: Units = 60) -> List<Int> {
-  var readings: List<Reading> = [Reading { day: 0, kind: :actual, value: start }]
-  for at, value in values {
-    readings.push(Reading { day: 100 * (at + 1), kind: :estimate, value })
-  }
-
-  Limits { min_daily: 0, max_daily }.positions(Stretch { dial: Dial(4), readings })[1..]
-}
-
-test "an estimate carries on from the one before" {
-  expect positions_from(5000, [1000, 7000]) == [6000, 12_000]
-  expect positions_from(5000, [1000, 5500, 5400, 3000]) == [6000, 10_500, 10_400, 8000]
-  expect positions_from(9900, [200, 9990]) == [300, 90]
-  expect positions_from(5000, [4500, 3900]) == [-500, -1100]
-  expect positions_from(600, [100, 9500]) == [-500, -1100]
-  expect positions_from(0, [7000, 600]) == [-3000, 600]
-}
-
-test "a catch-up, or an estimate after a wild one, is measured from the real reading" {
-  expect positions_from(5000, [5100, 2000]) == [100, 7000]
-  expect positions_from(0, [5000, 9000], max_daily: 40) == [5000, -1000]
-}
-
-test "an estimate went forward if that's shorter, or is plausible and under nine tenths of a turn" {
-  start = each(0, 3000, 9999)
-  (max_daily, forward, moved) = each(
-    (0, 5000, 5000),
-    (0, 5001, -4999),
-    (60, 6000, 6000),
-    (60, 6001, -3999),
-    (100, 8999, 8999),
-    (100, 9000, -1000),
-  )
-  expect positions_from(start, [(start + forward) % 10_000], max_daily) == [moved]
 }
 
 test "estimates that are a turn too high are held, though they land near the real reading" {

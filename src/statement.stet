@@ -101,7 +101,8 @@ spec fn is_sound(
   starts_from_held: Bool,
 ) -> Bool {
   // A run is held if it starts from a held reading or has a fault of its own, and only then.
-  is_held = starts_from_held or not customer.limits.finds_no_fault(run, customer.weights.vacant)
+  is_held =
+    starts_from_held or not review.finds_no_fault(customer.limits, run, customer.weights.vacant)
   rebilled.holds.is_empty() != is_held
     and usage.are_bills_of(rebilled.usage(), run, customer.weights, customer.limits)
     and every bill in rebilled.bills { bill.is_priced(customer, run, is_held) }
@@ -109,7 +110,7 @@ spec fn is_sound(
 
 pub spec fn is_rebilled(customer: Account, rebilled: [RebilledRun]) -> Bool {
   rebilled.size == customer.runs.size and every at in 0..rebilled.size {
-    starts_from_held = customer.limits.fallback_after(customer.runs[..at]) is not none
+    starts_from_held = review.fallback_after(customer.limits, customer.runs[..at]) is not none
     is_sound(customer, customer.runs[at], rebilled[at], starts_from_held)
   }
 }
@@ -138,11 +139,11 @@ pub fn rebill(customer: Account) -> List<RebilledRun> {
 
   var reviewer = Reviewer(customer.limits), rebilled = List<RebilledRun>()
   for at, run in customer.runs {
-    invariant reviewer.last_trusted == customer.limits.fallback_after(customer.runs[..at])
+    invariant reviewer.last_trusted == review.fallback_after(customer.limits, customer.runs[..at])
 
     // The runs so far are rebilled as `is_rebilled` asks.
     invariant every done in 0..at {
-      starts_from_held = customer.limits.fallback_after(customer.runs[..done]) is not none
+      starts_from_held = review.fallback_after(customer.limits, customer.runs[..done]) is not none
       is_sound(customer, customer.runs[done], rebilled[done], starts_from_held)
     }
 

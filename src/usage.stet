@@ -1,9 +1,10 @@
 // Redistributes the usage between real readings over the bills that it belongs to.
 part proofs/usage
 
+import ./limits { Limits }
 import ./meter { Reading, Run, Stretch }
+import ./old_bills
 import ./periods { Period }
-import ./review { Limits }
 import ./seasons { Seasons }
 import ./shares { Units }
 import ./tariff { Portion }
@@ -117,7 +118,7 @@ fn redistribute(stretch: Stretch, weights: Seasons, limits: Limits) -> List<Usag
       == weights.used_by(measured, stretch.first().day, stretch.last().day, spans[at].end)
   }
 
-  billed = limits.positions(stretch)
+  billed = old_bills.positions(limits, stretch)
   var parts = List<Usage>(), used = 0
   for at, period in spans {
     invariant parts.size == at and used == units[..at].sum()
@@ -163,15 +164,15 @@ fn keep_estimates(stretch: Stretch, limits: Limits) -> List<Usage> {
   claim result[0].corrected_value == stretch.readings[1].value
   claim result[0].redistributed == 0
   claim every at, part in result {
-    moved = limits.position(stretch, at + 1) - limits.position(stretch, at)
+    moved = old_bills.position(limits, stretch, at + 1) - old_bills.position(limits, stretch, at)
     every leg in part.legs { leg.period == part.period and leg.old_units == moved }
   }
 
   claim result[0].still_estimated
-    == max(limits.step(stretch.dial, stretch.first(), stretch.readings[1]), 0)
+    == max(old_bills.step(limits, stretch.dial, stretch.first(), stretch.readings[1]), 0)
 
   spans = stretch.spans()
-  billed = limits.positions(stretch)
+  billed = old_bills.positions(limits, stretch)
   List.filled_by(spans.size, at => {
     old_units = billed[at + 1] - billed[at]
     units = max(old_units, 0)
@@ -227,7 +228,7 @@ pub spec fn Usage.fits(
       and @corrected_value == @reading.value
       and own_units
         == @still_estimated
-        == max(limits.step(stretch.dial, first, stretch.readings[1]), 0)
+        == max(old_bills.step(limits, stretch.dial, first, stretch.readings[1]), 0)
   } else {
     not @reading.kind.is_real
   }
@@ -252,7 +253,8 @@ spec fn Leg.fits(self, stretch: Stretch, weights: Seasons, limits: Limits) -> Bo
     and any at in 1..stretch.readings.size {
       @period.start == stretch.readings[at - 1].day
         and @period.end == stretch.readings[at].day
-        and @old_units == limits.position(stretch, at) - limits.position(stretch, at - 1)
+        and @old_units
+          == old_bills.position(limits, stretch, at) - old_bills.position(limits, stretch, at - 1)
     }
 }
 

@@ -8,7 +8,7 @@ pub proof fn relied_on_estimate_went_forward(
   stretch: Stretch,
   at: Size,
 ) {
-  require limits.finds_no_fault(run, vacant),
+  require finds_no_fault(limits, run, vacant),
     run.stretches.has(stretch),
     0 < at < stretch.readings.size
 
@@ -19,10 +19,11 @@ pub proof fn relied_on_estimate_went_forward(
   require not run.has_every_charge() or (before.kind == :installed and not stretch.is_measured())
 
   claim 2 * forward <= stretch.dial.turn
-  claim limits.position(stretch, at) == limits.position(stretch, at - 1) + forward
+  claim old_bills.position(limits, stretch, at)
+    == old_bills.position(limits, stretch, at - 1) + forward
 
-  prove limits.step(stretch.dial, before, stretch.readings[at]) == forward
-  prove limits.is_in_reach(stretch, at - 1)
+  prove old_bills.step(limits, stretch.dial, before, stretch.readings[at]) == forward
+  prove is_in_reach(limits, stretch, at - 1)
 }
 
 pub proof fn usage_fits_occupied_days(
@@ -32,7 +33,7 @@ pub proof fn usage_fits_occupied_days(
   stretch: Stretch,
   occupied: Int,
 ) {
-  require limits.finds_no_fault(run, vacant), run.stretches.has(stretch)
+  require finds_no_fault(limits, run, vacant), run.stretches.has(stretch)
   require stretch.last().confirmed_units is none
 
   spec start = stretch.first().day
@@ -42,7 +43,7 @@ pub proof fn usage_fits_occupied_days(
 
   claim occupied <= 0 or stretch.metered_units() <= limits.max_daily * occupied
 
-  prove limits.is_plausible(stretch) and not limits.overloads_occupied_days(stretch, vacant)
+  prove is_plausible(limits, stretch) and not overloads_occupied_days(limits, stretch, vacant)
 }
 
 pub proof fn missed_replacement_moves_nothing(
@@ -53,7 +54,7 @@ pub proof fn missed_replacement_moves_nothing(
   new_meter: Size,
   added: Units,
 ) {
-  require limits.finds_no_fault(run, vacant), not run.has_every_charge()
+  require finds_no_fault(limits, run, vacant), not run.has_every_charge()
   require new_meter < run.stretches.size, run.old_meter(new_meter) == old_meter
 
   spec stretch = run.stretches[new_meter]
@@ -63,8 +64,8 @@ pub proof fn missed_replacement_moves_nothing(
   require not guess.kind.is_real, added <= limits.max_daily * (guess.day - opening.day)
   require guess.value == (opening.value + added) % run.stretches[old_meter].dial.turn
 
-  claim limits.position(stretch, 1) == 0
+  claim old_bills.position(limits, stretch, 1) == 0
 
   relied_on_estimate_went_forward(limits, run, vacant, stretch, 1)
-  prove not limits.is_doubtful_estimate(run, new_meter, 1)
+  prove not is_doubtful_estimate(limits, run, new_meter, 1)
 }

@@ -44,7 +44,8 @@ pub proof fn true_usage_is_charged_or_held(
 }
 
 proof fn plausible_usage_is_true(customer: Account, stretch: Stretch, units: Int) {
-  require could_have_used(customer, stretch, units), review.is_plausible(customer.limits, stretch)
+  require could_have_used(customer, stretch, units),
+    review.has_plausible_usage(customer.limits, stretch)
   claim stretch.metered_units() == units
 }
 
@@ -63,7 +64,7 @@ pub proof fn nothing_implausible_is_charged(
   spec run = customer.runs[at]
   spec used = rebilled[at].bills[bill].used
   spec since = run.latest().first()
-  claim every stretch in run.stretches { review.is_plausible(customer.limits, stretch) }
+  claim every stretch in run.stretches { review.has_plausible_usage(customer.limits, stretch) }
   claim used.still_estimated == 0
     or (not run.latest().is_measured()
       and since.kind == :installed
@@ -81,7 +82,7 @@ pub proof fn nothing_implausible_is_charged(
 
   prove run.latest().is_measured() or used.period.start < since.day
   if since.kind == :installed and not run.latest().is_measured() {
-    review.billed_estimate_is_in_reach(customer.limits, run)
+    review.billed_estimate_is_in_reach(customer.limits, run, customer.weights.vacant)
   }
 }
 
@@ -123,7 +124,7 @@ pub proof fn occupied_days_are_never_overloaded(
   spec occupied = days.count(day => not customer.weights.vacant.has(day))
   claim occupied == 0 or stretch.metered_units() <= customer.limits.max_daily * occupied
 
-  prove review.finds_no_fault(customer.limits, customer.runs[at], customer.weights.vacant)
+  prove review.has_nothing_to_hold(customer.limits, customer.runs[at], customer.weights.vacant)
   review.usage_fits_occupied_days(
     customer.limits,
     customer.runs[at],
@@ -167,7 +168,9 @@ pub proof fn old_meter_estimate_adds_nothing(
     prove used.reading == run.latest().readings[1]
     no_reading_is_inside_bill(run, all, bill)
     meter.old_meter_is_found(run, run.stretches.size - 1, old_meter, opening)
-    review.missed_replacement_is_a_fault(customer.limits, run, old_meter, added)
+    review.missed_replacement_is_held(
+      customer.limits, run, customer.weights.vacant, old_meter, added,
+    )
   }
 }
 
@@ -253,11 +256,11 @@ pub proof fn no_charge_rests_on_a_step_back(
   )
 }
 
-// An account with no faulty reading has nothing held.
+// Nothing is held unless one of the account's readings gives a reason.
 pub proof fn nothing_is_held_without_cause(customer: Account, rebilled: [RebilledRun]) {
   require is_rebilled(customer, rebilled)
   require every run in customer.runs {
-    review.finds_no_fault(customer.limits, run, customer.weights.vacant)
+    review.has_nothing_to_hold(customer.limits, run, customer.weights.vacant)
   }
 
   claim every run in rebilled {
@@ -323,7 +326,7 @@ proof fn trusted_reading_is_supported(customer: Account, at: Size) {
 pub proof fn confirmation_frees_later_bills(customer: Account, rebilled: [RebilledRun], at: Size) {
   require is_rebilled(customer, rebilled), 0 < at < rebilled.size
   require customer.runs[at - 1].last().confirmed_units is not none
-  require review.finds_no_fault(customer.limits, customer.runs[at], customer.weights.vacant)
+  require review.has_nothing_to_hold(customer.limits, customer.runs[at], customer.weights.vacant)
   claim every bill in rebilled[at].bills { bill.outcome is not :held }
 }
 

@@ -174,17 +174,18 @@ fn Totals.verdict(self, late: [WriteOff]) -> Text {
 }
 
 table complaint(doubt: Doubt) -> Str {
-  :backwards      => "is lower than a rollover can explain"
-  :too_high       => "means more than max_daily_units"
-  :too_low        => "means less than min_daily_units"
-  :turns_unclear  => "could hide a whole turn of the dial"
-  :back_past_zero => "could be a small step back past zero"
-  :wild_estimate  => "is too far off to work out the old charges from"
-  :wild_new_meter => "is too far off to bill the new meter from"
-  :fits_old_meter => "could be an estimate of the old meter"
-  :follows_held   => "can't be billed until an earlier hold is settled"
-  :step_back      => "could be a step back"
-  :overloaded     => "means too much for the occupied days"
+  :backwards                => "is lower than a rollover can explain"
+  :too_high                 => "means more than max_daily_units"
+  :too_low                  => "means less than min_daily_units"
+  :turns_unclear            => "could hide a whole turn of the dial"
+  :back_past_zero           => "could be a small step back past zero"
+  :wild_estimate            => "is too far off to work out the old charges from"
+  :wild_new_meter           => "is too far off to bill the new meter from"
+  :fits_old_meter           => "could be an estimate of the old meter"
+  :fits_old_meter_once_read => "could be an estimate of the old meter"
+  :follows_held             => "can't be billed until an earlier hold is settled"
+  :step_back                => "could be a step back"
+  :overloaded               => "means too much for the occupied days"
 }
 
 fn hold_line(hold: Hold) -> Text {

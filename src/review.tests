@@ -168,9 +168,9 @@ test "once the new meter has a real reading, charged releases its first estimate
   if is_replaced_again { replacements.push(replaced_on("2026-02-20", 300, 0)) }
   next = if is_replaced_again { estimate("2026-03-01", 90) } else { actual("2026-03-01", 400) }
   var readings: List<Reading> = [start, estimate("2026-02-01", 1000), next]
-  expect doubts(readings, replacements) == [[:fits_old_meter]]
+  expect doubts(readings, replacements) == [[:fits_old_meter_once_read]]
   readings[1].charged = 20
-  expect doubts(readings, replacements) == [[:fits_old_meter]]
+  expect doubts(readings, replacements) == [[:fits_old_meter_once_read]]
   readings[2].charged = 20
   expect doubts(readings, replacements) == [[]]
 }

@@ -100,9 +100,9 @@ spec fn is_sound(
   rebilled: RebilledRun,
   starts_from_held: Bool,
 ) -> Bool {
-  // A run is held if it starts from a held reading or has a fault of its own, and only then.
-  is_held =
-    starts_from_held or not review.finds_no_fault(customer.limits, run, customer.weights.vacant)
+  // A run is held if it starts from a held reading or has one of its own, and only then.
+  is_held = starts_from_held
+    or not review.has_nothing_to_hold(customer.limits, run, customer.weights.vacant)
   rebilled.holds.is_empty() != is_held
     and usage.are_bills_of(rebilled.usage(), run, customer.weights, customer.limits)
     and every bill in rebilled.bills { bill.is_priced(customer, run, is_held) }

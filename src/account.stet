@@ -5,8 +5,8 @@ import ./history { Replacement }
 import ./limits { Limits }
 import ./meter { ConfirmedUnits, Dial, Digits, Reading, Run }
 import ./periods { Day, date_of, is_written, read_day }
+import ./profiles { Profile, SeasonalWeights }
 import ./rates { Money, Price, Rate, Tiers }
-import ./seasons { DayWeight, Seasons }
 import ./shares { Units }
 import ./tariff { DatedRate, Tariff }
 import ./vacancies { Vacancies, Vacancy }
@@ -14,11 +14,14 @@ import ./vacancies { Vacancies, Vacancy }
 pub data Account {
   name: Text,
   limits: Limits,
-  weights: Seasons,
+  weights: SeasonalWeights,
+  vacant: Vacancies,
   prices: Tariff,
   runs: List<Run>,
   back_billing: BackBilling? = none,
 }
+
+pub fn Account.profile(self) -> Profile { Profile { weights: @weights, vacant: @vacant } }
 
 // Dates are text in these records, since it's Python's calendar that reads them.
 data AccountFile is Json {
@@ -26,7 +29,7 @@ data AccountFile is Json {
   meter_digits: Digits,
   min_daily_units: Units = 0,
   max_daily_units: Units,
-  seasonal_weights: [DayWeight; 12] = [1; 12],
+  seasonal_weights: SeasonalWeights = [1; 12],
   rates: List<RateEntry>,
   readings: List<ReadingEntry>,
   replacements: List<ReplacementEntry> = [],
@@ -255,7 +258,7 @@ fn AccountFile.to_account(self) -> Account {
     @has_readings_of(result.runs)
       and are_read_as(@rates, result.prices.dated)
       and @has_back_billing(result.back_billing)
-      and are_listed_as(@vacancies else [], result.weights.vacant.listed)
+      and are_listed_as(@vacancies else [], result.vacant.listed)
   }
 
   readings = @readings.map(entry => entry.reading())
@@ -272,7 +275,8 @@ fn AccountFile.to_account(self) -> Account {
   Account {
     name: @account,
     limits: Limits { min_daily: @min_daily_units, max_daily: @max_daily_units },
-    weights: Seasons { by_month: @seasonal_weights, vacant: read_vacancies(@vacancies else []) },
+    weights: @seasonal_weights,
+    vacant: read_vacancies(@vacancies else []),
     prices,
     runs,
     back_billing: read_back_billing(@back_billing, readings),

@@ -3,7 +3,7 @@ import ./helpers { day, winter_with }
 test "every part of the file is read" {
   parsed = Account.parse(helpers.winter)
   expect parsed.name == "A-1042" and parsed.limits == Limits { min_daily: 0, max_daily: 60 }
-  expect parsed.weights.by_month[0] == 1.5
+  expect parsed.weights[0] == 1.5
   expect parsed.prices.dated[1].from == day("2026-01-15")
   expect parsed.prices.dated[1].rate.tiers[0].unit_price == 0.36
   expect parsed.runs[1].stretches.map(stretch => stretch.dial.turn) == [100_000, 1_000_000]
@@ -42,7 +42,7 @@ test "the dates of readings, replacements and rates are all validated" {
 test "the least daily use is read, and the seasons are equal if they're left out" {
   weights = `"seasonal_weights": [1.5, 1.4, 1.2, 1, 0.8, 0.7, 0.7, 0.7, 0.8, 1, 1.2, 1.4]`
   parsed = Account.parse(winter_with(weights, `"min_daily_units": 7`))
-  expect parsed.limits.min_daily == 7 and parsed.weights == helpers.even_seasons
+  expect parsed.limits.min_daily == 7 and parsed.weights == helpers.even_weights
 }
 
 test "rates that tie or are out of order are refused" {
@@ -63,7 +63,6 @@ test "vacancies are read, and may last a day, adjoin or reach the end of the cal
     \{"first_day": "2026-02-01", "last_day": "2026-02-01"},
     \{"first_day": "2026-02-02", "last_day": "9999-12-31"}
     """
-  expect Account.parse(
-    winter_with(`"rates"`, "\"vacancies\": [{entries}], \"rates\"")
-  ).weights.vacant == helpers.vacant([("2026-02-01", "2026-02-01"), ("2026-02-02", "9999-12-31")])
+  expect Account.parse(winter_with(`"rates"`, "\"vacancies\": [{entries}], \"rates\"")).vacant
+    == helpers.vacant([("2026-02-01", "2026-02-01"), ("2026-02-02", "9999-12-31")])
 }

@@ -5,13 +5,17 @@ import ./history { Replacement }
 import ./limits { Limits }
 import ./meter { ConfirmedUnits, Dial, Digits, Reading }
 import ./periods { Day, Period }
+import ./profiles { Profile, SeasonalWeights }
 import ./rates { Money, Price, Rate, Tier }
-import ./seasons { Seasons }
 import ./shares { Units }
 import ./tariff { DatedRate, Tariff }
 import ./vacancies { Vacancies, Vacancy }
 
-pub const even_seasons = Seasons { by_month: [1; 12] }
+pub const even_weights: SeasonalWeights = [1; 12]
+
+pub fn never_vacant(weights: SeasonalWeights) -> Profile {
+  Profile { weights, vacant: vacancies.no_vacancies }
+}
 
 pub fn day(date: Str) -> Day { (Date.parse(date) else panic("not a date")).day_number() }
 
@@ -78,7 +82,8 @@ pub fn account_with(
   Account {
     name: "A",
     limits: Limits { min_daily: 0, max_daily: 50 },
-    weights: Seasons { ..even_seasons, vacant: vacant(away) },
+    weights: even_weights,
+    vacant: vacant(away),
     prices: Tariff { dated },
     runs: history.arrange(Dial(digits), readings, replacements),
   }

@@ -73,7 +73,7 @@ pub proof fn nothing_implausible_is_charged(
 
   all = rebilled[at].usage()
   so_far = usage.total(all[..bill + 1])
-  prove used.fits_run(run, so_far, customer.weights, customer.limits)
+  prove used.fits_run(run, so_far, customer.profile(), customer.limits)
   meter.stretches_are_ordered(run)
   periods.cover_is_ordered(all.map(each => each.period), run.first().day, run.last().day)
   prove every each in 0..run.stretches.size - 1 {
@@ -82,7 +82,7 @@ pub proof fn nothing_implausible_is_charged(
 
   prove run.latest().is_measured() or used.period.start < since.day
   if since.kind == :installed and not run.latest().is_measured() {
-    review.billed_estimate_is_in_reach(customer.limits, run, customer.weights.vacant)
+    review.billed_estimate_is_in_reach(customer.limits, run, customer.vacant)
   }
 }
 
@@ -121,14 +121,14 @@ pub proof fn occupied_days_are_never_overloaded(
   require customer.runs[at].stretches.has(stretch), stretch.last().confirmed_units is none
 
   spec days = range_list(stretch.first().day, stretch.last().day)
-  spec occupied = days.count(day => not customer.weights.vacant.has(day))
+  spec occupied = days.count(day => not customer.vacant.has(day))
   claim occupied == 0 or stretch.metered_units() <= customer.limits.max_daily * occupied
 
-  prove review.has_nothing_to_hold(customer.limits, customer.runs[at], customer.weights.vacant)
+  prove review.has_nothing_to_hold(customer.limits, customer.runs[at], customer.vacant)
   review.usage_fits_occupied_days(
     customer.limits,
     customer.runs[at],
-    customer.weights.vacant,
+    customer.vacant,
     stretch,
     occupied,
   )
@@ -162,15 +162,13 @@ pub proof fn old_meter_estimate_adds_nothing(
   nothing_implausible_is_charged(customer, rebilled, at, bill)
   if used.still_estimated > 0 {
     all = rebilled[at].usage()
-    prove used.fits_run(run, usage.total(all[..bill + 1]), customer.weights, customer.limits)
+    prove used.fits_run(run, usage.total(all[..bill + 1]), customer.profile(), customer.limits)
 
     // So this is the bill for the last replacement, and the review would have held it.
     prove used.reading == run.latest().readings[1]
     no_reading_is_inside_bill(run, all, bill)
     meter.old_meter_is_found(run, run.stretches.size - 1, old_meter, opening)
-    review.missed_replacement_is_held(
-      customer.limits, run, customer.weights.vacant, old_meter, added,
-    )
+    review.missed_replacement_is_held(customer.limits, run, customer.vacant, old_meter, added)
   }
 }
 
@@ -205,7 +203,7 @@ pub proof fn old_meter_estimate_refunds_nothing(
   meter.days_are_ordered(run.stretches[old_meter])
   meter.old_meter_is_found(run, new_meter, old_meter, opening)
   review.missed_replacement_moves_nothing(
-    customer.limits, run, customer.weights.vacant, old_meter, new_meter, added,
+    customer.limits, run, customer.vacant, old_meter, new_meter, added,
   )
 }
 
@@ -250,7 +248,7 @@ pub proof fn no_charge_rests_on_a_step_back(
   review.relied_on_estimate_went_forward(
     customer.limits,
     customer.runs[at],
-    customer.weights.vacant,
+    customer.vacant,
     stretch,
     estimate,
   )
@@ -260,7 +258,7 @@ pub proof fn no_charge_rests_on_a_step_back(
 pub proof fn nothing_is_held_without_cause(customer: Account, rebilled: [RebilledRun]) {
   require is_rebilled(customer, rebilled)
   require every run in customer.runs {
-    review.has_nothing_to_hold(customer.limits, run, customer.weights.vacant)
+    review.has_nothing_to_hold(customer.limits, run, customer.vacant)
   }
 
   claim every run in rebilled {
@@ -326,7 +324,7 @@ proof fn trusted_reading_is_supported(customer: Account, at: Size) {
 pub proof fn confirmation_frees_later_bills(customer: Account, rebilled: [RebilledRun], at: Size) {
   require is_rebilled(customer, rebilled), 0 < at < rebilled.size
   require customer.runs[at - 1].last().confirmed_units is not none
-  require review.has_nothing_to_hold(customer.limits, customer.runs[at], customer.weights.vacant)
+  require review.has_nothing_to_hold(customer.limits, customer.runs[at], customer.vacant)
   claim every bill in rebilled[at].bills { bill.outcome is not :held }
 }
 
@@ -391,7 +389,7 @@ pub proof fn vacant_bill_has_no_units(
   require is_rebilled(customer, rebilled), at < rebilled.size, bill < rebilled[at].bills.size
 
   spec used = rebilled[at].bills[bill].used
-  spec vacant = customer.weights.vacant
+  spec vacant = customer.vacant
 
   require vacant.fill(used.period.start, used.period.end)
   require every stretch in customer.runs[at].stretches {
@@ -405,7 +403,7 @@ pub proof fn vacant_bill_has_no_units(
   usage.vacant_legs_are_empty(
     rebilled[at].usage()[bill],
     customer.runs[at],
-    customer.weights,
+    customer.profile(),
     customer.limits,
   )
 }

@@ -43,11 +43,11 @@ spec fn Bill.is_priced(self, customer: Account, run: Run, is_held: Bool) -> Bool
       @old_charge,
       period,
       @used.old_portions(),
-      customer.weights.without_vacancies(),
+      customer.profile().without_vacancies(),
     )
   }
 
-  has_vacant_days = @vacant_days == customer.weights.vacant.days_between(period.start, period.end)
+  has_vacant_days = @vacant_days == customer.vacant.days_between(period.start, period.end)
   has_old_charge and has_vacant_days and match @outcome {
     :held => is_held
     :awaiting_reading => not is_held and not can_be_corrected(run, @used)
@@ -57,8 +57,8 @@ spec fn Bill.is_priced(self, customer: Account, run: Run, is_held: Bool) -> Bool
       and customer.prices.is_price(
         charge,
         period,
-        @used.corrected_portions(customer.weights.vacant),
-        customer.weights,
+        @used.corrected_portions(customer.vacant),
+        customer.profile(),
       )
   }
 }
@@ -72,7 +72,7 @@ fn price_bill(customer: Account, run: Run, used: Usage, is_held: Bool) -> Bill {
   old_charge = used.reading.charged else customer.prices.charge(
     used.period,
     used.old_portions(),
-    customer.weights.without_vacancies(),
+    customer.profile().without_vacancies(),
   )
 
   outcome: Outcome = if is_held {
@@ -83,13 +83,13 @@ fn price_bill(customer: Account, run: Run, used: Usage, is_held: Bool) -> Bill {
     :corrected(
       customer.prices.charge(
         used.period,
-        used.corrected_portions(customer.weights.vacant),
-        customer.weights,
+        used.corrected_portions(customer.vacant),
+        customer.profile(),
       )
     )
   }
 
-  Bill { used, old_charge, outcome, vacant_days: customer.weights.vacant.days_in(used.period) }
+  Bill { used, old_charge, outcome, vacant_days: customer.vacant.days_in(used.period) }
 }
 
 spec fn RebilledRun.usage(self) -> [Usage] { @bills.map(bill => bill.used) }
@@ -101,10 +101,10 @@ spec fn is_sound(
   starts_from_held: Bool,
 ) -> Bool {
   // A run is held if it starts from a held reading or has one of its own, and only then.
-  is_held = starts_from_held
-    or not review.has_nothing_to_hold(customer.limits, run, customer.weights.vacant)
+  is_held =
+    starts_from_held or not review.has_nothing_to_hold(customer.limits, run, customer.vacant)
   rebilled.holds.is_empty() != is_held
-    and usage.are_bills_of(rebilled.usage(), run, customer.weights, customer.limits)
+    and usage.are_bills_of(rebilled.usage(), run, customer.profile(), customer.limits)
     and every bill in rebilled.bills { bill.is_priced(customer, run, is_held) }
 }
 
@@ -118,11 +118,11 @@ pub spec fn is_rebilled(customer: Account, rebilled: [RebilledRun]) -> Bool {
 fn rebill_run(customer: Account, run: Run, take holds: List<Hold>) -> RebilledRun {
   claim if succeeds {
     identical(result.holds, old holds)
-      and usage.are_bills_of(result.usage(), run, customer.weights, customer.limits)
+      and usage.are_bills_of(result.usage(), run, customer.profile(), customer.limits)
       and every bill in result.bills { bill.is_priced(customer, run, not result.holds.is_empty()) }
   }
 
-  by_bill = usage.by_bill(run, customer.weights, customer.limits)
+  by_bill = usage.by_bill(run, customer.profile(), customer.limits)
   proof periods.cover_is_ordered(by_bill.map(used => used.period), run.first().day, run.last().day)
   var bills = List<Bill>()
   for at, used in by_bill {
@@ -147,7 +147,7 @@ pub fn rebill(customer: Account) -> List<RebilledRun> {
       is_sound(customer, customer.runs[done], rebilled[done], starts_from_held)
     }
 
-    rebilled.push(rebill_run(customer, run, reviewer.review(run, customer.weights.vacant)))
+    rebilled.push(rebill_run(customer, run, reviewer.review(run, customer.vacant)))
   }
 
   rebilled

@@ -1,7 +1,7 @@
 // Prices a bill under rates that change over time.
 import ./periods { Day, Period }
+import ./profiles { Profile }
 import ./rates { Millionths, Money, Rate }
-import ./seasons { Seasons }
 import ./shares { Units }
 
 // A rate is in force from its day until the next rate's.
@@ -50,14 +50,14 @@ spec fn Tariff.boundary(self, at: Int, period: Period) -> Int {
 
 // How many of the portion's units the seasons put under one rate. A meter that's read on the day it
 // was installed has a portion with no days, whose units go to the day before.
-spec fn Tariff.share_under(self, at: Int, portion: Portion, weights: Seasons) -> Int {
+spec fn Tariff.share_under(self, at: Int, portion: Portion, profile: Profile) -> Int {
   period = portion.period
   if period.start == period.end {
     return if @is_in_force(at, period.end - 1) { portion.units } else { 0 }
   }
 
-  weights.used_by(portion.units, period.start, period.end, @boundary(at + 1, period))
-    - weights.used_by(portion.units, period.start, period.end, @boundary(at, period))
+  profile.used_by(portion.units, period.start, period.end, @boundary(at + 1, period))
+    - profile.used_by(portion.units, period.start, period.end, @boundary(at, period))
 }
 
 // What one rate charges for the period's days on which it's in force, and for their share of each
@@ -67,11 +67,11 @@ spec fn Tariff.cost_under(
   at: Int,
   period: Period,
   portions: [Portion],
-  weights: Seasons,
+  profile: Profile,
 ) -> Int {
   start = @boundary(at, period)
   end = @boundary(at + 1, period)
-  units = portions.sum(portion => @share_under(at, portion, weights))
+  units = portions.sum(portion => @share_under(at, portion, profile))
   if 0 <= at < @dated.size and start < end {
     @dated[at].rate.exact_cost(start, end, units)
   } else {
@@ -82,9 +82,9 @@ spec fn Tariff.cost_under(
 pub spec fn Tariff.covers(self, day: Int) -> Bool { @dated.size > 0 and @dated[0].from <= day }
 
 // What all of the rates come to, to the nearest cent.
-pub spec fn Tariff.cents(self, period: Period, portions: [Portion], weights: Seasons) -> Int {
+pub spec fn Tariff.cents(self, period: Period, portions: [Portion], profile: Profile) -> Int {
   opaque
-  cost = range_list(0, @dated.size).sum(at => @cost_under(at, period, portions, weights))
+  cost = range_list(0, @dated.size).sum(at => @cost_under(at, period, portions, profile))
   (cost + 5000) / 10_000
 }
 
@@ -97,15 +97,15 @@ spec fn Tariff.cost_before_under(
   earlier: [Portion],
   period: Period,
   portions: [Portion],
-  weights: Seasons,
+  profile: Profile,
 ) -> Int {
   start = @boundary(at, period)
   end = @boundary(at + 1, period)
   if not (0 <= at < @dated.size and start < end) { return 0 }
   rate = @dated[at].rate
-  average = rate.exact_average(start, end, portions.sum(each => @share_under(at, each, weights)))
+  average = rate.exact_average(start, end, portions.sum(each => @share_under(at, each, profile)))
   rate.daily_charge.units * max(min(cutoff, end) - start, 0)
-    + average * earlier.sum(each => @share_under(at, each, weights))
+    + average * earlier.sum(each => @share_under(at, each, profile))
 }
 
 pub spec fn Tariff.cents_before(
@@ -114,11 +114,11 @@ pub spec fn Tariff.cents_before(
   earlier: [Portion],
   period: Period,
   portions: [Portion],
-  weights: Seasons,
+  profile: Profile,
 ) -> Int {
   opaque
   cost = range_list(0, @dated.size)
-    .sum(at => @cost_before_under(at, cutoff, earlier, period, portions, weights))
+    .sum(at => @cost_before_under(at, cutoff, earlier, period, portions, profile))
   (cost + 5000) / 10_000
 }
 
@@ -128,9 +128,9 @@ pub spec fn Tariff.is_price(
   charge: Money,
   period: Period,
   portions: [Portion],
-  weights: Seasons,
+  profile: Profile,
 ) -> Bool {
-  @covers(period.start) and charge.units == @cents(period, portions, weights)
+  @covers(period.start) and charge.units == @cents(period, portions, profile)
 }
 
 fn Tariff.divide(self, period: Period) -> List<RatedDays> {
@@ -190,28 +190,28 @@ fn Tariff.add_shares(
   edit units: List<Units>,
   first: Size,
   portion: Portion,
-  weights: Seasons,
+  profile: Profile,
 ) {
   claim if succeeds {
     units.size == old units.size and every at in 0..units.size {
-      units[at] == (old units)[at] + @share_under(first + at, portion, weights)
+      units[at] == (old units)[at] + @share_under(first + at, portion, profile)
     }
   }
 
   end = portion.period.end
   parts = @divide(Period { start: min(portion.period.start, end - 1), end })
-  shares = weights.spread(portion.units, parts.map(part => part.period))
+  shares = profile.spread(portion.units, parts.map(part => part.period))
   spec own_first = parts[0].rate_at
 
   // Each of the portion's own rates gets its share.
   prove every at in 0..parts.size {
-    shares[at] == @share_under(own_first + at, portion, weights)
+    shares[at] == @share_under(own_first + at, portion, profile)
   } by {
     if portion.period.start < end {
       prove shares[..at].sum()
-        == weights.used_by(portion.units, portion.period.start, end, parts[at].period.start)
+        == profile.used_by(portion.units, portion.period.start, end, parts[at].period.start)
       prove shares[..at + 1].sum()
-        == weights.used_by(portion.units, portion.period.start, end, parts[at].period.end)
+        == profile.used_by(portion.units, portion.period.start, end, parts[at].period.end)
     } else {
       periods.cover_is_ordered(parts.map(part => part.period), end - 1, end)
       prove parts.size == 1
@@ -221,7 +221,7 @@ fn Tariff.add_shares(
   // The bill's other rates get none.
   prove every at in 0..units.size {
     own_first <= first + at < own_first + parts.size
-      or @share_under(first + at, portion, weights) == 0
+      or @share_under(first + at, portion, profile) == 0
   } by {
     rates_are_ordered(self)
   }
@@ -230,7 +230,7 @@ fn Tariff.add_shares(
     invariant units.size == old units.size and every at in 0..units.size {
       is_added = own_first <= first + at < own_first + done
       units[at]
-        == (old units)[at] + if is_added { @share_under(first + at, portion, weights) } else { 0 }
+        == (old units)[at] + if is_added { @share_under(first + at, portion, profile) } else { 0 }
     }
 
     units[part.rate_at - first] += shares[done]
@@ -243,34 +243,34 @@ fn Tariff.units_by_rate(
   first: Size,
   count: Size,
   portions: [Portion],
-  weights: Seasons,
+  profile: Profile,
 ) -> List<Units> {
   claim if succeeds {
     result.size == count and every at in 0..count {
-      result[at] == portions.sum(each => @share_under(first + at, each, weights))
+      result[at] == portions.sum(each => @share_under(first + at, each, profile))
     }
   }
 
   var units: List<Units> = List.filled(count, 0)
-  for portion in portions { @add_shares(edit units, first, portion, weights) }
+  for portion in portions { @add_shares(edit units, first, portion, profile) }
 
   units
 }
 
 // A rate's tiers apply to its units from all of the portions, and the bill is rounded only once.
-pub fn Tariff.charge(self, period: Period, portions: [Portion], weights: Seasons) -> Money {
+pub fn Tariff.charge(self, period: Period, portions: [Portion], profile: Profile) -> Money {
   require period.days() > 0
   require portions.all(portion => portion.is_within(period))
-  claim if succeeds { result >= 0 and @is_price(result, period, portions, weights) }
+  claim if succeeds { result >= 0 and @is_price(result, period, portions, profile) }
   claim if fails NoRate(_) { not @covers(period.start) }
 
   parts = @divide(period)
   first = parts[0].rate_at
-  units = @units_by_rate(first, parts.size, portions, weights)
+  units = @units_by_rate(first, parts.size, portions, profile)
   var cost: Millionths = 0
   for at, part in parts {
     invariant cost
-      == range_list(first, first + at).sum(rate => @cost_under(rate, period, portions, weights))
+      == range_list(first, first + at).sum(rate => @cost_under(rate, period, portions, profile))
 
     cost += @dated[part.rate_at].rate.cost(part.period, units[at])
   }
@@ -280,7 +280,7 @@ pub fn Tariff.charge(self, period: Period, portions: [Portion], weights: Seasons
     first,
     first + parts.size,
     period,
-    rate => @cost_under(rate, period, portions, weights),
+    rate => @cost_under(rate, period, portions, profile),
   )
   rates.round_to_cents(cost)
 }
@@ -293,23 +293,23 @@ pub fn Tariff.charge_before(
   earlier: [Portion],
   period: Period,
   portions: [Portion],
-  weights: Seasons,
+  profile: Profile,
 ) -> Money {
   require period.days() > 0
   require earlier.all(portion => portion.is_within(period) and portion.period.end <= cutoff)
   require portions.all(portion => portion.is_within(period))
   claim if succeeds {
-    result >= 0 and result.units == @cents_before(cutoff, earlier, period, portions, weights)
+    result >= 0 and result.units == @cents_before(cutoff, earlier, period, portions, profile)
   }
 
   parts = @divide(period)
   first = parts[0].rate_at
-  units = @units_by_rate(first, parts.size, portions, weights)
-  earlier_units = @units_by_rate(first, parts.size, earlier, weights)
+  units = @units_by_rate(first, parts.size, portions, profile)
+  earlier_units = @units_by_rate(first, parts.size, earlier, profile)
   var cost: Millionths = 0
   for at, part in parts {
     invariant cost == range_list(first, first + at)
-      .sum(rate => @cost_before_under(rate, cutoff, earlier, period, portions, weights))
+      .sum(rate => @cost_before_under(rate, cutoff, earlier, period, portions, profile))
 
     rate = @dated[part.rate_at].rate
     days = max(min(cutoff, part.period.end) - part.period.start, 0)
@@ -322,7 +322,7 @@ pub fn Tariff.charge_before(
     first,
     first + parts.size,
     period,
-    rate => @cost_before_under(rate, cutoff, earlier, period, portions, weights),
+    rate => @cost_before_under(rate, cutoff, earlier, period, portions, profile),
   )
   rates.round_to_cents(cost)
 }

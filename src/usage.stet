@@ -5,7 +5,7 @@ import ./limits { Limits }
 import ./meter { Reading, Run, Stretch }
 import ./old_bills
 import ./periods { Period }
-import ./seasons { Seasons }
+import ./profiles { Profile }
 import ./shares { Units }
 import ./tariff { Portion }
 import ./vacancies { Vacancies }
@@ -91,16 +91,16 @@ fn estimate_error(estimated: Int, corrected: Units) -> Event? {
   if estimated < corrected { :underestimated(corrected - estimated) } else { none }
 }
 
-fn redistribute(stretch: Stretch, weights: Seasons, limits: Limits) -> List<Usage> {
+fn redistribute(stretch: Stretch, profile: Profile, limits: Limits) -> List<Usage> {
   require stretch.is_measured()
   claim if succeeds {
     follows_readings(stretch, result)
       and result[0].period.start == stretch.first().day
       and result.sum(part => part.redistributed) == stretch.metered_units()
       and total(result) == stretch.metered_units()
-      and all_fit_meter(result, stretch, 0, weights, limits)
+      and all_fit_meter(result, stretch, 0, profile, limits)
       and every part in result {
-        every leg in part.legs { leg.fits(stretch, weights, limits) }
+        every leg in part.legs { leg.fits(stretch, profile, limits) }
       }
   }
 
@@ -110,12 +110,12 @@ fn redistribute(stretch: Stretch, weights: Seasons, limits: Limits) -> List<Usag
     stretch.last().confirmed_units else stretch.dial.advance(start, stretch.last().value)
   prove measured == stretch.metered_units()
   spans = stretch.spans()
-  units = weights.spread(measured, spans)
+  units = profile.spread(measured, spans)
   proof meter.days_are_ordered(stretch)
   prove periods.cover(spans, stretch.first().day, stretch.last().day)
   prove every at in 0..spans.size {
     units[..at + 1].sum()
-      == weights.used_by(measured, stretch.first().day, stretch.last().day, spans[at].end)
+      == profile.used_by(measured, stretch.first().day, stretch.last().day, spans[at].end)
   }
 
   billed = old_bills.positions(limits, stretch)
@@ -128,9 +128,9 @@ fn redistribute(stretch: Stretch, weights: Seasons, limits: Limits) -> List<Usag
       parts[done].reading == stretch.readings[done + 1] and parts[done].period == spans[done]
     }
 
-    invariant all_fit_meter(parts, stretch, 0, weights, limits)
+    invariant all_fit_meter(parts, stretch, 0, profile, limits)
     invariant every part in parts {
-      every leg in part.legs { leg.fits(stretch, weights, limits) }
+      every leg in part.legs { leg.fits(stretch, profile, limits) }
     }
 
     reading = stretch.readings[at + 1]
@@ -209,7 +209,7 @@ pub spec fn Usage.fits(
   self,
   stretch: Stretch,
   own_units: Int,
-  weights: Seasons,
+  profile: Profile,
   limits: Limits,
 ) -> Bool {
   first = stretch.first()
@@ -220,7 +220,7 @@ pub spec fn Usage.fits(
     // The meter's usage is shared by season, and brings the dial to the corrected reading.
     @still_estimated == 0
       and own_units
-        == weights.used_by(stretch.metered_units(), first.day, stretch.last().day, @period.end)
+        == profile.used_by(stretch.metered_units(), first.day, stretch.last().day, @period.end)
       and @corrected_value == (first.value + own_units) % stretch.dial.turn
   } else if @period.start < first.day {
     // The bill for a replacement takes the new meter's units from its first estimate.
@@ -235,20 +235,20 @@ pub spec fn Usage.fits(
 }
 
 // `so_far` is the corrected units of the run's bills, up to and including this one.
-pub spec fn Usage.fits_run(self, run: Run, so_far: Int, weights: Seasons, limits: Limits) -> Bool {
+pub spec fn Usage.fits_run(self, run: Run, so_far: Int, profile: Profile, limits: Limits) -> Bool {
   opaque
   any at in 0..run.stretches.size {
     run.is_in_place(at, @period.end)
-      and @fits(run.stretches[at], so_far - metered(run.stretches[..at]), weights, limits)
+      and @fits(run.stretches[at], so_far - metered(run.stretches[..at]), profile, limits)
   }
 }
 
 // The leg goes from one of the stretch's readings to the next. It has the old units between the
 // two, and its own days' share of that meter's usage.
-spec fn Leg.fits(self, stretch: Stretch, weights: Seasons, limits: Limits) -> Bool {
+spec fn Leg.fits(self, stretch: Stretch, profile: Profile, limits: Limits) -> Bool {
   (start, end) = (stretch.first().day, stretch.last().day)
-  share = weights.used_by(stretch.metered_units(), start, end, @period.end)
-    - weights.used_by(stretch.metered_units(), start, end, @period.start)
+  share = profile.used_by(stretch.metered_units(), start, end, @period.end)
+    - profile.used_by(stretch.metered_units(), start, end, @period.start)
   (not stretch.is_measured() or @units == if start < end { share } else { stretch.metered_units() })
     and any at in 1..stretch.readings.size {
       @period.start == stretch.readings[at - 1].day
@@ -261,11 +261,11 @@ spec fn Leg.fits(self, stretch: Stretch, weights: Seasons, limits: Limits) -> Bo
 pub spec fn Usage.has_legs_on(
   self,
   stretches: [Stretch],
-  weights: Seasons,
+  profile: Profile,
   limits: Limits,
 ) -> Bool {
   every leg in @legs {
-    any stretch in stretches { leg.fits(stretch, weights, limits) }
+    any stretch in stretches { leg.fits(stretch, profile, limits) }
   }
 }
 
@@ -281,19 +281,19 @@ pub spec fn cover(bills: [Usage], start: Int, end: Int) -> Bool {
     and every bill in bills { bill.period.start < bill.period.end }
 }
 
-pub spec fn all_fit(bills: [Usage], run: Run, weights: Seasons, limits: Limits) -> Bool {
+pub spec fn all_fit(bills: [Usage], run: Run, profile: Profile, limits: Limits) -> Bool {
   every at in 0..bills.size {
-    bills[at].fits_run(run, total(bills[..at + 1]), weights, limits)
+    bills[at].fits_run(run, total(bills[..at + 1]), profile, limits)
   }
 }
 
-pub spec fn are_bills_of(bills: [Usage], run: Run, weights: Seasons, limits: Limits) -> Bool {
+pub spec fn are_bills_of(bills: [Usage], run: Run, profile: Profile, limits: Limits) -> Bool {
   bills.map(bill => bill.reading) == run.bill_readings()
     and cover(bills, run.first().day, run.last().day)
     and bills.sum(bill => bill.redistributed) == metered(run.stretches)
     and (not run.latest().is_measured() or total(bills) == metered(run.stretches))
-    and all_fit(bills, run, weights, limits)
-    and every bill in bills { bill.has_legs_on(run.stretches, weights, limits) }
+    and all_fit(bills, run, profile, limits)
+    and every bill in bills { bill.has_legs_on(run.stretches, profile, limits) }
 }
 
 // There's a part for each of the stretch's later readings, which starts where the one before ends.
@@ -308,11 +308,11 @@ spec fn all_fit_meter(
   parts: [Usage],
   stretch: Stretch,
   carried: Int,
-  weights: Seasons,
+  profile: Profile,
   limits: Limits,
 ) -> Bool {
   every at in 0..parts.size {
-    parts[at].fits(stretch, total(parts[..at + 1]) - carried, weights, limits)
+    parts[at].fits(stretch, total(parts[..at + 1]) - carried, profile, limits)
   }
 }
 
@@ -321,7 +321,7 @@ spec fn all_fit_meter(
 fn on_meter(
   stretch: Stretch,
   take waiting: Usage?,
-  weights: Seasons,
+  profile: Profile,
   limits: Limits,
 ) -> List<Usage> {
   proved require if waiting is some(part) {
@@ -336,17 +336,17 @@ fn on_meter(
       and cover(result, (old waiting)?.period.start else stretch.first().day, stretch.last().day)
       and result.sum(part => part.redistributed) == carried + stretch.metered_units()
       and (not stretch.is_measured() or total(result) == carried + stretch.metered_units())
-      and all_fit_meter(result, stretch, carried, weights, limits)
+      and all_fit_meter(result, stretch, carried, profile, limits)
       and every part in result {
         every leg in part.legs {
-          leg.fits(stretch, weights, limits)
+          leg.fits(stretch, profile, limits)
             or (old waiting is some(before) and before.legs.has(leg))
         }
       }
   }
 
   var parts = if stretch.is_measured() {
-    redistribute(stretch, weights, limits)
+    redistribute(stretch, profile, limits)
   } else {
     keep_estimates(stretch, limits)
   }
@@ -363,7 +363,7 @@ fn on_meter(
 
   prove stretch.readings[0].can_precede(stretch.readings[1])
   prove every at in 0..parts.size {
-    parts[at].fits(stretch, total(parts[..at + 1]) - carried, weights, limits)
+    parts[at].fits(stretch, total(parts[..at + 1]) - carried, profile, limits)
   } by {
     prove total(parts[..at + 1]) == total(alone[..at + 1]) + carried
     prove total(alone[..1]) == alone[0].exact_units()
@@ -373,8 +373,8 @@ fn on_meter(
   parts
 }
 
-pub fn by_bill(run: Run, weights: Seasons, limits: Limits) -> List<Usage> {
-  claim if succeeds { are_bills_of(result, run, weights, limits) }
+pub fn by_bill(run: Run, profile: Profile, limits: Limits) -> List<Usage> {
+  claim if succeeds { are_bills_of(result, run, profile, limits) }
 
   // A replacement doesn't end a bill, so the part before one waits for the part after it.
   var bills = List<Usage>(), waiting: Usage? = none
@@ -400,15 +400,15 @@ pub fn by_bill(run: Run, weights: Seasons, limits: Limits) -> List<Usage> {
       == metered(run.stretches[..at])
     invariant (at == run.stretches.size and not run.latest().is_measured())
       or total(bills) + (waiting?.redistributed else 0) == metered(run.stretches[..at])
-    invariant all_fit(bills, run, weights, limits)
-    invariant every bill in bills { bill.has_legs_on(run.stretches, weights, limits) }
-    invariant waiting is not some(part) or part.has_legs_on(run.stretches, weights, limits)
+    invariant all_fit(bills, run, profile, limits)
+    invariant every bill in bills { bill.has_legs_on(run.stretches, profile, limits) }
+    invariant waiting is not some(part) or part.has_legs_on(run.stretches, profile, limits)
 
-    var parts = on_meter(stretch, waiting, weights, limits)
+    var parts = on_meter(stretch, waiting, profile, limits)
     spec all_parts = parts
     waiting = if stretch.last().kind == :removed { parts.pop() } else { none }
     proof finished_bills(run, at, all_parts, parts)
-    proof still_fit(run, at, bills, all_parts, parts, weights, limits)
+    proof still_fit(run, at, bills, all_parts, parts, profile, limits)
     bills.append(parts)
   }
 

@@ -1,4 +1,4 @@
-import ./helpers { actual, between, confirmed, estimate, even_seasons, replaced_on }
+import ./helpers { actual, between, confirmed, estimate, even_weights, never_vacant, replaced_on }
 import ./history { Replacement }
 import ./meter { Dial }
 
@@ -17,7 +17,7 @@ fn two_bills(
 
 fn only_run(readings: [Reading], replacements: [Replacement]) -> List<Usage> {
   [run] = history.arrange(Dial(4), readings, replacements) else panic("expected one run")
-  by_bill(run, even_seasons, Limits { min_daily: 0, max_daily: 100 })
+  by_bill(run, never_vacant(even_weights), Limits { min_daily: 0, max_daily: 100 })
 }
 
 // Each bill's old units, corrected units and corrected reading.

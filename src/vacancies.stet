@@ -7,6 +7,8 @@ pub data Vacancy { first_day: Day, last_day: Day } where first_day <= last_day
 pub data Vacancies { listed: List<Vacancy> = [] }
   where every at in 1..listed.size { listed[at - 1].last_day < listed[at].first_day }
 
+pub const no_vacancies = Vacancies {}
+
 pub spec fn Vacancies.has(self, day: Int) -> Bool {
   any vacancy in @listed { vacancy.first_day <= day <= vacancy.last_day }
 }

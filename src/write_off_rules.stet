@@ -9,15 +9,15 @@ spec fn portion_before(whole: Portion, cutoff: Day, customer: Account) -> Portio
   (start, end) = (whole.period.start, whole.period.end)
   Portion {
     period: Period { start, end: max(min(cutoff, end), start) },
-    units: customer.weights.used_by(whole.units, start, end, cutoff),
+    units: customer.profile().used_by(whole.units, start, end, cutoff),
   }
 }
 
 spec fn cents_before(customer: Account, used: Usage, cutoff: Day) -> Int {
-  portions = used.corrected_portions(customer.weights.vacant)
+  portions = used.corrected_portions(customer.vacant)
   begun = portions.filter(each => each.period.start < cutoff)
   earlier = begun.map(whole => portion_before(whole, cutoff, customer))
-  customer.prices.cents_before(cutoff, earlier, used.period, portions, customer.weights)
+  customer.prices.cents_before(cutoff, earlier, used.period, portions, customer.profile())
 }
 
 // How much of the corrected charge is for days before the cutoff.
@@ -98,7 +98,7 @@ pub proof fn catch_up_bills_are_found(
     })
 
   all = rebilled[at].bills.map(each => each.used)
-  prove used.fits_run(run, usage.total(all[..bill + 1]), customer.weights, customer.limits)
+  prove used.fits_run(run, usage.total(all[..bill + 1]), customer.profile(), customer.limits)
   periods.cover_is_ordered(all.map(each => each.period), run.first().day, run.last().day)
   prove every stretch in run.stretches { stretch.first().day <= stretch.last().day }
   prove every later in 0..run.stretches.size {
@@ -126,7 +126,7 @@ pub proof fn corrected_bills_reach_a_catch_up(
   run = customer.runs[at]
   all = bills.map(each => each.used)
   used = all[bill]
-  prove used.fits_run(run, usage.total(all[..bill + 1]), customer.weights, customer.limits)
+  prove used.fits_run(run, usage.total(all[..bill + 1]), customer.profile(), customer.limits)
   periods.cover_is_ordered(all.map(each => each.period), run.first().day, run.last().day)
   meter.stretches_are_ordered(run)
   prove run.bill_readings().has(used.reading)

@@ -54,16 +54,16 @@ fn price_before(customer: Account, used: Usage, cutoff: Day) -> Money {
     result >= 0 and result.units == cents_before(customer, used, cutoff)
   }
 
-  portions = used.corrected_portions(customer.weights.vacant)
+  portions = used.corrected_portions(customer.vacant)
   begun = portions.filter(each => each.period.start < cutoff)
   earlier = begun.map(whole => Portion {
     period: Period { ..whole.period, end: min(whole.period.end, cutoff) },
-    units: customer.weights.share_before(whole.units, whole.period, cutoff),
+    units: customer.profile().share_before(whole.units, whole.period, cutoff),
   })
 
   // These are the portions that the rules name.
   prove every at in 0..begun.size { earlier[at] == portion_before(begun[at], cutoff, customer) }
-  customer.prices.charge_before(cutoff, earlier, used.period, portions, customer.weights)
+  customer.prices.charge_before(cutoff, earlier, used.period, portions, customer.profile())
 }
 
 // How much of the amount falls before the cutoff, in cents. A half goes to the higher amount, even

@@ -1,8 +1,8 @@
 import ./helpers { account_with, actual, between, charged, day, estimate, rate, replaced_on }
 import ./history { Replacement }
 import ./meter { Reading }
+import ./profiles { DayWeight }
 import ./rates { Price }
-import ./seasons { DayWeight, Seasons }
 import ./shares { Units }
 import ./tariff { DatedRate }
 
@@ -44,7 +44,7 @@ test "each meter's units go by the weights of its own days, or by days if those 
   readings = [actual("2026-01-01", 0), actual("2026-03-01", 56)]
   customer = Account {
     ..account_with(priced_at(1), readings, [replaced_on("2026-01-11", 100, 0)]),
-    weights: Seasons { by_month: [0, 1, 1, 1, 1, 1, 1, 1, 1, 1, 1, 1] },
+    weights: [0, 1, 1, 1, 1, 1, 1, 1, 1, 1, 1, 1],
   }
 
   expect part_of(156, "2026-01-06", customer) == 5000
@@ -71,7 +71,7 @@ fn january_heavy(unit_price: Price) -> Account {
   readings = [actual("2026-01-01", 0), actual("2026-03-01", 590)]
   Account {
     ..account_with(priced_at(unit_price, [(300, 5)]), readings),
-    weights: Seasons { by_month: [1, 0, 0, 0, 0, 0, 0, 0, 0, 0, 0, 0] },
+    weights: [1, 0, 0, 0, 0, 0, 0, 0, 0, 0, 0, 0],
   }
 }
 
@@ -121,11 +121,11 @@ test "whatever the tiers, the days before a cutoff have the same share of the ch
   ]
   readings = [actual("2026-01-01", 0), actual("2027-01-01", units)]
   var customer = account_with(priced_at(Price.units(prices[0]), tiers), readings)
-  for month, weight in by_month { customer.weights.by_month[month] = DayWeight(weight) }
+  for month, weight in by_month { customer.weights[month] = DayWeight(weight) }
 
   bill = corrections(statement.rebill(customer))[0]
   cutoff = bill.used.period.start + days
-  earlier_units = customer.weights.share_before(units, bill.used.period, cutoff)
+  earlier_units = customer.profile().share_before(units, bill.used.period, cutoff)
   cents = bill.part_before(bill.charge, cutoff, customer)
   expect (cents * units - bill.charge.units * earlier_units).abs() < 2 * units
 }

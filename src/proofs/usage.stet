@@ -23,24 +23,24 @@ proof fn still_fit(
   bills: [Usage],
   parts: [Usage],
   finished: [Usage],
-  weights: Seasons,
+  profile: Profile,
   limits: Limits,
 ) {
-  require 0 <= at < run.stretches.size, all_fit(bills, run, weights, limits)
+  require 0 <= at < run.stretches.size, all_fit(bills, run, profile, limits)
   require finished.size <= parts.size and identical(finished, parts[..finished.size])
   require every bill in finished { run.is_in_place(at, bill.period.end) }
   require all_fit_meter(
     parts,
     run.stretches[at],
     metered(run.stretches[..at]) - total(bills),
-    weights,
+    profile,
     limits,
   )
-  claim all_fit(bills + finished, run, weights, limits)
+  claim all_fit(bills + finished, run, profile, limits)
 
   joined = bills + finished
   prove every each in 0..joined.size {
-    joined[each].fits_run(run, total(joined[..each + 1]), weights, limits)
+    joined[each].fits_run(run, total(joined[..each + 1]), profile, limits)
   } by {
     if each >= bills.size {
       part = each - bills.size
@@ -49,12 +49,12 @@ proof fn still_fit(
   }
 }
 
-pub proof fn vacant_legs_are_empty(used: Usage, run: Run, weights: Seasons, limits: Limits) {
-  require used.has_legs_on(run.stretches, weights, limits)
-  require weights.vacant.fill(used.period.start, used.period.end)
+pub proof fn vacant_legs_are_empty(used: Usage, run: Run, profile: Profile, limits: Limits) {
+  require used.has_legs_on(run.stretches, profile, limits)
+  require profile.vacant.fill(used.period.start, used.period.end)
   require every stretch in run.stretches {
     if stretch.first().day <= used.period.end and used.period.start <= stretch.last().day {
-      stretch.is_measured() and not weights.vacant.fill(stretch.first().day, stretch.last().day)
+      stretch.is_measured() and not profile.vacant.fill(stretch.first().day, stretch.last().day)
     }
   }
 
@@ -65,28 +65,28 @@ pub proof fn vacant_legs_are_empty(used: Usage, run: Run, weights: Seasons, limi
     prove used.period.start <= used.legs[at].period.start
       and used.legs[at].period.end <= used.period.end
     prove every stretch in run.stretches {
-      if used.legs[at].fits(stretch, weights, limits) { used.legs[at].units == 0 }
+      if used.legs[at].fits(stretch, profile, limits) { used.legs[at].units == 0 }
     } by {
-      vacant_leg_is_empty(used.legs[at], stretch, weights, limits)
+      vacant_leg_is_empty(used.legs[at], stretch, profile, limits)
     }
   }
 }
 
-proof fn vacant_leg_is_empty(leg: Leg, stretch: Stretch, weights: Seasons, limits: Limits) {
-  require weights.vacant.fill(leg.period.start, leg.period.end)
+proof fn vacant_leg_is_empty(leg: Leg, stretch: Stretch, profile: Profile, limits: Limits) {
+  require profile.vacant.fill(leg.period.start, leg.period.end)
 
   spec start = stretch.first().day
   spec end = stretch.last().day
-  claim if leg.fits(stretch, weights, limits) {
+  claim if leg.fits(stretch, profile, limits) {
     start <= leg.period.start
       and leg.period.end <= end
-      and (leg.units == 0 or not stretch.is_measured() or weights.vacant.fill(start, end))
+      and (leg.units == 0 or not stretch.is_measured() or profile.vacant.fill(start, end))
   }
 
   meter.days_are_ordered(stretch)
-  if leg.fits(stretch, weights, limits) and not weights.vacant.fill(start, end) {
-    seasons.vacant_days_get_nothing(
-      weights,
+  if leg.fits(stretch, profile, limits) and not profile.vacant.fill(start, end) {
+    profiles.vacant_days_get_nothing(
+      profile,
       stretch.metered_units(),
       start,
       end,

@@ -4,7 +4,7 @@ import unicode
 import ./periods { date_of }
 import ./rates { Money, TooMuchMoney, change }
 import ./review { Doubt, Hold }
-import ./statement { Bill, RebilledRun, billed_units }
+import ./statement { Bill, RebilledRun }
 import ./usage { Event }
 import ./write_offs { WriteOff }
 
@@ -68,7 +68,7 @@ fn bill_row(bill: Bill) -> List<Text> {
     "{date_of(used.period.end - 1)}",
     "{used.reading.value}",
     "{used.reading.kind.name}",
-    "{billed_units(used)}",
+    "{used.billed_units()}",
     "{bill.old_charge}",
   ]
 
@@ -99,7 +99,7 @@ type Totals {
 fn Totals.add(edit self, bill: Bill) {
   :corrected(charge) = bill.outcome else return
   @bills += 1
-  @old_units += billed_units(bill.used)
+  @old_units += bill.used.billed_units()
   @old_charge = @old_charge.checked_add(bill.old_charge) else fail TooMuchMoney {}
   @units += bill.used.corrected_units()
   @charge = @charge.checked_add(charge) else fail TooMuchMoney {}

@@ -15,9 +15,6 @@ pub data Bill { used: Usage, old_charge: Money, outcome: Outcome, vacant_days: S
 
 pub data RebilledRun { bills: List<Bill>, holds: List<Hold> }
 
-// An old bill whose reading was behind the one before charged for no units.
-pub fn billed_units(used: Usage) -> Units { max(used.old_units, 0) }
-
 // Whether any of the bill's days come before a real reading.
 spec fn can_be_corrected(run: Run, used: Usage) -> Bool {
   any stretch in run.stretches {

@@ -13,10 +13,10 @@ pub data Tariff { dated: List<DatedRate> }
 pub data NoRate { day: Day }
 
 // Units that are known to have been used in some period of a bill. A bill has one for each meter.
-pub data Portion { period: Period, units: Units }
+pub data Portion { period: Period, units: Units } where period.start < period.end
 
 pub fn Portion.is_within(self, bill: Period) -> Bool {
-  bill.start <= @period.start and bill.start < @period.end <= bill.end
+  bill.start <= @period.start and @period.end <= bill.end
 }
 
 // Some days of a bill, and the position in the tariff of the rate that prices them.
@@ -48,14 +48,9 @@ spec fn Tariff.boundary(self, at: Int, period: Period) -> Int {
   }
 }
 
-// How many of the portion's units the seasons put under one rate. A meter that's read on the day it
-// was installed has a portion with no days, whose units go to the day before.
+// How many of the portion's units the seasons put under one rate.
 spec fn Tariff.share_under(self, at: Int, portion: Portion, profile: Profile) -> Int {
   period = portion.period
-  if period.start == period.end {
-    return if @is_in_force(at, period.end - 1) { portion.units } else { 0 }
-  }
-
   profile.used_by(portion.units, period.start, period.end, @boundary(at + 1, period))
     - profile.used_by(portion.units, period.start, period.end, @boundary(at, period))
 }
@@ -198,8 +193,8 @@ fn Tariff.add_shares(
     }
   }
 
-  end = portion.period.end
-  parts = @divide(Period { start: min(portion.period.start, end - 1), end })
+  period = portion.period
+  parts = @divide(period)
   shares = profile.spread(portion.units, parts.map(part => part.period))
   spec own_first = parts[0].rate_at
 
@@ -207,15 +202,10 @@ fn Tariff.add_shares(
   prove every at in 0..parts.size {
     shares[at] == @share_under(own_first + at, portion, profile)
   } by {
-    if portion.period.start < end {
-      prove shares[..at].sum()
-        == profile.used_by(portion.units, portion.period.start, end, parts[at].period.start)
-      prove shares[..at + 1].sum()
-        == profile.used_by(portion.units, portion.period.start, end, parts[at].period.end)
-    } else {
-      periods.cover_is_ordered(parts.map(part => part.period), end - 1, end)
-      prove parts.size == 1
-    }
+    prove shares[..at].sum()
+      == profile.used_by(portion.units, period.start, period.end, parts[at].period.start)
+    prove shares[..at + 1].sum()
+      == profile.used_by(portion.units, period.start, period.end, parts[at].period.end)
   }
 
   // The bill's other rates get none.

@@ -8,7 +8,7 @@ import ./periods { Period }
 import ./profiles { Profile }
 import ./shares { Units }
 import ./tariff { Portion }
-import ./vacancies { Vacancies }
+import ./vacancies { Vacancies, no_vacancies }
 
 // Something about a bill that explains its figures.
 pub type Event =
@@ -40,6 +40,9 @@ pub type Usage {
   claim @legs.sum(leg => leg.units) == @redistributed + @still_estimated
   claim @legs.sum(leg => leg.old_units) == @old_units
 
+// The old bill charged for its net units, or for none if its reading was behind the one before.
+pub fn Usage.billed_units(self) -> Units { max(@old_units, 0) }
+
 pub spec fn Usage.exact_units(self) -> Int { @redistributed + @still_estimated }
 
 pub fn Usage.corrected_units(self) -> Units {
@@ -48,12 +51,13 @@ pub fn Usage.corrected_units(self) -> Units {
   @redistributed + @still_estimated
 }
 
-// The days on which a leg's corrected units are priced. A meter that's read on the day it was
-// installed has none of its own, so it takes the bill's last day that isn't vacant, if there is
-// one.
+// The days on which a leg's units are priced. A meter that's read on the day it was installed has
+// none of its own, so it takes the bill's last day that isn't vacant, or else its very last.
 fn Usage.days_for(self, leg: Leg, vacant: Vacancies) -> Period {
-  claim if leg.period.start < leg.period.end or vacant.fill(@period.start, @period.end) {
+  claim if leg.period.start < leg.period.end {
     result == leg.period
+  } else if vacant.fill(@period.start, @period.end) {
+    result.days() == 1 and result.end == @period.end
   } else {
     result.days() == 1
       and @period.start <= result.start < @period.end
@@ -62,7 +66,7 @@ fn Usage.days_for(self, leg: Leg, vacant: Vacancies) -> Period {
   }
 
   if leg.period.days() > 0 { return leg.period }
-  day = vacant.last_occupied(@period) else return leg.period
+  day = vacant.last_occupied(@period) else (@period.end - 1)
   Period { start: day, end: day + 1 }
 }
 
@@ -73,16 +77,21 @@ pub fn Usage.corrected_portions(self, vacant: Vacancies) -> List<Portion> {
   @legs.map(leg => Portion { period: @days_for(leg, vacant), units: leg.units })
 }
 
-// If a reading was behind the one before, the old bill charged only for its net units, if any.
+// If a reading was behind the one before, the meters' old units are netted over the whole bill.
 pub fn Usage.old_portions(self) -> List<Portion> {
-  claim periods.cover(result.map(portion => portion.period), @period.start, @period.end)
   claim result.sum(portion => portion.units) == max(@old_units, 0)
-
-  if @legs.any(leg => leg.old_units < 0) {
-    return [Portion { period: @period, units: max(@old_units, 0) }]
+  claim if any leg in @legs { leg.old_units < 0 } {
+    result.size == 1 and result[0].period == @period
+  } else {
+    result.map(portion => portion.period) == @legs.map(leg => @days_for(leg, no_vacancies))
+      and result.map(portion => portion.units) == @legs.map(leg => leg.old_units)
   }
 
-  @legs.map(leg => Portion { period: leg.period, units: leg.old_units })
+  if @legs.any(leg => leg.old_units < 0) {
+    return [Portion { period: @period, units: @billed_units() }]
+  }
+
+  @legs.map(leg => Portion { period: @days_for(leg, no_vacancies), units: leg.old_units })
 }
 
 // Compares how far the last estimate had moved the dial with how far it should have.

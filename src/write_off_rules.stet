@@ -4,11 +4,11 @@ part of write_offs
 
 spec fn Correction.exact_change(self) -> Int { @charge.units - @old_charge.units }
 
-// The meter's days before the cutoff, and their share of its units.
+// Of a portion that starts before the cutoff, the days before it and their share of the units.
 spec fn portion_before(whole: Portion, cutoff: Day, customer: Account) -> Portion {
   (start, end) = (whole.period.start, whole.period.end)
   Portion {
-    period: Period { start, end: max(min(cutoff, end), start) },
+    period: Period { start, end: if start < cutoff < end { cutoff } else { end } },
     units: customer.profile().used_by(whole.units, start, end, cutoff),
   }
 }
@@ -65,6 +65,7 @@ spec fn Group.second_sum(self, cutoff: Day, customer: Account) -> Int {
 }
 
 spec fn WriteOff.is_for(self, group: Group, limit: BackBilling, customer: Account) -> Bool {
+  opaque
   (start, end) = (group.bills()[0].used.period.start, group.catch_up.used.period.end)
   (catch_up_cutoff, rebill_cutoff) = (limit.cutoff(end), limit.cutoff(limit.rebill_day))
   first = group.first_sum(catch_up_cutoff, customer)

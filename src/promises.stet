@@ -65,11 +65,11 @@ pub proof fn nothing_implausible_is_charged(
   spec used = rebilled[at].bills[bill].used
   spec since = run.latest().first()
   claim every stretch in run.stretches { review.has_plausible_usage(customer.limits, stretch) }
-  claim used.still_estimated == 0
+  claim used.still_estimated() == 0
     or (not run.latest().is_measured()
       and since.kind == :installed
       and used.period.start < since.day <= used.period.end
-      and used.still_estimated <= customer.limits.max_daily * max(used.period.end - since.day, 1))
+      and used.still_estimated() <= customer.limits.max_daily * max(used.period.end - since.day, 1))
 
   all = rebilled[at].usage()
   so_far = usage.total(all[..bill + 1])
@@ -98,7 +98,7 @@ pub proof fn shared_units_are_confirmed_or_short_of_a_turn(
   require rebilled[at].bills[bill].outcome is :corrected(_)
 
   spec stretches = customer.runs[at].stretches
-  claim rebilled[at].usage().sum(used => used.redistributed) == usage.metered(stretches)
+  claim rebilled[at].usage().sum(used => used.redistributed()) == usage.metered(stretches)
   claim every stretch in stretches {
     if stretch.last().confirmed_units is some(units) {
       stretch.metered_units() == units
@@ -157,10 +157,10 @@ pub proof fn old_meter_estimate_adds_nothing(
   require opening.day == used.period.start, added <= customer.limits.max_daily * used.period.days()
   require used.reading.value == (opening.value + added) % run.stretches[old_meter].dial.turn
 
-  claim used.exact_units() == used.redistributed
+  claim used.exact_units() == used.redistributed()
 
   nothing_implausible_is_charged(customer, rebilled, at, bill)
-  if used.still_estimated > 0 {
+  if used.still_estimated() > 0 {
     all = rebilled[at].usage()
     prove used.fits_run(run, usage.total(all[..bill + 1]), customer.profile(), customer.limits)
 

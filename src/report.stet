@@ -1,11 +1,11 @@
 // Lays out old and corrected charges side by side, and lists what a clerk has to look at.
 import printf
 import unicode
+import ./legs { Event }
 import ./periods { date_of }
 import ./rates { Money, TooMuchMoney, change }
 import ./review { Doubt, Hold }
 import ./statement { Bill, RebilledRun }
-import ./usage { Event }
 import ./write_offs { WriteOff }
 
 const headings: List<List<Text>> = [
@@ -49,13 +49,13 @@ fn counted(count: Int, noun: Str) -> Text {
 
 fn notes(bill: Bill) -> Text {
   used = bill.used
-  var all = used.events.map(note)
+  var all = used.legs.flat_map(leg => leg.events).map(note)
   if bill.vacant_days > 0 {
     all.insert(0, "vacant for {counted(bill.vacant_days, "day")}")
   }
 
-  if used.still_estimated > 0 {
-    all.push("{counted(used.still_estimated, "unit")} still estimated")
+  if used.still_estimated() > 0 {
+    all.push("{counted(used.still_estimated(), "unit")} still estimated")
   }
 
   all.join("; ")
@@ -76,7 +76,7 @@ fn bill_row(bill: Bill) -> List<Text> {
     :held => ["-", "-", "-", "-", "HELD"]
     :awaiting_reading => ["-", "-", "-", "-", "awaiting a real reading"]
     :corrected(charge) => [
-      "{used.corrected_value}",
+      "{used.corrected_value()}",
       "{used.corrected_units()}",
       "{charge}",
       signed(change(bill.old_charge, charge)),
@@ -116,7 +116,7 @@ spec fn sum_corrected(runs: [RebilledRun], figure: fn(Bill, Money) -> Int) -> In
 fn Totals.of(runs: [RebilledRun]) -> Totals {
   claim if succeeds {
     result.bills == sum_corrected(runs, (_, _) => 1)
-      and result.old_units == sum_corrected(runs, (bill, _) => max(bill.used.old_units, 0))
+      and result.old_units == sum_corrected(runs, (bill, _) => max(bill.used.net_old_units(), 0))
       and result.old_charge.units == sum_corrected(runs, (bill, _) => bill.old_charge.units)
       and result.units == sum_corrected(runs, (bill, _) => bill.used.exact_units())
       and result.charge.units == sum_corrected(runs, (_, charge) => charge.units)

@@ -22,31 +22,34 @@ fn only_run(readings: [Reading], replacements: [Replacement]) -> List<Usage> {
 
 // Each bill's old units, corrected units and corrected reading.
 fn figures(bills: [Usage]) -> List<(Int, Int, Int)> {
-  bills.map(bill => (bill.old_units, bill.corrected_units(), bill.corrected_value))
+  bills.map(
+    bill => (bill.legs.sum(leg => leg.old_units), bill.corrected_units(), bill.corrected_value())
+  )
 }
 
 test "a catch-up is moved back into the estimated bill" {
   bills = two_bills(1000, 1100, 1800)
   expect figures(bills) == [(100, 400, 1400), (700, 400, 1800)]
-  expect bills.map(bill => bill.events) == [[], [:underestimated(300)]]
+  expect bills.map(bill => bill.legs.flat_map(leg => leg.events)) == [[], [:underestimated(300)]]
 }
 
 test "a reading below the estimate is an overestimate and not a rollover" {
   bills = two_bills(1000, 1500, 1200)
   expect figures(bills) == [(500, 100, 1100), (-300, 100, 1200)]
-  expect bills.map(bill => bill.events) == [[], [:overestimated(400)]]
+  expect bills.map(bill => bill.legs.flat_map(leg => leg.events)) == [[], [:overestimated(400)]]
 }
 
 test "a rollover is placed in the bill where the corrected dial passes zero" {
   bills = two_bills(9900, 9950, 100)
   expect figures(bills) == [(50, 100, 0), (150, 100, 100)]
-  expect bills.map(bill => bill.events) == [[:rolled_over], [:underestimated(50)]]
+  expect bills.map(bill => bill.legs.flat_map(leg => leg.events))
+    == [[:rolled_over], [:underestimated(50)]]
 }
 
 test "an estimate can roll over when the meter didn't" {
   bills = two_bills(9900, 200, 9990)
   expect figures(bills) == [(300, 45, 9945), (-210, 45, 9990)]
-  expect bills.map(bill => bill.events) == [[], [:overestimated(255)]]
+  expect bills.map(bill => bill.legs.flat_map(leg => leg.events)) == [[], [:overestimated(255)]]
 }
 
 test "each meter's usage stays on its own side of a replacement" {
@@ -58,7 +61,8 @@ test "each meter's usage stays on its own side of a replacement" {
 test "an old meter's final reading corrects its estimates, but not the new meter's" {
   readings = [actual("2026-01-01", 1000), estimate("2026-01-11", 1050), estimate("2026-01-21", 30)]
   bills = only_run(readings, [replaced_on("2026-01-16", 1300, 0)])
-  expect bills.map(bill => (bill.redistributed, bill.still_estimated)) == [(200, 0), (100, 30)]
+  expect bills.map(bill => bill.legs.map(leg => (leg.units, leg.is_measured)))
+    == [[(200, true)], [(100, true), (30, false)]]
 }
 
 test "units on a new meter's first day go to the bill that's read that day" {
@@ -70,7 +74,8 @@ test "each bill says once that the dial rolled over, however many turns were con
   (start, end) = (actual("2026-01-01", 1000), confirmed("2026-01-21", 1200, 40_200))
   bills = only_run([start, estimate("2026-01-11", 1500), end], [])
   expect figures(bills) == [(500, 20_100, 1100), (9700, 20_100, 1200)]
-  expect bills.map(bill => bill.events) == [[:rolled_over], [:rolled_over, :underestimated(19_600)]]
+  expect bills.map(bill => bill.legs.flat_map(leg => leg.events))
+    == [[:rolled_over], [:rolled_over, :underestimated(19_600)]]
   expect figures(only_run([start, end], [])) == [(200, 40_200, 1200)]
 }
 

@@ -6,13 +6,6 @@ import ./periods { Period }
 import ./profiles { Profile }
 import ./shares { Units }
 
-// Something about a bill that explains its figures.
-pub type Event =
-  | rolled_over
-  | overestimated(Units)
-  | underestimated(Units)
-  | meter_replaced(Reading)
-
 // From one reading to the next, on one meter. A bill has one more for each replacement.
 pub type Leg {
   pub readonly period: Period,
@@ -21,7 +14,10 @@ pub type Leg {
   pub readonly old_units: Int,        // This is negative if the reading is behind the one before.
   pub readonly units: Units,
   pub readonly is_measured: Bool,  // Until a real reading follows, the units are still estimated.
-  pub readonly events: List<Event> = [],
+  pub readonly rolls_over: Bool = false,  // The corrected dial comes round to zero.
+
+  // If a real reading ends it, how far the estimate before that was above its corrected value.
+  pub readonly estimate_error: Int = 0,
 }
   // Real readings are never altered.
   claim if @reading.kind.is_real { @corrected_value == @reading.value }
@@ -72,12 +68,6 @@ pub fn legs_of(stretch: Stretch, profile: Profile, limits: Limits) -> List<Leg> 
   }
 }
 
-// Compares how far the last estimate had moved the dial with how far it should have.
-fn estimate_error(estimated: Int, corrected: Units) -> Event? {
-  if estimated > corrected { return :overestimated(estimated - corrected) }
-  if estimated < corrected { :underestimated(corrected - estimated) } else { none }
-}
-
 fn redistribute(stretch: Stretch, profile: Profile, limits: Limits) -> List<Leg> {
   require stretch.is_measured()
   claim if succeeds { are_legs_of(result, stretch, profile, limits) }
@@ -109,23 +99,18 @@ fn redistribute(stretch: Stretch, profile: Profile, limits: Limits) -> List<Leg>
     }
 
     reading = stretch.readings[at + 1]
-    var events = List<Event>()
-    if (start + used) % turn + units[at] >= turn { events.push(:rolled_over) }
-    if reading.kind.is_real and estimate_error(billed[at], used) is some(error) {
-      events.push(error)
-    }
-
-    if reading.kind == :removed { events.push(:meter_replaced(reading)) }
-    used += units[at]
     legs.push(Leg {
       period,
       reading,
-      corrected_value: (start + used) % turn,
+      corrected_value: (start + used + units[at]) % turn,
       old_units: billed[at + 1] - billed[at],
       units: units[at],
       is_measured: true,
-      events,
+      rolls_over: (start + used) % turn + units[at] >= turn,
+      estimate_error: if reading.kind.is_real { billed[at] - used } else { 0 },
     })
+
+    used += units[at]
   }
 
   prove every at in 0..legs.size {

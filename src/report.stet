@@ -1,7 +1,7 @@
 // Lays out old and corrected charges side by side, and lists what a clerk has to look at.
 import printf
 import unicode
-import ./legs { Event }
+import ./notes { notes_on }
 import ./periods { date_of }
 import ./rates { Money, TooMuchMoney, change }
 import ./review { Doubt, Hold }
@@ -33,34 +33,6 @@ fn signed(amount: Money) -> Text {
   if amount > 0 { "+{amount}" } else { "{amount}" }
 }
 
-fn note(event: Event) -> Text {
-  match event {
-    :rolled_over => "dial rolled over"
-    :overestimated(units) => "last estimate was {units} too high"
-    :underestimated(units) => "last estimate was {units} too low"
-    :meter_replaced(final) => "meter replaced on {date_of(final.day)} at {final.value}"
-  }
-}
-
-// Numbers in the notes have no commas, which `with_noun` would add.
-fn counted(count: Int, noun: Str) -> Text {
-  if count == 1 { "1 {noun}" } else { "{count} {noun}s" }
-}
-
-fn notes(bill: Bill) -> Text {
-  used = bill.used
-  var all = used.legs.flat_map(leg => leg.events).map(note)
-  if bill.vacant_days > 0 {
-    all.insert(0, "vacant for {counted(bill.vacant_days, "day")}")
-  }
-
-  if used.still_estimated() > 0 {
-    all.push("{counted(used.still_estimated(), "unit")} still estimated")
-  }
-
-  all.join("; ")
-}
-
 fn bill_row(bill: Bill) -> List<Text> {
   used = bill.used
   as_billed: List<Text> = [
@@ -80,7 +52,7 @@ fn bill_row(bill: Bill) -> List<Text> {
       "{used.corrected_units()}",
       "{charge}",
       signed(change(bill.old_charge, charge)),
-      notes(bill),
+      notes_on(used, bill.vacant_days).map(note => note.text()).join("; "),
     ]
   }
 

@@ -24,24 +24,17 @@ pub type Usage {
   claim @legs[@legs.size - 1].reading == @reading
   claim every at in 0..@legs.size - 1 { @legs[at].is_measured }
 
-fn Usage.last_leg(self) -> read Leg { @legs[@legs.size - 1] }
-
 // Where the corrected units bring the dial.
 pub fn Usage.corrected_value(self) -> Int {
   claim if @reading.kind.is_real { result == @reading.value }
 
-  @last_leg().corrected_value
+  @legs[@legs.size - 1].corrected_value
 }
 
 pub fn Usage.corrected_units(self) -> Units {
   claim result == @exact_units()
 
   @legs.sum(leg => leg.units)
-}
-
-// How many of those units no real reading follows yet.
-pub fn Usage.still_estimated(self) -> Units {
-  if @last_leg().is_measured { 0 } else { @last_leg().units }
 }
 
 // The old bill charged for its net units, or for none if its reading was behind the one before.

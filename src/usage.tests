@@ -1,6 +1,7 @@
 import ./helpers { actual, between, confirmed, estimate, even_weights, never_vacant, replaced_on }
 import ./history { Replacement }
 import ./meter { Dial }
+import ./notes { notes_on }
 
 // One run of two bills of ten days each, which starts on a meter with four digits.
 fn two_bills(
@@ -30,26 +31,25 @@ fn figures(bills: [Usage]) -> List<(Int, Int, Int)> {
 test "a catch-up is moved back into the estimated bill" {
   bills = two_bills(1000, 1100, 1800)
   expect figures(bills) == [(100, 400, 1400), (700, 400, 1800)]
-  expect bills.map(bill => bill.legs.flat_map(leg => leg.events)) == [[], [:underestimated(300)]]
+  expect bills.map(bill => notes_on(bill, 0)) == [[], [:underestimated(300)]]
 }
 
 test "a reading below the estimate is an overestimate and not a rollover" {
   bills = two_bills(1000, 1500, 1200)
   expect figures(bills) == [(500, 100, 1100), (-300, 100, 1200)]
-  expect bills.map(bill => bill.legs.flat_map(leg => leg.events)) == [[], [:overestimated(400)]]
+  expect bills.map(bill => notes_on(bill, 0)) == [[], [:overestimated(400)]]
 }
 
 test "a rollover is placed in the bill where the corrected dial passes zero" {
   bills = two_bills(9900, 9950, 100)
   expect figures(bills) == [(50, 100, 0), (150, 100, 100)]
-  expect bills.map(bill => bill.legs.flat_map(leg => leg.events))
-    == [[:rolled_over], [:underestimated(50)]]
+  expect bills.map(bill => notes_on(bill, 0)) == [[:rolled_over], [:underestimated(50)]]
 }
 
 test "an estimate can roll over when the meter didn't" {
   bills = two_bills(9900, 200, 9990)
   expect figures(bills) == [(300, 45, 9945), (-210, 45, 9990)]
-  expect bills.map(bill => bill.legs.flat_map(leg => leg.events)) == [[], [:overestimated(255)]]
+  expect bills.map(bill => notes_on(bill, 0)) == [[], [:overestimated(255)]]
 }
 
 test "each meter's usage stays on its own side of a replacement" {
@@ -65,6 +65,19 @@ test "an old meter's final reading corrects its estimates, but not the new meter
     == [[(200, true)], [(100, true), (30, false)]]
 }
 
+test "a bill's notes begin with its vacant days, and then go meter by meter" {
+  readings = [actual("2026-01-01", 9750), estimate("2026-01-11", 9800), estimate("2026-01-21", 30)]
+  bill = only_run(readings, [replaced_on("2026-01-16", 50, 0)])[1]
+  final = bill.legs[0].reading
+  expect notes_on(bill, 2) == [
+    :vacant(2),
+    :rolled_over,
+    :underestimated(150),
+    :meter_replaced(final),
+    :still_estimated(30),
+  ]
+}
+
 test "units on a new meter's first day go to the bill that's read that day" {
   bills = two_bills(1000, 1050, 3, [replaced_on("2026-01-21", 1200, 0)])
   expect figures(bills) == [(50, 100, 1100), (153, 103, 3)]
@@ -74,7 +87,7 @@ test "each bill says once that the dial rolled over, however many turns were con
   (start, end) = (actual("2026-01-01", 1000), confirmed("2026-01-21", 1200, 40_200))
   bills = only_run([start, estimate("2026-01-11", 1500), end], [])
   expect figures(bills) == [(500, 20_100, 1100), (9700, 20_100, 1200)]
-  expect bills.map(bill => bill.legs.flat_map(leg => leg.events))
+  expect bills.map(bill => notes_on(bill, 0))
     == [[:rolled_over], [:rolled_over, :underestimated(19_600)]]
   expect figures(only_run([start, end], [])) == [(200, 40_200, 1200)]
 }

@@ -3,6 +3,12 @@ part of usage
 
 pub spec fn Usage.exact_units(self) -> Int { @legs.sum(leg => leg.units) }
 
+// How many of those units no real reading follows yet.
+pub spec fn Usage.still_estimated(self) -> Int {
+  last = @legs[@legs.size - 1]
+  if last.is_measured { 0 } else { last.units }
+}
+
 pub spec fn Usage.redistributed(self) -> Int { @exact_units() - @still_estimated() }
 
 pub spec fn Usage.net_old_units(self) -> Int { @legs.sum(leg => leg.old_units) }

@@ -77,7 +77,12 @@ spec fn Tariff.cost_under(
 pub spec fn Tariff.covers(self, day: Int) -> Bool { @dated.size > 0 and @dated[0].from <= day }
 
 // What all of the rates come to, to the nearest cent.
-pub spec fn Tariff.cents(self, period: Period, portions: [Portion], profile: Profile) -> Int {
+pub spec fn Tariff.exact_charge(
+  self,
+  period: Period,
+  portions: [Portion],
+  profile: Profile,
+) -> Int {
   opaque
   cost = range_list(0, @dated.size).sum(at => @cost_under(at, period, portions, profile))
   (cost + 5000) / 10_000
@@ -85,7 +90,7 @@ pub spec fn Tariff.cents(self, period: Period, portions: [Portion], profile: Pro
 
 // What one rate charges for a bill's days before the cutoff, if their `earlier` portions pay the
 // average that all of the bill's `portions` pay under it.
-spec fn Tariff.cost_before_under(
+spec fn Tariff.cost_at_average_under(
   self,
   at: Int,
   cutoff: Int,
@@ -103,7 +108,7 @@ spec fn Tariff.cost_before_under(
     + average * earlier.sum(each => @share_under(at, each, profile))
 }
 
-pub spec fn Tariff.cents_before(
+pub spec fn Tariff.exact_charge_at_averages(
   self,
   cutoff: Int,
   earlier: [Portion],
@@ -113,7 +118,7 @@ pub spec fn Tariff.cents_before(
 ) -> Int {
   opaque
   cost = range_list(0, @dated.size)
-    .sum(at => @cost_before_under(at, cutoff, earlier, period, portions, profile))
+    .sum(at => @cost_at_average_under(at, cutoff, earlier, period, portions, profile))
   (cost + 5000) / 10_000
 }
 
@@ -125,7 +130,7 @@ pub spec fn Tariff.is_price(
   portions: [Portion],
   profile: Profile,
 ) -> Bool {
-  @covers(period.start) and charge.units == @cents(period, portions, profile)
+  @covers(period.start) and charge.units == @exact_charge(period, portions, profile)
 }
 
 fn Tariff.divide(self, period: Period) -> List<RatedDays> {
@@ -277,7 +282,7 @@ pub fn Tariff.charge(self, period: Period, portions: [Portion], profile: Profile
 
 // Prices a bill's days before the cutoff, which have the `earlier` portions. The tiers are the
 // whole bill's, so under each rate a unit costs the average that the whole bill pays.
-pub fn Tariff.charge_before(
+pub fn Tariff.charge_at_averages(
   self,
   cutoff: Day,
   earlier: [Portion],
@@ -289,7 +294,8 @@ pub fn Tariff.charge_before(
   require earlier.all(portion => portion.is_within(period) and portion.period.end <= cutoff)
   require portions.all(portion => portion.is_within(period))
   claim if succeeds {
-    result >= 0 and result.units == @cents_before(cutoff, earlier, period, portions, profile)
+    result >= 0
+      and result.units == @exact_charge_at_averages(cutoff, earlier, period, portions, profile)
   }
 
   parts = @divide(period)
@@ -299,7 +305,7 @@ pub fn Tariff.charge_before(
   var cost: Millionths = 0
   for at, part in parts {
     invariant cost == range_list(first, first + at)
-      .sum(rate => @cost_before_under(rate, cutoff, earlier, period, portions, profile))
+      .sum(rate => @cost_at_average_under(rate, cutoff, earlier, period, portions, profile))
 
     rate = @dated[part.rate_at].rate
     days = max(min(cutoff, part.period.end) - part.period.start, 0)
@@ -312,7 +318,7 @@ pub fn Tariff.charge_before(
     first,
     first + parts.size,
     period,
-    rate => @cost_before_under(rate, cutoff, earlier, period, portions, profile),
+    rate => @cost_at_average_under(rate, cutoff, earlier, period, portions, profile),
   )
   rates.round_to_cents(cost)
 }

@@ -1,5 +1,5 @@
 // The exact rules for a write-off, which `assess` claims to follow, and then the harms that they
-// rule out.
+// rule out. Each function whose name begins with `exact_` specifies the one without it, in cents.
 part of write_offs
 
 spec fn Correction.exact_change(self) -> Int { @charge.units - @old_charge.units }
@@ -13,31 +13,37 @@ spec fn portion_before(whole: Portion, cutoff: Day, customer: Account) -> Portio
   }
 }
 
-spec fn cents_before(customer: Account, used: Usage, cutoff: Day) -> Int {
+spec fn exact_price_of_earlier_days(customer: Account, used: Usage, cutoff: Day) -> Int {
   portions = used.corrected_portions(customer.vacant)
   begun = portions.filter(each => each.period.start < cutoff)
   earlier = begun.map(whole => portion_before(whole, cutoff, customer))
-  customer.prices.cents_before(cutoff, earlier, used.period, portions, customer.profile())
+  customer.prices.exact_charge_at_averages(
+    cutoff,
+    earlier,
+    used.period,
+    portions,
+    customer.profile(),
+  )
 }
 
 // How much of the corrected charge is for days before the cutoff.
-spec fn Correction.cost_before(self, cutoff: Day, customer: Account) -> Int {
+spec fn Correction.prorated_charge(self, cutoff: Day, customer: Account) -> Int {
   if @used.period.end <= cutoff { return @charge.units }
   if cutoff <= @used.period.start or @charge == 0 { return 0 }
-  min(cents_before(customer, @used, cutoff), @charge.units)
+  min(exact_price_of_earlier_days(customer, @used, cutoff), @charge.units)
 }
 
 // The same fraction of another amount, to the nearest cent.
-spec fn Correction.exact_part(self, cents: Int, cutoff: Day, customer: Account) -> Int {
-  claim if cents == @charge.units { result == @cost_before(cutoff, customer) }
+spec fn Correction.exact_prorated(self, cents: Int, cutoff: Day, customer: Account) -> Int {
+  claim if cents == @charge.units { result == @prorated_charge(cutoff, customer) }
 
   if @used.period.end <= cutoff { return cents }
   if @charge == 0 { return 0 }
-  (2 * cents * @cost_before(cutoff, customer) + @charge.units).floor_div(2 * @charge.units)
+  (2 * cents * @prorated_charge(cutoff, customer) + @charge.units).floor_div(2 * @charge.units)
 }
 
 spec fn changes_before(bills: [Correction], cutoff: Day, customer: Account) -> Int {
-  bills.sum(bill => bill.exact_part(bill.exact_change(), cutoff, customer))
+  bills.sum(bill => bill.exact_prorated(bill.exact_change(), cutoff, customer))
 }
 
 spec fn Group.bills(self) -> [Correction] { @earlier + [@catch_up] }
@@ -56,11 +62,11 @@ spec fn are_groups_of(bills: [Correction], groups: [Group]) -> Bool {
     }
 }
 
-spec fn Group.first_sum(self, cutoff: Day, customer: Account) -> Int {
-  changes_before(@earlier, cutoff, customer) + @catch_up.cost_before(cutoff, customer)
+spec fn Group.exact_late_catch_up(self, cutoff: Day, customer: Account) -> Int {
+  changes_before(@earlier, cutoff, customer) + @catch_up.prorated_charge(cutoff, customer)
 }
 
-spec fn Group.second_sum(self, cutoff: Day, customer: Account) -> Int {
+spec fn Group.exact_late_rebill(self, cutoff: Day, customer: Account) -> Int {
   min(changes_before(@bills(), cutoff, customer), @total_change())
 }
 
@@ -68,8 +74,8 @@ spec fn WriteOff.is_for(self, group: Group, limit: BackBilling, customer: Accoun
   opaque
   (start, end) = (group.bills()[0].used.period.start, group.catch_up.used.period.end)
   (catch_up_cutoff, rebill_cutoff) = (limit.cutoff(end), limit.cutoff(limit.rebill_day))
-  first = group.first_sum(catch_up_cutoff, customer)
-  second = group.second_sum(rebill_cutoff, customer)
+  first = group.exact_late_catch_up(catch_up_cutoff, customer)
+  second = group.exact_late_rebill(rebill_cutoff, customer)
   cutoff = if first >= second { catch_up_cutoff } else { rebill_cutoff }
   @amount.units == max(max(first, second), 0)
     and @customer_at_fault == (group.catch_up.used.reading.customer_at_fault == true)
@@ -171,13 +177,13 @@ pub proof fn old_days_cost_no_more(
   require late.is_for(group, limit, customer), group.catch_up.used.reading.customer_at_fault != true
 
   spec cutoff = limit.cutoff(group.catch_up.used.reading.day)
-  claim group.bills().sum(bill => bill.cost_before(cutoff, customer)) - late.written_off().units
-    <= group.earlier.sum(bill => bill.exact_part(bill.old_charge.units, cutoff, customer))
+  claim group.bills().sum(bill => bill.prorated_charge(cutoff, customer)) - late.written_off().units
+    <= group.earlier.sum(bill => bill.exact_prorated(bill.old_charge.units, cutoff, customer))
 
   prove every bill in group.earlier {
-    bill.cost_before(cutoff, customer)
-      <= bill.exact_part(bill.exact_change(), cutoff, customer)
-        + bill.exact_part(bill.old_charge.units, cutoff, customer)
+    bill.prorated_charge(cutoff, customer)
+      <= bill.exact_prorated(bill.exact_change(), cutoff, customer)
+        + bill.exact_prorated(bill.old_charge.units, cutoff, customer)
   }
 }
 

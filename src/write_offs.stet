@@ -48,10 +48,10 @@ fn corrections(runs: [RebilledRun]) -> List<Correction> {
 }
 
 // What the bill's days before the cutoff cost, at the whole bill's average prices.
-fn price_before(customer: Account, used: Usage, cutoff: Day) -> Money {
+fn price_of_earlier_days(customer: Account, used: Usage, cutoff: Day) -> Money {
   require used.period.start < cutoff
   claim if succeeds {
-    result >= 0 and result.units == cents_before(customer, used, cutoff)
+    result >= 0 and result.units == exact_price_of_earlier_days(customer, used, cutoff)
   }
 
   portions = used.corrected_portions(customer.vacant)
@@ -63,17 +63,17 @@ fn price_before(customer: Account, used: Usage, cutoff: Day) -> Money {
 
   // These are the portions that the rules name.
   prove every at in 0..begun.size { earlier[at] == portion_before(begun[at], cutoff, customer) }
-  customer.prices.charge_before(cutoff, earlier, used.period, portions, customer.profile())
+  customer.prices.charge_at_averages(cutoff, earlier, used.period, portions, customer.profile())
 }
 
 // How much of the amount falls before the cutoff, in cents. A half goes to the higher amount, even
 // below zero, which none of the usual ways of rounding does.
-fn Correction.part_before(self, amount: Money, cutoff: Day, customer: Account) -> i128 {
-  claim if succeeds { result == @exact_part(amount.units, cutoff, customer) }
+fn Correction.prorated(self, amount: Money, cutoff: Day, customer: Account) -> i128 {
+  claim if succeeds { result == @exact_prorated(amount.units, cutoff, customer) }
 
   if @used.period.end <= cutoff { return amount.units }
   if cutoff <= @used.period.start or @charge == 0 { return 0 }
-  price = min(price_before(customer, @used, cutoff), @charge)
+  price = min(price_of_earlier_days(customer, @used, cutoff), @charge)
   (i128(amount.units) * price.units + @charge.units / 2).floor_div(@charge.units)
 }
 
@@ -108,24 +108,23 @@ fn Group.earlier_changes_before(self, cutoff: Day, customer: Account) -> i128 {
   claim if succeeds { result == changes_before(@earlier, cutoff, customer) }
 
   var cents = i128(0)
-  for bill in @earlier { cents += bill.part_before(bill.change(), cutoff, customer) }
+  for bill in @earlier { cents += bill.prorated(bill.change(), cutoff, customer) }
   cents
 }
 
 // What the catch-up came too late for. Its own bill is late too, whatever that charged.
 fn Group.late_catch_up(self, cutoff: Day, customer: Account) -> i128 {
-  claim if succeeds { result == @first_sum(cutoff, customer) }
+  claim if succeeds { result == @exact_late_catch_up(cutoff, customer) }
 
-  @earlier_changes_before(cutoff, customer)
-    + @catch_up.part_before(@catch_up.charge, cutoff, customer)
+  @earlier_changes_before(cutoff, customer) + @catch_up.prorated(@catch_up.charge, cutoff, customer)
 }
 
 // What this rebill comes too late for.
 fn Group.late_rebill(self, cutoff: Day, customer: Account) -> i128 {
-  claim if succeeds { result == @second_sum(cutoff, customer) }
+  claim if succeeds { result == @exact_late_rebill(cutoff, customer) }
 
   late = @earlier_changes_before(cutoff, customer)
-    + @catch_up.part_before(@catch_up.change(), cutoff, customer)
+    + @catch_up.prorated(@catch_up.change(), cutoff, customer)
   var total = i128(@catch_up.change().units)
   for bill in @earlier { total += bill.change().units }
   min(late, total)

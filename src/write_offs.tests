@@ -12,7 +12,7 @@ fn priced_at(unit_price: Price, tiers: [(Units, Price)] = []) -> List<DatedRate>
 
 // The first bill's part of the amount, in cents.
 fn part_of(amount: Money, cutoff: Str, customer: Account) -> i128 {
-  corrections(statement.rebill(customer))[0].part_before(amount, day(cutoff), customer)
+  corrections(statement.rebill(customer))[0].prorated(amount, day(cutoff), customer)
 }
 
 // Ten units a day, in January and February.
@@ -126,7 +126,7 @@ test "whatever the tiers, the days before a cutoff have the same share of the ch
   bill = corrections(statement.rebill(customer))[0]
   cutoff = bill.used.period.start + days
   earlier_units = customer.profile().share_before(units, bill.used.period, cutoff)
-  cents = bill.part_before(bill.charge, cutoff, customer)
+  cents = bill.prorated(bill.charge, cutoff, customer)
   expect (cents * units - bill.charge.units * earlier_units).abs() < 2 * units
 }
 

@@ -1,4 +1,6 @@
 // Prices a bill under rates that change over time.
+part proofs/tariff
+
 import ./periods { Day, Period }
 import ./profiles { Profile }
 import ./rates { Millionths, Money, Rate }
@@ -21,6 +23,9 @@ pub fn Portion.is_within(self, bill: Period) -> Bool {
 
 // Some days of a bill, and the position in the tariff of the rate that prices them.
 data RatedDays { period: Period, rate_at: Size }
+
+// The same, with the units that were used on those days.
+data RatedUnits { period: Period, rate_at: Size, units: Units }
 
 spec fn Tariff.is_in_force(self, at: Int, day: Int) -> Bool {
   0 <= at < @dated.size
@@ -232,52 +237,53 @@ fn Tariff.add_shares(
   }
 }
 
-// The portions' units under each of `count` rates, from `first` on.
-fn Tariff.units_by_rate(
-  self,
-  first: Size,
-  count: Size,
-  portions: [Portion],
-  profile: Profile,
-) -> List<Units> {
+// There's a part for each rate that's in force in the period, in order, with all of its days.
+spec fn Tariff.are_parts_of(self, parts: [RatedUnits], period: Period) -> Bool {
+  first = parts.first()?.rate_at else return false
+  first + parts.size <= @dated.size
+    and @is_in_force(first, period.start)
+    and @is_in_force(first + parts.size - 1, period.end - 1)
+    and every at, part in parts {
+      part.rate_at == first + at
+        and @is_whole_part(RatedDays { period: part.period, rate_at: part.rate_at }, period)
+    }
+}
+
+// Divides a bill's days among their rates, and gives each its share of all of the portions.
+fn Tariff.by_rate(self, period: Period, portions: [Portion], profile: Profile) -> List<RatedUnits> {
+  require period.days() > 0, portions.all(portion => portion.is_within(period))
   claim if succeeds {
-    result.size == count and every at in 0..count {
-      result[at] == portions.sum(each => @share_under(first + at, each, profile))
+    @covers(period.start) and @are_parts_of(result, period) and every part in result {
+      part.units == portions.sum(each => @share_under(part.rate_at, each, profile))
     }
   }
 
-  var units: List<Units> = List.filled(count, 0)
-  for portion in portions { @add_shares(edit units, first, portion, profile) }
+  claim if fails NoRate(_) { not @covers(period.start) }
 
-  units
+  parts = @divide(period)
+  var units: List<Units> = List.filled(parts.size, 0)
+  for done, portion in portions {
+    invariant units.size == parts.size and every at in 0..parts.size {
+      units[at] == portions[..done].sum(each => @share_under(parts[0].rate_at + at, each, profile))
+    }
+
+    @add_shares(edit units, parts[0].rate_at, portion, profile)
+  }
+
+  List.filled_by(parts.size, at => {
+    RatedUnits { period: parts[at].period, rate_at: parts[at].rate_at, units: units[at] }
+  })
 }
 
 // A rate's tiers apply to its units from all of the portions, and the bill is rounded only once.
 pub fn Tariff.charge(self, period: Period, portions: [Portion], profile: Profile) -> Money {
-  require period.days() > 0
-  require portions.all(portion => portion.is_within(period))
   claim if succeeds { result >= 0 and @is_price(result, period, portions, profile) }
   claim if fails NoRate(_) { not @covers(period.start) }
 
-  parts = @divide(period)
-  first = parts[0].rate_at
-  units = @units_by_rate(first, parts.size, portions, profile)
-  var cost: Millionths = 0
-  for at, part in parts {
-    invariant cost
-      == range_list(first, first + at).sum(rate => @cost_under(rate, period, portions, profile))
-
-    cost += @dated[part.rate_at].rate.cost(part.period, units[at])
-  }
-
-  proof other_rates_cost_nothing(
-    self,
-    first,
-    first + parts.size,
-    period,
-    rate => @cost_under(rate, period, portions, profile),
-  )
-  rates.round_to_cents(cost)
+  parts = @by_rate(period, portions, profile)
+  costs = parts.map(part => @dated[part.rate_at].rate.cost(part.period, part.units))
+  proof costs_add_up(self, period, parts, costs, at => @cost_under(at, period, portions, profile))
+  rates.round_to_cents(costs.sum())
 }
 
 // Prices a bill's days before the cutoff, which have the `earlier` portions. The tiers are the
@@ -290,65 +296,26 @@ pub fn Tariff.charge_at_averages(
   portions: [Portion],
   profile: Profile,
 ) -> Money {
-  require period.days() > 0
-  require earlier.all(portion => portion.is_within(period) and portion.period.end <= cutoff)
-  require portions.all(portion => portion.is_within(period))
+  require earlier.all(portion => portion.period.end <= cutoff)
   claim if succeeds {
     result >= 0
       and result.units == @exact_charge_at_averages(cutoff, earlier, period, portions, profile)
   }
 
-  parts = @divide(period)
-  first = parts[0].rate_at
-  units = @units_by_rate(first, parts.size, portions, profile)
-  earlier_units = @units_by_rate(first, parts.size, earlier, profile)
-  var cost: Millionths = 0
-  for at, part in parts {
-    invariant cost == range_list(first, first + at)
-      .sum(rate => @cost_at_average_under(rate, cutoff, earlier, period, portions, profile))
-
+  parts = @by_rate(period, portions, profile)
+  earlier_parts = @by_rate(period, earlier, profile)
+  proof parts_are_unique(self, period, parts, earlier_parts)
+  costs: List<Millionths> = List.filled_by(parts.size, at => {
+    part = parts[at]
     rate = @dated[part.rate_at].rate
     days = max(min(cutoff, part.period.end) - part.period.start, 0)
-    average = rate.average_price(part.period, units[at])
-    cost += i128(rate.daily_charge.units) * days + i128(average.units) * earlier_units[at]
-  }
+    average = rate.average_price(part.period, part.units)
+    i128(rate.daily_charge.units) * days + i128(average.units) * earlier_parts[at].units
+  })
 
-  proof other_rates_cost_nothing(
-    self,
-    first,
-    first + parts.size,
-    period,
-    rate => @cost_at_average_under(rate, cutoff, earlier, period, portions, profile),
-  )
-  rates.round_to_cents(cost)
-}
+  proof costs_add_up(self, period, parts, costs, at => {
+    @cost_at_average_under(at, cutoff, earlier, period, portions, profile)
+  })
 
-proof fn rates_are_ordered(prices: Tariff) {
-  claim every later in 0..prices.dated.size {
-    every earlier in 0..later { prices.dated[earlier].from < prices.dated[later].from }
-  }
-}
-
-proof fn other_rates_cost_nothing(
-  prices: Tariff,
-  first: Int,
-  after: Int,
-  period: Period,
-  cost: fn(Int) -> Int,
-) {
-  require 0 <= first < after <= prices.dated.size, period.start < period.end
-  require prices.boundary(first, period) == period.start,
-    prices.boundary(after, period) == period.end
-  require every at in 0..prices.dated.size {
-    prices.boundary(at, period) < prices.boundary(at + 1, period) or cost(at) == 0
-  }
-
-  claim range_list(0, prices.dated.size).sum(cost) == range_list(first, after).sum(cost)
-
-  prove every at in 0..=first { prices.dated[at].from <= prices.dated[first].from }
-  prove every at in after..prices.dated.size { prices.dated[after].from <= prices.dated[at].from }
-
-  // The earlier rates end by the period's start, and the later ones start at its end or after.
-  sum_bounds(range_list(0, first), cost, 0, 0)
-  sum_bounds(range_list(after, prices.dated.size), cost, 0, 0)
+  rates.round_to_cents(costs.sum())
 }

@@ -16,30 +16,45 @@
 13. Between two real readings with an occupied day, corrected bills never share more than `max_daily_units` times the occupied days, unless that's confirmed.
 
 ## Other rules
-- Only whole units are shared. What's rounded off one bill is carried into the next.
-- A vacant day gets no corrected units. The other days between two real readings share them by seasonal weight, or by days if those all weigh zero. The same goes at a change of rate or a cutoff.
-- A vacant day pays its daily charge, and counts towards the tiers' limits and the daily range. Usage that's within that range is still held if it's too much for the occupied days, but its reading is trusted.
-- If every day between two real readings is vacant, the units are shared and priced as if none were, and nothing is held for that. The same goes for units still estimated, if all of the new meter's days in the bill are vacant.
-- A corrected bill's notes begin with how many vacant days it has, even if they had to take units.
-- When the rate changes within a bill, each meter's units are shared by seasonal weight among the rates of that meter's own days. Each rate has its own part of the tiers, which a replacement doesn't divide.
-- An old charge is worked out in the same way, but with no day vacant. If one of the bill's readings was behind the one before, its net units are shared over the whole bill.
-- A bill whose reading is behind the one before is taken to have given no credit. If it gave one, or the excess came off a later bill, `charged` has to say so, or the customer is refunded twice.
-- The old units from the last estimate, if any, to a confirmed reading are the confirmed units, less how far the estimates had moved the dial, less any whole turns. If the estimates were ahead, the reading is behind by all of their excess, even if that's more than a turn.
-- A bill says `dial rolled over` once for each meter whose corrected dial comes round to zero in it, however often it does.
-- Units on a meter that's read on the day it was installed go to the last day of the bill that the reading ends. In the corrected bill, that's its last day that isn't vacant, if it has one.
-- A tier's limit is for a calendar month. Part of a month gets a share of it, rounded to the nearest unit. A bill is rounded once, to the nearest cent. Halves go up.
-- A bill between two actual readings is repriced too, so it changes only if its `charged` disagrees with the rates, a turn or more is confirmed, or a vacancy moves units across a change of rate.
-- An estimate carries on from the estimate before it, so estimates can add up to more than a turn of the dial. It went forward if that's the shorter way round, or is within `max_daily_units` and under nine tenths of a turn. Otherwise it went back.
-- An estimate is measured from the real reading instead if it's the first after that, follows one that's too far off, or would be a fall of over a tenth of a turn to behind the real reading. The same rule says which way it went.
-- A replacement doesn't end a bill. Its two readings are real, so the old meter's estimates are corrected even if the new meter has only estimates so far. The bill for the replacement then takes the new meter's units from its first estimate, unless that's held.
+
+### The file
+- A seasonal weight is from 0 to 1,000,000, with up to four decimal places.
+- `confirmed_units` is from 0 to 10^12, and is refused on an estimate or the first reading.
+- `customer_at_fault` is refused, even if it's false, on a reading that ends no catch-up bill, or without `back_billing`.
+- A `charged`, `back_billing`, `customer_at_fault` or `vacancies` of `null` counts as left out.
 - A replacement needs a final reading. For a dead meter, a clerk has to supply an agreed one.
-- The bills between two actual readings are held together, and so are those that start from a held real reading.
-- After a hold, a real reading is trusted only if it's plausible from the last trusted one, is confirmed, or is a new meter's initial reading. One that fits only the held reading is held too, and is listed as waiting for the earlier hold.
-- A confirmation releases only its own reading. Its bills are still held if they start from a held reading, or have a held estimate.
-- A step back, an estimate that fits the old meter after the new one is read, and usage that's too much for the occupied days don't hide one another. All are listed if no other hold covers their bills, and on one day the old meter's comes first.
-- A new meter's first estimate may both fit the old meter and look like a step back. It's listed as an estimate of the old meter until the new one has a real reading, and as a step back after that.
+
+### Units and prices
+- Only whole units are shared. What's rounded off one bill is carried into the next.
+- If the occupied days all weigh zero, they share the units equally. If every day is vacant, the units are shared as if none were. Both also go for a change of rate, a cutoff and units that are still estimated.
+- A replacement doesn't end a bill. The old meter's estimates are corrected even if the new meter has only estimates so far.
+- A replacement on the day of a reading is in the bill that the reading ends. The new meter's units go to that bill's last day, or in the corrected bill to its last day that isn't vacant, if it has one.
+- When the rate changes within a bill, each meter's units are shared by seasonal weight among the rates of that meter's own days. A replacement doesn't divide the tiers.
+- A tier's limit is for a calendar month, and part of a month gets a share of it, rounded to the nearest unit. A bill is rounded to the nearest cent. Halves go up.
+- A bill between two actual readings is repriced too.
+
+### Old bills
+- An old charge is priced as a corrected one is, but with no day vacant. If one of the bill's readings was behind the one before, its net units are shared over the whole bill.
+- An estimate carries on from the estimate before it. It went forward if that's the shorter way round, or is within `max_daily_units` and under nine tenths of a turn. Otherwise it went back.
+- An estimate is measured from the real reading instead if it's the first after that, follows one that's too far off, or would be a fall of over a tenth of a turn to behind the real reading. The same rule says which way it went.
+- The old units from the last estimate, if any, to a confirmed reading are the confirmed units, less how far the estimates had moved the dial, less any whole turns. If the estimates were ahead, the reading is behind by all of their excess, even if that's more than a turn.
+
+### Holds
 - When two real readings disagree, the later one is held, and the report names both.
+- A confirmation releases only its own reading. Its bills are still held if they start from a held reading, or have a held estimate.
+- Three holds are *precautions*: an estimate that could be a step back, one that fits the old meter after the new one is read, and usage that's too much for the occupied days. They're listed only if no other kind of hold covers their bills, and they don't hide one another.
+- A reading that's too much for the occupied days is still trusted, so later bills aren't held for it.
+- A new meter's first estimate may both fit the old meter and look like a step back. It's listed as an estimate of the old meter until the new one has a real reading, and as a step back after that.
+- Holds are listed in date order, and on one day the old meter's comes first.
+
+### Write-offs
+- A cutoff is on the same day of the month as its date, or on its month's last day if that month is too short.
+- If a group's two sums tie, the first is used. A write-off's line gives the group's first day, and its last day before that sum's cutoff.
+- If a cutoff divides a bill, the earlier days are priced with their daily charges and their seasonal share of each meter's corrected units, rounded down. Those units stay on that meter's days, and are shared among those days' rates afresh.
+- Under each rate, such a unit costs the average that the whole corrected bill pays for one under that rate, leaving out daily charges, rounded down to six places. If the bill has no units under that rate, it costs `unit_price`.
+- The fraction of a bill that falls before a cutoff is that price over the corrected charge. It's at most 1, and is 0 for a divided bill whose charge is zero. Each bill's part is rounded to the nearest cent, with halves going to the higher amount.
+
+### The report
 - Held bills, and those awaiting a real reading, are left out of the totals.
-- A replacement on the day of a reading is in the bill that the reading ends, so that's the catch-up bill.
-- When a bill's days before a cutoff are priced, each meter's units stay on that meter's days, and are shared among those days' rates afresh.
-- A `back_billing` or `customer_at_fault` of `null` counts as left out, as a `charged` does.
+- A corrected bill's notes begin with how many vacant days it has, even if they had to take units, and end with how many units are still estimated.
+- A bill says `dial rolled over` once for each meter whose corrected dial comes round to zero in it, however often it does.

@@ -1,31 +1,48 @@
 # rebill
 
-After months of estimated bills, a real meter reading can dump all the missing usage into one expensive tier. `rebill` spreads that usage over the bills it belongs to, reprices each under the rates then in force, and prints old and corrected charges side by side. It changes no files.
+After months of estimated bills, a real meter reading can put all of the missing usage into one bill, and so into an expensive price tier. `rebill` spreads that usage over the bills that it belongs to, and prices each again under the rates of its own days. It prints the old and corrected charges side by side, and holds doubtful readings for a clerk. It changes no files.
 
 ## Running it
-Building needs Python 3.11 or later and a C compiler. Keep `main.foreign` beside the program, since it holds the Python that validates dates and divides periods into months.
+You need Python 3.11 or later and a C compiler to build it. Keep `main.foreign` beside the program, since it holds the Python that reads dates.
 
     stet build
-    tmp/main examples/winter.json
+    tmp/main examples/quarter.json
+
+That file describes a customer who pays 0.10 a unit, and 0.50 for each unit beyond 400 in a month. Two low estimates left 700 units for March.
+
+```json
+{
+  "account": "A-1",
+  "meter_digits": 5,
+  "max_daily_units": 60,
+  "rates": [
+    { "from": "2026-01-01", "unit_price": 0.10, "tiers": [{ "above": 400, "unit_price": 0.50 }] }
+  ],
+  "readings": [
+    { "date": "2026-01-01", "kind": "actual", "value": 1000 },
+    { "date": "2026-02-01", "kind": "estimate", "value": 1100 },
+    { "date": "2026-03-01", "kind": "estimate", "value": 1200 },
+    { "date": "2026-04-01", "kind": "actual", "value": 1900 }
+  ]
+}
+```
+
+The report shares the 900 units among the three months, and none of them reaches the tier.
 
 ```text
-Account A-1042
+Account A-1
 
                                              Old     Old  Corrected  Corrected  Corrected
 First day   Last day    Reading  Kind      units  charge    reading      units     charge   Change  Notes
-2025-10-01  2025-10-31    98850  estimate    250   39.30      98995        395      56.70   +17.40
-2025-11-01  2025-11-30    99100  estimate    250   39.00      99454        459      64.08   +25.08
-2025-12-01  2025-12-31    99350  estimate    250   39.30          7        553      75.66   +36.36  dial rolled over
-2026-01-01  2026-01-31      600  actual     1250  305.15        600        593      87.83  -217.32  last estimate was 657 too low
-2026-02-01  2026-02-28     1300  estimate    700  129.80       1045        445      72.10   -57.70
-2026-03-01  2026-03-31      190  actual      140   30.45        190        395      66.15   +35.70  last estimate was 255 too high; meter replaced on 2026-03-16 at 1250
-2026-04-01  2026-04-30      520  estimate    330   56.70          -          -          -        -  awaiting a real reading
-Rebilled    6 bills                         2840  583.00                  2840     422.52  -160.48
+2026-01-01  2026-01-31     1100  estimate    100   10.00       1310        310      31.00   +21.00
+2026-02-01  2026-02-28     1200  estimate    100   10.00       1590        280      28.00   +18.00
+2026-03-01  2026-03-31     1900  actual      700  190.00       1900        310      31.00  -159.00  last estimate was 390 too low
+Rebilled    3 bills                          900  210.00                   900      90.00  -120.00
 
-Credit to the customer: 160.48
+Credit to the customer: 120.00
 ```
 
-With no file, it reads standard input. `tmp/main examples/misread.json` shows a reading that's held for a clerk.
+If you name no file, the program reads standard input. There are more examples: [seasons, a change of rate and a new meter](examples/winter.json), [a held reading](examples/misread.json), [a vacancy](examples/vacant.json) and [a write-off](examples/late.json). Each has its report beside it.
 
 | Exit code | Meaning |
 |-|-|
@@ -34,175 +51,113 @@ With no file, it reads standard input. `tmp/main examples/misread.json` shows a 
 | 2 | The input is wrong or can't be read, or `main.foreign` is missing. |
 | 3 | Output was lost. |
 | 4 | Python's calendar gave an answer that failed its check. |
+| 101 | The program stopped with a message and no report, as it does if Python's process is killed. |
 
 ## The account file
-One JSON object, as in [examples/winter.json](examples/winter.json). Dates are YYYY-MM-DD, and each list is in date order, with no date twice. Units are whole numbers, and prices have up to six decimal places. Unknown fields are refused.
+The file is one JSON object, and unknown fields are refused. Dates are YYYY-MM-DD, and each list is in date order, with no date twice. Units are whole numbers, and prices have up to six decimal places.
 
 | Field | What it holds |
 |-|-|
-| `account` | A name for the report. |
-| `meter_digits` | The digits on the first meter's dial, from 1 to 12. |
-| `max_daily_units` | The most that this customer could plausibly average in a day. |
-| `min_daily_units` | The least. It's 0 if left out. |
-| `seasonal_weights` | Twelve numbers from 0 to 1,000,000, with up to four places, January first: how much a *day* of that month uses, compared with the others. They're equal if left out. |
-| `rates` | Each has `from`, `unit_price`, and optionally `daily_charge` and `tiers`. Units beyond a tier's `above` in a month cost its `unit_price`. A bill's days under one rate share one limit, so a quarter has three times `above`, whichever month uses it. A rate lasts until the next. |
-| `readings` | Each has `date`, `kind` (`actual` or `estimate`) and `value`. The first must be actual, and each later one ends a bill on the day before its date. The optional `charged` is what that bill came to, without tax or anything else that the rates don't cover. Without it, the old charge is worked out from the readings, with no units for a reading that's behind the one before. An actual reading after the first may have `confirmed_units`, and any reading that ends a catch-up bill may have `customer_at_fault`. |
-| `replacements` | Optional. Each has `date`, `old_final`, `new_initial` and `new_digits`, and may have `confirmed_units` for the old meter. Readings from that date on are of the new meter, and there must be at least one. |
-| `back_billing` | Optional. It has `months`, from 1 to 120, which is how far back the utility may bill, and `rebill_date`, when this rebill goes out, which is no earlier than the last reading. |
-| `vacancies` | Optional. Each has `first_day` and `last_day`, which are both included, and starts after the one before ends. Days outside the bills are ignored. An empty list or `null` counts as left out. |
+| `account` | This names the account in the report. |
+| `meter_digits` | The first meter's dial has this many digits, from 1 to 12. |
+| `max_daily_units` | This is the most that the customer could plausibly average in a day. |
+| `min_daily_units` (optional) | This is the least, and is 0 if it's left out. |
+| `seasonal_weights` (optional) | Twelve numbers, January first, say how much a *day* of each month uses, compared with the others. They're equal if they're left out. |
+| `rates` | Each has `from` and `unit_price`, and lasts until the next. It may have a `daily_charge` and `tiers`. Units beyond a tier's `above` in a month cost that tier's `unit_price`. |
+| `readings` | Each has a `date`, a `kind` (`actual` or `estimate`) and a `value`. The first must be actual, and each later one ends a bill on the day before its date. |
+| `replacements` (optional) | Each has `date`, `old_final`, `new_initial` and `new_digits`. Readings from that date on are of the new meter, and there must be at least one. |
+| `vacancies` (optional) | Each has a `first_day` and a `last_day`, which are both included. They can't overlap. |
+| `back_billing` (optional) | Its `months`, from 1 to 120, say how far back the utility may bill. Its `rebill_date` is when this rebill goes out, and can't be before the last reading. |
 
-## What's held
-Usage is measured only between real readings, so a reading below an estimate is just an overestimate. A reading below the last *real* one is a rollover, if that's plausible. A confirmed reading is always trusted. Otherwise these are held, and their bills are left as they were:
-- A real reading whose usage is outside the account's daily range.
-- One that means nine tenths of a turn of the dial or more, since it could be a small step back. On four digits, that's 4998 after 5003, or 9998 after 3.
-- One that comes so late that the dial could have gone round once more.
-- An estimate that has taken the dial further from the last real reading than `max_daily_units` allows, unless the bills between the actual readings around it all give `charged`.
-- A new meter's first estimate that's as far off as that, even with `charged`, until that meter has a real reading.
-- Until then, and with or without `charged`, a first estimate that adds units to the new meter and also fits the old one. It fits if the dial of the reading that starts its bill can show it, and gets forward to it within `max_daily_units` times the bill's days.
+A reading may also have `charged`, which is what its bill came to, without tax or anything else that the rates don't cover. Otherwise the old charge is worked out from the readings.
 
-That last rule goes by the numbers alone. It can't detect an estimate of the old meter that's behind the reading that starts its bill, or further ahead than `max_daily_units` allows, or an estimate of the new meter that's simply wrong. Any of those is charged if it's within the new meter's range, and the bill's notes end with how many units are `still estimated`. Nor can it tell a good estimate of the new meter that happens to fit the old one, so that's held too.
+Actual readings and a replacement's two readings are all *real* ones, and usage is measured only between those. So a reading below an estimate just shows an overestimate, while one below the last real reading means that the dial rolled over, if that's plausible. Bills that come wholly after the last real reading are left as they were.
 
-Bills that start from a held real reading are held too. After a hold, a real reading is trusted only if it's plausible from the last trusted one, is confirmed, or is a new meter's initial reading. One that fits only the held reading `can't be billed until an earlier hold is settled`, and nor can the bills that start from it. With actuals of 5000, 4000, 4300 and 5900, all three bills wait. **This can hold true readings,** such as all of those after a real jump, or after a mistake in the trusted reading itself.
+A vacant day gets no corrected units, since the other days between the same two real readings share them. It still pays its daily charge, and counts towards the tiers' limits and the daily range.
 
-These are held as a precaution, so **they can hold true readings.** They're listed in date order, and only for bills that no hold above covers, so one may appear once another is released.
-- `could be a step back`: an estimate that's more than half a turn forward from the reading before it on its meter, as every short step back is. On four digits, that's 4998 after 5003, 9998 after 3, or a true 6000 after 0. The numbers can't show what its bill charged.
-- `could be an estimate of the old meter`: a first estimate that fits the old meter, by the same test as above, once the new meter has a real reading. Its old charge could otherwise be refunded for units that were never billed. If it could also be a step back, it gets that reason.
-- `means too much for the occupied days`: a real reading whose usage is above `max_daily_units` times the occupied days since the real reading before, if only some of those days are vacant. Standby use during a long vacancy is enough. The reading is still trusted, so later bills aren't held.
+## Holds
+Held bills are left as they were, and the report ends with a reason for each hold. The bills between two actual readings are held together. If a reading or the daily range is wrong, correct it and run the program again. **A true reading can be held too,** and there are three ways to release one.
 
-## Releasing a hold
-Correct the reading or the range, and run it again. If a real reading is right, give it `confirmed_units`: what that meter recorded since its previous real reading, from 0 to 10^12. Nothing else releases usage of nine tenths of a turn or more.
+- **Confirm a real reading.** Give it `confirmed_units`, which is what its meter recorded since the previous real reading. For an old meter's final reading, put that on the replacement. The units must take the dial exactly to the reading, and may be more than a turn. An estimate can't be confirmed.
+- **Give the charges.** Put `charged` on every bill between the actual readings around an estimate, or since the last one if none follows.
+- **Reset a new meter's first estimate.** Set its `value` to `new_initial`, and give it `charged`. Until that meter has a real reading, this estimate's units go into the corrected bill as `still estimated`, so giving the charges isn't enough.
 
-    { "date": "2026-07-01", "kind": "actual", "value": 4500, "confirmed_units": 9500 }
+| The report says | Cause | To release a true reading |
+|-|-|-|
+| `means more than max_daily_units` | The usage since the last real reading is above the daily range. | Confirm it. |
+| `means less than min_daily_units` | The usage is below the range, as it may be after a long vacancy. | Confirm it. |
+| `means too much for the occupied days` | Some but not all of the days were vacant, and the usage is above `max_daily_units` for the others. Standby use can be enough. | Confirm it, and the occupied days get all of it. If some was used while the customer was away, shorten or remove the vacancy instead. |
+| `is lower than a rollover can explain` | A real reading is below the last, and a rollover would mean too much usage, or at least nine tenths of a turn. On four digits, 4998 after 5003 is held. | Confirm it, or add the replacement if one is missing. |
+| `could be a small step back past zero` | A real reading is higher by at least nine tenths of a turn, as 9998 is after 3. | Confirm it. |
+| `could hide a whole turn of the dial` | A real reading comes so late that the dial could have gone round once more, within `max_daily_units`. | Confirm it. |
+| `can't be billed until an earlier hold is settled` | Its bills start from a held reading. After a hold, a real reading is trusted only if it's plausible from the last trusted one, is confirmed, or is a new meter's initial reading. | Correct or confirm the first held reading, or correct the one before it. Confirming a later one frees only the bills after that. |
+| `is too far off to work out the old charges from` | An estimate is further from the last real reading than `max_daily_units` allows. | Give the charges. |
+| `is too far off to bill the new meter from` | The charges are given, but a new meter's first estimate is that far off, and the meter has no real reading yet. | Add a real reading, or reset the estimate. |
+| `could be an estimate of the old meter` | A new meter's first estimate adds units to it. But the old dial could have reached that value too, from the reading that starts the bill and within `max_daily_units`. | Give the charges once the new meter has a real reading. Until then, reset the estimate. |
+| `could be a step back` | An estimate is more than half a turn forward from the reading before it, as every short step back is. On four digits, that's 4998 after 5003, but also a true 6000 after 0. | Give the charges, or reset it if it's the first estimate of a new meter that has no real reading. |
 
-The reading is then trusted, and its bills share exactly those units, which may be more than a turn. Its old bill is taken to have missed any whole turns. Estimates are judged as before, and if the previous real reading is held, so are the bills between the two.
-
-To release readings that fit only a held one, settle the first hold: correct whichever of its two readings is wrong, or confirm the later. Confirming one further on frees only the bills after it.
-
-Usage that `means too much for the occupied days` is also released by `confirmed_units`, but the occupied days then get all of it, in whatever tiers it reaches. If some was used while the customer was away, shorten or remove the vacancy instead.
-
-The file is refused if the units don't take the dial from the previous real reading exactly to this one, or are on an estimate or the first reading.
-
-An estimate can't be confirmed. If a held one is what was really billed, give `charged` for every bill between the actual readings around it, or since the last one if none follows. A new meter's first estimate also needs a real reading of that meter. Until there is one, set the estimate's `value` to `new_initial`, and give it `charged`.
-
-## Vacancies
-In [examples/vacant.json](examples/vacant.json) the customer was away all February, so it has `"vacancies": [{ "first_day": "2026-02-01", "last_day": "2026-02-28" }]`.
-
-```text
-Account V-1
-
-                                             Old     Old  Corrected  Corrected  Corrected
-First day   Last day    Reading  Kind      units  charge    reading      units     charge  Change  Notes
-2026-01-01  2026-01-31      300  estimate    300   45.50        620        620      77.50  +32.00
-2026-02-01  2026-02-28      600  estimate    300   44.00        620          0      14.00  -30.00  vacant for 28 days
-2026-03-01  2026-03-31     1240  actual      640   79.50       1240        620      77.50   -2.00  last estimate was 20 too low
-Rebilled    3 bills                         1240  169.00                  1240     169.00    0.00
-
-No adjustment.
-```
-
-A vacant day gets no corrected units. The other days between the same two real readings share them by seasonal weight, or by days if those all weigh zero. Vacant days are also passed over where a bill's corrected units are divided at a change of rate or at a back-billing cutoff. A corrected bill's notes begin with how many it has.
-
-A vacant day still pays its daily charge, and still counts towards the tiers' limits, `min_daily_units` and `max_daily_units`. So a long vacancy can leave a right reading held as too low, until it's confirmed. Usage is also held if it's more than `max_daily_units` allows for the occupied days alone. Old units, old charges and the number of units still estimated don't change.
-
-**Units are never dropped.** If a meter moved although every day between two real readings is vacant, its units are shared and priced as if none of those days were. Nothing is held for that, so check the dates if a wholly vacant bill has units. The same goes for units still estimated, if all of the new meter's days in the bill are vacant.
+One hold can hide another on the same bills, so a new reason may appear once the first is released.
 
 ## Writing off what was billed too late
-[examples/late.json](examples/late.json) has `"back_billing": { "months": 12, "rebill_date": "2026-07-20" }`. Its table is the same as without that.
+With `back_billing`, the report's table stays the same, but what was billed too late comes off the final amount. **Give a catch-up bill that hasn't gone out `"charged": 0`,** or it counts as already billed.
 
-```text
-Account B-1
+A *catch-up bill* ends on an actual reading or has a replacement. With the corrected bills since the one before, it makes a *group*. A date's *cutoff* is `months` earlier. Each group has two sums, in which overcharges offset undercharges, and the larger is written off if it's above zero.
 
-                                             Old     Old  Corrected  Corrected  Corrected
-First day   Last day    Reading  Kind      units  charge    reading      units     charge   Change  Notes
-2025-01-01  2025-03-31      500  estimate    500   50.00        900        900      90.00   +40.00
-2025-04-01  2025-06-30     1000  estimate    500   50.00       1810        910      91.00   +41.00
-2025-07-01  2025-12-31     2000  estimate   1000  100.00       3650       1840     184.00   +84.00
-2026-01-01  2026-06-30     5460  actual     3460  346.00       5460       1810     181.00  -165.00  last estimate was 1650 too low
-Rebilled    4 bills                         5460  546.00                  5460     546.00     0.00
+1. The catch-up came too late for the days before the cutoff of the group's last reading. This sum has those days' part of each earlier bill's Change, and of the catch-up bill's whole corrected charge.
+2. This rebill comes too late for the days before the cutoff of `rebill_date`. This sum has those days' part of every bill's Change, but is no more than the group's total Change.
 
-Written off: 81.00 for 2025-01-01 to 2025-06-30
-Credit to the customer: 81.00
-```
+If the customer blocked access, give the reading that ends the catch-up bill `"customer_at_fault": true`. That group's sum is then shown, but isn't written off.
 
-**A catch-up bill that hasn't gone out takes `"charged": 0`.** Otherwise it counts as already billed, as the last one does here. With that, this customer would get a further charge of 256.33, which includes that bill.
-
-A *catch-up bill* ends on an actual reading or has a replacement. With the bills since the one before, it makes a *group*, and each group is judged separately. Held bills and those awaiting a real reading get no write-off. A date's *cutoff* is the same day of the month, `months` earlier, or that month's last day if it's shorter. A group has two sums, in which overcharges offset undercharges:
-1. **What the catch-up came too late for.** This is what falls before the cutoff of the group's last reading, of each earlier bill's Change and of the catch-up bill's whole corrected charge.
-2. **What this rebill comes too late for.** This is what falls before the cutoff of `rebill_date`, of every bill's Change, but no more than the group's total Change.
-
-The larger, or the first on a tie, is written off if it's above zero. Its line gives the group's first day, and its last day before that sum's cutoff.
-
-If a cutoff divides a bill, the earlier days are priced with their daily charges and their seasonal share of each meter's corrected units, rounded down, but without tiers. Under each rate, a unit costs the average that the whole corrected bill pays for a unit under that rate, leaving out daily charges, rounded down to six places. If the bill has no units under that rate, it costs `unit_price`. The fraction that falls before the cutoff is that price over the corrected charge. It's at most 1, and 0 if that charge is zero. Each bill's part is rounded to the nearest cent, with halves going to the higher amount.
-
-If the customer blocked access, give the reading that ends the catch-up bill `"customer_at_fault": true`. That group's sum is then shown as `Not written off, customer at fault`. The field is refused, even if it's false, on any other reading or without `back_billing`.
+[NOTES.md](NOTES.md) has the finer rules, such as how a cutoff divides a bill and how amounts are rounded.
 
 ## Limits
-- **Rebilling the same history shows an earlier write-off again,** and takes it off the final credit or charge again, since the file can't record that it was given. Once a rebill is settled, start the next file at the last actual reading that it covered. Leave out the replacements up to that day, and that reading's `confirmed_units` and `customer_at_fault`, and give the current meter's `meter_digits`. If settled bills have to stay in the file, give each its corrected charge as `charged`. A catch-up bill that's longer than `months` still shows a write-off then. If its group's Changes are all zero, that was already given, so add it back to what the customer owes. If they aren't, compare it with the earlier report before crediting any of it.
-- **A replacement's bill belongs wholly to the group that it ends.** Its days on the new meter go by that group's cutoffs and `customer_at_fault`, even if the new meter's first real reading comes much later.
-- **A new meter's first estimate isn't compared with the old meter's final reading,** but only with the reading that starts its bill. After 40000, a confirmed final 44100 and a new meter at 43500, an estimate of 44200 adds 700 units, which the notes call `still estimated`. If it was an estimate of the old meter, add a real reading of the new one. Until there is one, set the estimate's `value` to `new_initial`, and give it `charged` with what its bill came to.
+These concern prices.
+- A bill's days under one rate share one limit for each tier, so a quarter has three times `above`, whichever month uses it.
+- A change of rate can lose a vacancy's share of the tiers, since the vacant days' allowance doesn't carry across the change.
+- Frequent changes of rate can round a tier away, since each rate's share of the limit is rounded to a whole unit.
+- If a meter moved although every day between two real readings is vacant, those days are charged for the units, and nothing is held for that.
+
+These concern readings.
+- A plausible misreading is billed, and the true reading after it may be held.
+- A replacement that's left out of the file can pass for a rollover, and the only sign is then the note `dial rolled over`.
+- An estimate of a meter that came and went within one bill can be charged as the newest meter's usage.
+- Any other wrong first estimate of a new meter can be charged too, if it's within that meter's range and doesn't follow plausibly from the reading that starts its bill. It isn't compared with the old meter's final reading. So check a bill with units `still estimated`, and if they're wrong, add a real reading or reset the estimate.
+
+These concern old charges.
+- `charged` is never questioned, and is ignored on the first reading.
+- A bill whose reading is behind the one before is taken to have charged for no units, and to have given no credit. If the excess was already given back, `charged` has to say so, or it's refunded twice.
+- A replacement's old bill nets an overestimate against the new meter's units, unless it gives `charged`.
+
+These concern write-offs.
+- A replacement's bill goes wholly by its own group's cutoffs and `customer_at_fault`, even for its days on the new meter.
+- Rebilling the same history credits an earlier write-off again. So once a rebill is settled, start the next file at the last actual reading that it covered, with the current `meter_digits`. Leave out the replacements up to that day, and that reading's `confirmed_units` and `customer_at_fault`.
+- If settled bills have to stay in the file, give each its corrected charge as `charged`. A catch-up bill that's longer than `months` still shows a write-off then, so compare it with the earlier report before you credit any of it.
 
 ## What's proved
-The proofs start from the file's fields, once its JSON is decoded, and end at the figures that the report is laid out from.
+The proofs hold for every account that's rebilled. They start from the file's decoded fields, and end at the figures that the report is laid out from.
 
-Several rules share one gap. An estimate may go backwards, or jump by more than `max_daily_units` allows or by at least nine tenths of a turn. From there to the next real reading, how far the estimates moved the dial is only tested, except as "Estimates" says below. That decides their old units, and whether they're too far off.
+- **Readings.** The file's readings, replacements, rates, vacancies and back-billing limit are used unaltered. Each day from the first reading up to the last is in exactly one bill.
+- **Units.** The redistributed units add up exactly to the usage between real readings, and no bill gets a negative amount. Each bill gets its own days' seasonal share, and the shares bring the dial exactly to the next real reading.
+- **Confirmations.** Corrected bills share exactly the confirmed units. Without a confirmation, they never share nine tenths of a turn or more, nor more than `max_daily_units` allows for the occupied days, if there are any.
+- **Charges.** Each day is priced under the rate in force on it, and each meter's corrected units stay on its own days, if it has any. A corrected charge is rounded once, and is never negative. An old charge is the `charged` that was given, or else the price of the old units with no day vacant. The final amount is the corrected total, less the old total and the write-offs.
+- **Estimates.** Which way an estimate went doesn't depend on where on the dial it falls. Estimates that each add plausible units are taken to have billed just those, however often they go round. No corrected bill's charges are worked out from an estimate that went back by less than half a turn.
+- **New meters.** Only a replacement's corrected bill can have units that are still estimated, and never more than `max_daily_units` allows. An estimate that plausibly carries on from the old meter's reading at the start of its bill adds no units to a corrected bill, and none on the new meter are refunded for it.
+- **Vacancies.** Wherever a meter's corrected units are divided, vacant days get none, unless all of those days are vacant. Each bill's count of vacant days is exact.
+- **Holds.** Suppose that the real readings and confirmations are right, and that other usage stayed within `max_daily_units`. Then the bills between two actual readings either charge for exactly their true usage or are all held, whatever the estimates were. Bills are held for the causes above and no others, and none is corrected from a reading that only a held one supports.
+- **Write-offs.** Each group's sum and dates follow the rules above, and no write-off leaves a customer worse off. Unless the customer was at fault, the days before a catch-up's cutoff never cost more than the group's earlier bills charged for them, and a group that's wholly before the rebill's cutoff brings no further charge.
 
-For every account that's rebilled:
+The main promises are in src/promises.stet. The exact rules are `is_rebilled` in src/statement.stet, and the files whose names end in `_rules.stet`.
 
-**Readings and days**
-- Each of the file's readings, replacements, rates and vacancies is used once, in order and unaltered, and its `back_billing` is read as it's written.
-- Each day from the first reading up to the last is in exactly one bill.
+## What's only tested
+Nothing is proved about the Python. The dates and months that it returns are checked on every call, and the proofs hold for any answer that passes. The tests alone show that:
 
-**Units**
-- The units that are priced add up exactly to the usage between real readings, across rollovers and replacements, and no bill gets a negative amount.
-- That usage is exactly the `confirmed_units` where they're given. Where they aren't, corrected bills never share nine tenths of a turn or more.
-- Between two real readings with an occupied day, corrected bills never share more than `max_daily_units` times the occupied days, unless that's confirmed.
-- Each bill gets the share that the seasonal weights give its own days, passing over the vacant ones as described above.
-- Counted from the real reading before, those units bring the dial to each corrected reading, and to exactly the value of the next real one.
-- Only one kind of corrected bill has units that weren't measured. Until a new meter has a real reading, the bill in which it was put in also has the units of its first estimate, and never more of them than `max_daily_units` allows. They're never charged if that estimate also fits the old meter.
+- the JSON is decoded rightly, and its daily range and seasonal weights are passed on;
+- a valid file is accepted and doesn't stop the program, and a wrong one is refused;
+- the old units are right up to an unconfirmed real reading, as in most catch-up bills, which affects the final amount;
+- an estimate that goes back or jumps implausibly, and those after it, get the right old units, which also decide whether they're too far off;
+- the right holds are listed, in order and with the right reasons, and each bill has the right notes;
+- bills are gathered in date order for write-offs, and under one rate the days before a cutoff take the same share of the units' cost as of the units;
+- `back_billing` changes no row or hold, and vacancies change no old units or charges, and nothing at all if they're outside the bills;
+- the report's columns, its Change figures and the exit code are right.
 
-**Charges**
-- A corrected charge is the price of the bill's own days and corrected units, with each day under the rate in force on it. Each rate's tiers apply to all of the bill's days under that rate together. The charge is rounded once, and is never negative.
-- In a bill with a replacement, each meter's corrected units are priced on that meter's own days. A meter that's read on the day it was put in takes the bill's last day that isn't vacant, or its very last if they all are.
-- An old charge is the `charged` that was given, or else the price of the bill's old units with no day taken as vacant. Two parts of that are only tested, and both affect the final credit or charge: finding the old units up to a real reading that isn't confirmed, as in most catch-up bills, and keeping each meter's old units on its own days.
-- Outside the gap above, an estimate's old units are just what it added to the dial, however often the estimates go round.
-- The old units from the last estimate to a confirmed reading are the confirmed units, less how far the estimates are taken to have moved the dial, less any whole turns. If the estimates had gone past the confirmed units, the reading counts as behind the one before.
-- The totals are those of the corrected bills, and the final credit or charge is the difference between the old and the corrected total, less everything that's written off.
-
-**Estimates**
-- Which way an estimate went, and how far, doesn't depend on where on the dial the readings fall.
-- No old or corrected charge of a corrected bill is worked out from an estimate that went back by less than half a turn. If one is worked out from an estimate that went forward by less than that, the estimate is taken to have billed just what it added.
-- If a new meter's first estimate plausibly carries on from the reading that starts its bill, no corrected bill's old charge is worked out with units on the new meter for it.
-
-**Vacancies**
-- Wherever a meter's corrected units are divided, among bills, at a change of rate or at a cutoff, vacant days get none unless all of the days being divided are vacant. Vacancies outside those days don't affect that division.
-- A wholly vacant bill has no corrected units, if each of its meters has an occupied day between the real readings on either side.
-- Each bill's count of vacant days is exact. For the daily range, daily charges and tiers' limits, they count like any other day.
-
-**Write-offs**
-- The corrected bills are divided into groups at the catch-up bills, and each group's cutoffs, sum and dates are exactly those described above. Gathering those bills in date order is only tested. Without `back_billing` there are no write-offs.
-- Write-offs never leave a customer worse off, and all else that's proved here holds with or without them.
-- Unless the customer was at fault, a group's days before its catch-up's cutoff never cost more, after the write-off, than its earlier bills charged for them. Where the cutoff divides a bill, both its old and its corrected charge are divided by the fraction above, to the nearest cent.
-- Unless the customer was at fault, a group that's wholly before the rebill's cutoff never brings a further charge.
-
-**Holds**
-- Whether one real reading is plausible from another doesn't depend on where on the dial the two fall.
-- If the real readings and confirmed units are right, and unconfirmed usage stayed within `max_daily_units`, then the bills between two actual readings either charge for exactly their true usage or are all held, whatever the estimates were.
-- The bills from one actual reading to the next, or to the latest estimate, are held together if they start from a held reading or have one that "What's held" lists. No others are. A hold never reaches past a confirmed actual reading.
-- Corrected bills start from a reading that can be traced back, by plausible steps on one meter, to the first reading, a new meter's initial one or a confirmed one.
-- A bill that isn't held is corrected if any of its days come before a real reading. Only the others await one.
-
-src/promises.stet states the main promises, and `is_rebilled` in src/statement.stet has the exact rules. src/write_off_rules.stet has both for write-offs.
-
-## What's only checked or tested
-Nothing is proved about the Python. The days and divisions that it returns are checked on every call, and the proofs above hold for any answer that passes.
-
-Besides the gaps named above, these are only tested:
-- Decoding the JSON, and passing the account's daily range and seasonal weights on from it.
-- That a valid file is accepted, and doesn't make the program stop. The proofs only cover an account that's rebilled.
-- Which holds are listed and in what order, which reading and reason each names, and the notes beside a bill.
-- That under one rate, the days before a cutoff take the same share of the units' cost as of the units.
-- That a wrong `back_billing` or a misplaced `customer_at_fault` is refused, and that neither field changes a row or a hold.
-- That wrong `vacancies` are refused, that an account has the same old units and old charges with and without its vacancies, and that the whole report is the same if none is in a bill.
-- Putting the figures in the report's columns and write-off lines, the Change column, and the exit code.
-
-src/model.tests compares every row, total, write-off and hold of the report with a day-by-day model. Its generated households have up to three tiers, dials of 3 to 12 digits, replacements, given charges, wrong readings, confirmed readings, back-billing limits, customers at fault, vacancies, estimates that go round the dial and estimates that no real reading follows. Another test checks that true usage is paid for at the price in force between its real readings. test/large.py tries 50,000 bills, 50,000 confirmed meters, 50,000 write-offs, 25,000 vacancies, a hold on each of 50,000 days and the largest numbers.
+The tests in src/model compare whole reports for generated households with a slow, day-by-day model. Those in src/cases have worked examples. test/large.py tries histories of 50,000 days and the largest numbers. To check everything, run `stet prove --thorough` and then `stet test --thorough --scripts`.

@@ -4,6 +4,15 @@ import /src/helpers { actual, charged, estimate, rate, replaced_on }
 import /src/main { expect_closing, expect_in_report, expect_result }
 import /src/test_files { TestFile }
 
+const quarter: Str = embed "../../examples/quarter.json"
+const quarter_report: Str = embed "../../examples/quarter.txt"
+const readme: Str = embed "../../README.md"
+
+test "the example in README.md runs as shown" with scenarios {
+  expect readme.contains(quarter) and readme.contains(quarter_report)
+  expect_result(quarter, CommandResult { stdout: quarter_report })
+}
+
 test "a catch-up is spread by season, across a rollover and a change of rate" with scenarios {
   file = TestFile {
     name: "T-1",

@@ -80,11 +80,6 @@ fn redistribute(stretch: Stretch, profile: Profile, limits: Limits) -> List<Leg>
   spans = stretch.spans()
   units = profile.spread(measured, spans)
   proof meter.days_are_ordered(stretch)
-  prove periods.cover(spans, stretch.first().day, stretch.last().day)
-  prove every at in 0..spans.size {
-    units[..at + 1].sum()
-      == profile.used_by(measured, stretch.first().day, stretch.last().day, spans[at].end)
-  }
 
   billed = old_bills.positions(limits, stretch)
   var legs = List<Leg>(), used = 0
@@ -115,8 +110,6 @@ fn redistribute(stretch: Stretch, profile: Profile, limits: Limits) -> List<Leg>
 
   prove every at in 0..legs.size {
     legs[..at + 1].sum(leg => leg.units) == units[..at + 1].sum()
-  } by {
-    prove legs[..at + 1].map(leg => leg.units) == units[..at + 1]
   }
 
   legs

@@ -130,9 +130,6 @@ fn review_estimates(limits: Limits, run: Run, on: Size, has_every_charge: Bool) 
   positions = old_bills.positions(limits, run.stretches[on])
   var holds = List<Hold>()
   for at in 1..positions.size {
-    invariant holds.is_empty()
-      == every done in 1..at { not is_doubtful_estimate(limits, run, on, done) }
-
     if review_estimate(limits, run, on, at, positions[at], has_every_charge) is some(hold) {
       holds.push(hold)
     }

@@ -101,6 +101,7 @@ pub fn by_bill(run: Run, profile: Profile, limits: Limits) -> List<Usage> {
 
     legs = legs_of(stretch, profile, limits)
     for at, leg in legs {
+      // Each leg so far is in a finished bill, or is waiting.
       invariant are_gathered(bills, waiting, run, on, legs[..at], profile, limits)
 
       spec earlier = waiting

@@ -39,9 +39,7 @@ proof fn leg_fits(legs: [Leg], at: Size, stretch: Stretch, profile: Profile, lim
   claim legs[at].fits(stretch, profile, limits)
 
   meter.days_are_ordered(stretch)
-  prove legs[..at + 1].sum(leg => leg.units) == legs[..at].sum(leg => leg.units) + legs[at].units
   prove at == 0 or legs[at - 1].period.end == legs[at].period.start
-  prove legs[at].period.end == stretch.readings[at + 1].day
 }
 
 proof fn leg_joins_bill(
@@ -145,8 +143,6 @@ pub proof fn vacant_legs_are_empty(used: Usage, run: Run, profile: Profile, limi
 
   periods.cover_is_ordered(used.legs.map(leg => leg.period), used.period.start, used.period.end)
   prove every at in 0..used.legs.size { used.legs[at].units == 0 } by {
-    prove used.period.start <= used.legs[at].period.start
-      and used.legs[at].period.end <= used.period.end
     prove every stretch in run.stretches {
       if used.legs[at].fits(stretch, profile, limits) { used.legs[at].units == 0 }
     } by {

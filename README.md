@@ -66,7 +66,7 @@ The file is one JSON object, and unknown fields are refused. Dates are YYYY-MM-D
 | `rates` | Each has `from` and `unit_price`, and lasts until the next. It may have a `daily_charge` and `tiers`. Units beyond a tier's `above` in a month cost that tier's `unit_price`. |
 | `readings` | Each has a `date`, a `kind` (`actual` or `estimate`) and a `value`. The first must be actual, and each later one ends a bill on the day before its date. |
 | `replacements` (optional) | Each has `date`, `old_final`, `new_initial` and `new_digits`. Readings from that date on are of the new meter, and there must be at least one. |
-| `vacancies` (optional) | Each has a `first_day` and a `last_day`, which are both included. They can't overlap. |
+| `vacancies` (optional) | Each has a `first_day` and a `last_day`, which are both included. They can't overlap, and days outside the bills are ignored. |
 | `back_billing` (optional) | Its `months`, from 1 to 120, say how far back the utility may bill. Its `rebill_date` is when this rebill goes out, and can't be before the last reading. |
 
 A reading may also have `charged`, which is what its bill came to, without tax or anything else that the rates don't cover. Otherwise the old charge is worked out from the readings.
@@ -141,7 +141,7 @@ The proofs hold for every account that's rebilled. They start from the file's de
 - **Confirmations.** Corrected bills share exactly the confirmed units. Without a confirmation, they never share nine tenths of a turn or more, nor more than `max_daily_units` allows for the occupied days, if there are any.
 - **Charges.** Each day is priced under the rate in force on it, and each meter's corrected units stay on its own days, if it has any. A corrected charge is rounded once, and is never negative. An old charge is the `charged` that was given, or else the price of the old units with no day vacant. The final amount is the corrected total, less the old total and the write-offs.
 - **Estimates.** Which way an estimate went doesn't depend on where on the dial it falls. Estimates that each add plausible units are taken to have billed just those, however often they go round. No corrected bill's charges are worked out from an estimate that went back by less than half a turn.
-- **New meters.** Only a replacement's corrected bill can have units that are still estimated, and never more than `max_daily_units` allows. An estimate that plausibly carries on from the old meter's reading at the start of its bill adds no units to a corrected bill, and none on the new meter are refunded for it.
+- **New meters.** Only a replacement's corrected bill can have units that are still estimated, and never more than `max_daily_units` allows. An estimate that plausibly carries on from the old meter's reading at the start of its bill adds no units to a corrected bill, and no corrected bill's old charge is worked out with units on the new meter for it.
 - **Vacancies.** Wherever a meter's corrected units are divided, vacant days get none, unless all of those days are vacant. Each bill's count of vacant days is exact.
 - **Holds.** Suppose that the real readings and confirmations are right, and that other usage stayed within `max_daily_units`. Then the bills between two actual readings either charge for exactly their true usage or are all held, whatever the estimates were. Bills are held for the causes above and no others, and none is corrected from a reading that only a held one supports.
 - **Write-offs.** Each group's sum and dates follow the rules above, and no write-off leaves a customer worse off. Unless the customer was at fault, the days before a catch-up's cutoff never cost more than the group's earlier bills charged for them, and a group that's wholly before the rebill's cutoff brings no further charge.

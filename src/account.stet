@@ -21,7 +21,11 @@ pub data Account {
   back_billing: BackBilling? = none,
 }
 
-pub fn Account.profile(self) -> Profile { Profile { weights: @weights, vacant: @vacant } }
+pub fn Account.profile(self) -> Profile {
+  claim result.weights == @weights and result.vacant == @vacant
+
+  Profile { weights: @weights, vacant: @vacant }
+}
 
 // Dates are text in these records, since it's Python's calendar that reads them.
 data AccountFile is Json {
